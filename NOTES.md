@@ -1,0 +1,21 @@
+# Notes
+
+## Open questions about the spec
+- **Should a limit that households already break stop sites on other streets?** The spec accepts a
+  site "only if every limit still holds", so today it does: one broken limit anywhere refuses every
+  site, and is named. To plan around a known overload, set that cable's limit to its peak.
+- **When does a charger draw power?** The spec gives no charging pattern. Every accepted charger is
+  taken to draw its full rating in every quarter hour, which is the safe reading.
+- **Is voltage drop one of the limits?** It's taken to be. There's one nominal voltage and one
+  allowed drop for the whole network. A voltage rise from exported power isn't limited.
+- **What is parallel about the prefix sums?** Quarter hours are independent, so many are summed at
+  once, in vector lanes and on threads. One quarter hour's sum isn't split between threads.
+
+## What must always hold
+1. A cable's load is exactly the sum of the demand beneath it, in whole watts.
+2. The answer is the same at any thread count.
+3. The accepted chargers, all on together, never overload a cable or take the voltage too low, in
+   any quarter hour.
+4. Sites are decided in priority order, and a site that fits beside the earlier ones is never refused.
+5. The spare capacity is exact: that many watts fit, and one more breaks the limit that's named.
+6. Damaged input, such as a missing quarter hour or a loop of cables, gives an error and no report.
