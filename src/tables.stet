@@ -1,0 +1,29 @@
+// Reads the small CSV files.
+import csv
+import ./network { Listing, Network, Watts, max_watts }
+
+// A mistake in an input file. The message has no file name, which the caller adds.
+pub data BadInput { message: Text }
+
+type Name = Text where not it.is_blank(), "can't be blank"
+type Rating = Int where 0 <= it <= max_watts, "must be from 0 to 2000000000"
+type Milliohms = Decimal(3) where 0 <= it <= 2_000_000, "must be from 0 to 2000000"
+
+data CableRow { cable: Name, parent: Text?, limit_w: Rating, milliohms: Milliohms }
+CableRow is csv.Csv
+
+pub fn read_network(text: Str) -> Network {
+  rows = csv.decode<CableRow>(text, ',') catch e { fail BadInput { message: "{e}" } }
+  if rows.is_empty() { fail BadInput { message: "there are no cables" } }
+
+  listings = rows.map(row => Listing {
+    name: row.cable,
+    parent: row.parent,
+    limit: row.limit_w,
+    resistance: row.milliohms.units,
+  })
+
+  Network.new(listings) catch e {
+    fail BadInput { message: "the cable \"{e.name}\" {e.flaw.message}" }
+  }
+}

@@ -1,0 +1,5 @@
+#!/bin/sh
+# Tries the built program, $PROGRAM.
+set -e
+
+"$PROGRAM" --help | grep -q usage
