@@ -1,0 +1,121 @@
+// Turns household demand into each cable's peaks, by prefix sums along the Euler tour.
+//
+// Quarter hours are gathered into blocks, and a block's prefix sums run side by side, with one
+// quarter hour in each vector lane. All the arithmetic is on whole numbers.
+import ./network { Cable, max_watts }
+import ./peaks { Peaks }
+
+const lanes = 16
+
+type Loads = [i32; lanes]
+type Drops = [Int; lanes]
+
+pub type Sweep {
+  block: List<i32>,  // A row of every household's watts for each lane.
+  filled: Size = 0,  // How many of the block's rows are waiting to be summed.
+  swept: Size = 0,   // How many quarter hours came before the block.
+  sums: List<Loads>,
+  leaving: List<Drops>,
+  peaks: List<Peaks>,
+}
+
+// What is being swept: the cables, and the position of the cable that feeds each household.
+pub data Layout { cables: [Cable], homes: [Size] }
+
+pub fn Sweep.new(layout: Layout) -> Sweep {
+  Sweep {
+    block: List.filled(lanes * layout.homes.size, i32(0)),
+    sums: List.filled(layout.cables.size + 1, [i32(0); lanes]),
+    leaving: List.filled(layout.cables.size + 1, [0; lanes]),
+    peaks: List.filled(layout.cables.size, Peaks {}),
+  }
+}
+
+// Says whether a quarter hour is small enough that no sum of its households can overflow.
+pub simd fn is_in_range(watts: [i32]) -> Bool {
+  var total = 0
+  for each in watts { total += Int(each).abs() }
+  total <= max_watts
+}
+
+// Adds the next quarter hour, given as each household's watts. It has to be `is_in_range`.
+pub fn Sweep.add(edit self, layout: Layout, watts: [i32]) {
+  require watts.size == layout.homes.size
+
+  @block[@filled * watts.size..(@filled + 1) * watts.size].copy_from(watts)
+  @filled += 1
+  if @filled == lanes { @sum_block(layout) }
+}
+
+// Returns the peaks of each cable, in the tour's order.
+pub fn Sweep.finish(take self, layout: Layout) -> List<Peaks> {
+  if @filled > 0 { @sum_block(layout) }
+  take @peaks
+}
+
+fn Sweep.sum_block(edit self, layout: Layout) {
+  place_households(@block, layout.homes, edit @sums)
+  accumulate(edit @sums)
+  walk(layout.cables, @sums, edit @leaving, edit @peaks, @swept, @filled)
+  @swept += @filled
+  @filled = 0
+}
+
+// Sets `sums[position + 1]` to the demand at the far end of the cable at that position.
+simd fn place_households(block: [i32], homes: [Size], edit sums: [Loads]) {
+  require block.size == lanes * homes.size
+
+  sums.fill([0; lanes])
+  for household, position in homes {
+    var demand = [i32(0); lanes]
+    for lane in 0..lanes { demand[lane] = block[lane * homes.size + household] }
+    edit sum = sums[position + 1]
+    for lane in 0..lanes { sum[lane] += demand[lane] }
+  }
+}
+
+// Replaces each item with its prefix sum.
+simd fn accumulate(edit sums: [Loads]) {
+  var total = [i32(0); lanes]
+  for edit sum in sums {
+    for lane in 0..lanes { total[lane] += sum[lane] }
+    sum = total
+  }
+}
+
+// Works out every load and drop, and notes those of the first `filled` lanes in `peaks`.
+//
+// A load is the difference of the prefix sums at the two ends of the cable's range. The drop is a
+// second prefix sum: a cable's own drop joins it where the tour enters the cable, and is put in
+// `leaving` to be taken out again where the tour leaves.
+simd fn walk(
+  cables: [Cable],
+  sums: [Loads],
+  edit leaving: [Drops],
+  edit peaks: [Peaks],
+  first_quarter: Size,
+  filled: Size,
+) {
+  require sums.size == cables.size + 1, leaving.size == sums.size, peaks.size == cables.size
+  require filled <= lanes
+
+  leaving.fill([0; lanes])
+  var drop = [0; lanes]
+  for position, cable in cables {
+    var load = [i32(0); lanes], own_drop = [0; lanes]
+    for lane in 0..lanes { load[lane] = sums[cable.end][lane] - sums[position][lane] }
+    for lane in 0..lanes { own_drop[lane] = Int(load[lane]) * cable.resistance }
+    for lane in 0..lanes {
+      drop[lane] = drop[lane] - leaving[position][lane] + own_drop[lane]
+    }
+
+    for lane in 0..lanes { leaving[cable.end][lane] += own_drop[lane] }
+
+    edit peak = peaks[position]
+    for lane in 0..filled {
+      peak.load.note(load[lane], first_quarter + lane)
+      peak.export.note(-Int(load[lane]), first_quarter + lane)
+      peak.drop.note(drop[lane], first_quarter + lane)
+    }
+  }
+}

@@ -1,0 +1,59 @@
+import random
+import ./model { Line, Town }
+import ./network { max_microohms }
+import ./peaks { Peak }
+
+fn first_greatest(town: Town, value_at: fn(Int) -> Int) -> Peak {
+  values = List.filled_by(town.demand.size, value_at)
+  value = values.max() else panic("there's a quarter hour")
+  Peak { value, quarter: values.find(value) else panic("it's one of them") }
+}
+
+fn expect_model_peaks(town: Town) {
+  network = town.network()
+  homes = town.homes.map(home => model.position(network, home))
+  layout = Layout { cables: network.cables, homes }
+  var sweep = Sweep.new(layout)
+  for watts in town.demand { sweep.add(layout, watts) }
+  found = sweep.finish(layout)
+
+  for cable in 0..town.lines.size {
+    expect found[model.position(network, cable)] == Peaks {
+      load: first_greatest(town, quarter => town.load(cable, quarter)),
+      export: first_greatest(town, quarter => -town.load(cable, quarter)),
+      drop: first_greatest(town, quarter => town.drop(cable, quarter)),
+    }
+  }
+}
+
+test "the peaks are those of the plain sums" (seed: u32) {
+  var rng = random.new(seed)
+  expect_model_peaks(model.random_town(edit rng, 50))
+}
+
+test "a peak is found in any lane of any block, even if every value is negative" {
+  count = each(1, 15, 16, 17, 33)
+  for spike in 0..count {
+    var demand: List<List<i32>> = List.filled(count, [-9])
+    demand[spike] = [-8]
+    lines: List<Line> = [Line { parent: none, limit: 0, resistance: 1 }]
+    expect_model_peaks(Town { lines, homes: [0], demand })
+  }
+}
+
+test "the largest loads and resistances are exact" {
+  expect_model_peaks(Town {
+    lines: [
+      Line { parent: none, limit: 0, resistance: 1 },
+      Line { parent: 0, limit: 0, resistance: max_microohms - 1 },
+      Line { parent: 0, limit: 0, resistance: max_microohms - 1 },
+    ],
+    homes: [1, 2],
+    demand: [[max_watts, 0], [-max_watts, 0], [0, max_watts], [-max_watts / 2, max_watts / 2]],
+  })
+}
+
+test "import and export both count toward a quarter hour's range" {
+  expect is_in_range([max_watts - 1, -1])
+  expect not is_in_range([max_watts, -1])
+}
