@@ -2,14 +2,17 @@
 import cli
 import io
 import system
+import ./demand
+import ./report
 import ./tables { BadInput }
 
 // Tests proposed car chargers against a year of cable loads.
 data Options {
   cables: cli.File,  // CSV with the columns cable, parent, limit_w and milliohms
+  demand: cli.File,  // CSV with a row for each quarter hour, and a column for each household
 }
 
-Options is cli.Cli { cables as "CABLES" }
+Options is cli.Cli { cables as "CABLES", demand as "DEMAND" }
 
 data Failure { exit_code: u8, message: Text }
 
@@ -25,7 +28,10 @@ fn reading<T: Owned>(file: cli.File, work: fn(Path) -> T fails BadInput | io.Err
 
 fn run(options: Options) {
   network = reading(options.cables, path => tables.read_network(io.read_text(path)))
-  for cable in network.cables { Console.print(cable.name) }
+  year = reading(options.demand, path => demand.read_file(path, network))
+  io.write_stdout(report.cables(network, year)) catch e {
+    fail Failure { exit_code: 3, message: "the report is incomplete: {e.unquoted()}" }
+  }
 }
 
 fn main() -> u8 {

@@ -1,0 +1,50 @@
+// Parses the lines of the demand file.
+import csv
+import time
+import ./network { Network, max_watts }
+
+// A mistake in one line. The caller knows which line that is.
+pub data BadRow { message: Text }
+
+// Returns the position of the cable that feeds each household.
+pub fn parse_header(line: [u8], network: Network) -> List<Size> {
+  names = cells_of(line)
+  if names.size < 2 or names[0] != "time" {
+    fail BadRow { message: "the header must be `time`, and then each household's cable" }
+  }
+
+  names[1..].map(name => {
+    network.position_of(name) else fail BadRow { message: "there's no cable \"{name}\"" }
+  })
+}
+
+// Fills `watts` with each household's demand, and returns when the quarter hour starts.
+pub fn parse_row(line: [u8], edit watts: [i32]) -> Moment {
+  cells = cells_of(line)
+  if cells.size != watts.size + 1 {
+    fail BadRow { message: "expected {watts.size + 1} cells, but found {cells.size}" }
+  }
+
+  start = time.parse(cells[0])
+    else fail BadRow { message: "the time must look like 2026-01-31T18:15:00Z" }
+
+  for household, cell in cells[1..] {
+    watts[household] = parse_watts(cell) else fail BadRow {
+      message: "column {household + 2} must be whole watts, from -{max_watts} to {max_watts}",
+    }
+  }
+
+  start
+}
+
+fn parse_watts(cell: Str) -> i32? {
+  watts = try cell.to_int()
+  if -max_watts <= watts <= max_watts { i32(watts) } else { none }
+}
+
+fn cells_of(line: [u8]) -> List<Text> {
+  text = line.utf8() else fail BadRow { message: "the text isn't UTF-8" }
+  var reader = csv.reader_with_blank_lines(text, ',')
+  _ = reader.next() catch e { fail BadRow { message: "{e.kind.message()}" } }
+  reader.row
+}

@@ -1,0 +1,43 @@
+import ./network { Listing }
+
+fn watts_of(line: [u8], households: Size) -> List<i32> {
+  var watts = List.filled(households, i32(0))
+  _ = parse_row(line, edit watts)
+  watts
+}
+
+fn error_of(line: [u8], households: Size) -> Text {
+  _ = watts_of(line, households) catch e { return e.message }
+  "no error"
+}
+
+const noon = "2026-06-01T12:00:00Z"
+
+test "a header names each household's cable" {
+  network = Network.new([
+    Listing { name: "main", parent: none, limit: 1, resistance: 1 },
+    Listing { name: "elm, north", parent: "main", limit: 1, resistance: 1 },
+  ])
+
+  expect parse_header(`time,"elm, north",main,"elm, north"`, network) == [1, 0, 1]
+  expect parse_header("time,oak", network) fails BadRow { message: `there's no cable "oak"` }
+  expect parse_header(each("", "time", "main,main"), network) fails BadRow { .. }
+}
+
+test "a row has whole watts, which may be negative or quoted" {
+  expect watts_of("{noon},0,-250,\"7\",2000000000", 4) == [0, -250, 7, max_watts]
+}
+
+test "a cell that isn't whole watts is never guessed at" {
+  cell = each("", "-", "1.5", " 1", "1 ", "1e3", "--1", "1-", "NaN", "2000000001", "-2000000001")
+  expect error_of("{noon},1,{cell},1", 3)
+    == "column 3 must be whole watts, from -2000000000 to 2000000000"
+}
+
+test "other mistakes in a row" {
+  expect error_of("{noon},1", 2) == "expected 3 cells, but found 2"
+  expect error_of("{noon},1,2,", 2) == "expected 3 cells, but found 4"
+  expect error_of("noon,1", 1) == "the time must look like 2026-01-31T18:15:00Z"
+  expect error_of("{noon},\"1", 1) == "a quote isn't closed"
+  expect error_of([255], 1) == "the text isn't UTF-8"
+}
