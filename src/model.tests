@@ -2,6 +2,8 @@
 // cables are numbered as they're listed, and it finds what's beneath one by following parents.
 import random
 import ./network { Listing, Microohms, Network, Watts }
+import ./peaks { Peaks }
+import ./sweep { Layout, Sweep }
 
 pub data Line { parent: Int?, limit: Watts, resistance: Microohms }
 
@@ -53,6 +55,37 @@ pub fn Town.drop(self, cable: Int, quarter: Int) -> Int {
   upstream + @load(cable, quarter) * @lines[cable].resistance
 }
 
+// Returns the town with a charger, which is a household that never turns off.
+pub fn Town.with_charger(self, cable: Int, watts: Int) -> Town {
+  Town { ..self, homes: @homes + [cable], demand: @demand.map(row => row + [i32(watts)]) }
+}
+
+// Lists each limit that's broken in some quarter hour, as in "c3 load".
+pub fn Town.broken(self, allowed_drop: Int) -> Set<Text> {
+  var broken = Set<Text>()
+  for cable, line in @lines {
+    for quarter in 0..@demand.size {
+      load = @load(cable, quarter)
+      if load > line.limit { broken.add("c{cable} load") }
+      if load < -line.limit { broken.add("c{cable} export") }
+      if @drop(cable, quarter) > allowed_drop { broken.add("c{cable} voltage") }
+    }
+  }
+
+  broken
+}
+
+// Checks a reported spare capacity, and the limit that was named with it.
+pub fn Town.expect_spare(self, allowed_drop: Int, cable: Int, watts: Int, limit: Str) {
+  already_broken = @broken(allowed_drop)
+  if already_broken.is_empty() {
+    expect @with_charger(cable, watts).broken(allowed_drop).is_empty()
+    expect @with_charger(cable, watts + 1).broken(allowed_drop).has(limit)
+  } else {
+    expect watts == 0 and already_broken.has(limit)
+  }
+}
+
 // The rest hands a town to the real code, where cable 3 is named c3.
 
 pub fn Town.network(self) -> Network {
@@ -66,4 +99,13 @@ pub fn Town.network(self) -> Network {
 
 pub fn position(network: Network, cable: Int) -> Size {
   network.position_of("c{cable}") else panic("every cable is in the network")
+}
+
+// Returns each cable's peaks, by the real sweep.
+pub fn Town.peaks(self, network: Network) -> List<Peaks> {
+  homes = @homes.map(home => position(network, home))
+  layout = Layout { cables: network.cables, homes }
+  var sweep = Sweep.new(layout)
+  for watts in @demand { sweep.add(layout, watts) }
+  sweep.finish(layout)
 }

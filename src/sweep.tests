@@ -11,11 +11,7 @@ fn first_greatest(town: Town, value_at: fn(Int) -> Int) -> Peak {
 
 fn expect_model_peaks(town: Town) {
   network = town.network()
-  homes = town.homes.map(home => model.position(network, home))
-  layout = Layout { cables: network.cables, homes }
-  var sweep = Sweep.new(layout)
-  for watts in town.demand { sweep.add(layout, watts) }
-  found = sweep.finish(layout)
+  found = town.peaks(network)
 
   for cable in 0..town.lines.size {
     expect found[model.position(network, cable)] == Peaks {
