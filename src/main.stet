@@ -3,16 +3,29 @@ import cli
 import io
 import system
 import ./demand
+import ./grid { Baseline, Grid }
+import ./plan
 import ./report
+import ./supply { Percent, Supply, Volts }
 import ./tables { BadInput }
 
 // Tests proposed car chargers against a year of cable loads.
 data Options {
-  cables: cli.File,  // CSV with the columns cable, parent, limit_w and milliohms
-  demand: cli.File,  // CSV with a row for each quarter hour, and a column for each household
+  cables: cli.File,       // CSV with the columns cable, parent, limit_w and milliohms
+  demand: cli.File,       // CSV with a row for each quarter hour, and a column for each household
+  sites: cli.File,        // CSV with the columns site, cable, watts and priority
+  volts: Volts = 400,     // the nominal voltage
+  max_drop: Percent = 6,  // the greatest voltage drop, in percent
+  by_cable: Bool,         // report on each cable instead of each site
 }
 
-Options is cli.Cli { cables as "CABLES", demand as "DEMAND" }
+Options is cli.Cli {
+  cables as "CABLES",
+  demand as "DEMAND",
+  sites as "SITES",
+  volts as "--volts V",
+  max_drop as "--max-drop PERCENT"
+}
 
 data Failure { exit_code: u8, message: Text }
 
@@ -28,16 +41,34 @@ fn reading<T: Owned>(file: cli.File, work: fn(Path) -> T fails BadInput | io.Err
 
 fn run(options: Options) {
   network = reading(options.cables, path => tables.read_network(io.read_text(path)))
+  sites = reading(options.sites, path => tables.read_sites(io.read_text(path), network))
   year = reading(options.demand, path => demand.read_file(path, network))
-  io.write_stdout(report.cables(network, year)) catch e {
+
+  supply = Supply { volts: options.volts, max_drop: options.max_drop }
+  base = Baseline { cables: network.cables, peaks: year.peaks, allowed_drop: supply.allowed_drop() }
+  var grid = Grid.new(base)
+  decisions = plan.decide(base, sites, edit grid)
+
+  text = if options.by_cable {
+    report.cables(network, year)
+  } else {
+    report.sites(network, year, decisions)
+  }
+
+  io.write_stdout(text) catch e {
     fail Failure { exit_code: 3, message: "the report is incomplete: {e.unquoted()}" }
   }
+
+  for line in report.summary(network, year, decisions, grid.broken) { tell(line) }
 }
+
+fn tell(message: Str) { Log.line("chargers: {system.unquoted_line(message)}") }
 
 fn main() -> u8 {
   options = cli.read<Options>("chargers") catch e { return cli.report(e) }
   run(options) catch failure {
-    return io.report(failure.exit_code, "chargers: {system.unquoted_line(failure.message)}")
+    tell(failure.message)
+    return failure.exit_code
   }
 
   0

@@ -1,5 +1,7 @@
 // These tests run the real main on a simulated machine.
-import server/scenarios { CommandResult, run_command, write_file }
+import random
+import server/scenarios { CommandResult, run_command, start_command, write_file }
+import ./model { Town }
 
 const cables_csv = """
   cable,parent,limit_w,milliohms
@@ -16,9 +18,92 @@ const demand_csv = """
   2026-10-25T01:15:00+00:00,-4000,9000,500
   """
 
+const sites_csv = """
+  site,cable,watts,priority
+  late,elm,1,9
+  school,elm,22000,2
+  depot,oak,50000,1
+  shop,oak,11000,2
+  """
+
 fn with_tool(scene: fn()) {
-  files = [("cables", cables_csv), ("demand", demand_csv)]
-  scenarios.run(main, autostart: false, files: files.map(x => (x.0, x.1.bytes)), scene)
+  files = [("cables", cables_csv.bytes), ("demand", demand_csv.bytes), ("sites", sites_csv.bytes)]
+  scenarios.run(main, autostart: false, files: files, scene)
+}
+
+// Worked by hand. 6% of 400 V allows 9,600,000 W·mΩ. At 01:00 oak's households use 1,920,000 of
+// that, and each watt there adds 210. The school then adds 220,000 more, in the main cable.
+const usual_result = CommandResult {
+  stdout: """
+    site,cable,watts,decision,spare_w,limiting_cable,limit,limit_time
+    depot,oak,50000,refused,36571,oak,voltage,2026-10-25T01:00:00Z
+    school,elm,22000,accepted,22000,elm,load,2026-10-25T00:45:00Z
+    shop,oak,11000,accepted,35523,oak,voltage,2026-10-25T01:00:00Z
+    late,elm,1,refused,0,elm,load,2026-10-25T00:45:00Z
+
+    """,
+  stderr: "chargers: accepted 2 of 4 sites, against 3 quarter hours from 2026-10-25T00:45:00Z\n",
+}
+
+test "sites are decided in priority order" with scenarios {
+  with_tool(() => { expect run_command("cables demand sites") == usual_result })
+}
+
+test "a limit that households break refuses every site, and is named" with scenarios {
+  with_tool(() => {
+    write_file("cables", cables_csv.replace("30000", "3499"))
+    write_file("sites", "site,cable,watts,priority\nshop,oak,1,1")
+    result = run_command("cables demand sites --volts 230 --max-drop 3.5")
+    expect result.exit_code == 0
+    expect result.stdout.lines()[1] == "shop,oak,1,refused,0,elm,load,2026-10-25T00:45:00Z"
+    warning = "chargers: no site can be accepted: households alone break the"
+    expect result.stderr == """
+      {warning} load limit of "elm" at 2026-10-25T00:45:00Z
+      {warning} export limit of "elm" at 2026-10-25T01:15:00Z
+      {warning} voltage limit of "oak" at 2026-10-25T01:00:00Z
+      chargers: accepted 0 of 1 site, against 3 quarter hours from 2026-10-25T00:45:00Z
+
+      """
+  })
+}
+
+fn number(cell: Str) -> Int { cell.to_int() else panic("the cell is a number") }
+
+// Runs the tool on a random town, and replays its decisions in the model.
+fn expect_model_decisions(seed: u32) {
+  var rng = random.new(seed)
+  var town = model.random_town(edit rng, 3)
+  percent = rng.below(11)
+  allowed_drop = 400 * 400 * percent * 1_000_000 / 100
+
+  var sites = "site,cable,watts,priority\n", proposed = List<(Int, Int, Int, Int)>()
+  for index in 0..rng.below(8) {
+    (priority, cable, watts) =
+      (rng.below(4) - 1, rng.below(town.lines.size), 500 * (1 + rng.below(20)))
+    sites.add("s{index},c{cable},{watts},{priority}\n")
+    proposed.push((priority, index, cable, watts))
+  }
+
+  write_file("cables", town.cables_csv())
+  write_file("demand", town.demand_csv())
+  write_file("sites", sites)
+  result = run_command("cables demand sites --max-drop {percent}")
+  rows = result.stdout.lines()
+  expect result.exit_code == 0 and rows.size == 1 + proposed.size
+
+  for turn, (_, index, cable, watts) in proposed.sorted() {
+    fits = town.broken(allowed_drop).is_empty()
+      and town.with_charger(cable, watts).broken(allowed_drop).is_empty()
+    row = rows[1 + turn]
+    expect row.starts_with("s{index},c{cable},{watts},{if fits { "accepted" } else { "refused" }},")
+    cells = row.split(',').list()
+    town.expect_spare(allowed_drop, cable, number(cells[4]), "{cells[5]} {cells[6]}")
+    if fits { town = town.with_charger(cable, watts) }
+  }
+}
+
+test "the decisions are the plain model's" (seed: u32) with scenarios {
+  with_tool(() => expect_model_decisions(seed))
 }
 
 const peaks_csv = """
@@ -31,20 +116,20 @@ const peaks_csv = """
 
 test "it reports each cable's peak" with scenarios {
   with_tool(() => {
-    expect run_command("cables demand") == CommandResult { stdout: peaks_csv }
+    expect run_command("cables demand sites --by-cable").stdout == peaks_csv
   })
 }
 
 test "a byte-order mark, CR LF and blank lines change nothing" with scenarios {
   with_tool(() => {
     write_file("demand", "\u{feff}" + demand_csv.replace("\n", "\r\n\r\n") + "\r\n")
-    expect run_command("cables demand") == CommandResult { stdout: peaks_csv }
+    expect run_command("cables demand sites") == usual_result
   })
 }
 
 fn expect_refused(file: Str, contents: Str, message: Str) {
   write_file(file, contents)
-  expect run_command("cables demand")
+  expect run_command("cables demand sites")
     == CommandResult { exit_code: 1, stderr: "chargers: {file}: {message}\n" }
 }
 
@@ -76,8 +161,40 @@ test "damaged demand gives an error and no report" with scenarios {
 
 test "a bad file exits with 1, and a missing one with 2" with scenarios {
   with_tool(() => {
-    expect run_command("cables x")
+    expect run_command("cables x sites")
       == CommandResult { exit_code: 2, stderr: "chargers: x: no such file or folder\n" }
     expect_refused("cables", "cable,parent,limit_w,milliohms\n", "there are no cables")
+  })
+}
+
+test "a mistake in the sites gives an error and no report" with scenarios {
+  with_tool(() => {
+    expect_refused("sites", sites_csv + "\nshop,elm,1,1", `the site "shop" is listed twice`)
+    expect_refused(
+      "sites",
+      sites_csv + "\nx,ash,1,1",
+      `the site "x" is on a cable that isn't listed`,
+    )
+    expect_refused(
+      "sites",
+      sites_csv + "\nx,elm,0,1",
+      "watts: must be from 1 to 2000000000, on line 6",
+    )
+  })
+}
+
+test "an option that's out of range exits with 2" with scenarios {
+  option = each("--volts 0", "--volts 1000001", "--max-drop 100.01", "--max-drop -1")
+  with_tool(() => {
+    result = run_command("cables demand sites {option}")
+    expect result.exit_code == 2 and result.stdout == ""
+  })
+}
+
+test "a report that can't be written exits with 3" with scenarios {
+  with_tool(() => {
+    process = start_command("cables demand sites")
+    process.close_output()
+    expect process.wait_for_exit(1m) == 3
   })
 }

@@ -109,3 +109,24 @@ pub fn Town.peaks(self, network: Network) -> List<Peaks> {
   for watts in @demand { sweep.add(layout, watts) }
   sweep.finish(layout)
 }
+
+pub fn Town.cables_csv(self) -> Text {
+  var text = "cable,parent,limit_w,milliohms\n"
+  for cable, line in @lines {
+    parent = line.parent.map(parent => "c{parent}") else ""
+    milliohms = "{line.resistance / 1000}.{(line.resistance % 1000).zero_pad(3)}"
+    text.add("c{cable},{parent},{line.limit},{milliohms}\n")
+  }
+
+  text
+}
+
+// The first quarter hour starts at the epoch.
+pub fn Town.demand_csv(self) -> Text {
+  var text = "time,{@homes.map(home => "c{home}").join(",")}\n"
+  for quarter, row in @demand {
+    text.add("{Moment.epoch() + 15m * quarter},{row.map(watts => "{watts}").join(",")}\n")
+  }
+
+  text
+}

@@ -2,20 +2,75 @@
 import csv
 import time
 import ./demand { Demand }
+import ./grid { Limit, Spare }
 import ./network { Network }
+import ./plan { Decision }
+
+const spare_columns: List<Text> = ["spare_w", "limiting_cable", "limit", "limit_time"]
+
+pub fn sites(network: Network, demand: Demand, decisions: [Decision]) -> Text {
+  var out = csv.Writer.for_programs(',', line_ending: :lf)
+  own_columns: List<Text> = ["site", "cable", "watts", "decision"]
+  out.write_row(own_columns + spare_columns)
+  for decision in decisions {
+    own_cells: List<Text> = [
+      decision.site.name,
+      network.cables[decision.site.cable].name,
+      "{decision.site.watts}",
+      if decision.is_accepted { "accepted" } else { "refused" },
+    ]
+
+    out.write_row(own_cells + spare_cells(network, demand, decision.spare))
+  }
+
+  out.take_text()
+}
 
 pub fn cables(network: Network, demand: Demand) -> Text {
   var out = csv.Writer.for_programs(',', line_ending: :lf)
   out.write_row(["cable", "limit_w", "peak_w", "peak_time"])
   for position, cable in network.cables {
     peak = demand.peaks[position].load
-    out.write_row([
-      cable.name,
-      "{cable.limit}",
-      "{peak.value}",
-      "{time.Timestamp.of(demand.time_of(peak.quarter))}",
-    ])
+    out.write_row([cable.name, "{cable.limit}", "{peak.value}", time_text(demand, peak.quarter)])
   }
 
   out.take_text()
+}
+
+// Returns the lines for standard error. The span shows at a glance if the demand file was cut
+// short.
+pub fn summary(
+  network: Network,
+  demand: Demand,
+  decisions: [Decision],
+  broken: [Limit],
+) -> List<Text> {
+  var lines = broken.map(limit => {
+    place = "the {limit.kind.name} limit of \"{network.cables[limit.cable].name}\""
+    "no site can be accepted: households alone break {place} at {limit_time(demand, limit)}"
+  })
+
+  accepted = decisions.count(decision => decision.is_accepted)
+  span = "{demand.quarters.with_noun("quarter hour", "quarter hours")} from {time_text(demand, 0)}"
+  lines.push("accepted {accepted} of {decisions.size.with_noun("site", "sites")}, against {span}")
+  lines
+}
+
+fn spare_cells(network: Network, demand: Demand, spare: Spare) -> List<Text> {
+  limit = spare.limit
+  ["{spare.watts}", network.cables[limit.cable].name, limit.kind.name, limit_time(demand, limit)]
+}
+
+// The first quarter hour in which the limit is at its tightest.
+fn limit_time(demand: Demand, limit: Limit) -> Text {
+  peaks = demand.peaks[limit.cable]
+  time_text(demand, match limit.kind {
+    :load => peaks.load.quarter
+    :export => peaks.export.quarter
+    :voltage => peaks.drop.quarter
+  })
+}
+
+fn time_text(demand: Demand, quarter: Size) -> Text {
+  "{time.Timestamp.of(demand.time_of(quarter))}"
 }

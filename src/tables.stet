@@ -1,16 +1,21 @@
 // Reads the small CSV files.
 import csv
-import ./network { Listing, Network, Watts, max_watts }
+import ./network { Listing, Network, max_watts }
+import ./plan { Site }
 
 // A mistake in an input file. The message has no file name, which the caller adds.
 pub data BadInput { message: Text }
 
 type Name = Text where not it.is_blank(), "can't be blank"
 type Rating = Int where 0 <= it <= max_watts, "must be from 0 to 2000000000"
+type Power = Int where 1 <= it <= max_watts, "must be from 1 to 2000000000"
 type Milliohms = Decimal(3) where 0 <= it <= 2_000_000, "must be from 0 to 2000000"
 
 data CableRow { cable: Name, parent: Text?, limit_w: Rating, milliohms: Milliohms }
 CableRow is csv.Csv
+
+data SiteRow { site: Name, cable: Name, watts: Power, priority: Int }
+SiteRow is csv.Csv
 
 pub fn read_network(text: Str) -> Network {
   rows = csv.decode<CableRow>(text, ',') catch e { fail BadInput { message: "{e}" } }
@@ -26,4 +31,22 @@ pub fn read_network(text: Str) -> Network {
   Network.new(listings) catch e {
     fail BadInput { message: "the cable \"{e.name}\" {e.flaw.message}" }
   }
+}
+
+pub fn read_sites(text: Str, network: Network) -> List<Site> {
+  rows = csv.decode<SiteRow>(text, ',') catch e { fail BadInput { message: "{e}" } }
+  var names = Set<Text>(), sites = List<Site>()
+  for row in rows {
+    if names.has(row.site) {
+      fail BadInput { message: "the site \"{row.site}\" is listed twice" }
+    }
+
+    names.add(row.site)
+    cable = network.position_of(row.cable)
+      else fail BadInput { message: "the site \"{row.site}\" is on a cable that isn't listed" }
+
+    sites.push(Site { name: row.site, cable, watts: row.watts, priority: row.priority })
+  }
+
+  sites
 }
