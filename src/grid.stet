@@ -86,6 +86,24 @@ pub fn Grid.spare_at(self, base: Baseline, position: Size) -> Spare {
   @descend(base, position, above).spare
 }
 
+// Returns `spare_at` for every cable, in one pass.
+pub fn Grid.spare_everywhere(self, base: Baseline) -> List<Spare> {
+  if @broken.first() is some(limit) {
+    return List.filled(base.cables.size, Spare { watts: 0, limit })
+  }
+
+  var descents = List<Descent>()
+  for position, cable in base.cables {
+    above = cable.parent.map(parent => descents[parent])
+    descents.push(@descend(base, position, above))
+  }
+
+  descents.map(descent => descent.spare)
+}
+
+// Returns the watts of the chargers beneath the cable at `position`.
+pub fn Grid.chargers_on(self, position: Size) -> Int { @branches[position].chargers }
+
 fn Grid.descend(self, base: Baseline, position: Size, above: Descent?) -> Descent {
   cable = base.cables[position]
   branch = @branches[position]

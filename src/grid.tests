@@ -13,6 +13,8 @@ test "spare capacity is exact everywhere, as chargers are connected" (seed: u32)
   expect grid.broken.size == town.broken(allowed_drop).size
 
   for _ in 0..5 {
+    expect grid.spare_everywhere(base)
+      == List.filled_by(town.lines.size, position => grid.spare_at(base, position))
     for cable in 0..town.lines.size {
       spare = grid.spare_at(base, model.position(network, cable))
       limit = "{network.cables[spare.limit.cable].name} {spare.limit.kind.name}"

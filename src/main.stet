@@ -50,7 +50,7 @@ fn run(options: Options) {
   decisions = plan.decide(base, sites, edit grid)
 
   text = if options.by_cable {
-    report.cables(network, year)
+    report.cables(network, year, supply, base, grid)
   } else {
     report.sites(network, year, decisions)
   }

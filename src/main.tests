@@ -107,14 +107,14 @@ test "the decisions are the plain model's" (seed: u32) with scenarios {
 }
 
 const peaks_csv = """
-  cable,limit_w,peak_w,peak_time
-  main,100000,12000,2026-10-25T01:00:00Z
-  elm,30000,8000,2026-10-25T00:45:00Z
-  oak,60000,9000,2026-10-25T01:00:00Z
+  cable,limit_w,peak_w,peak_time,peak_drop_v,chargers_w,spare_w,limiting_cable,limit,limit_time
+  main,100000,12000,2026-10-25T01:00:00Z,0.300,33000,55000,main,load,2026-10-25T01:00:00Z
+  elm,30000,8000,2026-10-25T00:45:00Z,1.225,22000,0,elm,load,2026-10-25T00:45:00Z
+  oak,60000,9000,2026-10-25T01:00:00Z,4.800,11000,24523,oak,voltage,2026-10-25T01:00:00Z
 
   """
 
-test "it reports each cable's peak" with scenarios {
+test "it reports each cable's peak, and the room that's left on it" with scenarios {
   with_tool(() => {
     expect run_command("cables demand sites --by-cable").stdout == peaks_csv
   })

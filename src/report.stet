@@ -2,9 +2,10 @@
 import csv
 import time
 import ./demand { Demand }
-import ./grid { Limit, Spare }
+import ./grid { Baseline, Grid, Limit, Spare }
 import ./network { Network }
 import ./plan { Decision }
+import ./supply { Supply }
 
 const spare_columns: List<Text> = ["spare_w", "limiting_cable", "limit", "limit_time"]
 
@@ -26,12 +27,30 @@ pub fn sites(network: Network, demand: Demand, decisions: [Decision]) -> Text {
   out.take_text()
 }
 
-pub fn cables(network: Network, demand: Demand) -> Text {
+// The peaks are the households' alone. The spare capacity is what the accepted sites have left.
+pub fn cables(
+  network: Network,
+  demand: Demand,
+  supply: Supply,
+  base: Baseline,
+  grid: Grid,
+) -> Text {
   var out = csv.Writer.for_programs(',', line_ending: :lf)
-  out.write_row(["cable", "limit_w", "peak_w", "peak_time"])
-  for position, cable in network.cables {
-    peak = demand.peaks[position].load
-    out.write_row([cable.name, "{cable.limit}", "{peak.value}", time_text(demand, peak.quarter)])
+  own_columns: List<Text> = ["cable", "limit_w", "peak_w", "peak_time", "peak_drop_v", "chargers_w"]
+  out.write_row(own_columns + spare_columns)
+  for position, spare in grid.spare_everywhere(base) {
+    cable = network.cables[position]
+    peaks = demand.peaks[position]
+    own_cells: List<Text> = [
+      cable.name,
+      "{cable.limit}",
+      "{peaks.load.value}",
+      time_text(demand, peaks.load.quarter),
+      "{supply.drop_in_volts(peaks.drop.value)}",
+      "{grid.chargers_on(position)}",
+    ]
+
+    out.write_row(own_cells + spare_cells(network, demand, spare))
   }
 
   out.take_text()
