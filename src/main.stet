@@ -1,8 +1,9 @@
 // The command: reads the files that it's given, and prints a report.
 import cli
+import cores
 import io
 import system
-import ./demand
+import ./demand { Cutting }
 import ./grid { Baseline, Grid }
 import ./plan
 import ./report
@@ -17,7 +18,10 @@ data Options {
   volts: Volts = 400,     // the nominal voltage
   max_drop: Percent = 6,  // the greatest voltage drop, in percent
   by_cable: Bool,         // report on each cable instead of each site
+  threads: Threads?,      // use at most N threads
 }
+
+type Threads = Int where it >= 1, "must be at least 1"
 
 Options is cli.Cli {
   cables as "CABLES",
@@ -42,7 +46,11 @@ fn reading<T: Owned>(file: cli.File, work: fn(Path) -> T fails BadInput | io.Err
 fn run(options: Options) {
   network = reading(options.cables, path => tables.read_network(io.read_text(path)))
   sites = reading(options.sites, path => tables.read_sites(io.read_text(path), network))
-  year = reading(options.demand, path => demand.read_file(path, network))
+
+  // Having a few parts for each thread keeps them all busy if one is slowed.
+  if options.threads is some(threads) { cores.at_most(threads) }
+  cutting = Cutting { parts: 4 * cores.count() }
+  year = reading(options.demand, path => demand.read_file(path, network, cutting))
 
   supply = Supply { volts: options.volts, max_drop: options.max_drop }
   base = Baseline { cables: network.cables, peaks: year.peaks, allowed_drop: supply.allowed_drop() }

@@ -184,7 +184,7 @@ test "a mistake in the sites gives an error and no report" with scenarios {
 }
 
 test "an option that's out of range exits with 2" with scenarios {
-  option = each("--volts 0", "--volts 1000001", "--max-drop 100.01", "--max-drop -1")
+  option = each("--volts 0", "--volts 1000001", "--max-drop 100.01", "--max-drop -1", "--threads 0")
   with_tool(() => {
     result = run_command("cables demand sites {option}")
     expect result.exit_code == 2 and result.stdout == ""

@@ -16,3 +16,10 @@ pub data Peaks {
 pub fn Peak.note(edit self, value: Int, quarter: Size) {
   if value > @value { self = Peak { value, quarter } }
 }
+
+// Takes account of a later run, which starts `offset` quarter hours after this one does.
+pub fn Peaks.include(edit self, later: Peaks, offset: Size) {
+  @load.note(later.load.value, offset + later.load.quarter)
+  @export.note(later.export.value, offset + later.export.quarter)
+  @drop.note(later.drop.value, offset + later.drop.quarter)
+}

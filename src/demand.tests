@@ -1,0 +1,66 @@
+import random
+import system { FakeDisk }
+import ./model
+
+with Fs, Disk, FileInfo, FileControl = FakeDisk.new()
+
+type Outcome = accepted(Demand) | refused(Text)
+
+fn outcome(network: Network, cutting: Cutting) -> Outcome {
+  :accepted(read_file("demand", network, cutting) catch BadInput(e) { return :refused(e.message) })
+}
+
+// Small enough that cuts and reads end inside lines, and between a CR and its LF.
+fn random_cutting(edit rng: random.Rng) -> Cutting {
+  Cutting {
+    parts: 1 + rng.below(if rng.below(2) == 0 { 6 } else { 60 }),
+    buffer_bytes: 1 + rng.below(200),
+  }
+}
+
+test "however the file is cut, the peaks are those of one sweep" (seed: u32) {
+  var rng = random.new(seed)
+  town = model.random_town(edit rng, 40)
+  network = town.network()
+  ending = ["\n", "\r\n", "\n\n\r\n"][rng.below(3)]
+  text = town.demand_csv().trim_end().replace("\n", ending)
+    + if rng.below(2) == 0 { ending } else { "" }
+  io.save("demand", text)
+
+  expect read_file("demand", network, random_cutting(edit rng))
+    == Demand { start: Moment.epoch(), quarters: town.demand.size, peaks: town.peaks(network) }
+}
+
+test "however a damaged file is cut, the outcome is the same" (seed: u32) {
+  var rng = random.new(seed)
+  town = model.random_town(edit rng, 12)
+  network = town.network()
+  var bytes = town.demand_csv().into_bytes()
+  for _ in 0..1 + rng.below(3) {
+    damage = "\n\r,\"-19x\0".bytes
+    at = rng.below(bytes.size)
+    if rng.below(4) == 0 {
+      _ = bytes.remove(at)
+    } else {
+      bytes[at] = damage[rng.below(damage.size)]
+    }
+  }
+
+  io.save("demand", bytes)
+  expect outcome(network, random_cutting(edit rng)) == outcome(network, Cutting { parts: 1 })
+}
+
+test "a missing quarter hour is found wherever the cuts fall" {
+  town = model.Town {
+    lines: [model.Line { parent: none, limit: 1, resistance: 1 }],
+    homes: [0],
+    demand: List.filled(6, [1]),
+  }
+
+  missing = each(2..6)
+  var lines = town.demand_csv().lines().map(line => "{line}")
+  _ = lines.remove(missing)
+  io.save("demand", lines.join("\n"))
+  expect outcome(town.network(), Cutting { parts: each(1, 2, 3, 5, 200), buffer_bytes: 8 })
+    == :refused("the time isn't 15 minutes after the previous row's, on line {missing + 1}")
+}

@@ -1,0 +1,89 @@
+// A run of whole lines from the demand file. Each is swept by itself, and then they're joined.
+import ./peaks { Peaks }
+import ./rows
+import ./sweep { Layout, Sweep }
+
+pub const quarter_hour = 15m
+
+// Lines are counted from 1 at the start of the stretch.
+pub data Opening { time: Moment, line: Size }
+pub data Mistake { message: Text, line: Size }
+
+pub data Stretch {
+  lines: Size = 0,
+  quarters: Size = 0,
+  opening: Opening? = none,  // Its first quarter hour.
+  mistake: Mistake? = none,  // The first one, after which nothing more is read.
+  peaks: List<Peaks> = [],   // Empty if there are no quarter hours.
+}
+
+// Joins on the stretch that comes next in the file. The result is what one sweep over both would
+// have found, down to which mistake is the first, so it can't matter where the file was cut.
+pub fn Stretch.append(edit self, take next: Stretch) {
+  if @mistake is not none { return }
+
+  if next.opening is some(opening) {
+    if not @is_due(opening.time) {
+      @mistake = Mistake { message: out_of_step, line: @lines + opening.line }
+      return
+    }
+
+    if @opening is none {
+      @opening = Opening { time: opening.time, line: @lines + opening.line }
+      @peaks = take next.peaks
+    } else {
+      for position, later in next.peaks { @peaks[position].include(later, @quarters) }
+    }
+  }
+
+  @mistake = next.mistake.map(mistake => Mistake { ..mistake, line: @lines + mistake.line })
+  @lines += next.lines
+  @quarters += next.quarters
+}
+
+const out_of_step = "the time isn't 15 minutes after the previous row's"
+
+// Says whether `time` can be the next quarter hour.
+fn Stretch.is_due(self, time: Moment) -> Bool {
+  opening = @opening else return true
+  time == opening.time + quarter_hour * @quarters
+}
+
+// A stretch that's still being read.
+pub type Builder { stretch: Stretch, sweep: Sweep, watts: List<i32> }
+
+pub fn Builder.new(layout: Layout) -> Builder {
+  Builder {
+    stretch: Stretch {},
+    sweep: Sweep.new(layout),
+    watts: List.filled(layout.homes.size, i32(0)),
+  }
+}
+
+// Takes the next line, without its ending. After it returns false, only call `finish`.
+pub fn Builder.add_line(edit self, layout: Layout, line: [u8]) -> Bool {
+  @stretch.lines += 1
+  if line.is_empty() { return true }
+
+  time = rows.parse_row(line, edit @watts) catch e { return @stop(e.message) }
+  if not sweep.is_in_range(@watts) {
+    return @stop("the households' demand and export add up to more than 2 GW")
+  }
+
+  if not @stretch.is_due(time) { return @stop(out_of_step) }
+
+  if @stretch.opening is none { @stretch.opening = Opening { time, line: @stretch.lines } }
+  @stretch.quarters += 1
+  @sweep.add(layout, @watts)
+  true
+}
+
+fn Builder.stop(edit self, message: Str) -> Bool {
+  @stretch.mistake = Mistake { message, line: @stretch.lines }
+  false
+}
+
+pub fn Builder.finish(take self, layout: Layout) -> Stretch {
+  Builder { stretch, sweep: sweeper, .. } = take self
+  if stretch.quarters == 0 { stretch } else { Stretch { ..stretch, peaks: sweeper.finish(layout) } }
+}
