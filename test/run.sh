@@ -1,5 +1,0 @@
-#!/bin/sh
-# Tries the built program, $PROGRAM.
-set -e
-
-"$PROGRAM" --help | grep -q usage

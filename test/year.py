@@ -1,0 +1,122 @@
+#!/usr/bin/env python3
+"""Runs a whole year through $PROGRAM at several thread counts, and checks it against plain sums.
+
+    year.py [HOUSEHOLDS]
+
+It writes cables.csv, demand.csv and sites.csv in the current folder. The demand takes about
+140 KB for each household.
+"""
+import csv
+import datetime
+import os
+import random
+import subprocess
+import sys
+import time
+
+HOUSEHOLDS = int(sys.argv[1]) if len(sys.argv) > 1 else 1000
+QUARTERS = 365 * 96
+ALLOWED_DROP = 400 * 400 * 6 * 1_000_000 // 100
+rng = random.Random(1)
+
+
+def time_of(quarter):
+    start = datetime.datetime(2026, 1, 1) + datetime.timedelta(minutes=15 * quarter)
+    return start.isoformat() + "Z"
+
+
+# A cable for each household, and a substation for every 100. Parents come before their children.
+parents = [None if c % 100 == 0 else c - rng.randint(1, min(c % 100, 8)) for c in range(HOUSEHOLDS)]
+microohms = [rng.randint(500, 9000) for _ in parents]
+homes = rng.sample(range(HOUSEHOLDS), HOUSEHOLDS)
+
+# The year is drawn from a few patterns, so that Python can sum them all. Each of the heavier ones
+# comes just once, so a quarter hour that the program skipped is likely to be missed in a peak.
+patterns = [
+    [rng.randint(-3000, 0) if rng.random() < 0.05 else int(rng.expovariate(1 / mean)) for _ in homes]
+    for mean in [400] * 100 + [900] * 100
+]
+year = [rng.randrange(100) for _ in range(QUARTERS)]
+for pattern, quarter in enumerate([0, QUARTERS - 1] + rng.sample(range(1, QUARTERS - 1), 98), 100):
+    year[quarter] = pattern
+
+
+def loads_and_drops(placed):
+    loads, drops = [0] * len(parents), []
+    for cable, watts in placed:
+        loads[cable] += watts
+    for cable in reversed(range(len(parents))):
+        if parents[cable] is not None:
+            loads[parents[cable]] += loads[cable]
+    for cable, parent in enumerate(parents):
+        drops.append((0 if parent is None else drops[parent]) + loads[cable] * microohms[cable])
+    return loads, drops
+
+
+loads, drops = zip(*(loads_and_drops(zip(homes, pattern)) for pattern in patterns))
+first_quarter = [year.index(pattern) for pattern in range(len(patterns))]
+peaks = [max(zip(values, first_quarter), key=lambda p: (p[0], -p[1])) for values in zip(*loads)]
+peak_drops = [max(values) for values in zip(*drops)]
+limits = [peak + rng.randint(40_000, 400_000) for peak, _ in peaks]
+sites = [
+    (f"s{i}", rng.randrange(HOUSEHOLDS), rng.choice([7400, 11000, 22000, 50000]), rng.randrange(9))
+    for i in range(min(HOUSEHOLDS // 5, 500))
+]
+
+with open("cables.csv", "w") as out:
+    out.write("cable,parent,limit_w,milliohms\n")
+    for cable, parent in enumerate(parents):
+        above = "" if parent is None else f"c{parent}"
+        out.write(f"c{cable},{above},{limits[cable]},{microohms[cable] / 1000:.3f}\n")
+with open("sites.csv", "w") as out:
+    out.write("site,cable,watts,priority\n")
+    out.writelines(f"{name},c{cable},{watts},{priority}\n" for name, cable, watts, priority in sites)
+with open("demand.csv", "w") as out:
+    out.write("time," + ",".join(f"c{home}" for home in homes) + "\n")
+    texts = [",".join(map(str, pattern)) for pattern in patterns]
+    out.writelines(f"{time_of(quarter)},{texts[pattern]}\n" for quarter, pattern in enumerate(year))
+
+
+def report(*options):
+    """Returns the rows of a report, which has to be the same at every thread count."""
+    outputs = set()
+    for threads in ["1", "2", "3", "4", "7", "16"]:
+        command = [os.environ["PROGRAM"], "cables.csv", "demand.csv", "sites.csv", "--threads", threads]
+        started = time.monotonic()
+        done = subprocess.run(
+            command + list(options), env={**os.environ, "STET_CORES": threads}, capture_output=True, text=True
+        )
+        assert done.returncode == 0 and f"{QUARTERS} quarter hours" in done.stderr.replace(",", ""), done.stderr
+        print(f"--threads {threads}: {time.monotonic() - started:.2f} s")
+        outputs.add(done.stdout)
+    assert len(outputs) == 1, "the thread count changed the report"
+    return list(csv.DictReader(outputs.pop().splitlines()))
+
+
+def broken(chargers):
+    added_loads, added_drops = loads_and_drops(chargers)
+    return {
+        (f"c{cable}", kind)
+        for cable, limit in enumerate(limits)
+        for kind, is_broken in [
+            ("load", peaks[cable][0] + added_loads[cable] > limit),
+            ("voltage", peak_drops[cable] + added_drops[cable] > ALLOWED_DROP),
+        ]
+        if is_broken
+    }
+
+
+rows, accepted = report(), []
+assert len(rows) == len(sites)
+for row, (name, cable, watts, _) in zip(rows, sorted(sites, key=lambda site: site[3])):
+    spare = int(row["spare_w"])
+    assert row["site"] == name, row
+    assert not broken(accepted + [(cable, spare)]), row
+    assert (row["limiting_cable"], row["limit"]) in broken(accepted + [(cable, spare + 1)]), row
+    assert row["decision"] == ("accepted" if watts <= spare else "refused"), row
+    if watts <= spare:
+        accepted.append((cable, watts))
+assert 0 < len(accepted) < len(sites) and {row["limit"] for row in rows} == {"load", "voltage"}
+
+found = {row["cable"]: (int(row["peak_w"]), row["peak_time"]) for row in report("--by-cable")}
+assert found == {f"c{cable}": (peak, time_of(quarter)) for cable, (peak, quarter) in enumerate(peaks)}
