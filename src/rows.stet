@@ -1,6 +1,7 @@
 // Parses the lines of the demand file.
 import csv
 import time
+import ./cells { Parser }
 import ./network { Network, max_watts }
 
 // A mistake in one line. The caller knows which line that is.
@@ -19,7 +20,17 @@ pub fn parse_header(line: [u8], network: Network) -> List<Size> {
 }
 
 // Fills `watts` with each household's demand, and returns when the quarter hour starts.
-pub fn parse_row(line: [u8], edit watts: [i32]) -> Moment {
+pub fn parse_row(line: [u8], edit watts: [i32], edit parser: Parser) -> Moment {
+  (first, rest) = line.cut(',')
+  if rest is not none and time.parse(first) is some(start) {
+    if parser.parse(line, first.size + 1, edit watts) { return start }
+  }
+
+  parse_row_plainly(line, edit watts)
+}
+
+// Reads any row that CSV allows, and says what's wrong with any other.
+fn parse_row_plainly(line: [u8], edit watts: [i32]) -> Moment {
   cells = cells_of(line)
   if cells.size != watts.size + 1 {
     fail BadRow { message: "expected {watts.size + 1} cells, but found {cells.size}" }

@@ -1,8 +1,8 @@
 import ./network { Listing }
 
 fn watts_of(line: [u8], households: Size) -> List<i32> {
-  var watts = List.filled(households, i32(0))
-  _ = parse_row(line, edit watts)
+  var watts = List.filled(households, i32(0)), parser = Parser.new(households)
+  _ = parse_row(line, edit watts, edit parser)
   watts
 }
 

@@ -1,4 +1,5 @@
 // A run of whole lines from the demand file. Each is swept by itself, and then they're joined.
+import ./cells { Parser }
 import ./peaks { Peaks }
 import ./rows
 import ./sweep { Layout, Sweep }
@@ -50,12 +51,13 @@ fn Stretch.is_due(self, time: Moment) -> Bool {
 }
 
 // A stretch that's still being read.
-pub type Builder { stretch: Stretch, sweep: Sweep, watts: List<i32> }
+pub type Builder { stretch: Stretch, sweep: Sweep, parser: Parser, watts: List<i32> }
 
 pub fn Builder.new(layout: Layout) -> Builder {
   Builder {
     stretch: Stretch {},
     sweep: Sweep.new(layout),
+    parser: Parser.new(layout.homes.size),
     watts: List.filled(layout.homes.size, i32(0)),
   }
 }
@@ -65,7 +67,7 @@ pub fn Builder.add_line(edit self, layout: Layout, line: [u8]) -> Bool {
   @stretch.lines += 1
   if line.is_empty() { return true }
 
-  time = rows.parse_row(line, edit @watts) catch e { return @stop(e.message) }
+  time = rows.parse_row(line, edit @watts, edit @parser) catch e { return @stop(e.message) }
   if not sweep.is_in_range(@watts) {
     return @stop("the households' demand and export add up to more than 2 GW")
   }
