@@ -17,7 +17,8 @@ pub data Listing { name: Text, parent: Text?, limit: Watts, resistance: Microohm
 pub data Cable {
   name: Text,
   parent: Size?,
-  end: Size,  // The position just after the last cable beneath this one.
+  depth: Size,  // How many cables lie between this one and the substation.
+  end: Size,    // The position just after the last cable beneath this one.
   limit: Watts,
   resistance: Microohms,
   path_resistance: Microohms,  // From the substation to this cable's far end.
@@ -84,13 +85,18 @@ fn children_of(listings: [Listing]) -> List<List<Size>> {
 
 // Returns the cable that comes after `placed`, with nothing beneath it yet.
 fn place(listing: Listing, parent: Size?, placed: [Cable]) -> Cable {
-  upstream = if parent is some(position) { placed[position].path_resistance } else { 0 }
+  (depth, upstream) = match parent {
+    some(position) => (placed[position].depth + 1, placed[position].path_resistance)
+    none => (0, 0)
+  }
+
   path_resistance = Microohms.of(upstream + listing.resistance)
     else fail BadCable { name: listing.name, flaw: :too_far }
 
   Cable {
     name: listing.name,
     parent,
+    depth,
     end: placed.size + 1,
     limit: listing.limit,
     resistance: listing.resistance,

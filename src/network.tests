@@ -23,8 +23,8 @@ test "a cable's range holds exactly the cables beneath it" (parents: List<u8>, s
   expect network.cables.size == listings.size
   for top, cable in network.cables {
     expect network.position_of(cable.name) == top
-    expect cable.path_resistance
-      == listings.count(above => is_beneath(listings, cable.name, above.name))
+    path_size = listings.count(above => is_beneath(listings, cable.name, above.name))
+    expect cable.path_resistance == path_size and cable.depth == path_size - 1
     for position, other in network.cables {
       expect (top <= position < cable.end) == is_beneath(listings, other.name, cable.name)
     }

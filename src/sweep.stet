@@ -15,7 +15,7 @@ pub type Sweep {
   filled: Size = 0,  // How many of the block's rows are waiting to be summed.
   swept: Size = 0,   // How many quarter hours came before the block.
   sums: List<Loads>,
-  leaving: List<Drops>,
+  drops: List<Drops>,
   peaks: List<Peaks>,
 }
 
@@ -23,10 +23,11 @@ pub type Sweep {
 pub data Layout { cables: [Cable], homes: [Size] }
 
 pub fn Sweep.new(layout: Layout) -> Sweep {
+  deepest = layout.cables.max_by(cable => cable.depth)?.depth else 0
   Sweep {
     block: List.filled(lanes * layout.homes.size, i32(0)),
     sums: List.filled(layout.cables.size + 1, [i32(0); lanes]),
-    leaving: List.filled(layout.cables.size + 1, [0; lanes]),
+    drops: List.filled(deepest + 2, [0; lanes]),
     peaks: List.filled(layout.cables.size, Peaks {}),
   }
 }
@@ -56,7 +57,7 @@ pub fn Sweep.finish(take self, layout: Layout) -> List<Peaks> {
 fn Sweep.sum_block(edit self, layout: Layout) {
   place_households(@block, layout.homes, edit @sums)
   accumulate(edit @sums)
-  walk(layout.cables, @sums, edit @leaving, edit @peaks, @swept, @filled)
+  walk(layout.cables, @sums, edit @drops, edit @peaks, @swept, @filled)
   @swept += @filled
   @filled = 0
 }
@@ -86,30 +87,25 @@ simd fn accumulate(edit sums: [Loads]) {
 // Works out every load and drop, and notes those of the first `filled` lanes in `peaks`.
 //
 // A load is the difference of the prefix sums at the two ends of the cable's range. The drop is a
-// second prefix sum: a cable's own drop joins it where the tour enters the cable, and is put in
-// `leaving` to be taken out again where the tour leaves.
+// second prefix sum, which adds a cable's own drop as the tour enters it, and takes that out as the
+// tour leaves. Leaving only restores an earlier value, so `drops` keeps one for each depth instead.
+// `drops[0]` is the substation's, and stays 0.
 simd fn walk(
   cables: [Cable],
   sums: [Loads],
-  edit leaving: [Drops],
+  edit drops: [Drops],
   edit peaks: [Peaks],
   first_quarter: Size,
   filled: Size,
 ) {
-  require sums.size == cables.size + 1, leaving.size == sums.size, peaks.size == cables.size
+  require sums.size == cables.size + 1, peaks.size == cables.size
   require filled <= lanes
 
-  leaving.fill([0; lanes])
-  var drop = [0; lanes]
   for position, cable in cables {
-    var load = [i32(0); lanes], own_drop = [0; lanes]
+    var load = [i32(0); lanes], drop = drops[cable.depth]
     for lane in 0..lanes { load[lane] = sums[cable.end][lane] - sums[position][lane] }
-    for lane in 0..lanes { own_drop[lane] = Int(load[lane]) * cable.resistance }
-    for lane in 0..lanes {
-      drop[lane] = drop[lane] - leaving[position][lane] + own_drop[lane]
-    }
-
-    for lane in 0..lanes { leaving[cable.end][lane] += own_drop[lane] }
+    for lane in 0..lanes { drop[lane] += Int(load[lane]) * cable.resistance }
+    drops[cable.depth + 1] = drop
 
     edit peak = peaks[position]
     for lane in 0..filled {
