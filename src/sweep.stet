@@ -2,6 +2,8 @@
 //
 // Quarter hours are gathered into blocks, and a block's prefix sums run side by side, with one
 // quarter hour in each vector lane. All the arithmetic is on whole numbers.
+part sweep_proofs
+
 import ./network { Cable, max_watts }
 import ./peaks { Peaks }
 
@@ -55,19 +57,85 @@ pub fn Sweep.finish(take self, layout: Layout) -> List<Peaks> {
 }
 
 fn Sweep.sum_block(edit self, layout: Layout) {
-  place_households(@block, layout.homes, edit @sums)
-  accumulate(edit @sums)
+  // Each cable's peak load takes in exactly the demand in its range, in each waiting quarter hour.
+  claim every position, cable in layout.cables {
+    if position <= cable.end <= layout.cables.size {
+      @peaks[position].load.value == greatest_demand(
+        (old @peaks)[position].load.value,
+        old @filled,
+        old @block,
+        layout.homes,
+        position,
+        cable.end,
+      )
+    }
+  }
+
+  prefix_sums(@block, layout.homes, edit @sums)
   walk(layout.cables, @sums, edit @drops, edit @peaks, @swept, @filled)
+
+  prove every position, cable in layout.cables {
+    if position <= cable.end <= layout.cables.size {
+      @peaks[position].load.value == greatest_demand(
+        (old @peaks)[position].load.value,
+        @filled,
+        @block,
+        layout.homes,
+        position,
+        cable.end,
+      )
+    }
+  } by {
+    greatest_agree(
+      (old @peaks)[position].load.value,
+      @filled,
+      @block,
+      layout.homes,
+      @sums,
+      position,
+      cable.end,
+    )
+  }
+
   @swept += @filled
   @filled = 0
+}
+
+// Fills `sums` so that the difference between two items is the demand between those positions.
+fn prefix_sums(block: [i32], homes: [Size], edit sums: [Loads]) {
+  claim are_prefix_sums(block, homes, sums)
+
+  place_households(block, homes, edit sums)
+  accumulate(edit sums)
+
+  prove every lane in 0..lanes {
+    every from in 0..sums.size {
+      every to in from..sums.size {
+        sums[to][lane] - sums[from][lane] == demand_between(block, homes, lane, from, to)
+      }
+    }
+  } by {
+    telescope(block, homes, sums, lane, from, to)
+  }
 }
 
 // Sets `sums[position + 1]` to the demand at the far end of the cable at that position.
 simd fn place_households(block: [i32], homes: [Size], edit sums: [Loads]) {
   require block.size == lanes * homes.size
+  claim every at in 0..sums.size {
+    every lane in 0..lanes {
+      sums[at][lane] == demand_between(block, homes, lane, at - 1, at)
+    }
+  }
 
   sums.fill([0; lanes])
   for household, position in homes {
+    invariant every at in 0..sums.size {
+      every lane in 0..lanes {
+        sums[at][lane] == demand_of_first(household, block, homes, lane, at - 1, at)
+      }
+    }
+
     var demand = [i32(0); lanes]
     for lane in 0..lanes { demand[lane] = block[lane * homes.size + household] }
     edit sum = sums[position + 1]
@@ -77,10 +145,20 @@ simd fn place_households(block: [i32], homes: [Size], edit sums: [Loads]) {
 
 // Replaces each item with its prefix sum.
 simd fn accumulate(edit sums: [Loads]) {
-  var total = [i32(0); lanes]
-  for edit sum in sums {
-    for lane in 0..lanes { total[lane] += sum[lane] }
-    sum = total
+  claim every at in 1..sums.size {
+    every lane in 0..lanes { sums[at][lane] == sums[at - 1][lane] + (old sums)[at][lane] }
+  }
+
+  for position in 1..sums.size {
+    invariant every at in 1..position {
+      every lane in 0..lanes { sums[at][lane] == sums[at - 1][lane] + (old sums)[at][lane] }
+    }
+
+    invariant every at in position..sums.size { sums[at] == (old sums)[at] }
+
+    var total = sums[position - 1]
+    for lane in 0..lanes { total[lane] += sums[position][lane] }
+    sums[position] = total
   }
 }
 
@@ -100,8 +178,19 @@ simd fn walk(
 ) {
   require sums.size == cables.size + 1, peaks.size == cables.size
   require filled <= lanes
+  claim every at in 0..cables.size {
+    peaks[at].load.value
+      == greatest_difference((old peaks)[at].load.value, sums, at, cables[at].end, filled)
+  }
 
   for position, cable in cables {
+    invariant every at in 0..position {
+      peaks[at].load.value
+        == greatest_difference((old peaks)[at].load.value, sums, at, cables[at].end, filled)
+    }
+
+    invariant every at in position..cables.size { peaks[at] == (old peaks)[at] }
+
     var load = [i32(0); lanes], drop = drops[cable.depth]
     for lane in 0..lanes { load[lane] = sums[cable.end][lane] - sums[position][lane] }
     for lane in 0..lanes { drop[lane] += Int(load[lane]) * cable.resistance }
@@ -109,6 +198,9 @@ simd fn walk(
 
     edit peak = peaks[position]
     for lane in 0..filled {
+      invariant peak.load.value
+        == greatest_difference((old peaks)[position].load.value, sums, position, cable.end, lane)
+
       peak.load.note(load[lane], first_quarter + lane)
       peak.export.note(-Int(load[lane]), first_quarter + lane)
       peak.drop.note(drop[lane], first_quarter + lane)
