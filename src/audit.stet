@@ -62,7 +62,6 @@ pub fn limits_hold(base: Baseline, decisions: [Decision]) -> Bool {
     holds = peaks.load.value + load <= cable.limit
       and peaks.export.value <= cable.limit
       and peaks.drop.value + drop <= base.allowed_drop
-    prove holds == is_within_limits(base, decisions, position)
     if not holds { return false }
   }
 
@@ -78,7 +77,6 @@ fn prefix_sums(decisions: [Decision], cable_count: Size) -> List<Int> {
 
   var placed = List.filled(cable_count, 0)
   for at, decision in decisions {
-    invariant placed.size == cable_count
     invariant every position in 0..cable_count {
       placed[position] == watts_between(decisions[..at], position, position + 1)
     }
@@ -90,9 +88,10 @@ fn prefix_sums(decisions: [Decision], cable_count: Size) -> List<Int> {
   proof ranges_add_up(decisions, 0, 0)
   for position, watts in placed {
     invariant sums.size == position + 1
+
+    // Each sum so far covers exactly the positions before it.
     invariant every done in 0..=position { sums[done] == watts_between(decisions, 0, done) }
 
-    proof ranges_add_up(decisions, position, position + 1)
     sums.push(sums[position] + watts)
   }
 

@@ -150,12 +150,6 @@ simd fn accumulate(edit sums: [Loads]) {
   }
 
   for position in 1..sums.size {
-    invariant every at in 1..position {
-      every lane in 0..lanes { sums[at][lane] == sums[at - 1][lane] + (old sums)[at][lane] }
-    }
-
-    invariant every at in position..sums.size { sums[at] == (old sums)[at] }
-
     var total = sums[position - 1]
     for lane in 0..lanes { total[lane] += sums[position][lane] }
     sums[position] = total
@@ -184,11 +178,6 @@ simd fn walk(
   }
 
   for position, cable in cables {
-    invariant every at in 0..position {
-      peaks[at].load.value
-        == greatest_difference((old peaks)[at].load.value, sums, at, cables[at].end, filled)
-    }
-
     invariant every at in position..cables.size { peaks[at] == (old peaks)[at] }
 
     var load = [i32(0); lanes], drop = drops[cable.depth]

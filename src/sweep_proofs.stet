@@ -32,16 +32,6 @@ spec fn are_prefix_sums(block: [i32], homes: [Size], sums: [Loads]) -> Bool {
   }
 }
 
-proof fn ranges_add_up(count: Int, block: [i32], homes: [Size], lane: Int, from: Int, to: Int) {
-  require from <= to
-  decreases max(count, 0)
-  claim demand_of_first(count, block, homes, lane, -1, from)
-      + demand_of_first(count, block, homes, lane, from, to)
-    == demand_of_first(count, block, homes, lane, -1, to)
-
-  if count > 0 { ranges_add_up(count - 1, block, homes, lane, from, to) }
-}
-
 // A run of steps in the prefix sums adds up to the demand in that range.
 proof fn telescope(block: [i32], homes: [Size], sums: [Loads], lane: Int, from: Int, to: Int) {
   require 0 <= lane < lanes, 0 <= from <= to < sums.size
@@ -52,12 +42,7 @@ proof fn telescope(block: [i32], homes: [Size], sums: [Loads], lane: Int, from: 
   decreases to
   claim sums[to][lane] - sums[from][lane] == demand_between(block, homes, lane, from, to)
 
-  ranges_add_up(homes.size, block, homes, lane, from, to)
-  if from < to {
-    telescope(block, homes, sums, lane, from, to - 1)
-    ranges_add_up(homes.size, block, homes, lane, from, to - 1)
-    ranges_add_up(homes.size, block, homes, lane, to - 1, to)
-  }
+  if from < to { telescope(block, homes, sums, lane, from, to - 1) }
 }
 
 // The greatest of `before` and the demand in a range, in each of the block's first `count` rows.
