@@ -20,6 +20,12 @@ pub data Cutting { parts: Size, buffer_bytes: Size = 256 << 10 }
 
 pub fn read_file(path: Path, network: Network, cutting: Cutting) -> Demand {
   file = io.open(path)
+  if file.stat().kind is not :file {
+    fail BadInput {
+      message: "the demand must be a regular file, so that threads can read it in parts",
+    }
+  }
+
   whole = file.fail_if_changed(() => read_stretches(file, network, cutting))
   if whole.mistake is some(mistake) {
     fail BadInput { message: "{mistake.message}, on line {mistake.line}" }

@@ -64,3 +64,23 @@ test "a missing quarter hour is found wherever the cuts fall" {
   expect outcome(town.network(), Cutting { parts: each(1, 2, 3, 5, 200), buffer_bytes: 8 })
     == :refused("the time isn't 15 minutes after the previous row's, on line {missing + 1}")
 }
+
+test "a failing disk gives an error, and never the peaks of part of the file" {
+  var rng = random.new(3)
+  town = model.random_town(edit rng, 20)
+  network = town.network()
+  io.save("demand", town.demand_csv())
+  expected = Demand {
+    start: Moment.epoch(),
+    quarters: town.demand.size,
+    peaks: town.peaks(network),
+  }
+
+  simulate(() => {
+    found = read_file("demand", network, Cutting { parts: 3, buffer_bytes: 64 }) catch io.Error(_) {
+      return
+    }
+
+    expect found == expected
+  })
+}

@@ -69,7 +69,7 @@ pub fn summary(
     "no site can be accepted: households alone break {place} at {limit_time(demand, limit)}"
   })
 
-  accepted = decisions.count(decision => decision.is_accepted)
+  accepted = decisions.count(decision => decision.is_accepted).with_commas()
   span = "{demand.quarters.with_noun("quarter hour", "quarter hours")} from {time_text(demand, 0)}"
   lines.push("accepted {accepted} of {decisions.size.with_noun("site", "sites")}, against {span}")
   lines
