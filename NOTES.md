@@ -19,3 +19,15 @@
 4. Sites are decided in priority order, and a site that fits beside the earlier ones is never refused.
 5. The spare capacity is exact: that many watts fit, and one more breaks the limit that's named.
 6. Damaged input, such as a missing quarter hour or a loop of cables, gives an error and no report.
+
+## Other rules
+- The demand may cover any number of quarter hours from one up. The summary says how many it read.
+- The demand has to be a regular file, not a pipe, and mustn't change while it's read.
+- Blank lines after a header are skipped. Extra columns in the cables and sites are ignored.
+- Names are matched exactly, including case and spaces. No two cables or two sites share one.
+- A load or a drop that's exactly at its limit is allowed.
+- A cable's limit also applies to export, with the chargers off.
+- If several limits leave the same spare capacity, one of them is named, the same on every run.
+- If households break several limits, every row names the first in the tour's order.
+- A peak that comes more than once is given its first time. Times are printed in UTC.
+- `--by-cable` lists each cable before those beneath it, and otherwise in the file's order.

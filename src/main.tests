@@ -198,3 +198,23 @@ test "a report that can't be written exits with 3" with scenarios {
     expect process.wait_for_exit(1m) == 3
   })
 }
+
+const example = embed "../example/"
+
+test "the README's example" with scenarios {
+  with_tool(() => {
+    for (name, contents) in example { write_file(name, contents) }
+    expect run_command("cables.csv demand.csv sites.csv") == CommandResult {
+      stdout: """
+        site,cable,watts,decision,spare_w,limiting_cable,limit,limit_time
+        surgery,elm-close,22000,accepted,24800,elm-close,load,2026-01-15T17:45:00Z
+        flats,elm-close,7400,refused,2800,elm-close,load,2026-01-15T17:45:00Z
+        farm-shop,farm-lane,22000,refused,7925,farm-lane,voltage,2026-01-15T18:00:00Z
+        station,station-road,50000,accepted,59200,transformer,load,2026-01-15T18:00:00Z
+        library,high-street,11000,refused,9200,transformer,load,2026-01-15T18:00:00Z
+
+        """,
+      stderr: "chargers: accepted 2 of 5 sites, against 4 quarter hours from 2026-01-15T17:30:00Z\n",
+    }
+  })
+}
