@@ -2,21 +2,31 @@
 import cores
 import io
 import ./network { Network }
-import ./peaks { Peaks }
+import ./peaks { Peaks, Quarter }
 import ./rows
-import ./stretch { Builder, Stretch, quarter_hour }
+import ./stretch { Builder, Stretch, quarter_hour, quarter_of }
 import ./sweep { Layout }
 import ./tables { BadInput }
 
-// `peaks` is in the tour's order.
+// `peaks` is in the tour's order, and counts quarter hours from `start`.
 pub data Demand { start: Moment, quarters: Size, peaks: List<Peaks> }
 
-pub fn Demand.time_of(self, quarter: Size) -> Moment { @start + quarter_hour * quarter }
+pub fn Demand.time_of(self, quarter: Quarter) -> Moment { @start + quarter_hour * quarter }
 
-// The file is cut into `parts` of equal size, and each is read `buffer_bytes` at a time. Neither
-// number changes the result.
-pub data Cutting { parts: Size, buffer_bytes: Size = 256 << 10 }
-  where parts > 0 and buffer_bytes > 0
+// The file is cut into `parts` of equal size, which `threads` read `buffer_bytes` at a time. None
+// of those numbers changes the result.
+pub data Cutting { parts: Size, threads: Size = 1, buffer_bytes: Size = 256 << 10 }
+  where parts > 0 and threads > 0 and buffer_bytes > 0
+
+// Each thread takes the next part when it's free, so it meets its own quarter hours in order.
+type Dealer { dealt: Size = 0 }
+
+fn Dealer.next(edit self) -> Size { replace(edit @dealt, @dealt + 1) }
+
+locked port Parts = Dealer { next }
+
+// What one thread found. Each of its stretches comes with its part's number.
+data Share { stretches: List<(Size, Stretch)>, peaks: List<Peaks> }
 
 pub fn read_file(path: Path, network: Network, cutting: Cutting) -> Demand {
   file = io.open(path)
@@ -26,16 +36,10 @@ pub fn read_file(path: Path, network: Network, cutting: Cutting) -> Demand {
     }
   }
 
-  whole = file.fail_if_changed(() => read_stretches(file, network, cutting))
-  if whole.mistake is some(mistake) {
-    fail BadInput { message: "{mistake.message}, on line {mistake.line}" }
-  }
-
-  opening = whole.opening else fail BadInput { message: "there are no quarter hours" }
-  Demand { start: opening.time, quarters: whole.quarters, peaks: whole.peaks }
+  file.fail_if_changed(() => read_lines(file, network, cutting))
 }
 
-fn read_stretches(file: io.File, network: Network, cutting: Cutting) -> Stretch {
+fn read_lines(file: io.File, network: Network, cutting: Cutting) -> Demand {
   var reader = file.reader()
   header = reader.read_line() else fail BadInput { message: "the file is empty" }
   homes = rows.parse_header(header, network) catch e {
@@ -45,25 +49,48 @@ fn read_stretches(file: io.File, network: Network, cutting: Cutting) -> Stretch 
   layout = Layout { cables: network.cables, homes }
   body_start = reader.position()
   size = file.size()
-  part_bytes = max(size - body_start, 1).ceil_div(cutting.parts)
-  starts = List
-    .filled_by(cutting.parts, part => body_start + part * part_bytes)
-    .filter(start => start < size)
+  with Parts = Dealer {} {
+    threads = List.filled_by(cutting.threads, thread => thread)
+    join(layout, cores.map(threads, _ => read_share(file, body_start, size, layout, cutting)))
+  }
+}
 
-  cores.fold(
-    starts,
-    :in_order,
-    Stretch { lines: 1 },
-    start => {
-      var builder = Builder.new(layout)
-      each_line_starting_in(file, start, start + part_bytes, cutting.buffer_bytes, line => {
-        builder.add_line(layout, line)
-      })
+// Reads parts of `from..to`, until none is left.
+fn read_share(file: io.File, from: Int, to: Int, layout: Layout, cutting: Cutting) -> Share {
+  part_bytes = max(to - from, 1).ceil_div(cutting.parts)
+  var builder = Builder.new(layout), stretches = List<(Size, Stretch)>()
+  loop {
+    part = Parts.next()
+    start = from + part * part_bytes
+    if start >= to { return Share { stretches, peaks: builder.finish(layout) } }
 
-      builder.finish(layout)
-    },
-    (edit whole, take next) => whole.append(next),
-  )
+    each_line_starting_in(file, start, start + part_bytes, cutting.buffer_bytes, line => {
+      builder.add_line(layout, line)
+    })
+
+    stretches.push((part, builder.end_stretch()))
+  }
+}
+
+fn join(layout: Layout, shares: [Share]) -> Demand {
+  var whole = Stretch { lines: 1 }
+  for (_, next) in shares.flat_map(share => share.stretches).sorted_by(((part, _)) => part) {
+    whole.append(next)
+  }
+
+  if whole.mistake is some(mistake) {
+    fail BadInput { message: "{mistake.message}, on line {mistake.line}" }
+  }
+
+  opening = whole.opening else fail BadInput { message: "there are no quarter hours" }
+  var peaks = List.filled(layout.cables.size, Peaks {})
+  for share in shares {
+    for position, found in share.peaks { peaks[position].include(found) }
+  }
+
+  first = quarter_of(opening.time)
+  for edit each in peaks { each.count_from(first) }
+  Demand { start: opening.time, quarters: whole.quarters, peaks }
 }
 
 // Passes on each line that starts at an offset in `from..to`, until `handle` returns false.

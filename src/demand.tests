@@ -14,6 +14,7 @@ fn outcome(network: Network, cutting: Cutting) -> Outcome {
 fn random_cutting(edit rng: random.Rng) -> Cutting {
   Cutting {
     parts: 1 + rng.below(if rng.below(2) == 0 { 6 } else { 60 }),
+    threads: 1 + rng.below(4),
     buffer_bytes: 1 + rng.below(200),
   }
 }
@@ -63,6 +64,20 @@ test "a missing quarter hour is found wherever the cuts fall" {
   io.save("demand", lines.join("\n"))
   expect outcome(town.network(), Cutting { parts: each(1, 2, 3, 5, 200), buffer_bytes: 8 })
     == :refused("the time isn't 15 minutes after the previous row's, on line {missing + 1}")
+}
+
+test "threads that race for parts give tied peaks their first quarter hour" {
+  var rng = random.new(3)
+  town = model.random_town(edit rng, 20)
+  network = town.network()
+  io.save("demand", town.demand_csv())
+  simulate(() => {
+    found = read_file("demand", network, Cutting { parts: 7, threads: 3 }) catch io.Error(_) {
+      return
+    }
+
+    expect found.peaks == town.peaks(network)
+  })
 }
 
 test "a failing disk gives an error, and never the peaks of part of the file" {

@@ -47,9 +47,9 @@ fn run(options: Options) {
   network = reading(options.cables, path => tables.read_network(io.read_text(path)))
   sites = reading(options.sites, path => tables.read_sites(io.read_text(path), network))
 
-  // Having a few parts for each thread keeps them all busy if one is slowed.
+  // Having many parts for each thread lets them all finish together.
   if options.threads is some(threads) { cores.at_most(threads) }
-  cutting = Cutting { parts: 4 * cores.count() }
+  cutting = Cutting { parts: 64 * cores.count(), threads: cores.count() }
   year = reading(options.demand, path => demand.read_file(path, network, cutting))
 
   supply = Supply { volts: options.volts, max_drop: options.max_drop }

@@ -106,7 +106,7 @@ pub fn Town.peaks(self, network: Network) -> List<Peaks> {
   homes = @homes.map(home => position(network, home))
   layout = Layout { cables: network.cables, homes }
   var sweep = Sweep.new(layout)
-  for watts in @demand { sweep.add(layout, watts) }
+  for quarter, watts in @demand { sweep.add(layout, i32(quarter), watts) }
   sweep.finish(layout)
 }
 

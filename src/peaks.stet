@@ -3,8 +3,11 @@
 // A charger adds the same load and drop to every quarter hour, so these are all that planning
 // needs.
 
-// The greatest value of something, and the first quarter hour that has it, counted from 0.
-pub data Peak { value: Int = Int.min_value(), quarter: Size = 0 }
+// The number of a quarter hour. There are 350 million in the years that a time can have, 0 to 9999.
+pub type Quarter = i32
+
+// The greatest value of something, and the first quarter hour that has it.
+pub data Peak { value: Int = Int.min_value(), quarter: Quarter = 0 }
 
 pub data Peaks {
   load: Peak = Peak {},    // In watts.
@@ -13,13 +16,24 @@ pub data Peaks {
 }
 
 // Quarter hours have to be noted in order, so that a tie goes to the earlier one.
-pub fn Peak.note(edit self, value: Int, quarter: Size) {
+pub fn Peak.note(edit self, value: Int, quarter: Quarter) {
   if value > @value { self = Peak { value, quarter } }
 }
 
-// Takes account of a later run, which starts `offset` quarter hours after this one does.
-pub fn Peaks.include(edit self, later: Peaks, offset: Size) {
-  @load.note(later.load.value, offset + later.load.quarter)
-  @export.note(later.export.value, offset + later.export.quarter)
-  @drop.note(later.drop.value, offset + later.drop.quarter)
+// Takes account of other quarter hours, which may be earlier or later.
+pub fn Peak.include(edit self, other: Peak) {
+  if other.value > @value or (other.value == @value and other.quarter < @quarter) { self = other }
+}
+
+pub fn Peaks.include(edit self, other: Peaks) {
+  @load.include(other.load)
+  @export.include(other.export)
+  @drop.include(other.drop)
+}
+
+// Renumbers the quarter hours, so that `first` is 0.
+pub fn Peaks.count_from(edit self, first: Quarter) {
+  @load.quarter -= first
+  @export.quarter -= first
+  @drop.quarter -= first
 }

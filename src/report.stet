@@ -4,6 +4,7 @@ import time
 import ./demand { Demand }
 import ./grid { Baseline, Grid, Limit, Spare }
 import ./network { Network }
+import ./peaks { Quarter }
 import ./plan { Decision }
 import ./supply { Supply }
 
@@ -90,6 +91,6 @@ fn limit_time(demand: Demand, limit: Limit) -> Text {
   })
 }
 
-fn time_text(demand: Demand, quarter: Size) -> Text {
+fn time_text(demand: Demand, quarter: Quarter) -> Text {
   "{time.Timestamp.of(demand.time_of(quarter))}"
 }

@@ -1,10 +1,15 @@
-// A run of whole lines from the demand file. Each is swept by itself, and then they're joined.
+// A run of whole lines from the demand file. Each is checked by itself, and then they're joined.
 import ./cells { Parser }
-import ./peaks { Peaks }
+import ./peaks { Peaks, Quarter }
 import ./rows
 import ./sweep { Layout, Sweep }
 
 pub const quarter_hour = 15m
+
+// Numbers the quarter hours from 1970, so that a thread needn't know how many rows came before.
+pub fn quarter_of(time: Moment) -> Quarter {
+  Quarter(time.micros().floor_div(quarter_hour.micros()))
+}
 
 // Lines are counted from 1 at the start of the stretch.
 pub data Opening { time: Moment, line: Size }
@@ -15,10 +20,9 @@ pub data Stretch {
   quarters: Size = 0,
   opening: Opening? = none,  // Its first quarter hour.
   mistake: Mistake? = none,  // The first one, after which nothing more is read.
-  peaks: List<Peaks> = [],   // Empty if there are no quarter hours.
 }
 
-// Joins on the stretch that comes next in the file. The result is what one sweep over both would
+// Joins on the stretch that comes next in the file. The result is what one pass over both would
 // have found, down to which mistake is the first, so it can't matter where the file was cut.
 pub fn Stretch.append(edit self, take next: Stretch) {
   if @mistake is not none { return }
@@ -31,9 +35,6 @@ pub fn Stretch.append(edit self, take next: Stretch) {
 
     if @opening is none {
       @opening = Opening { time: opening.time, line: @lines + opening.line }
-      @peaks = take next.peaks
-    } else {
-      for position, later in next.peaks { @peaks[position].include(later, @quarters) }
     }
   }
 
@@ -50,7 +51,7 @@ fn Stretch.is_due(self, time: Moment) -> Bool {
   time == opening.time + quarter_hour * @quarters
 }
 
-// A stretch that's still being read.
+// Reads stretches in the file's order, and adds all their rows to one sweep.
 pub type Builder { stretch: Stretch, sweep: Sweep, parser: Parser, watts: List<i32> }
 
 pub fn Builder.new(layout: Layout) -> Builder {
@@ -62,7 +63,7 @@ pub fn Builder.new(layout: Layout) -> Builder {
   }
 }
 
-// Takes the next line, without its ending. After it returns false, only call `finish`.
+// Takes the next line, without its ending. After it returns false, end the stretch.
 pub fn Builder.add_line(edit self, layout: Layout, line: [u8]) -> Bool {
   @stretch.lines += 1
   if line.is_empty() { return true }
@@ -76,7 +77,7 @@ pub fn Builder.add_line(edit self, layout: Layout, line: [u8]) -> Bool {
 
   if @stretch.opening is none { @stretch.opening = Opening { time, line: @stretch.lines } }
   @stretch.quarters += 1
-  @sweep.add(layout, @watts)
+  @sweep.add(layout, quarter_of(time), @watts)
   true
 }
 
@@ -85,7 +86,7 @@ fn Builder.stop(edit self, message: Str) -> Bool {
   false
 }
 
-pub fn Builder.finish(take self, layout: Layout) -> Stretch {
-  Builder { stretch, sweep: sweeper, .. } = take self
-  if stretch.quarters == 0 { stretch } else { Stretch { ..stretch, peaks: sweeper.finish(layout) } }
-}
+// Returns the stretch that has been read, and starts another.
+pub fn Builder.end_stretch(edit self) -> Stretch { replace(edit @stretch, Stretch {}) }
+
+pub fn Builder.finish(take self, layout: Layout) -> List<Peaks> { (take @sweep).finish(layout) }

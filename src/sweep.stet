@@ -5,7 +5,7 @@
 part sweep_proofs
 
 import ./network { Cable, max_watts }
-import ./peaks { Peaks }
+import ./peaks { Peaks, Quarter }
 
 const lanes = 16
 
@@ -15,7 +15,7 @@ type Drops = [Int; lanes]
 pub type Sweep {
   block: List<i32>,  // A row of every household's watts for each lane.
   filled: Size = 0,  // How many of the block's rows are waiting to be summed.
-  swept: Size = 0,   // How many quarter hours came before the block.
+  quarters: [Quarter; lanes] = [0; lanes],
   sums: List<Loads>,
   drops: List<Drops>,
   peaks: List<Peaks>,
@@ -41,11 +41,12 @@ pub simd fn is_in_range(watts: [i32]) -> Bool {
   total <= max_watts
 }
 
-// Adds the next quarter hour, given as each household's watts. It has to be `is_in_range`.
-pub fn Sweep.add(edit self, layout: Layout, watts: [i32]) {
+// Adds a later quarter hour, given as each household's watts. It has to be `is_in_range`.
+pub fn Sweep.add(edit self, layout: Layout, quarter: Quarter, watts: [i32]) {
   require watts.size == layout.homes.size
 
   @block[@filled * watts.size..(@filled + 1) * watts.size].copy_from(watts)
+  @quarters[@filled] = quarter
   @filled += 1
   if @filled == lanes { @sum_block(layout) }
 }
@@ -72,7 +73,7 @@ fn Sweep.sum_block(edit self, layout: Layout) {
   }
 
   prefix_sums(@block, layout.homes, edit @sums)
-  walk(layout.cables, @sums, edit @drops, edit @peaks, @swept, @filled)
+  walk(layout.cables, @sums, edit @drops, edit @peaks, @quarters, @filled)
 
   prove every position, cable in layout.cables {
     if position <= cable.end <= layout.cables.size {
@@ -97,7 +98,6 @@ fn Sweep.sum_block(edit self, layout: Layout) {
     )
   }
 
-  @swept += @filled
   @filled = 0
 }
 
@@ -167,7 +167,7 @@ simd fn walk(
   sums: [Loads],
   edit drops: [Drops],
   edit peaks: [Peaks],
-  first_quarter: Size,
+  quarters: [Quarter; lanes],
   filled: Size,
 ) {
   require sums.size == cables.size + 1, peaks.size == cables.size
@@ -190,9 +190,9 @@ simd fn walk(
       invariant peak.load.value
         == greatest_difference((old peaks)[position].load.value, sums, position, cable.end, lane)
 
-      peak.load.note(load[lane], first_quarter + lane)
-      peak.export.note(-Int(load[lane]), first_quarter + lane)
-      peak.drop.note(drop[lane], first_quarter + lane)
+      peak.load.note(load[lane], quarters[lane])
+      peak.export.note(-Int(load[lane]), quarters[lane])
+      peak.drop.note(drop[lane], quarters[lane])
     }
   }
 }

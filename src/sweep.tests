@@ -6,7 +6,7 @@ import ./peaks { Peak }
 fn first_greatest(town: Town, value_at: fn(Int) -> Int) -> Peak {
   values = List.filled_by(town.demand.size, value_at)
   value = values.max() else panic("there's a quarter hour")
-  Peak { value, quarter: values.find(value) else panic("it's one of them") }
+  Peak { value, quarter: i32(values.find(value) else panic("it's one of them")) }
 }
 
 fn expect_model_peaks(town: Town) {
