@@ -4,22 +4,15 @@
 // quarter hour in each vector lane. All the arithmetic is on whole numbers.
 part sweep_proofs
 
+import masks
+import cpu/simd512
+import ./block { Block, Lane, Loads, lanes, tile_columns }
 import ./network { Cable, max_watts }
-import ./peaks { Peaks, Quarter }
+import ./peaks { Peak, Peaks, Quarter }
 
-const lanes = 16
-
-type Loads = [i32; lanes]
 type Drops = [Int; lanes]
 
-pub type Sweep {
-  block: List<i32>,  // A row of every household's watts for each lane.
-  filled: Size = 0,  // How many of the block's rows are waiting to be summed.
-  quarters: [Quarter; lanes] = [0; lanes],
-  sums: List<Loads>,
-  drops: List<Drops>,
-  peaks: List<Peaks>,
-}
+pub type Sweep { block: Block, sums: List<Loads>, drops: List<Drops>, peaks: List<Peaks> }
 
 // What is being swept: the cables, and the position of the cable that feeds each household.
 pub data Layout { cables: [Cable], homes: [Size] }
@@ -27,7 +20,7 @@ pub data Layout { cables: [Cable], homes: [Size] }
 pub fn Sweep.new(layout: Layout) -> Sweep {
   deepest = layout.cables.max_by(cable => cable.depth)?.depth else 0
   Sweep {
-    block: List.filled(lanes * layout.homes.size, i32(0)),
+    block: Block.new(layout.homes.size),
     sums: List.filled(layout.cables.size + 1, [i32(0); lanes]),
     drops: List.filled(deepest + 2, [0; lanes]),
     peaks: List.filled(layout.cables.size, Peaks {}),
@@ -43,27 +36,27 @@ pub simd fn is_in_range(watts: [i32]) -> Bool {
 
 // Adds a later quarter hour, given as each household's watts. It has to be `is_in_range`.
 pub fn Sweep.add(edit self, layout: Layout, quarter: Quarter, watts: [i32]) {
-  require watts.size == layout.homes.size
-
-  @block[@filled * watts.size..(@filled + 1) * watts.size].copy_from(watts)
-  @quarters[@filled] = quarter
-  @filled += 1
-  if @filled == lanes { @sum_block(layout) }
+  @block.add(quarter, watts)
+  if @block.filled == lanes { @sum_block(layout) }
 }
 
 // Returns the peaks of each cable, in the tour's order.
 pub fn Sweep.finish(take self, layout: Layout) -> List<Peaks> {
-  if @filled > 0 { @sum_block(layout) }
+  if @block.filled > 0 {
+    @block.pad()
+    @sum_block(layout)
+  }
+
   take @peaks
 }
 
 fn Sweep.sum_block(edit self, layout: Layout) {
   // Each cable's peak load takes in exactly the demand in its range, in each waiting quarter hour.
-  claim every position, cable in layout.cables {
+  tested claim every position, cable in layout.cables {
     if position <= cable.end <= layout.cables.size {
       @peaks[position].load.value == greatest_demand(
         (old @peaks)[position].load.value,
-        old @filled,
+        lanes,
         old @block,
         layout.homes,
         position,
@@ -72,74 +65,22 @@ fn Sweep.sum_block(edit self, layout: Layout) {
     }
   }
 
-  prefix_sums(@block, layout.homes, edit @sums)
-  walk(layout.cables, @sums, edit @drops, edit @peaks, @quarters, @filled)
-
-  prove every position, cable in layout.cables {
-    if position <= cable.end <= layout.cables.size {
-      @peaks[position].load.value == greatest_demand(
-        (old @peaks)[position].load.value,
-        @filled,
-        @block,
-        layout.homes,
-        position,
-        cable.end,
-      )
-    }
-  } by {
-    greatest_agree(
-      (old @peaks)[position].load.value,
-      @filled,
-      @block,
-      layout.homes,
-      @sums,
-      position,
-      cable.end,
-    )
-  }
-
-  @filled = 0
-}
-
-// Fills `sums` so that the difference between two items is the demand between those positions.
-fn prefix_sums(block: [i32], homes: [Size], edit sums: [Loads]) {
-  claim are_prefix_sums(block, homes, sums)
-
-  place_households(block, homes, edit sums)
-  accumulate(edit sums)
-
-  prove every lane in 0..lanes {
-    every from in 0..sums.size {
-      every to in from..sums.size {
-        sums[to][lane] - sums[from][lane] == demand_between(block, homes, lane, from, to)
-      }
-    }
-  } by {
-    telescope(block, homes, sums, lane, from, to)
-  }
+  place_households(@block, layout.homes, edit @sums)
+  accumulate(edit @sums)
+  walk(layout.cables, @sums, edit @drops, edit @peaks, @block.quarters)
+  @block.clear()
 }
 
 // Sets `sums[position + 1]` to the demand at the far end of the cable at that position.
-simd fn place_households(block: [i32], homes: [Size], edit sums: [Loads]) {
-  require block.size == lanes * homes.size
-  claim every at in 0..sums.size {
-    every lane in 0..lanes {
-      sums[at][lane] == demand_between(block, homes, lane, at - 1, at)
-    }
-  }
-
+simd fn place_households(block: Block, homes: [Size], edit sums: [Loads]) {
+  simd512.enable()
   sums.fill([0; lanes])
-  for household, position in homes {
-    invariant every at in 0..sums.size {
-      every lane in 0..lanes {
-        sums[at][lane] == demand_of_first(household, block, homes, lane, at - 1, at)
-      }
-    }
-
-    var demand = [i32(0); lanes]
-    for lane in 0..lanes { demand[lane] = block[lane * homes.size + household] }
-    edit sum = sums[position + 1]
-    for lane in 0..lanes { sum[lane] += demand[lane] }
+  for tile in 0..block.has_long.size {
+    block.each_column(tile, (k, demand) => {
+      position = homes.get(tile * tile_columns + k) else return
+      edit sum = sums[position + 1]
+      for lane in 0..lanes { sum[lane] += demand[lane] }
+    })
   }
 }
 
@@ -156,7 +97,7 @@ simd fn accumulate(edit sums: [Loads]) {
   }
 }
 
-// Works out every load and drop, and notes those of the first `filled` lanes in `peaks`.
+// Works out every load and drop, and notes them in `peaks`.
 //
 // A load is the difference of the prefix sums at the two ends of the cable's range. The drop is a
 // second prefix sum, which adds a cable's own drop as the tour enters it, and takes that out as the
@@ -168,13 +109,11 @@ simd fn walk(
   edit drops: [Drops],
   edit peaks: [Peaks],
   quarters: [Quarter; lanes],
-  filled: Size,
 ) {
   require sums.size == cables.size + 1, peaks.size == cables.size
-  require filled <= lanes
   claim every at in 0..cables.size {
     peaks[at].load.value
-      == greatest_difference((old peaks)[at].load.value, sums, at, cables[at].end, filled)
+      == greatest_difference((old peaks)[at].load.value, sums, at, cables[at].end, lanes)
   }
 
   for position, cable in cables {
@@ -186,13 +125,14 @@ simd fn walk(
     drops[cable.depth + 1] = drop
 
     edit peak = peaks[position]
-    for lane in 0..filled {
-      invariant peak.load.value
-        == greatest_difference((old peaks)[position].load.value, sums, position, cable.end, lane)
-
-      peak.load.note(load[lane], quarters[lane])
-      peak.export.note(-Int(load[lane]), quarters[lane])
-      peak.drop.note(drop[lane], quarters[lane])
-    }
+    note_lanes(edit peak.load, quarters, lane => load[lane])
+    note_lanes(edit peak.export, quarters, lane => -Int(load[lane]))
+    note_lanes(edit peak.drop, quarters, lane => drop[lane])
   }
+}
+
+// A new peak is rare, so all the lanes are first compared with the old one at once.
+inline fn note_lanes(edit peak: Peak, quarters: [Quarter; lanes], value: fn(Lane) -> Int) {
+  if masks.bitmask_x16(lane => value(lane) > peak.value) == 0 { return }
+  for lane in 0..lanes { peak.note(value(lane), quarters[lane]) }
 }
