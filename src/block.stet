@@ -39,7 +39,7 @@ pub fn Block.new(columns: Size) -> Block {
 
 pub fn Block.watts(self, lane: Lane, column: Size) -> i32 {
   at = lane * @stride + column
-  if @has_long[column / tile_columns] { @long[at] + @short[at] } else { @short[at] }
+  if @has_long[column / tile_columns] { @long[at] | @short[at] } else { @short[at] }
 }
 
 pub simd fn Block.add(edit self, quarter: Quarter, watts: [i32]) {
@@ -114,13 +114,32 @@ pub inline fn Block.short_row(self, tile: Size, lane: Lane) -> [i16; tile_column
   row
 }
 
+pub inline fn Block.row(self, tile: Size, lane: Lane) -> [i32; tile_columns] {
+  short = @short_row(tile, lane)
+  var row = [i32(0); tile_columns]
+  for k in 0..tile_columns { row[k] = short[k] }
+  if @has_long[tile] {
+    start = lane * @stride + tile * tile_columns
+    long = @long[start..start + tile_columns]
+    for k in 0..tile_columns { row[k] |= long[k] }
+  }
+
+  row
+}
+
 // Passes on each of a tile's columns, with its place in the tile.
 pub inline fn Block.each_column(self, tile: Size, handle: fn(Size, Loads)) {
   if @has_long[tile] {
-    for k in 0..tile_columns {
-      var loads = [i32(0); lanes]
-      for lane in 0..lanes { loads[lane] = @watts(lane, tile * tile_columns + k) }
-      handle(k, loads)
+    for half in 0..2 {
+      var square = [[i32(0); lanes]; lanes]
+      for lane in 0..lanes {
+        start = lane * @stride + tile * tile_columns + half * lanes
+        (short, long) = (@short[start..start + lanes], @long[start..start + lanes])
+        for k in 0..lanes { square[lane][k] = long[k] | short[k] }
+      }
+
+      columns = transpose(square)
+      for k in 0..lanes { handle(half * lanes + k, columns[k]) }
     }
 
     return
@@ -129,7 +148,7 @@ pub inline fn Block.each_column(self, tile: Size, handle: fn(Size, Loads)) {
   // Two neighboring columns travel together, as the halves of one number.
   var rows = [[i32(0); lanes]; lanes]
   for lane in 0..lanes { rows[lane] = vectors.join_pairs_i16(@short_row(tile, lane)) }
-  pairs = riffle(riffle(riffle(riffle(rows))))
+  pairs = transpose(rows)
   for k in 0..lanes {
     var even = [i32(0); lanes], odd = [i32(0); lanes]
     for lane in 0..lanes { even[lane] = i16.wrap(pairs[k][lane]) }
@@ -139,7 +158,9 @@ pub inline fn Block.each_column(self, tile: Size, handle: fn(Size, Loads)) {
   }
 }
 
-// Interleaves the two halves of a square, as with a deck of cards. Four riffles transpose it.
+inline fn transpose(rows: [Loads; lanes]) -> [Loads; lanes] { riffle(riffle(riffle(riffle(rows)))) }
+
+// Interleaves the two halves of a square, as with a deck of cards.
 inline fn riffle(rows: [Loads; lanes]) -> [Loads; lanes] {
   var mixed = [[i32(0); lanes]; lanes]
   for row in 0..lanes {

@@ -5,7 +5,8 @@ import ./network { Network }
 import ./peaks { Peaks, Quarter }
 import ./rows
 import ./stretch { Builder, Stretch, quarter_hour, quarter_of }
-import ./sweep { Layout }
+import ./layout { Layout }
+import ./sweep { Sweep }
 import ./tables { BadInput }
 
 // `peaks` is in the tour's order, and counts quarter hours from `start`.
@@ -26,7 +27,7 @@ fn Dealer.next(edit self) -> Size { replace(edit @dealt, @dealt + 1) }
 locked port Parts = Dealer { next }
 
 // What one thread found. Each of its stretches comes with its part's number.
-data Share { stretches: List<(Size, Stretch)>, peaks: List<Peaks> }
+data Share { stretches: List<(Size, Stretch)>, sweep: Sweep }
 
 pub fn read_file(path: Path, network: Network, cutting: Cutting) -> Demand {
   file = io.open(path)
@@ -46,7 +47,7 @@ fn read_lines(file: io.File, network: Network, cutting: Cutting) -> Demand {
     fail BadInput { message: "{e.message}, on line 1" }
   }
 
-  layout = Layout { cables: network.cables, homes }
+  layout = Layout.new(network.cables, homes)
   body_start = reader.position()
   size = file.size()
   with Parts = Dealer {} {
@@ -62,7 +63,7 @@ fn read_share(file: io.File, from: Int, to: Int, layout: Layout, cutting: Cuttin
   loop {
     part = Parts.next()
     start = from + part * part_bytes
-    if start >= to { return Share { stretches, peaks: builder.finish(layout) } }
+    if start >= to { return Share { stretches, sweep: builder.finish(layout) } }
 
     each_line_starting_in(file, start, start + part_bytes, cutting.buffer_bytes, line => {
       builder.add_line(layout, line)
@@ -72,7 +73,7 @@ fn read_share(file: io.File, from: Int, to: Int, layout: Layout, cutting: Cuttin
   }
 }
 
-fn join(layout: Layout, shares: [Share]) -> Demand {
+fn join(layout: Layout, take shares: List<Share>) -> Demand {
   var whole = Stretch { lines: 1 }
   for (_, next) in shares.flat_map(share => share.stretches).sorted_by(((part, _)) => part) {
     whole.append(next)
@@ -83,11 +84,9 @@ fn join(layout: Layout, shares: [Share]) -> Demand {
   }
 
   opening = whole.opening else fail BadInput { message: "there are no quarter hours" }
-  var peaks = List.filled(layout.cables.size, Peaks {})
-  for share in shares {
-    for position, found in share.peaks { peaks[position].include(found) }
-  }
-
+  var sweeps = List<Sweep>()
+  for share in take shares { sweeps.push(take share.sweep) }
+  var peaks = sweep.peaks_of(layout, sweeps)
   first = quarter_of(opening.time)
   for edit each in peaks { each.count_from(first) }
   Demand { start: opening.time, quarters: whole.quarters, peaks }

@@ -3,7 +3,8 @@
 import random
 import ./network { Listing, Microohms, Network, Watts }
 import ./peaks { Peaks }
-import ./sweep { Layout, Sweep }
+import ./layout { Layout }
+import ./sweep { Sweep, peaks_of }
 
 pub data Line { parent: Int?, limit: Watts, resistance: Microohms }
 
@@ -103,11 +104,12 @@ pub fn position(network: Network, cable: Int) -> Size {
 
 // Returns each cable's peaks, by the real sweep.
 pub fn Town.peaks(self, network: Network) -> List<Peaks> {
-  homes = @homes.map(home => position(network, home))
-  layout = Layout { cables: network.cables, homes }
+  homes = @homes.map(home => u32(position(network, home)))
+  layout = Layout.new(network.cables, homes)
   var sweep = Sweep.new(layout)
   for quarter, watts in @demand { sweep.add(layout, i32(quarter), watts) }
   sweep.finish(layout)
+  peaks_of(layout, [sweep])
 }
 
 pub fn Town.cables_csv(self) -> Text {

@@ -8,14 +8,14 @@ import ./network { Network, max_watts }
 pub data BadRow { message: Text }
 
 // Returns the position of the cable that feeds each household.
-pub fn parse_header(line: [u8], network: Network) -> List<Size> {
+pub fn parse_header(line: [u8], network: Network) -> List<u32> {
   names = cells_of(line)
   if names.size < 2 or names[0] != "time" {
     fail BadRow { message: "the header must be `time`, and then each household's cable" }
   }
 
   names[1..].map(name => {
-    network.position_of(name) else fail BadRow { message: "there's no cable \"{name}\"" }
+    u32(network.position_of(name) else fail BadRow { message: "there's no cable \"{name}\"" })
   })
 }
 

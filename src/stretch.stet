@@ -1,8 +1,9 @@
 // A run of whole lines from the demand file. Each is checked by itself, and then they're joined.
 import ./cells { Parser }
-import ./peaks { Peaks, Quarter }
+import ./peaks { Quarter }
 import ./rows
-import ./sweep { Layout, Sweep }
+import ./layout { Layout }
+import ./sweep { Sweep }
 
 pub const quarter_hour = 15m
 
@@ -89,4 +90,7 @@ fn Builder.stop(edit self, message: Str) -> Bool {
 // Returns the stretch that has been read, and starts another.
 pub fn Builder.end_stretch(edit self) -> Stretch { replace(edit @stretch, Stretch {}) }
 
-pub fn Builder.finish(take self, layout: Layout) -> List<Peaks> { (take @sweep).finish(layout) }
+pub fn Builder.finish(take self, layout: Layout) -> Sweep {
+  @sweep.finish(layout)
+  take @sweep
+}

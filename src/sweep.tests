@@ -27,6 +27,50 @@ test "the peaks are those of the plain sums" (seed: u32) {
   expect_model_peaks(model.random_town(edit rng, 50))
 }
 
+// Most of its homes have a service, and they fill more than one tile.
+fn random_estate(edit rng: random.Rng) -> Town {
+  var town = model.random_town(edit rng, 1)
+  streets = town.lines.size
+  for _ in 0..rng.below(40) {
+    town.homes.push(town.lines.size)
+    town.lines.push(Line {
+      parent: rng.below(streets),
+      limit: 0,
+      resistance: 90_000 * rng.below(9),
+    })
+  }
+
+  rng.shuffle(edit town.homes)
+  step = [1, 500, 9000][rng.below(3)]
+  town.demand.clear()
+  for quarter in 0..1 + rng.below(50) {
+    var row = List<i32>()
+    for _ in town.homes { row.push(i32(step * (rng.below(5 + quarter / 16) - 2))) }
+    town.demand.push(row)
+  }
+
+  town
+}
+
+test "services have the peaks of the plain sums too" (seed: u32) {
+  var rng = random.new(seed)
+  expect_model_peaks(random_estate(edit rng))
+}
+
+test "a service's drop can peak while its street's doesn't" {
+  lines: List<Line> = [
+    Line { parent: none, limit: 0, resistance: 1 },
+    Line { parent: 0, limit: 0, resistance: 100 },
+    Line { parent: 0, limit: 0, resistance: 0 },
+  ]
+
+  // The first home either passes its old high, or repeats it with more help from its neighbor.
+  var demand: List<List<i32>> = List.filled(40, [0, 90])
+  demand[0] = [5, each(i32(0), 85)]
+  demand[each(16, 39)] = [each(i32(5), 6), 1]
+  expect_model_peaks(Town { lines, homes: [1, 2], demand })
+}
+
 test "a peak is found in any lane of any block, even if every value is negative" {
   count = each(1, 15, 16, 17, 33)
   for spike in 0..count {

@@ -2,7 +2,7 @@
 part of sweep
 
 // The demand in one of the block's rows, of the households at the positions in `from..to`.
-spec fn demand_between(block: Block, homes: [Size], lane: Int, from: Int, to: Int) -> Int {
+spec fn demand_between(block: Block, homes: [u32], lane: Int, from: Int, to: Int) -> Int {
   demand_of_first(homes.size, block, homes, lane, from, to)
 }
 
@@ -10,7 +10,7 @@ spec fn demand_between(block: Block, homes: [Size], lane: Int, from: Int, to: In
 spec fn demand_of_first(
   count: Int,
   block: Block,
-  homes: [Size],
+  homes: [u32],
   lane: Int,
   from: Int,
   to: Int,
@@ -27,7 +27,7 @@ spec fn greatest_demand(
   before: Int,
   count: Int,
   block: Block,
-  homes: [Size],
+  homes: [u32],
   from: Int,
   to: Int,
 ) -> Int {
@@ -37,16 +37,5 @@ spec fn greatest_demand(
   max(
     greatest_demand(before, count - 1, block, homes, from, to),
     demand_between(block, homes, count - 1, from, to),
-  )
-}
-
-// The same, as it's worked out from the prefix sums.
-spec fn greatest_difference(before: Int, sums: [Loads], from: Int, to: Int, count: Int) -> Int {
-  decreases max(count, 0)
-
-  if not (0 < count <= lanes and 0 <= from < sums.size and 0 <= to < sums.size) { return before }
-  max(
-    greatest_difference(before, sums, from, to, count - 1),
-    sums[to][count - 1] - sums[from][count - 1],
   )
 }
