@@ -15,6 +15,9 @@ pub type Lane = Int where 0 <= it < lanes
 // A number of watts in each of the block's quarter hours.
 pub type Loads = [i32; lanes]
 
+// A reading that doesn't fit in 16 bits.
+pub data Long { column: Size, watts: i32 }
+
 pub type Block {
   pub readonly columns: Size,
   pub readonly filled: Size = 0,  // How many rows it has.
@@ -26,9 +29,10 @@ pub type Block {
 }
 
 pub fn Block.new(columns: Size) -> Block {
-  // With an odd number of tiles in a row, one tile's rows don't compete for a place in the cache.
+  // A row has a tile to spare, for the parser. With an odd number of tiles in a row, one tile's
+  // rows don't compete for a place in the cache.
   tiles = columns.ceil_div(tile_columns)
-  stride = (tiles | 1) * tile_columns
+  stride = ((tiles + 1) | 1) * tile_columns
   Block {
     columns,
     has_long: List.filled(tiles, false),
@@ -57,6 +61,29 @@ pub simd fn Block.add(edit self, quarter: Quarter, watts: [i32]) {
     }
   }
 
+  @end_row(quarter)
+}
+
+// The place for the next row's short readings, with room for a tile more. To keep what's written
+// there, call `add_in_place`.
+pub fn Block.next_row(edit self) -> edit [i16] {
+  require @filled < lanes
+
+  @short[@filled * @stride..(@filled + 1) * @stride]
+}
+
+pub fn Block.add_in_place(edit self, quarter: Quarter, longs: [Long]) {
+  for long in longs {
+    @long.grow_to(@short.size, 0)
+    @long[@filled * @stride + long.column] = long.watts
+    @has_long[long.column / tile_columns] = true
+  }
+
+  @end_row(quarter)
+}
+
+fn Block.end_row(edit self, quarter: Quarter) {
+  @short[@filled * @stride + @columns..(@filled + 1) * @stride].fill(0)
   @quarters[@filled] = quarter
   @filled += 1
 }

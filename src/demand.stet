@@ -7,7 +7,9 @@ import ./rows
 import ./stretch { Builder, Stretch, quarter_hour, quarter_of }
 import ./layout { Layout }
 import ./sweep { Sweep }
+import ./short_cells
 import ./tables { BadInput }
+import ./window { Window }
 
 // `peaks` is in the tour's order, and counts quarter hours from `start`.
 pub data Demand { start: Moment, quarters: Size, peaks: List<Peaks> }
@@ -59,16 +61,14 @@ fn read_lines(file: io.File, network: Network, cutting: Cutting) -> Demand {
 // Reads parts of `from..to`, until none is left.
 fn read_share(file: io.File, from: Int, to: Int, layout: Layout, cutting: Cutting) -> Share {
   part_bytes = max(to - from, 1).ceil_div(cutting.parts)
-  var builder = Builder.new(layout), stretches = List<(Size, Stretch)>()
+  var builder = Builder.new(layout), window = Window.new(cutting.buffer_bytes)
+  var stretches = List<(Size, Stretch)>()
   loop {
     part = Parts.next()
     start = from + part * part_bytes
     if start >= to { return Share { stretches, sweep: builder.finish(layout) } }
 
-    each_line_starting_in(file, start, start + part_bytes, cutting.buffer_bytes, line => {
-      builder.add_line(layout, line)
-    })
-
+    read_part(file, start, min(start + part_bytes, to), layout, edit window, edit builder)
     stretches.push((part, builder.end_stretch()))
   }
 }
@@ -92,38 +92,44 @@ fn join(layout: Layout, take shares: List<Share>) -> Demand {
   Demand { start: opening.time, quarters: whole.quarters, peaks }
 }
 
-// Passes on each line that starts at an offset in `from..to`, until `handle` returns false.
-fn each_line_starting_in(
+// Adds each line that starts at an offset in `from..to`, up to the first mistake.
+fn read_part(
   file: io.File,
   from: Int,
   to: Int,
-  buffer_bytes: Size,
-  handle: fn([u8]) -> Bool,
+  layout: Layout,
+  edit window: Window,
+  edit builder: Builder,
 ) {
-  require from > 0, buffer_bytes > 0
+  require from > 0
 
   // Starting a byte early means that whatever comes before the first LF is another part's.
-  var offset = from - 1, buffer = List.filled(buffer_bytes, u8(0)), kept = 0
-  loop {
-    filled = kept + file.read_at(offset + kept, edit buffer[kept..])
-    is_last = filled < buffer.size
-    var at = 0
-    while at < filled {
-      if offset + at >= to { return }
-      end = at + buffer[at..filled].find_or_end('\n')
-      if end == filled and not is_last { break }
-
-      line = buffer[at..end]
-      if offset + at >= from and not handle(line.strip_suffix("\r") else line) { return }
-      at = end + 1
-    }
-
-    if is_last { return }
-
-    // Keep the unfinished line, and leave at least as much room again for the next read.
-    kept = filled - at
-    buffer.copy_items(at, 0, kept)
-    buffer.grow_to(2 * kept, 0)
-    offset += at
+  var at = from - 1 + window.line_size(file, from - 1, enough: to - from), expected: Size = 0
+  while at < to {
+    // A row is about as long as the last, so it's usually read with no search for its end.
+    text = window.bytes_at(file, at, expected + short_cells.window_bytes)
+    size = builder.add_short_row(layout, text)
+      else read_line(file, at, layout, edit window, edit builder)
+      else return
+    at += size
+    expected = max(size + size / 32, expected - expected / 32)
   }
+}
+
+// Adds the line at the offset `at`, and returns its size, or none if there's no more to read.
+fn read_line(
+  file: io.File,
+  at: Int,
+  layout: Layout,
+  edit window: Window,
+  edit builder: Builder,
+) -> Size? {
+  size = window.line_size(file, at)
+  if size == 0 { return none }  // The file has shrunk.
+
+  text = window.bytes_at(file, at, size + short_cells.window_bytes)
+  if builder.add_short_row(layout, text) is not none { return size }
+
+  line = text[..size].strip_suffix("\n") else text[..size]
+  if builder.add_line(layout, line.strip_suffix("\r") else line) { size } else { none }
 }

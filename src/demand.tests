@@ -51,6 +51,25 @@ test "however a damaged file is cut, the outcome is the same" (seed: u32) {
   expect outcome(network, random_cutting(edit rng)) == outcome(network, Cutting { parts: 1 })
 }
 
+test "a fault is found in a row that the fastest parser can read" {
+  (cells, message) = each(
+    ("999999999,-999999999,3", "the households' demand and export add up to more than 2 GW"),
+    ("7,7", "expected 4 cells, but found 3"),
+    ("7,7,7,7", "expected 4 cells, but found 5"),
+    ("7,7,7.5", "column 4 must be whole watts, from -2000000000 to 2000000000"),
+  )
+
+  var town = model.Town {
+    lines: [model.Line { parent: none, limit: 1, resistance: 1 }],
+    homes: [0, 0, 0],
+    demand: List.filled(8, [1, 1, 1]),
+  }
+
+  town.demand[1] = [7, 7, 7]
+  io.save("demand", town.demand_csv().replace("7,7,7", cells))
+  expect outcome(town.network(), Cutting { parts: 1 }) == :refused("{message}, on line 3")
+}
+
 test "a missing quarter hour is found wherever the cuts fall" {
   town = model.Town {
     lines: [model.Line { parent: none, limit: 1, resistance: 1 }],

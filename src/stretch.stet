@@ -1,4 +1,7 @@
 // A run of whole lines from the demand file. Each is checked by itself, and then they're joined.
+import time as times
+import ./block { Long }
+import ./short_cells
 import ./cells { Parser }
 import ./peaks { Quarter }
 import ./rows
@@ -52,8 +55,20 @@ fn Stretch.is_due(self, time: Moment) -> Bool {
   time == opening.time + quarter_hour * @quarters
 }
 
+// Counts the latest line as a quarter hour.
+fn Stretch.add_quarter(edit self, time: Moment) {
+  if @opening is none { @opening = Opening { time, line: @lines } }
+  @quarters += 1
+}
+
 // Reads stretches in the file's order, and adds all their rows to one sweep.
-pub type Builder { stretch: Stretch, sweep: Sweep, parser: Parser, watts: List<i32> }
+pub type Builder {
+  stretch: Stretch,
+  sweep: Sweep,
+  parser: Parser,
+  watts: List<i32>,
+  longs: List<Long> = [],
+}
 
 pub fn Builder.new(layout: Layout) -> Builder {
   Builder {
@@ -62,6 +77,26 @@ pub fn Builder.new(layout: Layout) -> Builder {
     parser: Parser.new(layout.homes.size),
     watts: List.filled(layout.homes.size, i32(0)),
   }
+}
+
+// Takes the line that `text` starts with, and returns its size, ending included. That's only if
+// it's a faultless row that `short_cells` can read. Any other line is left for `add_line`.
+pub fn Builder.add_short_row(edit self, layout: Layout, text: [u8]) -> Size? {
+  comma = try text.first_items(short_cells.window_bytes).find(',')
+  time = try times.parse(text[..comma])
+  edit row = @sweep.next_row()
+  run = try short_cells.parse(text, comma + 1, edit row, edit @longs)
+  rest = text[run.end..]
+  after = try (rest.strip_prefix("\n") else rest.strip_prefix("\r\n"))
+  is_faultless = run.cells == layout.homes.size
+    and sweep.is_short_row_in_range(row[..run.cells], @longs)
+    and @stretch.is_due(time)
+  if not is_faultless { return none }
+
+  @stretch.lines += 1
+  @stretch.add_quarter(time)
+  @sweep.add_in_place(layout, quarter_of(time), @longs)
+  text.size - after.size
 }
 
 // Takes the next line, without its ending. After it returns false, end the stretch.
@@ -76,8 +111,7 @@ pub fn Builder.add_line(edit self, layout: Layout, line: [u8]) -> Bool {
 
   if not @stretch.is_due(time) { return @stop(out_of_step) }
 
-  if @stretch.opening is none { @stretch.opening = Opening { time, line: @stretch.lines } }
-  @stretch.quarters += 1
+  @stretch.add_quarter(time)
   @sweep.add(layout, quarter_of(time), @watts)
   true
 }

@@ -6,7 +6,7 @@ part sweep_proofs
 
 import masks
 import cpu/simd512
-import ./block { Block, Loads, lanes, tile_columns }
+import ./block { Block, Loads, Long, lanes, tile_columns }
 import ./extremes { Extremes }
 import ./layout { Layout, Service }
 import ./network { max_watts }
@@ -56,9 +56,26 @@ pub simd fn is_in_range(watts: [i32]) -> Bool {
   total <= max_watts
 }
 
+// The same, for a row that's in a block's form.
+pub simd fn is_short_row_in_range(short: [i16], longs: [Long]) -> Bool {
+  var total = longs.sum(long => Int(long.watts).abs())
+  if total - short.size * i16.min_value() <= max_watts { return true }
+
+  for each in short { total += Int(each).abs() }
+  total <= max_watts
+}
+
 // Adds a later quarter hour, given as each household's watts. It has to be `is_in_range`.
 pub fn Sweep.add(edit self, layout: Layout, quarter: Quarter, watts: [i32]) {
   @block.add(quarter, watts)
+  if @block.filled == lanes { @sum_block(layout) }
+}
+
+// These two do the same without a copy, as `Block.next_row` describes.
+pub fn Sweep.next_row(edit self) -> edit [i16] { @block.next_row() }
+
+pub fn Sweep.add_in_place(edit self, layout: Layout, quarter: Quarter, longs: [Long]) {
+  @block.add_in_place(quarter, longs)
   if @block.filled == lanes { @sum_block(layout) }
 }
 

@@ -96,4 +96,6 @@ test "the largest loads and resistances are exact" {
 test "import and export both count toward a quarter hour's range" {
   expect is_in_range([max_watts - 1, -1])
   expect not is_in_range([max_watts, -1])
+  expect is_short_row_in_range([0, -32_768], [Long { column: 0, watts: max_watts - 32_768 }])
+  expect not is_short_row_in_range([0, -32_768], [Long { column: 0, watts: 32_767 - max_watts }])
 }
