@@ -2,9 +2,11 @@
 //
 // A block is too large for a core's nearest caches, so its size sets the speed. Nearly every
 // reading fits in 16 bits, and is kept in `short`. Any other is in `long`, with 0 in its place in
-// `short`. Columns are grouped into tiles, and `long` is only read for a tile that has something in
-// it.
-import lanes as vectors
+// `short`. Columns are grouped into tiles, and `long` is only transposed and cleared for a tile
+// that has something in it.
+import hint
+import masks
+import cpu/simd512
 import ./peaks { Quarter }
 
 pub const lanes = 16
@@ -22,25 +24,27 @@ pub type Block {
   pub readonly columns: Size,
   pub readonly filled: Size = 0,  // How many rows it has.
   pub readonly quarters: [Quarter; lanes] = [0; lanes],
-  pub readonly has_long: List<Bool>,  // For each tile.
-  stride: Size,                       // The size of a row, which is padded with zeros.
+  has_long: List<Bool>,  // For each tile.
+  stride: Size,          // The size of a row, with its padding.
   short: List<i16>,
   long: List<i32> = [],  // Empty until it's needed.
 }
 
+// A row has a tile to spare, for the parser. With an odd number of tiles in a row, one tile's rows
+// don't compete for a place in the cache.
+fn stride_for(columns: Size) -> Size { ((columns.ceil_div(tile_columns) + 1) | 1) * tile_columns }
+
 pub fn Block.new(columns: Size) -> Block {
-  // A row has a tile to spare, for the parser. With an odd number of tiles in a row, one tile's
-  // rows don't compete for a place in the cache.
-  tiles = columns.ceil_div(tile_columns)
-  stride = ((tiles + 1) | 1) * tile_columns
+  stride = stride_for(columns)
   Block {
     columns,
-    has_long: List.filled(tiles, false),
+    has_long: List.filled(columns.ceil_div(tile_columns), false),
     stride,
     short: List.filled(lanes * stride, i16(0)),
   }
 }
 
+// Returns a reading, while the block holds rows.
 pub fn Block.watts(self, lane: Lane, column: Size) -> i32 {
   at = lane * @stride + column
   if @has_long[column / tile_columns] { @long[at] | @short[at] } else { @short[at] }
@@ -83,7 +87,6 @@ pub fn Block.add_in_place(edit self, quarter: Quarter, longs: [Long]) {
 }
 
 fn Block.end_row(edit self, quarter: Quarter) {
-  @short[@filled * @stride + @columns..(@filled + 1) * @stride].fill(0)
   @quarters[@filled] = quarter
   @filled += 1
 }
@@ -132,68 +135,109 @@ pub fn Block.clear(edit self) {
   @filled = 0
 }
 
-// One row of a tile, with 0 for each long reading.
-pub inline fn Block.short_row(self, tile: Size, lane: Lane) -> [i16; tile_columns] {
-  start = lane * @stride + tile * tile_columns
-  readings = @short[start..start + tile_columns]
-  var row = [i16(0); tile_columns]
-  for k in 0..tile_columns { row[k] = readings[k] }
-  row
+// Turns each square of 16 rows and 16 columns over, so that a column's readings lie side by side.
+// After this, the block holds columns until it's cleared.
+pub simd fn Block.transpose(edit self) {
+  simd512.enable()
+  for tile, has_long in @has_long {
+    transpose_tile(edit @short, tile * tile_columns, @stride)
+    if has_long {
+      for half in 0..2 {
+        transpose_square(edit @long, tile * tile_columns + half * lanes, @stride)
+      }
+    }
+  }
 }
 
-pub inline fn Block.row(self, tile: Size, lane: Lane) -> [i32; tile_columns] {
-  short = @short_row(tile, lane)
-  var row = [i32(0); tile_columns]
-  for k in 0..tile_columns { row[k] = short[k] }
-  if @has_long[tile] {
-    start = lane * @stride + tile * tile_columns
-    long = @long[start..start + tile_columns]
-    for k in 0..tile_columns { row[k] |= long[k] }
+// Where a column is in a transposed block, in units of 16 readings.
+pub type Place = u32
+
+pub fn place_of(column: Size, columns: Size) -> Place {
+  Place(column % lanes * (stride_for(columns) / lanes) + column / lanes)
+}
+
+// A transposed block. `long` is empty if it has no long readings.
+pub type Columns { pub readonly quarters: [Quarter; lanes], short: [i16], long: [i32] }
+
+// Only call this after `transpose`.
+pub fn Block.as_columns(self) -> Columns {
+  Columns {
+    quarters: @quarters,
+    short: @short,
+    long: if @has_long.has(true) { @long[..] } else { @long[..0] },
+  }
+}
+
+pub inline fn Columns.loads(self, place: Place) -> Loads {
+  start = Int(place) * lanes
+  short = @short[start..start + lanes]
+  var loads = [i32(0); lanes]
+  for lane in 0..lanes { loads[lane] = short[lane] }
+  if not @long.is_empty() {
+    hint.cold_path()
+
+    // Only a 0 can stand for a long reading, so most columns needn't look.
+    if masks.bitmask_x16(lane => loads[lane] == 0) != 0 {
+      long = @long[start..start + lanes]
+      for lane in 0..lanes { loads[lane] |= long[lane] }
+    }
   }
 
-  row
+  loads
 }
 
-// Passes on each of a tile's columns, with its place in the tile.
-pub inline fn Block.each_column(self, tile: Size, handle: fn(Size, Loads)) {
-  if @has_long[tile] {
-    for half in 0..2 {
-      var square = [[i32(0); lanes]; lanes]
-      for lane in 0..lanes {
-        start = lane * @stride + tile * tile_columns + half * lanes
-        (short, long) = (@short[start..start + lanes], @long[start..start + lanes])
-        for k in 0..lanes { square[lane][k] = long[k] | short[k] }
-      }
+pub inline fn Columns.prefetch(self, place: Place) { @short.prefetch(Int(place) * lanes) }
 
-      columns = transpose(square)
-      for k in 0..lanes { handle(half * lanes + k, columns[k]) }
+pub inline fn Columns.watts(self, place: Place, lane: Lane) -> i32 {
+  at = Int(place) * lanes + lane
+  if @long.is_empty() or @short[at] != 0 { @short[at] } else { @long[at] }
+}
+
+// Transposes two squares that lie side by side.
+inline fn transpose_tile(edit readings: [i16], start: Size, stride: Size) {
+  var rows = [[i16(0); tile_columns]; lanes]
+  for lane in 0..lanes {
+    row = readings[start + lane * stride..][..tile_columns]
+    for k in 0..tile_columns { rows[lane][k] = row[k] }
+  }
+
+  // Shuffles within 16 bytes are the cheapest, so they turn each quarter of a square first.
+  turned = riffle(riffle(riffle(rows, 8), 8), 8)
+  for lane in 0..lanes {
+    var column = [i16(0); tile_columns]
+    for k in 0..tile_columns {
+      from = k / 16 * 16 + lane / 8 * 8 + k % 8
+      column[k] = if k % 16 < 8 { turned[lane % 8][from] } else { turned[lane % 8 + 8][from] }
     }
 
-    return
-  }
-
-  // Two neighboring columns travel together, as the halves of one number.
-  var rows = [[i32(0); lanes]; lanes]
-  for lane in 0..lanes { rows[lane] = vectors.join_pairs_i16(@short_row(tile, lane)) }
-  pairs = transpose(rows)
-  for k in 0..lanes {
-    var even = [i32(0); lanes], odd = [i32(0); lanes]
-    for lane in 0..lanes { even[lane] = i16.wrap(pairs[k][lane]) }
-    for lane in 0..lanes { odd[lane] = pairs[k][lane] >> 16 }
-    handle(2 * k, even)
-    handle(2 * k + 1, odd)
+    edit row = readings[start + lane * stride..][..tile_columns]
+    for k in 0..tile_columns { row[k] = column[k] }
   }
 }
 
-inline fn transpose(rows: [Loads; lanes]) -> [Loads; lanes] { riffle(riffle(riffle(riffle(rows)))) }
+inline fn transpose_square(edit readings: [i32], start: Size, stride: Size) {
+  var rows = [[i32(0); lanes]; lanes]
+  for lane in 0..lanes {
+    row = readings[start + lane * stride..][..lanes]
+    for k in 0..lanes { rows[lane][k] = row[k] }
+  }
 
-// Interleaves the two halves of a square, as with a deck of cards.
-inline fn riffle(rows: [Loads; lanes]) -> [Loads; lanes] {
-  var mixed = [[i32(0); lanes]; lanes]
+  columns = riffle(riffle(riffle(riffle(rows, 16), 16), 16), 16)
+  for lane in 0..lanes {
+    edit row = readings[start + lane * stride..][..lanes]
+    for k in 0..lanes { row[k] = columns[lane][k] }
+  }
+}
+
+// Interleaves the top and bottom halves of each square that's `side` wide, as with a deck of cards.
+// Three riffles transpose a square of 8, and four a square of 16.
+inline fn riffle<T: Plain, width>(rows: [[T; width]; lanes], side: Size) -> [[T; width]; lanes] {
+  var mixed = rows
   for row in 0..lanes {
-    for k in 0..lanes {
-      from = (row % 2 * lanes + k) / 2
-      mixed[row][k] = if k % 2 == 0 { rows[row / 2][from] } else { rows[(lanes + row) / 2][from] }
+    top = row / side * side + row % side / 2
+    for k in 0..width {
+      from = k / side * side + (row % 2 * side + k % side) / 2
+      mixed[row][k] = if k % 2 == 0 { rows[top][from] } else { rows[top + side / 2][from] }
     }
   }
 

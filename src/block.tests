@@ -21,12 +21,13 @@ test "rows come back as columns, however long their readings or the last block's
     }
 
     block.pad()
-    for tile in 0..block.has_long.size {
-      block.each_column(tile, (k, loads) => {
-        for lane, watts in loads {
-          expect watts == (rows[min(lane, rows.size - 1)].get(tile * tile_columns + k) else 0)
-        }
-      })
+    block.transpose()
+    for column in 0..columns {
+      place = place_of(column, columns)
+      for lane, watts in block.as_columns().loads(place) {
+        expect watts == rows[min(lane, rows.size - 1)][column]
+        expect watts == block.as_columns().watts(place, lane)
+      }
     }
 
     block.clear()

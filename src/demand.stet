@@ -6,7 +6,8 @@ import ./peaks { Peaks, Quarter }
 import ./rows
 import ./stretch { Builder, Stretch, quarter_hour, quarter_of }
 import ./layout { Layout }
-import ./sweep { Sweep }
+import ./sweep
+import ./tally { Tally }
 import ./short_cells
 import ./tables { BadInput }
 import ./window { Window }
@@ -29,7 +30,7 @@ fn Dealer.next(edit self) -> Size { replace(edit @dealt, @dealt + 1) }
 locked port Parts = Dealer { next }
 
 // What one thread found. Each of its stretches comes with its part's number.
-data Share { stretches: List<(Size, Stretch)>, sweep: Sweep }
+data Share { stretches: List<(Size, Stretch)>, tally: Tally }
 
 pub fn read_file(path: Path, network: Network, cutting: Cutting) -> Demand {
   file = io.open(path)
@@ -66,7 +67,7 @@ fn read_share(file: io.File, from: Int, to: Int, layout: Layout, cutting: Cuttin
   loop {
     part = Parts.next()
     start = from + part * part_bytes
-    if start >= to { return Share { stretches, sweep: builder.finish(layout) } }
+    if start >= to { return Share { stretches, tally: builder.finish(layout) } }
 
     read_part(file, start, min(start + part_bytes, to), layout, edit window, edit builder)
     stretches.push((part, builder.end_stretch()))
@@ -84,9 +85,9 @@ fn join(layout: Layout, take shares: List<Share>) -> Demand {
   }
 
   opening = whole.opening else fail BadInput { message: "there are no quarter hours" }
-  var sweeps = List<Sweep>()
-  for share in take shares { sweeps.push(take share.sweep) }
-  var peaks = sweep.peaks_of(layout, sweeps)
+  var tallies = List<Tally>()
+  for share in take shares { tallies.push(take share.tally) }
+  var peaks = sweep.peaks_of(layout, tallies)
   first = quarter_of(opening.time)
   for edit each in peaks { each.count_from(first) }
   Demand { start: opening.time, quarters: whole.quarters, peaks }

@@ -108,8 +108,7 @@ pub fn Town.peaks(self, network: Network) -> List<Peaks> {
   layout = Layout.new(network.cables, homes)
   var sweep = Sweep.new(layout)
   for quarter, watts in @demand { sweep.add(layout, i32(quarter), watts) }
-  sweep.finish(layout)
-  peaks_of(layout, [sweep])
+  peaks_of(layout, [sweep.finish(layout)])
 }
 
 pub fn Town.cables_csv(self) -> Text {

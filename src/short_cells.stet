@@ -42,7 +42,7 @@ pub simd fn parse(text: [u8], from: Size, edit numbers: [i16], edit longs: List<
   longs.clear()
   var at: Size = from - overlap, cells: Size = 0, mended = 0
   while at <= text.size - window_bytes and cells <= numbers.size - window_cells {
-    digits = masks.bitmask_x64(k => text[at + k].is_digit())
+    digits = masks.bitmask_x64(k => is_digit(text[at + k]))
     commas = masks.bitmask_x64(k => text[at + k] == ',')
     signs = masks.bitmask_x64(k => text[at + k] == '-')
     var ends = commas & (digits <<% 1) & ~seen_before
@@ -83,6 +83,9 @@ pub simd fn parse(text: [u8], from: Size, edit numbers: [i16], edit longs: List<
   none
 }
 
+// This takes one vector instruction fewer than the prelude's.
+inline fn is_digit(byte: u8) -> Bool { byte -% '0' < 10 }
+
 // Marks each digit that has four more just before it.
 inline fn fifth_digits(digits: u64) -> u64 {
   seconds = digits & (digits <<% 1)
@@ -99,13 +102,13 @@ inline fn convert(text: [u8], at: Size, digits: u64, signs: u64, ends: u64, edit
   for k in 0..64 { before[k] = text[at + k - 1] }
   carried = simd.shuffle_u8x64(tens, before)
   for k in 0..64 {
-    pairs[k] = if text[at + k].is_digit() { (text[at + k] -% '0') +% carried[k] } else { 0 }
+    pairs[k] = if is_digit(text[at + k]) { (text[at + k] -% '0') +% carried[k] } else { 0 }
   }
 
   // The carry from a sign runs through its number's digits, and clears them.
-  positive = digits +% (signs <<% 1)
+  negative = digits & ~(digits +% signs +% signs)
   for k in 0..64 {
-    pairs[k] = if ((positive >> k) & 1) != 0 { pairs[k] } else { 0 -% pairs[k] }
+    pairs[k] = if ((negative >> k) & 1) != 0 { 0 -% pairs[k] } else { pairs[k] }
   }
 
   // A lone digit's hundreds are the 0 just before it, since the byte before that is another cell's.

@@ -7,6 +7,7 @@ import ./peaks { Quarter }
 import ./rows
 import ./layout { Layout }
 import ./sweep { Sweep }
+import ./tally { Tally }
 
 pub const quarter_hour = 15m
 
@@ -124,7 +125,4 @@ fn Builder.stop(edit self, message: Str) -> Bool {
 // Returns the stretch that has been read, and starts another.
 pub fn Builder.end_stretch(edit self) -> Stretch { replace(edit @stretch, Stretch {}) }
 
-pub fn Builder.finish(take self, layout: Layout) -> Sweep {
-  @sweep.finish(layout)
-  take @sweep
-}
+pub fn Builder.finish(take self, layout: Layout) -> Tally { (take @sweep).finish(layout) }
