@@ -17,7 +17,7 @@ test "spare capacity is exact everywhere, as chargers are connected" (seed: u32)
       == List.filled_by(town.lines.size, position => grid.spare_at(base, position))
     for cable in 0..town.lines.size {
       spare = grid.spare_at(base, model.position(network, cable))
-      limit = "{network.cables[spare.limit.cable].name} {spare.limit.kind.name}"
+      limit = "{network.name_at(spare.limit.cable)} {spare.limit.kind.name}"
       town.expect_spare(allowed_drop, cable, spare.watts, limit)
     }
 

@@ -70,7 +70,7 @@ fn is_trunk(trunks_before: [u32], position: Size) -> Bool {
 fn link(cables: [Cable], trunks_before: [u32], position: u32) -> Link {
   cable = cables[position]
   if cable.parent is some(parent) and not is_trunk(trunks_before, position) {
-    Link { trunk: trunks_before[parent], resistance: i32(cable.resistance), cable: position }
+    Link { trunk: trunks_before[parent], resistance: cable.resistance, cable: position }
   } else {
     Link { trunk: trunks_before[position], resistance: 0, cable: position }
   }
@@ -97,8 +97,8 @@ fn Layout.list_trunks(edit self, trunks_before: [u32]) {
     @trunks.push(Trunk {
       from: slots_before[trunk] - first_slot,
       to: slots_before[trunks_before[cable.end]] - first_slot,
-      depth: u32(cable.depth),
-      resistance: i32(cable.resistance),
+      depth: cable.depth,
+      resistance: cable.resistance,
     })
   }
 

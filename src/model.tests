@@ -1,7 +1,7 @@
 // A slow, plain model of the spec, and random towns to try it on. It knows nothing of the tour:
 // cables are numbered as they're listed, and it finds what's beneath one by following parents.
 import random
-import ./network { Listing, Microohms, Network, Watts }
+import ./network { Listing, Listings, Microohms, Network, Watts }
 import ./peaks { Peaks }
 import ./layout { Layout }
 import ./sweep { Sweep, peaks_of }
@@ -90,12 +90,19 @@ pub fn Town.expect_spare(self, allowed_drop: Int, cable: Int, watts: Int, limit:
 // The rest hands a town to the real code, where cable 3 is named c3.
 
 pub fn Town.network(self) -> Network {
-  Network.new(List.filled_by(@lines.size, index => Listing {
-    name: "c{index}",
-    parent: @lines[index].parent.map(parent => "c{parent}"),
-    limit: @lines[index].limit,
-    resistance: @lines[index].resistance,
-  }))
+  var listings = Listings.new()
+  for index, line in @lines {
+    (name, parent) = ("c{index}", line.parent.map(above => "c{above}"))
+    listings.add(Listing { name, parent, limit: line.limit, resistance: line.resistance })
+  }
+
+  listings.lay_out()
+}
+
+pub fn network_of(cables: [Listing]) -> Network {
+  var listings = Listings.new()
+  for cable in cables { listings.add(cable) }
+  listings.lay_out()
 }
 
 pub fn position(network: Network, cable: Int) -> Size {

@@ -2,6 +2,7 @@
 //
 // The tour walks down from the substation, and numbers each cable as it first enters it. So a cable
 // and everything beneath it have the positions from its own up to its `end`, with no gaps.
+import ./names { Id, Names }
 
 // These two bounds let a load fit in 32 bits, and a load times a resistance fit in 64.
 pub const max_watts = 2_000_000_000
@@ -11,20 +12,28 @@ pub type Watts = Int where 0 <= it <= max_watts
 pub type Microohms = Int where 0 <= it <= max_microohms
 
 // A cable as the user lists it. One with no parent starts at the substation.
-pub data Listing { name: Text, parent: Text?, limit: Watts, resistance: Microohms }
+pub data Listing { name: Str, parent: Str?, limit: Watts, resistance: Microohms }
 
 // A cable at its position in the tour.
 pub data Cable {
-  name: Text,
-  parent: Size?,
-  depth: Size,  // How many cables lie between this one and the substation.
-  end: Size,    // The position just after the last cable beneath this one.
-  limit: Watts,
-  resistance: Microohms,
-  path_resistance: Microohms,  // From the substation to this cable's far end.
+  name: Id,
+  parent: u32?,
+  depth: u32,            // How many cables lie between this one and the substation.
+  end: u32,              // The position just after the last cable beneath this one.
+  limit: i32,            // In watts.
+  resistance: i32,       // In microohms.
+  path_resistance: i32,  // From the substation to this cable's far end.
 }
 
-pub type Network { pub readonly cables: List<Cable>, positions: Map<Text, Size> }
+pub type Network {
+  pub readonly cables: List<Cable>,
+  names: Names,
+  positions: List<u32>,  // By the id of each name.
+}
+
+pub fn Network.position_of(self, name: Str) -> u32? { @positions[try @names.find(name)] }
+
+pub fn Network.name_at(self, position: Size) -> Str { @names.name(@cables[position].name) }
 
 pub table Flaw   | message: Str {
   repeated_name  | "is listed twice"
@@ -35,72 +44,101 @@ pub table Flaw   | message: Str {
 
 pub data BadCable { name: Text, flaw: Flaw }
 
+data Entry { name: Id, parent: Id?, limit: i32, resistance: i32 }
+
+// The cables that have been listed so far. A parent may be listed after its children.
+pub type Listings { names: Names = Names.new(), entries: List<Entry> = [] }
+
+pub fn Listings.new() -> Listings { Listings {} }
+
+pub fn Listings.is_empty(self) -> Bool { @entries.is_empty() }
+
+pub fn Listings.add(edit self, listing: Listing) {
+  name = @names.find_or_add(listing.name)
+  var parent: Id? = none
+  if listing.parent is some(above) { parent = @names.find_or_add(above) }
+  @entries.push(Entry {
+    name,
+    parent,
+    limit: i32(listing.limit),
+    resistance: i32(listing.resistance),
+  })
+}
+
+// Marks the end of a chain of entries, or a cable that the walk hasn't reached.
+const nowhere = u32.max_value()
+
 // Branches are walked in the order in which they're listed.
-pub fn Network.new(listings: [Listing]) -> Network {
-  children = children_of(listings)
-  var cables = List<Cable>(), positions = Map<Text, Size>()
+pub fn Listings.lay_out(take self) -> Network {
+  @check_names()
+
+  // Each cable's children are chained from the last to the first, and so are the substation's.
+  substation = @entries.size
+  var last_children = List.filled(substation + 1, nowhere), elders = List<u32>()
+  for index, entry in @entries {
+    elders.push(replace(edit last_children[entry.parent else u32(substation)], u32(index)))
+  }
 
   // The walk keeps its own stack, since a long chain of cables would be too deep for recursion.
-  var waiting = List<(Size, Size?)>()
-  for index, listing in reverse listings {
-    if listing.parent is none { waiting.push((index, none)) }
-  }
-
+  var cables = List<Cable>(), positions = List.filled(@entries.size, nowhere)
+  var waiting = List<(u32, u32?)>()
+  cables.reserve(@entries.size)
+  push_children(last_children[substation], elders, none, edit waiting)
   while waiting.pop() is some((index, parent)) {
-    listing = listings[index]
-    position = cables.size
-    cables.push(place(listing, parent, cables))
-    positions[listing.name] = position
-    for child in reverse children[index] { waiting.push((child, position)) }
+    (entry, position) = (@entries[index], u32(cables.size))
+    cables.push(place(entry, parent, cables) else fail @flaw(entry, :too_far))
+    positions[entry.name] = position
+    push_children(last_children[entry.name], elders, position, edit waiting)
   }
 
-  if listings.first_where(listing => not positions.has(listing.name)) is some(missed) {
-    fail BadCable { name: missed.name, flaw: :cut_off }
+  if @entries.first_where(entry => positions[entry.name] == nowhere) is some(missed) {
+    fail @flaw(missed, :cut_off)
   }
 
   close_branches(edit cables)
-  Network { cables, positions }
+  Network { cables, names: take @names, positions }
 }
 
-pub fn Network.position_of(self, name: Str) -> Size? { try @positions.get(name) }
-
-// Returns, for each listing, the indexes of the listings that name it as their parent.
-fn children_of(listings: [Listing]) -> List<List<Size>> {
-  var indexes = Map<Text, Size>()
-  for index, listing in listings {
-    if indexes.has(listing.name) { fail BadCable { name: listing.name, flaw: :repeated_name } }
-    indexes[listing.name] = index
+// Fails unless every name is listed just once.
+fn Listings.check_names(self) {
+  var is_listed = List.filled(@names.count(), false)
+  for entry in @entries {
+    if replace(edit is_listed[entry.name], true) { fail @flaw(entry, :repeated_name) }
   }
 
-  var children = List.filled(listings.size, List<Size>())
-  for index, listing in listings {
-    parent_name = listing.parent else continue
-    parent = indexes.get(parent_name)
-      else fail BadCable { name: listing.name, flaw: :unknown_parent }
-    children[parent].push(index)
+  for entry in @entries {
+    if entry.parent is some(parent) and not is_listed[parent] { fail @flaw(entry, :unknown_parent) }
   }
-
-  children
 }
 
-// Returns the cable that comes after `placed`, with nothing beneath it yet.
-fn place(listing: Listing, parent: Size?, placed: [Cable]) -> Cable {
+fn Listings.flaw(self, entry: Entry, flaw: Flaw) -> BadCable {
+  BadCable { name: @names.name(entry.name), flaw }
+}
+
+fn push_children(last: u32, elders: [u32], parent: u32?, edit waiting: List<(u32, u32?)>) {
+  var child = last
+  while child != nowhere {
+    waiting.push((child, parent))
+    child = elders[child]
+  }
+}
+
+// Returns the cable that comes after `placed`, with nothing beneath it yet, or none if it's too
+// far.
+fn place(entry: Entry, parent: u32?, placed: [Cable]) -> Cable? {
   (depth, upstream) = match parent {
-    some(position) => (placed[position].depth + 1, placed[position].path_resistance)
+    some(position) => (placed[position].depth + 1, Int(placed[position].path_resistance))
     none => (0, 0)
   }
 
-  path_resistance = Microohms.of(upstream + listing.resistance)
-    else fail BadCable { name: listing.name, flaw: :too_far }
-
   Cable {
-    name: listing.name,
+    name: entry.name,
     parent,
     depth,
-    end: placed.size + 1,
-    limit: listing.limit,
-    resistance: listing.resistance,
-    path_resistance,
+    end: u32(placed.size + 1),
+    limit: entry.limit,
+    resistance: entry.resistance,
+    path_resistance: i32(try Microohms.of(upstream + entry.resistance)),
   }
 }
 

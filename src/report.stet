@@ -17,7 +17,7 @@ pub fn sites(network: Network, demand: Demand, decisions: [Decision]) -> Text {
   for decision in decisions {
     own_cells: List<Text> = [
       decision.site.name,
-      network.cables[decision.site.cable].name,
+      network.name_at(decision.site.cable),
       "{decision.site.watts}",
       if decision.is_accepted { "accepted" } else { "refused" },
     ]
@@ -43,7 +43,7 @@ pub fn cables(
     cable = network.cables[position]
     peaks = demand.peaks[position]
     own_cells: List<Text> = [
-      cable.name,
+      network.name_at(position),
       "{cable.limit}",
       "{peaks.load.value}",
       time_text(demand, peaks.load.quarter),
@@ -66,7 +66,7 @@ pub fn summary(
   broken: [Limit],
 ) -> List<Text> {
   var lines = broken.map(limit => {
-    place = "the {limit.kind.name} limit of \"{network.cables[limit.cable].name}\""
+    place = "the {limit.kind.name} limit of \"{network.name_at(limit.cable)}\""
     "no site can be accepted: households alone break {place} at {limit_time(demand, limit)}"
   })
 
@@ -78,7 +78,7 @@ pub fn summary(
 
 fn spare_cells(network: Network, demand: Demand, spare: Spare) -> List<Text> {
   limit = spare.limit
-  ["{spare.watts}", network.cables[limit.cable].name, limit.kind.name, limit_time(demand, limit)]
+  ["{spare.watts}", network.name_at(limit.cable), limit.kind.name, limit_time(demand, limit)]
 }
 
 // The first quarter hour in which the limit is at its tightest.

@@ -9,13 +9,22 @@ pub data BadRow { message: Text }
 
 // Returns the position of the cable that feeds each household.
 pub fn parse_header(line: [u8], network: Network) -> List<u32> {
-  names = cells_of(line)
-  if names.size < 2 or names[0] != "time" {
+  // With nothing for the CSV reader to undo, the names needn't be copied.
+  if line.utf8() is some(text) and not text.has('"') and not text.has('\r') {
+    return positions_of(text.split(',').list(), network)
+  }
+
+  cells = cells_of(line)
+  positions_of(cells.map(cell => cell[..]), network)
+}
+
+fn positions_of(header: [Str], network: Network) -> List<u32> {
+  if header.size < 2 or header[0] != "time" {
     fail BadRow { message: "the header must be `time`, and then each household's cable" }
   }
 
-  names[1..].map(name => {
-    u32(network.position_of(name) else fail BadRow { message: "there's no cable \"{name}\"" })
+  header[1..].map(name => {
+    network.position_of(name) else fail BadRow { message: "there's no cable \"{name}\"" }
   })
 }
 

@@ -1,3 +1,4 @@
+import ./model { network_of }
 import ./network { Listing }
 
 fn watts_of(line: [u8], households: Size) -> List<i32> {
@@ -14,12 +15,13 @@ fn error_of(line: [u8], households: Size) -> Text {
 const noon = "2026-06-01T12:00:00Z"
 
 test "a header names each household's cable" {
-  network = Network.new([
+  network = network_of([
     Listing { name: "main", parent: none, limit: 1, resistance: 1 },
     Listing { name: "elm, north", parent: "main", limit: 1, resistance: 1 },
   ])
 
   expect parse_header(`time,"elm, north",main,"elm, north"`, network) == [1, 0, 1]
+  expect parse_header("time,main,main", network) == [0, 0]
   expect parse_header("time,oak", network) fails BadRow { message: `there's no cable "oak"` }
   expect parse_header(each("", "time", "main,main"), network) fails BadRow { .. }
 }

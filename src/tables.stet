@@ -1,6 +1,6 @@
 // Reads the small CSV files.
 import csv
-import ./network { Listing, Network, max_watts }
+import ./network { Listing, Listings, Network, max_watts }
 import ./plan { Site }
 
 // A mistake in an input file. The message has no file name, which the caller adds.
@@ -17,18 +17,40 @@ CableRow is csv.Csv
 data SiteRow { site: Name, cable: Name, watts: Power, priority: Int }
 SiteRow is csv.Csv
 
-pub fn read_network(text: Str) -> Network {
-  rows = csv.decode<CableRow>(text, ',') catch e { fail BadInput { message: "{e}" } }
-  if rows.is_empty() { fail BadInput { message: "there are no cables" } }
+// Passes on the rows that `csv.decode` gives, but doesn't hold them all at once if it can help it.
+fn each_row<T: csv.Csv + Owned>(text: Str, handle: fn(T)) {
+  var done: Size = 0
+  is_whole = {
+    var reader = csv.named_reader(text, ',')
+    while reader.next() {
+      handle(reader.decode<T>())
+      done += 1
+    }
 
-  listings = rows.map(row => Listing {
+    done > 0
+  } catch _ {
+    false
+  }
+
+  if is_whole { return }
+
+  // Only `decode` skips a spreadsheet's blank rows, and checks a header that has no rows after it.
+  rows = csv.decode<T>(text, ',') catch e { fail BadInput { message: "{e}" } }
+  for row in rows[done..] { handle(row) }
+}
+
+pub fn read_network(text: Str) -> Network {
+  var listings = Listings.new()
+  each_row<CableRow>(text, row => listings.add(Listing {
     name: row.cable,
     parent: row.parent,
     limit: row.limit_w,
     resistance: row.milliohms.units,
-  })
+  }))
 
-  Network.new(listings) catch e {
+  if listings.is_empty() { fail BadInput { message: "there are no cables" } }
+
+  listings.lay_out() catch e {
     fail BadInput { message: "the cable \"{e.name}\" {e.flaw.message}" }
   }
 }

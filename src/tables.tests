@@ -10,6 +10,33 @@ test "resistance is read to the microohm" {
   expect network.cables.map(cable => (cable.limit, cable.resistance)) == [(900, 12_000), (500, 125)]
 }
 
+test "a spreadsheet's blank row is skipped, and no other row is lost or repeated" {
+  expect cables("a,,1,1\n,,,\nb,a,2,1\n").cables.map(cable => cable.limit) == [1, 2]
+}
+
+test "rows that are read one at a time are those that are read whole" (edits: List<(u8, u8)>) {
+  var bytes = concat(["cable,x,parent,limit_w,milliohms\na,,,1,1\n\nb,,a,20,0.5\r\n\"c\",y,a,3,2"])
+  for (place, choice) in edits.first_items(2) {
+    bytes[Int(place) % bytes.size] = ",\n\r\" 0.x".bytes[choice % 8]
+  }
+
+  text = bytes.utf8() else panic("it's ASCII")
+  var rows = List<CableRow>()
+  message = {
+    each_row<CableRow>(text, row => rows.push(row))
+    ""
+  } catch e {
+    e.message
+  }
+
+  whole = csv.decode<CableRow>(text, ',') catch e {
+    expect message == "{e}"
+    return
+  }
+
+  expect message == "" and rows == whole
+}
+
 test "a mistake in the cables says where it is" {
   expect cables_error("") == "there are no cables"
   expect cables_error("a,b,1,1") == `the cable "a" has a parent that isn't listed`

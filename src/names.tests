@@ -1,0 +1,9 @@
+test "names are numbered as a list of the distinct ones would be" (wanted: List<Text>, more: u8) {
+  var names = Names.new(), seen = List<Text>()
+  for name in wanted + List.filled_by(more, index => "c{index % 100}") + wanted {
+    expect names.find(name).map(id => Int(id)) == seen.find(name)
+    seen.push_unique(name)
+    id = names.find_or_add(name)
+    expect Int(id) == seen.find(name) and names.name(id) == name and names.count() == seen.size
+  }
+}
