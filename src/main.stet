@@ -57,17 +57,19 @@ fn run(options: Options) {
   var grid = Grid.new(base)
   decisions = plan.decide(base, sites, edit grid)
 
-  text = if options.by_cable {
-    report.cables(network, year, supply, base, grid)
+  if options.by_cable {
+    report.cables(network, year, supply, base, grid, print)
   } else {
-    report.sites(network, year, decisions)
-  }
-
-  io.write_stdout(text) catch e {
-    fail Failure { exit_code: 3, message: "the report is incomplete: {e.unquoted()}" }
+    report.sites(network, year, decisions, print)
   }
 
   for line in report.summary(network, year, decisions, grid.broken) { tell(line) }
+}
+
+fn print(piece: Str) {
+  io.write_stdout(piece) catch e {
+    fail Failure { exit_code: 3, message: "the report is incomplete: {e.unquoted()}" }
+  }
 }
 
 fn tell(message: Str) { Log.line("chargers: {system.unquoted_line(message)}") }

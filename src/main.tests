@@ -120,6 +120,18 @@ test "it reports each cable's peak, and the room that's left on it" with scenari
   })
 }
 
+test "a report of several pieces has every row once" with scenarios {
+  with_tool(() => {
+    names = List.filled_by(150, index => "{index}".pad_start(1000, 'x'))
+    write_file("cables", cables_csv + names.map(name => "\n{name},,1,1").join(""))
+    write_file("sites", sites_csv + names.map(name => "\n{name},elm,1,10").join(""))
+    for (option, usual_lines) in [("", 5), ("--by-cable", 4)] {
+      text = run_command("cables demand sites {option}").stdout
+      expect text.lines()[usual_lines..].map(line => "{line.cut(',').0}") == names
+    }
+  })
+}
+
 test "a byte-order mark, CR LF and blank lines change nothing" with scenarios {
   with_tool(() => {
     write_file("demand", "\u{feff}" + demand_csv.replace("\n", "\r\n\r\n") + "\r\n")

@@ -1,4 +1,4 @@
-// Writes the results as CSV.
+// Writes the results as CSV, and passes them on a piece at a time.
 import csv
 import time
 import ./demand { Demand }
@@ -10,51 +10,49 @@ import ./supply { Supply }
 
 const spare_columns: List<Text> = ["spare_w", "limiting_cable", "limit", "limit_time"]
 
-pub fn sites(network: Network, demand: Demand, decisions: [Decision]) -> Text {
+const piece_bytes = 60_000
+
+pub fn sites<E>(network: Network, demand: Demand, decisions: [Decision], write: fn(Str) fails E) {
   var out = csv.Writer.for_programs(',', line_ending: :lf)
   own_columns: List<Text> = ["site", "cable", "watts", "decision"]
   out.write_row(own_columns + spare_columns)
   for decision in decisions {
-    own_cells: List<Text> = [
-      decision.site.name,
-      network.name_at(decision.site.cable),
-      "{decision.site.watts}",
-      if decision.is_accepted { "accepted" } else { "refused" },
-    ]
-
-    out.write_row(own_cells + spare_cells(network, demand, decision.spare))
+    out.write_cell(decision.site.name)
+    out.write_cell(network.name_at(decision.site.cable))
+    out.write_cell("{decision.site.watts}")
+    out.write_cell(if decision.is_accepted { "accepted" } else { "refused" })
+    end_with_spare(network, demand, decision.spare, edit out)
+    if out.pending_bytes() >= piece_bytes { write(out.take_text()) }
   }
 
-  out.take_text()
+  write(out.take_text())
 }
 
 // The peaks are the households' alone. The spare capacity is what the accepted sites have left.
-pub fn cables(
+pub fn cables<E>(
   network: Network,
   demand: Demand,
   supply: Supply,
   base: Baseline,
   grid: Grid,
-) -> Text {
+  write: fn(Str) fails E,
+) {
   var out = csv.Writer.for_programs(',', line_ending: :lf)
   own_columns: List<Text> = ["cable", "limit_w", "peak_w", "peak_time", "peak_drop_v", "chargers_w"]
   out.write_row(own_columns + spare_columns)
   for position, spare in grid.spare_everywhere(base) {
-    cable = network.cables[position]
     peaks = demand.peaks[position]
-    own_cells: List<Text> = [
-      network.name_at(position),
-      "{cable.limit}",
-      "{peaks.load.value}",
-      time_text(demand, peaks.load.quarter),
-      "{supply.drop_in_volts(peaks.drop.value)}",
-      "{grid.chargers_on(position)}",
-    ]
-
-    out.write_row(own_cells + spare_cells(network, demand, spare))
+    out.write_cell(network.name_at(position))
+    out.write_cell("{network.cables[position].limit}")
+    out.write_cell("{peaks.load.value}")
+    out.write_cell(time_text(demand, peaks.load.quarter))
+    out.write_cell("{supply.drop_in_volts(peaks.drop.value)}")
+    out.write_cell("{grid.chargers_on(position)}")
+    end_with_spare(network, demand, spare, edit out)
+    if out.pending_bytes() >= piece_bytes { write(out.take_text()) }
   }
 
-  out.take_text()
+  write(out.take_text())
 }
 
 // Returns the lines for standard error. The span shows at a glance if the demand file was cut
@@ -76,9 +74,12 @@ pub fn summary(
   lines
 }
 
-fn spare_cells(network: Network, demand: Demand, spare: Spare) -> List<Text> {
-  limit = spare.limit
-  ["{spare.watts}", network.name_at(limit.cable), limit.kind.name, limit_time(demand, limit)]
+fn end_with_spare(network: Network, demand: Demand, spare: Spare, edit out: csv.Writer) {
+  out.write_cell("{spare.watts}")
+  out.write_cell(network.name_at(spare.limit.cable))
+  out.write_cell(spare.limit.kind.name)
+  out.write_cell(limit_time(demand, spare.limit))
+  out.end_row()
 }
 
 // The first quarter hour in which the limit is at its tightest.
