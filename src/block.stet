@@ -188,11 +188,6 @@ pub inline fn Columns.loads(self, place: Place) -> Loads {
 
 pub inline fn Columns.prefetch(self, place: Place) { @short.prefetch(Int(place) * lanes) }
 
-pub inline fn Columns.watts(self, place: Place, lane: Lane) -> i32 {
-  at = Int(place) * lanes + lane
-  if @long.is_empty() or @short[at] != 0 { @short[at] } else { @long[at] }
-}
-
 // Transposes two squares that lie side by side.
 inline fn transpose_tile(edit readings: [i16], start: Size, stride: Size) {
   var rows = [[i16(0); tile_columns]; lanes]

@@ -26,7 +26,6 @@ test "rows come back as columns, however long their readings or the last block's
       place = place_of(column, columns)
       for lane, watts in block.as_columns().loads(place) {
         expect watts == rows[min(lane, rows.size - 1)][column]
-        expect watts == block.as_columns().watts(place, lane)
       }
     }
 

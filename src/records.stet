@@ -5,6 +5,9 @@ import masks
 import ./block { Loads, lanes }
 import ./peaks { Peak, Peaks, Quarter }
 
+// A drop in each of a block's quarter hours, in watts times microohms.
+pub type Drops = [Int; lanes]
+
 pub data Range { high: i32 = i32.min_value(), low: i32 = i32.max_value() }
 
 pub inline fn Range.is_passed_by(self, loads: Loads) -> Bool {
@@ -64,9 +67,15 @@ inline fn first_lane(loads: Loads, wanted: i32) -> Int {
   masks.first_set_bit(masks.bitmask_x16(lane => loads[lane] == wanted))
 }
 
-// It's called when a new peak is about as likely as not, so it's written with no branch.
-pub inline fn Records.note_drop(edit self, index: Size, drop: Int, quarter: Quarter) {
-  edit time = @times[index].drop
-  time = if drop > @drops[index] { quarter } else { time }
-  @drops[index] = max(@drops[index], drop)
+pub inline fn Records.note_drops(edit self, index: Size, drops: Drops, quarters: [Quarter; lanes]) {
+  if not is_any_above(drops, @drops[index]) { return }
+
+  var deepest = Int.min_value()
+  for lane in 0..lanes { deepest = max(deepest, drops[lane]) }
+  first = masks.first_set_bit(masks.bitmask_x16(lane => drops[lane] == deepest))
+  (@drops[index], @times[index].drop) = (deepest, quarters[first])
+}
+
+pub inline fn is_any_above(drops: Drops, bound: Int) -> Bool {
+  masks.bitmask_x16(lane => drops[lane] > bound) != 0
 }

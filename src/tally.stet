@@ -4,14 +4,11 @@
 // arithmetic is on whole numbers. The two hot loops only look for new peaks, which are rare, and
 // are kept apart from the code that notes them so that their values stay in registers.
 import hint
-import masks
 import cpu/simd512
-import ./block { Columns, Lane, Loads, lanes }
+import ./block { Columns, Loads, lanes }
 import ./layout { Household, Layout, Trunk }
 import ./peaks { Peaks }
-import ./records { Range, Records }
-
-type Drops = [Int; lanes]
+import ./records { Drops, Range, Records, is_any_above }
 
 // How many households ahead a column is fetched, since they're scattered over the block.
 const lookahead = 32
@@ -127,14 +124,8 @@ inline fn Tally.walk(edit self, layout: Layout, columns: Columns, from: Size, to
 
     trunk = layout.trunks[index]
     _ = @trunks.note_loads(index, load_of(trunk, @sums), columns.quarters)
-    level = Int(trunk.depth) + 1
-    var deep_lanes: u64 = lanes_above(@drops[level], @safe_drops[index])
-    while deep_lanes != 0 {
-      lane = masks.first_set_bit(deep_lanes)
-      @note_drops(layout, columns, index, lane, @drops[level][lane])
-      deep_lanes = masks.clear_first_set_bit(deep_lanes)
-    }
-
+    drops = @drops[Int(trunk.depth) + 1]
+    if is_any_above(drops, @safe_drops[index]) { @note_drops(layout, columns, index, drops) }
     index += 1
   }
 }
@@ -158,17 +149,10 @@ simd fn walk_to_news(
   simd512.enable()
   for index, trunk in trunks {
     load = load_of(trunk, sums)
-    above = drops[trunk.depth]
-    var drop = [0; lanes]
-    for lane in 0..lanes {
-      drop[lane] = above[lane] + Int(load[lane]) * trunk.resistance
-    }
-
+    drop = drops_beyond(drops[trunk.depth], load, trunk.resistance)
     edit below = drops[Int(trunk.depth) + 1]
     for lane in 0..lanes { below[lane] = drop[lane] }
-    if ranges[index].is_passed_by(load) or lanes_above(drop, safe_drops[index]) != 0 {
-      return index
-    }
+    if ranges[index].is_passed_by(load) or is_any_above(drop, safe_drops[index]) { return index }
   }
 
   none
@@ -181,25 +165,21 @@ inline fn load_of(trunk: Trunk, sums: [Loads]) -> Loads {
   load
 }
 
-inline fn lanes_above(drops: Drops, bound: Int) -> u16 {
-  masks.bitmask_x16(lane => drops[lane] > bound)
+// Returns the drops at a cable's far end, given those at its near end.
+inline fn drops_beyond(near: Drops, load: Loads, resistance: i32) -> Drops {
+  var far = [0; lanes]
+  for lane in 0..lanes { far[lane] = near[lane] + Int(load[lane]) * resistance }
+  far
 }
 
-// Notes one lane's drop at a trunk, and those that follow from it at its households.
-inline fn Tally.note_drops(
-  edit self,
-  layout: Layout,
-  columns: Columns,
-  trunk: Size,
-  lane: Lane,
-  drop: Int,
-) {
-  quarter = columns.quarters[lane]
-  @trunks.note_drop(trunk, drop, quarter)
+// Notes the drops at a trunk, and those that follow from them at its households.
+inline fn Tally.note_drops(edit self, layout: Layout, columns: Columns, trunk: Size, drops: Drops) {
+  @trunks.note_drops(trunk, drops, columns.quarters)
   var safe = @trunks.peak_drop(trunk)
   for household in layout.household_starts[trunk]..layout.household_starts[trunk + 1] {
-    watts: Int = columns.watts(layout.households[household].place, lane)
-    @households.note_drop(household, drop + watts * layout.links[household].resistance, quarter)
+    demand = columns.loads(layout.households[household].place)
+    own = drops_beyond(drops, demand, layout.links[household].resistance)
+    @households.note_drops(household, own, columns.quarters)
     safe = min(safe, @safe_drop(layout, household))
   }
 
