@@ -43,15 +43,20 @@ pub fn read_file(path: Path, network: Network, cutting: Cutting) -> Demand {
   file.fail_if_changed(() => read_lines(file, network, cutting))
 }
 
-fn read_lines(file: io.File, network: Network, cutting: Cutting) -> Demand {
+// Returns the position of each household's cable, and the offset of the line after the header.
+fn read_header(file: io.File, network: Network) -> (List<u32>, Int) {
   var reader = file.reader()
   header = reader.read_line() else fail BadInput { message: "the file is empty" }
   homes = rows.parse_header(header, network) catch e {
     fail BadInput { message: "{e.message}, on line 1" }
   }
 
+  (homes, reader.position())
+}
+
+fn read_lines(file: io.File, network: Network, cutting: Cutting) -> Demand {
+  (homes, body_start) = read_header(file, network)
   layout = Layout.new(network.cables, homes)
-  body_start = reader.position()
   size = file.size()
   with Parts = Dealer {} {
     threads = List.filled_by(cutting.threads, thread => thread)

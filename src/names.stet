@@ -9,11 +9,14 @@ const vacant = Id.max_value()
 
 pub type Names {
   text: Text = "",
-  starts: List<Size> = [0],            // Each name ends where the next starts.
-  slots: List<Id> = [vacant, vacant],  // A hash table, which is at most half full.
+  starts: List<Size> = [0],  // Each name ends where the next starts.
+  slots: List<Id>,           // A hash table, which is at most half full.
 }
 
-pub fn Names.new() -> Names { Names {} }
+// It can take more than `expected` names, but then has to hash them again.
+pub fn Names.new(expected: Size = 0) -> Names {
+  Names { slots: List.filled(2 << u64(expected).bit_width(), vacant) }
+}
 
 pub fn Names.count(self) -> Size { @starts.size - 1 }
 

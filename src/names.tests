@@ -1,5 +1,5 @@
 test "names are numbered as a list of the distinct ones would be" (wanted: List<Text>, more: u8) {
-  var names = Names.new(), seen = List<Text>()
+  var names = Names.new(expected: more % 5), seen = List<Text>()
   for name in wanted + List.filled_by(more, index => "c{index % 100}") + wanted {
     expect names.find(name).map(id => Int(id)) == seen.find(name)
     seen.push_unique(name)

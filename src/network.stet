@@ -47,9 +47,9 @@ pub data BadCable { name: Text, flaw: Flaw }
 data Entry { name: Id, parent: Id?, limit: i32, resistance: i32 }
 
 // The cables that have been listed so far. A parent may be listed after its children.
-pub type Listings { names: Names = Names.new(), entries: List<Entry> = [] }
+pub type Listings { names: Names, entries: List<Entry> = [] }
 
-pub fn Listings.new() -> Listings { Listings {} }
+pub fn Listings.new(expected: Size = 0) -> Listings { Listings { names: Names.new(expected) } }
 
 pub fn Listings.is_empty(self) -> Bool { @entries.is_empty() }
 

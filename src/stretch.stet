@@ -66,18 +66,15 @@ fn Stretch.add_quarter(edit self, time: Moment) {
 pub type Builder {
   stretch: Stretch,
   sweep: Sweep,
-  parser: Parser,
-  watts: List<i32>,
   longs: List<Long> = [],
+
+  // These two are for `add_line`, and have no room until it's first called.
+  parser: Parser = Parser.new(0),
+  watts: List<i32> = [],
 }
 
 pub fn Builder.new(layout: Layout) -> Builder {
-  Builder {
-    stretch: Stretch {},
-    sweep: Sweep.new(layout),
-    parser: Parser.new(layout.homes.size),
-    watts: List.filled(layout.homes.size, i32(0)),
-  }
+  Builder { stretch: Stretch {}, sweep: Sweep.new(layout) }
 }
 
 // Takes the line that `text` starts with, and returns its size, ending included. That's only if
@@ -104,6 +101,11 @@ pub fn Builder.add_short_row(edit self, layout: Layout, text: [u8]) -> Size? {
 pub fn Builder.add_line(edit self, layout: Layout, line: [u8]) -> Bool {
   @stretch.lines += 1
   if line.is_empty() { return true }
+
+  if @watts.is_empty() {
+    @parser = Parser.new(layout.homes.size)
+    @watts.grow_to(layout.homes.size, 0)
+  }
 
   time = rows.parse_row(line, edit @watts, edit @parser) catch e { return @stop(e.message) }
   if not sweep.is_in_range(@watts) {

@@ -40,7 +40,7 @@ fn each_row<T: csv.Csv + Owned>(text: Str, handle: fn(T)) {
 }
 
 pub fn read_network(text: Str) -> Network {
-  var listings = Listings.new()
+  var listings = Listings.new(expected: text.count("\n"))
   each_row<CableRow>(text, row => listings.add(Listing {
     name: row.cable,
     parent: row.parent,
