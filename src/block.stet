@@ -44,6 +44,17 @@ pub fn Block.new(columns: Size) -> Block {
   }
 }
 
+// It has the shape that `new` gives it, and each reading is in just one of the two lists.
+pub spec fn Block.has_rows_of(self, columns: Size) -> Bool {
+  @stride == stride_for(columns)
+    and @short.size == lanes * @stride
+    and @has_long.size == columns.ceil_div(tile_columns)
+    and (@long.size == @short.size or not @has_long.has(true))
+    and every at, watts in @long {
+      watts == 0 or (@short.get(at) == 0 and @has_long.get(at % @stride / tile_columns) == true)
+    }
+}
+
 // Returns a reading, while the block holds rows.
 pub fn Block.watts(self, lane: Lane, column: Size) -> i32 {
   at = lane * @stride + column
@@ -168,7 +179,15 @@ pub fn Block.as_columns(self) -> Columns {
   }
 }
 
+pub spec fn Columns.reading(self, place: Place, lane: Int) -> Int {
+  at = Int(place) * lanes + lane
+  short = @short.get(at) else 0
+  if short != 0 { short } else { @long.get(at) else 0 }
+}
+
 pub inline fn Columns.loads(self, place: Place) -> Loads {
+  claim every lane in 0..lanes { result[lane] == @reading(place, lane) }
+
   start = Int(place) * lanes
   short = @short[start..start + lanes]
   var loads = [i32(0); lanes]
@@ -179,7 +198,9 @@ pub inline fn Columns.loads(self, place: Place) -> Loads {
     // Only a 0 can stand for a long reading, so most columns needn't look.
     if masks.bitmask_x16(lane => loads[lane] == 0) != 0 {
       long = @long[start..start + lanes]
-      for lane in 0..lanes { loads[lane] |= long[lane] }
+      for lane in 0..lanes {
+        loads[lane] = if loads[lane] == 0 { long[lane] } else { loads[lane] }
+      }
     }
   }
 

@@ -11,6 +11,8 @@ pub type Drops = [Int; lanes]
 pub data Range { high: i32 = i32.min_value(), low: i32 = i32.max_value() }
 
 pub inline fn Range.is_passed_by(self, loads: Loads) -> Bool {
+  claim result == not (every lane in 0..lanes { @low <= loads[lane] <= @high })
+
   masks.bitmask_x16(lane => (loads[lane] > @high) | (loads[lane] < @low)) != 0
 }
 
@@ -45,6 +47,14 @@ pub inline fn Records.note_loads(
   loads: Loads,
   quarters: [Quarter; lanes],
 ) -> Bool {
+  claim every lane in 0..lanes { @ranges[index].low <= loads[lane] <= @ranges[index].high }
+  claim result == (@ranges[index].high > (old @ranges)[index].high)
+  claim if result {
+    loads.has(@ranges[index].high)
+  } else {
+    @ranges[index].high == (old @ranges)[index].high
+  }
+
   range = @ranges[index]
   higher = masks.bitmask_x16(lane => loads[lane] > range.high)
   lower = masks.bitmask_x16(lane => loads[lane] < range.low)

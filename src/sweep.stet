@@ -62,15 +62,10 @@ pub fn peaks_of(layout: Layout, tallies: [Tally]) -> List<Peaks> {
 
 fn Sweep.sum_block(edit self, layout: Layout) {
   // Each cable's peak load takes in exactly the demand in its range, in each waiting quarter hour.
-  tested claim every position, cable in layout.cables {
-    peaks_of(layout, [@tally])[position].load.value == greatest_demand(
-      peaks_of(layout, [old @tally])[position].load.value,
-      lanes,
-      old @block,
-      layout.homes,
-      position,
-      cable.end,
-    )
+  tested claim if layout.is_of_a_tour()
+      and (old @block).has_rows_of(layout.homes.size)
+      and (old @tally).sums_from_zero() {
+    takes_in(peaks_of(layout, [old @tally]), old @block, layout, peaks_of(layout, [@tally]))
   }
 
   @block.transpose()

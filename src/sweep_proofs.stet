@@ -1,6 +1,19 @@
 // The terms for the claim that a load is exactly the sum of the demand beneath it.
 part of sweep
 
+spec fn takes_in(before: [Peaks], block: Block, layout: Layout, after: [Peaks]) -> Bool {
+  every position, cable in layout.cables {
+    after[position].load.value == greatest_demand(
+      before[position].load.value,
+      lanes,
+      block,
+      layout.homes,
+      position,
+      cable.end,
+    )
+  }
+}
+
 // The demand in one of the block's rows, of the households at the positions in `from..to`.
 spec fn demand_between(block: Block, homes: [u32], lane: Int, from: Int, to: Int) -> Int {
   demand_of_first(homes.size, block, homes, lane, from, to)

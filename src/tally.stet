@@ -40,6 +40,9 @@ pub fn Tally.new(layout: Layout) -> Tally {
   }
 }
 
+// No household has the first slot, which is where every tree's prefix sums start.
+pub spec fn Tally.sums_from_zero(self) -> Bool { @sums.size > 0 and @sums[0] == [0; lanes] }
+
 // Adds what it has found to `peaks`, which has an item for each cable.
 pub fn Tally.add_to(self, layout: Layout, edit peaks: [Peaks]) {
   for trunk, position in layout.trunk_positions { peaks[position].include(@trunks.peaks(trunk)) }
@@ -73,6 +76,19 @@ inline fn Tally.sum_households(edit self, layout: Layout, columns: Columns, from
   }
 }
 
+// The demand of the first `count` households, in one of a block's quarter hours.
+spec fn running_sum(columns: Columns, households: [Household], count: Int, lane: Int) -> Int {
+  decreases max(count, 0)
+
+  last = households.get(count - 1) else return 0
+  running_sum(columns, households, count - 1, lane) + columns.reading(last.place, lane)
+}
+
+// Says whether none of the first `count` households that come after this one has its slot.
+spec fn keeps_slot(households: [Household], index: Int, count: Int) -> Bool {
+  every later in index + 1..count { households.get(later)?.slot != households.get(index)?.slot }
+}
+
 // Saves the running sum of the first `ranges.size` households in their slots. It also lists in
 // `news` those whose demand passes their range, and returns how many there are.
 simd fn prefix_sums(
@@ -83,11 +99,30 @@ simd fn prefix_sums(
   edit news: [u32],
 ) -> Size {
   require ranges.size <= households.size, ranges.size <= news.size <= u32.max_value()
+  claim every at in 0..ranges.size {
+    if keeps_slot(households, at, ranges.size) {
+      every lane in 0..lanes {
+        sums[households[at].slot][lane] == running_sum(columns, households, at + 1, lane)
+      }
+    }
+  }
 
   hint.no_inline()
   simd512.enable()
   var total = [i32(0); lanes], count: Size = 0
   for index, range in ranges {
+    invariant every lane in 0..lanes {
+      total[lane] == running_sum(columns, households, index, lane)
+    }
+
+    invariant every at in 0..index {
+      if keeps_slot(households, at, index) {
+        every lane in 0..lanes {
+          sums[households[at].slot][lane] == running_sum(columns, households, at + 1, lane)
+        }
+      }
+    }
+
     if households.get(index + lookahead) is some(later) { columns.prefetch(later.place) }
 
     household = households[index]
