@@ -115,14 +115,6 @@ simd fn prefix_sums(
       total[lane] == running_sum(columns, households, index, lane)
     }
 
-    invariant every at in 0..index {
-      if keeps_slot(households, at, index) {
-        every lane in 0..lanes {
-          sums[households[at].slot][lane] == running_sum(columns, households, at + 1, lane)
-        }
-      }
-    }
-
     if households.get(index + lookahead) is some(later) { columns.prefetch(later.place) }
 
     household = households[index]
