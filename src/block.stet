@@ -4,7 +4,6 @@
 // reading fits in 16 bits, and is kept in `short`. Any other is in `long`, with 0 in its place in
 // `short`. Columns are grouped into tiles, and `long` is only transposed and cleared for a tile
 // that has something in it.
-import hint
 import masks
 import cpu/simd512
 import ./peaks { Quarter }
@@ -193,8 +192,6 @@ pub inline fn Columns.loads(self, place: Place) -> Loads {
   var loads = [i32(0); lanes]
   for lane in 0..lanes { loads[lane] = short[lane] }
   if not @long.is_empty() {
-    hint.cold_path()
-
     // Only a 0 can stand for a long reading, so most columns needn't look.
     if masks.bitmask_x16(lane => loads[lane] == 0) != 0 {
       long = @long[start..start + lanes]

@@ -4,8 +4,6 @@
 // It checks and converts 64 bytes at a time, in one pass. Each digit is first joined with the one
 // before it, which makes a number from 0 to 99. A cell's hundreds and units are then two of those
 // bytes, so packing the right ones together gives every cell's pair.
-import arrays
-import hint
 import masks
 import cpu/simd
 import cpu/simd512
@@ -25,8 +23,14 @@ const seen_before: u64 = (1 << overlap) - 1
 const max_digits = 9
 
 // By a byte's low half, where a comma and a minus sign come after the digits.
-const tens: [u8; 64] = arrays.filled_by(k => u8(if k % 16 < 10 { k % 16 * 10 } else { 0 }))
-const pair_weights: [u8; 64] = arrays.filled_by(k => u8(if k % 2 == 0 { 100 } else { 1 }))
+const tens: [u8; 64] = repeated([0, 10, 20, 30, 40, 50, 60, 70, 80, 90, 0, 0, 0, 0, 0, 0])
+const pair_weights: [u8; 64] = repeated([100, 1])
+
+fn repeated(pattern: [u8]) -> [u8; 64] {
+  var bytes = [u8(0); 64]
+  for k in 0..64 { bytes[k] = pattern[k % pattern.size] }
+  bytes
+}
 
 // How many cells were read, and the offset of the byte after the last.
 pub data Run { cells: Size, end: Size }
@@ -51,7 +55,6 @@ pub simd fn parse(text: [u8], from: Size, edit numbers: [i16], edit longs: List<
     if (wrong | fifths) == 0 {
       convert(text, at, digits, signs, ends, edit numbers[cells..cells + window_cells])
     } else {
-      hint.cold_path()
       stop = wrong & (0 -% wrong)
       if (stop & ~(digits <<% 1)) != 0 { return none }
 

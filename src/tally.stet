@@ -3,7 +3,6 @@
 // A block's prefix sums run side by side, with one quarter hour in each vector lane. All the
 // arithmetic is on whole numbers. The two hot loops only look for new peaks, which are rare, and
 // are kept apart from the code that notes them so that their values stay in registers.
-import hint
 import cpu/simd512
 import ./block { Columns, Loads, lanes }
 import ./layout { Household, Layout, Trunk }
@@ -107,7 +106,6 @@ simd fn prefix_sums(
     }
   }
 
-  hint.no_inline()
   simd512.enable()
   var total = [i32(0); lanes], count: Size = 0
   for index, range in ranges {
@@ -172,7 +170,6 @@ simd fn walk_to_news(
 ) -> Size? {
   require trunks.size == ranges.size == safe_drops.size
 
-  hint.no_inline()
   simd512.enable()
   for index, trunk in trunks {
     load = load_of(trunk, sums)
