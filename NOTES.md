@@ -30,4 +30,5 @@
 - If several limits leave the same spare capacity, one of them is named, the same on every run.
 - If households break several limits, every row names the first in the tour's order.
 - A peak that comes more than once is given its first time. Times are printed in UTC.
+- A report is written in pieces, but only once all the input has been checked and the plan audited.
 - `--by-cable` lists each cable before those beneath it, and otherwise in the file's order.

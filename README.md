@@ -49,18 +49,32 @@ most 2 GW, and a path from the substation at most 2,000 ohms.
 
 ## How it works
 An Euler tour numbers the cables so that each branch is one range (src/network.stet). A load is then
-the difference of two prefix sums, and the drops are a second prefix sum. Sixteen quarter hours are
-summed at once in vector lanes (src/sweep.stet), and threads take separate parts of the demand file
-(src/demand.stet). Only each cable's peaks are kept, so a site costs one walk along its path
-(src/grid.stet).
+the difference of two prefix sums, and the drops are a second prefix sum.
 
-A year of 10,000 households on 10,000 cables is 1.4 GB of CSV. From the page cache, that takes 0.8 s
-on four cores or about 3 s on one, in 16 MB of memory.
+- Threads take separate parts of the demand file (src/demand.stet), and parse 64 bytes at a time
+  (src/short_cells.stet). A row with many long numbers goes to a slower parser (src/cells.stet), and
+  one with quotes or a mistake to the CSV reader.
+- Rows are gathered into blocks of 16 quarter hours (src/block.stet), which are summed at once in
+  vector lanes (src/tally.stet).
+- A cable that feeds just one household needs no sum of its own (src/layout.stet), and its drop is
+  only worked out when it could be a new peak.
+- Only each cable's peaks are kept, so a site costs one walk along its path (src/grid.stet).
+
+bench/town.stet makes a town of 50,600 cables, 40,000 households and 10,000 sites, whose year is
+5.5 GB of CSV. From the page cache, either report takes about:
+
+| | With AVX-512 | With AVX2 | Memory |
+|-|-|-|-|
+| Four cores | 0.5 s | 0.8 s | 21 MB |
+| One thread | 1.5 s | 2.5 s | 14 MB |
+
+On one thread, 0.7 s of that is the system's, to read the file.
 
 ## What's proved, checked and tested
 **Proved:**
-- In each block of up to 16 quarter hours, a cable's peak load is updated with exactly the sums of
-  the demand in its range of the tour.
+- Three steps in finding a peak load: the running sums over a block's households are exact, the test
+  for a new peak load or export never misses one, and noting a block's loads leaves exactly the
+  greatest so far. That these add up to each cable's peak is only tested.
 - Every site is decided once, in priority order, and is accepted just if its watts are within the
   spare capacity that was worked out for it.
 
@@ -69,8 +83,11 @@ chargers to the households' peaks, and tests every cable's load and voltage. The
 answer correctly for the tour and the peaks that it's given.
 
 **Only tested,** mostly against a plain model that follows parents and sums every quarter hour:
+- that a cable's peak load is exactly the greatest sum of the demand in its range of the tour. This
+  is a tested claim, on `Sweep.sum_block`
 - that a cable's range holds exactly the cables beneath it
-- reading the files, gathering rows into blocks, refusing damaged input, and writing the report
+- reading the files, turning rows into a block's columns, refusing damaged input, and writing the
+  report
 - the households' voltage drops and export peaks, and the times of all peaks
 - that the spare capacity is exact, so that a site that fits is never refused, and that ties in
   priority keep the file's order
