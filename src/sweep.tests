@@ -29,9 +29,14 @@ test "the peaks are those of the plain sums" (seed: u32) {
 
 // Most of its homes have a service, and they fill more than one tile.
 fn random_estate(edit rng: random.Rng) -> Town {
+  services = rng.below(40)
+  estate_with(services, edit rng)
+}
+
+fn estate_with(services: Int, edit rng: random.Rng) -> Town {
   var town = model.random_town(edit rng, 1)
   streets = town.lines.size
-  for _ in 0..rng.below(40) {
+  for _ in 0..services {
     town.homes.push(town.lines.size)
     town.lines.push(Line {
       parent: rng.below(streets),
@@ -55,6 +60,16 @@ fn random_estate(edit rng: random.Rng) -> Town {
 test "services have the peaks of the plain sums too" (seed: u32) {
   var rng = random.new(seed)
   expect_model_peaks(random_estate(edit rng))
+}
+
+test "a transformer with hundreds of homes has the peaks of the plain sums" {
+  var rng = random.new(2)
+  var town = estate_with(300, edit rng)
+  transformer = town.lines.size
+  for edit line in town.lines { line.parent = line.parent else transformer }
+  town.lines.push(Line { parent: none, limit: 0, resistance: 1000 })
+  expect town.demand.size > lanes
+  expect_model_peaks(town)
 }
 
 test "a service's drop can peak while its street's doesn't" {
