@@ -3,6 +3,7 @@
 // The tour walks down from the substation, and numbers each cable as it first enters it. So a cable
 // and everything beneath it have the positions from its own up to its `end`, with no gaps.
 import ./names { Id, Names }
+import ./tour { is_tour, is_walk, parent_of, stays_under }
 
 // These two bounds let a load fit in 32 bits, and a load times a resistance fit in 64.
 pub const max_watts = 2_000_000_000
@@ -30,6 +31,8 @@ pub type Network {
   names: Names,
   positions: List<u32>,  // By the id of each name.
 }
+  // Each cable's range holds exactly the cables beneath it.
+  claim is_tour(@cables)
 
 pub fn Network.position_of(self, name: Str) -> u32? { @positions[try @names.find(name)] }
 
@@ -44,7 +47,7 @@ pub table Flaw   | message: Str {
 
 pub data BadCable { name: Text, flaw: Flaw }
 
-data Entry { name: Id, parent: Id?, limit: i32, resistance: i32 }
+data Entry { name: Id, parent: Id?, limit: i32, resistance: i32 } where resistance >= 0
 
 // The cables that have been listed so far. A parent may be listed after its children.
 pub type Listings { names: Names, entries: List<Entry> = [] }
@@ -85,6 +88,9 @@ pub fn Listings.lay_out(take self) -> Network {
   cables.reserve(@entries.size)
   push_children(last_children[substation], elders, none, edit waiting)
   while waiting.pop() is some((index, parent)) {
+    invariant is_walk(cables) and can_go_on(cables, waiting)
+    invariant every at, cable in cables { cable.end == at + 1 }
+
     (entry, position) = (@entries[index], u32(cables.size))
     cables.push(place(entry, parent, cables) else fail @flaw(entry, :too_far))
     positions[entry.name] = position
@@ -115,7 +121,23 @@ fn Listings.flaw(self, entry: Entry, flaw: Flaw) -> BadCable {
   BadCable { name: @names.name(entry.name), flaw }
 }
 
+// The waiting cables hang from the path to the latest one, with the deepest on top.
+spec fn can_go_on(cables: [Cable], waiting: [(u32, u32?)]) -> Bool {
+  every upper in 0..waiting.size {
+    hangs_from(waiting[upper].1) < cables.size
+      and stays_under(cables, hangs_from(waiting[upper].1), cables.size)
+      and every lower in 0..upper { hangs_from(waiting[lower].1) <= hangs_from(waiting[upper].1) }
+  }
+}
+
+spec fn hangs_from(parent: u32?) -> Int {
+  if parent is some(position) { position } else { -1 }
+}
+
 fn push_children(last: u32, elders: [u32], parent: u32?, edit waiting: List<(u32, u32?)>) {
+  claim (old waiting).is_prefix_of(waiting)
+  claim every at in old waiting.size..waiting.size { waiting[at].1 == parent }
+
   var child = last
   while child != nowhere {
     waiting.push((child, parent))
@@ -144,8 +166,21 @@ fn place(entry: Entry, parent: u32?, placed: [Cable]) -> Cable? {
 
 // Extends each cable's range over the cables beneath it.
 fn close_branches(edit cables: [Cable]) {
+  proved require is_walk(cables), every at, cable in cables { cable.end == at + 1 }
+  claim is_tour(cables)
+
   for position in reverse 0..cables.size {
+    invariant every at in 0..cables.size {
+      cables[at] == Cable { ..(old cables)[at], end: cables[at].end }
+    }
+
+    invariant is_walk(cables)
+    invariant every top in 0..cables.size { tour.has_no_strays(cables, top) }
+    invariant every done in position..cables.size { tour.ends_within_parent(cables, done) }
+
     parent = cables[position].parent else continue
     cables[parent].end = max(cables[parent].end, cables[position].end)
   }
+
+  proof tour.nested_ranges_are_a_tour(cables)
 }

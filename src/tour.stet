@@ -1,0 +1,105 @@
+// What it means for cables to be in the order of an Euler tour, for claims to use.
+import ./network { Cable, max_microohms }
+
+// The position of a cable's parent, where the substation is at -1.
+pub spec fn parent_of(cables: [Cable], position: Int) -> Int {
+  claim result >= -1
+
+  cable = cables.get(position) else return -1
+  parent = cable.parent else return -1
+  parent
+}
+
+// Says whether following parents from `position` leads to `top`. A cable is beneath itself.
+pub spec fn is_beneath(cables: [Cable], position: Int, top: Int) -> Bool {
+  decreases max(position + 1, 0)
+
+  parent = parent_of(cables, position)
+  position == top or (parent < position and is_beneath(cables, parent, top))
+}
+
+// Each cable's range holds exactly the cables beneath it.
+pub spec fn is_tour(cables: [Cable]) -> Bool {
+  opaque
+
+  every top in 0..cables.size {
+    follows_parent(cables, top)
+      and top < cables[top].end <= cables.size
+      and every position in 0..cables.size {
+        is_beneath(cables, position, top) == (top <= position < cables[top].end)
+      }
+  }
+}
+
+// It comes after its parent, and its depth and path go on from that one's.
+pub spec fn follows_parent(cables: [Cable], position: Int) -> Bool {
+  cable = cables.get(position) else return false
+  parent = parent_of(cables, position)
+  parent < position
+    and cable.resistance >= 0
+    and cable.path_resistance <= max_microohms
+    and cable.depth == depth_of(cables, parent) + 1
+    and cable.path_resistance == path_resistance(cables, parent) + cable.resistance
+}
+
+pub spec fn depth_of(cables: [Cable], position: Int) -> Int {
+  if cables.get(position) is some(cable) { cable.depth } else { -1 }
+}
+
+pub spec fn path_resistance(cables: [Cable], position: Int) -> Int {
+  if cables.get(position) is some(cable) { cable.path_resistance } else { 0 }
+}
+
+// A walk made this order: between a cable and its parent, it never went above that parent.
+pub spec fn is_walk(cables: [Cable]) -> Bool {
+  every position in 0..cables.size {
+    follows_parent(cables, position) and stays_under(cables, parent_of(cables, position), position)
+  }
+}
+
+// No cable after `top` and before `end` has a parent that comes before `top`.
+pub spec fn stays_under(cables: [Cable], top: Int, end: Int) -> Bool {
+  every between in top + 1..end { parent_of(cables, between) >= top }
+}
+
+// The cable's range has nothing in it that isn't beneath the cable.
+pub spec fn has_no_strays(cables: [Cable], top: Int) -> Bool {
+  cable = cables.get(top) else return false
+  top < cable.end <= cables.size and stays_under(cables, top, cable.end)
+}
+
+pub spec fn ends_within_parent(cables: [Cable], position: Int) -> Bool {
+  cable = cables.get(position) else return false
+  parent = cables.get(parent_of(cables, position)) else return true
+  cable.end <= parent.end
+}
+
+spec fn has_nested_ranges(cables: [Cable]) -> Bool {
+  every position in 0..cables.size {
+    follows_parent(cables, position)
+      and has_no_strays(cables, position)
+      and ends_within_parent(cables, position)
+  }
+}
+
+pub proof fn nested_ranges_are_a_tour(cables: [Cable]) {
+  require has_nested_ranges(cables)
+  claim is_tour(cables)
+
+  prove every top in 0..cables.size {
+    every position in 0..cables.size {
+      is_beneath(cables, position, top) == (top <= position < cables[top].end)
+    }
+  } by {
+    nested_range_holds(cables, top, position)
+  }
+}
+
+proof fn nested_range_holds(cables: [Cable], top: Int, position: Int) {
+  require has_nested_ranges(cables), 0 <= top < cables.size, -1 <= position < cables.size
+  decreases position + 1
+  claim is_beneath(cables, position, top) == (top <= position < cables[top].end)
+  claim if is_beneath(cables, position, top) { cables[position].end <= cables[top].end }
+
+  if position >= 0 { nested_range_holds(cables, top, parent_of(cables, position)) }
+}
