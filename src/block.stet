@@ -6,7 +6,7 @@
 // that has something in it.
 import masks
 import cpu/simd512
-import ./peaks { Quarter }
+import ./peaks { Quarter, Row }
 
 pub const lanes = 16
 pub const tile_columns = 32
@@ -27,13 +27,23 @@ pub type Block {
   stride: Size,          // The size of a row, with its padding.
   short: List<i16>,
   long: List<i32> = [],  // Empty until it's needed.
+  pub readonly rows: ProofOnly<List<Row>> = proof_only([]),
 }
+  claim @stride == stride_of(@columns) and @short.size == lanes * @stride
+  claim @has_long.size == @columns.ceil_div(tile_columns)
+  claim @long.size == 0 or @long.size == @short.size
 
 // A row has a tile to spare, for the parser. With an odd number of tiles in a row, one tile's rows
 // don't compete for a place in the cache.
-fn stride_for(columns: Size) -> Size { ((columns.ceil_div(tile_columns) + 1) | 1) * tile_columns }
+fn stride_for(columns: Size) -> Size {
+  claim result == stride_of(columns)
+
+  ((columns.ceil_div(tile_columns) + 1) | 1) * tile_columns
+}
 
 pub fn Block.new(columns: Size) -> Block {
+  claim result.columns == columns and result.rows == [] and result.holds_rows()
+
   stride = stride_for(columns)
   Block {
     columns,
@@ -54,19 +64,84 @@ pub spec fn Block.has_rows_of(self, columns: Size) -> Bool {
     }
 }
 
+// Each reading of `rows` is in its row and its column.
+pub spec fn Block.holds_rows(self) -> Bool {
+  @filled == @rows.size <= lanes
+    and @marks_longs()
+    and (every lane, row in @rows {
+      @quarters[lane] == row.quarter
+        and row.watts.size == @columns
+        and every column, watts in row.watts { @reading(lane, column) == watts }
+    })
+    and every lane in @filled..lanes {
+      every column in 0..@stride { long_at(@long, @stride, lane, column) == 0 }
+    }
+}
+
+// It's full, and each reading of `rows` is where `transpose` leaves it.
+pub spec fn Block.holds_columns(self) -> Bool {
+  @rows.size == lanes and @marks_longs() and every lane, row in @rows {
+    @quarters[lane] == row.quarter
+      and row.watts.size == @columns
+      and every column, watts in row.watts {
+        @reading(column % lanes, column / lanes * lanes + lane) == watts
+      }
+  }
+}
+
+// Each tile that has a long reading is marked.
+spec fn Block.marks_longs(self) -> Bool {
+  every lane in 0..lanes {
+    every column in 0..@stride {
+      long_at(@long, @stride, lane, column) == 0 or @has_long.get(column / tile_columns) == true
+    }
+  }
+}
+
+spec fn Block.reading(self, lane: Int, column: Int) -> Int {
+  short = cell(@short, @stride, lane, column) else 0
+  if short != 0 { short } else { long_at(@long, @stride, lane, column) }
+}
+
+spec fn long_at(long: [i32], stride: Int, lane: Int, column: Int) -> Int {
+  cell(long, stride, lane, column) else 0
+}
+
 // Returns a reading, while the block holds rows.
 pub fn Block.watts(self, lane: Lane, column: Size) -> i32 {
+  claim if @holds_rows() and lane < @filled and column < @columns {
+    result == @rows[lane].watts[column]
+  }
+
   at = lane * @stride + column
-  if @has_long[column / tile_columns] { @long[at] | @short[at] } else { @short[at] }
+  if @short[at] == 0 and @has_long[column / tile_columns] { @long[at] } else { @short[at] }
 }
 
 pub simd fn Block.add(edit self, quarter: Quarter, watts: [i32]) {
   require @filled < lanes, watts.size == @columns
+  proved require @holds_rows()
+  claim @holds_rows() and @rows == old @rows + [Row { quarter, watts }]
 
   start = @filled * @stride
-  if not keep_short(watts, edit @short[start..start + watts.size]) {
+  is_all_short = keep_short(watts, edit @short[start..start + watts.size])
+  if not is_all_short {
     @long.grow_to(@short.size, 0)
     for tile in 0..@has_long.size {
+      invariant @long.size == @short.size and @has_long.size == old @has_long.size
+      invariant every done in 0..@has_long.size { @has_long[done] or not (old @has_long)[done] }
+      invariant every at in 0..@long.size {
+        @long[at]
+          == if start <= at < start + min(tile * tile_columns, watts.size) {
+            if is_short(watts[at - start]) { 0 } else { watts[at - start] }
+          } else {
+            (old @long).get(at) else 0
+          }
+      }
+
+      invariant every column in 0..min(tile * tile_columns, watts.size) {
+        is_short(watts[column]) or @has_long[column / tile_columns]
+      }
+
       (from, to) = (tile * tile_columns, min((tile + 1) * tile_columns, watts.size))
       if watts[from..to].count(each => not is_short(each)) > 0 {
         keep_long(watts[from..to], edit @long[start + from..start + to])
@@ -75,7 +150,7 @@ pub simd fn Block.add(edit self, quarter: Quarter, watts: [i32]) {
     }
   }
 
-  @end_row(quarter)
+  @end_row(quarter, proof_only(watts))
 }
 
 // The place for the next row's short readings, with room for a tile more. To keep what's written
@@ -86,17 +161,52 @@ pub fn Block.next_row(edit self) -> edit [i16] {
   @short[@filled * @stride..(@filled + 1) * @stride]
 }
 
+// What has been written in `next_row`, up to the last column.
+pub spec fn Block.written(self) -> [i16] {
+  @short[min(@filled * @stride, @short.size)..].first_items(@columns)
+}
+
+// The row that `short` and `longs` stand for, where only a 0 can stand for a long reading.
+pub spec fn merged(short: [i16], longs: [Long]) -> [i32] {
+  claim result.size == short.size
+
+  range_list(0, short.size)
+    .map(column => if short[column] != 0 { i32(short[column]) } else { long_in(longs, column) })
+}
+
+spec fn long_in(longs: [Long], column: Int) -> i32 {
+  last = longs.last() else return 0
+  if last.column == column { last.watts } else { long_in(longs[..longs.size - 1], column) }
+}
+
 pub fn Block.add_in_place(edit self, quarter: Quarter, longs: [Long]) {
-  for long in longs {
+  proved require @holds_rows()
+  claim @holds_rows()
+    and @rows == old @rows + [Row { quarter, watts: merged(old @written(), longs) }]
+
+  for done, long in longs {
+    invariant @marks_longs()
+    invariant every lane in 0..lanes {
+      every column in 0..@stride {
+        long_at(@long, @stride, lane, column)
+          == if lane == @filled {
+            long_in(longs[..done], column)
+          } else {
+            long_at(old @long, @stride, lane, column)
+          }
+      }
+    }
+
     @long.grow_to(@short.size, 0)
     @long[@filled * @stride + long.column] = long.watts
     @has_long[long.column / tile_columns] = true
   }
 
-  @end_row(quarter)
+  @end_row(quarter, proof_only(merged(@written(), longs)))
 }
 
-fn Block.end_row(edit self, quarter: Quarter) {
+inline fn Block.end_row(edit self, quarter: Quarter, watts: ProofOnly<List<i32>>) {
+  @rows = proof_only(@rows + [Row { quarter, watts }])
   @quarters[@filled] = quarter
   @filled += 1
 }
@@ -106,6 +216,10 @@ inline fn is_short(watts: i32) -> Bool { i16.wrap(watts) == watts }
 // Returns true if that was all of them.
 inline fn keep_short(watts: [i32], edit short: [i16]) -> Bool {
   require watts.size == short.size
+  claim result == watts.all(each => is_short(each))
+  claim every column, each in watts {
+    short[column] == if is_short(each) { each } else { 0 }
+  }
 
   var others: i32 = 0
   for column, each in watts {
@@ -118,6 +232,9 @@ inline fn keep_short(watts: [i32], edit short: [i16]) -> Bool {
 
 inline fn keep_long(watts: [i32], edit long: [i32]) {
   require watts.size == long.size
+  claim every column, each in watts {
+    long[column] == if is_short(each) { 0 } else { each }
+  }
 
   for column, each in watts {
     long[column] = if is_short(each) { 0 } else { each }
@@ -127,34 +244,81 @@ inline fn keep_long(watts: [i32], edit long: [i32]) {
 // Repeats the last row until the block is full, which can't change a peak.
 pub fn Block.pad(edit self) {
   require @filled > 0
+  proved require @holds_rows()
+  claim @holds_rows() and @rows.size == lanes
+  claim every lane, row in @rows { row == (old @rows)[min(lane, old @filled - 1)] }
 
   last = @filled - 1
   watts = List.filled_by(@columns, column => @watts(last, column))
-  for _ in @filled..lanes { @add(@quarters[last], watts) }
+  prove watts == @rows[last].watts
+  for next in @filled..lanes {
+    invariant @holds_rows() and @filled == next
+    invariant every lane, row in @rows { row == (old @rows)[min(lane, last)] }
+
+    @add(@quarters[last], watts)
+  }
 }
 
 pub fn Block.clear(edit self) {
+  proved require @holds_columns()
+  claim @holds_rows() and @rows == []
+
   for tile in 0..@has_long.size {
+    invariant @marks_longs()
+    invariant every done in 0..tile { not @has_long[done] }
+
     if not replace(edit @has_long[tile], false) { continue }
+    spec before = @long
     for lane in 0..lanes {
-      start = lane * @stride + tile * tile_columns
-      @long[start..start + tile_columns].fill(0)
+      invariant every other in 0..lanes {
+        every column in 0..@stride {
+          long_at(@long, @stride, other, column)
+            == if other < lane and column / tile_columns == tile {
+              0
+            } else {
+              long_at(before, @stride, other, column)
+            }
+        }
+      }
+
+      store_row([i32(0); tile_columns], tile * tile_columns, @stride, lane, edit @long)
     }
   }
 
-  @filled = 0
+  (@filled, @rows) = (0, proof_only([]))
 }
 
 // Turns each square of 16 rows and 16 columns over, so that a column's readings lie side by side.
 // After this, the block holds columns until it's cleared.
 pub simd fn Block.transpose(edit self) {
+  proved require @holds_rows() and @filled == lanes
+  claim @holds_columns()
+
   simd512.enable()
   for tile, has_long in @has_long {
+    invariant is_turned(old @short, @short, @stride, lanes, 0, tile * tile_columns)
+    invariant is_long_turned(old @long, @long, @stride, tile * tile_columns)
+
     transpose_tile(edit @short, tile * tile_columns, @stride)
     if has_long {
       for half in 0..2 {
+        invariant is_long_turned(old @long, @long, @stride, tile * tile_columns + half * lanes)
+
         transpose_square(edit @long, tile * tile_columns + half * lanes, @stride)
       }
+    }
+  }
+}
+
+spec fn is_long_turned(before: [i32], after: [i32], stride: Int, end: Int) -> Bool {
+  every lane in 0..lanes {
+    every column in 0..stride {
+      long_at(after, stride, lane, column)
+        == if column < end {
+          long_at(before, stride, column % lanes, column / lanes * lanes + lane)
+        } else {
+          long_at(before, stride, lane, column)
+        }
     }
   }
 }
@@ -163,23 +327,59 @@ pub simd fn Block.transpose(edit self) {
 pub type Place = u32
 
 pub fn place_of(column: Size, columns: Size) -> Place {
+  claim result == place_for(column, columns)
+
   Place(column % lanes * (stride_for(columns) / lanes) + column / lanes)
 }
 
-// A transposed block. `long` is empty if it has no long readings.
-pub type Columns { pub readonly quarters: [Quarter; lanes], short: [i16], long: [i32] }
+pub spec fn place_for(column: Int, columns: Int) -> Int {
+  opaque
 
-// Only call this after `transpose`.
+  column % lanes * (stride_of(columns) / lanes) + column / lanes
+}
+
+spec fn stride_of(columns: Int) -> Int {
+  claim result % tile_columns == 0 and result > columns.ceil_div(tile_columns) * tile_columns
+
+  tiles = columns.ceil_div(tile_columns) + 1
+  (tiles.floor_div(2) * 2 + 1) * tile_columns
+}
+
+// A transposed block. `long` is empty if it has no long readings.
+pub type Columns {
+  pub readonly quarters: [Quarter; lanes],
+  short: [i16],
+  long: [i32],
+  pub readonly rows: ProofOnly<List<Row>>,
+}
+
+// Each reading of `rows` is at its column's place, in its row's lane.
+pub spec fn Columns.has_readings(self, count: Int) -> Bool {
+  @rows.size == lanes and every lane, row in @rows {
+    @quarters[lane] == row.quarter
+      and row.watts.size == count
+      and every column, watts in row.watts { @reading(place_for(column, count), lane) == watts }
+  }
+}
+
 pub fn Block.as_columns(self) -> Columns {
+  proved require @holds_columns()
+  claim result.rows == @rows and result.has_readings(@columns)
+
+  prove every column in 0..@columns {
+    place_for(column, @columns) * lanes == column % lanes * @stride + column / lanes * lanes
+  }
+
   Columns {
+    rows: @rows,
     quarters: @quarters,
     short: @short,
     long: if @has_long.has(true) { @long[..] } else { @long[..0] },
   }
 }
 
-pub spec fn Columns.reading(self, place: Place, lane: Int) -> Int {
-  at = Int(place) * lanes + lane
+pub spec fn Columns.reading(self, place: Int, lane: Int) -> Int {
+  at = place * lanes + lane
   short = @short.get(at) else 0
   if short != 0 { short } else { @long.get(at) else 0 }
 }
@@ -206,40 +406,145 @@ pub inline fn Columns.loads(self, place: Place) -> Loads {
 
 pub inline fn Columns.prefetch(self, place: Place) { @short.prefetch(Int(place) * lanes) }
 
-// Transposes two squares that lie side by side.
-inline fn transpose_tile(edit readings: [i16], start: Size, stride: Size) {
-  var rows = [[i16(0); tile_columns]; lanes]
-  for lane in 0..lanes {
-    row = readings[start + lane * stride..][..tile_columns]
-    for k in 0..tile_columns { rows[lane][k] = row[k] }
-  }
+// The item in a row and a column, of a list that has a row every `stride` items.
+spec fn cell<T: Exact>(items: [T], stride: Int, lane: Int, column: Int) -> T? {
+  opaque
 
-  // Shuffles within 16 bytes are the cheapest, so they turn each quarter of a square first.
-  turned = riffle(riffle(riffle(rows, 8), 8), 8)
-  for lane in 0..lanes {
-    var column = [i16(0); tile_columns]
-    for k in 0..tile_columns {
-      from = k / 16 * 16 + lane / 8 * 8 + k % 8
-      column[k] = if k % 16 < 8 { turned[lane % 8][from] } else { turned[lane % 8 + 8][from] }
+  items.get(lane * stride + column)
+}
+
+// What's in a cell once its square has been transposed.
+spec fn turned_cell<T: Exact>(items: [T], stride: Int, lane: Int, column: Int) -> T? {
+  cell(items, stride, column % lanes, column / lanes * lanes + lane)
+}
+
+// In the first `rows` rows, the columns `from..to` have been transposed. Nothing else has changed.
+spec fn is_turned<T: Exact>(
+  before: [T],
+  after: [T],
+  stride: Int,
+  rows: Int,
+  from: Int,
+  to: Int,
+) -> Bool {
+  every lane in 0..lanes {
+    every column in 0..stride {
+      identical(
+        cell(after, stride, lane, column),
+        if lane < rows and from <= column < to {
+          turned_cell(before, stride, lane, column)
+        } else {
+          cell(before, stride, lane, column)
+        },
+      )
     }
-
-    edit row = readings[start + lane * stride..][..tile_columns]
-    for k in 0..tile_columns { row[k] = column[k] }
   }
 }
 
-inline fn transpose_square(edit readings: [i32], start: Size, stride: Size) {
-  var rows = [[i32(0); lanes]; lanes]
+// Transposes two squares that lie side by side.
+inline fn transpose_tile(edit readings: [i16], start: Size, stride: Size) {
+  proved require start % lanes == 0 and start + tile_columns <= stride
+  claim is_turned(old readings, readings, stride, lanes, start, start + tile_columns)
+
+  var rows = [[i16(0); tile_columns]; lanes]
+  load_rows(readings, start, stride, edit rows)
+
+  // Shuffles within 16 bytes are the cheapest, so they turn each quarter of a square first.
+  turned = turn_eights(rows)
   for lane in 0..lanes {
-    row = readings[start + lane * stride..][..lanes]
-    for k in 0..lanes { rows[lane][k] = row[k] }
+    invariant is_turned(old readings, readings, stride, lane, start, start + tile_columns)
+
+    store_row(join_quarters(turned, lane), start, stride, lane, edit readings)
+  }
+}
+
+inline fn join_quarters(turned: [[i16; tile_columns]; lanes], lane: Lane) -> [i16; tile_columns] {
+  claim every k in 0..tile_columns {
+    result[k] == turned[k % 16 / 8 * 8 + lane % 8][k / 16 * 16 + lane / 8 * 8 + k % 8]
   }
 
-  columns = riffle(riffle(riffle(riffle(rows, 16), 16), 16), 16)
-  for lane in 0..lanes {
-    edit row = readings[start + lane * stride..][..lanes]
-    for k in 0..lanes { row[k] = columns[lane][k] }
+  var column = [i16(0); tile_columns]
+  for k in 0..tile_columns {
+    from = k / 16 * 16 + lane / 8 * 8 + k % 8
+    column[k] = if k % 16 < 8 { turned[lane % 8][from] } else { turned[lane % 8 + 8][from] }
   }
+
+  column
+}
+
+inline fn transpose_square(edit readings: [i32], start: Size, stride: Size) {
+  proved require start % lanes == 0 and start + lanes <= stride
+  claim is_turned(old readings, readings, stride, lanes, start, start + lanes)
+
+  var rows = [[i32(0); lanes]; lanes]
+  load_rows(readings, start, stride, edit rows)
+  columns = turn_sixteen(rows)
+  for lane in 0..lanes {
+    invariant is_turned(old readings, readings, stride, lane, start, start + lanes)
+
+    store_row(columns[lane], start, stride, lane, edit readings)
+  }
+}
+
+inline fn load_rows<T: Plain, width>(
+  readings: [T],
+  start: Size,
+  stride: Size,
+  edit rows: [[T; width]; lanes],
+) {
+  claim every lane in 0..lanes {
+    every k in 0..width {
+      identical(cell(readings, stride, lane, start + k), rows[lane][k])
+    }
+  }
+
+  for lane in 0..lanes {
+    row = readings[start + lane * stride..][..width]
+    for k in 0..width { rows[lane][k] = row[k] }
+  }
+}
+
+inline fn store_row<T: Plain, width>(
+  items: [T; width],
+  start: Size,
+  stride: Size,
+  lane: Lane,
+  edit readings: [T],
+) {
+  proved require start + width <= stride
+  claim every other in 0..lanes {
+    every column in 0..stride {
+      identical(
+        cell(readings, stride, other, column),
+        if other == lane and start <= column < start + width {
+          items[column - start]
+        } else {
+          cell(old readings, stride, other, column)
+        },
+      )
+    }
+  }
+
+  edit row = readings[start + lane * stride..][..width]
+  for k in 0..width { row[k] = items[k] }
+}
+
+inline fn turn_eights(rows: [[i16; tile_columns]; lanes]) -> [[i16; tile_columns]; lanes] {
+  claim every row in 0..lanes {
+    every k in 0..tile_columns {
+      result[row][k] == rows[row / 8 * 8 + k % 8][k / 8 * 8 + row % 8]
+    }
+  }
+
+  riffle(riffle(riffle(rows, 8), 8), 8)
+}
+
+inline fn turn_sixteen(rows: [[i32; lanes]; lanes]) -> [[i32; lanes]; lanes] {
+  claim every row in 0..lanes {
+    every k in 0..lanes { result[row][k] == rows[k][row] }
+  }
+
+  riffle(riffle(riffle(riffle(rows, 16), 16), 16), 16)
 }
 
 // Interleaves the top and bottom halves of each square that's `side` wide, as with a deck of cards.

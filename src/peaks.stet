@@ -6,6 +6,9 @@
 // The number of a quarter hour. There are 350 million in the years that a time can have, 0 to 9999.
 pub type Quarter = i32
 
+// A quarter hour of demand, with each household's watts in the order of the file's columns.
+pub spec data Row { quarter: Quarter, watts: List<i32> }
+
 // The greatest value of something, and the first quarter hour that has it.
 pub data Peak { value: Int = Int.min_value(), quarter: Quarter = 0 }
 

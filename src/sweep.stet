@@ -8,6 +8,7 @@ import ./peaks { Peaks, Quarter }
 import ./tally { Tally }
 
 pub type Sweep { block: Block, tally: Tally }
+  claim @block.holds_rows()
 
 pub fn Sweep.new(layout: Layout) -> Sweep {
   Sweep { block: Block.new(layout.homes.size), tally: Tally.new(layout) }
@@ -61,6 +62,8 @@ pub fn peaks_of(layout: Layout, tallies: [Tally]) -> List<Peaks> {
 }
 
 fn Sweep.sum_block(edit self, layout: Layout) {
+  proved require @block.filled == lanes
+
   // Each cable's peak load takes in exactly the demand in its range, in each waiting quarter hour.
   tested claim if layout.is_of_a_tour()
       and (old @block).has_rows_of(layout.homes.size)
