@@ -3,8 +3,13 @@
 // Most cables are services: each hangs from another cable, and has nothing beneath it but one
 // household. A service's load is that household's demand, so it needs no prefix sum of its own. The
 // other cables are called trunks here, and each household is listed with the nearest one.
-import ./block { Place, place_of }
+part layout_proofs
+
+import ./block { Place, place_for, place_of }
+import ./flow { Draw, drop, households_in, load }
 import ./network { Cable }
+import ./peaks { Row }
+import ./tour { is_beneath, is_tour, parent_of }
 
 // A trunk's load is the difference between the prefix sums in the slots `from` and `to`.
 pub data Trunk { from: u32, to: u32, depth: u32, resistance: i32 }
@@ -21,32 +26,78 @@ pub type Layout {
   pub readonly homes: [u32],  // The position of each column's cable.
 
   // These two are in the tour's order.
-  pub readonly trunks: List<Trunk> = [],
-  pub readonly trunk_positions: List<u32> = [],
+  pub readonly trunks: List<Trunk>,
+  pub readonly trunk_positions: List<u32>,
 
   // A tree is a trunk that starts at the substation, with all beneath it. Each is summed by itself,
   // and numbers its slots from 0, so that they stay in the cache. It ends where the next starts.
-  pub readonly tree_starts: List<u32> = [],
+  pub readonly tree_starts: List<u32>,
 
   // A trunk's households come together, from its item of `household_starts` up to the next.
   pub readonly household_starts: List<u32>,
-  pub readonly households: List<Household> = [],
-  pub readonly links: List<Link> = [],
-}
+  pub readonly households: List<Household>,
+  pub readonly links: List<Link>,
 
-pub fn Layout.new(cables: [Cable], homes: [u32]) -> Layout {
-  trunks_before = count_trunks(cables, homes)
-  var household_starts = List.filled(trunks_before[cables.size] + 1, u32(0))
-  for position in homes {
-    household_starts[link(cables, trunks_before, position).trunk + 1] += 1
+  // What `new` worked from. `columns` has each household's column in the file.
+  pub readonly columns: ProofOnly<List<u32>>,
+  pub readonly trunks_before: ProofOnly<List<u32>>,
+  pub readonly slots_before: ProofOnly<List<u32>>,
+}
+  claim is_tour(@cables)
+  claim counts_trunks(@trunks_before, @cables, @homes)
+  claim lists_trunks(@trunk_positions, @trunks_before)
+  claim lists_links(@links, @columns, @cables, @homes, @trunks_before)
+  claim @household_starts.size == @trunk_positions.size + 1 and groups(@household_starts, @links)
+  claim counts_slots(@slots_before, @household_starts)
+  claim splits_trees(@tree_starts, @cables, @trunks_before, @trunk_positions)
+  claim @trunks.size == @trunk_positions.size
+  claim every next in 1..@tree_starts.size {
+    every index in @tree_starts[next - 1]..@tree_starts[next] {
+      is_trunk_of(
+        @trunks[index],
+        @cables[@trunk_positions[index]],
+        index,
+        @tree_starts[next - 1],
+        @trunks_before,
+        @slots_before,
+      )
+    }
+  }
+  claim @households.size == @links.size and every link in @links { link.trunk < @trunks.size }
+  claim every index, household in @households {
+    household.place == place_for(@columns[index], @homes.size)
+      and household.slot == @trunks[@links[index].trunk].from + 1
   }
 
-  for trunk in 1..household_starts.size { household_starts[trunk] += household_starts[trunk - 1] }
+pub fn Layout.new(cables: [Cable], homes: [u32]) -> Layout {
+  proved require is_tour(cables)
+  claim result.cables == cables and result.homes == homes
 
-  var layout = Layout { cables, homes, household_starts }
-  layout.list_trunks(trunks_before)
-  layout.list_households(trunks_before)
-  layout
+  trunks_before = count_trunks(cables, homes)
+  trunk_positions = find_trunks(trunks_before)
+  (columns, links) = sort_by_trunk(cables, homes, trunks_before)
+  household_starts = find_starts(links, trunk_positions.size)
+  slots_before = count_slots(household_starts)
+  tree_starts = find_trees(cables, trunk_positions, proof_only(trunks_before))
+  trunks = list_trunks(cables, trunks_before, trunk_positions, slots_before, tree_starts)
+  households = List.filled_by(homes.size, index => Household {
+    place: place_of(columns[index], homes.size),
+    slot: trunks[links[index].trunk].from + 1,
+  })
+
+  Layout {
+    cables,
+    homes,
+    trunks,
+    tree_starts,
+    household_starts,
+    households,
+    links,
+    trunk_positions,
+    columns: proof_only(columns),
+    trunks_before: proof_only(trunks_before),
+    slots_before: proof_only(slots_before),
+  }
 }
 
 // It's what `new` makes, from cables whose ranges each hold just what's beneath them.
@@ -65,12 +116,30 @@ spec fn is_in_place(cables: [Cable], position: Int) -> Bool {
 
 // Returns how many trunks come before each position, and then their total.
 fn count_trunks(cables: [Cable], homes: [u32]) -> List<u32> {
+  claim counts_trunks(result, cables, homes)
+
   var households = List.filled(cables.size, u32(0)), counts = List.filled(cables.size + 1, u32(0))
-  for position in homes { households[position] += 1 }
+  for column, home in homes {
+    invariant every position in 0..cables.size {
+      households[position] == homes[..column].count(each => each == position)
+    }
+
+    invariant every done in 0..column { homes[done] < cables.size }
+
+    households[home] += 1
+  }
+
   for position, cable in cables {
-    is_service =
+    invariant counts[0] == 0
+    invariant every done in 0..position {
+      counts[done + 1] == counts[done] + Int(not is_service(cables, homes, done))
+    }
+
+    invariant never_falls(counts[..=position])
+
+    feeds_one_home =
       cable.parent is not none and cable.end == position + 1 and households[position] == 1
-    counts[position + 1] = counts[position] + if is_service { 0 } else { 1 }
+    counts[position + 1] = counts[position] + if feeds_one_home { 0 } else { 1 }
   }
 
   counts
@@ -80,8 +149,36 @@ fn is_trunk(trunks_before: [u32], position: Size) -> Bool {
   trunks_before[position + 1] > trunks_before[position]
 }
 
+// Returns the position of each trunk.
+fn find_trunks(trunks_before: [u32]) -> List<u32> {
+  proved require counts_by_ones(trunks_before)
+  claim lists_trunks(result, trunks_before)
+
+  var positions = List<u32>()
+  for position in 0..trunks_before.size - 1 {
+    invariant lists_trunks(positions, trunks_before[..=position])
+
+    if is_trunk(trunks_before, position) { positions.push(u32(position)) }
+  }
+
+  positions
+}
+
+// Returns each household's column and its link, with a trunk's households together.
+fn sort_by_trunk(cables: [Cable], homes: [u32], trunks_before: [u32]) -> (List<u32>, List<Link>) {
+  claim lists_links(result.1, result.0, cables, homes, trunks_before)
+
+  by_column = homes.map(position => link(cables, trunks_before, position))
+  var columns = List.filled_by(homes.size, column => u32(column))
+  columns.sort_by_int(column => by_column[column].trunk)
+  links = columns.map(column => by_column[column])
+  (columns, links)
+}
+
 // Returns the link for a household on the cable at `position`.
 fn link(cables: [Cable], trunks_before: [u32], position: u32) -> Link {
+  claim result.cable == position and is_link(result, cables, trunks_before)
+
   cable = cables[position]
   if cable.parent is some(parent) and not is_trunk(trunks_before, position) {
     Link { trunk: trunks_before[parent], resistance: cable.resistance, cable: position }
@@ -90,48 +187,122 @@ fn link(cables: [Cable], trunks_before: [u32], position: u32) -> Link {
   }
 }
 
-fn Layout.list_trunks(edit self, trunks_before: [u32]) {
-  // Only a trunk that has households takes a slot.
-  var slots_before = List.filled(@household_starts.size, u32(0))
+// Returns where each trunk's households start, and then where the last one's end.
+fn find_starts(links: [Link], trunk_count: Size) -> List<u32> {
+  proved require is_by_trunk(links)
+  claim result.size == trunk_count + 1 and groups(result, links)
+
+  var starts = List<u32>(), next: Size = 0
+  for trunk in 0..=trunk_count {
+    invariant starts.size == trunk and groups(starts, links) and next <= links.size
+    invariant every done in 0..next { links[done].trunk < trunk }
+    invariant every start in starts { start <= next }
+
+    while next < links.size and links[next].trunk < trunk {
+      invariant every done in 0..next { links[done].trunk < trunk }
+
+      next += 1
+    }
+
+    starts.push(u32(next))
+  }
+
+  starts
+}
+
+// Returns how many slots come before each trunk. Only a trunk that has households takes one.
+fn count_slots(household_starts: [u32]) -> List<u32> {
+  proved require household_starts.size > 0 and never_falls(household_starts)
+  claim counts_slots(result, household_starts)
+
+  var slots_before = List.filled(household_starts.size, u32(0))
   for next in 1..slots_before.size {
-    has_households = @household_starts[next] > @household_starts[next - 1]
+    invariant counts_slots(slots_before[..next], household_starts[..next])
+
+    has_households = household_starts[next] > household_starts[next - 1]
     slots_before[next] = slots_before[next - 1] + if has_households { 1 } else { 0 }
   }
 
-  var first_slot: u32 = 0
-  for position, cable in @cables {
-    if not is_trunk(trunks_before, position) { continue }
-    trunk = trunks_before[position]
-    if cable.parent is none {
-      @tree_starts.push(trunk)
-      first_slot = slots_before[trunk]
-    }
-
-    @trunk_positions.push(u32(position))
-    @trunks.push(Trunk {
-      from: slots_before[trunk] - first_slot,
-      to: slots_before[trunks_before[cable.end]] - first_slot,
-      depth: cable.depth,
-      resistance: cable.resistance,
-    })
-  }
-
-  @tree_starts.push(u32(@trunks.size))
+  slots_before
 }
 
-fn Layout.list_households(edit self, trunks_before: [u32]) {
-  @households.grow_to(@homes.size, Household { place: 0, slot: 0 })
-  @links.grow_to(@homes.size, Link { trunk: 0, resistance: 0, cable: 0 })
-  var next_indexes = copy @household_starts
-  for column, position in @homes {
-    found = link(@cables, trunks_before, position)
-    edit index = next_indexes[found.trunk]
-    @households[index] = Household {
-      place: place_of(column, @homes.size),
-      slot: @trunks[found.trunk].from + 1,
+fn find_trees(
+  cables: [Cable],
+  trunk_positions: [u32],
+  trunks_before: ProofOnly<List<u32>>,
+) -> List<u32> {
+  proved require is_tour(cables) and trunks_before.size == cables.size + 1
+  proved require counts_by_ones(trunks_before) and lists_trunks(trunk_positions, trunks_before)
+  proved require cables.size == 0 or trunks_before[1] == 1
+  claim splits_trees(result, cables, trunks_before, trunk_positions)
+
+  var starts = List<u32>()
+  for trunk, position in trunk_positions {
+    invariant never_falls(starts) and if trunk == 0 { starts == [] } else { starts.first() == 0 }
+    invariant every start in starts {
+      start < trunk and is_between_trees(start, cables, trunks_before, trunk_positions)
     }
 
-    @links[index] = found
-    index += 1
+    if cables[position].parent is none { starts.push(u32(trunk)) }
   }
+
+  starts.push(u32(trunk_positions.size))
+  starts
+}
+
+fn list_trunks(
+  cables: [Cable],
+  trunks_before: [u32],
+  positions: [u32],
+  slots_before: [u32],
+  tree_starts: [u32],
+) -> List<Trunk> {
+  proved require never_falls(tree_starts)
+    and tree_starts.first() == 0
+    and tree_starts.last() is some(last)
+    and last == positions.size
+  proved require every position in positions { position < cables.size }
+  claim result.size == positions.size
+  claim every next in 1..tree_starts.size {
+    every index in tree_starts[next - 1]..tree_starts[next] {
+      is_trunk_of(
+        result[index],
+        cables[positions[index]],
+        index,
+        tree_starts[next - 1],
+        trunks_before,
+        slots_before,
+      )
+    }
+  }
+
+  var trunks = List<Trunk>()
+  for next in 1..tree_starts.size {
+    invariant trunks.size == tree_starts[next - 1]
+    invariant every done in 1..next {
+      every index in tree_starts[done - 1]..tree_starts[done] {
+        is_trunk_of(
+          trunks[index],
+          cables[positions[index]],
+          index,
+          tree_starts[done - 1],
+          trunks_before,
+          slots_before,
+        )
+      }
+    }
+
+    first = tree_starts[next - 1]
+    trunks.append(List.filled_by(tree_starts[next] - first, offset => {
+      cable = cables[positions[first + offset]]
+      Trunk {
+        from: slots_before[first + offset] - slots_before[first],
+        to: slots_before[trunks_before[cable.end]] - slots_before[first],
+        depth: cable.depth,
+        resistance: cable.resistance,
+      }
+    }))
+  }
+
+  trunks
 }

@@ -103,3 +103,13 @@ proof fn nested_range_holds(cables: [Cable], top: Int, position: Int) {
 
   if position >= 0 { nested_range_holds(cables, top, parent_of(cables, position)) }
 }
+
+pub proof fn depth_grows(cables: [Cable], position: Int, top: Int) {
+  require is_tour(cables), 0 <= top, position != top, is_beneath(cables, position, top)
+  decreases max(position + 1, 0)
+  claim depth_of(cables, top) < depth_of(cables, position)
+
+  unfold is_tour(cables)
+  parent = parent_of(cables, position)
+  if parent != top and parent < position { depth_grows(cables, parent, top) }
+}
