@@ -53,17 +53,6 @@ pub fn Block.new(columns: Size) -> Block {
   }
 }
 
-// It has the shape that `new` gives it, and each reading is in just one of the two lists.
-pub spec fn Block.has_rows_of(self, columns: Size) -> Bool {
-  @stride == stride_for(columns)
-    and @short.size == lanes * @stride
-    and @has_long.size == columns.ceil_div(tile_columns)
-    and (@long.size == @short.size or not @has_long.has(true))
-    and every at, watts in @long {
-      watts == 0 or (@short.get(at) == 0 and @has_long.get(at % @stride / tile_columns) == true)
-    }
-}
-
 // Each reading of `rows` is in its row and its column.
 pub spec fn Block.holds_rows(self) -> Bool {
   @filled == @rows.size <= lanes
@@ -108,7 +97,7 @@ spec fn long_at(long: [i32], stride: Int, lane: Int, column: Int) -> Int {
 }
 
 // Returns a reading, while the block holds rows.
-pub fn Block.watts(self, lane: Lane, column: Size) -> i32 {
+fn Block.watts(self, lane: Lane, column: Size) -> i32 {
   claim if @holds_rows() and lane < @filled and column < @columns {
     result == @rows[lane].watts[column]
   }
@@ -177,6 +166,29 @@ pub spec fn merged(short: [i16], longs: [Long]) -> [i32] {
 spec fn long_in(longs: [Long], column: Int) -> i32 {
   last = longs.last() else return 0
   if last.column == column { last.watts } else { long_in(longs[..longs.size - 1], column) }
+}
+
+pub proof fn merging_adds_no_watts(short: [i16], longs: [Long]) {
+  claim merged(short, longs).sum(each => Int(each).abs())
+    <= short.sum(each => Int(each).abs()) + longs.sum(long => Int(long.watts).abs())
+
+  prove every count in 0..=short.size {
+    merged(short, longs)[..count].sum(each => Int(each).abs())
+      <= short[..count].sum(each => Int(each).abs()) + watts_before(longs, count)
+  } by {
+    if count > 0 { long_is_counted(longs, count - 1) }
+  }
+}
+
+spec fn watts_before(longs: [Long], column: Int) -> Int {
+  longs.sum(long => if long.column < column { Int(long.watts).abs() } else { 0 })
+}
+
+proof fn long_is_counted(longs: [Long], column: Int) {
+  claim watts_before(longs, column) + Int(long_in(longs, column)).abs()
+    <= watts_before(longs, column + 1)
+
+  if longs.size > 0 { long_is_counted(longs[..longs.size - 1], column) }
 }
 
 pub fn Block.add_in_place(edit self, quarter: Quarter, longs: [Long]) {

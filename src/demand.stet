@@ -66,10 +66,14 @@ fn read_lines(file: io.File, network: Network, cutting: Cutting) -> Demand {
 
 // Reads parts of `from..to`, until none is left.
 fn read_share(file: io.File, from: Int, to: Int, layout: Layout, cutting: Cutting) -> Share {
+  claim if succeeds { result.tally.is_exact_for(layout) }
+
   part_bytes = max(to - from, 1).ceil_div(cutting.parts)
   var builder = Builder.new(layout), window = Window.new(cutting.buffer_bytes)
   var stretches = List<(Size, Stretch)>()
   loop {
+    invariant builder.is_exact_for(layout)
+
     part = Parts.next()
     start = from + part * part_bytes
     if start >= to { return Share { stretches, tally: builder.finish(layout) } }
@@ -80,6 +84,8 @@ fn read_share(file: io.File, from: Int, to: Int, layout: Layout, cutting: Cuttin
 }
 
 fn join(layout: Layout, take shares: List<Share>) -> Demand {
+  proved require every share in shares { share.tally.is_exact_for(layout) }
+
   var whole = Stretch { lines: 1 }
   for (_, next) in shares.flat_map(share => share.stretches).sorted_by(((part, _)) => part) {
     whole.append(next)
@@ -108,10 +114,14 @@ fn read_part(
   edit builder: Builder,
 ) {
   require from > 0
+  proved require builder.is_exact_for(layout)
+  claim builder.is_exact_for(layout)
 
   // Starting a byte early means that whatever comes before the first LF is another part's.
   var at = from - 1 + window.line_size(file, from - 1, enough: to - from), expected: Size = 0
   while at < to {
+    invariant builder.is_exact_for(layout)
+
     // A row is about as long as the last, so it's usually read with no search for its end.
     text = window.bytes_at(file, at, expected + short_cells.window_bytes)
     size = builder.add_short_row(layout, text)
@@ -130,6 +140,9 @@ fn read_line(
   edit window: Window,
   edit builder: Builder,
 ) -> Size? {
+  proved require builder.is_exact_for(layout)
+  claim builder.is_exact_for(layout)
+
   size = window.line_size(file, at)
   if size == 0 { return none }  // The file has shrunk.
 

@@ -1,8 +1,8 @@
 // What the spec means by a load and a drop, for claims to use. These follow parents, and know
 // nothing of the tour's ranges.
-import ./network { Cable }
-import ./peaks { Row }
-import ./tour { is_beneath, parent_of }
+import ./network { Cable, max_watts }
+import ./peaks { Measure, Peak, Peaks, Row }
+import ./tour { is_beneath, is_tour, parent_of }
 
 // A household or a charger, at the far end of the cable at this position.
 pub spec data Draw { cable: Int, watts: Int }
@@ -34,4 +34,165 @@ pub spec fn households_in(row: Row, homes: [u32]) -> [Draw] {
 
   range_list(0, homes.size)
     .map(column => Draw { cable: homes[column], watts: row.watts.get(column) else 0 })
+}
+
+pub spec fn amount(measure: Measure, cables: [Cable], draws: [Draw], position: Int) -> Int {
+  match measure {
+    :load => load(cables, draws, position)
+    :export => -load(cables, draws, position)
+    :drop => drop(cables, draws, position)
+  }
+}
+
+// No row takes the cable past this peak, and a row of the peak's quarter hour reaches it.
+pub spec fn is_peak(
+  peak: Peak,
+  measure: Measure,
+  cables: [Cable],
+  homes: [u32],
+  rows: [Row],
+  position: Int,
+) -> Bool {
+  (every row in rows {
+    amount(measure, cables, households_in(row, homes), position) <= peak.value
+  })
+    and any row in rows {
+      amount(measure, cables, households_in(row, homes), position) == peak.value
+        and row.quarter == peak.quarter
+    }
+}
+
+// They're each cable's peak load, export and drop.
+pub spec fn are_peaks(peaks: [Peaks], cables: [Cable], homes: [u32], rows: [Row]) -> Bool {
+  peaks.size == cables.size and every position, each in peaks {
+    every measure: Measure {
+      is_peak(each.of(measure), measure, cables, homes, rows, position)
+    }
+  }
+}
+
+// As `is_peak`, where there may be no rows yet.
+pub spec fn is_peak_so_far(
+  peak: Peak,
+  measure: Measure,
+  cables: [Cable],
+  homes: [u32],
+  rows: [Row],
+  position: Int,
+) -> Bool {
+  opaque
+
+  if rows.is_empty() {
+    is_unset(peak, measure)
+  } else {
+    is_peak(peak, measure, cables, homes, rows, position)
+  }
+}
+
+// It's below anything that a valid row can have.
+pub spec fn is_unset(peak: Peak, measure: Measure) -> Bool {
+  if measure is :drop { peak.value == Int.min_value() } else { peak.value < -max_watts }
+}
+
+// `after` is the greatest of `before` and a cable's amount in each row. If it's new, its quarter
+// hour is that of a row which has it.
+pub spec fn takes_in(
+  after: Peak,
+  before: Peak,
+  measure: Measure,
+  cables: [Cable],
+  homes: [u32],
+  rows: [Row],
+  position: Int,
+) -> Bool {
+  opaque
+
+  after.value >= before.value
+    and (every row in rows {
+      amount(measure, cables, households_in(row, homes), position) <= after.value
+    })
+    and (after == before or any row in rows {
+      amount(measure, cables, households_in(row, homes), position) == after.value
+        and row.quarter == after.quarter
+    })
+}
+
+// A quarter hour's demand and export add up to no more than the greatest load.
+pub spec fn is_in_range(watts: [i32]) -> Bool { watts.sum(each => Int(each).abs()) <= max_watts }
+
+pub spec fn are_valid(rows: [Row], homes: [u32]) -> Bool {
+  every row in rows { row.watts.size == homes.size and is_in_range(row.watts) }
+}
+
+// Taking in a block gives the peak of the rows before it and the block's together.
+pub proof fn peak_goes_on(
+  after: Peak,
+  before: Peak,
+  measure: Measure,
+  cables: [Cable],
+  homes: [u32],
+  earlier: [Row],
+  rows: [Row],
+  position: Int,
+) {
+  require is_tour(cables), are_valid(rows, homes), rows.size > 0
+  require is_peak_so_far(before, measure, cables, homes, earlier, position)
+  require takes_in(after, before, measure, cables, homes, rows, position)
+  claim is_peak_so_far(after, measure, cables, homes, earlier + rows, position)
+
+  load_is_in_range(cables, homes, rows[0], position)
+  drop_is_in_range(cables, homes, rows[0], position)
+}
+
+// Joining two peaks gives the peak of both their rows.
+pub proof fn peaks_join(
+  one: Peak,
+  other: Peak,
+  measure: Measure,
+  cables: [Cable],
+  homes: [u32],
+  ones: [Row],
+  others: [Row],
+  position: Int,
+) {
+  require is_tour(cables), are_valid(ones, homes), are_valid(others, homes)
+  require is_peak_so_far(one, measure, cables, homes, ones, position)
+  require is_peak_so_far(other, measure, cables, homes, others, position)
+  claim is_peak_so_far(one.including(other), measure, cables, homes, ones + others, position)
+
+  if (ones + others).first() is some(row) {
+    load_is_in_range(cables, homes, row, position)
+    drop_is_in_range(cables, homes, row, position)
+  }
+}
+
+pub proof fn load_is_in_range(cables: [Cable], homes: [u32], row: Row, position: Int) {
+  require is_in_range(row.watts), row.watts.size == homes.size
+  claim -max_watts <= load(cables, households_in(row, homes), position) <= max_watts
+
+  draws = households_in(row, homes)
+  unfold households_in(row, homes)
+  unfold load(cables, draws, position)
+  prove every count in 0..=draws.size {
+    draws[..count]
+        .sum(draw => if is_beneath(cables, draw.cable, position) { draw.watts } else { 0 })
+        .abs()
+      <= row.watts[..count].sum(each => Int(each).abs())
+  }
+}
+
+pub proof fn drop_is_in_range(cables: [Cable], homes: [u32], row: Row, position: Int) {
+  require is_tour(cables), is_in_range(row.watts), row.watts.size == homes.size
+  decreases max(position + 1, 0)
+
+  spec path = tour.path_resistance(cables, position)
+  claim path <= network.max_microohms
+  claim drop(cables, households_in(row, homes), position) >= -max_watts * path
+
+  unfold is_tour(cables)
+  unfold drop(cables, households_in(row, homes), position)
+  if 0 <= position < cables.size {
+    load_is_in_range(cables, homes, row, position)
+    drop_is_in_range(cables, homes, row, parent_of(cables, position))
+  }
 }

@@ -100,20 +100,6 @@ pub fn Layout.new(cables: [Cable], homes: [u32]) -> Layout {
   }
 }
 
-// It's what `new` makes, from cables whose ranges each hold just what's beneath them.
-pub spec fn Layout.is_of_a_tour(self) -> Bool {
-  (every position in 0..@cables.size { is_in_place(@cables, position) })
-    and @homes.all(position => position < @cables.size)
-    and self == Layout.new(@cables, @homes)
-}
-
-spec fn is_in_place(cables: [Cable], position: Int) -> Bool {
-  cable = cables.get(position) else return false
-  nearest = cables[..position].find_last_where(above => position < above.end)
-  position < cable.end <= (if nearest is some(parent) { cables[parent].end } else { cables.size })
-    and nearest == cable.parent.map(parent => Int(parent))
-}
-
 // Returns how many trunks come before each position, and then their total.
 fn count_trunks(cables: [Cable], homes: [u32]) -> List<u32> {
   claim counts_trunks(result, cables, homes)

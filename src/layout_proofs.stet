@@ -212,7 +212,7 @@ proof fn trunk_range(layout: Layout, top: Int, trunk: Int) {
   unfold is_tour(layout.cables)
 }
 
-proof fn link_leads_to_trunk(layout: Layout, household: Int) {
+pub proof fn link_leads_to_trunk(layout: Layout, household: Int) {
   require 0 <= household < layout.links.size
 
   spec link = layout.links[household]

@@ -18,6 +18,16 @@ pub data Peaks {
   drop: Peak = Peak {},    // At the far end, in watts times microohms.
 }
 
+pub spec type Measure = load | export | drop
+
+pub spec fn Peaks.of(self, measure: Measure) -> Peak {
+  match measure {
+    :load => @load
+    :export => @export
+    :drop => @drop
+  }
+}
+
 // Quarter hours have to be noted in order, so that a tie goes to the earlier one.
 pub fn Peak.note(edit self, value: Int, quarter: Quarter) {
   if value > @value { self = Peak { value, quarter } }
@@ -25,10 +35,25 @@ pub fn Peak.note(edit self, value: Int, quarter: Quarter) {
 
 // Takes account of other quarter hours, which may be earlier or later.
 pub fn Peak.include(edit self, other: Peak) {
+  claim self == (old self).including(other)
+
   if other.value > @value or (other.value == @value and other.quarter < @quarter) { self = other }
 }
 
+// The greater of two peaks, or if they tie, the earlier.
+pub spec fn Peak.including(self, other: Peak) -> Peak {
+  if other.value > @value or (other.value == @value and other.quarter < @quarter) {
+    other
+  } else {
+    self
+  }
+}
+
 pub fn Peaks.include(edit self, other: Peaks) {
+  claim every measure: Measure {
+    @of(measure) == (old self).of(measure).including(other.of(measure))
+  }
+
   @load.include(other.load)
   @export.include(other.export)
   @drop.include(other.drop)

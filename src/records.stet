@@ -3,7 +3,8 @@
 // A new peak is rare, so what every block is compared with is kept apart from the rest.
 import masks
 import ./block { Loads, lanes }
-import ./peaks { Peak, Peaks, Quarter }
+import ./flow { is_unset }
+import ./peaks { Measure, Peak, Peaks, Quarter }
 
 // A drop in each of a block's quarter hours, in watts times microohms.
 pub type Drops = [Int; lanes]
@@ -19,8 +20,33 @@ pub inline fn Range.is_passed_by(self, loads: Loads) -> Bool {
 data Times { high: Quarter = 0, low: Quarter = 0, drop: Quarter = 0 }
 
 pub type Records { pub readonly ranges: List<Range>, drops: List<Int>, times: List<Times> }
+  claim @ranges.size == @drops.size == @times.size
+
+pub spec fn Records.peak(self, index: Int, measure: Measure) -> Peak {
+  if index < 0 or index >= @ranges.size { return Peak {} }
+  match measure {
+    :load => Peak { value: @ranges[index].high, quarter: @times[index].high }
+    :export => Peak { value: -Int(@ranges[index].low), quarter: @times[index].low }
+    :drop => Peak { value: @drops[index], quarter: @times[index].drop }
+  }
+}
+
+// `after` is the greatest of `before` and a block's values, with a quarter hour that has it.
+pub spec fn is_noted(after: Peak, before: Peak, values: [Int], quarters: [Quarter; lanes]) -> Bool {
+  values.size == lanes
+    and after.value >= before.value
+    and (every lane in 0..lanes { values[lane] <= after.value })
+    and (after == before or any lane in 0..lanes {
+      values[lane] == after.value and quarters[lane] == after.quarter
+    })
+}
 
 pub fn Records.new(count: Size) -> Records {
+  claim result.ranges.size == count
+  claim every index in 0..count {
+    every measure: Measure { is_unset(result.peak(index, measure), measure) }
+  }
+
   Records {
     ranges: List.filled(count, Range {}),
     drops: List.filled(count, Int.min_value()),
@@ -32,6 +58,8 @@ pub fn Records.peak_load(self, index: Size) -> Int { @ranges[index].high }
 pub fn Records.peak_drop(self, index: Size) -> Int { @drops[index] }
 
 pub fn Records.peaks(self, index: Size) -> Peaks {
+  claim every measure: Measure { result.of(measure) == @peak(index, measure) }
+
   (range, times) = (@ranges[index], @times[index])
   Peaks {
     load: Peak { value: range.high, quarter: times.high },
@@ -55,6 +83,21 @@ pub inline fn Records.note_loads(
     @ranges[index].high == (old @ranges)[index].high
   }
 
+  claim is_noted(@peak(index, :load), old @peak(index, :load), loads, quarters)
+  claim is_noted(
+    @peak(index, :export),
+    old @peak(index, :export),
+    loads.map(load => -Int(load)),
+    quarters,
+  )
+  claim @ranges.size == old @ranges.size
+  claim every other: Int {
+    every measure: Measure {
+      (other == index and measure is not :drop)
+        or @peak(other, measure) == old @peak(other, measure)
+    }
+  }
+
   range = @ranges[index]
   higher = masks.bitmask_x16(lane => loads[lane] > range.high)
   lower = masks.bitmask_x16(lane => loads[lane] < range.low)
@@ -74,10 +117,20 @@ pub inline fn Records.note_loads(
 }
 
 inline fn first_lane(loads: Loads, wanted: i32) -> Int {
+  claim if 0 <= result < lanes { loads[result] == wanted }
+
   masks.first_set_bit(masks.bitmask_x16(lane => loads[lane] == wanted))
 }
 
 pub inline fn Records.note_drops(edit self, index: Size, drops: Drops, quarters: [Quarter; lanes]) {
+  claim is_noted(@peak(index, :drop), old @peak(index, :drop), drops, quarters)
+  claim @ranges == old @ranges
+  claim every other: Int {
+    every measure: Measure {
+      (other == index and measure is :drop) or @peak(other, measure) == old @peak(other, measure)
+    }
+  }
+
   if not is_any_above(drops, @drops[index]) { return }
 
   var deepest = Int.min_value()
@@ -87,5 +140,7 @@ pub inline fn Records.note_drops(edit self, index: Size, drops: Drops, quarters:
 }
 
 pub inline fn is_any_above(drops: Drops, bound: Int) -> Bool {
+  claim result == not (every lane in 0..lanes { drops[lane] <= bound })
+
   masks.bitmask_x16(lane => drops[lane] > bound) != 0
 }

@@ -73,13 +73,20 @@ pub type Builder {
   watts: List<i32> = [],
 }
 
+pub spec fn Builder.is_exact_for(self, layout: Layout) -> Bool { @sweep.is_exact_for(layout) }
+
 pub fn Builder.new(layout: Layout) -> Builder {
+  claim result.is_exact_for(layout)
+
   Builder { stretch: Stretch {}, sweep: Sweep.new(layout) }
 }
 
 // Takes the line that `text` starts with, and returns its size, ending included. That's only if
 // it's a faultless row that `short_cells` can read. Any other line is left for `add_line`.
 pub fn Builder.add_short_row(edit self, layout: Layout, text: [u8]) -> Size? {
+  proved require @is_exact_for(layout)
+  claim @is_exact_for(layout)
+
   comma = try text.first_items(short_cells.window_bytes).find(',')
   time = try times.parse(text[..comma])
   edit row = @sweep.next_row()
@@ -99,6 +106,9 @@ pub fn Builder.add_short_row(edit self, layout: Layout, text: [u8]) -> Size? {
 
 // Takes the next line, without its ending. After it returns false, end the stretch.
 pub fn Builder.add_line(edit self, layout: Layout, line: [u8]) -> Bool {
+  proved require @is_exact_for(layout)
+  claim @is_exact_for(layout)
+
   @stretch.lines += 1
   if line.is_empty() { return true }
 
@@ -127,4 +137,9 @@ fn Builder.stop(edit self, message: Str) -> Bool {
 // Returns the stretch that has been read, and starts another.
 pub fn Builder.end_stretch(edit self) -> Stretch { replace(edit @stretch, Stretch {}) }
 
-pub fn Builder.finish(take self, layout: Layout) -> Tally { (take @sweep).finish(layout) }
+pub fn Builder.finish(take self, layout: Layout) -> Tally {
+  proved require @is_exact_for(layout)
+  claim result.is_exact_for(layout)
+
+  (take @sweep).finish(layout)
+}

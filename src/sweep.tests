@@ -114,16 +114,3 @@ test "import and export both count toward a quarter hour's range" {
   expect is_short_row_in_range([0, -32_768], [Long { column: 0, watts: max_watts - 32_768 }])
   expect not is_short_row_in_range([0, -32_768], [Long { column: 0, watts: 32_767 - max_watts }])
 }
-
-test "a real sweep meets the conditions of the claim on sum_block" (seed: u32) {
-  var rng = random.new(seed)
-  town = random_estate(edit rng)
-  network = town.network()
-  homes = town.homes.map(home => u32(model.position(network, home)))
-  layout = Layout.new(network.cables, homes)
-  var sweep = Sweep.new(layout)
-  for quarter, watts in town.demand { sweep.add(layout, i32(quarter), watts) }
-  claim layout.is_of_a_tour()
-    and sweep.block.has_rows_of(homes.size)
-    and sweep.tally.sums_from_zero()
-}
