@@ -1,8 +1,9 @@
 // Reads the demand file on several threads, and keeps only each cable's peaks.
 import cores
 import io
+import ./flow
 import ./network { Network }
-import ./peaks { Peaks, Quarter }
+import ./peaks { Peaks, Quarter, Row }
 import ./rows
 import ./stretch { Builder, Stretch, quarter_hour, quarter_of }
 import ./layout { Layout }
@@ -55,6 +56,13 @@ fn read_header(file: io.File, network: Network) -> (List<u32>, Int) {
 }
 
 fn read_lines(file: io.File, network: Network, cutting: Cutting) -> Demand {
+  // The answer is what `join` makes of a share from each thread, for this network.
+  claim if succeeds {
+    any join(layout, shares) returned joined {
+      joined == result and layout.cables == network.cables and shares.size == cutting.threads
+    }
+  }
+
   (homes, body_start) = read_header(file, network)
   layout = Layout.new(network.cables, homes)
   size = file.size()
@@ -83,8 +91,24 @@ fn read_share(file: io.File, from: Int, to: Int, layout: Layout, cutting: Cuttin
   }
 }
 
+// The rows that all the threads summed, with their quarter hours counted from `first`.
+spec fn rows_from(shares: [Share], first: Int) -> [Row] {
+  sweep.rows_of(shares.map(share => share.tally))
+    .map(row => Row { ..row, quarter: row.quarter - first })
+}
+
 fn join(layout: Layout, take shares: List<Share>) -> Demand {
   proved require every share in shares { share.tally.is_exact_for(layout) }
+
+  // The peaks are those of every thread's rows together, however the rows were shared out.
+  claim if succeeds and shares.any(share => share.tally.rows.size > 0) {
+    flow.are_peaks(
+      result.peaks,
+      layout.cables,
+      layout.homes,
+      rows_from(shares, quarter_of(result.start)),
+    )
+  }
 
   var whole = Stretch { lines: 1 }
   for (_, next) in shares.flat_map(share => share.stretches).sorted_by(((part, _)) => part) {
@@ -97,7 +121,12 @@ fn join(layout: Layout, take shares: List<Share>) -> Demand {
 
   opening = whole.opening else fail BadInput { message: "there are no quarter hours" }
   var tallies = List<Tally>()
-  for share in take shares { tallies.push(take share.tally) }
+  for done, share in take shares {
+    invariant tallies == (old shares)[..done].map(each => each.tally)
+
+    tallies.push(take share.tally)
+  }
+
   var peaks = sweep.peaks_of(layout, tallies)
   first = quarter_of(opening.time)
   for edit each in peaks { each.count_from(first) }

@@ -7,7 +7,7 @@
 pub type Quarter = i32
 
 // A quarter hour of demand, with each household's watts in the order of the file's columns.
-pub spec data Row { quarter: Quarter, watts: List<i32> }
+pub spec data Row { quarter: Int, watts: List<i32> }
 
 // The greatest value of something, and the first quarter hour that has it.
 pub data Peak { value: Int = Int.min_value(), quarter: Quarter = 0 }
@@ -61,6 +61,11 @@ pub fn Peaks.include(edit self, other: Peaks) {
 
 // Renumbers the quarter hours, so that `first` is 0.
 pub fn Peaks.count_from(edit self, first: Quarter) {
+  claim every measure: Measure {
+    @of(measure).value == old @of(measure).value
+      and @of(measure).quarter == old @of(measure).quarter - first
+  }
+
   @load.quarter -= first
   @export.quarter -= first
   @drop.quarter -= first

@@ -3,7 +3,7 @@ import time as times
 import ./block { Long }
 import ./short_cells
 import ./cells { Parser }
-import ./peaks { Quarter }
+import ./peaks { Quarter, Row }
 import ./rows
 import ./layout { Layout }
 import ./sweep { Sweep }
@@ -75,8 +75,16 @@ pub type Builder {
 
 pub spec fn Builder.is_exact_for(self, layout: Layout) -> Bool { @sweep.is_exact_for(layout) }
 
+pub spec fn Builder.rows(self) -> [Row] { @sweep.rows() }
+
+// It has added one row for each quarter hour that it has counted since `before`, and lost none.
+spec fn Builder.goes_on_from(self, before: Builder) -> Bool {
+  before.rows().is_prefix_of(@rows())
+    and @rows().size - before.rows().size == @stretch.quarters - before.stretch.quarters
+}
+
 pub fn Builder.new(layout: Layout) -> Builder {
-  claim result.is_exact_for(layout)
+  claim result.is_exact_for(layout) and result.rows() == []
 
   Builder { stretch: Stretch {}, sweep: Sweep.new(layout) }
 }
@@ -85,7 +93,8 @@ pub fn Builder.new(layout: Layout) -> Builder {
 // it's a faultless row that `short_cells` can read. Any other line is left for `add_line`.
 pub fn Builder.add_short_row(edit self, layout: Layout, text: [u8]) -> Size? {
   proved require @is_exact_for(layout)
-  claim @is_exact_for(layout)
+  claim @is_exact_for(layout) and @goes_on_from(old self)
+  claim @rows().size == old @rows().size + Int(result is not none)
 
   comma = try text.first_items(short_cells.window_bytes).find(',')
   time = try times.parse(text[..comma])
@@ -107,7 +116,11 @@ pub fn Builder.add_short_row(edit self, layout: Layout, text: [u8]) -> Size? {
 // Takes the next line, without its ending. After it returns false, end the stretch.
 pub fn Builder.add_line(edit self, layout: Layout, line: [u8]) -> Bool {
   proved require @is_exact_for(layout)
-  claim @is_exact_for(layout)
+  claim @is_exact_for(layout) and @goes_on_from(old self)
+
+  // A line is summed unless it's blank, or is reported as a mistake.
+  claim @rows().size == old @rows().size + Int(result and not line.is_empty())
+  claim result or @stretch.mistake is not none
 
   @stretch.lines += 1
   if line.is_empty() { return true }
@@ -139,7 +152,8 @@ pub fn Builder.end_stretch(edit self) -> Stretch { replace(edit @stretch, Stretc
 
 pub fn Builder.finish(take self, layout: Layout) -> Tally {
   proved require @is_exact_for(layout)
-  claim result.is_exact_for(layout)
+  claim result.is_exact_for(layout) and @rows().is_prefix_of(result.rows)
+  claim every row in result.rows { @rows().has(row) }
 
   (take @sweep).finish(layout)
 }
