@@ -4,8 +4,13 @@
 // watts times the resistance that their two paths share. So each cable on its path sets two bounds:
 // its own limit, and the worst drop anywhere in its branch. That makes the cost of a site the
 // length of its path, whatever the size of the network or of the year.
+part grid_proofs
+
+import ./flow { Draw, drop, load, shared_resistance }
+import ./limits { all_hold, breaks, is_exact }
 import ./network { Cable }
 import ./peaks { Peaks }
+import ./tour { is_beneath, is_tour, parent_of }
 
 pub type Kind = load | export | voltage
 
@@ -30,28 +35,48 @@ data Branch {
 pub type Grid {
   branches: List<Branch>,
   pub readonly broken: List<Limit>,  // The limits that the households break by themselves.
+  pub readonly chargers: ProofOnly<List<Draw>> = proof_only([]),
 }
 
 // What has been found on the way down from the substation to a cable's far end.
 data Descent { spare: Spare, chargers_drop: Int }
 
 pub fn Grid.new(base: Baseline) -> Grid {
+  proved require is_tour(base.cables)
+  claim result.is_for(base) and result.chargers == []
+
   var branches = List.filled_by(base.cables.size, position => Branch {
     chargers: 0,
     worst_drop: base.peaks[position].drop.value,
     worst_cable: position,
   })
 
+  prove every position, cable in base.cables { position < cable.end } by {
+    tour.parent_comes_first(base.cables, position)
+  }
+
   for position, cable in reverse base.cables {
+    invariant has_included(branches, base, position)
+
+    proof tour.parent_comes_first(base.cables, position)
     if cable.parent is some(parent) { branches[parent].include(branches[position], 0) }
+  }
+
+  prove every top, branch in branches { is_branch(branch, base, [], top) } by {
+    new_branch_is_right(branches, base, top)
   }
 
   Grid { branches, broken: broken_limits(base) }
 }
 
 fn broken_limits(base: Baseline) -> List<Limit> {
+  claim lists_broken(result, base, base.cables.size)
+
+  proof flow.nothing_drawn(base.cables)
   var broken = List<Limit>()
   for position, cable in base.cables {
+    invariant lists_broken(broken, base, position)
+
     peaks = base.peaks[position]
     if peaks.load.value > cable.limit { broken.push(Limit { cable: position, kind: :load }) }
     if peaks.export.value > cable.limit { broken.push(Limit { cable: position, kind: :export }) }
@@ -73,41 +98,79 @@ fn Branch.include(edit self, child: Branch, own_drop: Int) {
 
 // Returns the spare capacity at the far end of the cable at `position`.
 pub fn Grid.spare_at(self, base: Baseline, position: Size) -> Spare {
+  proved require @is_for(base)
+  claim is_exact(result, base, @chargers, position)
+
   if @broken.first() is some(limit) { return Spare { watts: 0, limit } }
 
   var path = List<Size>(), next = base.cables[position].parent
   while next is some(ancestor) {
+    invariant leads_up(path, base.cables, position)
+    invariant (next.map(each => Int(each)) else -1)
+      == parent_of(base.cables, path.last() else position)
+
     path.push(ancestor)
     next = base.cables[ancestor].parent
   }
 
   var above: Descent? = none
-  for ancestor in reverse path { above = @descend(base, ancestor, above) }
-  @descend(base, position, above).spare
+  for step, ancestor in reverse path {
+    invariant @is_descent(base, above, if step < path.size { path[step] } else { -1 })
+
+    above = @descend(base, ancestor, above)
+  }
+
+  descent = @descend(base, position, above)
+  proof descent_is_exact(self, base, descent, position)
+  descent.spare
 }
 
 // Returns `spare_at` for every cable, in one pass.
 pub fn Grid.spare_everywhere(self, base: Baseline) -> List<Spare> {
+  proved require @is_for(base)
+  claim result.size == base.cables.size
+  claim every position, spare in result { is_exact(spare, base, @chargers, position) }
+
   if @broken.first() is some(limit) {
     return List.filled(base.cables.size, Spare { watts: 0, limit })
   }
 
   var descents = List<Descent>()
   for position, cable in base.cables {
+    invariant descents.size == position
+    invariant every done, descent in descents { @is_descent(base, descent, done) }
+
     above = cable.parent.map(parent => descents[parent])
     descents.push(@descend(base, position, above))
+  }
+
+  prove every position, descent in descents {
+    is_exact(descent.spare, base, @chargers, position)
+  } by {
+    descent_is_exact(self, base, descent, position)
   }
 
   descents.map(descent => descent.spare)
 }
 
 // Returns the watts of the chargers beneath the cable at `position`.
-pub fn Grid.chargers_on(self, position: Size) -> Int { @branches[position].chargers }
+pub fn Grid.chargers_on(self, position: Size) -> Int {
+  claim every base: Baseline {
+    if @is_for(base) { result == load(base.cables, @chargers, position) }
+  }
+
+  @branches[position].chargers
+}
 
 fn Grid.descend(self, base: Baseline, position: Size, above: Descent?) -> Descent {
+  proved require @is_for(base) and all_hold(base, [])
+  proved require @is_descent(base, above, parent_of(base.cables, position))
+  claim @is_descent(base, result, position)
+
   cable = base.cables[position]
   branch = @branches[position]
   upstream_drop = above?.chargers_drop else 0
+  proof worst_is_allowed(self, base, position, above)
 
   var spare = Spare {
     watts: cable.limit - base.peaks[position].load.value - branch.chargers,
@@ -125,19 +188,60 @@ fn Grid.descend(self, base: Baseline, position: Size, above: Descent?) -> Descen
     }
   }
 
-  Descent { spare, chargers_drop: upstream_drop + branch.chargers * cable.resistance }
+  descent = Descent { spare, chargers_drop: upstream_drop + branch.chargers * cable.resistance }
+  proof descent_goes_on(self, base, position, above, descent)
+  descent
 }
 
-// Adds a charger at the far end of the cable at `position`. It has to fit in `spare_at`.
+// Adds a charger at the far end of the cable at `position`.
 pub fn Grid.connect(edit self, base: Baseline, position: Size, watts: Int) {
+  spec charger = Draw { cable: position, watts }
+  spec both = old @chargers + [charger]
+  proved require @is_for(base) and watts >= 0 and (not all_hold(base, []) or all_hold(base, both))
+  claim @is_for(base) and @chargers == both
+
   var next: Size? = position, below: Branch? = none
+  spec var child = -1
   while next is some(current) {
+    spec reached = next.map(each => Int(each)) else -1
+
+    invariant is_next_up(below, base, both, position, child, reached)
+    invariant is_beneath(base.cables, position, reached)
+      and (below is none or position < base.cables.size)
+    invariant every top, branch in @branches {
+      if top > reached and is_beneath(base.cables, position, top) {
+        is_branch(branch, base, both, top)
+      } else {
+        branch == (old @branches)[top]
+      }
+    }
+
     cable = base.cables[current]
     edit branch = @branches[current]
     branch.chargers += watts
     branch.worst_drop += watts * cable.resistance
-    if below is some(child) { branch.include(child, branch.chargers * cable.resistance) }
+    if below is some(lower) { branch.include(lower, branch.chargers * cable.resistance) }
+    proof path_branch_grows(
+      branch,
+      (old @branches)[current],
+      below,
+      base,
+      old @chargers,
+      charger,
+      child,
+      current,
+    )
+    proof tour.path_skips_to_parent(base.cables, position, current)
     below = branch
     next = cable.parent
+    spec child = current
   }
+
+  prove every top, branch in @branches { is_branch(branch, base, both, top) } by {
+    if not is_beneath(base.cables, position, top) {
+      other_branch_stays(branch, base, @chargers, charger, top)
+    }
+  }
+
+  @chargers = proof_only(both)
 }

@@ -1,6 +1,8 @@
 // Decides the proposed sites, one at a time.
 import ./audit
+import ./flow { Draw }
 import ./grid { Baseline, Grid, Spare }
+import ./limits { all_hold, is_exact }
 import ./network { Watts }
 
 // A charger at the far end of the cable at position `cable`. The lowest `priority` goes first.
@@ -9,9 +11,27 @@ pub data Site { name: Text, cable: Size, watts: Watts, priority: Int }
 // `spare` is what the site had room for when its turn came.
 pub data Decision { site: Site, spare: Spare, is_accepted: Bool }
 
+spec fn Site.charger(self) -> Draw { Draw { cable: @cable, watts: @watts } }
+
+pub spec fn accepted(decisions: [Decision]) -> [Draw] {
+  decisions.filter(decision => decision.is_accepted).map(decision => decision.site.charger())
+}
+
+// Its spare capacity is exact, and it's accepted just if every limit holds with it and `earlier`.
+spec fn Decision.is_right(self, base: Baseline, earlier: [Draw]) -> Bool {
+  is_exact(@spare, base, earlier, @site.cable)
+    and if all_hold(base, []) {
+      @is_accepted == all_hold(base, earlier + [@site.charger()])
+    } else {
+      not @is_accepted or @site.watts == 0
+    }
+}
+
 // Returns the decisions in the order they were made, and connects the accepted sites to `grid`.
 // Sites of equal priority go in the order in which they're listed.
 pub fn decide(base: Baseline, sites: [Site], edit grid: Grid) -> List<Decision> {
+  proved require grid.is_for(base) and grid.chargers == []
+
   // Every site is decided once, in priority order, and is accepted just if it has room.
   claim is_permutation(result.map(decision => decision.site), sites)
   claim every turn in 1..result.size {
@@ -22,17 +42,52 @@ pub fn decide(base: Baseline, sites: [Site], edit grid: Grid) -> List<Decision> 
     decision.is_accepted == (decision.site.watts <= decision.spare.watts)
   }
 
+  // Sites of equal priority keep their order.
+  claim every later in 0..result.size {
+    every earlier in 0..later {
+      (one, other) = (result[earlier].site, result[later].site)
+      one.priority != other.priority or appears_before(sites, one, other)
+    }
+  }
+
+  // Each site is judged exactly, with all earlier acceptances included.
+  claim every turn, decision in result { decision.is_right(base, accepted(result[..turn])) }
+  claim grid.is_for(base) and grid.chargers == accepted(result)
+
   // Nothing is accepted unless every limit holds with all that was accepted.
   claim if result.any(decision => decision.is_accepted) {
     every position in 0..base.cables.size { audit.is_within_limits(base, result, position) }
   }
 
   queue = sites.sorted_by(site => site.priority)
+  prove every later in 0..queue.size {
+    every earlier in 0..later {
+      queue[earlier].priority != queue[later].priority
+        or appears_before(sites, queue[earlier], queue[later])
+    }
+  } by {
+    tied_items_kept_order(
+      queue,
+      sites,
+      earlier,
+      later,
+      (one, other) => one.priority < other.priority,
+    )
+  }
+
   var decisions = List<Decision>()
   for turn, site in queue {
     invariant decisions.map(decision => decision.site) == queue[..turn]
+    invariant grid.is_for(base) and grid.chargers == accepted(decisions)
+    invariant every done, decision in decisions {
+      decision.is_right(base, accepted(decisions[..done]))
+    }
 
     spare = grid.spare_at(base, site.cable)
+    proof if all_hold(base, []) {
+      limits.fits_within_spare(spare, base, grid.chargers, site.charger())
+    }
+
     is_accepted = site.watts <= spare.watts
     if is_accepted { grid.connect(base, site.cable, site.watts) }
     decisions.push(Decision { site, spare, is_accepted })

@@ -37,6 +37,8 @@ pub fn cables<E>(
   grid: Grid,
   write: fn(Str) fails E,
 ) {
+  proved require grid.is_for(base)
+
   var out = csv.Writer.for_programs(',', line_ending: :lf)
   own_columns: List<Text> = ["cable", "limit_w", "peak_w", "peak_time", "peak_drop_v", "chargers_w"]
   out.write_row(own_columns + spare_columns)

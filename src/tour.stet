@@ -13,6 +13,7 @@ pub spec fn parent_of(cables: [Cable], position: Int) -> Int {
 // Says whether following parents from `position` leads to `top`. A cable is beneath itself.
 pub spec fn is_beneath(cables: [Cable], position: Int, top: Int) -> Bool {
   decreases max(position + 1, 0)
+  claim if result { top <= position }
 
   parent = parent_of(cables, position)
   position == top or (parent < position and is_beneath(cables, parent, top))
@@ -112,4 +113,66 @@ pub proof fn depth_grows(cables: [Cable], position: Int, top: Int) {
   unfold is_tour(cables)
   parent = parent_of(cables, position)
   if parent != top and parent < position { depth_grows(cables, parent, top) }
+}
+
+pub proof fn parent_comes_first(cables: [Cable], position: Int) {
+  require is_tour(cables), 0 <= position < cables.size
+
+  spec parent = parent_of(cables, position)
+  claim follows_parent(cables, position) and is_beneath(cables, position, parent)
+  claim position
+    < cables[position].end
+    <= (if parent < 0 { cables.size } else { cables[parent].end })
+
+  unfold is_tour(cables)
+  last = cables[position].end - 1
+  prove is_beneath(cables, last, position)
+  beneath_is_transitive(cables, last, position, parent)
+}
+
+pub proof fn path_is_positive(cables: [Cable], position: Int) {
+  require is_tour(cables)
+  decreases max(position + 1, 0)
+  claim path_resistance(cables, position) >= 0
+
+  if 0 <= position < cables.size {
+    parent_comes_first(cables, position)
+    path_is_positive(cables, parent_of(cables, position))
+  }
+}
+
+pub proof fn beneath_is_transitive(cables: [Cable], position: Int, middle: Int, top: Int) {
+  decreases max(position + 1, 0)
+  claim if is_beneath(cables, position, middle) and is_beneath(cables, middle, top) {
+    is_beneath(cables, position, top)
+  }
+
+  parent = parent_of(cables, position)
+  if parent < position { beneath_is_transitive(cables, parent, middle, top) }
+}
+
+// Of two cables on one path, one is beneath the other.
+pub proof fn one_is_above(cables: [Cable], position: Int, one: Int, other: Int) {
+  decreases max(position + 1, 0)
+  claim if is_beneath(cables, position, one) and is_beneath(cables, position, other) {
+    is_beneath(cables, one, other) or is_beneath(cables, other, one)
+  }
+
+  parent = parent_of(cables, position)
+  if parent < position { one_is_above(cables, parent, one, other) }
+}
+
+// The path up from `start` goes from `position` straight to its parent.
+pub proof fn path_skips_to_parent(cables: [Cable], start: Int, position: Int) {
+  require is_tour(cables), 0 <= position < cables.size, is_beneath(cables, start, position)
+
+  spec parent = parent_of(cables, position)
+  claim parent < position and is_beneath(cables, start, parent)
+  claim every between in parent + 1..position { not is_beneath(cables, start, between) }
+
+  parent_comes_first(cables, position)
+  beneath_is_transitive(cables, start, position, parent)
+  prove every between in parent + 1..position { not is_beneath(cables, start, between) } by {
+    one_is_above(cables, start, position, between)
+  }
 }

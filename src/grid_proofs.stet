@@ -1,0 +1,369 @@
+// The terms and lemmas for the claims on a Grid.
+part of grid
+
+// Its branches are right for its chargers, which break no limit unless the households do.
+pub spec fn Grid.is_for(self, base: Baseline) -> Bool {
+  is_tour(base.cables)
+    and @branches.size == base.cables.size <= base.peaks.size
+    and (every position, branch in @branches { is_branch(branch, base, @chargers, position) })
+    and lists_broken(@broken, base, base.cables.size)
+    and (not all_hold(base, []) or all_hold(base, @chargers))
+}
+
+// It has just the limits that the households break, on the cables before `end`.
+pub spec fn lists_broken(broken: [Limit], base: Baseline, end: Int) -> Bool {
+  (every limit in broken { breaks(base, [], limit.cable, limit.kind) })
+    and every position in 0..end {
+      every kind: Kind {
+        if breaks(base, [], position, kind) {
+          any limit in broken { limit.cable == position and limit.kind == kind }
+        }
+      }
+    }
+}
+
+// The households' peak drop at a cable's far end, and the chargers' too.
+spec fn total_drop(base: Baseline, chargers: [Draw], position: Int) -> Int {
+  (base.peaks.get(position)?.drop.value else 0) + drop(base.cables, chargers, position)
+}
+
+spec fn is_branch(branch: Branch, base: Baseline, chargers: [Draw], top: Int) -> Bool {
+  opaque
+
+  worst = branch.worst_drop + drop(base.cables, chargers, parent_of(base.cables, top))
+  branch.chargers == load(base.cables, chargers, top)
+    and branch.worst_cable < base.cables.size
+    and is_beneath(base.cables, branch.worst_cable, top)
+    and total_drop(base, chargers, branch.worst_cable) == worst
+    and every position in 0..base.cables.size {
+      if is_beneath(base.cables, position, top) { total_drop(base, chargers, position) <= worst }
+    }
+}
+
+// While `new` works upward: each branch's worst is one of its cables, and is at least its own and
+// that of each child from `done` on.
+spec fn has_included(branches: [Branch], base: Baseline, done: Int) -> Bool {
+  branches.size == base.cables.size <= base.peaks.size and every position, branch in branches {
+    parent = parent_of(base.cables, position)
+    branch.chargers == 0
+      and position <= branch.worst_cable < base.cables[position].end
+      and base.peaks.get(branch.worst_cable)?.drop.value == branch.worst_drop
+      and base.peaks[position].drop.value <= branch.worst_drop
+      and (position < done
+        or parent < 0
+        or (parent < position and branch.worst_drop <= branches[parent].worst_drop))
+  }
+}
+
+proof fn new_branch_is_right(branches: [Branch], base: Baseline, top: Int) {
+  require is_tour(base.cables), has_included(branches, base, 0), 0 <= top < branches.size
+  claim is_branch(branches[top], base, [], top)
+
+  prove every position in 0..branches.size {
+    if is_beneath(base.cables, position, top) {
+      branches[position].worst_drop <= branches[top].worst_drop
+    }
+  } by {
+    worst_rises(branches, base, position, top)
+  }
+
+  flow.nothing_drawn(base.cables)
+  unfold is_tour(base.cables)
+  unfold is_branch(branches[top], base, [], top)
+}
+
+proof fn worst_rises(branches: [Branch], base: Baseline, position: Int, top: Int) {
+  require has_included(branches, base, 0), 0 <= top < branches.size, position < branches.size
+  decreases max(position + 1, 0)
+  claim if is_beneath(base.cables, position, top) {
+    position >= 0 and branches[position].worst_drop <= branches[top].worst_drop
+  }
+
+  if parent_of(base.cables, position) < position {
+    worst_rises(branches, base, parent_of(base.cables, position), top)
+  }
+}
+
+// A charger of `watts` beneath `top` keeps its load in bounds, and each drop in its branch too, as
+// far as they share its path.
+spec fn Grid.has_room(self, base: Baseline, top: Int, watts: Int) -> Bool {
+  opaque
+
+  cable = base.cables.get(top) else return false
+  peaks = base.peaks.get(top) else return false
+  peaks.load.value + load(base.cables, @chargers, top) + watts <= cable.limit
+    and every position in 0..base.cables.size {
+      if is_beneath(base.cables, position, top) {
+        total_drop(base, @chargers, position) + watts * cable.path_resistance <= base.allowed_drop
+      }
+    }
+}
+
+// One more watt breaks the limit, anywhere beneath the cable at `position`.
+spec fn Grid.is_tight(self, base: Baseline, spare: Spare, position: Int) -> Bool {
+  limit = spare.limit
+  cable = base.cables.get(limit.cable) else return false
+  peaks = base.peaks.get(limit.cable) else return false
+  match limit.kind {
+    :load => is_beneath(base.cables, position, limit.cable)
+      and peaks.load.value + load(base.cables, @chargers, limit.cable) + spare.watts + 1
+        > cable.limit
+    :export => false
+    :voltage => total_drop(base, @chargers, limit.cable)
+        + (spare.watts + 1) * shared_resistance(base.cables, position, limit.cable)
+      > base.allowed_drop
+  }
+}
+
+spec fn Grid.is_descent(self, base: Baseline, descent: Descent?, position: Int) -> Bool {
+  opaque
+
+  found = descent else return position == -1
+  0 <= position < base.cables.size
+    and found.spare.watts >= 0
+    and found.chargers_drop == drop(base.cables, @chargers, position)
+    and @is_tight(base, found.spare, position)
+    and every top in 0..base.cables.size {
+      if is_beneath(base.cables, position, top) { @has_room(base, top, found.spare.watts) }
+    }
+}
+
+proof fn less_has_room(grid: Grid, base: Baseline, top: Int, watts: Int, less: Int) {
+  require is_tour(base.cables), grid.has_room(base, top, watts), less <= watts
+  claim grid.has_room(base, top, less)
+
+  tour.path_is_positive(base.cables, top)
+  unfold grid.has_room(base, top, watts)
+  unfold grid.has_room(base, top, less)
+}
+
+// What `descend` chooses: the least of three bounds, with the limit that sets it.
+spec fn Grid.is_least(self, base: Baseline, position: Int, above: Descent?, spare: Spare) -> Bool {
+  cable = base.cables.get(position) else return false
+  peaks = base.peaks.get(position) else return false
+  branch = @branches.get(position) else return false
+  load_room = cable.limit - peaks.load.value - branch.chargers
+  drop_room = base.allowed_drop - (above?.chargers_drop else 0) - branch.worst_drop
+  spare.watts <= load_room
+    and (above is none or (above is some(upstream) and spare.watts <= upstream.spare.watts))
+    and spare.watts * cable.path_resistance <= drop_room
+    and (above?.spare == spare
+      or (spare.limit.kind is :load and spare.limit.cable == position and spare.watts == load_room)
+      or (spare.limit.kind is :voltage
+        and spare.limit.cable == branch.worst_cable
+        and spare.watts >= 0
+        and (spare.watts + 1) * cable.path_resistance > drop_room))
+}
+
+proof fn worst_is_allowed(grid: Grid, base: Baseline, position: Int, above: Descent?) {
+  require grid.is_for(base), all_hold(base, []), 0 <= position < base.cables.size
+  require grid.is_descent(base, above, parent_of(base.cables, position))
+
+  spec upstream = above?.chargers_drop else 0
+  claim upstream == drop(base.cables, grid.chargers, parent_of(base.cables, position))
+  claim upstream + grid.branches[position].worst_drop <= base.allowed_drop
+  claim base.cables[position].path_resistance >= 0
+
+  tour.path_is_positive(base.cables, position)
+  unfold grid.is_descent(base, above, parent_of(base.cables, position))
+  unfold is_branch(grid.branches[position], base, grid.chargers, position)
+  prove not breaks(base, grid.chargers, grid.branches[position].worst_cable, :voltage)
+}
+
+proof fn descent_goes_on(
+  grid: Grid,
+  base: Baseline,
+  position: Int,
+  above: Descent?,
+  descent: Descent,
+) {
+  spec parent = parent_of(base.cables, position)
+
+  require grid.is_for(base), all_hold(base, []), 0 <= position < base.cables.size
+  require grid.is_descent(base, above, parent), grid.is_least(base, position, above, descent.spare)
+  require descent.chargers_drop
+    == (above?.chargers_drop else 0)
+      + grid.branches[position].chargers * base.cables[position].resistance
+
+  claim grid.is_descent(base, descent, position)
+
+  worst_is_allowed(grid, base, position, above)
+  tour.parent_comes_first(base.cables, position)
+  unfold grid.is_descent(base, above, parent)
+  unfold is_branch(grid.branches[position], base, grid.chargers, position)
+  unfold drop(base.cables, grid.chargers, position)
+  prove not breaks(base, grid.chargers, position, :load)
+  prove grid.has_room(base, position, descent.spare.watts) by {
+    unfold grid.has_room(base, position, descent.spare.watts)
+  }
+
+  prove every top in 0..base.cables.size {
+    if is_beneath(base.cables, position, top) { grid.has_room(base, top, descent.spare.watts) }
+  } by {
+    if top != position and is_beneath(base.cables, position, top) and above is some(upstream) {
+      less_has_room(grid, base, top, upstream.spare.watts, descent.spare.watts)
+    }
+  }
+
+  flow.shared_grows(base.cables, position, descent.spare.limit.cable)
+  flow.shared_within_branch(base.cables, position, grid.branches[position].worst_cable, position)
+  prove grid.is_tight(base, descent.spare, position)
+  unfold grid.is_descent(base, descent, position)
+}
+
+proof fn descent_is_exact(grid: Grid, base: Baseline, descent: Descent, cable: Int) {
+  require grid.is_for(base), all_hold(base, []), grid.is_descent(base, descent, cable)
+  claim is_exact(descent.spare, base, grid.chargers, cable)
+
+  spare = descent.spare
+  unfold grid.is_descent(base, descent, cable)
+  flow.one_more_draw(
+    base.cables,
+    grid.chargers,
+    Draw { cable, watts: spare.watts + 1 },
+    spare.limit.cable,
+  )
+  prove every position in 0..base.cables.size {
+    every kind: Kind {
+      not breaks(base, grid.chargers + [Draw { cable, watts: spare.watts }], position, kind)
+    }
+  } by {
+    flow.one_more_draw(base.cables, grid.chargers, Draw { cable, watts: spare.watts }, position)
+    prove not breaks(base, grid.chargers, position, kind)
+    fork = flow.fork(base.cables, cable, position)
+    unfold grid.has_room(base, fork, spare.watts)
+    unfold grid.has_room(base, position, spare.watts)
+  }
+}
+
+// A charger that isn't beneath a cable adds the same drop to all of its branch.
+proof fn other_branch_stays(
+  branch: Branch,
+  base: Baseline,
+  chargers: [Draw],
+  charger: Draw,
+  top: Int,
+) {
+  require is_tour(base.cables), 0 <= top < base.cables.size, is_branch(branch, base, chargers, top)
+  require not is_beneath(base.cables, charger.cable, top)
+  claim is_branch(branch, base, chargers + [charger], top)
+
+  parent = parent_of(base.cables, top)
+  flow.one_more_draw(base.cables, chargers, charger, top)
+  flow.one_more_draw(base.cables, chargers, charger, parent)
+  prove every position in 0..base.cables.size {
+    if is_beneath(base.cables, position, top) {
+      drop(base.cables, chargers + [charger], position)
+          - drop(base.cables, chargers + [charger], parent)
+        == drop(base.cables, chargers, position) - drop(base.cables, chargers, parent)
+    }
+  } by {
+    flow.one_more_draw(base.cables, chargers, charger, position)
+    flow.shared_outside_branch(base.cables, charger.cable, position, top)
+  }
+
+  unfold is_branch(branch, base, chargers, top)
+  unfold is_branch(branch, base, chargers + [charger], top)
+}
+
+// `child` is the cable before `top` on the way up from the charger, if there is one.
+proof fn path_branch_grows(
+  after: Branch,
+  before: Branch,
+  below: Branch?,
+  base: Baseline,
+  chargers: [Draw],
+  charger: Draw,
+  child: Int,
+  top: Int,
+) {
+  spec cables = base.cables
+  spec both = chargers + [charger]
+
+  require is_tour(cables),
+    0 <= top < cables.size,
+    charger.watts >= 0,
+    is_branch(before, base, chargers, top)
+  require 0 <= charger.cable < cables.size, is_next_up(below, base, both, charger.cable, child, top)
+
+  spec resistance = cables[top].resistance
+
+  require after.chargers == before.chargers + charger.watts
+  require if below is some(lower)
+      and lower.worst_drop + after.chargers * resistance
+        > before.worst_drop + charger.watts * resistance {
+    after.worst_drop == lower.worst_drop + after.chargers * resistance
+      and after.worst_cable == lower.worst_cable
+  } else {
+    after.worst_drop == before.worst_drop + charger.watts * resistance
+      and after.worst_cable == before.worst_cable
+  }
+
+  claim is_branch(after, base, both, top)
+
+  parent = parent_of(cables, top)
+  tour.parent_comes_first(cables, top)
+  unfold is_branch(before, base, chargers, top)
+  if below is some(lower) {
+    tour.parent_comes_first(cables, child)
+    tour.beneath_is_transitive(cables, charger.cable, child, top)
+    unfold is_branch(lower, base, both, child)
+    tour.beneath_is_transitive(cables, lower.worst_cable, child, top)
+  }
+
+  prove is_beneath(cables, charger.cable, top)
+  flow.one_more_draw(cables, chargers, charger, top)
+  flow.one_more_draw(cables, chargers, charger, parent)
+  tour.beneath_is_transitive(cables, charger.cable, top, parent)
+  rise = charger.watts * cables[top].path_resistance
+  prove drop(cables, both, parent) + charger.watts * resistance
+    == drop(cables, chargers, parent) + rise
+  prove drop(cables, both, top) == drop(cables, both, parent) + after.chargers * resistance by {
+    unfold drop(cables, both, top)
+  }
+
+  prove every position in 0..cables.size {
+    if is_beneath(cables, position, top) {
+      drop(cables, both, position) >= drop(cables, chargers, position) + rise
+        and ((below is not none and is_beneath(cables, position, child))
+          or drop(cables, both, position) == drop(cables, chargers, position) + rise)
+    }
+  } by {
+    flow.one_more_draw(cables, chargers, charger, position)
+    flow.shared_within_branch(cables, charger.cable, position, top)
+    if is_beneath(cables, position, top) {
+      flow.shared_beside_path(
+        cables,
+        charger.cable,
+        position,
+        if below is none { top } else { child },
+        top,
+      )
+    }
+  }
+
+  unfold is_branch(after, base, both, top)
+}
+
+// On the way up from the cable `start`, `top` comes next, and `below` is the branch just left.
+spec fn is_next_up(
+  below: Branch?,
+  base: Baseline,
+  chargers: [Draw],
+  start: Int,
+  child: Int,
+  top: Int,
+) -> Bool {
+  branch = below else return top == start
+  0 <= child < base.cables.size
+    and parent_of(base.cables, child) == top
+    and is_beneath(base.cables, start, child)
+    and is_branch(branch, base, chargers, child)
+}
+
+// Each cable in `path` is the parent of the one before, starting from the parent of `start`.
+spec fn leads_up(path: [Size], cables: [Cable], start: Int) -> Bool {
+  every step, position in path {
+    position == parent_of(cables, if step == 0 { start } else { path[step - 1] })
+  }
+}
