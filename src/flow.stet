@@ -214,6 +214,17 @@ proof fn nothing_dropped(cables: [Cable], position: Int) {
   if parent_of(cables, position) < position { nothing_dropped(cables, parent_of(cables, position)) }
 }
 
+pub proof fn draws_add_up(cables: [Cable], ones: [Draw], others: [Draw], position: Int) {
+  decreases max(position + 1, 0)
+  claim load(cables, ones + others, position)
+    == load(cables, ones, position) + load(cables, others, position)
+  claim drop(cables, ones + others, position)
+    == drop(cables, ones, position) + drop(cables, others, position)
+
+  parent = parent_of(cables, position)
+  if parent < position { draws_add_up(cables, ones, others, parent) }
+}
+
 // The lowest cable that's above both of these, or -1 for the substation.
 pub spec fn fork(cables: [Cable], one: Int, other: Int) -> Int {
   decreases max(other + 1, 0)

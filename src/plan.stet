@@ -4,6 +4,7 @@ import ./flow { Draw }
 import ./grid { Baseline, Grid, Spare }
 import ./limits { all_hold, is_exact }
 import ./network { Watts }
+import ./peaks { Row }
 
 // A charger at the far end of the cable at position `cable`. The lowest `priority` goes first.
 pub data Site { name: Text, cable: Size, watts: Watts, priority: Int }
@@ -11,26 +12,26 @@ pub data Site { name: Text, cable: Size, watts: Watts, priority: Int }
 // `spare` is what the site had room for when its turn came.
 pub data Decision { site: Site, spare: Spare, is_accepted: Bool }
 
+spec data Year { homes: List<u32>, rows: List<Row> }
+
 spec fn Site.charger(self) -> Draw { Draw { cable: @cable, watts: @watts } }
 
 pub spec fn accepted(decisions: [Decision]) -> [Draw] {
   decisions.filter(decision => decision.is_accepted).map(decision => decision.site.charger())
 }
 
-// Its spare capacity is exact, and it's accepted just if every limit holds with it and `earlier`.
+// Its spare capacity is exact, and it's accepted just if every limit holds, both with no chargers
+// and with this one beside `earlier`.
 spec fn Decision.is_right(self, base: Baseline, earlier: [Draw]) -> Bool {
   is_exact(@spare, base, earlier, @site.cable)
-    and if all_hold(base, []) {
-      @is_accepted == all_hold(base, earlier + [@site.charger()])
-    } else {
-      not @is_accepted or @site.watts == 0
-    }
+    and @is_accepted == (all_hold(base, []) and all_hold(base, earlier + [@site.charger()]))
 }
 
 // Returns the decisions in the order they were made, and connects the accepted sites to `grid`.
 // Sites of equal priority go in the order in which they're listed.
 pub fn decide(base: Baseline, sites: [Site], edit grid: Grid) -> List<Decision> {
   proved require grid.is_for(base) and grid.chargers == []
+  proved require every site in sites { site.watts > 0 }
 
   // Every site is decided once, in priority order, and is accepted just if it has room.
   claim is_permutation(result.map(decision => decision.site), sites)
@@ -53,6 +54,15 @@ pub fn decide(base: Baseline, sites: [Site], edit grid: Grid) -> List<Decision> 
   // Each site is judged exactly, with all earlier acceptances included.
   claim every turn, decision in result { decision.is_right(base, accepted(result[..turn])) }
   claim grid.is_for(base) and grid.chargers == accepted(result)
+
+  // If these are the peaks of some year, then what's accepted overloads no cable and
+  // takes no voltage too low, in any of its quarter hours.
+  claim every year: Year {
+    if flow.are_peaks(base.peaks, base.cables, year.homes, year.rows)
+        and result.any(decision => decision.is_accepted) {
+      limits.hold_in_every_row(year.rows, year.homes, base, accepted(result))
+    }
+  }
 
   // Nothing is accepted unless every limit holds with all that was accepted.
   claim if result.any(decision => decision.is_accepted) {
@@ -91,6 +101,14 @@ pub fn decide(base: Baseline, sites: [Site], edit grid: Grid) -> List<Decision> 
     is_accepted = site.watts <= spare.watts
     if is_accepted { grid.connect(base, site.cable, site.watts) }
     decisions.push(Decision { site, spare, is_accepted })
+  }
+
+  prove every year: Year {
+    if flow.are_peaks(base.peaks, base.cables, year.homes, year.rows) and all_hold(base, []) {
+      limits.hold_in_every_row(year.rows, year.homes, base, accepted(decisions))
+    }
+  } by {
+    limits.peaks_stand_for_every_row(year.rows, year.homes, base, accepted(decisions))
   }
 
   if decisions.any(decision => decision.is_accepted) and not audit.limits_hold(base, decisions) {

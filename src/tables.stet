@@ -56,6 +56,10 @@ pub fn read_network(text: Str) -> Network {
 }
 
 pub fn read_sites(text: Str, network: Network) -> List<Site> {
+  claim if succeeds {
+    every site in result { site.watts > 0 }
+  }
+
   rows = csv.decode<SiteRow>(text, ',') catch e { fail BadInput { message: "{e}" } }
   var names = Set<Text>(), sites = List<Site>()
   for row in rows {
