@@ -2,6 +2,8 @@
 //
 // The tour walks down from the substation, and numbers each cable as it first enters it. So a cable
 // and everything beneath it have the positions from its own up to its `end`, with no gaps.
+part network_proofs
+
 import ./names { Id, Names }
 import ./tour { is_tour, is_walk, parent_of, stays_under }
 
@@ -73,12 +75,17 @@ const nowhere = u32.max_value()
 
 // Branches are walked in the order in which they're listed.
 pub fn Listings.lay_out(take self) -> Network {
+  // The tour has each listed cable once, with its own parent, limit and resistance, and no others.
+  claim if succeeds { result.is_made_of(@entries) }
+
   @check_names()
 
   // Each cable's children are chained from the last to the first, and so are the substation's.
   substation = @entries.size
   var last_children = List.filled(substation + 1, nowhere), elders = List<u32>()
   for index, entry in @entries {
+    invariant elders.size == index and are_chained(last_children, elders, @entries)
+
     elders.push(replace(edit last_children[entry.parent else u32(substation)], u32(index)))
   }
 
@@ -87,14 +94,21 @@ pub fn Listings.lay_out(take self) -> Network {
   var waiting = List<(u32, u32?)>()
   cables.reserve(@entries.size)
   push_children(last_children[substation], elders, none, edit waiting)
+  proof chain_has_children(waiting, 0, last_children, elders, @entries, substation)
+  spec var sources = List<Int>()
   while waiting.pop() is some((index, parent)) {
     invariant is_walk(cables) and can_go_on(cables, waiting)
     invariant every at, cable in cables { cable.end == at + 1 }
+    invariant are_placed(cables, sources, positions, @entries)
+    invariant are_waiting(waiting, cables, positions, @entries)
 
+    spec rest = waiting
     (entry, position) = (@entries[index], u32(cables.size))
     cables.push(place(entry, parent, cables) else fail @flaw(entry, :too_far))
     positions[entry.name] = position
     push_children(last_children[entry.name], elders, position, edit waiting)
+    proof chain_has_children(waiting, rest.size, last_children, elders, @entries, entry.name)
+    spec sources = sources + [Int(index)]
   }
 
   if @entries.first_where(entry => positions[entry.name] == nowhere) is some(missed) {
@@ -107,8 +121,22 @@ pub fn Listings.lay_out(take self) -> Network {
 
 // Fails unless every name is listed just once.
 fn Listings.check_names(self) {
+  claim if succeeds { has_distinct_names(@entries) }
+  claim if succeeds {
+    every entry in @entries {
+      entry.parent is none or any other in @entries { entry.parent == other.name }
+    }
+  }
+
   var is_listed = List.filled(@names.count(), false)
-  for entry in @entries {
+  for done, entry in @entries {
+    invariant has_distinct_names(@entries[..done])
+    invariant every name, listed in is_listed {
+      listed == any other in @entries[..done] { other.name == name }
+    }
+
+    invariant every other in @entries[..done] { other.name < is_listed.size }
+
     if replace(edit is_listed[entry.name], true) { fail @flaw(entry, :repeated_name) }
   }
 
@@ -121,25 +149,21 @@ fn Listings.flaw(self, entry: Entry, flaw: Flaw) -> BadCable {
   BadCable { name: @names.name(entry.name), flaw }
 }
 
-// The waiting cables hang from the path to the latest one, with the deepest on top.
-spec fn can_go_on(cables: [Cable], waiting: [(u32, u32?)]) -> Bool {
-  every upper in 0..waiting.size {
-    hangs_from(waiting[upper].1) < cables.size
-      and stays_under(cables, hangs_from(waiting[upper].1), cables.size)
-      and every lower in 0..upper { hangs_from(waiting[lower].1) <= hangs_from(waiting[upper].1) }
-  }
-}
-
-spec fn hangs_from(parent: u32?) -> Int {
-  if parent is some(position) { position } else { -1 }
-}
-
 fn push_children(last: u32, elders: [u32], parent: u32?, edit waiting: List<(u32, u32?)>) {
   claim (old waiting).is_prefix_of(waiting)
   claim every at in old waiting.size..waiting.size { waiting[at].1 == parent }
+  claim is_chain(waiting, old waiting.size, last, elders)
 
   var child = last
   while child != nowhere {
+    invariant (old waiting).is_prefix_of(waiting)
+      and is_chain(waiting, old waiting.size, last, elders)
+    invariant if waiting.size == old waiting.size {
+      child == last
+    } else {
+      elders.get(waiting[waiting.size - 1].0) == child
+    }
+
     waiting.push((child, parent))
     child = elders[child]
   }
@@ -168,6 +192,7 @@ fn place(entry: Entry, parent: u32?, placed: [Cable]) -> Cable? {
 fn close_branches(edit cables: [Cable]) {
   proved require is_walk(cables), every at, cable in cables { cable.end == at + 1 }
   claim is_tour(cables)
+  claim every at, cable in cables { cable == Cable { ..(old cables)[at], end: cable.end } }
 
   for position in reverse 0..cables.size {
     invariant every at in 0..cables.size {
