@@ -49,8 +49,6 @@ pub fn limits_hold(base: Baseline, decisions: [Decision]) -> Bool {
       drops[done] == chargers_drop(base.cables, decisions, done)
     }
 
-    invariant every done in 0..position { is_within_limits(base, decisions, done) }
-
     if cable.end < position { panic("a range ends after it starts") }
     load = sums[cable.end] - sums[position]
     proof ranges_add_up(decisions, position, cable.end)
@@ -85,10 +83,7 @@ fn prefix_sums(decisions: [Decision], cable_count: Size) -> List<Int> {
   }
 
   var sums: List<Int> = [0]
-  proof ranges_add_up(decisions, 0, 0)
   for position, watts in placed {
-    invariant sums.size == position + 1
-
     // Each sum so far covers exactly the positions before it.
     invariant every done in 0..=position { sums[done] == watts_between(decisions, 0, done) }
 

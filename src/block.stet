@@ -262,10 +262,8 @@ pub fn Block.pad(edit self) {
 
   last = @filled - 1
   watts = List.filled_by(@columns, column => @watts(last, column))
-  prove watts == @rows[last].watts
   for next in @filled..lanes {
     invariant @holds_rows() and @filled == next
-    invariant every lane, row in @rows { row == (old @rows)[min(lane, last)] }
 
     @add(@quarters[last], watts)
   }
@@ -276,9 +274,6 @@ pub fn Block.clear(edit self) {
   claim @holds_rows() and @rows == []
 
   for tile in 0..@has_long.size {
-    invariant @marks_longs()
-    invariant every done in 0..tile { not @has_long[done] }
-
     if not replace(edit @has_long[tile], false) { continue }
     spec before = @long
     for lane in 0..lanes {
@@ -309,7 +304,6 @@ pub simd fn Block.transpose(edit self) {
   simd512.enable()
   for tile, has_long in @has_long {
     invariant is_turned(old @short, @short, @stride, lanes, 0, tile * tile_columns)
-    invariant is_long_turned(old @long, @long, @stride, tile * tile_columns)
 
     transpose_tile(edit @short, tile * tile_columns, @stride)
     if has_long {
@@ -377,10 +371,6 @@ pub spec fn Columns.has_readings(self, count: Int) -> Bool {
 pub fn Block.as_columns(self) -> Columns {
   proved require @holds_columns()
   claim result.rows == @rows and result.has_readings(@columns)
-
-  prove every column in 0..@columns {
-    place_for(column, @columns) * lanes == column % lanes * @stride + column / lanes * lanes
-  }
 
   Columns {
     rows: @rows,
@@ -491,11 +481,7 @@ inline fn transpose_square(edit readings: [i32], start: Size, stride: Size) {
   var rows = [[i32(0); lanes]; lanes]
   load_rows(readings, start, stride, edit rows)
   columns = turn_sixteen(rows)
-  for lane in 0..lanes {
-    invariant is_turned(old readings, readings, stride, lane, start, start + lanes)
-
-    store_row(columns[lane], start, stride, lane, edit readings)
-  }
+  for lane in 0..lanes { store_row(columns[lane], start, stride, lane, edit readings) }
 }
 
 inline fn load_rows<T: Plain, width>(

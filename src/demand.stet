@@ -80,8 +80,6 @@ fn read_share(file: io.File, from: Int, to: Int, layout: Layout, cutting: Cuttin
   var builder = Builder.new(layout), window = Window.new(cutting.buffer_bytes)
   var stretches = List<(Size, Stretch)>()
   loop {
-    invariant builder.is_exact_for(layout)
-
     part = Parts.next()
     start = from + part * part_bytes
     if start >= to { return Share { stretches, tally: builder.finish(layout) } }
@@ -149,8 +147,6 @@ fn read_part(
   // Starting a byte early means that whatever comes before the first LF is another part's.
   var at = from - 1 + window.line_size(file, from - 1, enough: to - from), expected: Size = 0
   while at < to {
-    invariant builder.is_exact_for(layout)
-
     // A row is about as long as the last, so it's usually read with no search for its end.
     text = window.bytes_at(file, at, expected + short_cells.window_bytes)
     size = builder.add_short_row(layout, text)

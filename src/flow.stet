@@ -171,8 +171,6 @@ pub proof fn load_is_in_range(cables: [Cable], homes: [u32], row: Row, position:
   claim -max_watts <= load(cables, households_in(row, homes), position) <= max_watts
 
   draws = households_in(row, homes)
-  unfold households_in(row, homes)
-  unfold load(cables, draws, position)
   prove every count in 0..=draws.size {
     draws[..count]
         .sum(draw => if is_beneath(cables, draw.cable, position) { draw.watts } else { 0 })
@@ -189,8 +187,6 @@ pub proof fn drop_is_in_range(cables: [Cable], homes: [u32], row: Row, position:
   claim path <= network.max_microohms
   claim drop(cables, households_in(row, homes), position) >= -max_watts * path
 
-  unfold is_tour(cables)
-  unfold drop(cables, households_in(row, homes), position)
   if 0 <= position < cables.size {
     load_is_in_range(cables, homes, row, position)
     drop_is_in_range(cables, homes, row, parent_of(cables, position))
@@ -255,11 +251,6 @@ pub proof fn one_more_draw(cables: [Cable], draws: [Draw], draw: Draw, position:
     == drop(cables, draws, position) + draw.watts * shared_resistance(cables, draw.cable, position)
   claim shared_resistance(cables, draw.cable, position) >= 0
 
-  tour.path_is_positive(cables, fork(cables, draw.cable, position))
-  unfold load(cables, draws + [draw], position)
-  unfold load(cables, draws, position)
-  unfold drop(cables, draws + [draw], position)
-  unfold drop(cables, draws, position)
   if 0 <= position < cables.size {
     parent = parent_of(cables, position)
     tour.parent_comes_first(cables, position)
@@ -279,7 +270,6 @@ pub proof fn shared_within_branch(cables: [Cable], one: Int, other: Int, top: In
   if other >= 0 {
     parent = parent_of(cables, other)
     tour.parent_comes_first(cables, other)
-    tour.beneath_is_transitive(cables, one, other, parent)
     shared_within_branch(cables, one, parent, top)
   }
 }
@@ -290,12 +280,6 @@ pub proof fn shared_grows(cables: [Cable], one: Int, other: Int) {
 
   spec parent = parent_of(cables, one)
   claim shared_resistance(cables, one, other) >= shared_resistance(cables, parent, other)
-
-  tour.parent_comes_first(cables, one)
-  tour.path_is_positive(cables, fork(cables, one, other))
-  if other < cables.size {
-    shared_within_branch(cables, one, other, fork(cables, parent, other))
-  }
 }
 
 // A cable that's outside a branch shares the same with all of it.
@@ -308,7 +292,6 @@ pub proof fn shared_outside_branch(cables: [Cable], one: Int, other: Int, top: I
 
   if other >= 0 {
     tour.parent_comes_first(cables, other)
-    tour.beneath_is_transitive(cables, one, other, top)
     shared_outside_branch(cables, one, parent_of(cables, other), top)
   }
 }
@@ -322,22 +305,6 @@ pub proof fn shared_beside_path(cables: [Cable], one: Int, other: Int, child: In
   claim (child != top and is_beneath(cables, other, child)) or fork(cables, one, other) == top
 
   found = fork(cables, one, other)
-  fork_is_lowest(cables, one, other, top)
   tour.parent_comes_first(cables, child)
-  tour.beneath_is_transitive(cables, one, child, top)
   tour.one_is_above(cables, one, found, child)
-  tour.beneath_is_transitive(cables, other, found, child)
-}
-
-proof fn fork_is_lowest(cables: [Cable], one: Int, other: Int, top: Int) {
-  require is_tour(cables), 0 <= top, other < cables.size
-  decreases max(other + 1, 0)
-  claim if is_beneath(cables, one, top) and is_beneath(cables, other, top) {
-    fork(cables, one, other) >= top
-  }
-
-  if other >= 0 {
-    tour.parent_comes_first(cables, other)
-    fork_is_lowest(cables, one, parent_of(cables, other), top)
-  }
 }

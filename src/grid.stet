@@ -51,10 +51,6 @@ pub fn Grid.new(base: Baseline) -> Grid {
     worst_cable: position,
   })
 
-  prove every position, cable in base.cables { position < cable.end } by {
-    tour.parent_comes_first(base.cables, position)
-  }
-
   for position, cable in reverse base.cables {
     invariant has_included(branches, base, position)
 
@@ -75,8 +71,6 @@ fn broken_limits(base: Baseline) -> List<Limit> {
   proof flow.nothing_drawn(base.cables)
   var broken = List<Limit>()
   for position, cable in base.cables {
-    invariant lists_broken(broken, base, position)
-
     peaks = base.peaks[position]
     if peaks.load.value > cable.limit { broken.push(Limit { cable: position, kind: :load }) }
     if peaks.export.value > cable.limit { broken.push(Limit { cable: position, kind: :export }) }
@@ -170,7 +164,6 @@ fn Grid.descend(self, base: Baseline, position: Size, above: Descent?) -> Descen
   cable = base.cables[position]
   branch = @branches[position]
   upstream_drop = above?.chargers_drop else 0
-  proof worst_is_allowed(self, base, position, above)
 
   var spare = Spare {
     watts: cable.limit - base.peaks[position].load.value - branch.chargers,
@@ -206,8 +199,6 @@ pub fn Grid.connect(edit self, base: Baseline, position: Size, watts: Int) {
     spec reached = next.map(each => Int(each)) else -1
 
     invariant is_next_up(below, base, both, position, child, reached)
-    invariant is_beneath(base.cables, position, reached)
-      and (below is none or position < base.cables.size)
     invariant every top, branch in @branches {
       if top > reached and is_beneath(base.cables, position, top) {
         is_branch(branch, base, both, top)

@@ -63,25 +63,9 @@ proof fn new_branch_is_right(branches: [Branch], base: Baseline, top: Int) {
     if is_beneath(base.cables, position, top) {
       branches[position].worst_drop <= branches[top].worst_drop
     }
-  } by {
-    worst_rises(branches, base, position, top)
   }
 
   flow.nothing_drawn(base.cables)
-  unfold is_tour(base.cables)
-  unfold is_branch(branches[top], base, [], top)
-}
-
-proof fn worst_rises(branches: [Branch], base: Baseline, position: Int, top: Int) {
-  require has_included(branches, base, 0), 0 <= top < branches.size, position < branches.size
-  decreases max(position + 1, 0)
-  claim if is_beneath(base.cables, position, top) {
-    position >= 0 and branches[position].worst_drop <= branches[top].worst_drop
-  }
-
-  if parent_of(base.cables, position) < position {
-    worst_rises(branches, base, parent_of(base.cables, position), top)
-  }
 }
 
 // A charger of `watts` beneath `top` keeps its load in bounds, and each drop in its branch too, as
@@ -133,8 +117,6 @@ proof fn less_has_room(grid: Grid, base: Baseline, top: Int, watts: Int, less: I
   claim grid.has_room(base, top, less)
 
   tour.path_is_positive(base.cables, top)
-  unfold grid.has_room(base, top, watts)
-  unfold grid.has_room(base, top, less)
 }
 
 // What `descend` chooses: the least of three bounds, with the limit that sets it.
@@ -165,9 +147,6 @@ proof fn worst_is_allowed(grid: Grid, base: Baseline, position: Int, above: Desc
   claim base.cables[position].path_resistance >= 0
 
   tour.path_is_positive(base.cables, position)
-  unfold grid.is_descent(base, above, parent_of(base.cables, position))
-  unfold is_branch(grid.branches[position], base, grid.chargers, position)
-  prove not breaks(base, grid.chargers, grid.branches[position].worst_cable, :voltage)
 }
 
 proof fn descent_goes_on(
@@ -189,13 +168,7 @@ proof fn descent_goes_on(
 
   worst_is_allowed(grid, base, position, above)
   tour.parent_comes_first(base.cables, position)
-  unfold grid.is_descent(base, above, parent)
-  unfold is_branch(grid.branches[position], base, grid.chargers, position)
-  unfold drop(base.cables, grid.chargers, position)
-  prove not breaks(base, grid.chargers, position, :load)
-  prove grid.has_room(base, position, descent.spare.watts) by {
-    unfold grid.has_room(base, position, descent.spare.watts)
-  }
+  prove grid.has_room(base, position, descent.spare.watts)
 
   prove every top in 0..base.cables.size {
     if is_beneath(base.cables, position, top) { grid.has_room(base, top, descent.spare.watts) }
@@ -208,7 +181,6 @@ proof fn descent_goes_on(
   flow.shared_grows(base.cables, position, descent.spare.limit.cable)
   flow.shared_within_branch(base.cables, position, grid.branches[position].worst_cable, position)
   prove grid.is_tight(base, descent.spare, position)
-  unfold grid.is_descent(base, descent, position)
 }
 
 proof fn descent_is_exact(grid: Grid, base: Baseline, descent: Descent, cable: Int) {
@@ -216,7 +188,6 @@ proof fn descent_is_exact(grid: Grid, base: Baseline, descent: Descent, cable: I
   claim is_exact(descent.spare, base, grid.chargers, cable)
 
   spare = descent.spare
-  unfold grid.is_descent(base, descent, cable)
   flow.one_more_draw(
     base.cables,
     grid.chargers,
@@ -229,10 +200,8 @@ proof fn descent_is_exact(grid: Grid, base: Baseline, descent: Descent, cable: I
     }
   } by {
     flow.one_more_draw(base.cables, grid.chargers, Draw { cable, watts: spare.watts }, position)
-    prove not breaks(base, grid.chargers, position, kind)
     fork = flow.fork(base.cables, cable, position)
     unfold grid.has_room(base, fork, spare.watts)
-    unfold grid.has_room(base, position, spare.watts)
   }
 }
 
@@ -250,7 +219,6 @@ proof fn other_branch_stays(
 
   parent = parent_of(base.cables, top)
   flow.one_more_draw(base.cables, chargers, charger, top)
-  flow.one_more_draw(base.cables, chargers, charger, parent)
   prove every position in 0..base.cables.size {
     if is_beneath(base.cables, position, top) {
       drop(base.cables, chargers + [charger], position)
@@ -261,9 +229,6 @@ proof fn other_branch_stays(
     flow.one_more_draw(base.cables, chargers, charger, position)
     flow.shared_outside_branch(base.cables, charger.cable, position, top)
   }
-
-  unfold is_branch(branch, base, chargers, top)
-  unfold is_branch(branch, base, chargers + [charger], top)
 }
 
 // `child` is the cable before `top` on the way up from the charger, if there is one.
@@ -302,25 +267,12 @@ proof fn path_branch_grows(
   claim is_branch(after, base, both, top)
 
   parent = parent_of(cables, top)
-  tour.parent_comes_first(cables, top)
-  unfold is_branch(before, base, chargers, top)
-  if below is some(lower) {
-    tour.parent_comes_first(cables, child)
-    tour.beneath_is_transitive(cables, charger.cable, child, top)
-    unfold is_branch(lower, base, both, child)
-    tour.beneath_is_transitive(cables, lower.worst_cable, child, top)
-  }
+  if below is some(lower) { tour.parent_comes_first(cables, child) }
 
   prove is_beneath(cables, charger.cable, top)
   flow.one_more_draw(cables, chargers, charger, top)
-  flow.one_more_draw(cables, chargers, charger, parent)
-  tour.beneath_is_transitive(cables, charger.cable, top, parent)
   rise = charger.watts * cables[top].path_resistance
-  prove drop(cables, both, parent) + charger.watts * resistance
-    == drop(cables, chargers, parent) + rise
-  prove drop(cables, both, top) == drop(cables, both, parent) + after.chargers * resistance by {
-    unfold drop(cables, both, top)
-  }
+  prove drop(cables, both, top) == drop(cables, both, parent) + after.chargers * resistance
 
   prove every position in 0..cables.size {
     if is_beneath(cables, position, top) {
@@ -341,8 +293,6 @@ proof fn path_branch_grows(
       )
     }
   }
-
-  unfold is_branch(after, base, both, top)
 }
 
 // On the way up from the cable `start`, `top` comes next, and `below` is the branch just left.

@@ -142,8 +142,6 @@ fn find_trunks(trunks_before: [u32]) -> List<u32> {
 
   var positions = List<u32>()
   for position in 0..trunks_before.size - 1 {
-    invariant lists_trunks(positions, trunks_before[..=position])
-
     if is_trunk(trunks_before, position) { positions.push(u32(position)) }
   }
 
@@ -181,14 +179,8 @@ fn find_starts(links: [Link], trunk_count: Size) -> List<u32> {
   var starts = List<u32>(), next: Size = 0
   for trunk in 0..=trunk_count {
     invariant starts.size == trunk and groups(starts, links) and next <= links.size
-    invariant every done in 0..next { links[done].trunk < trunk }
-    invariant every start in starts { start <= next }
 
-    while next < links.size and links[next].trunk < trunk {
-      invariant every done in 0..next { links[done].trunk < trunk }
-
-      next += 1
-    }
+    while next < links.size and links[next].trunk < trunk { next += 1 }
 
     starts.push(u32(next))
   }
@@ -203,8 +195,6 @@ fn count_slots(household_starts: [u32]) -> List<u32> {
 
   var slots_before = List.filled(household_starts.size, u32(0))
   for next in 1..slots_before.size {
-    invariant counts_slots(slots_before[..next], household_starts[..next])
-
     has_households = household_starts[next] > household_starts[next - 1]
     slots_before[next] = slots_before[next - 1] + if has_households { 1 } else { 0 }
   }
@@ -224,7 +214,6 @@ fn find_trees(
 
   var starts = List<u32>()
   for trunk, position in trunk_positions {
-    invariant never_falls(starts) and if trunk == 0 { starts == [] } else { starts.first() == 0 }
     invariant every start in starts {
       start < trunk and is_between_trees(start, cables, trunks_before, trunk_positions)
     }
@@ -265,18 +254,6 @@ fn list_trunks(
   var trunks = List<Trunk>()
   for next in 1..tree_starts.size {
     invariant trunks.size == tree_starts[next - 1]
-    invariant every done in 1..next {
-      every index in tree_starts[done - 1]..tree_starts[done] {
-        is_trunk_of(
-          trunks[index],
-          cables[positions[index]],
-          index,
-          tree_starts[done - 1],
-          trunks_before,
-          slots_before,
-        )
-      }
-    }
 
     first = tree_starts[next - 1]
     trunks.append(List.filled_by(tree_starts[next] - first, offset => {

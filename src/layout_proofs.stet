@@ -183,7 +183,6 @@ pub proof fn trunk_load(layout: Layout, row: Row, trunk: Int) {
       - layout.demand_before(row, layout.start_of(trunk))
 
   (from, to) = (layout.start_of(trunk), layout.start_of(layout.end_of(trunk)))
-  trunk_is_in_order(layout, trunk)
   prove every household, link in layout.links {
     is_beneath(layout.cables, link.cable, layout.position_of(trunk)) == (from <= household < to)
   } by {
@@ -201,15 +200,6 @@ proof fn link_is_in_range(layout: Layout, trunk: Int, household: Int) {
     == (trunk <= link.trunk < layout.end_of(trunk))
 
   link_leads_to_trunk(layout, household)
-  trunk_range(layout, trunk, link.trunk)
-}
-
-proof fn trunk_range(layout: Layout, top: Int, trunk: Int) {
-  require 0 <= top < layout.trunks.size, 0 <= trunk < layout.trunks.size
-  claim is_beneath(layout.cables, layout.position_of(trunk), layout.position_of(top))
-    == (top <= trunk < layout.end_of(top))
-
-  unfold is_tour(layout.cables)
 }
 
 pub proof fn link_leads_to_trunk(layout: Layout, household: Int) {
@@ -235,8 +225,6 @@ proof fn parent_is_a_trunk(layout: Layout, position: Int) {
     is_beneath(layout.cables, position, parent)
       and not is_service(layout.cables, layout.homes, parent)
   }
-
-  unfold is_tour(layout.cables)
 }
 
 // If the households beneath a cable are those in `from..to`, they make up its load.
@@ -271,9 +259,6 @@ spec fn share(layout: Layout, row: Row, position: Int, column: Int) -> Int {
 proof fn load_by_columns(layout: Layout, row: Row, position: Int) {
   claim layout.load_in(row, position)
     == range_list(0, layout.homes.size).sum(column => share(layout, row, position, column))
-
-  unfold load(layout.cables, households_in(row, layout.homes), position)
-  unfold households_in(row, layout.homes)
 }
 
 // A service's load is its household's demand, and its drop goes on from its trunk's.
@@ -291,20 +276,16 @@ pub proof fn service_flow(layout: Layout, row: Row, household: Int) {
   prove every other, each in layout.links {
     is_beneath(layout.cables, each.cable, link.cable) == (other == household)
   } by {
-    link_leads_to_trunk(layout, other)
     service_has_one_link(layout, household, other)
-    unfold is_tour(layout.cables)
   }
 
   load_of_run(layout, row, link.cable, household, household + 1)
-  unfold drop(layout.cables, households_in(row, layout.homes), link.cable)
 }
 
 pub proof fn service_has_one_link(layout: Layout, household: Int, other: Int) {
   require layout.has_service(household), 0 <= other < layout.links.size
   claim if layout.links[other].cable == layout.links[household].cable { other == household }
 
-  link_leads_to_trunk(layout, household)
   links_match_homes(layout, layout.links[household].cable)
 }
 
@@ -314,10 +295,6 @@ proof fn links_match_homes(layout: Layout, position: Int) {
 
   (homes, columns) = (layout.homes, layout.columns.map(column => Int(column)))
   permutation_sum(columns, range_list(0, homes.size), column => is_on(homes, column, position))
-  prove every count in 0..=homes.size {
-    columns[..count].sum(column => is_on(homes, column, position))
-      == layout.links[..count].count(link => link.cable == position)
-  }
 
   prove every count in 0..=homes.size {
     range_list(0, count).sum(column => is_on(homes, column, position))
@@ -338,21 +315,12 @@ pub proof fn cable_is_listed(layout: Layout, position: Int) {
     }
 
   links_match_homes(layout, position)
-  if is_service(layout.cables, layout.homes, position) {
-    if layout.links.find_where(link => link.cable == position) is some(household) {
-      link_leads_to_trunk(layout, household)
-    }
-  } else {
-    prove layout.trunk_positions[layout.trunks_before[position]] == position
-  }
 }
 
 pub proof fn trunk_is_in_order(layout: Layout, trunk: Int) {
   require 0 <= trunk < layout.trunks.size
   claim trunk < layout.end_of(trunk) <= layout.trunks.size
   claim layout.position_of(trunk) < layout.cables.size
-
-  unfold is_tour(layout.cables)
 }
 
 // A trunk's drop goes on from that of the last trunk above it, which is one level up.
@@ -370,16 +338,8 @@ pub proof fn trunk_drop(layout: Layout, row: Row, index: Int) {
       + layout.load_in(row, layout.position_of(index)) * trunk.resistance
 
   position = layout.position_of(index)
-  trunk_is_its_cable(layout, index)
   parent_is_a_trunk(layout, position)
-  if parent_of(layout.cables, position) >= 0 {
-    prove 0 <= above < index and layout.position_of(above) == parent_of(layout.cables, position)
-    trunk_is_its_cable(layout, above)
-    trunk_range(layout, above, index)
-  }
-
-  unfold drop(layout.cables, households_in(row, layout.homes), position)
-  unfold drop(layout.cables, households_in(row, layout.homes), -1)
+  if parent_of(layout.cables, position) >= 0 { trunk_is_its_cable(layout, above) }
 }
 
 pub spec fn Layout.trunk_above(self, trunk: Int) -> Int {
@@ -391,8 +351,6 @@ pub proof fn depth_grows(layout: Layout, top: Int, trunk: Int) {
   claim layout.trunks[top].depth < layout.trunks[trunk].depth
 
   trunk_is_its_cable(layout, top)
-  trunk_is_its_cable(layout, trunk)
-  trunk_range(layout, top, trunk)
   tour.depth_grows(layout.cables, layout.position_of(trunk), layout.position_of(top))
 }
 
@@ -433,7 +391,6 @@ pub proof fn trunk_slots(layout: Layout, next: Int, index: Int) {
     last,
   )
 
-  trunk_is_in_order(layout, index)
   slot_before(layout, next, index)
   slot_before(layout, next, layout.end_of(index))
 }

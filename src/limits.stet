@@ -106,7 +106,6 @@ pub proof fn peak_stands_for_every_row(
     every row in rows { not breaks_in(row, homes, base, chargers, position, kind) }
   }
 
-  prove flow.is_peak(peak, measure_of(kind), base.cables, homes, rows, position)
   prove every row in rows {
     households = households_in(row, homes)
     load(base.cables, households + chargers, position)

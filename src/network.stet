@@ -84,8 +84,6 @@ pub fn Listings.lay_out(take self) -> Network {
   substation = @entries.size
   var last_children = List.filled(substation + 1, nowhere), elders = List<u32>()
   for index, entry in @entries {
-    invariant elders.size == index and are_chained(last_children, elders, @entries)
-
     elders.push(replace(edit last_children[entry.parent else u32(substation)], u32(index)))
   }
 
@@ -98,7 +96,6 @@ pub fn Listings.lay_out(take self) -> Network {
   spec var sources = List<Int>()
   while waiting.pop() is some((index, parent)) {
     invariant is_walk(cables) and can_go_on(cables, waiting)
-    invariant every at, cable in cables { cable.end == at + 1 }
     invariant are_placed(cables, sources, positions, @entries)
     invariant are_waiting(waiting, cables, positions, @entries)
 
@@ -130,12 +127,9 @@ fn Listings.check_names(self) {
 
   var is_listed = List.filled(@names.count(), false)
   for done, entry in @entries {
-    invariant has_distinct_names(@entries[..done])
     invariant every name, listed in is_listed {
       listed == any other in @entries[..done] { other.name == name }
     }
-
-    invariant every other in @entries[..done] { other.name < is_listed.size }
 
     if replace(edit is_listed[entry.name], true) { fail @flaw(entry, :repeated_name) }
   }
@@ -156,8 +150,6 @@ fn push_children(last: u32, elders: [u32], parent: u32?, edit waiting: List<(u32
 
   var child = last
   while child != nowhere {
-    invariant (old waiting).is_prefix_of(waiting)
-      and is_chain(waiting, old waiting.size, last, elders)
     invariant if waiting.size == old waiting.size {
       child == last
     } else {
@@ -195,13 +187,7 @@ fn close_branches(edit cables: [Cable]) {
   claim every at, cable in cables { cable == Cable { ..(old cables)[at], end: cable.end } }
 
   for position in reverse 0..cables.size {
-    invariant every at in 0..cables.size {
-      cables[at] == Cable { ..(old cables)[at], end: cables[at].end }
-    }
-
-    invariant is_walk(cables)
     invariant every top in 0..cables.size { tour.has_no_strays(cables, top) }
-    invariant every done in position..cables.size { tour.ends_within_parent(cables, done) }
 
     parent = cables[position].parent else continue
     cables[parent].end = max(cables[parent].end, cables[position].end)

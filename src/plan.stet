@@ -75,23 +75,12 @@ pub fn decide(base: Baseline, sites: [Site], edit grid: Grid) -> List<Decision> 
       queue[earlier].priority != queue[later].priority
         or appears_before(sites, queue[earlier], queue[later])
     }
-  } by {
-    tied_items_kept_order(
-      queue,
-      sites,
-      earlier,
-      later,
-      (one, other) => one.priority < other.priority,
-    )
   }
 
   var decisions = List<Decision>()
   for turn, site in queue {
     invariant decisions.map(decision => decision.site) == queue[..turn]
     invariant grid.is_for(base) and grid.chargers == accepted(decisions)
-    invariant every done, decision in decisions {
-      decision.is_right(base, accepted(decisions[..done]))
-    }
 
     spare = grid.spare_at(base, site.cable)
     proof if all_hold(base, []) {

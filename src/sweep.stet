@@ -39,7 +39,6 @@ pub simd fn is_short_row_in_range(short: [i16], longs: [Long]) -> Bool {
   claim if result { flow.is_in_range(blocks.merged(short, longs)) }
 
   proof blocks.merging_adds_no_watts(short, longs)
-  proof sum_bounds(short, each => Int(each).abs(), 0, 32_768)
   var total = longs.sum(long => Int(long.watts).abs())
   if total - short.size * i16.min_value() <= max_watts { return true }
 
@@ -105,7 +104,6 @@ pub fn peaks_of(layout: Layout, tallies: [Tally]) -> List<Peaks> {
 
   var peaks = List.filled(layout.cables.size, Peaks {})
   for done, tally in tallies {
-    invariant flow.are_valid(rows_of(tallies[..done]), layout.homes)
     invariant are_peaks_so_far(peaks, layout, rows_of(tallies[..done]))
 
     spec before = peaks

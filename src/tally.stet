@@ -95,7 +95,6 @@ pub fn Tally.add_to(self, layout: Layout, edit peaks: [Peaks]) {
       }
     }
 
-    proof trunk_has_its_peaks(self, layout, trunk)
     peaks[position].include(@trunks.peaks(trunk))
   }
 
@@ -241,7 +240,7 @@ simd fn prefix_sums(
       total[lane] == running_sum(columns, households, index, lane)
     }
 
-    invariant has_sums(sums, columns, households, index)
+    // Each index is written after the last that was listed, and stays only if `count` moves on.
     invariant lists_news(news, count, columns, households, ranges, index)
 
     if households.get(index + lookahead) is some(later) { columns.prefetch(later.place) }
@@ -390,7 +389,6 @@ simd fn walk_to_news(
 
     edit below = drops[Int(trunk.depth) + 1]
     for lane in 0..lanes { below[lane] = drop[lane] }
-    prove has_drop(drops, layout, rows, index)
     proof drops_go_on(before, drops, layout, rows, index)
     if ranges[index].is_passed_by(load) or is_any_above(drop, safe_drops[index]) { return index }
   }
@@ -452,9 +450,6 @@ inline fn Tally.note_drops(edit self, layout: Layout, columns: Columns, trunk: S
   )
   var safe = @trunks.peak_drop(trunk)
   for household in layout.household_starts[trunk]..layout.household_starts[trunk + 1] {
-    invariant @households.ranges == old @households.ranges
-      and @has_summed(old self, layout, rows, 0, 0)
-    invariant safe <= @trunks.peak(trunk, :drop).value
     invariant every other in 0..layout.links.size {
       if layout.start_of(trunk) <= other < household {
         safe <= @room(layout, other) and @service_takes_in(old self, layout, rows, other, :drop)

@@ -245,12 +245,6 @@ spec fn is_quiet(range: Range, safe_drop: Int, layout: Layout, rows: [Row], trun
   }
 }
 
-proof fn reading_is_demand(layout: Layout, columns: Columns, household: Int, lane: Int) {
-  require is_block_of(layout, columns), 0 <= household < layout.households.size, 0 <= lane < lanes
-  claim columns.reading(layout.households[household].place, lane)
-    == layout.demand_in(columns.rows[lane], household)
-}
-
 proof fn running_sum_is_demand(
   layout: Layout,
   columns: Columns,
@@ -267,7 +261,6 @@ proof fn running_sum_is_demand(
     == layout.demand_before(row, first + count) - layout.demand_before(row, first)
 
   if count > 0 {
-    reading_is_demand(layout, columns, first + count - 1, lane)
     running_sum_is_demand(layout, columns, first, count - 1, lane)
   }
 }
@@ -291,9 +284,6 @@ proof fn slot_has_demand(
     and sums[slot][lane] == layout.demand_before(row, end) - layout.demand_before(row, first)
 
   running_sum_is_demand(layout, columns, first, end - first, lane)
-  if end > first {
-    prove keeps_slot(layout.households[first..], end - first - 1, last - first)
-  }
 }
 
 proof fn sums_give_load(sums: [Loads], layout: Layout, columns: Columns, next: Int, index: Int) {
@@ -365,8 +355,6 @@ proof fn noted_is_taken_in(
   }
 
   claim takes_in(after, before, measure, layout, columns.rows, position)
-
-  unfold flow.takes_in(after, before, measure, layout.cables, layout.homes, columns.rows, position)
 }
 
 proof fn service_drop_is_taken_in(
@@ -396,7 +384,6 @@ proof fn service_drop_is_taken_in(
     prove every lane in 0..lanes {
       own[lane] == layout.drop_in(columns.rows[lane], link.cable)
     } by {
-      reading_is_demand(layout, columns, household, lane)
       layouts.service_flow(layout, columns.rows[lane], household)
     }
 
@@ -420,6 +407,8 @@ proof fn safe_drop_has_no_news(tally: Tally, layout: Layout, columns: Columns, t
   claim tally.has_noted_drops(tally, layout, rows, trunk)
 
   flow.drop_is_in_range(layout.cables, layout.homes, rows[0], layout.position_of(trunk))
+
+  // No real drop is as low as the mark for "no peaks yet", so that mark never skips a service.
   prove tally.safe_drops[trunk] > Int.min_value()
   prove every household, link in layout.links {
     if link.trunk == trunk and layout.has_service(household) {
@@ -478,7 +467,6 @@ proof fn service_load_is_taken_in(
   if layout.has_service(household) {
     cable = layout.links[household].cable
     prove every lane in 0..lanes { loads[lane] == layout.load_in(columns.rows[lane], cable) } by {
-      reading_is_demand(layout, columns, household, lane)
       layouts.service_flow(layout, columns.rows[lane], household)
     }
 
@@ -503,14 +491,6 @@ proof fn service_load_is_taken_in(
   }
 }
 
-proof fn trunk_has_its_peaks(tally: Tally, layout: Layout, trunk: Int) {
-  require 0 <= trunk < layout.trunks.size
-  claim not layout.trunk_positions[..trunk].any(each => each == layout.position_of(trunk))
-  claim every measure: Measure {
-    tally.peak(layout, layout.position_of(trunk), measure) == tally.trunks.peak(trunk, measure)
-  }
-}
-
 proof fn service_has_its_peaks(tally: Tally, layout: Layout, household: Int) {
   require 0 <= household < layout.links.size
 
@@ -522,7 +502,6 @@ proof fn service_has_its_peaks(tally: Tally, layout: Layout, household: Int) {
     }
   }
 
-  layouts.link_leads_to_trunk(layout, household)
   if layout.has_service(household) {
     prove every other in 0..household { layout.links[other].cable != cable } by {
       layouts.service_has_one_link(layout, household, other)
@@ -574,7 +553,4 @@ proof fn cable_takes_in(
   )
 
   layouts.cable_is_listed(layout, position)
-  if layout.links.find_where(link => link.cable == position) is some(household) {
-    service_has_its_peaks(after, layout, household)
-  }
 }

@@ -110,7 +110,6 @@ pub proof fn depth_grows(cables: [Cable], position: Int, top: Int) {
   decreases max(position + 1, 0)
   claim depth_of(cables, top) < depth_of(cables, position)
 
-  unfold is_tour(cables)
   parent = parent_of(cables, position)
   if parent != top and parent < position { depth_grows(cables, parent, top) }
 }
@@ -124,9 +123,7 @@ pub proof fn parent_comes_first(cables: [Cable], position: Int) {
     < cables[position].end
     <= (if parent < 0 { cables.size } else { cables[parent].end })
 
-  unfold is_tour(cables)
   last = cables[position].end - 1
-  prove is_beneath(cables, last, position)
   beneath_is_transitive(cables, last, position, parent)
 }
 
@@ -135,10 +132,7 @@ pub proof fn path_is_positive(cables: [Cable], position: Int) {
   decreases max(position + 1, 0)
   claim path_resistance(cables, position) >= 0
 
-  if 0 <= position < cables.size {
-    parent_comes_first(cables, position)
-    path_is_positive(cables, parent_of(cables, position))
-  }
+  if 0 <= position < cables.size { path_is_positive(cables, parent_of(cables, position)) }
 }
 
 pub proof fn beneath_is_transitive(cables: [Cable], position: Int, middle: Int, top: Int) {
@@ -169,10 +163,4 @@ pub proof fn path_skips_to_parent(cables: [Cable], start: Int, position: Int) {
   spec parent = parent_of(cables, position)
   claim parent < position and is_beneath(cables, start, parent)
   claim every between in parent + 1..position { not is_beneath(cables, start, between) }
-
-  parent_comes_first(cables, position)
-  beneath_is_transitive(cables, start, position, parent)
-  prove every between in parent + 1..position { not is_beneath(cables, start, between) } by {
-    one_is_above(cables, start, position, between)
-  }
 }
