@@ -4,6 +4,8 @@
 // reading fits in 16 bits, and is kept in `short`. Any other is in `long`, with 0 in its place in
 // `short`. Columns are grouped into tiles, and `long` is only transposed and cleared for a tile
 // that has something in it.
+part squares, block_proofs
+
 import masks
 import cpu/simd512
 import ./peaks { Quarter, Row }
@@ -78,24 +80,6 @@ pub spec fn Block.holds_columns(self) -> Bool {
   }
 }
 
-// Each tile that has a long reading is marked.
-spec fn Block.marks_longs(self) -> Bool {
-  every lane in 0..lanes {
-    every column in 0..@stride {
-      long_at(@long, @stride, lane, column) == 0 or @has_long.get(column / tile_columns) == true
-    }
-  }
-}
-
-spec fn Block.reading(self, lane: Int, column: Int) -> Int {
-  short = cell(@short, @stride, lane, column) else 0
-  if short != 0 { short } else { long_at(@long, @stride, lane, column) }
-}
-
-spec fn long_at(long: [i32], stride: Int, lane: Int, column: Int) -> Int {
-  cell(long, stride, lane, column) else 0
-}
-
 // Returns a reading, while the block holds rows.
 fn Block.watts(self, lane: Lane, column: Size) -> i32 {
   claim if @holds_rows() and lane < @filled and column < @columns {
@@ -112,8 +96,7 @@ pub simd fn Block.add(edit self, quarter: Quarter, watts: [i32]) {
   claim @holds_rows() and @rows == old @rows + [Row { quarter, watts }]
 
   start = @filled * @stride
-  is_all_short = keep_short(watts, edit @short[start..start + watts.size])
-  if not is_all_short {
+  if not keep_short(watts, edit @short[start..start + watts.size]) {
     @long.grow_to(@short.size, 0)
     for tile in 0..@has_long.size {
       invariant @long.size == @short.size and @has_long.size == old @has_long.size
@@ -166,29 +149,6 @@ pub spec fn merged(short: [i16], longs: [Long]) -> [i32] {
 spec fn long_in(longs: [Long], column: Int) -> i32 {
   last = longs.last() else return 0
   if last.column == column { last.watts } else { long_in(longs[..longs.size - 1], column) }
-}
-
-pub proof fn merging_adds_no_watts(short: [i16], longs: [Long]) {
-  claim merged(short, longs).sum(each => Int(each).abs())
-    <= short.sum(each => Int(each).abs()) + longs.sum(long => Int(long.watts).abs())
-
-  prove every count in 0..=short.size {
-    merged(short, longs)[..count].sum(each => Int(each).abs())
-      <= short[..count].sum(each => Int(each).abs()) + watts_before(longs, count)
-  } by {
-    if count > 0 { long_is_counted(longs, count - 1) }
-  }
-}
-
-spec fn watts_before(longs: [Long], column: Int) -> Int {
-  longs.sum(long => if long.column < column { Int(long.watts).abs() } else { 0 })
-}
-
-proof fn long_is_counted(longs: [Long], column: Int) {
-  claim watts_before(longs, column) + Int(long_in(longs, column)).abs()
-    <= watts_before(longs, column + 1)
-
-  if longs.size > 0 { long_is_counted(longs[..longs.size - 1], column) }
 }
 
 pub fn Block.add_in_place(edit self, quarter: Quarter, longs: [Long]) {
@@ -316,19 +276,6 @@ pub simd fn Block.transpose(edit self) {
   }
 }
 
-spec fn is_long_turned(before: [i32], after: [i32], stride: Int, end: Int) -> Bool {
-  every lane in 0..lanes {
-    every column in 0..stride {
-      long_at(after, stride, lane, column)
-        == if column < end {
-          long_at(before, stride, column % lanes, column / lanes * lanes + lane)
-        } else {
-          long_at(before, stride, lane, column)
-        }
-    }
-  }
-}
-
 // Where a column is in a transposed block, in units of 16 readings.
 pub type Place = u32
 
@@ -336,19 +283,6 @@ pub fn place_of(column: Size, columns: Size) -> Place {
   claim result == place_for(column, columns)
 
   Place(column % lanes * (stride_for(columns) / lanes) + column / lanes)
-}
-
-pub spec fn place_for(column: Int, columns: Int) -> Int {
-  opaque
-
-  column % lanes * (stride_of(columns) / lanes) + column / lanes
-}
-
-spec fn stride_of(columns: Int) -> Int {
-  claim result % tile_columns == 0 and result > columns.ceil_div(tile_columns) * tile_columns
-
-  tiles = columns.ceil_div(tile_columns) + 1
-  (tiles.floor_div(2) * 2 + 1) * tile_columns
 }
 
 // A transposed block. `long` is empty if it has no long readings.
@@ -407,155 +341,3 @@ pub inline fn Columns.loads(self, place: Place) -> Loads {
 }
 
 pub inline fn Columns.prefetch(self, place: Place) { @short.prefetch(Int(place) * lanes) }
-
-// The item in a row and a column, of a list that has a row every `stride` items.
-spec fn cell<T: Exact>(items: [T], stride: Int, lane: Int, column: Int) -> T? {
-  opaque
-
-  items.get(lane * stride + column)
-}
-
-// What's in a cell once its square has been transposed.
-spec fn turned_cell<T: Exact>(items: [T], stride: Int, lane: Int, column: Int) -> T? {
-  cell(items, stride, column % lanes, column / lanes * lanes + lane)
-}
-
-// In the first `rows` rows, the columns `from..to` have been transposed. Nothing else has changed.
-spec fn is_turned<T: Exact>(
-  before: [T],
-  after: [T],
-  stride: Int,
-  rows: Int,
-  from: Int,
-  to: Int,
-) -> Bool {
-  every lane in 0..lanes {
-    every column in 0..stride {
-      identical(
-        cell(after, stride, lane, column),
-        if lane < rows and from <= column < to {
-          turned_cell(before, stride, lane, column)
-        } else {
-          cell(before, stride, lane, column)
-        },
-      )
-    }
-  }
-}
-
-// Transposes two squares that lie side by side.
-inline fn transpose_tile(edit readings: [i16], start: Size, stride: Size) {
-  proved require start % lanes == 0 and start + tile_columns <= stride
-  claim is_turned(old readings, readings, stride, lanes, start, start + tile_columns)
-
-  var rows = [[i16(0); tile_columns]; lanes]
-  load_rows(readings, start, stride, edit rows)
-
-  // Shuffles within 16 bytes are the cheapest, so they turn each quarter of a square first.
-  turned = turn_eights(rows)
-  for lane in 0..lanes {
-    invariant is_turned(old readings, readings, stride, lane, start, start + tile_columns)
-
-    store_row(join_quarters(turned, lane), start, stride, lane, edit readings)
-  }
-}
-
-inline fn join_quarters(turned: [[i16; tile_columns]; lanes], lane: Lane) -> [i16; tile_columns] {
-  claim every k in 0..tile_columns {
-    result[k] == turned[k % 16 / 8 * 8 + lane % 8][k / 16 * 16 + lane / 8 * 8 + k % 8]
-  }
-
-  var column = [i16(0); tile_columns]
-  for k in 0..tile_columns {
-    from = k / 16 * 16 + lane / 8 * 8 + k % 8
-    column[k] = if k % 16 < 8 { turned[lane % 8][from] } else { turned[lane % 8 + 8][from] }
-  }
-
-  column
-}
-
-inline fn transpose_square(edit readings: [i32], start: Size, stride: Size) {
-  proved require start % lanes == 0 and start + lanes <= stride
-  claim is_turned(old readings, readings, stride, lanes, start, start + lanes)
-
-  var rows = [[i32(0); lanes]; lanes]
-  load_rows(readings, start, stride, edit rows)
-  columns = turn_sixteen(rows)
-  for lane in 0..lanes { store_row(columns[lane], start, stride, lane, edit readings) }
-}
-
-inline fn load_rows<T: Plain, width>(
-  readings: [T],
-  start: Size,
-  stride: Size,
-  edit rows: [[T; width]; lanes],
-) {
-  claim every lane in 0..lanes {
-    every k in 0..width {
-      identical(cell(readings, stride, lane, start + k), rows[lane][k])
-    }
-  }
-
-  for lane in 0..lanes {
-    row = readings[start + lane * stride..][..width]
-    for k in 0..width { rows[lane][k] = row[k] }
-  }
-}
-
-inline fn store_row<T: Plain, width>(
-  items: [T; width],
-  start: Size,
-  stride: Size,
-  lane: Lane,
-  edit readings: [T],
-) {
-  proved require start + width <= stride
-  claim every other in 0..lanes {
-    every column in 0..stride {
-      identical(
-        cell(readings, stride, other, column),
-        if other == lane and start <= column < start + width {
-          items[column - start]
-        } else {
-          cell(old readings, stride, other, column)
-        },
-      )
-    }
-  }
-
-  edit row = readings[start + lane * stride..][..width]
-  for k in 0..width { row[k] = items[k] }
-}
-
-inline fn turn_eights(rows: [[i16; tile_columns]; lanes]) -> [[i16; tile_columns]; lanes] {
-  claim every row in 0..lanes {
-    every k in 0..tile_columns {
-      result[row][k] == rows[row / 8 * 8 + k % 8][k / 8 * 8 + row % 8]
-    }
-  }
-
-  riffle(riffle(riffle(rows, 8), 8), 8)
-}
-
-inline fn turn_sixteen(rows: [[i32; lanes]; lanes]) -> [[i32; lanes]; lanes] {
-  claim every row in 0..lanes {
-    every k in 0..lanes { result[row][k] == rows[k][row] }
-  }
-
-  riffle(riffle(riffle(riffle(rows, 16), 16), 16), 16)
-}
-
-// Interleaves the top and bottom halves of each square that's `side` wide, as with a deck of cards.
-// Three riffles transpose a square of 8, and four a square of 16.
-inline fn riffle<T: Plain, width>(rows: [[T; width]; lanes], side: Size) -> [[T; width]; lanes] {
-  var mixed = rows
-  for row in 0..lanes {
-    top = row / side * side + row % side / 2
-    for k in 0..width {
-      from = k / side * side + (row % 2 * side + k % side) / 2
-      mixed[row][k] = if k % 2 == 0 { rows[top][from] } else { rows[top + side / 2][from] }
-    }
-  }
-
-  mixed
-}

@@ -6,7 +6,7 @@
 part layout_proofs
 
 import ./block { Place, place_for, place_of }
-import ./flow { Draw, drop, households_in, load }
+import ./flow { drop, households_in, load }
 import ./network { Cable }
 import ./peaks { Row }
 import ./tour { is_beneath, is_tour, parent_of }
@@ -43,6 +43,7 @@ pub type Layout {
   pub readonly trunks_before: ProofOnly<List<u32>>,
   pub readonly slots_before: ProofOnly<List<u32>>,
 }
+  // Each list is what its stage in `new` makes. layout_proofs.stet draws the conclusions.
   claim is_tour(@cables)
   claim counts_trunks(@trunks_before, @cables, @homes)
   claim lists_trunks(@trunk_positions, @trunks_before)

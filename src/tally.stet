@@ -23,7 +23,7 @@ pub type Tally {
   // a new peak drop, so the services are left alone.
   safe_drops: List<Int>,
 
-  // The rest is scratch space.
+  // These three are scratch space.
   sums: List<Loads>,
   drops: List<Drops>,
   news: List<u32>,
@@ -73,43 +73,32 @@ pub spec fn Tally.is_exact_for(self, layout: Layout) -> Bool {
     }
 }
 
+pub spec fn Tally.is_added(
+  self,
+  after: Peaks,
+  before: Peaks,
+  layout: Layout,
+  position: Int,
+) -> Bool {
+  every measure: Measure {
+    after.of(measure) == before.of(measure).including(@peak(layout, position, measure))
+  }
+}
+
 // Adds what it has found to `peaks`, which has an item for each cable.
 pub fn Tally.add_to(self, layout: Layout, edit peaks: [Peaks]) {
-  claim every position in 0..peaks.size {
-    every measure: Measure {
-      position >= layout.cables.size
-        or peaks[position].of(measure)
-          == (old peaks)[position].of(measure).including(@peak(layout, position, measure))
-    }
+  claim every position in 0..min(peaks.size, layout.cables.size) {
+    @is_added(peaks[position], (old peaks)[position], layout, position)
   }
 
   for trunk, position in layout.trunk_positions {
-    invariant every at in 0..peaks.size {
-      every measure: Measure {
-        peaks[at].of(measure)
-          == if layout.trunk_positions[..trunk].any(each => each == at) {
-            (old peaks)[at].of(measure).including(@peak(layout, at, measure))
-          } else {
-            (old peaks)[at].of(measure)
-          }
-      }
-    }
+    invariant @has_added(peaks, old peaks, layout, trunk, 0)
 
     peaks[position].include(@trunks.peaks(trunk))
   }
 
   for household, link in layout.links {
-    invariant every at in 0..peaks.size {
-      every measure: Measure {
-        peaks[at].of(measure)
-          == if layout.trunk_positions.any(each => each == at)
-              or layout.links[..household].any(each => each.cable == at) {
-                (old peaks)[at].of(measure).including(@peak(layout, at, measure))
-              } else {
-                (old peaks)[at].of(measure)
-              }
-      }
-    }
+    invariant @has_added(peaks, old peaks, layout, layout.trunks.size, household)
 
     proof service_has_its_peaks(self, layout, household)
     is_service = link.cable != layout.trunk_positions[link.trunk]

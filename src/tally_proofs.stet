@@ -1,6 +1,7 @@
 // The terms and lemmas for the claims on a Tally's steps.
 part of tally
 
+// It has the layout's shape, the first sums and drops are 0, and each safe drop really is safe.
 spec fn Tally.is_for(self, layout: Layout) -> Bool {
   @trunks.ranges.size == @safe_drops.size == layout.trunks.size
     and @households.ranges.size == layout.households.size
@@ -117,7 +118,7 @@ spec fn Tally.has_noted_trunk(
     and @has_noted_drops(before, layout, rows, trunk)
 }
 
-// The same for the trunks in `from..to`, and their services' drops.
+// As `has_summed`, for the trunks in `from..to` and their services' drops.
 spec fn Tally.has_walked(
   self,
   before: Tally,
@@ -142,6 +143,26 @@ spec fn Tally.has_walked(
         @households.peak(household, :drop) == before.households.peak(household, :drop)
       }
     }
+}
+
+// It has added the cables of this many trunks and households, and left the others alone.
+spec fn Tally.has_added(
+  self,
+  after: [Peaks],
+  before: [Peaks],
+  layout: Layout,
+  trunks: Int,
+  households: Int,
+) -> Bool {
+  after.size == before.size and every position, peaks in after {
+    is_done = layout.trunk_positions.first_items(max(trunks, 0)).any(each => each == position)
+      or layout.links.first_items(max(households, 0)).any(link => link.cable == position)
+    if is_done {
+      @is_added(peaks, before[position], layout, position)
+    } else {
+      peaks == before[position]
+    }
+  }
 }
 
 // A service's peak load is already at least its load in each row.
@@ -238,6 +259,7 @@ spec fn has_drops_above(drops: [Drops], layout: Layout, rows: [Row], next: Int) 
   }
 }
 
+// No row takes a trunk past its range of loads, or past its safe drop.
 spec fn is_quiet(range: Range, safe_drop: Int, layout: Layout, rows: [Row], trunk: Int) -> Bool {
   every row in rows {
     range.low <= layout.load_in(row, layout.position_of(trunk)) <= range.high
