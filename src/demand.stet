@@ -34,6 +34,9 @@ locked port Parts = Dealer { next }
 data Share { stretches: List<(Size, Stretch)>, tally: Tally }
 
 pub fn read_file(path: Path, network: Network, cutting: Cutting) -> Demand {
+  // There's no answer from a file that changed while it was read.
+  claim if succeeds { io.File.fail_if_changed returned _ }
+
   file = io.open(path)
   if file.stat().kind is not :file {
     fail BadInput {

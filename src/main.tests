@@ -120,6 +120,50 @@ test "it reports each cable's peak, and the room that's left on it" with scenari
   })
 }
 
+test "drops are in volts at the nominal voltage that's given" with scenarios {
+  with_tool(() => {
+    rows = run_command("cables demand sites --by-cable --volts 200").stdout.lines()[1..]
+    expect rows.map(row => "{row.split(',').list()[4]}") == ["0.600", "2.450", "9.600"]
+  })
+}
+
+test "a voltage limit is given the time of the deepest drop, not of the peak load" with scenarios {
+  with_tool(() => {
+    write_file(
+      "demand",
+      "time,oak,main\n2026-01-01T00:00:00Z,9000,0\n2026-01-01T00:15:00Z,8900,9000",
+    )
+    write_file("sites", "site,cable,watts,priority\nshop,oak,1,1")
+    expect run_command("cables demand sites").stdout.lines()[1]
+      == "shop,oak,1,accepted,36385,oak,voltage,2026-01-01T00:15:00Z"
+  })
+}
+
+test "priorities are ordered over the whole range of numbers" with scenarios {
+  with_tool(() => {
+    priorities = [Int.max_value(), 1 << 32, Int.min_value(), 1, -1]
+    rows = priorities.map(priority => "\n{priority},elm,1,{priority}")
+    write_file("sites", "site,cable,watts,priority{rows.join("")}")
+    decided = run_command("cables demand sites").stdout.lines()[1..]
+    expect decided.map(row => number(row.cut(',').0)) == priorities.sorted()
+  })
+}
+
+test "a peak keeps its time, off the quarter and at the ends of the calendar" with scenarios {
+  (first, second) = each(
+    ("1969-12-31T23:52:30Z", "1970-01-01T00:07:30Z"),
+    ("0000-01-01T00:00:00Z", "0000-01-01T00:15:00Z"),
+    ("9999-12-31T23:44:59Z", "9999-12-31T23:59:59Z"),
+  )
+
+  with_tool(() => {
+    write_file("demand", "time,elm\n{first},1\n{second},2\n")
+    expect run_command("cables demand sites --by-cable").stdout
+      .lines()[1]
+      .starts_with("main,100000,2,{second},")
+  })
+}
+
 test "a report of several pieces has every row once" with scenarios {
   with_tool(() => {
     names = List.filled_by(150, index => "{index}".pad_start(1000, 'x'))

@@ -7,3 +7,9 @@ test "names are numbered as a list of the distinct ones would be" (wanted: List<
     expect Int(id) == seen.find(name) and names.name(id) == name and names.count() == seen.size
   }
 }
+
+test "thousands of names are all found after the table has grown" {
+  var names = Names.new()
+  for id in 0..u32(5000) { expect names.find_or_add("cable {id}") == id }
+  for id in 0..u32(5000) { expect names.find("cable {id}") == id }
+}

@@ -3,6 +3,7 @@
 
 Most homes have a service cable of their own. The largest transformer has more homes than 16 bits
 can number, and every reading is drawn afresh, so new peaks keep coming in all parts of each tree.
+Each of the three parsers gets some of the rows.
 """
 import csv
 import datetime
@@ -46,6 +47,8 @@ def reading():
 
 
 demand = [[reading() for _ in homes] for _ in range(QUARTERS)]
+demand[20] = [rng.choice([-1, 1]) * rng.randint(10_000, 20_000) for _ in homes]
+QUOTED = {7, 30}
 
 
 def loads_and_drops(row):
@@ -79,8 +82,10 @@ with open("cables.csv", "w") as out:
 with open("sites.csv", "w") as out:
     out.write("site,cable,watts,priority\n")
 with open("demand.csv", "w") as out:
-    out.write("time," + ",".join(f"c{home}" for home in homes) + "\n")
-    out.writelines(f"{time_of(at)},{','.join(map(str, row))}\n" for at, row in enumerate(demand))
+    out.write('"time",' + ",".join(f"c{home}" for home in homes) + "\n")
+    for quarter, row in enumerate(demand):
+        quote = '"' if quarter in QUOTED else ""
+        out.write(",".join(f"{quote}{cell}{quote}" for cell in [time_of(quarter)] + row) + "\n")
 
 peaks = {
     f"c{cable}": (str(max(values)), time_of(values.index(max(values))), volts(max(drops[cable])))

@@ -56,7 +56,8 @@ def loads_and_drops(placed):
 loads, drops = zip(*(loads_and_drops(zip(homes, pattern)) for pattern in patterns))
 first_quarter = [year.index(pattern) for pattern in range(len(patterns))]
 peaks = [max(zip(values, first_quarter), key=lambda p: (p[0], -p[1])) for values in zip(*loads)]
-peak_drops = [max(values) for values in zip(*drops)]
+deepest = [max(zip(values, first_quarter), key=lambda p: (p[0], -p[1])) for values in zip(*drops)]
+peak_drops = [drop for drop, _ in deepest]
 limits = [peak + rng.randint(40_000, 400_000) for peak, _ in peaks]
 sites = [
     (f"s{i}", rng.randrange(HOUSEHOLDS), rng.choice([7400, 11000, 22000, 50000]), rng.randrange(9))
@@ -106,17 +107,31 @@ def broken(chargers):
     }
 
 
+def check_spare(row, chargers, cable):
+    spare = int(row["spare_w"])
+    assert not broken(chargers + [(cable, spare)]), row
+    assert (row["limiting_cable"], row["limit"]) in broken(chargers + [(cable, spare + 1)]), row
+    _, quarter = (peaks if row["limit"] == "load" else deepest)[int(row["limiting_cable"][1:])]
+    assert row["limit_time"] == time_of(quarter), row
+
+
 rows, accepted = report(), []
 assert len(rows) == len(sites)
 for row, (name, cable, watts, _) in zip(rows, sorted(sites, key=lambda site: site[3])):
     spare = int(row["spare_w"])
     assert row["site"] == name, row
-    assert not broken(accepted + [(cable, spare)]), row
-    assert (row["limiting_cable"], row["limit"]) in broken(accepted + [(cable, spare + 1)]), row
+    check_spare(row, accepted, cable)
     assert row["decision"] == ("accepted" if watts <= spare else "refused"), row
     if watts <= spare:
         accepted.append((cable, watts))
 assert 0 < len(accepted) < len(sites) and {row["limit"] for row in rows} == {"load", "voltage"}
 
-found = {row["cable"]: (int(row["peak_w"]), row["peak_time"]) for row in report("--by-cable")}
+rows = report("--by-cable")
+found = {row["cable"]: (int(row["peak_w"]), row["peak_time"]) for row in rows}
 assert found == {f"c{cable}": (peak, time_of(quarter)) for cable, (peak, quarter) in enumerate(peaks)}
+chargers, _ = loads_and_drops(accepted)
+for row in rows:
+    cable = int(row["cable"][1:])
+    assert (int(row["limit_w"]), int(row["chargers_w"])) == (limits[cable], chargers[cable]), row
+for row in rng.sample(rows, min(len(rows), 500)):
+    check_spare(row, accepted, int(row["cable"][1:]))
