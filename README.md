@@ -54,8 +54,8 @@ the difference of two prefix sums, and the drops are a second prefix sum.
 - Threads take separate parts of the demand file (src/demand.stet), and parse 64 bytes at a time
   (src/short_cells.stet). A row with many long numbers goes to a slower parser (src/cells.stet), and
   one with quotes or a mistake to the CSV reader.
-- Rows are gathered into blocks of 16 quarter hours (src/block.stet), which are summed at once in
-  vector lanes (src/tally.stet).
+- Rows are gathered into blocks of 16 quarter hours (src/block.stet), turned into columns
+  (src/squares.stet), and summed at once in vector lanes (src/tally.stet).
 - A cable that feeds just one household needs no sum of its own (src/layout.stet), and its drop is
   only worked out when it could be a new peak.
 - Only each cable's peaks are kept, so a site costs one walk along its path (src/grid.stet).
@@ -71,25 +71,46 @@ bench/town.stet makes a town of 50,600 cables, 40,000 households and 10,000 site
 On one thread, 0.7 s of that is the system's, to read the file.
 
 ## What's proved, checked and tested
-**Proved:**
-- Three steps in finding a peak load: the running sums over a block's households are exact, the test
-  for a new peak load or export never misses one, and noting a block's loads leaves exactly the
-  greatest so far. That these add up to each cable's peak is only tested.
-- Every site is decided once, in priority order, and is accepted just if its watts are within the
-  spare capacity that was worked out for it.
+The claims say what "beneath", a load, a drop and a broken limit mean by following parents, with no
+use of the tour's ranges or the prefix sums. Those terms are in src/tour.stet, src/flow.stet and
+src/limits.stet. The proofs are about a run that gives an answer: none says that it won't panic.
 
-**Checked on every run:** before any acceptance is printed, a separate audit adds all the accepted
-chargers to the households' peaks, and tests every cable's load and voltage. The audit is proved to
-answer correctly for the tour and the peaks that it's given.
+**Proved:**
+- **The tree** (`Listings.lay_out`). If the cables are accepted, the tour has each listed cable
+  once, with its own parent, limit and resistance. There's no loop, and a cable's range holds
+  exactly the cables beneath it. This starts from the numbers that the names were given.
+- **The peaks** (`Tally.add`, and `join` in src/demand.stet). A cable's peak load is exactly the
+  greatest sum of the demand beneath it in any row. Its peak export and peak drop are exact too,
+  even where a service was skipped, and each peak comes with a quarter hour that has it. That holds
+  for any number of households, blocks and threads, however the rows are shared out. This starts
+  from the parsed rows that each thread has taken, none of which is lost from its sums.
+- **The spare capacity** (`Grid.spare_at` and `Grid.spare_everywhere`). That many watts fit, and one
+  more breaks the limit that's named. If the households break a limit by themselves, there's nothing
+  to spare, and a limit that they break is named. The list of such limits leaves none out.
+- **The decisions** (`plan.decide`). Every site is decided once, in priority order, and ties keep
+  their order. A site is accepted just if the households break no limit, and every limit still holds
+  with it and all the earlier accepted sites on.
+- **No harm** (`plan.decide`). The accepted chargers, all on together, overload no cable and take no
+  voltage too low in any quarter hour.
+
+The last three take the peaks and the allowed drop as they're given.
+
+**Checked on every run:**
+- Before any acceptance is printed, a separate audit adds all the accepted chargers to the
+  households' peaks, and tests every cable's load and voltage. The audit is proved to answer
+  correctly for the tour and the peaks that it's given.
+- The demand file didn't change while it was read.
 
 **Only tested,** mostly against a plain model that follows parents and sums every quarter hour:
-- that a cable's peak load is exactly the greatest sum of the demand in its range of the tour. This
-  is a tested claim, on `Sweep.sum_block`
-- that a cable's range holds exactly the cables beneath it
-- reading the files, turning rows into a block's columns, refusing damaged input, and writing the
-  report
-- the households' voltage drops and export peaks, and the times of all peaks
-- that the spare capacity is exact, so that a site that fits is never refused, and that ties in
-  priority keep the file's order
-- that the thread count changes nothing. test/year.py runs a whole year at six counts, and compares
-  the results with sums made in Python.
+- reading the three files into names, numbers and rows, that good input is accepted, and that
+  damaged input is refused
+- cutting the demand file, so that each line reaches just one thread and each thread's sums come
+  back
+- that a peak which comes more than once is given its first time
+- that the whole report is the same at any thread count. The peaks' values are proved to be, given
+  the same rows, but a tie between times isn't.
+- turning `--volts` and `--max-drop` into the allowed drop, and a drop into volts
+- passing the network, the peaks and the sites to the planner, and writing the report
+
+Two scripts compare the built program with sums made in Python. test/year.py runs a whole year at
+six thread counts, and test/transformers.py has transformers of up to 70,000 homes.
