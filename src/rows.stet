@@ -30,12 +30,14 @@ fn positions_of(header: [Str], network: Network) -> List<u32> {
 
 // Fills `watts` with each household's demand, and returns when the quarter hour starts.
 pub fn parse_row(line: [u8], edit watts: [i32], edit parser: Parser) -> Moment {
-  (first, rest) = line.cut(',')
-  if rest is not none and time.parse(first) is some(start) {
-    if parser.parse(line, first.size + 1, edit watts) { return start }
-  }
+  parse_row_quickly(line, edit watts, edit parser) else parse_row_plainly(line, edit watts)
+}
 
-  parse_row_plainly(line, edit watts)
+// Reads the usual rows, and returns none for any other.
+fn parse_row_quickly(line: [u8], edit watts: [i32], edit parser: Parser) -> Moment? {
+  comma = try line.find(',')
+  start = try time.parse(line[..comma])
+  if parser.parse(line, comma + 1, edit watts) { start } else { none }
 }
 
 // Reads any row that CSV allows, and says what's wrong with any other.

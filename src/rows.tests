@@ -1,3 +1,4 @@
+import random
 import ./model { network_of }
 import ./network { Listing }
 
@@ -28,6 +29,23 @@ test "a header names each household's cable" {
 
 test "a row has whole watts, which may be negative or quoted" {
   expect watts_of("{noon},0,-250,\"7\",2000000000", 4) == [0, -250, 7, max_watts]
+}
+
+// Programs that write CSV quote nothing, or only text, or every cell.
+test "a row is read quickly however its writer quotes it" (seed: u32) {
+  var rng = random.new(seed), written = List<i32>()
+  for _ in 0..1 + rng.below(100) {
+    size = rng.below(Int(10).pow(1 + rng.below(7)))
+    written.push(i32(if rng.below(3) == 0 { -size } else { size }))
+  }
+
+  for (text_quote, number_quote) in [("", ""), ("\"", ""), ("\"", "\"")] {
+    numbers = written.map(watts => "{number_quote}{watts}{number_quote}").join(",")
+    line = "{text_quote}{noon}{text_quote},{numbers}"
+    var watts = List.filled(written.size, i32(0)), parser = Parser.new(written.size)
+    expect parse_row_quickly(line, edit watts, edit parser) == time.parse(noon)
+    expect watts == written
+  }
 }
 
 test "a cell that isn't whole watts is never guessed at" {
