@@ -52,8 +52,9 @@ An Euler tour numbers the cables so that each branch is one range (src/network.s
 the difference of two prefix sums, and the drops are a second prefix sum.
 
 - Threads take separate parts of the demand file (src/demand.stet), and parse 64 bytes at a time
-  (src/short_cells.stet). A row with many long numbers goes to a slower parser (src/cells.stet), and
-  one with quotes or a mistake to the CSV reader.
+  (src/short_cells.stet). A row whose numbers are all quoted, or often long, goes to a slower parser
+  (src/cells.stet). One that neither can read, as when only some numbers are quoted, goes to the CSV
+  reader, which takes about 20 times as long.
 - Rows are gathered into blocks of 16 quarter hours (src/block.stet), turned into columns
   (src/squares.stet), and summed at once in vector lanes (src/tally.stet).
 - A cable that feeds just one household needs no sum of its own (src/layout.stet), and its drop is

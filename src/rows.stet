@@ -36,8 +36,14 @@ pub fn parse_row(line: [u8], edit watts: [i32], edit parser: Parser) -> Moment {
 // Reads the usual rows, and returns none for any other.
 fn parse_row_quickly(line: [u8], edit watts: [i32], edit parser: Parser) -> Moment? {
   comma = try line.find(',')
-  start = try time.parse(line[..comma])
+  start = try parse_time(line[..comma])
   if parser.parse(line, comma + 1, edit watts) { start } else { none }
+}
+
+// Reads a row's first cell, with or without quotes.
+pub fn parse_time(cell: [u8]) -> Moment? {
+  opened = cell.strip_prefix("\"") else return time.parse(cell)
+  time.parse(try opened.strip_suffix("\""))
 }
 
 // Reads any row that CSV allows, and says what's wrong with any other.

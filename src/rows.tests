@@ -59,5 +59,8 @@ test "other mistakes in a row" {
   expect error_of("{noon},1,2,", 2) == "expected 3 cells, but found 4"
   expect error_of("noon,1", 1) == "the time must look like 2026-01-31T18:15:00Z"
   expect error_of("{noon},\"1", 1) == "a quote isn't closed"
+  expect error_of("\"{noon},1", 1) == "a quote isn't closed"
+  expect error_of("\"{noon},1\"", 1) == "expected 2 cells, but found 1"
+  expect watts_of("{noon}\",1", 1) fails BadRow { .. }
   expect error_of([255], 1) == "the text isn't UTF-8"
 }

@@ -1,5 +1,4 @@
 // A run of whole lines from the demand file. Each is checked by itself, and then they're joined.
-import time as times
 import ./block { Long }
 import ./short_cells
 import ./cells { Parser }
@@ -97,7 +96,7 @@ pub fn Builder.add_short_row(edit self, layout: Layout, text: [u8]) -> Size? {
   claim @rows().size == old @rows().size + Int(result is not none)
 
   comma = try text.first_items(short_cells.window_bytes).find(',')
-  time = try times.parse(text[..comma])
+  time = try rows.parse_time(text[..comma])
   edit row = @sweep.next_row()
   run = try short_cells.parse(text, comma + 1, edit row, edit @longs)
   rest = text[run.end..]
