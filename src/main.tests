@@ -223,6 +223,16 @@ test "a bad file exits with 1, and a missing one with 2" with scenarios {
   })
 }
 
+test "a name in Windows-1252 is a mistake on its line" with scenarios {
+  with_tool(() => {
+    write_file("sites", concat([sites_csv, "\ncaf", [u8(0xe9)], ",elm,1,1"]))
+    expect run_command("cables demand sites") == CommandResult {
+      exit_code: 1,
+      stderr: "chargers: sites: the text isn't UTF-8, on line 6\n",
+    }
+  })
+}
+
 test "a mistake in the sites gives an error and no report" with scenarios {
   with_tool(() => {
     expect_refused("sites", sites_csv + "\nshop,elm,1,1", `the site "shop" is listed twice`)
