@@ -183,7 +183,7 @@ test "a byte-order mark, CR LF and blank lines change nothing" with scenarios {
   })
 }
 
-fn expect_refused(file: Str, contents: Str, message: Str) {
+fn expect_refused(file: Str, contents: [u8], message: Str) {
   write_file(file, contents)
   expect run_command("cables demand sites")
     == CommandResult { exit_code: 1, stderr: "chargers: {file}: {message}\n" }
@@ -225,11 +225,29 @@ test "a bad file exits with 1, and a missing one with 2" with scenarios {
 
 test "a name in Windows-1252 is a mistake on its line" with scenarios {
   with_tool(() => {
-    write_file("sites", concat([sites_csv, "\ncaf", [u8(0xe9)], ",elm,1,1"]))
-    expect run_command("cables demand sites") == CommandResult {
-      exit_code: 1,
-      stderr: "chargers: sites: the text isn't UTF-8, on line 6\n",
-    }
+    contents = concat([sites_csv, "\ncaf", [u8(0xe9)], ",elm,1,1"])
+    expect_refused("sites", contents, "the text isn't UTF-8, on line 6")
+  })
+}
+
+test "a stray byte anywhere in any file is a mistake on its line" (place: u8, byte: u8)
+    with scenarios {
+  (file, text) = each(("cables", cables_csv), ("demand", demand_csv), ("sites", sites_csv))
+  at = Int(place) % (text.size + 1)
+  line = text[..at].split('\n').count()
+  with_tool(() => {
+    contents = concat([text[..at], [byte | 0x80], text[at..]])
+    expect_refused(file, contents, "the text isn't UTF-8, on line {line}")
+  })
+}
+
+test "any file that can't be read exits with 2" with scenarios {
+  (file, unreadable) = (each("cables", "demand", "sites"), each("missing", "folder"))
+  with_tool(() => {
+    write_file("folder/file", "")
+    result = run_command("cables demand sites".replace(file, unreadable))
+    expect result.exit_code == 2 and result.stdout == ""
+    expect result.stderr.starts_with("chargers: {unreadable}: ")
   })
 }
 
