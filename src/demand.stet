@@ -33,16 +33,15 @@ locked port Parts = Dealer { next }
 // What one thread found. Each of its stretches comes with its part's number.
 data Share { stretches: List<(Size, Stretch)>, tally: Tally }
 
+// The demand is a pipe, a folder or the like.
+pub data NotRegularFile {}
+
 pub fn read_file(path: Path, network: Network, cutting: Cutting) -> Demand {
   // There's no answer from a file that changed while it was read.
   claim if succeeds { io.File.fail_if_changed returned _ }
 
   file = io.open(path)
-  if file.stat().kind is not :file {
-    fail BadInput {
-      message: "the demand must be a regular file, so that threads can read it in parts",
-    }
-  }
+  if file.stat().kind is not :file { fail NotRegularFile {} }
 
   file.fail_if_changed(() => read_lines(file, network, cutting))
 }

@@ -3,12 +3,12 @@ import cli
 import cores
 import io
 import system
-import ./demand { Cutting }
+import ./demand { Cutting, NotRegularFile }
 import ./grid { Baseline, Grid }
 import ./plan
 import ./report
 import ./supply { Percent, Supply, Volts }
-import ./tables { BadInput }
+import ./tables { BadInput, text_of }
 
 // Tests proposed car chargers against a year of cable loads.
 data Options {
@@ -34,18 +34,25 @@ Options is cli.Cli {
 data Failure { exit_code: u8, message: Text }
 
 // Calls `work`, and reports its failure as a problem with `file`.
-fn reading<T: Owned>(file: cli.File, work: fn(Path) -> T fails BadInput | io.Error) -> T {
+fn reading<T: Owned>(
+  file: cli.File,
+  work: fn(Path) -> T fails BadInput | NotRegularFile | io.Error,
+) -> T {
   work(file.path()) catch e {
     match e {
       BadInput(bad) => fail Failure { exit_code: 1, message: "{file.path()}: {bad.message}" }
       io.Error(error) => fail Failure { exit_code: 2, message: error.unquoted() }
+      NotRegularFile(_) => {
+        reason = "the demand must be a regular file, so that threads can read it in parts"
+        fail Failure { exit_code: 2, message: "{file.path()}: {reason}" }
+      }
     }
   }
 }
 
 fn run(options: Options) {
-  network = reading(options.cables, path => tables.read_network(io.read_text(path)))
-  sites = reading(options.sites, path => tables.read_sites(io.read_text(path), network))
+  network = reading(options.cables, path => tables.read_network(text_of(io.read(path))))
+  sites = reading(options.sites, path => tables.read_sites(text_of(io.read(path)), network))
 
   // Having many parts for each thread lets them all finish together.
   if options.threads is some(threads) { cores.at_most(threads) }

@@ -17,6 +17,15 @@ CableRow is csv.Csv
 data SiteRow { site: Name, cable: Name, watts: Power, priority: Int }
 SiteRow is csv.Csv
 
+// Returns a file's bytes as text.
+pub fn text_of(bytes: [u8]) -> Str {
+  bytes.utf8() else {
+    at = bytes.find_invalid_utf8() else panic("some byte is invalid")
+    line = bytes[..at].split('\n').count()
+    fail BadInput { message: "the text isn't UTF-8, on line {line}" }
+  }
+}
+
 // Passes on the rows that `csv.decode` gives, but doesn't hold them all at once if it can help it.
 fn each_row<T: csv.Csv + Owned>(text: Str, handle: fn(T)) {
   var done: Size = 0

@@ -8,6 +8,6 @@ mkfifo demand
 
 code=0
 "$PROGRAM" cables demand sites > out 2> err || code=$?
-test "$code" = 1
+test "$code" = 2
 test ! -s out
 grep -q 'the demand must be a regular file' err
