@@ -74,14 +74,23 @@ fn read_lines(file: io.File, network: Network, cutting: Cutting) -> Demand {
   }
 }
 
+spec fn quarters_in(stretches: [(Size, Stretch)]) -> Int {
+  stretches.sum(((_, stretch)) => stretch.quarters)
+}
+
 // Reads parts of `from..to`, until none is left.
 fn read_share(file: io.File, from: Int, to: Int, layout: Layout, cutting: Cutting) -> Share {
   claim if succeeds { result.tally.is_exact_for(layout) }
+
+  // A row is summed for each quarter hour that's counted. Any others pad the last block.
+  claim if succeeds { result.tally.rows.size >= quarters_in(result.stretches) }
 
   part_bytes = max(to - from, 1).ceil_div(cutting.parts)
   var builder = Builder.new(layout), window = Window.new(cutting.buffer_bytes)
   var stretches = List<(Size, Stretch)>()
   loop {
+    invariant builder.rows().size == quarters_in(stretches) and builder.quarters() == 0
+
     part = Parts.next()
     start = from + part * part_bytes
     if start >= to { return Share { stretches, tally: builder.finish(layout) } }
@@ -144,11 +153,13 @@ fn read_part(
 ) {
   require from > 0
   proved require builder.is_exact_for(layout)
-  claim builder.is_exact_for(layout)
+  claim builder.is_exact_for(layout) and builder.goes_on_from(old builder)
 
   // Starting a byte early means that whatever comes before the first LF is another part's.
   var at = from - 1 + window.line_size(file, from - 1, enough: to - from), expected: Size = 0
   while at < to {
+    invariant builder.goes_on_from(old builder)
+
     // A row is about as long as the last, so it's usually read with no search for its end.
     text = window.bytes_at(file, at, expected + short_cells.window_bytes)
     size = builder.add_short_row(layout, text)
@@ -168,7 +179,7 @@ fn read_line(
   edit builder: Builder,
 ) -> Size? {
   proved require builder.is_exact_for(layout)
-  claim builder.is_exact_for(layout)
+  claim builder.is_exact_for(layout) and builder.goes_on_from(old builder)
 
   size = window.line_size(file, at)
   if size == 0 { return none }  // The file has shrunk.

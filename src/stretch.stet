@@ -76,14 +76,17 @@ pub spec fn Builder.is_exact_for(self, layout: Layout) -> Bool { @sweep.is_exact
 
 pub spec fn Builder.rows(self) -> [Row] { @sweep.rows() }
 
+// How many quarter hours it has counted in the stretch that it's reading.
+pub spec fn Builder.quarters(self) -> Size { @stretch.quarters }
+
 // It has added one row for each quarter hour that it has counted since `before`, and lost none.
-spec fn Builder.goes_on_from(self, before: Builder) -> Bool {
+pub spec fn Builder.goes_on_from(self, before: Builder) -> Bool {
   before.rows().is_prefix_of(@rows())
-    and @rows().size - before.rows().size == @stretch.quarters - before.stretch.quarters
+    and @rows().size - before.rows().size == @quarters() - before.quarters()
 }
 
 pub fn Builder.new(layout: Layout) -> Builder {
-  claim result.is_exact_for(layout) and result.rows() == []
+  claim result.is_exact_for(layout) and result.rows() == [] and result.quarters() == 0
 
   Builder { stretch: Stretch {}, sweep: Sweep.new(layout) }
 }
@@ -147,7 +150,11 @@ fn Builder.stop(edit self, message: Str) -> Bool {
 }
 
 // Returns the stretch that has been read, and starts another.
-pub fn Builder.end_stretch(edit self) -> Stretch { replace(edit @stretch, Stretch {}) }
+pub fn Builder.end_stretch(edit self) -> Stretch {
+  claim @sweep == old @sweep and result.quarters == old @quarters() and @quarters() == 0
+
+  replace(edit @stretch, Stretch {})
+}
 
 pub fn Builder.finish(take self, layout: Layout) -> Tally {
   proved require @is_exact_for(layout)
