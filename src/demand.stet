@@ -158,8 +158,6 @@ fn read_part(
   // Starting a byte early means that whatever comes before the first LF is another part's.
   var at = from - 1 + window.line_size(file, from - 1, enough: to - from), expected: Size = 0
   while at < to {
-    invariant builder.goes_on_from(old builder)
-
     // A row is about as long as the last, so it's usually read with no search for its end.
     text = window.bytes_at(file, at, expected + short_cells.window_bytes)
     size = builder.add_short_row(layout, text)

@@ -112,13 +112,6 @@ spec fn Grid.is_descent(self, base: Baseline, descent: Descent?, position: Int) 
     }
 }
 
-proof fn less_has_room(grid: Grid, base: Baseline, top: Int, watts: Int, less: Int) {
-  require is_tour(base.cables), grid.has_room(base, top, watts), less <= watts
-  claim grid.has_room(base, top, less)
-
-  tour.path_is_positive(base.cables, top)
-}
-
 // What `descend` chooses: the least of three bounds, with the limit that sets it.
 spec fn Grid.is_least(self, base: Baseline, position: Int, above: Descent?, spare: Spare) -> Bool {
   cable = base.cables.get(position) else return false
@@ -172,10 +165,6 @@ proof fn descent_goes_on(
 
   prove every top in 0..base.cables.size {
     if is_beneath(base.cables, position, top) { grid.has_room(base, top, descent.spare.watts) }
-  } by {
-    if top != position and is_beneath(base.cables, position, top) and above is some(upstream) {
-      less_has_room(grid, base, top, upstream.spare.watts, descent.spare.watts)
-    }
   }
 
   flow.shared_grows(base.cables, position, descent.spare.limit.cable)
@@ -269,7 +258,6 @@ proof fn path_branch_grows(
   parent = parent_of(cables, top)
   if below is some(lower) { tour.parent_comes_first(cables, child) }
 
-  prove is_beneath(cables, charger.cable, top)
   flow.one_more_draw(cables, chargers, charger, top)
   rise = charger.watts * cables[top].path_resistance
   prove drop(cables, both, top) == drop(cables, both, parent) + after.chargers * resistance
