@@ -47,3 +47,10 @@ test "a mistake in the cables says where it is" {
     == "milliohms: must be a number with at most 3 decimal places, on line 2"
   expect cables_error("a,,1") == "a row has a different number of cells than the header, on line 2"
 }
+
+// With no parents, every cable would start at the substation, and carry nothing for the others.
+test "no column of the cables may be missing, even one whose cells may be empty" {
+  column = each("cable", "parent", "limit_w", "milliohms")
+  text = "cable,parent,limit_w,milliohms\na,,1,1\nb,a,1,1".replace(column, "other")
+  expect read_network(text) fails BadInput { .. }
+}
