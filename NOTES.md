@@ -1,6 +1,13 @@
 # Notes
 
 ## Open questions about the spec
+- **Should a file have to end with a line break?** CSV doesn't ask for one, so today it needn't. But
+  then a file that's cut inside its last number looks whole. A last reading of 5600 that's cut to 56
+  is believed, and a site that doesn't fit may be accepted with no warning. The same goes for the
+  last resistance or priority. Asking for the line break would catch that, but refuse good files too.
+- **Should less than a year of demand be refused?** Today any number of quarter hours from one up is
+  taken, and the summary says how many. So a file that's cut between rows, and lacks the winter's
+  peak, still gives a report.
 - **Should a limit that households already break stop sites on other streets?** The spec accepts a
   site "only if every limit still holds", so today it does: one broken limit anywhere refuses every
   site, and is named. To plan around a known overload, set that cable's limit to its peak.
@@ -19,11 +26,14 @@
 4. Sites are decided in priority order, and a site that fits beside the earlier ones is never refused.
 5. The spare capacity is exact: that many watts fit, and one more breaks the limit that's named.
 6. Damaged input, such as a missing quarter hour or a loop of cables, gives an error and no report.
+   The exception is a file that's cut short and still valid, as in the first two questions.
 
 ## Other rules
-- The demand may cover any number of quarter hours from one up. The summary says how many it read.
 - The demand has to be a regular file, not a pipe, and mustn't change while it's read.
-- Blank lines after a header are skipped. Extra columns in the cables and sites are ignored.
+- Blank lines after a header are skipped. A spreadsheet's blank row, `,,,`, is skipped in the cables
+  and sites, but is a mistake in the demand.
+- Extra columns in the cables and sites are ignored, but no two columns there may share a name.
+- The demand's header is one line, so a cable whose name has a line break can't have households.
 - Names are matched exactly, including case and spaces. No two cables or two sites share one.
 - A load or a drop that's exactly at its limit is allowed.
 - A cable's limit also applies to export, with the chargers off.

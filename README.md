@@ -84,7 +84,7 @@ src/limits.stet. The proofs are about a run that gives an answer: none says that
   greatest sum of the demand beneath it in any row. Its peak export and peak drop are exact too,
   even where a service was skipped, and each peak comes with a quarter hour that has it. That holds
   for any number of households, blocks and threads, however the rows are shared out. This starts
-  from the parsed rows that each thread has taken, none of which is lost from its sums.
+  from the parsed rows. A thread sums one for every quarter hour that it counts (`read_share`).
 - **The spare capacity** (`Grid.spare_at` and `Grid.spare_everywhere`). That many watts fit, and one
   more breaks the limit that's named. If the households break a limit by themselves, there's nothing
   to spare, and a limit that they break is named. The list of such limits leaves none out.
@@ -100,11 +100,11 @@ The last three take the peaks and the allowed drop as they're given.
 - Before any acceptance is printed, a separate audit adds all the accepted chargers to the
   households' peaks, and tests every cable's load and voltage. The audit is proved to answer
   correctly for the tour and the peaks that it's given.
-- The demand file didn't change while it was read.
+- The demand file didn't change while it was read, judging by its size and modification time.
 
 **Only tested,** mostly against a plain model that follows parents and sums every quarter hour:
-- reading the three files into names, numbers and rows, that good input is accepted, and that
-  damaged input is refused
+- reading the three files into names, numbers and rows, which includes both fast parsers, that good
+  input is accepted, and that damaged input is refused
 - cutting the demand file, so that each line reaches just one thread and each thread's sums come
   back
 - that a peak which comes more than once is given its first time
