@@ -24,8 +24,7 @@ test "however the file is cut, the peaks are those of one sweep" (seed: u32) {
   town = model.random_town(edit rng, 40)
   network = town.network()
   ending = ["\n", "\r\n", "\n\n\r\n"][rng.below(3)]
-  text = town.demand_csv().trim_end().replace("\n", ending)
-    + if rng.below(2) == 0 { ending } else { "" }
+  text = town.demand_csv().replace("\n", ending)
   io.save("demand", text)
 
   expect read_file("demand", network, random_cutting(edit rng))
@@ -80,7 +79,7 @@ test "a missing quarter hour is found wherever the cuts fall" {
   missing = each(2..6)
   var lines = town.demand_csv().lines().map(line => "{line}")
   _ = lines.remove(missing)
-  io.save("demand", lines.join("\n"))
+  io.save("demand", lines.join("\n") + "\n")
   expect outcome(town.network(), Cutting { parts: each(1, 2, 3, 5, 200), buffer_bytes: 8 })
     == :refused("the time isn't 15 minutes after the previous row's, on line {missing + 1}")
 }

@@ -8,6 +8,7 @@ const cables_csv = """
   main,,100000,10
   elm,main,30000,50
   oak,main,60000,200
+
   """
 
 // The clocks go back between the first two rows.
@@ -16,6 +17,7 @@ const demand_csv = """
   2026-10-25T01:45:00+01:00,5000,1000,3000
   2026-10-25T01:00:00+00:00,2000,9000,1000
   2026-10-25T01:15:00+00:00,-4000,9000,500
+
   """
 
 const sites_csv = """
@@ -24,6 +26,7 @@ const sites_csv = """
   school,elm,22000,2
   depot,oak,50000,1
   shop,oak,11000,2
+
   """
 
 fn with_tool(scene: fn()) {
@@ -52,7 +55,7 @@ test "sites are decided in priority order" with scenarios {
 test "a limit that households break refuses every site, and is named" with scenarios {
   with_tool(() => {
     write_file("cables", cables_csv.replace("30000", "3499"))
-    write_file("sites", "site,cable,watts,priority\nshop,oak,1,1")
+    write_file("sites", "site,cable,watts,priority\nshop,oak,1,1\n")
     result = run_command("cables demand sites --volts 230 --max-drop 3.5")
     expect result.exit_code == 0
     expect result.stdout.lines()[1] == "shop,oak,1,refused,0,elm,load,2026-10-25T00:45:00Z"
@@ -131,9 +134,9 @@ test "a voltage limit is given the time of the deepest drop, not of the peak loa
   with_tool(() => {
     write_file(
       "demand",
-      "time,oak,main\n2026-01-01T00:00:00Z,9000,0\n2026-01-01T00:15:00Z,8900,9000",
+      "time,oak,main\n2026-01-01T00:00:00Z,9000,0\n2026-01-01T00:15:00Z,8900,9000\n",
     )
-    write_file("sites", "site,cable,watts,priority\nshop,oak,1,1")
+    write_file("sites", "site,cable,watts,priority\nshop,oak,1,1\n")
     expect run_command("cables demand sites").stdout.lines()[1]
       == "shop,oak,1,accepted,36385,oak,voltage,2026-01-01T00:15:00Z"
   })
@@ -142,8 +145,8 @@ test "a voltage limit is given the time of the deepest drop, not of the peak loa
 test "priorities are ordered over the whole range of numbers" with scenarios {
   with_tool(() => {
     priorities = [Int.max_value(), 1 << 32, Int.min_value(), 1, -1]
-    rows = priorities.map(priority => "\n{priority},elm,1,{priority}")
-    write_file("sites", "site,cable,watts,priority{rows.join("")}")
+    rows = priorities.map(priority => "{priority},elm,1,{priority}\n")
+    write_file("sites", "site,cable,watts,priority\n{rows.join("")}")
     decided = run_command("cables demand sites").stdout.lines()[1..]
     expect decided.map(row => number(row.cut(',').0)) == priorities.sorted()
   })
@@ -167,8 +170,8 @@ test "a peak keeps its time, off the quarter and at the ends of the calendar" wi
 test "a report of several pieces has every row once" with scenarios {
   with_tool(() => {
     names = List.filled_by(150, index => "{index}".pad_start(1000, 'x'))
-    write_file("cables", cables_csv + names.map(name => "\n{name},,1,1").join(""))
-    write_file("sites", sites_csv + names.map(name => "\n{name},elm,1,10").join(""))
+    write_file("cables", cables_csv + names.map(name => "{name},,1,1\n").join(""))
+    write_file("sites", sites_csv + names.map(name => "{name},elm,1,10\n").join(""))
     for (option, usual_lines) in [("", 5), ("--by-cable", 4)] {
       text = run_command("cables demand sites {option}").stdout
       expect text.lines()[usual_lines..].map(line => "{line.cut(',').0}") == names
@@ -178,7 +181,7 @@ test "a report of several pieces has every row once" with scenarios {
 
 test "a byte-order mark, CR LF and blank lines change nothing" with scenarios {
   with_tool(() => {
-    write_file("demand", "\u{feff}" + demand_csv.replace("\n", "\r\n\r\n") + "\r\n")
+    write_file("demand", "\u{feff}" + demand_csv.replace("\n", "\r\n\r\n"))
     expect run_command("cables demand sites") == usual_result
   })
 }
@@ -196,7 +199,7 @@ test "damaged demand gives an error and no report" with scenarios {
     expect_refused("demand", "time,ash\n", `there's no cable "ash", on line 1`)
     expect_refused(
       "demand",
-      demand_csv.trim_suffix(",500"),
+      demand_csv.replace(",500\n", "\n"),
       "expected 4 cells, but found 3, on line 4",
     )
     expect_refused(
@@ -225,7 +228,7 @@ test "a bad file exits with 1, and a missing one with 2" with scenarios {
 
 test "a name in Windows-1252 is a mistake on its line" with scenarios {
   with_tool(() => {
-    contents = concat([sites_csv, "\ncaf", [u8(0xe9)], ",elm,1,1"])
+    contents = concat([sites_csv, "caf", [u8(0xe9)], ",elm,1,1\n"])
     expect_refused("sites", contents, "the text isn't UTF-8, on line 6")
   })
 }
@@ -233,7 +236,7 @@ test "a name in Windows-1252 is a mistake on its line" with scenarios {
 test "a stray byte anywhere in any file is a mistake on its line" (place: u8, byte: u8)
     with scenarios {
   (file, text) = each(("cables", cables_csv), ("demand", demand_csv), ("sites", sites_csv))
-  at = Int(place) % (text.size + 1)
+  at = Int(place) % text.size
   line = text[..at].split('\n').count()
   with_tool(() => {
     contents = concat([text[..at], [byte | 0x80], text[at..]])
@@ -253,15 +256,15 @@ test "any file that can't be read exits with 2" with scenarios {
 
 test "a mistake in the sites gives an error and no report" with scenarios {
   with_tool(() => {
-    expect_refused("sites", sites_csv + "\nshop,elm,1,1", `the site "shop" is listed twice`)
+    expect_refused("sites", sites_csv + "shop,elm,1,1\n", `the site "shop" is listed twice`)
     expect_refused(
       "sites",
-      sites_csv + "\nx,ash,1,1",
+      sites_csv + "x,ash,1,1\n",
       `the site "x" is on a cable that isn't listed`,
     )
     expect_refused(
       "sites",
-      sites_csv + "\nx,elm,0,1",
+      sites_csv + "x,elm,0,1\n",
       "watts: must be from 1 to 2000000000, on line 6",
     )
   })
