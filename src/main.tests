@@ -218,6 +218,36 @@ test "damaged demand gives an error and no report" with scenarios {
   })
 }
 
+fn cut_message(line: Int) -> Text {
+  "there's no line break after line {line}, so the file may have been cut short; "
+    + "if it's whole, add a line break at its end"
+}
+
+// Whole, these leave 4,400 W for a site of 7,400.
+const lane_files: List<(Text, Text)> = [
+  ("cables", "cable,parent,limit_w,milliohms\nlane,,10000,310.000\n"),
+  ("demand", "time,lane\n2026-01-15T18:00:00Z,5600\n"),
+  ("sites", "site,cable,watts,priority\nshop,lane,7400,12\n"),
+]
+
+test "a file that's cut inside its last number gives no report" with scenarios {
+  (index, lost) = each((1, "00\n"), (0, "10.000\n"), (2, "2\n"))
+  with_tool(() => {
+    for (name, whole) in lane_files { write_file(name, whole) }
+    (file, text) = lane_files[index]
+    expect_refused(file, text.trim_suffix(lost), cut_message(2))
+  })
+}
+
+test "a file may end with LF or CR LF" with scenarios {
+  ending = each("\n", "\r\n")
+  with_tool(() => {
+    for (name, text) in lane_files { write_file(name, text.replace("\n", ending)) }
+    expect run_command("cables demand sites").stdout.lines()[1]
+      == "shop,lane,7400,refused,4400,lane,load,2026-01-15T18:00:00Z"
+  })
+}
+
 test "a bad file exits with 1, and a missing one with 2" with scenarios {
   with_tool(() => {
     expect run_command("cables x sites")
