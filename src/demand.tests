@@ -31,6 +31,17 @@ test "however the file is cut, the peaks are those of one sweep" (seed: u32) {
     == Demand { start: Moment.epoch(), quarters: town.demand.size, peaks: town.peaks(network) }
 }
 
+test "a file that stops inside a line is refused, however it's shared out" (seed: u32) {
+  var rng = random.new(seed)
+  town = model.random_town(edit rng, 40)
+  whole = town.demand_csv().replace("\n", ["\n", "\r\n", "\n\n\r\n"][rng.below(3)])
+  for kept in [whole[..1 + rng.below(whole.size)].trim_chars("\n"), whole.trim_end()] {
+    io.save("demand", kept)
+    expect outcome(town.network(), random_cutting(edit rng)) is :refused(message)
+      and message.starts_with("there's no line break after line {kept.split('\n').count()},")
+  }
+}
+
 test "however a damaged file is cut, the outcome is the same" (seed: u32) {
   var rng = random.new(seed)
   town = model.random_town(edit rng, 12)

@@ -239,6 +239,37 @@ test "a file that's cut inside its last number gives no report" with scenarios {
   })
 }
 
+test "any file that's cut anywhere inside a line gives no report" with scenarios {
+  (file, text) = each(lane_files)
+  ending = each("\n", "\r\n")
+  whole = text.replace("shop", "café").replace("\n", ending).into_bytes()
+  with_tool(() => {
+    for (name, other) in lane_files { write_file(name, other) }
+    for size in 1..whole.size {
+      kept = whole[..size]
+      if not kept.ends_with("\n") {
+        expect_refused(file, kept, cut_message(kept.split('\n').count()))
+      }
+    }
+  })
+}
+
+test "a cut after a line break in a quoted name gives no report" with scenarios {
+  (file, text) = each(
+    ("cables", "parent,limit_w,milliohms,cable\n,1,1,elm\n,1,1,\"oak\n"),
+    ("sites", "cable,watts,priority,site\nelm,1,1,pub\nelm,1,1,\"shop\n"),
+  )
+
+  with_tool(() => expect_refused(file, text, "a quote isn't closed, on line 3"))
+}
+
+test "a file that's cut to nothing gives no report" with scenarios {
+  with_tool(() => {
+    expect_refused("sites", "", "site: there's no column with this name, on line 1")
+    expect_refused("cables", "", "cable: there's no column with this name, on line 1")
+  })
+}
+
 test "a file may end with LF or CR LF" with scenarios {
   ending = each("\n", "\r\n")
   with_tool(() => {
