@@ -35,6 +35,9 @@ can't be read, and 3 if the report couldn't be written.
 The three files are CSV with a header, as in example/. Households and sites are at the far end of
 the cable that they name.
 
+Each file has to end with a line break, LF or CRLF. One that doesn't may have been cut short, so it's
+refused, and the message names its last line. A cut exactly between rows can't be seen.
+
 - **Cables** have `cable`, `parent`, `limit_w` and `milliohms`. One with no parent starts at the
   substation. P watts through R ohms lose P × R ÷ V volts, so give one conductor's resistance for
   balanced three-phase at 400 V, or the resistance out and back for single-phase at 230 V.

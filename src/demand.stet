@@ -43,7 +43,20 @@ pub fn read_file(path: Path, network: Network, cutting: Cutting) -> Demand {
   file = io.open(path)
   if file.stat().kind is not :file { fail NotRegularFile {} }
 
-  file.fail_if_changed(() => read_lines(file, network, cutting))
+  file.fail_if_changed(() => {
+    fail_if_cut_short(file)
+    read_lines(file, network, cutting)
+  })
+}
+
+// The lines are only counted if the file is refused.
+fn fail_if_cut_short(file: io.File) {
+  size = file.size()
+  if size == 0 or file.read_exact(size - 1, 1) is some(['\n']) { return }
+
+  var lines = 1
+  file.read_with(chunk => { lines += chunk.count(byte => byte == '\n') })
+  fail tables.cut_short(lines)
 }
 
 // Returns the position of each household's cable, and the offset of the line after the header.

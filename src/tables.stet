@@ -17,8 +17,18 @@ CableRow is csv.Csv
 data SiteRow { site: Name, cable: Name, watts: Power, priority: Int }
 SiteRow is csv.Csv
 
-// Returns a file's bytes as text.
+// CSV needs no line break at the end, but without one, a number that's cut short would look whole.
+pub fn cut_short(last_line: Int) -> BadInput {
+  BadInput {
+    message: "there's no line break after line {last_line}, so the file may have been cut short; "
+      + "if it's whole, add a line break at its end",
+  }
+}
+
+// Returns a whole file's bytes as text.
 pub fn text_of(bytes: [u8]) -> Str {
+  if bytes.last() is some(last) and last != '\n' { fail cut_short(bytes.split('\n').count()) }
+
   bytes.utf8() else {
     at = bytes.find_invalid_utf8() else panic("some byte is invalid")
     line = bytes[..at].split('\n').count()
