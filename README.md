@@ -11,12 +11,14 @@ order while every limit holds, and reports each site's spare capacity and limiti
     farm-shop,farm-lane,22000,refused,7925,farm-lane,voltage,2026-01-15T18:00:00Z
     station,station-road,50000,accepted,59200,transformer,load,2026-01-15T18:00:00Z
     library,high-street,11000,refused,9200,transformer,load,2026-01-15T18:00:00Z
+    chargers: warning: the demand covers less than a year, so it may miss the peak
     chargers: accepted 2 of 5 sites, against 4 quarter hours from 2026-01-15T17:30:00Z
 
 `spare_w` is the most that the site could have drawn when its turn came, with every earlier accepted
 charger on. The last three columns say which limit one more watt would break, and in which quarter
 hour. The limit is a cable's `load`, or the `voltage` at its far end, which may be in another street.
-The last line goes to standard error.
+The last two lines go to standard error. The warning comes with fewer than 35,040 quarter hours, and
+doesn't change the exit code.
 
 If the households break a limit by themselves, by load, voltage or `export`, no site is accepted,
 and each such limit is listed on standard error.

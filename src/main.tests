@@ -34,6 +34,8 @@ fn with_tool(scene: fn()) {
   scenarios.run(main, autostart: false, files: files, scene)
 }
 
+const short_year = "chargers: warning: the demand covers less than a year, so it may miss the peak"
+
 // Worked by hand. 6% of 400 V allows 9,600,000 W·mΩ. At 01:00 oak's households use 1,920,000 of
 // that, and each watt there adds 210. The school then adds 220,000 more, in the main cable.
 const usual_result = CommandResult {
@@ -45,7 +47,11 @@ const usual_result = CommandResult {
     late,elm,1,refused,0,elm,load,2026-10-25T00:45:00Z
 
     """,
-  stderr: "chargers: accepted 2 of 4 sites, against 3 quarter hours from 2026-10-25T00:45:00Z\n",
+  stderr: """
+    {short_year}
+    chargers: accepted 2 of 4 sites, against 3 quarter hours from 2026-10-25T00:45:00Z
+
+    """,
 }
 
 test "sites are decided in priority order" with scenarios {
@@ -64,9 +70,24 @@ test "a limit that households break refuses every site, and is named" with scena
       {warning} load limit of "elm" at 2026-10-25T00:45:00Z
       {warning} export limit of "elm" at 2026-10-25T01:15:00Z
       {warning} voltage limit of "oak" at 2026-10-25T01:00:00Z
+      {short_year}
       chargers: accepted 0 of 1 site, against 3 quarter hours from 2026-10-25T00:45:00Z
 
       """
+  })
+}
+
+test "both reports warn of less than a year, just before the summary" with scenarios {
+  (quarters, warning) = each((35_039, "{short_year}\n"), (35_040, ""), (35_041, ""))
+  rows = List.filled_by(quarters, quarter => "{Moment.epoch() + 15m * quarter},0\n")
+  span = "{quarters.with_commas()} quarter hours from 1970-01-01T00:00:00Z"
+  with_tool(() => {
+    write_file("demand", "time,elm\n{rows.join("")}")
+    for option in ["", "--by-cable"] {
+      result = run_command("cables demand sites {option}")
+      expect result.exit_code == 0
+      expect result.stderr == "{warning}chargers: accepted 3 of 4 sites, against {span}\n"
+    }
   })
 }
 
@@ -362,7 +383,11 @@ test "the README's example" with scenarios {
         library,high-street,11000,refused,9200,transformer,load,2026-01-15T18:00:00Z
 
         """,
-      stderr: "chargers: accepted 2 of 5 sites, against 4 quarter hours from 2026-01-15T17:30:00Z\n",
+      stderr: """
+        {short_year}
+        chargers: accepted 2 of 5 sites, against 4 quarter hours from 2026-01-15T17:30:00Z
+
+        """,
     }
   })
 }

@@ -11,6 +11,7 @@ import ./supply { Supply }
 const spare_columns: List<Text> = ["spare_w", "limiting_cable", "limit", "limit_time"]
 
 const piece_bytes = 60_000
+const quarters_per_year = 35_040
 
 pub fn sites<E>(network: Network, demand: Demand, decisions: [Decision], write: fn(Str) fails E) {
   var out = csv.Writer.for_programs(',', line_ending: :lf)
@@ -69,6 +70,10 @@ pub fn summary(
     place = "the {limit.kind.name} limit of \"{network.name_at(limit.cable)}\""
     "no site can be accepted: households alone break {place} at {limit_time(demand, limit)}"
   })
+
+  if demand.quarters < quarters_per_year {
+    lines.push("warning: the demand covers less than a year, so it may miss the peak")
+  }
 
   accepted = decisions.count(decision => decision.is_accepted).with_commas()
   span = "{demand.quarters.with_noun("quarter hour", "quarter hours")} from {time_text(demand, 0)}"
