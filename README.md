@@ -23,11 +23,18 @@ doesn't change the exit code.
 If the households break a limit by themselves, by load, voltage or `export`, no site is accepted,
 and each such limit is listed on standard error.
 
+With `--plan-around` they're still listed, but each stops only the sites that would make it worse. A
+site *bears on* the load of each cable on its path from the substation, and on the voltage at each
+cable whose path shares some resistance with its own. It never bears on an export limit. A site that
+bears on a broken limit is refused, with `spare_w` 0, and its row names such a limit. Any other site
+is decided as usual, against the limits that it bears on.
+
 | Option | Meaning |
 |-|-|
 | `--by-cable` | Report on each cable instead: the households' peak load and drop, the accepted chargers beneath it, and the room that's left at its far end |
+| `--plan-around` | Let a limit that the households break stop only the sites that would make it worse |
 | `--volts V` | The nominal voltage, 400 by default |
-| `--max-drop PERCENT` | The greatest voltage drop from the substation, 6 by default |
+| `--max-drop PERCENT` | The greatest voltage drop from the substation, 6 by default. Voltage rise, as from export, isn't limited |
 | `--threads N` | Use at most N threads, and not every core |
 
 It exits with 0 if it made a report, 1 for a mistake in a file, 2 for a bad option or a file that

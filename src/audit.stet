@@ -31,12 +31,15 @@ spec fn chargers_drop(cables: [Cable], decisions: [Decision], position: Int) -> 
 pub spec fn is_within_limits(base: Baseline, decisions: [Decision], position: Int) -> Bool {
   cable = base.cables.get(position) else return false
   peaks = base.peaks.get(position) else return false
-  peaks.load.value + watts_between(decisions, position, cable.end) <= cable.limit
-    and peaks.export.value <= cable.limit
-    and peaks.drop.value + chargers_drop(base.cables, decisions, position) <= base.allowed_drop
+  load = watts_between(decisions, position, cable.end)
+  drop = chargers_drop(base.cables, decisions, position)
+  (peaks.load.value + load <= cable.limit or (base.plan_around and load == 0))
+    and (peaks.export.value <= cable.limit or base.plan_around)
+    and (peaks.drop.value + drop <= base.allowed_drop or (base.plan_around and drop == 0))
 }
 
 // Says whether every limit holds at the households' peaks, with the accepted chargers on or off.
+// With `plan_around`, a limit needn't hold if the chargers add nothing to it.
 pub fn limits_hold(base: Baseline, decisions: [Decision]) -> Bool {
   claim result
     == every position in 0..base.cables.size { is_within_limits(base, decisions, position) }
@@ -57,9 +60,9 @@ pub fn limits_hold(base: Baseline, decisions: [Decision]) -> Bool {
     drops.push(drop)
 
     peaks = base.peaks[position]
-    holds = peaks.load.value + load <= cable.limit
-      and peaks.export.value <= cable.limit
-      and peaks.drop.value + drop <= base.allowed_drop
+    holds = (peaks.load.value + load <= cable.limit or (base.plan_around and load == 0))
+      and (peaks.export.value <= cable.limit or base.plan_around)
+      and (peaks.drop.value + drop <= base.allowed_drop or (base.plan_around and drop == 0))
     if not holds { return false }
   }
 

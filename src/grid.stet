@@ -17,11 +17,12 @@ pub type Kind = load | export | voltage
 // For :voltage, this is the cable at whose far end the voltage is too low.
 pub data Limit { cable: Size, kind: Kind }
 
-// The most that one more charger could draw, and a limit that another watt would break.
+// The most that one more charger could draw, and a limit that another watt would break or worsen.
 pub data Spare { watts: Int, limit: Limit }
 
-// The network with its households alone. `peaks` has an item for each cable.
-pub data Baseline { cables: [Cable], peaks: [Peaks], allowed_drop: Int }
+// The network with its households alone. `peaks` has an item for each cable. A limit that they
+// break stops every charger, or with `plan_around`, just those that would make it worse.
+pub data Baseline { cables: [Cable], peaks: [Peaks], allowed_drop: Int, plan_around: Bool = false }
 
 data Branch {
   chargers: Int,  // The watts of the chargers beneath this cable.
@@ -38,8 +39,11 @@ pub type Grid {
   pub readonly chargers: ProofOnly<List<Draw>> = proof_only([]),
 }
 
-// What has been found on the way down from the substation to a cable's far end.
-data Descent { spare: Spare, chargers_drop: Int }
+// What has been found on the way down from the substation to a cable's far end. The room is below
+// zero if the households break a limit that a charger there would bear on.
+data Descent { room: Spare, chargers_drop: Int }
+
+fn Descent.spare(self) -> Spare { Spare { ..@room, watts: max(@room.watts, 0) } }
 
 pub fn Grid.new(base: Baseline) -> Grid {
   proved require is_tour(base.cables)
@@ -90,12 +94,17 @@ fn Branch.include(edit self, child: Branch, own_drop: Int) {
   }
 }
 
+// Returns a limit that leaves no spare capacity anywhere, if there is one.
+fn Grid.blocking_limit(self, base: Baseline) -> Limit? {
+  if base.plan_around { none } else { @broken.first() }
+}
+
 // Returns the spare capacity at the far end of the cable at `position`.
 pub fn Grid.spare_at(self, base: Baseline, position: Size) -> Spare {
   proved require @is_for(base)
   claim is_exact(result, base, @chargers, position)
 
-  if @broken.first() is some(limit) { return Spare { watts: 0, limit } }
+  if @blocking_limit(base) is some(limit) { return Spare { watts: 0, limit } }
 
   var path = List<Size>(), next = base.cables[position].parent
   while next is some(ancestor) {
@@ -116,7 +125,7 @@ pub fn Grid.spare_at(self, base: Baseline, position: Size) -> Spare {
 
   descent = @descend(base, position, above)
   proof descent_is_exact(self, base, descent, position)
-  descent.spare
+  descent.spare()
 }
 
 // Returns `spare_at` for every cable, in one pass.
@@ -125,7 +134,7 @@ pub fn Grid.spare_everywhere(self, base: Baseline) -> List<Spare> {
   claim result.size == base.cables.size
   claim every position, spare in result { is_exact(spare, base, @chargers, position) }
 
-  if @broken.first() is some(limit) {
+  if @blocking_limit(base) is some(limit) {
     return List.filled(base.cables.size, Spare { watts: 0, limit })
   }
 
@@ -139,12 +148,12 @@ pub fn Grid.spare_everywhere(self, base: Baseline) -> List<Spare> {
   }
 
   prove every position, descent in descents {
-    is_exact(descent.spare, base, @chargers, position)
+    is_exact(descent.spare(), base, @chargers, position)
   } by {
     descent_is_exact(self, base, descent, position)
   }
 
-  descents.map(descent => descent.spare)
+  descents.map(descent => descent.spare())
 }
 
 // Returns the watts of the chargers beneath the cable at `position`.
@@ -157,7 +166,7 @@ pub fn Grid.chargers_on(self, position: Size) -> Int {
 }
 
 fn Grid.descend(self, base: Baseline, position: Size, above: Descent?) -> Descent {
-  proved require @is_for(base) and all_hold(base, [])
+  proved require @is_for(base)
   proved require @is_descent(base, above, parent_of(base.cables, position))
   claim @is_descent(base, result, position)
 
@@ -165,23 +174,24 @@ fn Grid.descend(self, base: Baseline, position: Size, above: Descent?) -> Descen
   branch = @branches[position]
   upstream_drop = above?.chargers_drop else 0
 
-  var spare = Spare {
+  var room = Spare {
     watts: cable.limit - base.peaks[position].load.value - branch.chargers,
     limit: Limit { cable: position, kind: :load },
   }
 
-  if above is some(upstream) and upstream.spare.watts <= spare.watts { spare = upstream.spare }
+  if above is some(upstream) and upstream.room.watts <= room.watts { room = upstream.room }
 
   // Every cable in the branch shares at least this cable's path. One that shares more is held to a
   // tighter bound further down.
   if cable.path_resistance > 0 {
-    watts = (base.allowed_drop - (upstream_drop + branch.worst_drop)) / cable.path_resistance
-    if watts < spare.watts {
-      spare = Spare { watts, limit: Limit { cable: branch.worst_cable, kind: :voltage } }
+    drop_left = base.allowed_drop - (upstream_drop + branch.worst_drop)
+    watts = drop_left.floor_div(cable.path_resistance)  // The least excess has to stay below zero.
+    if watts < room.watts {
+      room = Spare { watts, limit: Limit { cable: branch.worst_cable, kind: :voltage } }
     }
   }
 
-  descent = Descent { spare, chargers_drop: upstream_drop + branch.chargers * cable.resistance }
+  descent = Descent { room, chargers_drop: upstream_drop + branch.chargers * cable.resistance }
   proof descent_goes_on(self, base, position, above, descent)
   descent
 }

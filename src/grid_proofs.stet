@@ -104,11 +104,11 @@ spec fn Grid.is_descent(self, base: Baseline, descent: Descent?, position: Int) 
 
   found = descent else return position == -1
   0 <= position < base.cables.size
-    and found.spare.watts >= 0
+    and found.room.watts >= 0
     and found.chargers_drop == drop(base.cables, @chargers, position)
-    and @is_tight(base, found.spare, position)
+    and @is_tight(base, found.room, position)
     and every top in 0..base.cables.size {
-      if is_beneath(base.cables, position, top) { @has_room(base, top, found.spare.watts) }
+      if is_beneath(base.cables, position, top) { @has_room(base, top, found.room.watts) }
     }
 }
 
@@ -120,9 +120,9 @@ spec fn Grid.is_least(self, base: Baseline, position: Int, above: Descent?, spar
   load_room = cable.limit - peaks.load.value - branch.chargers
   drop_room = base.allowed_drop - (above?.chargers_drop else 0) - branch.worst_drop
   spare.watts <= load_room
-    and (above is none or (above is some(upstream) and spare.watts <= upstream.spare.watts))
+    and (above is none or (above is some(upstream) and spare.watts <= upstream.room.watts))
     and spare.watts * cable.path_resistance <= drop_room
-    and (above?.spare == spare
+    and (above?.room == spare
       or (spare.limit.kind is :load and spare.limit.cable == position and spare.watts == load_room)
       or (spare.limit.kind is :voltage
         and spare.limit.cable == branch.worst_cable
@@ -152,7 +152,7 @@ proof fn descent_goes_on(
   spec parent = parent_of(base.cables, position)
 
   require grid.is_for(base), all_hold(base, []), 0 <= position < base.cables.size
-  require grid.is_descent(base, above, parent), grid.is_least(base, position, above, descent.spare)
+  require grid.is_descent(base, above, parent), grid.is_least(base, position, above, descent.room)
   require descent.chargers_drop
     == (above?.chargers_drop else 0)
       + grid.branches[position].chargers * base.cables[position].resistance
@@ -161,22 +161,22 @@ proof fn descent_goes_on(
 
   worst_is_allowed(grid, base, position, above)
   tour.parent_comes_first(base.cables, position)
-  prove grid.has_room(base, position, descent.spare.watts)
+  prove grid.has_room(base, position, descent.room.watts)
 
   prove every top in 0..base.cables.size {
-    if is_beneath(base.cables, position, top) { grid.has_room(base, top, descent.spare.watts) }
+    if is_beneath(base.cables, position, top) { grid.has_room(base, top, descent.room.watts) }
   }
 
-  flow.shared_grows(base.cables, position, descent.spare.limit.cable)
+  flow.shared_grows(base.cables, position, descent.room.limit.cable)
   flow.shared_within_branch(base.cables, position, grid.branches[position].worst_cable, position)
-  prove grid.is_tight(base, descent.spare, position)
+  prove grid.is_tight(base, descent.room, position)
 }
 
 proof fn descent_is_exact(grid: Grid, base: Baseline, descent: Descent, cable: Int) {
   require grid.is_for(base), all_hold(base, []), grid.is_descent(base, descent, cable)
-  claim is_exact(descent.spare, base, grid.chargers, cable)
+  claim is_exact(descent.room, base, grid.chargers, cable)
 
-  spare = descent.spare
+  spare = descent.room
   flow.one_more_draw(
     base.cables,
     grid.chargers,

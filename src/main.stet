@@ -18,6 +18,7 @@ data Options {
   volts: Volts = 400,     // the nominal voltage
   max_drop: Percent = 6,  // the greatest voltage drop, in percent
   by_cable: Bool,         // report on each cable instead of each site
+  plan_around: Bool,      // let a broken limit stop only the sites that would make it worse
   threads: Threads?,      // use at most N threads
 }
 
@@ -60,7 +61,13 @@ fn run(options: Options) {
   year = reading(options.demand, path => demand.read_file(path, network, cutting))
 
   supply = Supply { volts: options.volts, max_drop: options.max_drop }
-  base = Baseline { cables: network.cables, peaks: year.peaks, allowed_drop: supply.allowed_drop() }
+  base = Baseline {
+    cables: network.cables,
+    peaks: year.peaks,
+    allowed_drop: supply.allowed_drop(),
+    plan_around: options.plan_around,
+  }
+
   var grid = Grid.new(base)
   decisions = plan.decide(base, sites, edit grid)
 
@@ -70,7 +77,7 @@ fn run(options: Options) {
     report.sites(network, year, decisions, print)
   }
 
-  for line in report.summary(network, year, decisions, grid.broken) { tell(line) }
+  for line in report.summary(network, year, decisions, grid.broken, base.plan_around) { tell(line) }
 }
 
 fn print(piece: Str) {

@@ -87,6 +87,21 @@ pub fn Town.expect_spare(self, allowed_drop: Int, cable: Int, watts: Int, limit:
   }
 }
 
+// Lists each limit that `after` breaks, or makes worse than it is here, in some quarter hour.
+pub fn Town.harmed(self, after: Town, allowed_drop: Int) -> Set<Text> {
+  var harmed = Set<Text>()
+  for cable, line in @lines {
+    for quarter in 0..@demand.size {
+      (load, drop) = (after.load(cable, quarter), after.drop(cable, quarter))
+      if load > max(line.limit, @load(cable, quarter)) { harmed.add("c{cable} load") }
+      if load < min(-line.limit, @load(cable, quarter)) { harmed.add("c{cable} export") }
+      if drop > max(allowed_drop, @drop(cable, quarter)) { harmed.add("c{cable} voltage") }
+    }
+  }
+
+  harmed
+}
+
 // The rest hands a town to the real code, where cable 3 is named c3.
 
 pub fn Town.network(self) -> Network {

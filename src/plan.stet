@@ -101,7 +101,7 @@ pub fn decide(base: Baseline, sites: [Site], edit grid: Grid) -> List<Decision> 
   }
 
   if decisions.any(decision => decision.is_accepted) and not audit.limits_hold(base, decisions) {
-    panic("the accepted sites break a limit")
+    panic("the accepted sites break or worsen a limit")
   }
 
   decisions

@@ -65,11 +65,17 @@ pub fn summary(
   demand: Demand,
   decisions: [Decision],
   broken: [Limit],
+  plan_around: Bool,
 ) -> List<Text> {
+  verdict = if plan_around { "" } else { "no site can be accepted: " }
   var lines = broken.map(limit => {
     place = "the {limit.kind.name} limit of \"{network.name_at(limit.cable)}\""
-    "no site can be accepted: households alone break {place} at {limit_time(demand, limit)}"
+    "{verdict}households alone break {place} at {limit_time(demand, limit)}"
   })
+
+  if not plan_around and not broken.is_empty() {
+    lines.push("with --plan-around, a broken limit stops only the sites that would make it worse")
+  }
 
   if demand.quarters < quarters_per_year {
     lines.push("warning: the demand covers less than a year, so it may miss the peak")
