@@ -224,13 +224,9 @@ test "both reports warn of less than a year, just before the summary" with scena
 
 fn number(cell: Str) -> Int { cell.to_int() else panic("the cell is a number") }
 
-// Runs the tool on a random town, and replays its decisions in the model.
-fn expect_model_decisions(seed: u32) {
-  var rng = random.new(seed)
-  var town = model.random_town(edit rng, 3)
-  percent = rng.below(11)
-  allowed_drop = 400 * 400 * percent * 1_000_000 / 100
-
+// Writes the town's files with random sites, and returns each one's priority, index, cable and
+// watts.
+fn write_with_sites(town: Town, edit rng: random.Rng) -> List<(Int, Int, Int, Int)> {
   var sites = "site,cable,watts,priority\n", proposed = List<(Int, Int, Int, Int)>()
   for index in 0..rng.below(8) {
     (priority, cable, watts) =
@@ -242,6 +238,16 @@ fn expect_model_decisions(seed: u32) {
   write_file("cables", town.cables_csv())
   write_file("demand", town.demand_csv())
   write_file("sites", sites)
+  proposed
+}
+
+// Runs the tool on a random town, and replays its decisions in the model.
+fn expect_model_decisions(seed: u32) {
+  var rng = random.new(seed)
+  var town = model.random_town(edit rng, 3)
+  percent = rng.below(11)
+  allowed_drop = 400 * 400 * percent * 1_000_000 / 100
+  proposed = write_with_sites(town, edit rng)
   result = run_command("cables demand sites --max-drop {percent}")
   rows = result.stdout.lines()
   expect result.exit_code == 0 and rows.size == 1 + proposed.size
@@ -259,6 +265,37 @@ fn expect_model_decisions(seed: u32) {
 
 test "the decisions are the plain model's" (seed: u32) with scenarios {
   with_tool(() => expect_model_decisions(seed))
+}
+
+fn expect_model_decisions_around(seed: u32) {
+  var rng = random.new(seed)
+  town = model.crowded_town(edit rng)
+  tenths = rng.below(10)
+  allowed_drop = 400 * 400 * tenths * 1_000_000 / 1000
+  proposed = write_with_sites(town, edit rng)
+  command = "cables demand sites --max-drop 0.{tenths}"
+  result = run_command("{command} --plan-around")
+  rows = result.stdout.lines()
+  expect result.exit_code == 0 and rows.size == 1 + proposed.size
+
+  broken = town.broken(allowed_drop)
+  expect result.stderr.count("chargers: households alone break") == broken.size
+  if broken.is_empty() { expect result == run_command(command) }
+
+  var planned = town
+  for turn, (_, index, cable, watts) in proposed.sorted() {
+    fits = town.harmed(planned.with_charger(cable, watts), allowed_drop).is_empty()
+    row = rows[1 + turn]
+    expect row.starts_with("s{index},c{cable},{watts},{if fits { "accepted" } else { "refused" }},")
+    cells = row.split(',').list()
+    (spare, limit) = (number(cells[4]), "{cells[5]} {cells[6]}")
+    town.expect_spare_around(planned, allowed_drop, cable, spare, limit)
+    if fits { planned = planned.with_charger(cable, watts) }
+  }
+}
+
+test "with --plan-around, the decisions are the plain model's" (seed: u32) with scenarios {
+  with_tool(() => expect_model_decisions_around(seed))
 }
 
 const peaks_csv = """

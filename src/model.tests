@@ -37,6 +37,17 @@ pub fn random_town(edit rng: random.Rng, max_quarters: Int) -> Town {
   Town { lines, homes, demand }
 }
 
+// Its households often break a limit or just meet it, and many of its cables have no resistance.
+pub fn crowded_town(edit rng: random.Rng) -> Town {
+  var town = random_town(edit rng, 3)
+  for edit line in town.lines {
+    if rng.below(4) == 0 { line.limit = 500 * rng.below(5) }
+    if rng.below(4) == 0 { line.resistance = 0 }
+  }
+
+  town
+}
+
 pub fn Town.is_beneath(self, cable: Int, top: Int) -> Bool {
   cable == top or (@lines[cable].parent is some(parent) and @is_beneath(parent, top))
 }
@@ -100,6 +111,37 @@ pub fn Town.harmed(self, after: Town, allowed_drop: Int) -> Set<Text> {
   }
 
   harmed
+}
+
+// Lists the limits that a site on `site` bears on.
+pub fn Town.borne_on(self, site: Int) -> Set<Text> {
+  var limits = Set<Text>()
+  for top, line in @lines {
+    if not @is_beneath(site, top) { continue }
+    limits.add("c{top} load")
+    for cable in 0..@lines.size {
+      if line.resistance > 0 and @is_beneath(cable, top) { limits.add("c{cable} voltage") }
+    }
+  }
+
+  limits
+}
+
+// As `expect_spare`, when planning around. `planned` is this town with the earlier chargers.
+pub fn Town.expect_spare_around(
+  self,
+  planned: Town,
+  allowed_drop: Int,
+  cable: Int,
+  watts: Int,
+  limit: Str,
+) {
+  expect watts >= 0 and @borne_on(cable).has(limit)
+  expect @harmed(planned.with_charger(cable, watts), allowed_drop).is_empty()
+  expect @harmed(planned.with_charger(cable, watts + 1), allowed_drop).has(limit)
+
+  stopping = @broken(allowed_drop).intersection(@borne_on(cable))
+  expect stopping.is_empty() or (watts == 0 and stopping.has(limit))
 }
 
 // The rest hands a town to the real code, where cable 3 is named c3.

@@ -64,11 +64,16 @@ sites = [
     for i in range(min(HOUSEHOLDS // 5, 500))
 ]
 
-with open("cables.csv", "w") as out:
-    out.write("cable,parent,limit_w,milliohms\n")
-    for cable, parent in enumerate(parents):
-        above = "" if parent is None else f"c{parent}"
-        out.write(f"c{cable},{above},{limits[cable]},{microohms[cable] / 1000:.3f}\n")
+
+def write_cables():
+    with open("cables.csv", "w") as out:
+        out.write("cable,parent,limit_w,milliohms\n")
+        for cable, parent in enumerate(parents):
+            above = "" if parent is None else f"c{parent}"
+            out.write(f"c{cable},{above},{limits[cable]},{microohms[cable] / 1000:.3f}\n")
+
+
+write_cables()
 with open("sites.csv", "w") as out:
     out.write("site,cable,watts,priority\n")
     out.writelines(f"{name},c{cable},{watts},{priority}\n" for name, cable, watts, priority in sites)
@@ -135,3 +140,27 @@ for row in rows:
     assert (int(row["limit_w"]), int(row["chargers_w"])) == (limits[cable], chargers[cable]), row
 for row in rng.sample(rows, min(len(rows), 500)):
     check_spare(row, accepted, int(row["cable"][1:]))
+
+# Some cables are now a watt short of their peaks, which stops only the sites beneath them.
+overloaded = rng.sample(range(HOUSEHOLDS), HOUSEHOLDS // 30)
+for cable in overloaded:
+    limits[cable] = peaks[cable][0] - 1
+write_cables()
+already_broken = broken([])
+
+rows, accepted, stopped = report("--plan-around"), [], 0
+assert len(rows) == len(sites)
+for row, (_, cable, watts, _) in zip(rows, sorted(sites, key=lambda site: site[3])):
+    spare, named = int(row["spare_w"]), (row["limiting_cable"], row["limit"])
+    on_path, _ = loads_and_drops([(cable, 1)])
+    stopping = {(f"c{above}", "load"): time_of(peaks[above][1]) for above in overloaded if on_path[above]}
+    if stopping:
+        assert spare == 0 and stopping.get(named) == row["limit_time"], row
+        stopped += 1
+    else:
+        assert broken(accepted + [(cable, spare)]) == already_broken, row
+        assert named in broken(accepted + [(cable, spare + 1)]) - already_broken, row
+    assert row["decision"] == ("accepted" if watts <= spare else "refused"), row
+    if watts <= spare:
+        accepted.append((cable, watts))
+assert accepted and stopped
