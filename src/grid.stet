@@ -7,7 +7,7 @@
 part grid_proofs
 
 import ./flow { Draw, drop, load, shared_resistance }
-import ./limits { all_hold, breaks, is_exact }
+import ./limits { are_harmless, bears_on, breaks, harms, is_blocked, is_exact }
 import ./network { Cable }
 import ./peaks { Peaks }
 import ./tour { is_beneath, is_tour, parent_of }
@@ -200,7 +200,7 @@ fn Grid.descend(self, base: Baseline, position: Size, above: Descent?) -> Descen
 pub fn Grid.connect(edit self, base: Baseline, position: Size, watts: Int) {
   spec charger = Draw { cable: position, watts }
   spec both = old @chargers + [charger]
-  proved require @is_for(base) and watts >= 0 and (not all_hold(base, []) or all_hold(base, both))
+  proved require @is_for(base) and watts >= 0 and are_harmless(base, both)
   claim @is_for(base) and @chargers == both
 
   var next: Size? = position, below: Branch? = none

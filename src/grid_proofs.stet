@@ -1,13 +1,13 @@
 // The terms and lemmas for the claims on a Grid.
 part of grid
 
-// Its branches are right for its chargers, which break no limit unless the households do.
+// Its branches are right for its chargers, which break no limit and worsen none.
 pub spec fn Grid.is_for(self, base: Baseline) -> Bool {
   is_tour(base.cables)
     and @branches.size == base.cables.size <= base.peaks.size
     and (every position, branch in @branches { is_branch(branch, base, @chargers, position) })
     and lists_broken(@broken, base, base.cables.size)
-    and (not all_hold(base, []) or all_hold(base, @chargers))
+    and are_harmless(base, @chargers)
 }
 
 // It has just the limits that the households break, on the cables before `end`.
@@ -77,24 +77,27 @@ spec fn Grid.has_room(self, base: Baseline, top: Int, watts: Int) -> Bool {
   peaks = base.peaks.get(top) else return false
   peaks.load.value + load(base.cables, @chargers, top) + watts <= cable.limit
     and every position in 0..base.cables.size {
-      if is_beneath(base.cables, position, top) {
+      if is_beneath(base.cables, position, top) and cable.path_resistance > 0 {
         total_drop(base, @chargers, position) + watts * cable.path_resistance <= base.allowed_drop
       }
     }
 }
 
-// One more watt breaks the limit, anywhere beneath the cable at `position`.
-spec fn Grid.is_tight(self, base: Baseline, spare: Spare, position: Int) -> Bool {
-  limit = spare.limit
+// A charger anywhere beneath the cable at `position` bears on the limit. One more watt breaks it,
+// or if the room is below zero, it's broken already.
+spec fn Grid.is_tight(self, base: Baseline, room: Spare, position: Int) -> Bool {
+  limit = room.limit
   cable = base.cables.get(limit.cable) else return false
   peaks = base.peaks.get(limit.cable) else return false
+  if not bears_on(base, position, limit.cable, limit.kind) { return false }
+  if room.watts < 0 { return breaks(base, @chargers, limit.cable, limit.kind) }
+
   match limit.kind {
-    :load => is_beneath(base.cables, position, limit.cable)
-      and peaks.load.value + load(base.cables, @chargers, limit.cable) + spare.watts + 1
-        > cable.limit
+    :load =>
+      peaks.load.value + load(base.cables, @chargers, limit.cable) + room.watts + 1 > cable.limit
     :export => false
     :voltage => total_drop(base, @chargers, limit.cable)
-        + (spare.watts + 1) * shared_resistance(base.cables, position, limit.cable)
+        + (room.watts + 1) * shared_resistance(base.cables, position, limit.cable)
       > base.allowed_drop
   }
 }
@@ -104,7 +107,6 @@ spec fn Grid.is_descent(self, base: Baseline, descent: Descent?, position: Int) 
 
   found = descent else return position == -1
   0 <= position < base.cables.size
-    and found.room.watts >= 0
     and found.chargers_drop == drop(base.cables, @chargers, position)
     and @is_tight(base, found.room, position)
     and every top in 0..base.cables.size {
@@ -121,25 +123,13 @@ spec fn Grid.is_least(self, base: Baseline, position: Int, above: Descent?, spar
   drop_room = base.allowed_drop - (above?.chargers_drop else 0) - branch.worst_drop
   spare.watts <= load_room
     and (above is none or (above is some(upstream) and spare.watts <= upstream.room.watts))
-    and spare.watts * cable.path_resistance <= drop_room
+    and (cable.path_resistance <= 0 or spare.watts * cable.path_resistance <= drop_room)
     and (above?.room == spare
       or (spare.limit.kind is :load and spare.limit.cable == position and spare.watts == load_room)
       or (spare.limit.kind is :voltage
         and spare.limit.cable == branch.worst_cable
-        and spare.watts >= 0
+        and cable.path_resistance > 0
         and (spare.watts + 1) * cable.path_resistance > drop_room))
-}
-
-proof fn worst_is_allowed(grid: Grid, base: Baseline, position: Int, above: Descent?) {
-  require grid.is_for(base), all_hold(base, []), 0 <= position < base.cables.size
-  require grid.is_descent(base, above, parent_of(base.cables, position))
-
-  spec upstream = above?.chargers_drop else 0
-  claim upstream == drop(base.cables, grid.chargers, parent_of(base.cables, position))
-  claim upstream + grid.branches[position].worst_drop <= base.allowed_drop
-  claim base.cables[position].path_resistance >= 0
-
-  tour.path_is_positive(base.cables, position)
 }
 
 proof fn descent_goes_on(
@@ -151,7 +141,7 @@ proof fn descent_goes_on(
 ) {
   spec parent = parent_of(base.cables, position)
 
-  require grid.is_for(base), all_hold(base, []), 0 <= position < base.cables.size
+  require grid.is_for(base), 0 <= position < base.cables.size
   require grid.is_descent(base, above, parent), grid.is_least(base, position, above, descent.room)
   require descent.chargers_drop
     == (above?.chargers_drop else 0)
@@ -159,7 +149,7 @@ proof fn descent_goes_on(
 
   claim grid.is_descent(base, descent, position)
 
-  worst_is_allowed(grid, base, position, above)
+  prove (above?.chargers_drop else 0) == drop(base.cables, grid.chargers, parent)
   tour.parent_comes_first(base.cables, position)
   prove grid.has_room(base, position, descent.room.watts)
 
@@ -172,25 +162,63 @@ proof fn descent_goes_on(
   prove grid.is_tight(base, descent.room, position)
 }
 
-proof fn descent_is_exact(grid: Grid, base: Baseline, descent: Descent, cable: Int) {
-  require grid.is_for(base), all_hold(base, []), grid.is_descent(base, descent, cable)
-  claim is_exact(descent.room, base, grid.chargers, cable)
+// If the room isn't below zero, each limit that the cable bears on holds with that many watts, and
+// with no chargers at all.
+proof fn room_keeps_limit(
+  grid: Grid,
+  base: Baseline,
+  descent: Descent,
+  cable: Int,
+  position: Int,
+  kind: Kind,
+) {
+  require grid.is_for(base), grid.is_descent(base, descent, cable), 0 <= position < base.cables.size
 
-  spare = descent.room
+  spec charger = Draw { cable, watts: descent.room.watts }
+  claim if charger.watts >= 0 and bears_on(base, cable, position, kind) {
+    not breaks(base, grid.chargers + [charger], position, kind)
+      and not breaks(base, [], position, kind)
+  }
+
+  flow.nothing_drawn(base.cables)
+  flow.one_more_draw(base.cables, grid.chargers, charger, position)
+  prove not harms(base, grid.chargers, position, kind)
+  fork = flow.fork(base.cables, cable, position)
+  unfold grid.has_room(base, fork, charger.watts)
+}
+
+proof fn descent_is_exact(grid: Grid, base: Baseline, descent: Descent, cable: Int) {
+  require grid.is_for(base), not is_blocked(base), grid.is_descent(base, descent, cable)
+  claim is_exact(descent.spare(), base, grid.chargers, cable)
+
+  spare = descent.spare()
+  limit = spare.limit
+  prove grid.is_tight(base, descent.room, cable)
+  prove not harms(base, grid.chargers, limit.cable, limit.kind)
   flow.one_more_draw(
     base.cables,
     grid.chargers,
     Draw { cable, watts: spare.watts + 1 },
-    spare.limit.cable,
+    limit.cable,
   )
   prove every position in 0..base.cables.size {
     every kind: Kind {
-      not breaks(base, grid.chargers + [Draw { cable, watts: spare.watts }], position, kind)
+      not harms(base, grid.chargers + [Draw { cable, watts: spare.watts }], position, kind)
     }
   } by {
+    prove not harms(base, grid.chargers, position, kind)
     flow.one_more_draw(base.cables, grid.chargers, Draw { cable, watts: spare.watts }, position)
-    fork = flow.fork(base.cables, cable, position)
-    unfold grid.has_room(base, fork, spare.watts)
+    room_keeps_limit(grid, base, descent, cable, position, kind)
+  }
+
+  prove every position in 0..base.cables.size {
+    every kind: Kind {
+      if bears_on(base, cable, position, kind) and breaks(base, [], position, kind) {
+        descent.room.watts < 0
+      }
+    }
+  } by {
+    room_keeps_limit(grid, base, descent, cable, position, kind)
   }
 }
 

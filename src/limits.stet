@@ -1,9 +1,9 @@
 // What it means for limits to hold with some chargers on, and for a spare capacity to be exact.
 // These are only for claims, and share nothing with the planner.
-import ./flow { Draw, drop, households_in, load }
+import ./flow { Draw, amount, drop, households_in, load, shared_resistance }
 import ./grid { Baseline, Kind, Spare }
 import ./peaks { Measure, Row }
-import ./tour { is_tour }
+import ./tour { is_beneath, is_tour }
 
 // Says whether the chargers, on top of the households' peaks, break a limit.
 pub spec fn breaks(base: Baseline, chargers: [Draw], position: Int, kind: Kind) -> Bool {
@@ -22,21 +22,56 @@ pub spec fn all_hold(base: Baseline, chargers: [Draw]) -> Bool {
   }
 }
 
-// That many watts fit beside `chargers`, and one more breaks the limit that's named. If the
-// households break a limit by themselves, there's nothing to spare, and such a limit is named.
-pub spec fn is_exact(spare: Spare, base: Baseline, chargers: [Draw], cable: Int) -> Bool {
-  if not all_hold(base, []) {
-    return spare.watts == 0 and breaks(base, [], spare.limit.cable, spare.limit.kind)
+// Says whether the chargers break a limit that held, or add to one that the households break.
+pub spec fn harms(base: Baseline, chargers: [Draw], position: Int, kind: Kind) -> Bool {
+  if not breaks(base, [], position, kind) { return breaks(base, chargers, position, kind) }
+
+  match kind {
+    :load => load(base.cables, chargers, position) != 0
+    :export => false
+    :voltage => drop(base.cables, chargers, position) != 0
   }
+}
+
+pub spec fn are_harmless(base: Baseline, chargers: [Draw]) -> Bool {
+  every position in 0..base.cables.size {
+    every kind: Kind { not harms(base, chargers, position, kind) }
+  }
+}
+
+// Says whether a site on `cable` bears on a limit of the cable at `position`.
+pub spec fn bears_on(base: Baseline, cable: Int, position: Int, kind: Kind) -> Bool {
+  match kind {
+    :load => is_beneath(base.cables, cable, position)
+    :export => false
+    :voltage => shared_resistance(base.cables, cable, position) > 0
+  }
+}
+
+pub spec fn bears_on_broken(base: Baseline, cable: Int) -> Bool {
+  any position in 0..base.cables.size {
+    any kind: Kind {
+      bears_on(base, cable, position, kind) and breaks(base, [], position, kind)
+    }
+  }
+}
+
+// The households break a limit, and it isn't being planned around.
+pub spec fn is_blocked(base: Baseline) -> Bool { not base.plan_around and not all_hold(base, []) }
+
+// That many watts fit beside `chargers`, and one more breaks or worsens the limit that's named. If
+// a limit that the households break stops the site, there's nothing to spare, and such a limit is
+// named.
+pub spec fn is_exact(spare: Spare, base: Baseline, chargers: [Draw], cable: Int) -> Bool {
+  limit = spare.limit
+  is_stopped = spare.watts == 0 and breaks(base, [], limit.cable, limit.kind)
+  if is_blocked(base) { return is_stopped }
 
   spare.watts >= 0
-    and all_hold(base, chargers + [Draw { cable, watts: spare.watts }])
-    and breaks(
-      base,
-      chargers + [Draw { cable, watts: spare.watts + 1 }],
-      spare.limit.cable,
-      spare.limit.kind,
-    )
+    and are_harmless(base, chargers + [Draw { cable, watts: spare.watts }])
+    and harms(base, chargers + [Draw { cable, watts: spare.watts + 1 }], limit.cable, limit.kind)
+    and bears_on(base, cable, limit.cable, limit.kind)
+    and (is_stopped or not bears_on_broken(base, cable))
 }
 
 // Says whether a limit is broken in one quarter hour, with no thought of peaks. Export is with the
@@ -125,24 +160,72 @@ spec fn measure_of(kind: Kind) -> Measure {
   }
 }
 
-// So a charger fits just if it's within the spare capacity.
-pub proof fn fits_within_spare(spare: Spare, base: Baseline, chargers: [Draw], charger: Draw) {
-  require is_tour(base.cables), all_hold(base, []), is_exact(spare, base, chargers, charger.cable)
-  claim all_hold(base, chargers + [charger]) == (charger.watts <= spare.watts)
+// With the chargers on, a load, an export or a drop is within its limit, or no greater than it is
+// with them off.
+spec fn is_no_worse_in(
+  row: Row,
+  homes: [u32],
+  base: Baseline,
+  chargers: [Draw],
+  position: Int,
+  measure: Measure,
+) -> Bool {
+  cable = base.cables.get(position) else return false
+  households = households_in(row, homes)
+  allowed = if measure is :drop { base.allowed_drop } else { Int(cable.limit) }
+  amount(measure, base.cables, households + chargers, position)
+    <= max(allowed, amount(measure, base.cables, households, position))
+}
 
-  if charger.watts <= spare.watts {
-    prove every position in 0..base.cables.size {
-      every kind: Kind { not breaks(base, chargers + [charger], position, kind) }
-    } by {
-      more_still_breaks(base, chargers, charger, spare.watts, position, kind)
+pub spec fn harm_no_row(rows: [Row], homes: [u32], base: Baseline, chargers: [Draw]) -> Bool {
+  every row in rows {
+    every position in 0..base.cables.size {
+      every measure: Measure {
+        is_no_worse_in(row, homes, base, chargers, position, measure)
+      }
     }
-  } else {
-    least = Draw { ..charger, watts: spare.watts + 1 }
-    more_still_breaks(base, chargers, least, charger.watts, spare.limit.cable, spare.limit.kind)
   }
 }
 
-proof fn more_still_breaks(
+// What's harmless at the peaks is harmless in every quarter hour.
+pub proof fn harmless_in_every_row(rows: [Row], homes: [u32], base: Baseline, chargers: [Draw]) {
+  require flow.are_peaks(base.peaks, base.cables, homes, rows), are_harmless(base, chargers)
+  require every charger in chargers { charger.watts >= 0 }
+  claim harm_no_row(rows, homes, base, chargers)
+
+  prove every row in rows {
+    every position in 0..base.cables.size {
+      every measure: Measure {
+        is_no_worse_in(row, homes, base, chargers, position, measure)
+      }
+    }
+  } by {
+    flow.draws_add_up(base.cables, households_in(row, homes), chargers, position)
+    prove load(base.cables, chargers, position) >= 0
+    prove not harms(base, chargers, position, :load)
+      and not harms(base, chargers, position, :voltage)
+  }
+}
+
+// A charger fits just if it's within the spare capacity.
+pub proof fn fits_within_spare(spare: Spare, base: Baseline, chargers: [Draw], charger: Draw) {
+  require is_tour(base.cables), not is_blocked(base), are_harmless(base, chargers)
+  require charger.watts >= 0, is_exact(spare, base, chargers, charger.cable)
+  claim are_harmless(base, chargers + [charger]) == (charger.watts <= spare.watts)
+
+  if charger.watts <= spare.watts {
+    prove every position in 0..base.cables.size {
+      every kind: Kind { not harms(base, chargers + [charger], position, kind) }
+    } by {
+      more_still_harms(base, chargers, charger, spare.watts, position, kind)
+    }
+  } else {
+    least = Draw { ..charger, watts: spare.watts + 1 }
+    more_still_harms(base, chargers, least, charger.watts, spare.limit.cable, spare.limit.kind)
+  }
+}
+
+proof fn more_still_harms(
   base: Baseline,
   chargers: [Draw],
   charger: Draw,
@@ -150,9 +233,10 @@ proof fn more_still_breaks(
   position: Int,
   kind: Kind,
 ) {
-  require is_tour(base.cables), charger.watts <= watts
-  claim if breaks(base, chargers + [charger], position, kind) {
-    breaks(base, chargers + [Draw { ..charger, watts }], position, kind)
+  require is_tour(base.cables), 0 <= charger.watts <= watts
+  require not harms(base, chargers, position, kind)
+  claim if harms(base, chargers + [charger], position, kind) {
+    harms(base, chargers + [Draw { ..charger, watts }], position, kind)
   }
 
   flow.one_more_draw(base.cables, chargers, charger, position)

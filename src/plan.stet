@@ -2,7 +2,7 @@
 import ./audit
 import ./flow { Draw }
 import ./grid { Baseline, Grid, Spare }
-import ./limits { all_hold, is_exact }
+import ./limits { all_hold, are_harmless, is_blocked, is_exact }
 import ./network { Watts }
 import ./peaks { Row }
 
@@ -21,10 +21,16 @@ pub spec fn accepted(decisions: [Decision]) -> [Draw] {
 }
 
 // Its spare capacity is exact, and it's accepted just if every limit holds, both with no chargers
-// and with this one beside `earlier`.
+// and with this one beside `earlier`. When planning around, it's just if they break or worsen none.
 spec fn Decision.is_right(self, base: Baseline, earlier: [Draw]) -> Bool {
-  is_exact(@spare, base, earlier, @site.cable)
-    and @is_accepted == (all_hold(base, []) and all_hold(base, earlier + [@site.charger()]))
+  both = earlier + [@site.charger()]
+  fits = if base.plan_around {
+    are_harmless(base, both)
+  } else {
+    all_hold(base, []) and all_hold(base, both)
+  }
+
+  is_exact(@spare, base, earlier, @site.cable) and @is_accepted == fits
 }
 
 // Returns the decisions in the order they were made, and connects the accepted sites to `grid`.
@@ -55,16 +61,24 @@ pub fn decide(base: Baseline, sites: [Site], edit grid: Grid) -> List<Decision> 
   claim every turn, decision in result { decision.is_right(base, accepted(result[..turn])) }
   claim grid.is_for(base) and grid.chargers == accepted(result)
 
-  // If these are the peaks of some year, then what's accepted overloads no cable and
-  // takes no voltage too low, in any of its quarter hours.
+  // If these are the peaks of some year, then what's accepted breaks no limit that held, and makes
+  // no broken one worse, in any of its quarter hours.
+  claim every year: Year {
+    if flow.are_peaks(base.peaks, base.cables, year.homes, year.rows) {
+      limits.harm_no_row(year.rows, year.homes, base, accepted(result))
+    }
+  }
+
+  // Unless it's planning around, an acceptance means that every limit holds in all of them.
   claim every year: Year {
     if flow.are_peaks(base.peaks, base.cables, year.homes, year.rows)
+        and not base.plan_around
         and result.any(decision => decision.is_accepted) {
       limits.hold_in_every_row(year.rows, year.homes, base, accepted(result))
     }
   }
 
-  // Nothing is accepted unless every limit holds with all that was accepted.
+  // Nothing is accepted unless all that was accepted passes the audit.
   claim if result.any(decision => decision.is_accepted) {
     every position in 0..base.cables.size { audit.is_within_limits(base, result, position) }
   }
@@ -83,7 +97,7 @@ pub fn decide(base: Baseline, sites: [Site], edit grid: Grid) -> List<Decision> 
     invariant grid.is_for(base) and grid.chargers == accepted(decisions)
 
     spare = grid.spare_at(base, site.cable)
-    proof if all_hold(base, []) {
+    proof if not is_blocked(base) {
       limits.fits_within_spare(spare, base, grid.chargers, site.charger())
     }
 
@@ -98,6 +112,14 @@ pub fn decide(base: Baseline, sites: [Site], edit grid: Grid) -> List<Decision> 
     }
   } by {
     limits.peaks_stand_for_every_row(year.rows, year.homes, base, accepted(decisions))
+  }
+
+  prove every year: Year {
+    if flow.are_peaks(base.peaks, base.cables, year.homes, year.rows) {
+      limits.harm_no_row(year.rows, year.homes, base, accepted(decisions))
+    }
+  } by {
+    limits.harmless_in_every_row(year.rows, year.homes, base, accepted(decisions))
   }
 
   if decisions.any(decision => decision.is_accepted) and not audit.limits_hold(base, decisions) {

@@ -77,14 +77,6 @@ pub proof fn parent_comes_first(cables: [Cable], position: Int) {
   beneath_is_transitive(cables, last, position, parent)
 }
 
-pub proof fn path_is_positive(cables: [Cable], position: Int) {
-  require is_tour(cables)
-  decreases max(position + 1, 0)
-  claim path_resistance(cables, position) >= 0
-
-  if 0 <= position < cables.size { path_is_positive(cables, parent_of(cables, position)) }
-}
-
 pub proof fn beneath_is_transitive(cables: [Cable], position: Int, middle: Int, top: Int) {
   decreases max(position + 1, 0)
   claim if is_beneath(cables, position, middle) and is_beneath(cables, middle, top) {
