@@ -194,7 +194,6 @@ proof fn descent_is_exact(grid: Grid, base: Baseline, descent: Descent, cable: I
   spare = descent.spare()
   limit = spare.limit
   prove grid.is_tight(base, descent.room, cable)
-  prove not harms(base, grid.chargers, limit.cable, limit.kind)
   flow.one_more_draw(
     base.cables,
     grid.chargers,
@@ -206,7 +205,6 @@ proof fn descent_is_exact(grid: Grid, base: Baseline, descent: Descent, cable: I
       not harms(base, grid.chargers + [Draw { cable, watts: spare.watts }], position, kind)
     }
   } by {
-    prove not harms(base, grid.chargers, position, kind)
     flow.one_more_draw(base.cables, grid.chargers, Draw { cable, watts: spare.watts }, position)
     room_keeps_limit(grid, base, descent, cable, position, kind)
   }

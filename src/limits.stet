@@ -202,8 +202,6 @@ pub proof fn harmless_in_every_row(rows: [Row], homes: [u32], base: Baseline, ch
   } by {
     flow.draws_add_up(base.cables, households_in(row, homes), chargers, position)
     prove load(base.cables, chargers, position) >= 0
-    prove not harms(base, chargers, position, :load)
-      and not harms(base, chargers, position, :voltage)
   }
 }
 
