@@ -98,32 +98,39 @@ src/limits.stet. The proofs are about a run that gives an answer: none says that
   for any number of households, blocks and threads, however the rows are shared out. This starts
   from the parsed rows. A thread sums one for every quarter hour that it counts (`read_share`).
 - **The spare capacity** (`Grid.spare_at` and `Grid.spare_everywhere`). That many watts fit, and one
-  more breaks the limit that's named. If the households break a limit by themselves, there's nothing
-  to spare, and a limit that they break is named. The list of such limits leaves none out.
+  more breaks or worsens the limit that's named, which the site bears on. If the households break a
+  limit by themselves, there's nothing to spare anywhere, and a limit that they break is named
+  instead. With `--plan-around`, that goes only for a site that bears on a broken limit, and the one
+  that's named is such a limit. The list of broken limits leaves none out.
 - **The decisions** (`plan.decide`). Every site is decided once, in priority order, and ties keep
-  their order. A site is accepted just if the households break no limit, and every limit still holds
-  with it and all the earlier accepted sites on.
-- **No harm** (`plan.decide`). The accepted chargers, all on together, overload no cable and take no
-  voltage too low in any quarter hour.
+  their order. A site is accepted just if it's within its spare capacity. By default, that's just if
+  the households break no limit, and every limit still holds with it and all the earlier accepted
+  sites on. With `--plan-around`, it's just if those sites together break no limit that held, and
+  worsen none.
+- **No harm** (`plan.decide`). The accepted chargers, all on together, never break a limit that held,
+  and never make a broken one worse, in any quarter hour.
 
 The last three take the peaks and the allowed drop as they're given.
 
 **Checked on every run:**
 - Before any acceptance is printed, a separate audit adds all the accepted chargers to the
-  households' peaks, and tests every cable's load and voltage. The audit is proved to answer
-  correctly for the tour and the peaks that it's given.
+  households' peaks, and tests every cable's load and voltage. With `--plan-around`, a limit may stay
+  broken if the chargers add nothing to it. The audit is proved to answer correctly for the tour and
+  the peaks that it's given.
 - The demand file didn't change while it was read, judging by its size and modification time.
 
 **Only tested,** mostly against a plain model that follows parents and sums every quarter hour:
 - reading the three files into names, numbers and rows, which includes both fast parsers, that good
-  input is accepted, and that damaged input is refused
+  input is accepted, and that damaged input is refused, as is a file that stops inside a line
 - cutting the demand file, so that each line reaches just one thread and each thread's sums come
   back
 - that a peak which comes more than once is given its first time
 - that the whole report is the same at any thread count. The peaks' values are proved to be, given
   the same rows, but a tie between times isn't.
 - turning `--volts` and `--max-drop` into the allowed drop, and a drop into volts
-- passing the network, the peaks and the sites to the planner, and writing the report
+- that `--plan-around` changes nothing in the output if the households break no limit
+- passing the network, the peaks, the sites and `--plan-around` to the planner, and writing the
+  report and its warnings
 
 Two scripts compare the built program with sums made in Python. test/year.py runs a whole year at
 six thread counts, and test/transformers.py has transformers of up to 70,000 homes.
