@@ -184,8 +184,9 @@ fn Grid.descend(self, base: Baseline, position: Size, above: Descent?) -> Descen
   // Every cable in the branch shares at least this cable's path. One that shares more is held to a
   // tighter bound further down.
   if cable.path_resistance > 0 {
+    // Rounding down keeps the room below zero when the drop is only just over its limit.
     drop_left = base.allowed_drop - (upstream_drop + branch.worst_drop)
-    watts = drop_left.floor_div(cable.path_resistance)  // The least excess has to stay below zero.
+    watts = drop_left.floor_div(cable.path_resistance)
     if watts < room.watts {
       room = Spare { watts, limit: Limit { cable: branch.worst_cable, kind: :voltage } }
     }
