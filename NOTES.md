@@ -6,23 +6,31 @@ None.
 ## What must always hold
 1. A cable's load is exactly the sum of the demand beneath it, in whole watts.
 2. The answer is the same at any thread count.
-3. The accepted chargers, all on together, never break a limit that held, and never make a broken
-   one worse, in any quarter hour.
+3. The accepted chargers, each on in its hours, never break a limit that held, and never make a
+   broken one worse, in any quarter hour.
 4. Sites are decided in priority order, and a site is accepted just if it's within the spare capacity
    that the earlier ones left.
-5. The spare capacity is exact: that many watts fit, and one more breaks or worsens the limit that's
-   named. But without `--plan-around`, a limit that the households break leaves none anywhere.
+5. The spare capacity is exact: that many watts fit throughout the site's hours, and one more breaks
+   or worsens the limit that's named, at `limit_time`. But without `--plan-around`, a limit that the
+   households break at any hour leaves none anywhere.
 6. Damaged input, such as a missing quarter hour or a loop of cables, gives an error and no report.
    So does a file that's cut anywhere inside a line. A cut exactly between rows can't be seen.
 
 ## Other rules
-- A charger draws its full rating in every quarter hour.
+- A charger draws its full rating in every quarter hour of its hours, and nothing outside them.
+- `00:00-24:00` counts as giving hours, so the demand has to cover it. An empty cell doesn't, and
+  nor does `--hours ""`, which means all day too. A range may end at `00:00` as well as at `24:00`.
+- A written time is on a quarter hour only if its seconds and any fraction are all zeros, so a leap
+  second isn't. Its offset may be anything.
+- If the demand misses the hours of several sites, the first in the file is named, before `--hours`.
+- With `--hours`, a broken limit that refuses every site keeps the time of its peak over all hours.
 - There's one nominal voltage and one allowed drop for the whole network. Voltage rise isn't limited.
 - Sums are parallel across quarter hours. One quarter hour's sum isn't split between threads.
 - The demand has to be a regular file, not a pipe, and mustn't change while it's read.
 - Blank lines after a header are skipped. A spreadsheet's blank row, `,,,`, is skipped in the cables
   and sites, but is a mistake in the demand.
-- Extra columns in the cables and sites are ignored, but no two columns there may share a name.
+- Extra columns in the cables and sites are ignored, but no two columns there may share a name. So a
+  misspelled `hours` column leaves every site on all day.
 - The demand's header is one line, so a cable whose name has a line break can't have households.
 - Names are matched exactly, including case and spaces. No two cables or two sites share one.
 - A load or a drop that's exactly at its limit is allowed.
