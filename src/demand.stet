@@ -1,9 +1,11 @@
-// Reads the demand file on several threads, and keeps only each cable's peaks.
+// Reads the demand file on several threads, and keeps only each cable's peaks in each period.
 import cores
 import io
+import parallel
 import ./flow
+import ./hours { Division, Slots }
 import ./network { Network }
-import ./peaks { Peaks, Quarter, Row }
+import ./peaks { Peaks, Period, Quarter, Row }
 import ./rows
 import ./stretch { Builder, Stretch, quarter_hour, quarter_of }
 import ./layout { Layout }
@@ -13,8 +15,12 @@ import ./short_cells
 import ./tables { BadInput }
 import ./window { Window }
 
-// `peaks` is in the tour's order, and counts quarter hours from `start`.
-pub data Demand { start: Moment, quarters: Size, peaks: List<Peaks> }
+pub data Demand {
+  start: Moment,
+  quarters: Size,
+  slots: Slots,           // The times of day that its rows have.
+  periods: List<Period>,  // Just those that have rows. They count quarter hours from `start`.
+}
 
 pub fn Demand.time_of(self, quarter: Quarter) -> Moment { @start + quarter_hour * quarter }
 
@@ -30,13 +36,13 @@ fn Dealer.next(edit self) -> Size { replace(edit @dealt, @dealt + 1) }
 
 locked port Parts = Dealer { next }
 
-// What one thread found. Each of its stretches comes with its part's number.
-data Share { stretches: List<(Size, Stretch)>, tally: Tally }
+// What one thread found. Each stretch comes with its part's number, and each period has a tally.
+data Share { stretches: List<(Size, Stretch)>, tallies: List<Tally> }
 
 // The demand is a pipe, a folder or the like.
 pub data NotRegularFile {}
 
-pub fn read_file(path: Path, network: Network, cutting: Cutting) -> Demand {
+pub fn read_file(path: Path, network: Network, division: Division, cutting: Cutting) -> Demand {
   // There's no answer from a file that changed while it was read.
   claim if succeeds { io.File.fail_if_changed returned _ }
 
@@ -45,7 +51,7 @@ pub fn read_file(path: Path, network: Network, cutting: Cutting) -> Demand {
 
   file.fail_if_changed(() => {
     fail_if_cut_short(file)
-    read_lines(file, network, cutting)
+    read_lines(file, network, division, cutting)
   })
 }
 
@@ -70,11 +76,14 @@ fn read_header(file: io.File, network: Network) -> (List<u32>, Int) {
   (homes, reader.position())
 }
 
-fn read_lines(file: io.File, network: Network, cutting: Cutting) -> Demand {
+fn read_lines(file: io.File, network: Network, division: Division, cutting: Cutting) -> Demand {
   // The answer is what `join` makes of a share from each thread, for this network.
   claim if succeeds {
-    any join(layout, shares) returned joined {
-      joined == result and layout.cables == network.cables and shares.size == cutting.threads
+    any join(layout, divided, shares) returned joined {
+      joined == result
+        and divided == division
+        and layout.cables == network.cables
+        and shares.size == cutting.threads
     }
   }
 
@@ -83,7 +92,8 @@ fn read_lines(file: io.File, network: Network, cutting: Cutting) -> Demand {
   size = file.size()
   with Parts = Dealer {} {
     threads = List.filled_by(cutting.threads, thread => thread)
-    join(layout, cores.map(threads, _ => read_share(file, body_start, size, layout, cutting)))
+    found = cores.map(threads, _ => read_share(file, body_start, size, layout, division, cutting))
+    join(layout, division, found)
   }
 }
 
@@ -92,44 +102,67 @@ spec fn quarters_in(stretches: [(Size, Stretch)]) -> Int {
 }
 
 // Reads parts of `from..to`, until none is left.
-fn read_share(file: io.File, from: Int, to: Int, layout: Layout, cutting: Cutting) -> Share {
-  claim if succeeds { result.tally.is_exact_for(layout) }
+fn read_share(
+  file: io.File,
+  from: Int,
+  to: Int,
+  layout: Layout,
+  division: Division,
+  cutting: Cutting,
+) -> Share {
+  claim if succeeds {
+    every tally in result.tallies { tally.is_exact_for(layout) }
+  }
 
   // A row is summed for each quarter hour that's counted. Any others pad the last block.
-  claim if succeeds { result.tally.rows.size >= quarters_in(result.stretches) }
+  claim if succeeds {
+    result.tallies.sum(tally => tally.rows.size) >= quarters_in(result.stretches)
+  }
 
   part_bytes = max(to - from, 1).ceil_div(cutting.parts)
-  var builder = Builder.new(layout), window = Window.new(cutting.buffer_bytes)
+  var builder = Builder.new(layout, division), window = Window.new(cutting.buffer_bytes)
   var stretches = List<(Size, Stretch)>()
   loop {
-    invariant builder.rows().size == quarters_in(stretches) and builder.quarters() == 0
+    invariant builder.row_count() == quarters_in(stretches) and builder.quarters() == 0
 
     part = Parts.next()
     start = from + part * part_bytes
-    if start >= to { return Share { stretches, tally: builder.finish(layout) } }
+    if start >= to { return Share { stretches, tallies: builder.finish(layout) } }
 
     read_part(file, start, min(start + part_bytes, to), layout, edit window, edit builder)
     stretches.push((part, builder.end_stretch()))
   }
 }
 
-// The rows that all the threads summed, with their quarter hours counted from `first`.
-spec fn rows_from(shares: [Share], first: Int) -> [Row] {
-  sweep.rows_of(shares.map(share => share.tally))
-    .map(row => Row { ..row, quarter: row.quarter - first })
+// The rows that the tallies summed, with their quarter hours counted from `first`.
+spec fn rows_from(tallies: [Tally], first: Int) -> [Row] {
+  sweep.rows_of(tallies).map(row => Row { ..row, quarter: row.quarter - first })
 }
 
-fn join(layout: Layout, take shares: List<Share>) -> Demand {
-  proved require every share in shares { share.tally.is_exact_for(layout) }
+fn join(layout: Layout, division: Division, take shares: List<Share>) -> Demand {
+  require every share in shares { share.tallies.size == division.firsts.size }
+  proved require every share in shares {
+    every tally in share.tallies { tally.is_exact_for(layout) }
+  }
 
-  // The peaks are those of every thread's rows together, however the rows were shared out.
-  claim if succeeds and shares.any(share => share.tally.rows.size > 0) {
-    flow.are_peaks(
-      result.peaks,
-      layout.cables,
-      layout.homes,
-      rows_from(shares, quarter_of(result.start)),
-    )
+  // A period's peaks are those of every thread's rows for it, however the rows were shared out.
+  claim if succeeds {
+    every index, slot in division.firsts {
+      summed = rows_from(shares.map(share => share.tallies[index]), quarter_of(result.start))
+      summed.is_empty() or any period in result.periods {
+        period.slot == slot and flow.are_peaks(period.peaks, layout.cables, layout.homes, summed)
+      }
+    }
+  }
+
+  // There are no others.
+  claim if succeeds {
+    every period in result.periods {
+      any index, slot in division.firsts {
+        summed = rows_from(shares.map(share => share.tallies[index]), quarter_of(result.start))
+        period.slot == slot and flow.are_peaks(period.peaks, layout.cables, layout.homes, summed)
+      }
+    }
   }
 
   var whole = Stretch { lines: 1 }
@@ -142,17 +175,45 @@ fn join(layout: Layout, take shares: List<Share>) -> Demand {
   }
 
   opening = whole.opening else fail BadInput { message: "there are no quarter hours" }
-  var tallies = List<Tally>()
-  for done, share in take shares {
-    invariant tallies == (old shares)[..done].map(each => each.tally)
+  first = quarter_of(opening.time)
+  tallies = by_period(shares, division.firsts.size)
+  joined = parallel.map(tallies, each => join_period(layout, each, first))
+  var periods = List<Period>()
+  for index, found in take joined {
+    if take found is some(peaks) { periods.push(Period { slot: division.firsts[index], peaks }) }
+  }
 
-    tallies.push(take share.tally)
+  Demand { start: opening.time, quarters: whole.quarters, slots: whole.slots, periods }
+}
+
+// Returns every thread's tally for each period.
+fn by_period(take shares: List<Share>, periods: Size) -> List<List<Tally>> {
+  proved require every share in shares { share.tallies.size == periods }
+  claim result.size == periods
+  claim every period, tallies in result { tallies == shares.map(share => share.tallies[period]) }
+
+  var grouped = List.filled(periods, List<Tally>())
+  for share in take shares {
+    for period, tally in take share.tallies { grouped[period].push(tally) }
+  }
+
+  grouped
+}
+
+// Returns none if the period has no rows.
+fn join_period(layout: Layout, tallies: [Tally], first: Quarter) -> List<Peaks>? {
+  proved require every tally in tallies { tally.is_exact_for(layout) }
+  claim if result is some(found) {
+    flow.are_peaks(found, layout.cables, layout.homes, rows_from(tallies, first))
+  } else {
+    rows_from(tallies, first).is_empty()
   }
 
   var peaks = sweep.peaks_of(layout, tallies)
-  first = quarter_of(opening.time)
+  if not peaks.all(each => each.are_set()) { return none }
+
   for edit each in peaks { each.count_from(first) }
-  Demand { start: opening.time, quarters: whole.quarters, peaks }
+  peaks
 }
 
 // Adds each line that starts at an offset in `from..to`, up to the first mistake.

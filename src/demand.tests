@@ -1,13 +1,16 @@
 import random
 import system { FakeDisk }
-import ./model
+import ./hours { Hours, slots_per_day }
+import ./model { Town }
 
 with Fs, Disk, FileInfo, FileControl = FakeDisk.new()
 
 type Outcome = accepted(Demand) | refused(Text)
 
-fn outcome(network: Network, cutting: Cutting) -> Outcome {
-  :accepted(read_file("demand", network, cutting) catch BadInput(e) { return :refused(e.message) })
+fn outcome(network: Network, cutting: Cutting, all: [Hours] = []) -> Outcome {
+  :accepted(read_file("demand", network, Division.new(all), cutting) catch BadInput(e) {
+    return :refused(e.message)
+  })
 }
 
 // Small enough that cuts and reads end inside lines, and between a CR and its LF.
@@ -19,6 +22,20 @@ fn random_cutting(edit rng: random.Rng) -> Cutting {
   }
 }
 
+// Sweeps each period's rows by themselves.
+fn expected_demand(town: Town, division: Division = Division.new([])) -> Demand {
+  var slots = [false; slots_per_day], periods = List<Period>()
+  for quarter in town.quarters() { slots[town.slot(quarter)] = true }
+  for period, slot in division.firsts {
+    own = town.quarters().filter(quarter => division.period_of(town.slot(quarter)) == period)
+    if not own.is_empty() {
+      periods.push(Period { slot, peaks: town.peaks_in(town.network(), own) })
+    }
+  }
+
+  Demand { start: Moment.epoch(), quarters: town.demand.size, slots, periods }
+}
+
 test "however the file is cut, the peaks are those of one sweep" (seed: u32) {
   var rng = random.new(seed)
   town = model.random_town(edit rng, 40)
@@ -27,8 +44,35 @@ test "however the file is cut, the peaks are those of one sweep" (seed: u32) {
   text = town.demand_csv().replace("\n", ending)
   io.save("demand", text)
 
-  expect read_file("demand", network, random_cutting(edit rng))
-    == Demand { start: Moment.epoch(), quarters: town.demand.size, peaks: town.peaks(network) }
+  expect read_file("demand", network, Division.new([]), random_cutting(edit rng))
+    == expected_demand(town)
+}
+
+test "however the file is cut, each period has the peaks of its own rows" (seed: u32) {
+  var rng = random.new(seed)
+  town = model.random_town(edit rng, 120).with_random_clock(edit rng)
+  division =
+    Division.new([town.random_hours(edit rng).parsed(), town.random_hours(edit rng).parsed()])
+  io.save("demand", town.demand_csv())
+  expect read_file("demand", town.network(), division, random_cutting(edit rng))
+    == expected_demand(town, division)
+}
+
+test "with hours, the first time that's off the quarter is found wherever the cuts fall" {
+  town = Town {
+    lines: [model.Line { parent: none, limit: 1, resistance: 1 }],
+    homes: [0],
+    demand: List.filled(8, [1]),
+  }
+
+  // With the first ending, a row is still 15 minutes after the one before it.
+  (first, ending) = (each(1..9), each(".0000001Z", ".500Z"))
+  var lines = town.demand_csv().lines().map(line => "{line}\n")
+  for edit line in lines[first..] { line = line.replace(".000Z", ending) }
+  io.save("demand", lines.join(""))
+  night = Hours.parse("00:00-01:00") else panic("they're well formed")
+  expect outcome(town.network(), Cutting { parts: each(1, 3, 200), threads: 2 }, [night])
+    == :refused("hours are given, so the time must be on a quarter hour, on line {first + 1}")
 }
 
 test "a file that stops inside a line is refused, however it's shared out" (seed: u32) {
@@ -101,11 +145,14 @@ test "threads that race for parts give tied peaks their first quarter hour" {
   network = town.network()
   io.save("demand", town.demand_csv())
   simulate(() => {
-    found = read_file("demand", network, Cutting { parts: 7, threads: 3 }) catch io.Error(_) {
+    found = read_file("demand", network, Division.new([]), Cutting {
+      parts: 7,
+      threads: 3,
+    }) catch io.Error(_) {
       return
     }
 
-    expect found.peaks == town.peaks(network)
+    expect found == expected_demand(town)
   })
 }
 
@@ -114,17 +161,31 @@ test "a failing disk gives an error, and never the peaks of part of the file" {
   town = model.random_town(edit rng, 20)
   network = town.network()
   io.save("demand", town.demand_csv())
-  expected = Demand {
-    start: Moment.epoch(),
-    quarters: town.demand.size,
-    peaks: town.peaks(network),
-  }
-
+  expected = expected_demand(town)
   simulate(() => {
-    found = read_file("demand", network, Cutting { parts: 3, buffer_bytes: 64 }) catch io.Error(_) {
+    found = read_file("demand", network, Division.new([]), Cutting {
+      parts: 3,
+      buffer_bytes: 64,
+    }) catch io.Error(_) {
       return
     }
 
     expect found == expected
+  })
+}
+
+test "threads that race for parts give each period's tied peaks their first quarter hour" {
+  town = Town {
+    lines: [model.Line { parent: none, limit: 1, resistance: 1 }],
+    homes: [0],
+    demand: List.filled(200, [1]),
+  }
+
+  division = Division.new([model.Tariff { ranges: [(90, 20)] }.parsed()])
+  io.save("demand", town.demand_csv())
+  cutting = Cutting { parts: 7, threads: 3 }
+  simulate(() => {
+    found = read_file("demand", town.network(), division, cutting) catch io.Error(_) { return }
+    expect found.periods.map(period => period.peaks[0].load.quarter) == [0, 20]
   })
 }

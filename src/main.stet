@@ -5,6 +5,7 @@ import io
 import system
 import ./demand { Cutting, NotRegularFile }
 import ./grid { Baseline, Grid }
+import ./hours { Division }
 import ./plan
 import ./report
 import ./supply { Percent, Supply, Volts }
@@ -58,12 +59,12 @@ fn run(options: Options) {
   // Having many parts for each thread lets them all finish together.
   if options.threads is some(threads) { cores.at_most(threads) }
   cutting = Cutting { parts: 64 * cores.count(), threads: cores.count() }
-  year = reading(options.demand, path => demand.read_file(path, network, cutting))
+  year = reading(options.demand, path => demand.read_file(path, network, Division.new([]), cutting))
 
   supply = Supply { volts: options.volts, max_drop: options.max_drop }
   base = Baseline {
     cables: network.cables,
-    peaks: year.peaks,
+    peaks: year.periods[0].peaks,
     allowed_drop: supply.allowed_drop(),
     plan_around: options.plan_around,
   }

@@ -1,6 +1,7 @@
 // A slow, plain model of the spec, and random towns to try it on. It knows nothing of the tour:
 // cables are numbered as they're listed, and it finds what's beneath one by following parents.
 import random
+import ./hours { Hours }
 import ./network { Listing, Listings, Microohms, Network, Watts }
 import ./peaks { Peaks }
 import ./layout { Layout }
@@ -9,7 +10,16 @@ import ./sweep { Sweep, peaks_of }
 pub data Line { parent: Int?, limit: Watts, resistance: Microohms }
 
 // `homes` has each household's cable, and `demand` has a row of their watts for each quarter hour.
-pub data Town { lines: List<Line>, homes: List<Int>, demand: List<List<i32>> }
+// `offsets` says how many quarter hours each row's clock is ahead of UTC, or is empty if none is.
+pub data Town {
+  lines: List<Line>,
+  homes: List<Int>,
+  demand: List<List<i32>>,
+  offsets: List<Int> = [],
+}
+
+// A site's hours, as each range's start and end in quarter hours from midnight. None is all day.
+pub data Tariff { ranges: List<(Int, Int)> = [] }
 
 // Values come from a few round numbers, so that ties and exact fits are common.
 pub fn random_town(edit rng: random.Rng, max_quarters: Int) -> Town {
@@ -47,6 +57,44 @@ pub fn crowded_town(edit rng: random.Rng) -> Town {
 
   town
 }
+
+// Its clock starts near midnight, and now and then goes back or forward an hour.
+pub fn Town.with_random_clock(self, edit rng: random.Rng) -> Town {
+  var offsets = List<Int>(), offset = rng.below(12) - 10
+  for _ in @demand {
+    if rng.below(12) == 0 {
+      offset += if offset < -4 { 4 } else { -4 }
+    }
+
+    offsets.push(offset)
+  }
+
+  Town { ..self, offsets }
+}
+
+// Returns hours that the demand covers.
+pub fn Town.random_hours(self, edit rng: random.Rng) -> Tariff {
+  covered = @quarters().map(quarter => @slot(quarter))
+  var ranges = List<(Int, Int)>()
+  for _ in 0..rng.below(4) {
+    start = covered[rng.below(covered.size)]
+    var last = start
+    for _ in 0..rng.below(min(covered.size, 60)) {
+      if covered.has((last + 1) % 96) { last = (last + 1) % 96 }
+    }
+
+    ranges.push((start, last + 1))
+  }
+
+  Tariff { ranges }
+}
+
+// A row's time of day, in quarter hours from midnight.
+pub fn Town.slot(self, quarter: Int) -> Int {
+  (quarter + (@offsets.get(quarter) else 0)).floor_mod(96)
+}
+
+pub fn Town.quarters(self) -> List<Int> { List.filled_by(@demand.size, quarter => quarter) }
 
 pub fn Town.is_beneath(self, cable: Int, top: Int) -> Bool {
   cable == top or (@lines[cable].parent is some(parent) and @is_beneath(parent, top))
@@ -167,11 +215,13 @@ pub fn position(network: Network, cable: Int) -> Size {
 }
 
 // Returns each cable's peaks, by the real sweep.
-pub fn Town.peaks(self, network: Network) -> List<Peaks> {
+pub fn Town.peaks(self, network: Network) -> List<Peaks> { @peaks_in(network, @quarters()) }
+
+pub fn Town.peaks_in(self, network: Network, quarters: [Int]) -> List<Peaks> {
   homes = @homes.map(home => u32(position(network, home)))
   layout = Layout.new(network.cables, homes)
   var sweep = Sweep.new(layout)
-  for quarter, watts in @demand { sweep.add(layout, i32(quarter), watts) }
+  for quarter in quarters { sweep.add(layout, i32(quarter), @demand[quarter]) }
   peaks_of(layout, [sweep.finish(layout)])
 }
 
@@ -186,11 +236,27 @@ pub fn Town.cables_csv(self) -> Text {
   text
 }
 
+fn clock_text(quarters: Int) -> Text {
+  "{(quarters / 4).zero_pad(2)}:{(quarters % 4 * 15).zero_pad(2)}"
+}
+
+pub fn Tariff.written(self) -> Text {
+  @ranges.map(((start, end)) => "{clock_text(start)}-{clock_text(end)}").join(" ")
+}
+
+pub fn Tariff.parsed(self) -> Hours { Hours.parse(@written()) else panic("they're well formed") }
+
+fn Town.written_time(self, quarter: Int) -> Text {
+  offset = @offsets.get(quarter) else return "{Moment.epoch() + 15m * quarter}"
+  zone = "{if offset < 0 { "-" } else { "+" }}{clock_text(offset.abs())}"
+  "{Moment.epoch() + 15m * (quarter + offset)}".replace("Z", zone)
+}
+
 // The first quarter hour starts at the epoch.
 pub fn Town.demand_csv(self) -> Text {
   var text = "time,{@homes.map(home => "c{home}").join(",")}\n"
   for quarter, row in @demand {
-    text.add("{Moment.epoch() + 15m * quarter},{row.map(watts => "{watts}").join(",")}\n")
+    text.add("{@written_time(quarter)},{row.map(watts => "{watts}").join(",")}\n")
   }
 
   text

@@ -1,7 +1,8 @@
 // The worst that each cable meets over a run of quarter hours.
 //
-// A charger adds the same load and drop to every quarter hour, so these are all that planning
-// needs.
+// Within a period of the day, a charger adds the same load and drop to every quarter hour, so each
+// period's peaks are all that planning needs.
+import ./hours { Slot }
 
 // The number of a quarter hour. There are 350 million in the years that a time can have, 0 to 9999.
 pub type Quarter = i32
@@ -17,6 +18,12 @@ pub data Peaks {
   export: Peak = Peak {},  // In watts, flowing back toward the substation.
   drop: Peak = Peak {},    // At the far end, in watts times microohms.
 }
+
+// Each cable's peaks, in the tour's order, over the period of the day that `slot` stands for.
+pub data Period { slot: Slot, peaks: List<Peaks> }
+
+// Says whether any quarter hour has been noted.
+pub fn Peaks.are_set(self) -> Bool { @drop.value > Int.min_value() }
 
 pub spec type Measure = load | export | drop
 

@@ -44,7 +44,7 @@ pub fn cables<E>(
   own_columns: List<Text> = ["cable", "limit_w", "peak_w", "peak_time", "peak_drop_v", "chargers_w"]
   out.write_row(own_columns + spare_columns)
   for position, spare in grid.spare_everywhere(base) {
-    peaks = demand.peaks[position]
+    peaks = demand.periods[0].peaks[position]
     out.write_cell(network.name_at(position))
     out.write_cell("{network.cables[position].limit}")
     out.write_cell("{peaks.load.value}")
@@ -97,7 +97,7 @@ fn end_with_spare(network: Network, demand: Demand, spare: Spare, edit out: csv.
 
 // The first quarter hour in which the limit is at its tightest.
 fn limit_time(demand: Demand, limit: Limit) -> Text {
-  peaks = demand.peaks[limit.cable]
+  peaks = demand.periods[0].peaks[limit.cable]
   time_text(demand, match limit.kind {
     :load => peaks.load.quarter
     :export => peaks.export.quarter

@@ -2,10 +2,14 @@
 import csv
 import time
 import ./cells { Parser }
+import ./hours { Slot }
 import ./network { Network, max_watts }
 
 // A mistake in one line. The caller knows which line that is.
 pub data BadRow { message: Text }
+
+// When a row's quarter hour starts. `slot` and `is_on_quarter` go by the clock time that's written.
+pub data Start { time: Moment, slot: Slot, is_on_quarter: Bool }
 
 // Returns the position of the cable that feeds each household.
 pub fn parse_header(line: [u8], network: Network) -> List<u32> {
@@ -29,31 +33,46 @@ fn positions_of(header: [Str], network: Network) -> List<u32> {
 }
 
 // Fills `watts` with each household's demand, and returns when the quarter hour starts.
-pub fn parse_row(line: [u8], edit watts: [i32], edit parser: Parser) -> Moment {
+pub fn parse_row(line: [u8], edit watts: [i32], edit parser: Parser) -> Start {
   parse_row_quickly(line, edit watts, edit parser) else parse_row_plainly(line, edit watts)
 }
 
 // Reads the usual rows, and returns none for any other.
-fn parse_row_quickly(line: [u8], edit watts: [i32], edit parser: Parser) -> Moment? {
+fn parse_row_quickly(line: [u8], edit watts: [i32], edit parser: Parser) -> Start? {
   comma = try line.find(',')
   start = try parse_time(line[..comma])
   if parser.parse(line, comma + 1, edit watts) { start } else { none }
 }
 
 // Reads a row's first cell, with or without quotes.
-pub fn parse_time(cell: [u8]) -> Moment? {
-  opened = cell.strip_prefix("\"") else return time.parse(cell)
-  time.parse(try opened.strip_suffix("\""))
+pub fn parse_time(cell: [u8]) -> Start? {
+  opened = cell.strip_prefix("\"") else return parse_start(cell)
+  parse_start(try opened.strip_suffix("\""))
+}
+
+const zero_seconds = ascii_set(":0.")
+
+fn parse_start(text: [u8]) -> Start? {
+  moment = try time.parse(text)
+
+  // It's a valid time, so this is HH:MM:SS, then any fraction, and then an offset.
+  clock = text["2026-01-31T".size..]
+  (hour, minute) = (try clock[..2].parse_digits(10), try clock[3..5].parse_digits(10))
+  Start {
+    time: moment,
+    slot: Slot(hour * 4 + minute / 15),
+    is_on_quarter: minute % 15 == 0 and not clock[clock.skip(5, zero_seconds)].is_digit(),
+  }
 }
 
 // Reads any row that CSV allows, and says what's wrong with any other.
-fn parse_row_plainly(line: [u8], edit watts: [i32]) -> Moment {
+fn parse_row_plainly(line: [u8], edit watts: [i32]) -> Start {
   cells = cells_of(line)
   if cells.size != watts.size + 1 {
     fail BadRow { message: "expected {watts.size + 1} cells, but found {cells.size}" }
   }
 
-  start = time.parse(cells[0])
+  start = parse_start(cells[0])
     else fail BadRow { message: "the time must look like 2026-01-31T18:15:00Z" }
 
   for household, cell in cells[1..] {

@@ -43,7 +43,7 @@ test "a row is read quickly however its writer quotes it" (seed: u32) {
     numbers = written.map(watts => "{number_quote}{watts}{number_quote}").join(",")
     line = "{text_quote}{noon}{text_quote},{numbers}"
     var watts = List.filled(written.size, i32(0)), parser = Parser.new(written.size)
-    expect parse_row_quickly(line, edit watts, edit parser) == time.parse(noon)
+    expect parse_row_quickly(line, edit watts, edit parser)?.time == time.parse(noon)
     expect watts == written
   }
 }
@@ -63,4 +63,16 @@ test "other mistakes in a row" {
   expect error_of("\"{noon},1\"", 1) == "expected 2 cells, but found 1"
   expect watts_of("{noon}\",1", 1) fails BadRow { .. }
   expect error_of([255], 1) == "the text isn't UTF-8"
+}
+
+test "a row's time of day is the one that's written, whatever its offset" {
+  offset = each("Z", "z", "+01:00", "-0930", "+01", "+00:07", ".000Z")
+  expect parse_time("2026-06-01T23:45:00{offset}") is some(start)
+    and start.slot == 95
+    and start.is_on_quarter
+}
+
+test "a time is off the quarter hour by any amount, even a leap second" {
+  clock = each("10:07:00+00:07", "10:00:01Z", "10:00:10Z", "10:00:00.0000000000001Z", "23:59:60Z")
+  expect parse_time("2016-12-31T{clock}")?.is_on_quarter == false
 }

@@ -2,8 +2,9 @@
 import ./block { Long }
 import ./short_cells
 import ./cells { Parser }
+import ./hours { Division, Slots, slots_per_day }
 import ./peaks { Quarter, Row }
-import ./rows
+import ./rows { Start }
 import ./layout { Layout }
 import ./sweep { Sweep }
 import ./tally { Tally }
@@ -22,8 +23,9 @@ pub data Mistake { message: Text, line: Size }
 pub data Stretch {
   lines: Size = 0,
   quarters: Size = 0,
-  opening: Opening? = none,  // Its first quarter hour.
-  mistake: Mistake? = none,  // The first one, after which nothing more is read.
+  opening: Opening? = none,               // Its first quarter hour.
+  mistake: Mistake? = none,               // The first one, after which nothing more is read.
+  slots: Slots = [false; slots_per_day],  // The times of day that its rows have.
 }
 
 // Joins on the stretch that comes next in the file. The result is what one pass over both would
@@ -45,6 +47,7 @@ pub fn Stretch.append(edit self, take next: Stretch) {
   @mistake = next.mistake.map(mistake => Mistake { ..mistake, line: @lines + mistake.line })
   @lines += next.lines
   @quarters += next.quarters
+  for slot in 0..slots_per_day { @slots[slot] = @slots[slot] or next.slots[slot] }
 }
 
 const out_of_step = "the time isn't 15 minutes after the previous row's"
@@ -56,15 +59,17 @@ fn Stretch.is_due(self, time: Moment) -> Bool {
 }
 
 // Counts the latest line as a quarter hour.
-fn Stretch.add_quarter(edit self, time: Moment) {
-  if @opening is none { @opening = Opening { time, line: @lines } }
+fn Stretch.add_quarter(edit self, start: Start) {
+  if @opening is none { @opening = Opening { time: start.time, line: @lines } }
   @quarters += 1
+  @slots[start.slot] = true
 }
 
-// Reads stretches in the file's order, and adds all their rows to one sweep.
+// Reads stretches in the file's order, and adds each row to the sweep for its period of the day.
 pub type Builder {
   stretch: Stretch,
-  sweep: Sweep,
+  division: Division,
+  sweeps: List<Sweep>,
   longs: List<Long> = [],
 
   // These two are for `add_line`, and have no room until it's first called.
@@ -72,23 +77,37 @@ pub type Builder {
   watts: List<i32> = [],
 }
 
-pub spec fn Builder.is_exact_for(self, layout: Layout) -> Bool { @sweep.is_exact_for(layout) }
+pub spec fn Builder.is_exact_for(self, layout: Layout) -> Bool {
+  every each in @sweeps { each.is_exact_for(layout) }
+}
 
-pub spec fn Builder.rows(self) -> [Row] { @sweep.rows() }
+pub spec fn Builder.periods(self) -> Int { @sweeps.size }
+
+pub spec fn Builder.rows(self, period: Int) -> [Row] {
+  if @sweeps.get(period) is some(found) { found.rows() } else { [] }
+}
+
+pub spec fn Builder.row_count(self) -> Int { @sweeps.sum(each => each.rows().size) }
 
 // How many quarter hours it has counted in the stretch that it's reading.
 pub spec fn Builder.quarters(self) -> Size { @stretch.quarters }
 
 // It has added one row for each quarter hour that it has counted since `before`, and lost none.
 pub spec fn Builder.goes_on_from(self, before: Builder) -> Bool {
-  before.rows().is_prefix_of(@rows())
-    and @rows().size - before.rows().size == @quarters() - before.quarters()
+  @periods() == before.periods()
+    and (every period in 0..@periods() { before.rows(period).is_prefix_of(@rows(period)) })
+    and @row_count() - before.row_count() == @quarters() - before.quarters()
 }
 
-pub fn Builder.new(layout: Layout) -> Builder {
-  claim result.is_exact_for(layout) and result.rows() == [] and result.quarters() == 0
+pub fn Builder.new(layout: Layout, division: Division) -> Builder {
+  claim result.is_exact_for(layout) and result.row_count() == 0 and result.quarters() == 0
 
-  Builder { stretch: Stretch {}, sweep: Sweep.new(layout) }
+  Builder { stretch: Stretch {}, division, sweeps: division.firsts.map(_ => Sweep.new(layout)) }
+}
+
+// A row that's off the quarter hour could lie partly inside a site's hours.
+fn Builder.can_place(self, start: Start) -> Bool {
+  start.is_on_quarter or not @division.has_given_hours
 }
 
 // Takes the line that `text` starts with, and returns its size, ending included. That's only if
@@ -96,22 +115,24 @@ pub fn Builder.new(layout: Layout) -> Builder {
 pub fn Builder.add_short_row(edit self, layout: Layout, text: [u8]) -> Size? {
   proved require @is_exact_for(layout)
   claim @is_exact_for(layout) and @goes_on_from(old self)
-  claim @rows().size == old @rows().size + Int(result is not none)
+  claim @row_count() == old @row_count() + Int(result is not none)
 
   comma = try text.first_items(short_cells.window_bytes).find(',')
-  time = try rows.parse_time(text[..comma])
-  edit row = @sweep.next_row()
+  start = try rows.parse_time(text[..comma])
+  period = @division.period_of(start.slot)
+  edit row = @sweeps[period].next_row()
   run = try short_cells.parse(text, comma + 1, edit row, edit @longs)
   rest = text[run.end..]
   after = try (rest.strip_prefix("\n") else rest.strip_prefix("\r\n"))
   is_faultless = run.cells == layout.homes.size
     and sweep.is_short_row_in_range(row[..run.cells], @longs)
-    and @stretch.is_due(time)
+    and @can_place(start)
+    and @stretch.is_due(start.time)
   if not is_faultless { return none }
 
   @stretch.lines += 1
-  @stretch.add_quarter(time)
-  @sweep.add_in_place(layout, quarter_of(time), @longs)
+  @stretch.add_quarter(start)
+  @sweeps[period].add_in_place(layout, quarter_of(start.time), @longs)
   text.size - after.size
 }
 
@@ -121,7 +142,7 @@ pub fn Builder.add_line(edit self, layout: Layout, line: [u8]) -> Bool {
   claim @is_exact_for(layout) and @goes_on_from(old self)
 
   // A line is summed unless it's blank, or is reported as a mistake.
-  claim @rows().size == old @rows().size + Int(result and not line.is_empty())
+  claim @row_count() == old @row_count() + Int(result and not line.is_empty())
   claim result or @stretch.mistake is not none
 
   @stretch.lines += 1
@@ -132,15 +153,19 @@ pub fn Builder.add_line(edit self, layout: Layout, line: [u8]) -> Bool {
     @watts.grow_to(layout.homes.size, 0)
   }
 
-  time = rows.parse_row(line, edit @watts, edit @parser) catch e { return @stop(e.message) }
+  start = rows.parse_row(line, edit @watts, edit @parser) catch e { return @stop(e.message) }
   if not sweep.is_in_range(@watts) {
     return @stop("the households' demand and export add up to more than 2 GW")
   }
 
-  if not @stretch.is_due(time) { return @stop(out_of_step) }
+  if not @can_place(start) {
+    return @stop("hours are given, so the time must be on a quarter hour")
+  }
 
-  @stretch.add_quarter(time)
-  @sweep.add(layout, quarter_of(time), @watts)
+  if not @stretch.is_due(start.time) { return @stop(out_of_step) }
+
+  @stretch.add_quarter(start)
+  @sweeps[@division.period_of(start.slot)].add(layout, quarter_of(start.time), @watts)
   true
 }
 
@@ -151,15 +176,22 @@ fn Builder.stop(edit self, message: Str) -> Bool {
 
 // Returns the stretch that has been read, and starts another.
 pub fn Builder.end_stretch(edit self) -> Stretch {
-  claim @sweep == old @sweep and result.quarters == old @quarters() and @quarters() == 0
+  claim @sweeps == old @sweeps and result.quarters == old @quarters() and @quarters() == 0
 
   replace(edit @stretch, Stretch {})
 }
 
-pub fn Builder.finish(take self, layout: Layout) -> Tally {
+// Returns a tally for each period.
+pub fn Builder.finish(take self, layout: Layout) -> List<Tally> {
   proved require @is_exact_for(layout)
-  claim result.is_exact_for(layout) and @rows().is_prefix_of(result.rows)
-  claim every row in result.rows { @rows().has(row) }
+  claim result.size == @periods() and result.sum(tally => tally.rows.size) >= @row_count()
+  claim every period, tally in result {
+    tally.is_exact_for(layout)
+      and @rows(period).is_prefix_of(tally.rows)
+      and every row in tally.rows { @rows(period).has(row) }
+  }
 
-  (take @sweep).finish(layout)
+  var tallies = List<Tally>()
+  for each in take @sweeps { tallies.push(each.finish(layout)) }
+  tallies
 }

@@ -12,7 +12,7 @@ test "the fastest parser takes a row whose time is quoted" {
   network = one_cable()
   homes: List<u32> = [0, 0]
   layout = Layout.new(network.cables, homes)
-  var builder = Builder.new(layout)
+  var builder = Builder.new(layout, Division.new([]))
   line = "\"2026-06-01T12:00:00Z\",410,-25\n"
   expect builder.add_short_row(layout, line + blank_lines) == line.size
 }

@@ -101,6 +101,7 @@ pub fn peaks_of(layout: Layout, tallies: [Tally]) -> List<Peaks> {
   proved require every tally in tallies { tally.is_exact_for(layout) }
   spec rows = rows_of(tallies)
   claim rows.is_empty() or flow.are_peaks(result, layout.cables, layout.homes, rows)
+  claim every each in result { each.are_set() == (rows.size > 0) }
 
   var peaks = List.filled(layout.cables.size, Peaks {})
   for done, tally in tallies {
