@@ -22,17 +22,10 @@ fn random_cutting(edit rng: random.Rng) -> Cutting {
   }
 }
 
-// Sweeps each period's rows by themselves.
 fn expected_demand(town: Town, division: Division = Division.new([])) -> Demand {
-  var slots = [false; slots_per_day], periods = List<Period>()
+  var slots = [false; slots_per_day]
   for quarter in town.quarters() { slots[town.slot(quarter)] = true }
-  for period, slot in division.firsts {
-    own = town.quarters().filter(quarter => division.period_of(town.slot(quarter)) == period)
-    if not own.is_empty() {
-      periods.push(Period { slot, peaks: town.peaks_in(town.network(), own) })
-    }
-  }
-
+  periods = town.periods(town.network(), division)
   Demand { start: Moment.epoch(), quarters: town.demand.size, slots, periods }
 }
 

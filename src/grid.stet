@@ -1,4 +1,4 @@
-// The room that's left in the network as chargers are connected.
+// The room that's left in the network as chargers are connected, in one period of the day.
 //
 // A charger raises the load of each cable above it. It also deepens the drop at every cable, by its
 // watts times the resistance that their two paths share. So each cable on its path sets two bounds:
@@ -7,9 +7,9 @@
 part grid_proofs
 
 import ./flow { Draw, drop, load, shared_resistance }
-import ./limits { are_harmless, bears_on, breaks, harms, is_blocked, is_exact }
+import ./limits { are_harmless, bears_on, breaks, harms, is_exact }
 import ./network { Cable }
-import ./peaks { Peaks }
+import ./peaks { Peak, Peaks }
 import ./tour { is_beneath, is_tour, parent_of }
 
 pub type Kind = load | export | voltage
@@ -17,12 +17,36 @@ pub type Kind = load | export | voltage
 // For :voltage, this is the cable at whose far end the voltage is too low.
 pub data Limit { cable: Size, kind: Kind }
 
-// The most that one more charger could draw, and a limit that another watt would break or worsen.
-pub data Spare { watts: Int, limit: Limit }
+// Picks the peak that the limit applies to, from those of its cable.
+pub fn Limit.peak_among(self, peaks: Peaks) -> Peak {
+  match @kind {
+    :load => peaks.load
+    :export => peaks.export
+    :voltage => peaks.drop
+  }
+}
 
-// The network with its households alone. `peaks` has an item for each cable. A limit that they
-// break stops every charger, or with `plan_around`, just those that would make it worse.
-pub data Baseline { cables: [Cable], peaks: [Peaks], allowed_drop: Int, plan_around: Bool = false }
+// The most that one more charger could draw, and a limit that another watt would break or worsen.
+// It's below zero if the households break a limit that the charger would bear on.
+pub data Room {
+  watts: Int,
+  limit: Limit,
+  top: Size,  // The cable on the charger's path that sets this bound.
+  left: Int,  // What's left of the limit, in its own units.
+}
+
+pub fn Room.spare_watts(self) -> Int { max(@watts, 0) }
+
+// Compares two periods' rooms. A tie goes as it does within a period, so that dividing the day for
+// one site doesn't change which bound is named for another.
+pub fn Room.is_less_than(self, other: Room) -> Bool {
+  if @watts != other.watts { return @watts < other.watts }
+
+  (@top, Int(@limit.kind), @left) < (other.top, Int(other.limit.kind), other.left)
+}
+
+// The network with its households alone. `peaks` has an item for each cable.
+pub data Baseline { cables: [Cable], peaks: [Peaks], allowed_drop: Int }
 
 data Branch {
   chargers: Int,  // The watts of the chargers beneath this cable.
@@ -35,15 +59,20 @@ data Branch {
 
 pub type Grid {
   branches: List<Branch>,
-  pub readonly broken: List<Limit>,  // The limits that the households break by themselves.
   pub readonly chargers: ProofOnly<List<Draw>> = proof_only([]),
 }
 
-// What has been found on the way down from the substation to a cable's far end. The room is below
-// zero if the households break a limit that a charger there would bear on.
-data Descent { room: Spare, chargers_drop: Int }
+// What has been found on the way down from the substation to a cable's far end.
+pub data Descent { room: Room, chargers_load: Int, chargers_drop: Int }
 
-fn Descent.spare(self) -> Spare { Spare { ..@room, watts: max(@room.watts, 0) } }
+// What the chargers add toward a limit of the cable that was reached.
+pub fn Descent.added_to(self, kind: Kind) -> Int {
+  match kind {
+    :load => @chargers_load
+    :export => 0
+    :voltage => @chargers_drop
+  }
+}
 
 pub fn Grid.new(base: Baseline) -> Grid {
   proved require is_tour(base.cables)
@@ -66,24 +95,7 @@ pub fn Grid.new(base: Baseline) -> Grid {
     new_branch_is_right(branches, base, top)
   }
 
-  Grid { branches, broken: broken_limits(base) }
-}
-
-fn broken_limits(base: Baseline) -> List<Limit> {
-  claim lists_broken(result, base, base.cables.size)
-
-  proof flow.nothing_drawn(base.cables)
-  var broken = List<Limit>()
-  for position, cable in base.cables {
-    peaks = base.peaks[position]
-    if peaks.load.value > cable.limit { broken.push(Limit { cable: position, kind: :load }) }
-    if peaks.export.value > cable.limit { broken.push(Limit { cable: position, kind: :export }) }
-    if peaks.drop.value > base.allowed_drop {
-      broken.push(Limit { cable: position, kind: :voltage })
-    }
-  }
-
-  broken
+  Grid { branches }
 }
 
 // Takes account of a child's worst drop. `own_drop` is what chargers lose in this branch's cable.
@@ -94,17 +106,10 @@ fn Branch.include(edit self, child: Branch, own_drop: Int) {
   }
 }
 
-// Returns a limit that leaves no spare capacity anywhere, if there is one.
-fn Grid.blocking_limit(self, base: Baseline) -> Limit? {
-  if base.plan_around { none } else { @broken.first() }
-}
-
-// Returns the spare capacity at the far end of the cable at `position`.
-pub fn Grid.spare_at(self, base: Baseline, position: Size) -> Spare {
+// Goes down to the far end of the cable at `position`.
+pub fn Grid.descend_to(self, base: Baseline, position: Size) -> Descent {
   proved require @is_for(base)
-  claim is_exact(result, base, @chargers, position)
-
-  if @blocking_limit(base) is some(limit) { return Spare { watts: 0, limit } }
+  claim result.is_right(base, @chargers, position)
 
   var path = List<Size>(), next = base.cables[position].parent
   while next is some(ancestor) {
@@ -125,18 +130,14 @@ pub fn Grid.spare_at(self, base: Baseline, position: Size) -> Spare {
 
   descent = @descend(base, position, above)
   proof descent_is_exact(self, base, descent, position)
-  descent.spare()
+  descent
 }
 
-// Returns `spare_at` for every cable, in one pass.
-pub fn Grid.spare_everywhere(self, base: Baseline) -> List<Spare> {
+// Returns `descend_to` for every cable, in one pass.
+pub fn Grid.descend_everywhere(self, base: Baseline) -> List<Descent> {
   proved require @is_for(base)
   claim result.size == base.cables.size
-  claim every position, spare in result { is_exact(spare, base, @chargers, position) }
-
-  if @blocking_limit(base) is some(limit) {
-    return List.filled(base.cables.size, Spare { watts: 0, limit })
-  }
+  claim every position, descent in result { descent.is_right(base, @chargers, position) }
 
   var descents = List<Descent>()
   for position, cable in base.cables {
@@ -147,13 +148,11 @@ pub fn Grid.spare_everywhere(self, base: Baseline) -> List<Spare> {
     descents.push(@descend(base, position, above))
   }
 
-  prove every position, descent in descents {
-    is_exact(descent.spare(), base, @chargers, position)
-  } by {
+  prove every position, descent in descents { descent.is_right(base, @chargers, position) } by {
     descent_is_exact(self, base, descent, position)
   }
 
-  descents.map(descent => descent.spare())
+  descents
 }
 
 // Returns the watts of the chargers beneath the cable at `position`.
@@ -174,9 +173,12 @@ fn Grid.descend(self, base: Baseline, position: Size, above: Descent?) -> Descen
   branch = @branches[position]
   upstream_drop = above?.chargers_drop else 0
 
-  var room = Spare {
-    watts: cable.limit - base.peaks[position].load.value - branch.chargers,
+  load_left = cable.limit - base.peaks[position].load.value - branch.chargers
+  var room = Room {
+    watts: load_left,
     limit: Limit { cable: position, kind: :load },
+    top: position,
+    left: load_left,
   }
 
   if above is some(upstream) and upstream.room.watts <= room.watts { room = upstream.room }
@@ -188,11 +190,17 @@ fn Grid.descend(self, base: Baseline, position: Size, above: Descent?) -> Descen
     drop_left = base.allowed_drop - (upstream_drop + branch.worst_drop)
     watts = drop_left.floor_div(cable.path_resistance)
     if watts < room.watts {
-      room = Spare { watts, limit: Limit { cable: branch.worst_cable, kind: :voltage } }
+      limit = Limit { cable: branch.worst_cable, kind: :voltage }
+      room = Room { watts, limit, top: position, left: drop_left }
     }
   }
 
-  descent = Descent { room, chargers_drop: upstream_drop + branch.chargers * cable.resistance }
+  descent = Descent {
+    room,
+    chargers_load: branch.chargers,
+    chargers_drop: upstream_drop + branch.chargers * cable.resistance,
+  }
+
   proof descent_goes_on(self, base, position, above, descent)
   descent
 }

@@ -6,20 +6,14 @@ pub spec fn Grid.is_for(self, base: Baseline) -> Bool {
   is_tour(base.cables)
     and @branches.size == base.cables.size <= base.peaks.size
     and (every position, branch in @branches { is_branch(branch, base, @chargers, position) })
-    and lists_broken(@broken, base, base.cables.size)
     and are_harmless(base, @chargers)
 }
 
-// It has just the limits that the households break, on the cables before `end`.
-pub spec fn lists_broken(broken: [Limit], base: Baseline, end: Int) -> Bool {
-  (every limit in broken { breaks(base, [], limit.cable, limit.kind) })
-    and every position in 0..end {
-      every kind: Kind {
-        if breaks(base, [], position, kind) {
-          any limit in broken { limit.cable == position and limit.kind == kind }
-        }
-      }
-    }
+// Its room is exact, and it has the chargers' load and drop at the cable.
+pub spec fn Descent.is_right(self, base: Baseline, chargers: [Draw], cable: Int) -> Bool {
+  is_exact(@room, base, chargers, cable)
+    and @chargers_load == load(base.cables, chargers, cable)
+    and @chargers_drop == drop(base.cables, chargers, cable)
 }
 
 // The households' peak drop at a cable's far end, and the chargers' too.
@@ -85,7 +79,7 @@ spec fn Grid.has_room(self, base: Baseline, top: Int, watts: Int) -> Bool {
 
 // A charger anywhere beneath the cable at `position` bears on the limit. One more watt breaks it,
 // or if the room is below zero, it's broken already.
-spec fn Grid.is_tight(self, base: Baseline, room: Spare, position: Int) -> Bool {
+spec fn Grid.is_tight(self, base: Baseline, room: Room, position: Int) -> Bool {
   limit = room.limit
   cable = base.cables.get(limit.cable) else return false
   peaks = base.peaks.get(limit.cable) else return false
@@ -107,6 +101,7 @@ spec fn Grid.is_descent(self, base: Baseline, descent: Descent?, position: Int) 
 
   found = descent else return position == -1
   0 <= position < base.cables.size
+    and found.chargers_load == load(base.cables, @chargers, position)
     and found.chargers_drop == drop(base.cables, @chargers, position)
     and @is_tight(base, found.room, position)
     and every top in 0..base.cables.size {
@@ -115,7 +110,7 @@ spec fn Grid.is_descent(self, base: Baseline, descent: Descent?, position: Int) 
 }
 
 // What `descend` chooses: the least of three bounds, with the limit that sets it.
-spec fn Grid.is_least(self, base: Baseline, position: Int, above: Descent?, spare: Spare) -> Bool {
+spec fn Grid.is_least(self, base: Baseline, position: Int, above: Descent?, spare: Room) -> Bool {
   cable = base.cables.get(position) else return false
   peaks = base.peaks.get(position) else return false
   branch = @branches.get(position) else return false
@@ -143,6 +138,7 @@ proof fn descent_goes_on(
 
   require grid.is_for(base), 0 <= position < base.cables.size
   require grid.is_descent(base, above, parent), grid.is_least(base, position, above, descent.room)
+  require descent.chargers_load == grid.branches[position].chargers
   require descent.chargers_drop
     == (above?.chargers_drop else 0)
       + grid.branches[position].chargers * base.cables[position].resistance
@@ -188,24 +184,18 @@ proof fn room_keeps_limit(
 }
 
 proof fn descent_is_exact(grid: Grid, base: Baseline, descent: Descent, cable: Int) {
-  require grid.is_for(base), not is_blocked(base), grid.is_descent(base, descent, cable)
-  claim is_exact(descent.spare(), base, grid.chargers, cable)
+  require grid.is_for(base), grid.is_descent(base, descent, cable)
+  claim descent.is_right(base, grid.chargers, cable)
 
-  spare = descent.spare()
-  limit = spare.limit
+  (watts, limit) = (descent.room.spare_watts(), descent.room.limit)
   prove grid.is_tight(base, descent.room, cable)
-  flow.one_more_draw(
-    base.cables,
-    grid.chargers,
-    Draw { cable, watts: spare.watts + 1 },
-    limit.cable,
-  )
+  flow.one_more_draw(base.cables, grid.chargers, Draw { cable, watts: watts + 1 }, limit.cable)
   prove every position in 0..base.cables.size {
     every kind: Kind {
-      not harms(base, grid.chargers + [Draw { cable, watts: spare.watts }], position, kind)
+      not harms(base, grid.chargers + [Draw { cable, watts }], position, kind)
     }
   } by {
-    flow.one_more_draw(base.cables, grid.chargers, Draw { cable, watts: spare.watts }, position)
+    flow.one_more_draw(base.cables, grid.chargers, Draw { cable, watts }, position)
     room_keeps_limit(grid, base, descent, cable, position, kind)
   }
 

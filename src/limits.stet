@@ -1,7 +1,7 @@
-// What it means for limits to hold with some chargers on, and for a spare capacity to be exact.
-// These are only for claims, and share nothing with the planner.
+// What it means for limits to hold with some chargers on, and for a spare capacity to be exact, in
+// one period of the day. These are only for claims, and share nothing with the planner.
 import ./flow { Draw, amount, drop, households_in, load, shared_resistance }
-import ./grid { Baseline, Kind, Spare }
+import ./grid { Baseline, Kind, Limit, Room }
 import ./peaks { Measure, Row }
 import ./tour { is_beneath, is_tour }
 
@@ -56,22 +56,34 @@ pub spec fn bears_on_broken(base: Baseline, cable: Int) -> Bool {
   }
 }
 
-// The households break a limit, and it isn't being planned around.
-pub spec fn is_blocked(base: Baseline) -> Bool { not base.plan_around and not all_hold(base, []) }
+// The greatest load, export or drop that a limit applies to. Export is with the chargers off.
+pub spec fn level(base: Baseline, chargers: [Draw], limit: Limit) -> Int {
+  peaks = base.peaks.get(limit.cable) else return 0
+  match limit.kind {
+    :load => peaks.load.value + load(base.cables, chargers, limit.cable)
+    :export => peaks.export.value
+    :voltage => peaks.drop.value + drop(base.cables, chargers, limit.cable)
+  }
+}
 
-// That many watts fit beside `chargers`, and one more breaks or worsens the limit that's named. If
-// a limit that the households break stops the site, there's nothing to spare, and such a limit is
-// named.
-pub spec fn is_exact(spare: Spare, base: Baseline, chargers: [Draw], cable: Int) -> Bool {
-  limit = spare.limit
-  is_stopped = spare.watts == 0 and breaks(base, [], limit.cable, limit.kind)
-  if is_blocked(base) { return is_stopped }
+// When that level is reached.
+pub spec fn peak_quarter(base: Baseline, limit: Limit) -> Int {
+  peaks = base.peaks.get(limit.cable) else return 0
+  peaks.of(measure_of(limit.kind)).quarter
+}
 
-  spare.watts >= 0
-    and are_harmless(base, chargers + [Draw { cable, watts: spare.watts }])
-    and harms(base, chargers + [Draw { cable, watts: spare.watts + 1 }], limit.cable, limit.kind)
+// That many watts fit beside `chargers`, and one more breaks or worsens the limit that's named.
+// It's below zero just if a limit that the households break stops the site, and then it names one.
+pub spec fn is_exact(room: Room, base: Baseline, chargers: [Draw], cable: Int) -> Bool {
+  (watts, limit) = (max(room.watts, 0), room.limit)
+  are_harmless(base, chargers + [Draw { cable, watts }])
+    and harms(base, chargers + [Draw { cable, watts: watts + 1 }], limit.cable, limit.kind)
     and bears_on(base, cable, limit.cable, limit.kind)
-    and (is_stopped or not bears_on_broken(base, cable))
+    and if room.watts < 0 {
+      breaks(base, [], limit.cable, limit.kind)
+    } else {
+      not bears_on_broken(base, cable)
+    }
 }
 
 // Says whether a limit is broken in one quarter hour, with no thought of peaks. Export is with the
@@ -205,25 +217,7 @@ pub proof fn harmless_in_every_row(rows: [Row], homes: [u32], base: Baseline, ch
   }
 }
 
-// A charger fits just if it's within the spare capacity.
-pub proof fn fits_within_spare(spare: Spare, base: Baseline, chargers: [Draw], charger: Draw) {
-  require is_tour(base.cables), not is_blocked(base), are_harmless(base, chargers)
-  require charger.watts >= 0, is_exact(spare, base, chargers, charger.cable)
-  claim are_harmless(base, chargers + [charger]) == (charger.watts <= spare.watts)
-
-  if charger.watts <= spare.watts {
-    prove every position in 0..base.cables.size {
-      every kind: Kind { not harms(base, chargers + [charger], position, kind) }
-    } by {
-      more_still_harms(base, chargers, charger, spare.watts, position, kind)
-    }
-  } else {
-    least = Draw { ..charger, watts: spare.watts + 1 }
-    more_still_harms(base, chargers, least, charger.watts, spare.limit.cable, spare.limit.kind)
-  }
-}
-
-proof fn more_still_harms(
+pub proof fn more_still_harms(
   base: Baseline,
   chargers: [Draw],
   charger: Draw,

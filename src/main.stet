@@ -3,13 +3,14 @@ import cli
 import cores
 import io
 import system
+import ./day { Day }
 import ./demand { Cutting, NotRegularFile }
-import ./grid { Baseline, Grid }
-import ./hours { Division }
+import ./hours { Division, Hours }
 import ./plan
 import ./report
 import ./supply { Percent, Supply, Volts }
 import ./tables { BadInput, text_of }
+import ./timetable { Timetable }
 
 // Tests proposed car chargers against a year of cable loads.
 data Options {
@@ -62,23 +63,23 @@ fn run(options: Options) {
   year = reading(options.demand, path => demand.read_file(path, network, Division.new([]), cutting))
 
   supply = Supply { volts: options.volts, max_drop: options.max_drop }
-  base = Baseline {
+  day = Day {
     cables: network.cables,
-    peaks: year.periods[0].peaks,
+    periods: year.periods,
     allowed_drop: supply.allowed_drop(),
     plan_around: options.plan_around,
   }
 
-  var grid = Grid.new(base)
-  decisions = plan.decide(base, sites, edit grid)
+  var timetable = Timetable.new(day)
+  decisions = plan.decide(day, sites, edit timetable)
 
   if options.by_cable {
-    report.cables(network, year, supply, base, grid, print)
+    report.cables(network, year, supply, day, timetable, Hours.all_day(), print)
   } else {
     report.sites(network, year, decisions, print)
   }
 
-  for line in report.summary(network, year, decisions, grid.broken, base.plan_around) { tell(line) }
+  for line in report.summary(network, year, decisions, timetable.broken, day) { tell(line) }
 }
 
 fn print(piece: Str) {

@@ -1,9 +1,9 @@
 // A slow, plain model of the spec, and random towns to try it on. It knows nothing of the tour:
 // cables are numbered as they're listed, and it finds what's beneath one by following parents.
 import random
-import ./hours { Hours }
+import ./hours { Division, Hours }
 import ./network { Listing, Listings, Microohms, Network, Watts }
-import ./peaks { Peaks }
+import ./peaks { Peaks, Period }
 import ./layout { Layout }
 import ./sweep { Sweep, peaks_of }
 
@@ -48,8 +48,8 @@ pub fn random_town(edit rng: random.Rng, max_quarters: Int) -> Town {
 }
 
 // Its households often break a limit or just meet it, and many of its cables have no resistance.
-pub fn crowded_town(edit rng: random.Rng) -> Town {
-  var town = random_town(edit rng, 3)
+pub fn crowded_town(edit rng: random.Rng, max_quarters: Int = 3) -> Town {
+  var town = random_town(edit rng, max_quarters)
   for edit line in town.lines {
     if rng.below(4) == 0 { line.limit = 500 * rng.below(5) }
     if rng.below(4) == 0 { line.resistance = 0 }
@@ -115,9 +115,33 @@ pub fn Town.drop(self, cable: Int, quarter: Int) -> Int {
   upstream + @load(cable, quarter) * @lines[cable].resistance
 }
 
-// Returns the town with a charger, which is a household that never turns off.
-pub fn Town.with_charger(self, cable: Int, watts: Int) -> Town {
-  Town { ..self, homes: @homes + [cable], demand: @demand.map(row => row + [i32(watts)]) }
+pub fn Town.is_within(self, hours: Tariff, quarter: Int) -> Bool {
+  slot = @slot(quarter)
+  hours.ranges.is_empty() or hours.ranges.any(((start, end)) => {
+    if start < end { start <= slot < end } else { slot >= start or slot < end }
+  })
+}
+
+pub fn Town.quarters_within(self, hours: Tariff) -> List<Int> {
+  @quarters().filter(quarter => @is_within(hours, quarter))
+}
+
+// Returns the town with a charger, which is a household that's on just in its hours.
+pub fn Town.with_charger(self, cable: Int, watts: Int, hours: Tariff = Tariff {}) -> Town {
+  demand = @quarters()
+    .map(quarter => @demand[quarter] + [i32(if @is_within(hours, quarter) { watts } else { 0 })])
+  Town { ..self, homes: @homes + [cable], demand }
+}
+
+// The first quarter hour within `hours` that presses hardest on a limit, such as "c3 load".
+pub fn Town.tightest(self, limit: Str, hours: Tariff) -> Int {
+  (name, kind) = limit.cut(' ')
+  cable = name[1..].to_int() else panic("a cable is named by its number")
+  @quarters_within(hours).max_by(quarter => match kind else "" {
+    "load" => @load(cable, quarter)
+    "export" => -@load(cable, quarter)
+    else => @drop(cable, quarter)
+  }) else panic("the demand covers the hours")
 }
 
 // Lists each limit that's broken in some quarter hour, as in "c3 load".
@@ -183,12 +207,14 @@ pub fn Town.expect_spare_around(
   cable: Int,
   watts: Int,
   limit: Str,
+  hours: Tariff = Tariff {},
 ) {
   expect watts >= 0 and @borne_on(cable).has(limit)
-  expect @harmed(planned.with_charger(cable, watts), allowed_drop).is_empty()
-  expect @harmed(planned.with_charger(cable, watts + 1), allowed_drop).has(limit)
+  expect @harmed(planned.with_charger(cable, watts, hours), allowed_drop).is_empty()
+  expect @harmed(planned.with_charger(cable, watts + 1, hours), allowed_drop).has(limit)
 
-  stopping = @broken(allowed_drop).intersection(@borne_on(cable))
+  in_hours = Town { ..self, demand: @quarters_within(hours).map(quarter => @demand[quarter]) }
+  stopping = in_hours.broken(allowed_drop).intersection(@borne_on(cable))
   expect stopping.is_empty() or (watts == 0 and stopping.has(limit))
 }
 
@@ -217,7 +243,20 @@ pub fn position(network: Network, cable: Int) -> Size {
 // Returns each cable's peaks, by the real sweep.
 pub fn Town.peaks(self, network: Network) -> List<Peaks> { @peaks_in(network, @quarters()) }
 
-pub fn Town.peaks_in(self, network: Network, quarters: [Int]) -> List<Peaks> {
+// Sweeps each period's rows by themselves.
+pub fn Town.periods(self, network: Network, division: Division = Division.new([])) -> List<Period> {
+  var periods = List<Period>()
+  for period, slot in division.firsts {
+    own = @quarters().filter(quarter => division.period_of(@slot(quarter)) == period)
+    if not own.is_empty() {
+      periods.push(Period { slot, peaks: @peaks_in(network, own) })
+    }
+  }
+
+  periods
+}
+
+fn Town.peaks_in(self, network: Network, quarters: [Int]) -> List<Peaks> {
   homes = @homes.map(home => u32(position(network, home)))
   layout = Layout.new(network.cables, homes)
   var sweep = Sweep.new(layout)

@@ -1,42 +1,52 @@
 // Decides the proposed sites, one at a time.
 import ./audit
-import ./flow { Draw }
-import ./grid { Baseline, Grid, Spare }
-import ./limits { all_hold, are_harmless, is_blocked, is_exact }
+import ./day { Day }
+import ./flow
+import ./hours { Hours, Slot }
+import ./limits
 import ./network { Watts }
-import ./peaks { Row }
+import ./peaks { Period, Row }
+import ./timed { Charger, all_hold, are_harmless, is_blocked, is_exact, on_at }
+import ./timetable { Spare, Timetable }
 
 // A charger at the far end of the cable at position `cable`. The lowest `priority` goes first.
-pub data Site { name: Text, cable: Size, watts: Watts, priority: Int }
+pub data Site { name: Text, cable: Size, watts: Watts, priority: Int, hours: Hours }
 
 // `spare` is what the site had room for when its turn came.
 pub data Decision { site: Site, spare: Spare, is_accepted: Bool }
 
-spec data Year { homes: List<u32>, rows: List<Row> }
+// Rows of demand, and a time of day that some of them may have.
+spec data Year { homes: List<u32>, rows: List<Row>, slot: Slot }
 
-spec fn Site.charger(self) -> Draw { Draw { cable: @cable, watts: @watts } }
+// The period has these rows' peaks, and no site's hours tell its time of day from theirs.
+spec fn Year.is_in(self, period: Period, day: Day, sites: [Site]) -> Bool {
+  flow.are_peaks(period.peaks, day.cables, @homes, @rows)
+    and every site in sites { site.hours.has(@slot) == site.hours.has(period.slot) }
+}
 
-pub spec fn accepted(decisions: [Decision]) -> [Draw] {
+spec fn Site.charger(self) -> Charger { Charger { cable: @cable, watts: @watts, hours: @hours } }
+
+pub spec fn accepted(decisions: [Decision]) -> [Charger] {
   decisions.filter(decision => decision.is_accepted).map(decision => decision.site.charger())
 }
 
 // Its spare capacity is exact, and it's accepted just if every limit holds, both with no chargers
 // and with this one beside `earlier`. When planning around, it's just if they break or worsen none.
-spec fn Decision.is_right(self, base: Baseline, earlier: [Draw]) -> Bool {
+spec fn Decision.is_right(self, day: Day, earlier: [Charger]) -> Bool {
   both = earlier + [@site.charger()]
-  fits = if base.plan_around {
-    are_harmless(base, both)
+  fits = if day.plan_around {
+    are_harmless(day, both)
   } else {
-    all_hold(base, []) and all_hold(base, both)
+    all_hold(day, []) and all_hold(day, both)
   }
 
-  is_exact(@spare, base, earlier, @site.cable) and @is_accepted == fits
+  is_exact(@spare, day, earlier, @site.cable, @site.hours) and @is_accepted == fits
 }
 
-// Returns the decisions in the order they were made, and connects the accepted sites to `grid`.
-// Sites of equal priority go in the order in which they're listed.
-pub fn decide(base: Baseline, sites: [Site], edit grid: Grid) -> List<Decision> {
-  proved require grid.is_for(base) and grid.chargers == []
+// Returns the decisions in the order they were made, and connects the accepted sites to
+// `timetable`. Sites of equal priority go in the order in which they're listed.
+pub fn decide(day: Day, sites: [Site], edit timetable: Timetable) -> List<Decision> {
+  proved require timetable.is_for(day) and timetable.chargers == []
   proved require every site in sites { site.watts > 0 }
 
   // Every site is decided once, in priority order, and is accepted just if it has room.
@@ -58,29 +68,37 @@ pub fn decide(base: Baseline, sites: [Site], edit grid: Grid) -> List<Decision> 
   }
 
   // Each site is judged exactly, with all earlier acceptances included.
-  claim every turn, decision in result { decision.is_right(base, accepted(result[..turn])) }
-  claim grid.is_for(base) and grid.chargers == accepted(result)
+  claim every turn, decision in result { decision.is_right(day, accepted(result[..turn])) }
+  claim timetable.is_for(day) and timetable.chargers == accepted(result)
 
-  // If these are the peaks of some year, then what's accepted breaks no limit that held, and makes
-  // no broken one worse, in any of its quarter hours.
-  claim every year: Year {
-    if flow.are_peaks(base.peaks, base.cables, year.homes, year.rows) {
-      limits.harm_no_row(year.rows, year.homes, base, accepted(result))
+  // What's accepted, each on in its hours, breaks no limit that held, and makes no broken one
+  // worse, in any of the quarter hours that a period's peaks came from.
+  claim every period in day.periods {
+    every year: Year {
+      if year.is_in(period, day, sites) {
+        drawn = on_at(accepted(result), year.slot)
+        limits.harm_no_row(year.rows, year.homes, day.baseline(period), drawn)
+      }
     }
   }
 
   // Unless it's planning around, an acceptance means that every limit holds in all of them.
-  claim every year: Year {
-    if flow.are_peaks(base.peaks, base.cables, year.homes, year.rows)
-        and not base.plan_around
-        and result.any(decision => decision.is_accepted) {
-      limits.hold_in_every_row(year.rows, year.homes, base, accepted(result))
+  claim every period in day.periods {
+    every year: Year {
+      if year.is_in(period, day, sites)
+          and not day.plan_around
+          and result.any(decision => decision.is_accepted) {
+        drawn = on_at(accepted(result), year.slot)
+        limits.hold_in_every_row(year.rows, year.homes, day.baseline(period), drawn)
+      }
     }
   }
 
   // Nothing is accepted unless all that was accepted passes the audit.
   claim if result.any(decision => decision.is_accepted) {
-    every position in 0..base.cables.size { audit.is_within_limits(base, result, position) }
+    every period in day.periods {
+      every position in 0..day.cables.size { audit.is_within_limits(day, period, result, position) }
+    }
   }
 
   queue = sites.sorted_by(site => site.priority)
@@ -94,35 +112,20 @@ pub fn decide(base: Baseline, sites: [Site], edit grid: Grid) -> List<Decision> 
   var decisions = List<Decision>()
   for turn, site in queue {
     invariant decisions.map(decision => decision.site) == queue[..turn]
-    invariant grid.is_for(base) and grid.chargers == accepted(decisions)
+    invariant timetable.is_for(day) and timetable.chargers == accepted(decisions)
 
-    spare = grid.spare_at(base, site.cable)
-    proof if not is_blocked(base) {
-      limits.fits_within_spare(spare, base, grid.chargers, site.charger())
+    spare = timetable.spare_at(day, site.cable, site.hours)
+    proof if not is_blocked(day) {
+      timed.fits_within_spare(spare, day, timetable.chargers, site.charger())
     }
 
     is_accepted = site.watts <= spare.watts
-    if is_accepted { grid.connect(base, site.cable, site.watts) }
+    if is_accepted { timetable.connect(day, site.cable, site.watts, site.hours) }
     decisions.push(Decision { site, spare, is_accepted })
   }
 
-  prove every year: Year {
-    if flow.are_peaks(base.peaks, base.cables, year.homes, year.rows) and all_hold(base, []) {
-      limits.hold_in_every_row(year.rows, year.homes, base, accepted(decisions))
-    }
-  } by {
-    limits.peaks_stand_for_every_row(year.rows, year.homes, base, accepted(decisions))
-  }
-
-  prove every year: Year {
-    if flow.are_peaks(base.peaks, base.cables, year.homes, year.rows) {
-      limits.harm_no_row(year.rows, year.homes, base, accepted(decisions))
-    }
-  } by {
-    limits.harmless_in_every_row(year.rows, year.homes, base, accepted(decisions))
-  }
-
-  if decisions.any(decision => decision.is_accepted) and not audit.limits_hold(base, decisions) {
+  if decisions.any(decision => decision.is_accepted)
+      and not day.periods.all(period => audit.limits_hold(day, period, decisions)) {
     panic("the accepted sites break or worsen a limit")
   }
 

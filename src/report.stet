@@ -1,12 +1,15 @@
 // Writes the results as CSV, and passes them on a piece at a time.
 import csv
 import time
+import ./day { Day }
 import ./demand { Demand }
-import ./grid { Baseline, Grid, Limit, Spare }
+import ./grid { Limit }
+import ./hours { Hours }
 import ./network { Network }
 import ./peaks { Quarter }
 import ./plan { Decision }
 import ./supply { Supply }
+import ./timetable { Spare, Timetable }
 
 const spare_columns: List<Text> = ["spare_w", "limiting_cable", "limit", "limit_time"]
 
@@ -30,27 +33,29 @@ pub fn sites<E>(network: Network, demand: Demand, decisions: [Decision], write: 
 }
 
 // The peaks are the households' alone. The spare capacity is what the accepted sites have left.
+// Everything is within `hours`.
 pub fn cables<E>(
   network: Network,
   demand: Demand,
   supply: Supply,
-  base: Baseline,
-  grid: Grid,
+  day: Day,
+  timetable: Timetable,
+  hours: Hours,
   write: fn(Str) fails E,
 ) {
-  proved require grid.is_for(base)
+  proved require timetable.is_for(day)
 
   var out = csv.Writer.for_programs(',', line_ending: :lf)
   own_columns: List<Text> = ["cable", "limit_w", "peak_w", "peak_time", "peak_drop_v", "chargers_w"]
   out.write_row(own_columns + spare_columns)
-  for position, spare in grid.spare_everywhere(base) {
-    peaks = demand.periods[0].peaks[position]
+  for position, spare in timetable.spare_everywhere(day, hours) {
+    peaks = day.peaks_in(hours, position)
     out.write_cell(network.name_at(position))
     out.write_cell("{network.cables[position].limit}")
     out.write_cell("{peaks.load.value}")
     out.write_cell(time_text(demand, peaks.load.quarter))
     out.write_cell("{supply.drop_in_volts(peaks.drop.value)}")
-    out.write_cell("{grid.chargers_on(position)}")
+    out.write_cell("{timetable.chargers_on(day, position, hours)}")
     end_with_spare(network, demand, spare, edit out)
     if out.pending_bytes() >= piece_bytes { write(out.take_text()) }
   }
@@ -65,15 +70,16 @@ pub fn summary(
   demand: Demand,
   decisions: [Decision],
   broken: [Limit],
-  plan_around: Bool,
+  day: Day,
 ) -> List<Text> {
-  verdict = if plan_around { "" } else { "no site can be accepted: " }
+  verdict = if day.plan_around { "" } else { "no site can be accepted: " }
   var lines = broken.map(limit => {
     place = "the {limit.kind.name} limit of \"{network.name_at(limit.cable)}\""
-    "{verdict}households alone break {place} at {limit_time(demand, limit)}"
+    time_of_peak = time_text(demand, day.peak_quarter(limit, Hours.all_day()))
+    "{verdict}households alone break {place} at {time_of_peak}"
   })
 
-  if not plan_around and not broken.is_empty() {
+  if not day.plan_around and not broken.is_empty() {
     lines.push("with --plan-around, a broken limit stops only the sites that would make it worse")
   }
 
@@ -91,18 +97,8 @@ fn end_with_spare(network: Network, demand: Demand, spare: Spare, edit out: csv.
   out.write_cell("{spare.watts}")
   out.write_cell(network.name_at(spare.limit.cable))
   out.write_cell(spare.limit.kind.name)
-  out.write_cell(limit_time(demand, spare.limit))
+  out.write_cell(time_text(demand, spare.quarter))
   out.end_row()
-}
-
-// The first quarter hour in which the limit is at its tightest.
-fn limit_time(demand: Demand, limit: Limit) -> Text {
-  peaks = demand.periods[0].peaks[limit.cable]
-  time_text(demand, match limit.kind {
-    :load => peaks.load.quarter
-    :export => peaks.export.quarter
-    :voltage => peaks.drop.quarter
-  })
 }
 
 fn time_text(demand: Demand, quarter: Quarter) -> Text {

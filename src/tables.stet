@@ -1,5 +1,6 @@
 // Reads the small CSV files.
 import csv
+import ./hours { Hours }
 import ./network { Listing, Listings, Network, max_watts }
 import ./plan { Site }
 
@@ -90,7 +91,13 @@ pub fn read_sites(text: Str, network: Network) -> List<Site> {
     cable = network.position_of(row.cable)
       else fail BadInput { message: "the site \"{row.site}\" is on a cable that isn't listed" }
 
-    sites.push(Site { name: row.site, cable, watts: row.watts, priority: row.priority })
+    sites.push(Site {
+      name: row.site,
+      cable,
+      watts: row.watts,
+      priority: row.priority,
+      hours: Hours.all_day(),
+    })
   }
 
   sites

@@ -1,0 +1,114 @@
+// The terms of limits.stet, over a whole day and for chargers that have hours. These are only for
+// claims.
+import ./day { Day }
+import ./flow { Draw }
+import ./grid { Kind, Limit }
+import ./hours { Hours, Slot }
+import ./limits { bears_on, bears_on_broken, breaks, harms, level, peak_quarter }
+import ./peaks { Period }
+import ./timetable { Spare }
+import ./tour { is_tour }
+
+pub spec data Charger { cable: Int, watts: Int, hours: Hours }
+
+// What the chargers draw at a time of day.
+pub spec fn on_at(chargers: [Charger], slot: Slot) -> [Draw] {
+  opaque
+
+  chargers
+    .filter(each => each.hours.has(slot))
+    .map(each => Draw { cable: each.cable, watts: each.watts })
+}
+
+pub spec fn all_hold(day: Day, chargers: [Charger]) -> Bool {
+  every period in day.periods {
+    limits.all_hold(day.baseline(period), on_at(chargers, period.slot))
+  }
+}
+
+pub spec fn are_harmless(day: Day, chargers: [Charger]) -> Bool {
+  every period in day.periods {
+    limits.are_harmless(day.baseline(period), on_at(chargers, period.slot))
+  }
+}
+
+// The households break a limit, and it isn't being planned around.
+pub spec fn is_blocked(day: Day) -> Bool { not day.plan_around and not all_hold(day, []) }
+
+pub spec fn is_broken(day: Day, position: Int, kind: Kind) -> Bool {
+  any period in day.periods { breaks(day.baseline(period), [], position, kind) }
+}
+
+// It has just the limits that the households break, on the cables before `end`.
+pub spec fn lists_broken(broken: [Limit], day: Day, end: Int) -> Bool {
+  (every limit in broken { is_broken(day, limit.cable, limit.kind) }) and every position in 0..end {
+    every kind: Kind {
+      if is_broken(day, position, kind) {
+        any limit in broken { limit.cable == position and limit.kind == kind }
+      }
+    }
+  }
+}
+
+// Within `hours`, the load or drop that `spare` names is greatest at this period's peak, which is
+// the time that it gives. No other period's peak reaches as much any sooner.
+pub spec fn is_worst(
+  period: Period,
+  spare: Spare,
+  day: Day,
+  chargers: [Charger],
+  hours: Hours,
+) -> Bool {
+  greatest = level(day.baseline(period), on_at(chargers, period.slot), spare.limit)
+  hours.has(period.slot)
+    and peak_quarter(day.baseline(period), spare.limit) == spare.quarter
+    and every other in day.periods {
+      reached = level(day.baseline(other), on_at(chargers, other.slot), spare.limit)
+      not hours.has(other.slot)
+        or reached < greatest
+        or (reached == greatest and peak_quarter(day.baseline(other), spare.limit) >= spare.quarter)
+    }
+}
+
+// That many watts fit beside `chargers` throughout `hours`, and one more breaks or worsens the
+// limit that's named, at the time that's given. If a limit that the households break stops the
+// site, there's nothing to spare, and such a limit is named.
+pub spec fn is_exact(
+  spare: Spare,
+  day: Day,
+  chargers: [Charger],
+  cable: Int,
+  hours: Hours,
+) -> Bool {
+  opaque
+
+  limit = spare.limit
+  if is_blocked(day) {
+    return spare.watts == 0 and any period in day.periods {
+      is_worst(period, spare, day, [], Hours.all_day())
+        and breaks(day.baseline(period), [], limit.cable, limit.kind)
+    }
+  }
+
+  too_many = chargers + [Charger { cable, watts: spare.watts + 1, hours }]
+  is_stopped = any period in day.periods {
+    hours.has(period.slot) and bears_on_broken(day.baseline(period), cable)
+  }
+
+  spare.watts >= 0
+    and are_harmless(day, chargers + [Charger { cable, watts: spare.watts, hours }])
+    and any period in day.periods {
+      base = day.baseline(period)
+      is_worst(period, spare, day, chargers, hours)
+        and harms(base, on_at(too_many, period.slot), limit.cable, limit.kind)
+        and bears_on(base, cable, limit.cable, limit.kind)
+        and (not is_stopped or (spare.watts == 0 and breaks(base, [], limit.cable, limit.kind)))
+    }
+}
+
+// A charger fits just if it's within the spare capacity.
+pub proof fn fits_within_spare(spare: Spare, day: Day, chargers: [Charger], charger: Charger) {
+  require is_tour(day.cables), not is_blocked(day), are_harmless(day, chargers)
+  require charger.watts >= 0, is_exact(spare, day, chargers, charger.cable, charger.hours)
+  claim are_harmless(day, chargers + [charger]) == (charger.watts <= spare.watts)
+}
