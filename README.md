@@ -15,10 +15,10 @@ order while every limit holds, and reports each site's spare capacity and limiti
     chargers: accepted 2 of 5 sites, against 4 quarter hours from 2026-01-15T17:30:00Z
 
 `spare_w` is the most that the site could have drawn when its turn came, with every earlier accepted
-charger on. The last three columns say which limit one more watt would break, and in which quarter
-hour. The limit is a cable's `load`, or the `voltage` at its far end, which may be in another street.
-The last two lines go to standard error. The warning comes with fewer than 35,040 quarter hours, and
-doesn't change the exit code.
+charger on in its hours. The last three columns say which limit one more watt would break, and in
+which quarter hour. The limit is a cable's `load`, or the `voltage` at its far end, which may be in
+another street. The last two lines go to standard error. The warning comes with fewer than 35,040
+quarter hours, and doesn't change the exit code.
 
 If the households break a limit by themselves, by load, voltage or `export`, no site is accepted,
 and each such limit is listed on standard error.
@@ -40,6 +40,31 @@ is decided as usual, against the limits that it bears on.
 It exits with 0 if it made a report, 1 for a mistake in a file, 2 for a bad option or a file that
 can't be read, and 3 if the report couldn't be written.
 
+## Hours
+The sites may have a column `hours`. A site draws its full watts in its hours, every day, and nothing
+outside them. An empty cell means all day. Here the flats fit, since they wait for the surgery:
+
+    $ tmp/chargers example/cables.csv example/demand.csv example/sites-with-hours.csv
+    site,cable,watts,decision,spare_w,limiting_cable,limit,limit_time,hours
+    surgery,elm-close,22000,accepted,24800,elm-close,load,2026-01-15T17:45:00Z,17:30-18:00
+    flats,elm-close,7400,accepted,28000,elm-close,load,2026-01-15T18:15:00Z,18:00-18:30
+    farm-shop,farm-lane,22000,refused,9330,farm-lane,voltage,2026-01-15T18:00:00Z,
+    station,station-road,50000,accepted,66300,station-road,load,2026-01-15T18:15:00Z,
+    library,high-street,11000,accepted,24800,transformer,load,2026-01-15T18:15:00Z,17:30-17:45 18:15-18:30
+
+- Hours are ranges with one space between them, as in `23:30-06:00 10:00-15:00`. A range is on
+  quarter hours, and includes its start but not its end, which have to differ. It may cross midnight
+  or overlap another. Only an end may be `24:00`.
+- They follow the local clock: a row of the demand is in them if its time of day is, as written in
+  that row. So when the clocks go back, both rows at 01:00 count.
+- Each quarter hour in them has to appear in the demand on some day. If any hours are given, every
+  row's written time has to be exactly on a quarter hour.
+- `spare_w` is the most that the site could draw throughout its hours. `limit_time` is the first
+  quarter hour within them in which the named load or drop is greatest, earlier acceptances included.
+- By default, a limit that the households break at any hour refuses every site. With
+  `--plan-around`, a site bears on limits only in its own hours, so an evening overload doesn't stop
+  a night site.
+
 ## Input
 The three files are CSV with a header, as in example/. Households and sites are at the far end of
 the cable that they name.
@@ -53,8 +78,8 @@ refused, and the message names its last line. A cut exactly between rows can't b
 - **Demand** has `time`, and then a column for each household, headed by its cable's name. Names may
   repeat. Each row is 15 minutes after the last, with an RFC 3339 time and whole watts, which are
   negative for export.
-- **Sites** have `site`, `cable`, `watts` and `priority`. The lowest priority goes first, and ties go
-  in the file's order.
+- **Sites** have `site`, `cable`, `watts`, `priority` and perhaps `hours`. The lowest priority goes
+  first, and ties go in the file's order.
 
 To keep the arithmetic exact, a limit, a site and a quarter hour's demand plus export can each be at
 most 2 GW, and a path from the substation at most 2,000 ohms.

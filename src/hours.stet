@@ -58,6 +58,21 @@ pub fn Hours.as_written(self) -> Str {
   if @ranges is some(ranges) { ranges.text } else { "" }
 }
 
+// Returns the first quarter hour that's given here, but isn't in `covered`.
+pub fn Hours.first_missing(self, covered: Slots) -> Slot? {
+  claim (result is none)
+    == (not @are_given() or every slot: Slot { covered[slot] or not @has(slot) })
+
+  ranges = try @ranges
+  for slot in 0..slots_per_day {
+    if ranges.slots[slot] and not covered[slot] { return slot }
+  }
+
+  none
+}
+
+pub fn clock_text(slot: Slot) -> Text { "{(slot / 4).zero_pad(2)}:{(slot % 4 * 15).zero_pad(2)}" }
+
 // The day, divided into periods within which no site turns on or off. A period's quarter hours
 // needn't be next to each other.
 pub type Division {

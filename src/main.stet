@@ -5,7 +5,7 @@ import io
 import system
 import ./day { Day }
 import ./demand { Cutting, NotRegularFile }
-import ./hours { Division, Hours }
+import ./hours { Division, Hours, Slot, clock_text }
 import ./plan
 import ./report
 import ./supply { Percent, Supply, Volts }
@@ -16,7 +16,7 @@ import ./timetable { Timetable }
 data Options {
   cables: cli.File,       // CSV with the columns cable, parent, limit_w and milliohms
   demand: cli.File,       // CSV with a row for each quarter hour, and a column for each household
-  sites: cli.File,        // CSV with the columns site, cable, watts and priority
+  sites: cli.File,        // CSV with the columns site, cable, watts, priority and perhaps hours
   volts: Volts = 400,     // the nominal voltage
   max_drop: Percent = 6,  // the greatest voltage drop, in percent
   by_cable: Bool,         // report on each cable instead of each site
@@ -55,12 +55,19 @@ fn reading<T: Owned>(
 
 fn run(options: Options) {
   network = reading(options.cables, path => tables.read_network(text_of(io.read(path))))
-  sites = reading(options.sites, path => tables.read_sites(text_of(io.read(path)), network))
+  proposals = reading(options.sites, path => tables.read_sites(text_of(io.read(path)), network))
+  sites = proposals.sites
+  division = Division.new(sites.map(site => site.hours))
 
   // Having many parts for each thread lets them all finish together.
   if options.threads is some(threads) { cores.at_most(threads) }
   cutting = Cutting { parts: 64 * cores.count(), threads: cores.count() }
-  year = reading(options.demand, path => demand.read_file(path, network, Division.new([]), cutting))
+  year = reading(options.demand, path => demand.read_file(path, network, division, cutting))
+  for site in sites {
+    if site.hours.first_missing(year.slots) is some(slot) {
+      fail uncovered("{options.sites.path()}: the hours of the site \"{site.name}\"", slot)
+    }
+  }
 
   supply = Supply { volts: options.volts, max_drop: options.max_drop }
   day = Day {
@@ -76,10 +83,17 @@ fn run(options: Options) {
   if options.by_cable {
     report.cables(network, year, supply, day, timetable, Hours.all_day(), print)
   } else {
-    report.sites(network, year, decisions, print)
+    report.sites(network, year, decisions, proposals.has_hours_column, print)
   }
 
   for line in report.summary(network, year, decisions, timetable.broken, day) { tell(line) }
+}
+
+fn uncovered(hours: Str, slot: Slot) -> Failure {
+  Failure {
+    exit_code: 1,
+    message: "{hours} include {clock_text(slot)}, but the demand has no row at that time",
+  }
 }
 
 fn print(piece: Str) {

@@ -16,16 +16,25 @@ const spare_columns: List<Text> = ["spare_w", "limiting_cable", "limit", "limit_
 const piece_bytes = 60_000
 const quarters_per_year = 35_040
 
-pub fn sites<E>(network: Network, demand: Demand, decisions: [Decision], write: fn(Str) fails E) {
+pub fn sites<E>(
+  network: Network,
+  demand: Demand,
+  decisions: [Decision],
+  has_hours_column: Bool,
+  write: fn(Str) fails E,
+) {
   var out = csv.Writer.for_programs(',', line_ending: :lf)
   own_columns: List<Text> = ["site", "cable", "watts", "decision"]
-  out.write_row(own_columns + spare_columns)
+  last_columns: List<Text> = if has_hours_column { ["hours"] } else { [] }
+  out.write_row(own_columns + spare_columns + last_columns)
   for decision in decisions {
     out.write_cell(decision.site.name)
     out.write_cell(network.name_at(decision.site.cable))
     out.write_cell("{decision.site.watts}")
     out.write_cell(if decision.is_accepted { "accepted" } else { "refused" })
-    end_with_spare(network, demand, decision.spare, edit out)
+    write_spare(network, demand, decision.spare, edit out)
+    if has_hours_column { out.write_cell(decision.site.hours.as_written()) }
+    out.end_row()
     if out.pending_bytes() >= piece_bytes { write(out.take_text()) }
   }
 
@@ -56,7 +65,8 @@ pub fn cables<E>(
     out.write_cell(time_text(demand, peaks.load.quarter))
     out.write_cell("{supply.drop_in_volts(peaks.drop.value)}")
     out.write_cell("{timetable.chargers_on(day, position, hours)}")
-    end_with_spare(network, demand, spare, edit out)
+    write_spare(network, demand, spare, edit out)
+    out.end_row()
     if out.pending_bytes() >= piece_bytes { write(out.take_text()) }
   }
 
@@ -93,12 +103,11 @@ pub fn summary(
   lines
 }
 
-fn end_with_spare(network: Network, demand: Demand, spare: Spare, edit out: csv.Writer) {
+fn write_spare(network: Network, demand: Demand, spare: Spare, edit out: csv.Writer) {
   out.write_cell("{spare.watts}")
   out.write_cell(network.name_at(spare.limit.cable))
   out.write_cell(spare.limit.kind.name)
   out.write_cell(time_text(demand, spare.quarter))
-  out.end_row()
 }
 
 fn time_text(demand: Demand, quarter: Quarter) -> Text {

@@ -1,6 +1,6 @@
 // Reads the small CSV files.
 import csv
-import ./hours { Hours }
+import ./hours { Hours, hours_form }
 import ./network { Listing, Listings, Network, max_watts }
 import ./plan { Site }
 
@@ -15,7 +15,7 @@ type Milliohms = Decimal(3) where 0 <= it <= 2_000_000, "must be from 0 to 20000
 data CableRow { cable: Name, parent: Text?, limit_w: Rating, milliohms: Milliohms }
 CableRow is csv.Csv
 
-data SiteRow { site: Name, cable: Name, watts: Power, priority: Int }
+data SiteRow { site: Name, cable: Name, watts: Power, priority: Int, hours: Text? }
 SiteRow is csv.Csv
 
 // CSV needs no line break at the end, but without one, a number that's cut short would look whole.
@@ -75,12 +75,18 @@ pub fn read_network(text: Str) -> Network {
   }
 }
 
-pub fn read_sites(text: Str, network: Network) -> List<Site> {
+pub data Proposals { sites: List<Site>, has_hours_column: Bool }
+
+pub fn read_sites(text: Str, network: Network) -> Proposals {
   claim if succeeds {
-    every site in result { site.watts > 0 }
+    every site in result.sites { site.watts > 0 }
   }
 
-  rows = csv.decode<SiteRow>(text, ',') catch e { fail BadInput { message: "{e}" } }
+  options = csv.RecordOptions { allow_missing: ["hours"] }
+  (rows, header) = (csv.decode<SiteRow>(text, ',', options), csv.named_reader(text, ',')) catch e {
+    fail BadInput { message: "{e}" }
+  }
+
   var names = Set<Text>(), sites = List<Site>()
   for row in rows {
     if names.has(row.site) {
@@ -91,14 +97,11 @@ pub fn read_sites(text: Str, network: Network) -> List<Site> {
     cable = network.position_of(row.cable)
       else fail BadInput { message: "the site \"{row.site}\" is on a cable that isn't listed" }
 
-    sites.push(Site {
-      name: row.site,
-      cable,
-      watts: row.watts,
-      priority: row.priority,
-      hours: Hours.all_day(),
-    })
+    hours = Hours.parse(row.hours else "")
+      else fail BadInput { message: "the hours of the site \"{row.site}\" must be {hours_form}" }
+
+    sites.push(Site { name: row.site, cable, watts: row.watts, priority: row.priority, hours })
   }
 
-  sites
+  Proposals { sites, has_hours_column: header.names.has("hours") }
 }
