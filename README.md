@@ -31,14 +31,15 @@ is decided as usual, against the limits that it bears on.
 
 | Option | Meaning |
 |-|-|
-| `--by-cable` | Report on each cable instead: the households' peak load and drop, the accepted chargers beneath it, and the room that's left at its far end |
+| `--by-cable` | Report on each cable instead: the households' peak load and drop, the most that the accepted chargers beneath it draw at once, and the room that's left at its far end |
+| `--hours RANGES` | Confine `--by-cable` to these hours, to show where a site with them would fit. It changes no decision |
 | `--plan-around` | Let a limit that the households break stop only the sites that would make it worse |
 | `--volts V` | The nominal voltage, 400 by default |
 | `--max-drop PERCENT` | The greatest voltage drop from the substation, 6 by default. Voltage rise, as from export, isn't limited |
 | `--threads N` | Use at most N threads, and not every core |
 
-It exits with 0 if it made a report, 1 for a mistake in a file, 2 for a bad option or a file that
-can't be read, and 3 if the report couldn't be written.
+It exits with 0 if it made a report, 1 for a mistake in a file or hours that the demand doesn't
+cover, 2 for a bad option or a file that can't be read, and 3 if the report couldn't be written.
 
 ## Hours
 The sites may have a column `hours`. A site draws its full watts in its hours, every day, and nothing

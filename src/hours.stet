@@ -15,6 +15,15 @@ pub type Hours { ranges: Frozen<Ranges>? }
 
 pub const hours_form = "ranges between two different quarter hours, such as 23:30-06:00 10:00-15:00"
 
+pub Hours is Shown {
+  fn text(self) -> Text { @as_written() }
+}
+
+pub Hours is FromText {
+  misfit = "must be " + hours_form
+  fn read(text: Str) -> Hours? { Hours.parse(text) }
+}
+
 pub fn Hours.all_day() -> Hours {
   claim every slot: Slot { result.has(slot) }
 

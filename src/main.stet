@@ -20,9 +20,10 @@ data Options {
   volts: Volts = 400,     // the nominal voltage
   max_drop: Percent = 6,  // the greatest voltage drop, in percent
   by_cable: Bool,         // report on each cable instead of each site
+  hours: Hours?,          // confine --by-cable to these hours, such as 23:30-06:00
   plan_around: Bool,      // let a broken limit stop only the sites that would make it worse
   threads: Threads?,      // use at most N threads
-}
+} where by_cable or hours is none, "--hours needs --by-cable"
 
 type Threads = Int where it >= 1, "must be at least 1"
 
@@ -31,7 +32,8 @@ Options is cli.Cli {
   demand as "DEMAND",
   sites as "SITES",
   volts as "--volts V",
-  max_drop as "--max-drop PERCENT"
+  max_drop as "--max-drop PERCENT",
+  hours as "--hours RANGES"
 }
 
 data Failure { exit_code: u8, message: Text }
@@ -57,7 +59,8 @@ fn run(options: Options) {
   network = reading(options.cables, path => tables.read_network(text_of(io.read(path))))
   proposals = reading(options.sites, path => tables.read_sites(text_of(io.read(path)), network))
   sites = proposals.sites
-  division = Division.new(sites.map(site => site.hours))
+  shown = options.hours else Hours.all_day()
+  division = Division.new(sites.map(site => site.hours) + [shown])
 
   // Having many parts for each thread lets them all finish together.
   if options.threads is some(threads) { cores.at_most(threads) }
@@ -68,6 +71,8 @@ fn run(options: Options) {
       fail uncovered("{options.sites.path()}: the hours of the site \"{site.name}\"", slot)
     }
   }
+
+  if shown.first_missing(year.slots) is some(slot) { fail uncovered("the ranges of --hours", slot) }
 
   supply = Supply { volts: options.volts, max_drop: options.max_drop }
   day = Day {
@@ -81,7 +86,7 @@ fn run(options: Options) {
   decisions = plan.decide(day, sites, edit timetable)
 
   if options.by_cable {
-    report.cables(network, year, supply, day, timetable, Hours.all_day(), print)
+    report.cables(network, year, supply, day, timetable, shown, print)
   } else {
     report.sites(network, year, decisions, proposals.has_hours_column, print)
   }

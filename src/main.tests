@@ -774,6 +774,62 @@ test "with hours, a row's written time has to be on a quarter hour" with scenari
   })
 }
 
+test "a cable's chargers are the most that are on at once" with scenarios {
+  with_tool(() => {
+    write_night_street()
+    expect report_with("--by-cable {each("", "--hours=")}") == """
+      cable,limit_w,peak_w,peak_time,peak_drop_v,chargers_w,spare_w,limiting_cable,limit,limit_time
+      street,20000,15000,2026-01-15T23:15:00Z,0.375,14000,0,street,load,2026-01-16T00:30:00Z
+
+      """
+  })
+}
+
+test "--hours confines the peaks, the chargers and the spare capacity" with scenarios {
+  with_tool(() => {
+    write_morning_farms()
+    expect report_with("--by-cable --hours 10:00-10:30") == """
+      cable,limit_w,peak_w,peak_time,peak_drop_v,chargers_w,spare_w,limiting_cable,limit,limit_time
+      main,200000,17000,2026-01-15T10:00:00Z,4.250,22000,9000,farm,voltage,2026-01-15T10:00:00Z
+      farm,60000,16000,2026-01-15T10:00:00Z,16.250,0,2250,farm,voltage,2026-01-15T10:00:00Z
+      mill,90000,1000,2026-01-15T10:00:00Z,4.375,22000,9000,farm,voltage,2026-01-15T10:00:00Z
+
+      """
+  })
+}
+
+test "an overload outside --hours leaves nothing to spare, unless it's planned around"
+    with scenarios {
+  with_tool(() => {
+    write_evening_overload()
+    expect report_with("--by-cable --hours 22:00-22:30").lines()[1]
+      == "street,20000,8000,2026-01-15T22:00:00Z,0.200,0,0,street,load,2026-01-15T21:30:00Z"
+    expect report_with("--by-cable --hours 22:00-22:30 --plan-around").lines()[1]
+      == "street,20000,8000,2026-01-15T22:00:00Z,0.200,11000,1000,street,load,2026-01-15T22:00:00Z"
+  })
+}
+
+test "--hours that are badly formed, or without --by-cable, exit with 2" with scenarios {
+  options = each("--hours 01:00-01:15", "--by-cable --hours 01:00-01:00", "--by-cable --hours 1-2")
+  with_tool(() => {
+    result = run_command("cables demand sites {options}")
+    expect result.exit_code == 2 and result.stdout == "" and result.stderr.contains("--hours")
+  })
+}
+
+test "--hours needs a demand that covers them, and is on quarter hours" with scenarios {
+  (time, message) = each(
+    ("18:00", "the ranges of --hours include 18:15, but the demand has no row at that time"),
+    ("18:01", "demand: {off_the_quarter}, on line 2"),
+  )
+
+  with_tool(() => {
+    write_file("demand", "time,elm\n2026-01-15T{time}:00Z,1\n")
+    expect run_command("cables demand sites --by-cable --hours 18:00-18:30")
+      == CommandResult { exit_code: 1, stderr: "chargers: {message}\n" }
+  })
+}
+
 const example = embed "../example/"
 
 test "the README's example" with scenarios {
