@@ -1,7 +1,7 @@
 // These tests run the real main on a simulated machine.
 import random
 import server/scenarios { CommandResult, run_command, start_command, write_file }
-import ./model { Town }
+import ./model { Tariff, Town }
 
 const cables_csv = """
   cable,parent,limit_w,milliohms
@@ -828,6 +828,82 @@ test "--hours needs a demand that covers them, and is on quarter hours" with sce
     expect run_command("cables demand sites --by-cable --hours 18:00-18:30")
       == CommandResult { exit_code: 1, stderr: "chargers: {message}\n" }
   })
+}
+
+fn time_at(quarter: Int) -> Text { "{Moment.epoch() + 15m * quarter}".replace(".000", "") }
+
+// The model's side of a run. `planned` is the town with the chargers that have been accepted.
+data Replay { town: Town, planned: Town, allowed_drop: Int, is_blocked: Bool }
+
+// Checks a row's spare capacity, limit and time.
+fn Replay.expect_spare(self, cable: Int, hours: Tariff, cells: [Str]) {
+  (watts, limit) = (number(cells[0]), "{cells[1]} {cells[2]}")
+  if @is_blocked {
+    @town.expect_spare(@allowed_drop, cable, watts, limit)
+    expect cells[3] == time_at(@town.tightest(limit, Tariff {}))
+  } else {
+    @town.expect_spare_around(@planned, @allowed_drop, cable, watts, limit, hours)
+    expect cells[3] == time_at(@planned.tightest(limit, hours))
+  }
+}
+
+fn Replay.expect_cables(self, hours: Tariff, rows: [Str]) {
+  expect rows.size == @town.lines.size
+  within = @town.quarters_within(hours)
+  for row in rows {
+    cells = row.split(',').list()
+    cable = number(cells[0][1..])
+    peak = @town.tightest("c{cable} load", hours)
+    deepest = @town.drop(cable, @town.tightest("c{cable} voltage", hours))
+    chargers = within.map(quarter => @planned.load(cable, quarter) - @town.load(cable, quarter))
+    expect number(cells[2]) == @town.load(cable, peak) and cells[3] == time_at(peak)
+    expect cells[4] == "{Supply { volts: 400, max_drop: 0 }.drop_in_volts(deepest)}"
+    expect chargers.max() == number(cells[5])
+    @expect_spare(cable, hours, cells[6..])
+  }
+}
+
+fn expect_model_reports_with_hours(seed: u32) {
+  var rng = random.new(seed)
+  is_around = rng.below(2) == 0
+  plain = if is_around { model.crowded_town(edit rng, 20) } else { model.random_town(edit rng, 20) }
+  town = plain.with_random_clock(edit rng)
+  var sites = copy hours_header, proposed = List<(Int, Int, Tariff)>()
+  for turn in 0..rng.below(8) {
+    (cable, watts) = (rng.below(town.lines.size), 500 * (1 + rng.below(12)))
+    hours = town.random_hours(edit rng)
+    sites.add("s{turn},c{cable},{watts},{turn},{hours.written()}\n")
+    proposed.push((cable, watts, hours))
+  }
+
+  write_file("cables", town.cables_csv())
+  write_file("demand", town.demand_csv())
+  write_file("sites", sites)
+
+  percent = rng.below(6)
+  allowed_drop = 400 * 400 * percent * 1_000_000 / 100
+  options = "--max-drop {percent} {if is_around { "--plan-around" } else { "" }}"
+  is_blocked = not is_around and not town.broken(allowed_drop).is_empty()
+  var replay = Replay { town, planned: town, allowed_drop, is_blocked }
+  text = report_with(options)
+  rows = text.lines()[1..]
+  expect rows.size == proposed.size
+  for turn, (cable, watts, hours) in proposed {
+    tried = replay.planned.with_charger(cable, watts, hours)
+    fits = not is_blocked and town.harmed(tried, allowed_drop).is_empty()
+    cells = rows[turn].split(',').list()
+    expect cells[3] == (if fits { "accepted" } else { "refused" }) and cells[8] == hours.written()
+    replay.expect_spare(cable, hours, cells[4..])
+    if fits { replay.planned = tried }
+  }
+
+  shown = town.random_hours(edit rng)
+  by_cable = report_with("{options} --by-cable --hours '{shown.written()}'")
+  replay.expect_cables(shown, by_cable.lines()[1..])
+}
+
+test "with hours, both reports are the plain model's" (seed: u32) with scenarios {
+  with_tool(() => expect_model_reports_with_hours(seed))
 }
 
 const example = embed "../example/"

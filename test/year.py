@@ -164,3 +164,84 @@ for row, (_, cable, watts, _) in zip(rows, sorted(sites, key=lambda site: site[3
     if watts <= spare:
         accepted.append((cable, watts))
 assert accepted and stopped
+
+# The same year is now written in British time, and most sites have hours of their own.
+SUMMER = range(87 * 96 + 4, 297 * 96 + 4)
+
+
+def clock(slot):
+    return f"{slot // 4:02}:{slot % 4 * 15:02}"
+
+
+def written_time(quarter):
+    return time_of(quarter + 4).replace("Z", "+01:00") if quarter in SUMMER else time_of(quarter)
+
+
+def random_hours():
+    ranges = [(rng.randrange(96), rng.randint(1, 12)) for _ in range(rng.choice([0] + [1, 2] * 9))]
+    text = " ".join(f"{clock(start)}-{clock((start + size) % 96)}" for start, size in ranges)
+    return text, {(start + step) % 96 for start, size in ranges for step in range(size)} or set(range(96))
+
+
+hours = {name: random_hours() for name, *_ in sites}
+with open("sites.csv", "w") as out:
+    out.write("site,cable,watts,priority,hours\n")
+    out.writelines(f"{name},c{cable},{watts},{priority},{hours[name][0]}\n" for name, cable, watts, priority in sites)
+with open("demand.csv", "w") as out:
+    out.write("time," + ",".join(f"c{home}" for home in homes) + "\n")
+    out.writelines(f"{written_time(quarter)},{texts[pattern]}\n" for quarter, pattern in enumerate(year))
+
+# For each time of day: when each pattern first comes, the households' peaks, and the chargers that are on.
+firsts = [{} for _ in range(96)]
+for quarter, pattern in enumerate(year):
+    firsts[(quarter + 4 * (quarter in SUMMER)) % 96].setdefault(pattern, quarter)
+KINDS = {"load": (loads, limits), "voltage": (drops, [ALLOWED_DROP] * HOUSEHOLDS)}
+greatest = {
+    kind: [list(map(max, zip(*(values[pattern] for pattern in first)))) for first in firsts]
+    for kind, (values, _) in KINDS.items()
+}
+added = {kind: [[0] * HOUSEHOLDS for _ in range(96)] for kind in KINDS}
+
+
+def effects_of_a_watt(cable):
+    pairs = zip(KINDS, loads_and_drops([(cable, 1)]))
+    return [(kind, other, effect) for kind, effects in pairs for other, effect in enumerate(effects) if effect]
+
+
+def check_spare_within(row, cable, slots):
+    def room(kind, other):
+        return KINDS[kind][1][other] - max(greatest[kind][slot][other] + added[kind][slot][other] for slot in slots)
+
+    rooms = {(kind, other): room(kind, other) // effect for kind, other, effect in effects_of_a_watt(cable)}
+    kind, other, least = row["limit"], int(row["limiting_cable"][1:]), min(rooms.values())
+    assert int(row["spare_w"]) == max(least, 0), row
+    assert rooms[kind, other] == least or rooms[kind, other] < 0, row
+    _, quarter = min(
+        (-KINDS[kind][0][pattern][other] - added[kind][slot][other], quarter)
+        for slot in slots
+        for pattern, quarter in firsts[slot].items()
+    )
+    assert row["limit_time"] == time_of(quarter), row
+
+
+rows, beneath_overloads = report("--plan-around"), 0
+assert len(rows) == len(sites)
+for row, (name, cable, watts, _) in zip(rows, sorted(sites, key=lambda site: site[3])):
+    text, slots = hours[name]
+    check_spare_within(row, cable, slots)
+    fits = watts <= int(row["spare_w"])
+    assert (row["site"], row["hours"], row["decision"]) == (name, text, "accepted" if fits else "refused"), row
+    if fits:
+        for kind, other, effect in effects_of_a_watt(cable):
+            beneath_overloads += kind == "load" and other in overloaded
+            for slot in slots:
+                added[kind][slot][other] += watts * effect
+assert beneath_overloads and {row["decision"] for row in rows} == {"accepted", "refused"}
+
+night = [94, 95, *range(24)]
+rows = report("--plan-around", "--by-cable", "--hours", "23:30-06:00")
+for row in rng.sample(rows, min(len(rows), 500)):
+    cable = int(row["cable"][1:])
+    assert int(row["peak_w"]) == max(greatest["load"][slot][cable] for slot in night), row
+    assert int(row["chargers_w"]) == max(added["load"][slot][cable] for slot in night), row
+    check_spare_within(row, cable, night)
