@@ -20,13 +20,25 @@ const quarters_per_year = 365 * quarters_per_day
 
 type Table = cables | demand | sites
 
+// Every site is on all day, or has one of a few tariffs, or has hours of its own.
+type Charging = always | tariffs | own
+
+const tariffs: List<Text> = [
+  "",
+  "00:00-06:00",
+  "23:30-05:30",
+  "00:30-07:30",
+  "23:30-06:00 10:00-15:00",
+]
+
 // Prints a file for a made-up town.
 data Options {
   table: Table,
   quarters: Size = quarters_per_year,  // the number of rows of demand
+  hours: Charging = :always,           // when the sites charge
 }
 
-Options is cli.Cli { table as "FILE" }
+Options is cli.Cli { table as "FILE", hours as "--hours" }
 
 // `solar` is what its panels give in full sun, in watts.
 data Home { name: Text, scale: F64, solar: F64 }
@@ -67,11 +79,28 @@ fn print_cables(edit rng: random.Rng) {
   }
 }
 
-fn print_sites(edit rng: random.Rng) {
-  Console.print("site,cable,watts,priority")
+fn clock_text(quarter: Int) -> Text {
+  "{(quarter / 4 % 24).zero_pad(2)}:{(quarter % 4 * 15).zero_pad(2)}"
+}
+
+// Returns a site's last cell, with the comma before it.
+fn hours_cell(charging: Charging, edit rng: random.Rng) -> Text {
+  match charging {
+    :always => ""
+    :tariffs => ",{tariffs[rng.below(tariffs.size)]}"
+    :own => {
+      start = rng.below(quarters_per_day)
+      ",{clock_text(start)}-{clock_text(start + 1 + rng.below(quarters_per_day - 1))}"
+    }
+  }
+}
+
+fn print_sites(charging: Charging, edit rng: random.Rng) {
+  Console.print("site,cable,watts,priority{if charging is :always { "" } else { ",hours" }}")
   for site in 0..sites {
     watts = [7000, 11_000, 22_000, 50_000][rng.below(4)]
-    Console.print("site{site},{section_name(rng.below(sections))},{watts},{rng.below(100)}")
+    row = "site{site},{section_name(rng.below(sections))},{watts},{rng.below(100)}"
+    Console.print(row + hours_cell(charging, edit rng))
   }
 }
 
@@ -113,7 +142,7 @@ fn main() -> u8 {
   match options.table {
     :cables => print_cables(edit rng)
     :demand => print_demand(options.quarters, edit rng)
-    :sites => print_sites(edit rng)
+    :sites => print_sites(options.hours, edit rng)
   }
 
   0

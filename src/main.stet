@@ -36,6 +36,9 @@ Options is cli.Cli {
   hours as "--hours RANGES"
 }
 
+// Each thread needs memory for a sweep of each period, so a day of many periods gets fewer threads.
+const max_sweeps = 512
+
 data Failure { exit_code: u8, message: Text }
 
 // Calls `work`, and reports its failure as a problem with `file`.
@@ -64,7 +67,8 @@ fn run(options: Options) {
 
   // Having many parts for each thread lets them all finish together.
   if options.threads is some(threads) { cores.at_most(threads) }
-  cutting = Cutting { parts: 64 * cores.count(), threads: cores.count() }
+  readers = min(cores.count(), max_sweeps / division.firsts.size)
+  cutting = Cutting { parts: 64 * readers, threads: readers }
   year = reading(options.demand, path => demand.read_file(path, network, division, cutting))
   for site in sites {
     if site.hours.first_missing(year.slots) is some(slot) {
