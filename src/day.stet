@@ -51,7 +51,7 @@ pub spec fn is_greatest(
 
 // Returns the first quarter hour within `hours` in which the households press hardest on a limit.
 pub fn Day.peak_quarter(self, limit: Limit, hours: Hours) -> Quarter {
-  limit.peak_among(@peaks_in(hours, limit.cable)).quarter
+  limit.peak(@peaks_in(hours, limit.cable)).quarter
 }
 
 // Returns the limits that the households break at any hour, in the tour's order.
@@ -61,9 +61,14 @@ pub fn Day.broken_limits(self) -> List<Limit> {
   var broken = List<Limit>()
   for position, cable in @cables {
     peaks = @peaks_in(Hours.all_day(), position)
-    if peaks.load.value > cable.limit { broken.push(Limit { cable: position, kind: :load }) }
-    if peaks.export.value > cable.limit { broken.push(Limit { cable: position, kind: :export }) }
-    if peaks.drop.value > @allowed_drop { broken.push(Limit { cable: position, kind: :voltage }) }
+    if peaks.load.value > cable.limit { broken.push(Limit { cable: u32(position), kind: :load }) }
+    if peaks.export.value > cable.limit {
+      broken.push(Limit { cable: u32(position), kind: :export })
+    }
+
+    if peaks.drop.value > @allowed_drop {
+      broken.push(Limit { cable: u32(position), kind: :voltage })
+    }
   }
 
   broken

@@ -15,14 +15,14 @@ import ./tour { is_beneath, is_tour, parent_of }
 pub type Kind = load | export | voltage
 
 // For :voltage, this is the cable at whose far end the voltage is too low.
-pub data Limit { cable: Size, kind: Kind }
+pub data Limit { cable: u32, kind: Kind }
 
-// Picks the peak that the limit applies to, from those of its cable.
-pub fn Limit.peak_among(self, peaks: Peaks) -> Peak {
+// Returns the peak that the limit applies to, given its cable's peaks and what chargers add there.
+pub fn Limit.peak(self, peaks: Peaks, chargers_load: Int = 0, chargers_drop: Int = 0) -> Peak {
   match @kind {
-    :load => peaks.load
+    :load => Peak { ..peaks.load, value: peaks.load.value + chargers_load }
     :export => peaks.export
-    :voltage => peaks.drop
+    :voltage => Peak { ..peaks.drop, value: peaks.drop.value + chargers_drop }
   }
 }
 
@@ -31,7 +31,7 @@ pub fn Limit.peak_among(self, peaks: Peaks) -> Peak {
 pub data Room {
   watts: Int,
   limit: Limit,
-  top: Size,  // The cable on the charger's path that sets this bound.
+  top: u32,   // The cable on the charger's path that sets this bound.
   left: Int,  // What's left of the limit, in its own units.
 }
 
@@ -63,16 +63,7 @@ pub type Grid {
 }
 
 // What has been found on the way down from the substation to a cable's far end.
-pub data Descent { room: Room, chargers_load: Int, chargers_drop: Int }
-
-// What the chargers add toward a limit of the cable that was reached.
-pub fn Descent.added_to(self, kind: Kind) -> Int {
-  match kind {
-    :load => @chargers_load
-    :export => 0
-    :voltage => @chargers_drop
-  }
-}
+pub data Descent { room: Room, chargers_drop: Int }
 
 pub fn Grid.new(base: Baseline) -> Grid {
   proved require is_tour(base.cables)
@@ -140,6 +131,7 @@ pub fn Grid.descend_everywhere(self, base: Baseline) -> List<Descent> {
   claim every position, descent in result { descent.is_right(base, @chargers, position) }
 
   var descents = List<Descent>()
+  descents.reserve(base.cables.size)
   for position, cable in base.cables {
     invariant descents.size == position
     invariant every done, descent in descents { @is_descent(base, descent, done) }
@@ -176,8 +168,8 @@ fn Grid.descend(self, base: Baseline, position: Size, above: Descent?) -> Descen
   load_left = cable.limit - base.peaks[position].load.value - branch.chargers
   var room = Room {
     watts: load_left,
-    limit: Limit { cable: position, kind: :load },
-    top: position,
+    limit: Limit { cable: u32(position), kind: :load },
+    top: u32(position),
     left: load_left,
   }
 
@@ -190,16 +182,12 @@ fn Grid.descend(self, base: Baseline, position: Size, above: Descent?) -> Descen
     drop_left = base.allowed_drop - (upstream_drop + branch.worst_drop)
     watts = drop_left.floor_div(cable.path_resistance)
     if watts < room.watts {
-      limit = Limit { cable: branch.worst_cable, kind: :voltage }
-      room = Room { watts, limit, top: position, left: drop_left }
+      limit = Limit { cable: u32(branch.worst_cable), kind: :voltage }
+      room = Room { watts, limit, top: u32(position), left: drop_left }
     }
   }
 
-  descent = Descent {
-    room,
-    chargers_load: branch.chargers,
-    chargers_drop: upstream_drop + branch.chargers * cable.resistance,
-  }
+  descent = Descent { room, chargers_drop: upstream_drop + branch.chargers * cable.resistance }
 
   proof descent_goes_on(self, base, position, above, descent)
   descent

@@ -9,11 +9,9 @@ pub spec fn Grid.is_for(self, base: Baseline) -> Bool {
     and are_harmless(base, @chargers)
 }
 
-// Its room is exact, and it has the chargers' load and drop at the cable.
+// Its room is exact, and it has the chargers' drop at the cable.
 pub spec fn Descent.is_right(self, base: Baseline, chargers: [Draw], cable: Int) -> Bool {
-  is_exact(@room, base, chargers, cable)
-    and @chargers_load == load(base.cables, chargers, cable)
-    and @chargers_drop == drop(base.cables, chargers, cable)
+  is_exact(@room, base, chargers, cable) and @chargers_drop == drop(base.cables, chargers, cable)
 }
 
 // The households' peak drop at a cable's far end, and the chargers' too.
@@ -101,7 +99,6 @@ spec fn Grid.is_descent(self, base: Baseline, descent: Descent?, position: Int) 
 
   found = descent else return position == -1
   0 <= position < base.cables.size
-    and found.chargers_load == load(base.cables, @chargers, position)
     and found.chargers_drop == drop(base.cables, @chargers, position)
     and @is_tight(base, found.room, position)
     and every top in 0..base.cables.size {
@@ -138,7 +135,6 @@ proof fn descent_goes_on(
 
   require grid.is_for(base), 0 <= position < base.cables.size
   require grid.is_descent(base, above, parent), grid.is_least(base, position, above, descent.room)
-  require descent.chargers_load == grid.branches[position].chargers
   require descent.chargers_drop
     == (above?.chargers_drop else 0)
       + grid.branches[position].chargers * base.cables[position].resistance

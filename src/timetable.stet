@@ -49,7 +49,7 @@ pub fn Timetable.spare_at(self, day: Day, position: Size, hours: Hours) -> Spare
   quarter = if within.size == 1 {
     day.peak_quarter(room.limit, hours)
   } else {
-    tightest_quarter(day, within, room.limit, @descend_to(day, within, room.limit.cable))
+    @tightest_quarter(day, within, room.limit, @descend_to(day, within, room.limit.cable))
   }
 
   Spare { watts: room.spare_watts(), limit: room.limit, quarter }
@@ -67,7 +67,7 @@ pub fn Timetable.spare_everywhere(self, day: Day, hours: Hours) -> List<Spare> {
   passes = within.map(index => @grids[index].descend_everywhere(day.baseline(day.periods[index])))
   List.filled_by(day.cables.size, position => {
     room = least_room(passes.map(pass => pass[position]))
-    quarter = tightest_quarter(day, within, room.limit, passes.map(pass => pass[room.limit.cable]))
+    quarter = @tightest_quarter(day, within, room.limit, passes.map(pass => pass[room.limit.cable]))
     Spare { watts: room.spare_watts(), limit: room.limit, quarter }
   })
 }
@@ -100,11 +100,18 @@ fn least_room(descents: [Descent]) -> Room {
 }
 
 // `descents` lead to the limit's cable, in each of the periods `within`.
-fn tightest_quarter(day: Day, within: [Size], limit: Limit, descents: [Descent]) -> Quarter {
+fn Timetable.tightest_quarter(
+  self,
+  day: Day,
+  within: [Size],
+  limit: Limit,
+  descents: [Descent],
+) -> Quarter {
   var greatest = Peak {}
   for at, index in within {
-    alone = limit.peak_among(day.periods[index].peaks[limit.cable])
-    greatest.include(Peak { ..alone, value: alone.value + descents[at].added_to(limit.kind) })
+    peaks = day.periods[index].peaks[limit.cable]
+    chargers_load = @grids[index].chargers_on(limit.cable)
+    greatest.include(limit.peak(peaks, chargers_load, descents[at].chargers_drop))
   }
 
   greatest.quarter
