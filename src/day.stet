@@ -1,6 +1,8 @@
 // The network with its households alone, in every period of the day.
+import ./flow
 import ./grid { Baseline, Limit }
 import ./hours { Hours }
+import ./limits
 import ./network { Cable }
 import ./peaks { Measure, Peak, Peaks, Period, Quarter }
 import ./timed
@@ -49,9 +51,15 @@ pub spec fn is_greatest(
     })
 }
 
-// Returns the first quarter hour within `hours` in which the households press hardest on a limit.
-pub fn Day.peak_quarter(self, limit: Limit, hours: Hours) -> Quarter {
-  limit.peak(@peaks_in(hours, limit.cable)).quarter
+// Returns the first quarter hour in which the households press hardest on a limit.
+pub fn Day.peak_quarter(self, limit: Limit) -> Quarter {
+  claim if timed.is_broken(self, limit.cable, limit.kind) {
+    timed.is_broken_at(self, limit, result)
+  }
+
+  peaks = @peaks_in(Hours.all_day(), limit.cable)
+  proof peak_is_broken(self, peaks, limit)
+  limit.peak(peaks).quarter
 }
 
 // Returns the limits that the households break at any hour, in the tour's order.
@@ -60,7 +68,10 @@ pub fn Day.broken_limits(self) -> List<Limit> {
 
   var broken = List<Limit>()
   for position, cable in @cables {
+    invariant timed.lists_broken(broken, self, position)
+
     peaks = @peaks_in(Hours.all_day(), position)
+    proof peaks_show_broken(self, peaks, position)
     if peaks.load.value > cable.limit { broken.push(Limit { cable: u32(position), kind: :load }) }
     if peaks.export.value > cable.limit {
       broken.push(Limit { cable: u32(position), kind: :export })
@@ -72,4 +83,32 @@ pub fn Day.broken_limits(self) -> List<Limit> {
   }
 
   broken
+}
+
+spec fn Day.has_peaks(self, peaks: Peaks, position: Int) -> Bool {
+  every measure: Measure {
+    is_greatest(peaks.of(measure), @periods, Hours.all_day(), position, measure)
+  }
+}
+
+proof fn peaks_show_broken(day: Day, peaks: Peaks, position: Int) {
+  require 0 <= position < day.cables.size, day.has_peaks(peaks, position)
+  claim timed.is_broken(day, position, :load) == (peaks.load.value > day.cables[position].limit)
+  claim timed.is_broken(day, position, :export) == (peaks.export.value > day.cables[position].limit)
+  claim timed.is_broken(day, position, :voltage) == (peaks.drop.value > day.allowed_drop)
+
+  flow.nothing_drawn(day.cables)
+}
+
+proof fn peak_is_broken(day: Day, peaks: Peaks, limit: Limit) {
+  spec peak = peaks.of(limits.measure_of(limit.kind))
+
+  require day.has_peaks(peaks, limit.cable)
+
+  claim if timed.is_broken(day, limit.cable, limit.kind) {
+    timed.is_broken_at(day, limit, peak.quarter)
+  }
+
+  flow.nothing_drawn(day.cables)
+  prove is_greatest(peak, day.periods, Hours.all_day(), limit.cable, limits.measure_of(limit.kind))
 }

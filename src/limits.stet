@@ -164,7 +164,7 @@ pub proof fn peak_stands_for_every_row(
   }
 }
 
-spec fn measure_of(kind: Kind) -> Measure {
+pub spec fn measure_of(kind: Kind) -> Measure {
   match kind {
     :load => :load
     :export => :export
@@ -217,7 +217,23 @@ pub proof fn harmless_in_every_row(rows: [Row], homes: [u32], base: Baseline, ch
   }
 }
 
-pub proof fn more_still_harms(
+// If a charger would be harmless with more watts, it's harmless as it is.
+pub proof fn less_is_harmless(base: Baseline, chargers: [Draw], charger: Draw, watts: Int) {
+  require is_tour(base.cables), are_harmless(base, chargers), 0 <= charger.watts <= watts
+  claim if are_harmless(base, chargers + [Draw { ..charger, watts }]) {
+    are_harmless(base, chargers + [charger])
+  }
+
+  if are_harmless(base, chargers + [Draw { ..charger, watts }]) {
+    prove every position in 0..base.cables.size {
+      every kind: Kind { not harms(base, chargers + [charger], position, kind) }
+    } by {
+      more_still_harms(base, chargers, charger, watts, position, kind)
+    }
+  }
+}
+
+proof fn more_still_harms(
   base: Baseline,
   chargers: [Draw],
   charger: Draw,
@@ -233,4 +249,34 @@ pub proof fn more_still_harms(
 
   flow.one_more_draw(base.cables, chargers, charger, position)
   flow.one_more_draw(base.cables, chargers, Draw { ..charger, watts }, position)
+}
+
+// A watt that's too many in one period is too many in another, where the limit is at least as
+// tight.
+pub proof fn harm_carries_over(
+  room: Room,
+  base: Baseline,
+  chargers: [Draw],
+  other: Baseline,
+  others: [Draw],
+  cable: Int,
+) {
+  spec limit = room.limit
+  spec charger = Draw { cable, watts: max(room.watts, 0) + 1 }
+
+  require is_tour(base.cables), is_exact(room, base, chargers, cable)
+  require other.cables == base.cables, other.allowed_drop == base.allowed_drop
+  require other.cables.size <= other.peaks.size
+  require are_harmless(base, chargers), are_harmless(other, others)
+  require level(base, chargers, limit) <= level(other, others, limit)
+
+  claim harms(other, others + [charger], limit.cable, limit.kind)
+  claim bears_on(other, cable, limit.cable, limit.kind)
+  claim room.watts >= 0 or breaks(other, [], limit.cable, limit.kind)
+
+  flow.nothing_drawn(base.cables)
+  flow.one_more_draw(base.cables, chargers, charger, limit.cable)
+  flow.one_more_draw(base.cables, others, charger, limit.cable)
+  prove not harms(base, chargers, limit.cable, limit.kind)
+  prove not harms(other, others, limit.cable, limit.kind)
 }

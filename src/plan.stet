@@ -113,15 +113,33 @@ pub fn decide(day: Day, sites: [Site], edit timetable: Timetable) -> List<Decisi
   for turn, site in queue {
     invariant decisions.map(decision => decision.site) == queue[..turn]
     invariant timetable.is_for(day) and timetable.chargers == accepted(decisions)
+    invariant every done, decision in decisions {
+      decision.is_right(day, accepted(decisions[..done]))
+    }
 
     spare = timetable.spare_at(day, site.cable, site.hours)
     proof if not is_blocked(day) {
       timed.fits_within_spare(spare, day, timetable.chargers, site.charger())
     }
 
+    proof if all_hold(day, []) {
+      timed.harmless_is_holding(day, timetable.chargers + [site.charger()])
+    }
+
     is_accepted = site.watts <= spare.watts
+    prove Decision { site, spare, is_accepted }.is_right(day, timetable.chargers)
     if is_accepted { timetable.connect(day, site.cable, site.watts, site.hours) }
     decisions.push(Decision { site, spare, is_accepted })
+  }
+
+  prove every decision in decisions { sites.has(decision.site) }
+  prove are_harmless(day, accepted(decisions))
+  prove every period in day.periods {
+    every year: Year {
+      if year.is_in(period, day, sites) { year.is_safe(period, day, accepted(decisions)) }
+    }
+  } by {
+    safe_in_every_row(year, period, day, sites, decisions)
   }
 
   if decisions.any(decision => decision.is_accepted)
@@ -130,4 +148,36 @@ pub fn decide(day: Day, sites: [Site], edit timetable: Timetable) -> List<Decisi
   }
 
   decisions
+}
+
+spec fn Year.is_safe(self, period: Period, day: Day, chargers: [Charger]) -> Bool {
+  (base, drawn) = (day.baseline(period), on_at(chargers, @slot))
+  limits.harm_no_row(@rows, @homes, base, drawn)
+    and (not all_hold(day, []) or limits.hold_in_every_row(@rows, @homes, base, drawn))
+}
+
+// The same chargers are on throughout a period, so its peaks stand for each of its rows.
+proof fn safe_in_every_row(
+  year: Year,
+  period: Period,
+  day: Day,
+  sites: [Site],
+  decisions: [Decision],
+) {
+  require day.periods.has(period),
+    year.is_in(period, day, sites),
+    are_harmless(day, accepted(decisions))
+  require every decision in decisions { sites.has(decision.site) }
+  claim year.is_safe(period, day, accepted(decisions))
+
+  chargers = accepted(decisions)
+  prove every charger in chargers {
+    charger.watts >= 0 and charger.hours.has(year.slot) == charger.hours.has(period.slot)
+  }
+
+  drawn = on_at(chargers, period.slot)
+  timed.same_are_on(chargers, year.slot, period.slot)
+  limits.harmless_in_every_row(year.rows, year.homes, day.baseline(period), drawn)
+  limits.peaks_stand_for_every_row(year.rows, year.homes, day.baseline(period), drawn)
+  if all_hold(day, []) { timed.harmless_is_holding(day, chargers) }
 }

@@ -85,7 +85,7 @@ pub fn summary(
   verdict = if day.plan_around { "" } else { "no site can be accepted: " }
   var lines = broken.map(limit => {
     place = "the {limit.kind.name} limit of \"{network.name_at(limit.cable)}\""
-    time_of_peak = time_text(demand, day.peak_quarter(limit, Hours.all_day()))
+    time_of_peak = time_text(demand, day.peak_quarter(limit))
     "{verdict}households alone break {place} at {time_of_peak}"
   })
 

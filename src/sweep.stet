@@ -134,6 +134,10 @@ pub fn peaks_of(layout: Layout, tallies: [Tally]) -> List<Peaks> {
     }
   }
 
+  prove every position, each in peaks { each.are_set() == (rows.size > 0) } by {
+    flow.drop_is_set(each.drop, layout.cables, layout.homes, rows, position)
+  }
+
   peaks
 }
 

@@ -2,10 +2,11 @@
 part timetable_proofs
 
 import ./day { Day }
-import ./flow { load }
+import ./flow { Draw, load }
 import ./grid { Descent, Grid, Limit, Room }
 import ./hours { Hours }
-import ./peaks { Peak, Quarter }
+import ./limits
+import ./peaks { Peak, Period, Quarter }
 import ./timed { Charger, are_harmless, is_exact, on_at }
 import ./tour { is_tour }
 
@@ -29,10 +30,16 @@ pub fn Timetable.new(day: Day) -> Timetable {
 
 // Returns what every site gets, if a broken limit leaves no spare capacity anywhere.
 fn Timetable.blocked(self, day: Day) -> Spare? {
+  proved require @is_for(day)
+  claim (result is not none) == timed.is_blocked(day)
+  claim if result is some(spare) {
+    spare.watts == 0 and timed.is_broken_at(day, spare.limit, spare.quarter)
+  }
+
   if day.plan_around { return none }
 
   limit = try @broken.first()
-  Spare { watts: 0, limit, quarter: day.peak_quarter(limit, Hours.all_day()) }
+  Spare { watts: 0, limit, quarter: day.peak_quarter(limit) }
 }
 
 // Returns the spare capacity at the far end of the cable at `position`.
@@ -43,16 +50,20 @@ pub fn Timetable.spare_at(self, day: Day, position: Size, hours: Hours) -> Spare
   if @blocked(day) is some(spare) { return spare }
 
   within = periods_within(day, hours)
-  room = least_room(@descend_to(day, within, position))
+  descents = @descend_to(day, within, position)
+  room = least_room(descents)
+  proof least_room_is_exact(self, day, within, hours, descents, room, position)
 
   // In a single period, the chargers can't move the peak, so there's no need for a second walk.
   quarter = if within.size == 1 {
-    day.peak_quarter(room.limit, hours)
+    room.limit.peak(day.periods[within[0]].peaks[room.limit.cable]).quarter
   } else {
     @tightest_quarter(day, within, room.limit, @descend_to(day, within, room.limit.cable))
   }
 
-  Spare { watts: room.spare_watts(), limit: room.limit, quarter }
+  spare = Spare { watts: room.spare_watts(), limit: room.limit, quarter }
+  proof spare_is_exact(self, day, within, hours, room, spare, position)
+  spare
 }
 
 // Returns `spare_at` for every cable, with one pass for each period.
@@ -65,17 +76,32 @@ pub fn Timetable.spare_everywhere(self, day: Day, hours: Hours) -> List<Spare> {
 
   within = periods_within(day, hours)
   passes = within.map(index => @grids[index].descend_everywhere(day.baseline(day.periods[index])))
-  List.filled_by(day.cables.size, position => {
-    room = least_room(passes.map(pass => pass[position]))
+  var spares = List<Spare>()
+  spares.reserve(day.cables.size)
+  for position in 0..day.cables.size {
+    invariant spares.size == position
+    invariant every done, spare in spares { is_exact(spare, day, @chargers, done, hours) }
+
+    descents = passes.map(pass => pass[position])
+    room = least_room(descents)
+    proof least_room_is_exact(self, day, within, hours, descents, room, position)
     quarter = @tightest_quarter(day, within, room.limit, passes.map(pass => pass[room.limit.cable]))
-    Spare { watts: room.spare_watts(), limit: room.limit, quarter }
-  })
+    spare = Spare { watts: room.spare_watts(), limit: room.limit, quarter }
+    proof spare_is_exact(self, day, within, hours, room, spare, position)
+    spares.push(spare)
+  }
+
+  spares
 }
 
 // Returns the index of each period in which a charger with these hours is on.
 fn periods_within(day: Day, hours: Hours) -> List<Size> {
+  claim lists_periods(result, day.periods, hours)
+
   var within = List<Size>()
   for index, period in day.periods {
+    invariant lists_periods(within, day.periods[..index], hours)
+
     if hours.has(period.slot) { within.push(index) }
   }
 
@@ -84,12 +110,14 @@ fn periods_within(day: Day, hours: Hours) -> List<Size> {
 
 fn Timetable.descend_to(self, day: Day, within: [Size], position: Size) -> List<Descent> {
   proved require @is_for(day)
+  claim @are_descents(day, within, result, position)
 
   within.map(index => @grids[index].descend_to(day.baseline(day.periods[index]), position))
 }
 
 fn least_room(descents: [Descent]) -> Room {
   require not descents.is_empty()
+  claim is_least(result, descents)
 
   var least = descents[0].room
   for descent in descents {
@@ -107,11 +135,23 @@ fn Timetable.tightest_quarter(
   limit: Limit,
   descents: [Descent],
 ) -> Quarter {
-  var greatest = Peak {}
+  proved require @is_for(day) and @are_descents(day, within, descents, limit.cable)
+  claim within.is_empty() or @is_tightest(day, within, limit, result)
+
+  var greatest = Peak { quarter: Quarter.max_value() }
   for at, index in within {
+    invariant if at == 0 {
+      greatest == Peak { quarter: Quarter.max_value() }
+    } else {
+      @is_greatest(day, within[..at], limit, greatest.value, greatest.quarter)
+    }
+
     peaks = day.periods[index].peaks[limit.cable]
     chargers_load = @grids[index].chargers_on(limit.cable)
-    greatest.include(limit.peak(peaks, chargers_load, descents[at].chargers_drop))
+    peak = limit.peak(peaks, chargers_load, descents[at].chargers_drop)
+    prove peak.value == @level_in(day, index, limit)
+      and peak.quarter == quarter_in(day, index, limit)
+    greatest.include(peak)
   }
 
   greatest.quarter
@@ -120,18 +160,20 @@ fn Timetable.tightest_quarter(
 // Returns the most that the chargers beneath the cable at `position` draw at once, within `hours`.
 pub fn Timetable.chargers_on(self, day: Day, position: Size, hours: Hours) -> Int {
   proved require @is_for(day)
-  claim every period in day.periods {
-    if hours.has(period.slot) {
-      load(day.cables, on_at(@chargers, period.slot), position) <= result
-    }
+  claim @is_most(result, day, day.periods, position, hours)
+
+  var most: Int? = none
+  for index, period in day.periods {
+    invariant @is_most(most, day, day.periods[..index], position, hours)
+
+    if not hours.has(period.slot) { continue }
+
+    watts = @grids[index].chargers_on(position)
+    prove watts == load(day.cables, on_at(@chargers, period.slot), position)
+    most = max(most else watts, watts)
   }
 
-  claim any period in day.periods {
-    hours.has(period.slot) and load(day.cables, on_at(@chargers, period.slot), position) == result
-  }
-
-  periods_within(day, hours).map(index => @grids[index].chargers_on(position)).max()
-    else panic("the demand covers the hours")
+  most else panic("the demand covers the hours")
 }
 
 // Adds a charger at the far end of the cable at `position`.
@@ -140,7 +182,14 @@ pub fn Timetable.connect(edit self, day: Day, position: Size, watts: Int, hours:
   proved require @is_for(day) and watts >= 0 and are_harmless(day, both)
   claim @is_for(day) and @chargers == both
 
+  proof timed.one_more_charger(@chargers, Charger { cable: position, watts, hours })
   for index, period in day.periods {
+    invariant @grids.size == day.periods.size
+    invariant every at, each in day.periods {
+      @grids[at].is_for(day.baseline(each))
+        and @grids[at].chargers == on_at(if at < index { both } else { old @chargers }, each.slot)
+    }
+
     if hours.has(period.slot) { @grids[index].connect(day.baseline(period), position, watts) }
   }
 
