@@ -68,8 +68,6 @@ pub fn Day.broken_limits(self) -> List<Limit> {
 
   var broken = List<Limit>()
   for position, cable in @cables {
-    invariant timed.lists_broken(broken, self, position)
-
     peaks = @peaks_in(Hours.all_day(), position)
     proof peaks_show_broken(self, peaks, position)
     if peaks.load.value > cable.limit { broken.push(Limit { cable: u32(position), kind: :load }) }
@@ -110,5 +108,4 @@ proof fn peak_is_broken(day: Day, peaks: Peaks, limit: Limit) {
   }
 
   flow.nothing_drawn(day.cables)
-  prove is_greatest(peak, day.periods, Hours.all_day(), limit.cable, limits.measure_of(limit.kind))
 }

@@ -143,7 +143,6 @@ proof fn descent_goes_on(
 
   prove (above?.chargers_drop else 0) == drop(base.cables, grid.chargers, parent)
   tour.parent_comes_first(base.cables, position)
-  prove grid.has_room(base, position, descent.room.watts)
 
   prove every top in 0..base.cables.size {
     if is_beneath(base.cables, position, top) { grid.has_room(base, top, descent.room.watts) }

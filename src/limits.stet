@@ -277,6 +277,4 @@ pub proof fn harm_carries_over(
   flow.nothing_drawn(base.cables)
   flow.one_more_draw(base.cables, chargers, charger, limit.cable)
   flow.one_more_draw(base.cables, others, charger, limit.cable)
-  prove not harms(base, chargers, limit.cable, limit.kind)
-  prove not harms(other, others, limit.cable, limit.kind)
 }

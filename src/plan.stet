@@ -113,9 +113,6 @@ pub fn decide(day: Day, sites: [Site], edit timetable: Timetable) -> List<Decisi
   for turn, site in queue {
     invariant decisions.map(decision => decision.site) == queue[..turn]
     invariant timetable.is_for(day) and timetable.chargers == accepted(decisions)
-    invariant every done, decision in decisions {
-      decision.is_right(day, accepted(decisions[..done]))
-    }
 
     spare = timetable.spare_at(day, site.cable, site.hours)
     proof if not is_blocked(day) {
@@ -127,13 +124,10 @@ pub fn decide(day: Day, sites: [Site], edit timetable: Timetable) -> List<Decisi
     }
 
     is_accepted = site.watts <= spare.watts
-    prove Decision { site, spare, is_accepted }.is_right(day, timetable.chargers)
     if is_accepted { timetable.connect(day, site.cable, site.watts, site.hours) }
     decisions.push(Decision { site, spare, is_accepted })
   }
 
-  prove every decision in decisions { sites.has(decision.site) }
-  prove are_harmless(day, accepted(decisions))
   prove every period in day.periods {
     every year: Year {
       if year.is_in(period, day, sites) { year.is_safe(period, day, accepted(decisions)) }

@@ -126,10 +126,8 @@ pub proof fn fits_within_spare(spare: Spare, day: Day, chargers: [Charger], char
   require charger.watts >= 0, is_exact(spare, day, chargers, charger.cable, charger.hours)
   claim are_harmless(day, chargers + [charger]) == (charger.watts <= spare.watts)
 
-  one_more_charger(chargers, charger)
-  if charger.watts <= spare.watts {
-    less_is_harmless(day, chargers, charger, spare.watts)
-  } else {
+  // If more than the spare capacity did no harm, then nor would just one watt more.
+  if charger.watts > spare.watts {
     less_is_harmless(day, chargers, Charger { ..charger, watts: spare.watts + 1 }, charger.watts)
   }
 }

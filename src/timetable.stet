@@ -79,9 +79,6 @@ pub fn Timetable.spare_everywhere(self, day: Day, hours: Hours) -> List<Spare> {
   var spares = List<Spare>()
   spares.reserve(day.cables.size)
   for position in 0..day.cables.size {
-    invariant spares.size == position
-    invariant every done, spare in spares { is_exact(spare, day, @chargers, done, hours) }
-
     descents = passes.map(pass => pass[position])
     room = least_room(descents)
     proof least_room_is_exact(self, day, within, hours, descents, room, position)
@@ -100,8 +97,6 @@ fn periods_within(day: Day, hours: Hours) -> List<Size> {
 
   var within = List<Size>()
   for index, period in day.periods {
-    invariant lists_periods(within, day.periods[..index], hours)
-
     if hours.has(period.slot) { within.push(index) }
   }
 
@@ -169,7 +164,6 @@ pub fn Timetable.chargers_on(self, day: Day, position: Size, hours: Hours) -> In
     if not hours.has(period.slot) { continue }
 
     watts = @grids[index].chargers_on(position)
-    prove watts == load(day.cables, on_at(@chargers, period.slot), position)
     most = max(most else watts, watts)
   }
 
@@ -184,7 +178,6 @@ pub fn Timetable.connect(edit self, day: Day, position: Size, watts: Int, hours:
 
   proof timed.one_more_charger(@chargers, Charger { cable: position, watts, hours })
   for index, period in day.periods {
-    invariant @grids.size == day.periods.size
     invariant every at, each in day.periods {
       @grids[at].is_for(day.baseline(each))
         and @grids[at].chargers == on_at(if at < index { both } else { old @chargers }, each.slot)

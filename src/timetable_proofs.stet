@@ -140,8 +140,6 @@ proof fn least_room_is_exact(
       max(descents[at].room.watts, 0),
     )
   }
-
-  prove are_harmless(day, timetable.chargers + [charger])
 }
 
 // The period with the least room needn't be the one in which its limit is tightest, since rooms are
