@@ -97,7 +97,10 @@ the difference of two prefix sums, and the drops are a second prefix sum.
   (src/squares.stet), and summed at once in vector lanes (src/tally.stet).
 - A cable that feeds just one household needs no sum of its own (src/layout.stet), and its drop is
   only worked out when it could be a new peak.
-- Only each cable's peaks are kept, so a site costs one walk along its path (src/grid.stet).
+- The day is divided into *periods*, within which no site turns on or off (src/hours.stet). With no
+  hours there's one, and at most there are 96. A thread sums each period's rows separately.
+- Only each cable's peaks in each period are kept, so a site costs a walk along its path
+  (src/grid.stet) for each period in its hours (src/timetable.stet).
 
 bench/town.stet makes a town of 50,600 cables, 40,000 households and 10,000 sites, whose year is
 5.5 GB of CSV. From the page cache, either report takes about:
@@ -109,37 +112,49 @@ bench/town.stet makes a town of 50,600 cables, 40,000 households and 10,000 site
 
 On one thread, 0.7 s of that is the system's, to read the file.
 
+Memory grows with the number of periods, so a day of many gets fewer threads, down to five. On four
+cores with AVX-512, the town's sites take about 0.6 s and 90 MB with four tariffs' hours
+(`town sites --hours tariffs`), and 1.5 s and 1.1 GB if each has its own (`--hours own`).
+
 ## What's proved, checked and tested
 The claims say what "beneath", a load, a drop and a broken limit mean by following parents, with no
-use of the tour's ranges or the prefix sums. Those terms are in src/tour.stet, src/flow.stet and
-src/limits.stet. The proofs are about a run that gives an answer: none says that it won't panic.
+use of the tour's ranges or the prefix sums. Those terms are in src/tour.stet, src/flow.stet,
+src/limits.stet and src/timed.stet. The proofs are about a run that gives an answer: none says that
+it won't panic.
 
 **Proved:**
 - **The tree** (`Listings.lay_out`). If the cables are accepted, the tour has each listed cable
   once, with its own parent, limit and resistance. There's no loop, and a cable's range holds
   exactly the cables beneath it. This starts from the numbers that the names were given.
-- **The peaks** (`Tally.add`, and `join` in src/demand.stet). A cable's peak load is exactly the
-  greatest sum of the demand beneath it in any row. Its peak export and peak drop are exact too,
-  even where a service was skipped, and each peak comes with a quarter hour that has it. That holds
-  for any number of households, blocks and threads, however the rows are shared out. This starts
-  from the parsed rows. A thread sums one for every quarter hour that it counts (`read_share`).
-- **The spare capacity** (`Grid.spare_at` and `Grid.spare_everywhere`). That many watts fit, and one
-  more breaks or worsens the limit that's named, which the site bears on. If the households break a
-  limit by themselves, there's nothing to spare anywhere, and a limit that they break is named
-  instead. With `--plan-around`, that goes only for a site that bears on a broken limit, and the one
-  that's named is such a limit. The list of broken limits leaves none out.
+- **The periods** (`Division.new`). Every quarter hour of the day is in a period, and no site's hours
+  take in only part of one. This starts from the parsed hours.
+- **The peaks** (`Tally.add`, and `join` in src/demand.stet). A cable's peak load in a period is
+  exactly the greatest sum of the demand beneath it in any of that period's rows. Its peak export and
+  peak drop are exact too, even where a service was skipped, and each peak comes with a quarter hour
+  that has it. That holds for any number of households, blocks and threads, however the rows are
+  shared out. This starts from the parsed rows, each already put in a period. A thread sums one for
+  every quarter hour that it counts (`read_share`).
+- **The spare capacity** (`Timetable.spare_at` and `Timetable.spare_everywhere`). That many watts fit
+  throughout the hours, and one more breaks or worsens the limit that's named, which the site bears
+  on. It does so at the time that's given, which is when that load or drop is greatest within the
+  hours. If the households break a limit by themselves, there's nothing to spare anywhere, and a limit
+  that they break is named instead, at its peak over all hours. With `--plan-around`, that goes only
+  for a site that bears on a limit that's broken in its hours, and such a limit is named, at its peak
+  in those hours. The list of broken limits leaves none out.
+- **A cable's row** (`Day.peaks_in` and `Timetable.chargers_on`). Its peaks and its chargers' watts are
+  the greatest of the periods within `--hours`.
 - **The decisions** (`plan.decide`). Every site is decided once, in priority order, and ties keep
   their order. A site is accepted just if it's within its spare capacity. By default, that's just if
   the households break no limit, and every limit still holds with it and all the earlier accepted
-  sites on. With `--plan-around`, it's just if those sites together break no limit that held, and
-  worsen none.
-- **No harm** (`plan.decide`). The accepted chargers, all on together, never break a limit that held,
-  and never make a broken one worse, in any quarter hour.
+  sites on in their hours. With `--plan-around`, it's just if those sites together break no limit that
+  held, and worsen none.
+- **No harm** (`plan.decide`). The accepted chargers, each on in its hours, never break a limit that
+  held, and never make a broken one worse, in any quarter hour.
 
-The last three take the peaks and the allowed drop as they're given.
+The last four take the periods, their peaks and the allowed drop as they're given.
 
 **Checked on every run:**
-- Before any acceptance is printed, a separate audit adds all the accepted chargers to the
+- Before any acceptance is printed, a separate audit adds each period's accepted chargers to the
   households' peaks, and tests every cable's load and voltage. With `--plan-around`, a limit may stay
   broken if the chargers add nothing to it. The audit is proved to answer correctly for the tour and
   the peaks that it's given.
@@ -148,6 +163,8 @@ The last three take the peaks and the allowed drop as they're given.
 **Only tested,** mostly against a plain model that follows parents and sums every quarter hour:
 - reading the three files into names, numbers and rows, which includes both fast parsers, that good
   input is accepted, and that damaged input is refused, as is a file that stops inside a line
+- reading hours, putting each row in the period of its written time, and refusing hours that the
+  demand doesn't cover or times that are off the quarter hour
 - cutting the demand file, so that each line reaches just one thread and each thread's sums come
   back
 - that a peak which comes more than once is given its first time
@@ -155,8 +172,9 @@ The last three take the peaks and the allowed drop as they're given.
   the same rows, but a tie between times isn't.
 - turning `--volts` and `--max-drop` into the allowed drop, and a drop into volts
 - that `--plan-around` changes nothing in the output if the households break no limit
-- passing the network, the peaks, the sites and `--plan-around` to the planner, and writing the
+- passing the network, the periods, the sites and the options to the planner, and writing the
   report and its warnings
 
 Two scripts compare the built program with sums made in Python. test/year.py runs a whole year at
-six thread counts, and test/transformers.py has transformers of up to 70,000 homes.
+six thread counts, with hours and without, and test/transformers.py has transformers of up to 70,000
+homes.
