@@ -1,23 +1,29 @@
 # Notes
 
 ## Open questions about the spec
-None.
+- **Is it right to round a reduced site down?** The ticket grants `spare_w` "to the nearest
+  kilowatt". But a spare of 9,600 would then give 10,000, which breaks a limit, against SPEC.md and
+  rule 3, and may be more than the site asked for. So where the nearest kilowatt is above the spare
+  capacity, the site gets the one below, 9,000, or its `min_watts` if that's more. Granting all 9,600
+  would be safe too, but isn't a round figure.
 
 ## What must always hold
 1. A cable's load is exactly the sum of the demand beneath it, in whole watts.
 2. The answer is the same at any thread count.
-3. The accepted chargers, each on in its hours, never break a limit that held, and never make a
-   broken one worse, in any quarter hour.
-4. Sites are decided in priority order, and a site is accepted just if it's within the spare capacity
-   that the earlier ones left.
+3. The accepted and reduced chargers, each drawing its granted watts in its hours, never break a
+   limit that held, and never make a broken one worse, in any quarter hour.
+4. Sites are decided in priority order. A site is accepted in full just if its `watts` are within the
+   spare capacity that the earlier ones left. Otherwise it's reduced just if its `min_watts` are.
 5. The spare capacity is exact: that many watts fit throughout the site's hours, and one more breaks
    or worsens the limit that's named, at `limit_time`. But without `--plan-around`, a limit that the
    households break at any hour leaves none anywhere.
 6. Damaged input, such as a missing quarter hour or a loop of cables, gives an error and no report.
    So does a file that's cut anywhere inside a line. A cut exactly between rows can't be seen.
+7. A site that isn't refused is granted at least its `min_watts`, and at most its `watts`.
+8. Sites with no `min_watts` column are all or nothing, and their report has no `granted_w`.
 
 ## Other rules
-- A charger draws its full rating in every quarter hour of its hours, and nothing outside them.
+- A charger draws all its granted watts in every quarter hour of its hours, and nothing outside them.
 - `00:00-24:00` counts as giving hours, so the demand has to cover it. An empty cell doesn't, and
   nor does `--hours ""`, which means all day too. A range may end at `00:00` as well as at `24:00`.
 - A written time is on a quarter hour only if its seconds and any fraction are all zeros, so a leap
@@ -30,7 +36,7 @@ None.
 - Blank lines after a header are skipped. A spreadsheet's blank row, `,,,`, is skipped in the cables
   and sites, but is a mistake in the demand.
 - Extra columns in the cables and sites are ignored, but no two columns there may share a name. So a
-  misspelled `hours` column leaves every site on all day.
+  misspelled `hours` column leaves every site on all day, and a misspelled `min_watts` reduces none.
 - The demand's header is one line, so a cable whose name has a line break can't have households.
 - Names are matched exactly, including case and spaces. No two cables or two sites share one.
 - A load or a drop that's exactly at its limit is allowed.
