@@ -10,13 +10,11 @@ import ./plan { Decision }
 
 // What the accepted chargers at the positions in `from..to` draw at a time of day.
 spec fn watts_between(decisions: [Decision], slot: Slot, from: Int, to: Int) -> Int {
-  decisions.sum(
-    each => if each.is_accepted and each.site.hours.has(slot) and from <= each.site.cable < to {
-      each.site.watts
-    } else {
-      0
-    }
-  )
+  decisions.sum(each => if each.site.hours.has(slot) and from <= each.site.cable < to {
+    each.granted
+  } else {
+    0
+  })
 }
 
 // What the accepted chargers lose between the substation and a cable's far end.
@@ -91,9 +89,7 @@ fn prefix_sums(decisions: [Decision], slot: Slot, cable_count: Size) -> List<Int
       placed[position] == watts_between(decisions[..at], slot, position, position + 1)
     }
 
-    if decision.is_accepted and decision.site.hours.has(slot) {
-      placed[decision.site.cable] += decision.site.watts
-    }
+    if decision.site.hours.has(slot) { placed[decision.site.cable] += decision.granted }
   }
 
   var sums: List<Int> = [0]

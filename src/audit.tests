@@ -41,7 +41,7 @@ fn expect_model_audits(households: Town, tariffs: [Tariff], edit rng: random.Rng
     decisions.push(Decision {
       site: Site { name: "", cable: model.position(network, cable), watts, priority: 0, hours },
       spare: Spare { watts: 0, limit: Limit { cable: 0, kind: :load }, quarter: 0 },
-      is_accepted,
+      granted: if is_accepted { watts } else { 0 },
     })
 
     if is_accepted { town = town.with_charger(cable, watts, tariff) }

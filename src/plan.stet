@@ -12,8 +12,10 @@ import ./timetable { Spare, Timetable }
 // A charger at the far end of the cable at position `cable`. The lowest `priority` goes first.
 pub data Site { name: Text, cable: Size, watts: Watts, priority: Int, hours: Hours }
 
-// `spare` is what the site had room for when its turn came.
-pub data Decision { site: Site, spare: Spare, is_accepted: Bool }
+// `spare` is what the site had room for when its turn came. `granted` is 0 if it was refused.
+pub data Decision { site: Site, spare: Spare, granted: Watts }
+
+pub fn Decision.is_accepted(self) -> Bool { @granted > 0 }
 
 // Rows of demand, and a time of day that some of them may have.
 spec data Year { homes: List<u32>, rows: List<Row>, slot: Slot }
@@ -24,23 +26,27 @@ spec fn Year.is_in(self, period: Period, day: Day, sites: [Site]) -> Bool {
     and every site in sites { site.hours.has(@slot) == site.hours.has(period.slot) }
 }
 
-spec fn Site.charger(self) -> Charger { Charger { cable: @cable, watts: @watts, hours: @hours } }
+spec fn Site.charger(self, watts: Int) -> Charger {
+  Charger { cable: @cable, watts, hours: @hours }
+}
 
 pub spec fn accepted(decisions: [Decision]) -> [Charger] {
-  decisions.filter(decision => decision.is_accepted).map(decision => decision.site.charger())
+  decisions
+    .filter(decision => decision.is_accepted())
+    .map(decision => decision.site.charger(decision.granted))
 }
 
 // Its spare capacity is exact, and it's accepted just if every limit holds, both with no chargers
 // and with this one beside `earlier`. When planning around, it's just if they break or worsen none.
 spec fn Decision.is_right(self, day: Day, earlier: [Charger]) -> Bool {
-  both = earlier + [@site.charger()]
+  both = earlier + [@site.charger(@site.watts)]
   fits = if day.plan_around {
     are_harmless(day, both)
   } else {
     all_hold(day, []) and all_hold(day, both)
   }
 
-  is_exact(@spare, day, earlier, @site.cable, @site.hours) and @is_accepted == fits
+  is_exact(@spare, day, earlier, @site.cable, @site.hours) and @is_accepted() == fits
 }
 
 // Returns the decisions in the order they were made, and connects the accepted sites to
@@ -56,7 +62,8 @@ pub fn decide(day: Day, sites: [Site], edit timetable: Timetable) -> List<Decisi
   }
 
   claim every decision in result {
-    decision.is_accepted == (decision.site.watts <= decision.spare.watts)
+    decision.granted
+      == if decision.site.watts <= decision.spare.watts { decision.site.watts } else { 0 }
   }
 
   // Sites of equal priority keep their order.
@@ -87,7 +94,7 @@ pub fn decide(day: Day, sites: [Site], edit timetable: Timetable) -> List<Decisi
     every year: Year {
       if year.is_in(period, day, sites)
           and not day.plan_around
-          and result.any(decision => decision.is_accepted) {
+          and result.any(decision => decision.is_accepted()) {
         drawn = on_at(accepted(result), year.slot)
         limits.hold_in_every_row(year.rows, year.homes, day.baseline(period), drawn)
       }
@@ -95,7 +102,7 @@ pub fn decide(day: Day, sites: [Site], edit timetable: Timetable) -> List<Decisi
   }
 
   // Nothing is accepted unless all that was accepted passes the audit.
-  claim if result.any(decision => decision.is_accepted) {
+  claim if result.any(decision => decision.is_accepted()) {
     every period in day.periods {
       every position in 0..day.cables.size { audit.is_within_limits(day, period, result, position) }
     }
@@ -116,16 +123,16 @@ pub fn decide(day: Day, sites: [Site], edit timetable: Timetable) -> List<Decisi
 
     spare = timetable.spare_at(day, site.cable, site.hours)
     proof if not is_blocked(day) {
-      timed.fits_within_spare(spare, day, timetable.chargers, site.charger())
+      timed.fits_within_spare(spare, day, timetable.chargers, site.charger(site.watts))
     }
 
     proof if all_hold(day, []) {
-      timed.harmless_is_holding(day, timetable.chargers + [site.charger()])
+      timed.harmless_is_holding(day, timetable.chargers + [site.charger(site.watts)])
     }
 
-    is_accepted = site.watts <= spare.watts
-    if is_accepted { timetable.connect(day, site.cable, site.watts, site.hours) }
-    decisions.push(Decision { site, spare, is_accepted })
+    granted = if site.watts <= spare.watts { site.watts } else { 0 }
+    if granted > 0 { timetable.connect(day, site.cable, granted, site.hours) }
+    decisions.push(Decision { site, spare, granted })
   }
 
   prove every period in day.periods {
@@ -136,7 +143,7 @@ pub fn decide(day: Day, sites: [Site], edit timetable: Timetable) -> List<Decisi
     safe_in_every_row(year, period, day, sites, decisions)
   }
 
-  if decisions.any(decision => decision.is_accepted)
+  if decisions.any(decision => decision.is_accepted())
       and not day.periods.all(period => audit.limits_hold(day, period, decisions)) {
     panic("the accepted sites break or worsen a limit")
   }

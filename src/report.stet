@@ -31,7 +31,7 @@ pub fn sites<E>(
     out.write_cell(decision.site.name)
     out.write_cell(network.name_at(decision.site.cable))
     out.write_cell("{decision.site.watts}")
-    out.write_cell(if decision.is_accepted { "accepted" } else { "refused" })
+    out.write_cell(if decision.is_accepted() { "accepted" } else { "refused" })
     write_spare(network, demand, decision.spare, edit out)
     if has_hours_column { out.write_cell(decision.site.hours.as_written()) }
     out.end_row()
@@ -97,7 +97,7 @@ pub fn summary(
     lines.push("warning: the demand covers less than a year, so it may miss the peak")
   }
 
-  accepted = decisions.count(decision => decision.is_accepted).with_commas()
+  accepted = decisions.count(decision => decision.is_accepted()).with_commas()
   span = "{demand.quarters.with_noun("quarter hour", "quarter hours")} from {time_text(demand, 0)}"
   lines.push("accepted {accepted} of {decisions.size.with_noun("site", "sites")}, against {span}")
   lines
