@@ -38,8 +38,11 @@ fn expect_model_audits(households: Town, tariffs: [Tariff], edit rng: random.Rng
     (cable, watts, is_accepted) =
       (rng.below(town.lines.size), 500 * rng.below(20), rng.below(4) > 0)
     hours = tariff.parsed()
+
+    // Some sites asked for more than they're granted.
+    (position, asked) = (model.position(network, cable), watts + 4000 * rng.below(2))
     decisions.push(Decision {
-      site: Site { name: "", cable: model.position(network, cable), watts, priority: 0, hours },
+      site: Site { name: "", cable: position, watts: asked, min_watts: watts, priority: 0, hours },
       spare: Spare { watts: 0, limit: Limit { cable: 0, kind: :load }, quarter: 0 },
       granted: if is_accepted { watts } else { 0 },
     })

@@ -16,7 +16,7 @@ import ./timetable { Timetable }
 data Options {
   cables: cli.File,       // CSV with the columns cable, parent, limit_w and milliohms
   demand: cli.File,       // CSV with a row for each quarter hour, and a column for each household
-  sites: cli.File,        // CSV with the columns site, cable, watts, priority and perhaps hours
+  sites: cli.File,        // CSV with site, cable, watts, priority, and perhaps hours and min_watts
   volts: Volts = 400,     // the nominal voltage
   max_drop: Percent = 6,  // the greatest voltage drop, in percent
   by_cable: Bool,         // report on each cable instead of each site
@@ -92,7 +92,7 @@ fn run(options: Options) {
   if options.by_cable {
     report.cables(network, year, supply, day, timetable, shown, print)
   } else {
-    report.sites(network, year, decisions, proposals.has_hours_column, print)
+    report.sites(network, year, decisions, proposals, print)
   }
 
   for line in report.summary(network, year, decisions, timetable.broken, day) { tell(line) }

@@ -10,12 +10,36 @@ import ./timed { Charger, all_hold, are_harmless, is_blocked, is_exact, on_at }
 import ./timetable { Spare, Timetable }
 
 // A charger at the far end of the cable at position `cable`. The lowest `priority` goes first.
-pub data Site { name: Text, cable: Size, watts: Watts, priority: Int, hours: Hours }
+// `min_watts` is the least that's of use to it, and is the same as `watts` if it's all or nothing.
+pub data Site {
+  name: Text,
+  cable: Size,
+  watts: Watts,
+  min_watts: Watts,
+  priority: Int,
+  hours: Hours,
+}
+
+// Returns the watts that a site is granted out of `spare`, or 0 if it's refused.
+fn Site.grant(self, spare: Int) -> Watts {
+  if @watts <= spare { return @watts }
+  if spare < @min_watts { return 0 }
+
+  // Round down even if the kilowatt above is nearer, since one watt over `spare` breaks a limit.
+  max(spare / 1000 * 1000, @min_watts)
+}
 
 // `spare` is what the site had room for when its turn came. `granted` is 0 if it was refused.
 pub data Decision { site: Site, spare: Spare, granted: Watts }
 
+// A reduced site counts as accepted.
 pub fn Decision.is_accepted(self) -> Bool { @granted > 0 }
+
+pub type Outcome = accepted | reduced | refused
+
+pub fn Decision.outcome(self) -> Outcome {
+  if not @is_accepted() { :refused } else if @granted < @site.watts { :reduced } else { :accepted }
+}
 
 // Rows of demand, and a time of day that some of them may have.
 spec data Year { homes: List<u32>, rows: List<Row>, slot: Slot }
@@ -36,34 +60,54 @@ pub spec fn accepted(decisions: [Decision]) -> [Charger] {
     .map(decision => decision.site.charger(decision.granted))
 }
 
-// Its spare capacity is exact, and it's accepted just if every limit holds, both with no chargers
-// and with this one beside `earlier`. When planning around, it's just if they break or worsen none.
-spec fn Decision.is_right(self, day: Day, earlier: [Charger]) -> Bool {
-  both = earlier + [@site.charger(@site.watts)]
-  fits = if day.plan_around {
-    are_harmless(day, both)
-  } else {
-    all_hold(day, []) and all_hold(day, both)
-  }
+// Every limit holds, both with no chargers and with this one beside `earlier`. When planning
+// around, they only have to break or worsen none.
+spec fn fits(day: Day, earlier: [Charger], charger: Charger) -> Bool {
+  both = earlier + [charger]
+  if day.plan_around { are_harmless(day, both) } else { all_hold(day, []) and all_hold(day, both) }
+}
 
-  is_exact(@spare, day, earlier, @site.cable, @site.hours) and @is_accepted() == fits
+// Its spare capacity is exact. It's accepted in full just if that fits, and is refused just if even
+// its minimum doesn't.
+spec fn Decision.is_right(self, day: Day, earlier: [Charger]) -> Bool {
+  is_exact(@spare, day, earlier, @site.cable, @site.hours)
+    and (@granted == @site.watts) == fits(day, earlier, @site.charger(@site.watts))
+    and @is_accepted() == fits(day, earlier, @site.charger(@site.min_watts))
+}
+
+// The outcome follows from the spare capacity. A reduced site gets its minimum or whole kilowatts,
+// and the next whole kilowatt wouldn't fit.
+spec fn Decision.follows_spare(self) -> Bool {
+  match @outcome() {
+    :accepted => @site.watts <= @spare.watts and @granted == @site.watts
+    :reduced => {
+      @site.min_watts <= @spare.watts < @site.watts
+        and (@granted == @site.min_watts or @granted % 1000 == 0)
+        and @granted - @granted % 1000 + 1000 > @spare.watts
+    }
+    :refused => @spare.watts < @site.min_watts and @granted == 0
+  }
 }
 
 // Returns the decisions in the order they were made, and connects the accepted sites to
 // `timetable`. Sites of equal priority go in the order in which they're listed.
 pub fn decide(day: Day, sites: [Site], edit timetable: Timetable) -> List<Decision> {
   proved require timetable.is_for(day) and timetable.chargers == []
-  proved require every site in sites { site.watts > 0 }
+  proved require every site in sites { 1 <= site.min_watts <= site.watts }
 
-  // Every site is decided once, in priority order, and is accepted just if it has room.
+  // Every site is decided once, in priority order, by the room that it has.
   claim is_permutation(result.map(decision => decision.site), sites)
   claim every turn in 1..result.size {
     result[turn - 1].site.priority <= result[turn].site.priority
   }
 
+  claim every decision in result { decision.follows_spare() }
+
+  // No site is granted less than it can use, more than it asked for or more than there's room for.
   claim every decision in result {
-    decision.granted
-      == if decision.site.watts <= decision.spare.watts { decision.site.watts } else { 0 }
+    if decision.is_accepted() {
+      decision.site.min_watts <= decision.granted <= min(decision.site.watts, decision.spare.watts)
+    }
   }
 
   // Sites of equal priority keep their order.
@@ -130,7 +174,7 @@ pub fn decide(day: Day, sites: [Site], edit timetable: Timetable) -> List<Decisi
       timed.harmless_is_holding(day, timetable.chargers + [site.charger(site.watts)])
     }
 
-    granted = if site.watts <= spare.watts { site.watts } else { 0 }
+    granted = site.grant(spare.watts)
     if granted > 0 { timetable.connect(day, site.cable, granted, site.hours) }
     decisions.push(Decision { site, spare, granted })
   }

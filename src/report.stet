@@ -9,6 +9,7 @@ import ./network { Network }
 import ./peaks { Quarter }
 import ./plan { Decision }
 import ./supply { Supply }
+import ./tables { Proposals }
 import ./timetable { Spare, Timetable }
 
 const spare_columns: List<Text> = ["spare_w", "limiting_cable", "limit", "limit_time"]
@@ -20,20 +21,23 @@ pub fn sites<E>(
   network: Network,
   demand: Demand,
   decisions: [Decision],
-  has_hours_column: Bool,
+  proposals: Proposals,
   write: fn(Str) fails E,
 ) {
   var out = csv.Writer.for_programs(',', line_ending: :lf)
   own_columns: List<Text> = ["site", "cable", "watts", "decision"]
-  last_columns: List<Text> = if has_hours_column { ["hours"] } else { [] }
+  var last_columns = List<Text>()
+  if proposals.has_hours_column { last_columns.push("hours") }
+  if proposals.has_min_watts_column { last_columns.push("granted_w") }
   out.write_row(own_columns + spare_columns + last_columns)
   for decision in decisions {
     out.write_cell(decision.site.name)
     out.write_cell(network.name_at(decision.site.cable))
     out.write_cell("{decision.site.watts}")
-    out.write_cell(if decision.is_accepted() { "accepted" } else { "refused" })
+    out.write_cell(decision.outcome().name)
     write_spare(network, demand, decision.spare, edit out)
-    if has_hours_column { out.write_cell(decision.site.hours.as_written()) }
+    if proposals.has_hours_column { out.write_cell(decision.site.hours.as_written()) }
+    if proposals.has_min_watts_column { out.write_cell("{decision.granted}") }
     out.end_row()
     if out.pending_bytes() >= piece_bytes { write(out.take_text()) }
   }
@@ -98,8 +102,11 @@ pub fn summary(
   }
 
   accepted = decisions.count(decision => decision.is_accepted()).with_commas()
+  reduced = decisions.count(decision => decision.outcome() is :reduced)
+  var counts = "{accepted} of {decisions.size.with_noun("site", "sites")}"
+  if reduced > 0 { counts.add(" ({reduced.with_commas()} reduced)") }
   span = "{demand.quarters.with_noun("quarter hour", "quarter hours")} from {time_text(demand, 0)}"
-  lines.push("accepted {accepted} of {decisions.size.with_noun("site", "sites")}, against {span}")
+  lines.push("accepted {counts}, against {span}")
   lines
 }
 

@@ -15,7 +15,7 @@ type Milliohms = Decimal(3) where 0 <= it <= 2_000_000, "must be from 0 to 20000
 data CableRow { cable: Name, parent: Text?, limit_w: Rating, milliohms: Milliohms }
 CableRow is csv.Csv
 
-data SiteRow { site: Name, cable: Name, watts: Power, priority: Int, hours: Text? }
+data SiteRow { site: Name, cable: Name, watts: Power, priority: Int, hours: Text?, min_watts: Int? }
 SiteRow is csv.Csv
 
 // CSV needs no line break at the end, but without one, a number that's cut short would look whole.
@@ -75,14 +75,14 @@ pub fn read_network(text: Str) -> Network {
   }
 }
 
-pub data Proposals { sites: List<Site>, has_hours_column: Bool }
+pub data Proposals { sites: List<Site>, has_hours_column: Bool, has_min_watts_column: Bool }
 
 pub fn read_sites(text: Str, network: Network) -> Proposals {
   claim if succeeds {
-    every site in result.sites { site.watts > 0 }
+    every site in result.sites { 1 <= site.min_watts <= site.watts }
   }
 
-  options = csv.RecordOptions { allow_missing: ["hours"] }
+  options = csv.RecordOptions { allow_missing: ["hours", "min_watts"] }
   (rows, header) = (csv.decode<SiteRow>(text, ',', options), csv.named_reader(text, ',')) catch e {
     fail BadInput { message: "{e}" }
   }
@@ -100,8 +100,26 @@ pub fn read_sites(text: Str, network: Network) -> Proposals {
     hours = Hours.parse(row.hours else "")
       else fail BadInput { message: "the hours of the site \"{row.site}\" must be {hours_form}" }
 
-    sites.push(Site { name: row.site, cable, watts: row.watts, priority: row.priority, hours })
+    min_watts = row.min_watts else row.watts
+    if min_watts < 1 or min_watts > row.watts {
+      fail BadInput {
+        message: "the min_watts of the site \"{row.site}\" must be from 1 to its watts, {row.watts}",
+      }
+    }
+
+    sites.push(Site {
+      name: row.site,
+      cable,
+      watts: row.watts,
+      min_watts,
+      priority: row.priority,
+      hours,
+    })
   }
 
-  Proposals { sites, has_hours_column: header.names.has("hours") }
+  Proposals {
+    sites,
+    has_hours_column: header.names.has("hours"),
+    has_min_watts_column: header.names.has("min_watts"),
+  }
 }
