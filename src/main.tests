@@ -1129,6 +1129,23 @@ fn time_at(quarter: Int) -> Text { "{Moment.epoch() + 15m * quarter}".replace(".
 // The model's side of a run. `planned` is the town with the chargers that have been accepted.
 data Replay { town: Town, planned: Town, allowed_drop: Int, is_blocked: Bool }
 
+fn Replay.fits(self, cable: Int, watts: Int, hours: Tariff) -> Bool {
+  tried = @planned.with_charger(cable, watts, hours)
+  not @is_blocked and @town.harmed(tried, @allowed_drop).is_empty()
+}
+
+// Tries a site in full, then at each lower kilowatt, and last at its minimum.
+fn Replay.decide(self, cable: Int, watts: Int, min_watts: Int?, hours: Tariff) -> (Text, Int) {
+  if @fits(cable, watts, hours) { return ("accepted", watts) }
+
+  least = min_watts else return ("refused", 0)
+  for kilowatts in reverse least.ceil_div(1000)..watts.ceil_div(1000) {
+    if @fits(cable, 1000 * kilowatts, hours) { return ("reduced", 1000 * kilowatts) }
+  }
+
+  if @fits(cable, least, hours) { ("reduced", least) } else { ("refused", 0) }
+}
+
 // Checks a row's spare capacity, limit and time.
 fn Replay.expect_spare(self, cable: Int, hours: Tariff, cells: [Str]) {
   (watts, limit) = (number(cells[0]), "{cells[1]} {cells[2]}")
@@ -1157,17 +1174,24 @@ fn Replay.expect_cables(self, hours: Tariff, rows: [Str]) {
   }
 }
 
-fn expect_model_reports_with_hours(seed: u32) {
+fn expect_model_reports_with_hours(seed: u32, has_minimums: Bool = false) {
   var rng = random.new(seed)
   is_around = rng.below(2) == 0
   plain = if is_around { model.crowded_town(edit rng, 20) } else { model.random_town(edit rng, 20) }
   town = plain.with_random_clock(edit rng)
-  var sites = copy hours_header, proposed = List<(Int, Int, Tariff)>()
+  var sites = copy hours_header, proposed = List<(Int, Int, Int?, Tariff)>()
+  if has_minimums { sites = sites.replace("hours", "hours,min_watts") }
+
+  // Sites with minimums ask for more, so that many are reduced.
+  unit = if has_minimums { 3700 } else { 500 }
   for turn in 0..rng.below(8) {
-    (cable, watts) = (rng.below(town.lines.size), 500 * (1 + rng.below(12)))
+    (cable, watts) = (rng.below(town.lines.size), unit * (1 + rng.below(12)))
     hours = town.random_hours(edit rng)
-    sites.add("s{turn},c{cable},{watts},{turn},{hours.written()}\n")
-    proposed.push((cable, watts, hours))
+    minimums: List<Int?> = [none, 1, 500, 1000, 1400, 3700, watts]
+    min_watts = if has_minimums { minimums[rng.below(minimums.size)] } else { none }
+    last_cell = if has_minimums { min_watts.map(least => ",{least}") else "," } else { "" }
+    sites.add("s{turn},c{cable},{watts},{turn},{hours.written()}{last_cell}\n")
+    proposed.push((cable, watts, min_watts, hours))
   }
 
   write_file("cables", town.cables_csv())
@@ -1182,13 +1206,18 @@ fn expect_model_reports_with_hours(seed: u32) {
   text = report_with(options)
   rows = text.lines()[1..]
   expect rows.size == proposed.size
-  for turn, (cable, watts, hours) in proposed {
-    tried = replay.planned.with_charger(cable, watts, hours)
-    fits = not is_blocked and town.harmed(tried, allowed_drop).is_empty()
+  for turn, (cable, watts, min_watts, hours) in proposed {
+    (outcome, granted) = replay.decide(cable, watts, min_watts, hours)
     cells = rows[turn].split(',').list()
-    expect cells[3] == (if fits { "accepted" } else { "refused" }) and cells[8] == hours.written()
+    expect cells[3] == outcome and cells[8] == hours.written()
+    if has_minimums {
+      expect number(cells[2]) == watts and number(cells[9]) == granted
+    }
+
     replay.expect_spare(cable, hours, cells[4..])
-    if fits { replay.planned = tried }
+    if granted > 0 {
+      replay.planned = replay.planned.with_charger(cable, granted, hours)
+    }
   }
 
   shown = town.random_hours(edit rng)
@@ -1198,6 +1227,10 @@ fn expect_model_reports_with_hours(seed: u32) {
 
 test "with hours, both reports are the plain model's" (seed: u32) with scenarios {
   with_tool(() => expect_model_reports_with_hours(seed))
+}
+
+test "with minimums too, both reports are the plain model's" (seed: u32) with scenarios {
+  with_tool(() => expect_model_reports_with_hours(seed, has_minimums: true))
 }
 
 const example = embed "../example/"

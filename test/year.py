@@ -245,3 +245,29 @@ for row in rng.sample(rows, min(len(rows), 500)):
     assert int(row["peak_w"]) == max(greatest["load"][slot][cable] for slot in night), row
     assert int(row["chargers_w"]) == max(added["load"][slot][cable] for slot in night), row
     check_spare_within(row, cable, night)
+
+# The same sites now ask for three times as much, and most would settle for less.
+minimums = {name: rng.choice(["", 1, 3700, 7400]) for name, *_ in sites}
+sites = [(name, cable, 3 * watts, priority) for name, cable, watts, priority in sites]
+with open("sites.csv", "w") as out:
+    out.write("site,cable,watts,priority,hours,min_watts\n")
+    for name, cable, watts, priority in sites:
+        out.write(f"{name},c{cable},{watts},{priority},{hours[name][0]},{minimums[name]}\n")
+
+added = {kind: [[0] * HOUSEHOLDS for _ in range(96)] for kind in KINDS}
+rows = report("--plan-around")
+assert len(rows) == len(sites)
+for row, (name, cable, watts, _) in zip(rows, sorted(sites, key=lambda site: site[3])):
+    spare, least, slots = int(row["spare_w"]), minimums[name], hours[name][1]
+    check_spare_within(row, cable, slots)
+    if watts <= spare:
+        decision, granted = "accepted", watts
+    elif least and least <= spare:
+        decision, granted = "reduced", max(least, *range(0, spare + 1, 1000))
+    else:
+        decision, granted = "refused", 0
+    assert (row["site"], row["decision"], int(row["granted_w"])) == (name, decision, granted), row
+    for kind, other, effect in effects_of_a_watt(cable):
+        for slot in slots:
+            added[kind][slot][other] += granted * effect
+assert {row["decision"] for row in rows} == {"accepted", "reduced", "refused"}
