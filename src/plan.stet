@@ -8,6 +8,7 @@ import ./network { Watts }
 import ./peaks { Period, Row }
 import ./timed { Charger, all_hold, are_harmless, is_blocked, is_exact, on_at }
 import ./timetable { Spare, Timetable }
+import ./tour { is_tour }
 
 // A charger at the far end of the cable at position `cable`. The lowest `priority` goes first.
 // `min_watts` is the least that's of use to it, and is the same as `watts` if it's all or nothing.
@@ -166,15 +167,10 @@ pub fn decide(day: Day, sites: [Site], edit timetable: Timetable) -> List<Decisi
     invariant timetable.is_for(day) and timetable.chargers == accepted(decisions)
 
     spare = timetable.spare_at(day, site.cable, site.hours)
-    proof if not is_blocked(day) {
-      timed.fits_within_spare(spare, day, timetable.chargers, site.charger(site.watts))
-    }
-
-    proof if all_hold(day, []) {
-      timed.harmless_is_holding(day, timetable.chargers + [site.charger(site.watts)])
-    }
-
     granted = site.grant(spare.watts)
+    proof fits_just_if_spare(spare, day, timetable.chargers, site.charger(site.watts))
+    proof fits_just_if_spare(spare, day, timetable.chargers, site.charger(site.min_watts))
+    proof fits_just_if_spare(spare, day, timetable.chargers, site.charger(granted))
     if granted > 0 { timetable.connect(day, site.cable, granted, site.hours) }
     decisions.push(Decision { site, spare, granted })
   }
@@ -193,6 +189,22 @@ pub fn decide(day: Day, sites: [Site], edit timetable: Timetable) -> List<Decisi
   }
 
   decisions
+}
+
+proof fn fits_just_if_spare(spare: Spare, day: Day, earlier: [Charger], charger: Charger) {
+  require is_tour(day.cables), are_harmless(day, earlier)
+  require is_exact(spare, day, earlier, charger.cable, charger.hours)
+  claim if charger.watts > 0 {
+    fits(day, earlier, charger) == (charger.watts <= spare.watts)
+  }
+
+  claim if 0 < charger.watts <= spare.watts { are_harmless(day, earlier + [charger]) }
+
+  if charger.watts > 0 and not is_blocked(day) {
+    timed.fits_within_spare(spare, day, earlier, charger)
+  }
+
+  if all_hold(day, []) { timed.harmless_is_holding(day, earlier + [charger]) }
 }
 
 spec fn Year.is_safe(self, period: Period, day: Day, chargers: [Charger]) -> Bool {
