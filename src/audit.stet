@@ -89,7 +89,9 @@ fn prefix_sums(decisions: [Decision], slot: Slot, cable_count: Size) -> List<Int
       placed[position] == watts_between(decisions[..at], slot, position, position + 1)
     }
 
-    if decision.site.hours.has(slot) { placed[decision.site.cable] += decision.granted }
+    if decision.is_accepted() and decision.site.hours.has(slot) {
+      placed[decision.site.cable] += decision.granted
+    }
   }
 
   var sums: List<Int> = [0]
