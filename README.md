@@ -42,8 +42,8 @@ It exits with 0 if it made a report, 1 for a mistake in a file or hours that the
 cover, 2 for a bad option or a file that can't be read, and 3 if the report couldn't be written.
 
 ## Hours
-The sites may have a column `hours`. A site draws its full watts in its hours, every day, and nothing
-outside them. An empty cell means all day. Here the flats fit, since they wait for the surgery:
+The sites may have a column `hours`. A site draws all its granted watts in its hours, every day, and
+nothing outside them. An empty cell means all day. Here the flats fit, since they wait for the surgery:
 
     $ tmp/chargers example/cables.csv example/demand.csv example/sites-with-hours.csv
     site,cable,watts,decision,spare_w,limiting_cable,limit,limit_time,hours
@@ -66,6 +66,27 @@ outside them. An empty cell means all day. Here the flats fit, since they wait f
   `--plan-around`, a site bears on limits only in its own hours, so an evening overload doesn't stop
   a night site.
 
+## Smaller connections
+The sites may have a column `min_watts`: the least that's of use to the site, as a whole number from
+1 to its `watts`. An empty cell means all or nothing. A site that doesn't fit in full, but has room
+for its minimum, is `reduced`:
+
+    $ tmp/chargers example/cables.csv example/demand.csv example/sites-with-minimums.csv
+    site,cable,watts,decision,spare_w,limiting_cable,limit,limit_time,granted_w
+    surgery,elm-close,22000,accepted,24800,elm-close,load,2026-01-15T17:45:00Z,22000
+    flats,elm-close,7400,reduced,2800,elm-close,load,2026-01-15T17:45:00Z,2000
+    farm-shop,farm-lane,22000,reduced,7733,farm-lane,voltage,2026-01-15T18:00:00Z,7400
+    station,station-road,50000,refused,14300,farm-lane,voltage,2026-01-15T18:00:00Z,0
+    library,high-street,11000,refused,3466,farm-lane,voltage,2026-01-15T18:00:00Z,0
+    chargers: warning: the demand covers less than a year, so it may miss the peak
+    chargers: accepted 3 of 5 sites (2 reduced), against 4 quarter hours from 2026-01-15T17:30:00Z
+
+- A reduced site is granted its `spare_w` rounded down to a whole kilowatt, or its `min_watts` if
+  that's more. It's never rounded up: 3,000 W for the flats would overload elm-close.
+- It draws its granted watts in its hours, and counts as accepted for later sites, `--by-cable` and
+  the summary. So it may take a later site's room, as the farm shop takes the station's here.
+- With the column, the report ends with `granted_w`, after any `hours`. `watts` is what was asked for.
+
 ## Input
 The three files are CSV with a header, as in example/. Households and sites are at the far end of
 the cable that they name.
@@ -79,8 +100,8 @@ refused, and the message names its last line. A cut exactly between rows can't b
 - **Demand** has `time`, and then a column for each household, headed by its cable's name. Names may
   repeat. Each row is 15 minutes after the last, with an RFC 3339 time and whole watts, which are
   negative for export.
-- **Sites** have `site`, `cable`, `watts`, `priority` and perhaps `hours`. The lowest priority goes
-  first, and ties go in the file's order.
+- **Sites** have `site`, `cable`, `watts`, `priority`, and perhaps `hours` and `min_watts`. The
+  lowest priority goes first, and ties go in the file's order.
 
 To keep the arithmetic exact, a limit, a site and a quarter hour's demand plus export can each be at
 most 2 GW, and a path from the substation at most 2,000 ohms.
@@ -144,14 +165,18 @@ it won't panic.
 - **A cable's row** (`Day.peaks_in` and `Timetable.chargers_on`). Its peaks and its chargers' watts are
   the greatest of the periods within `--hours`.
 - **The decisions** (`plan.decide`). Every site is decided once, in priority order, and ties keep
-  their order. A site is accepted just if it's within its spare capacity. By default, that's just if
-  the households break no limit, and every limit still holds with it and all the earlier accepted
-  sites on in their hours. With `--plan-around`, it's just if those sites together break no limit that
-  held, and worsen none.
-- **No harm** (`plan.decide`). The accepted chargers, each on in its hours, never break a limit that
-  held, and never make a broken one worse, in any quarter hour.
+  their order. A site is accepted in full just if its `watts` fit, and is refused just if even its
+  `min_watts` don't. Watts fit just if they're within its spare capacity. By default, that's just if
+  the households break no limit, and every limit still holds with them and all the earlier grants on
+  in their hours. With `--plan-around`, it's just if those together break no limit that held, and
+  worsen none.
+- **The grants** (`plan.decide`). A site that isn't refused is granted at least its `min_watts`, and
+  no more than its `watts` or its spare capacity. A reduced site gets its minimum or whole kilowatts,
+  and the next whole kilowatt wouldn't fit.
+- **No harm** (`plan.decide`). The accepted and reduced chargers, each drawing its granted watts in
+  its hours, never break a limit that held, and never make a broken one worse, in any quarter hour.
 
-The last four take the periods, their peaks and the allowed drop as they're given.
+The last five take the periods, their peaks and the allowed drop as they're given.
 
 **Checked on every run:**
 - Before any acceptance is printed, a separate audit adds each period's accepted chargers to the
@@ -165,6 +190,7 @@ The last four take the periods, their peaks and the allowed drop as they're give
   input is accepted, and that damaged input is refused, as is a file that stops inside a line
 - reading hours, putting each row in the period of its written time, and refusing hours that the
   demand doesn't cover or times that are off the quarter hour
+- reading `min_watts`, where an empty cell or no column makes a site's `watts` its minimum
 - cutting the demand file, so that each line reaches just one thread and each thread's sums come
   back
 - that a peak which comes more than once is given its first time
@@ -176,5 +202,5 @@ The last four take the periods, their peaks and the allowed drop as they're give
   report and its warnings
 
 Two scripts compare the built program with sums made in Python. test/year.py runs a whole year at
-six thread counts, with hours and without, and test/transformers.py has transformers of up to 70,000
-homes.
+six thread counts, with and without hours and minimums, and test/transformers.py has transformers of
+up to 70,000 homes.

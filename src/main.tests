@@ -1271,3 +1271,25 @@ test "the README's example with hours" with scenarios {
       """
   })
 }
+
+test "the README's example with minimums" with scenarios {
+  with_tool(() => {
+    for (name, contents) in example { write_file(name, contents) }
+    expect run_command("cables.csv demand.csv sites-with-minimums.csv") == CommandResult {
+      stdout: """
+        site,cable,watts,decision,spare_w,limiting_cable,limit,limit_time,granted_w
+        surgery,elm-close,22000,accepted,24800,elm-close,load,2026-01-15T17:45:00Z,22000
+        flats,elm-close,7400,reduced,2800,elm-close,load,2026-01-15T17:45:00Z,2000
+        farm-shop,farm-lane,22000,reduced,7733,farm-lane,voltage,2026-01-15T18:00:00Z,7400
+        station,station-road,50000,refused,14300,farm-lane,voltage,2026-01-15T18:00:00Z,0
+        library,high-street,11000,refused,3466,farm-lane,voltage,2026-01-15T18:00:00Z,0
+
+        """,
+      stderr: """
+        {short_year}
+        chargers: accepted 3 of 5 sites (2 reduced), against 4 quarter hours from 2026-01-15T17:30:00Z
+
+        """,
+    }
+  })
+}
