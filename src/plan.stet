@@ -203,8 +203,6 @@ proof fn fits_just_if_spare(spare: Spare, day: Day, earlier: [Charger], charger:
   if charger.watts > 0 and not is_blocked(day) {
     timed.fits_within_spare(spare, day, earlier, charger)
   }
-
-  if all_hold(day, []) { timed.harmless_is_holding(day, earlier + [charger]) }
 }
 
 spec fn Year.is_safe(self, period: Period, day: Day, chargers: [Charger]) -> Bool {
