@@ -138,45 +138,43 @@ cores with AVX-512, the town's sites take about 0.6 s and 90 MB with four tariff
 (`town sites --hours tariffs`), and 1.5 s and 1.1 GB if each has its own (`--hours own`).
 
 ## What's proved, checked and tested
-The claims say what "beneath", a load, a drop and a broken limit mean by following parents, with no
-use of the tour's ranges or the prefix sums. Those terms are in src/tour.stet, src/flow.stet,
-src/limits.stet and src/timed.stet. The proofs are about a run that gives an answer: none says that
-it won't panic.
+The sums and the planning are proved. Reading the files, passing each step's answer to the next and
+writing the report are only tested. So each rule below holds for the input that its step is given,
+and "every quarter hour" means those in the demand. No proof says that a run will give an answer,
+and not an error or a panic.
 
 **Proved:**
-- **The tree** (`Listings.lay_out`). If the cables are accepted, the tour has each listed cable
-  once, with its own parent, limit and resistance. There's no loop, and a cable's range holds
-  exactly the cables beneath it. This starts from the numbers that the names were given.
+- **The tree** (`Listings.lay_out`). The tour has each listed cable once, with its own parent, limit
+  and resistance. There's no loop, and a cable's range holds exactly the cables beneath it.
 - **The periods** (`Division.new`). Every quarter hour of the day is in a period, and no site's hours
-  take in only part of one. This starts from the parsed hours.
+  take in only part of one.
 - **The peaks** (`Tally.add`, and `join` in src/demand.stet). A cable's peak load in a period is
-  exactly the greatest sum of the demand beneath it in any of that period's rows. Its peak export and
-  peak drop are exact too, even where a service was skipped, and each peak comes with a quarter hour
-  that has it. That holds for any number of households, blocks and threads, however the rows are
-  shared out. This starts from the parsed rows, each already put in a period. A thread sums one for
-  every quarter hour that it counts (`read_share`).
+  exactly the greatest sum of the demand beneath it, in any of that period's rows. Its peak export and
+  peak drop are exact too, and each peak comes with a quarter hour that has it. That holds however
+  the rows are shared among threads.
 - **The spare capacity** (`Timetable.spare_at` and `Timetable.spare_everywhere`). That many watts fit
-  throughout the hours, and one more breaks or worsens the limit that's named, which the site bears
-  on. It does so at the time that's given, which is when that load or drop is greatest within the
-  hours. If the households break a limit by themselves, there's nothing to spare anywhere, and a limit
-  that they break is named instead, at its peak over all hours. With `--plan-around`, that goes only
-  for a site that bears on a limit that's broken in its hours, and such a limit is named, at its peak
-  in those hours. The list of broken limits leaves none out.
+  throughout the site's hours, and one more breaks or worsens the limit that's named. The quarter
+  hour that's named is when that load or drop is greatest within those hours.
+- **Limits that the households break** (`Day.broken_limits`, and the same two). The list has all of
+  them, and no others. By default, any of them leaves no spare capacity anywhere, and one is named
+  instead, at its peak over all hours. With `--plan-around`, that goes only for a site that bears on
+  a limit that's broken in its hours. Such a limit is named, at its peak in those hours.
 - **A cable's row** (`Day.peaks_in` and `Timetable.chargers_on`). Its peaks and its chargers' watts are
-  the greatest of the periods within `--hours`.
+  the greatest within `--hours`.
 - **The decisions** (`plan.decide`). Every site is decided once, in priority order, and ties keep
-  their order. A site is accepted in full just if its `watts` fit, and is refused just if even its
-  `min_watts` don't. Watts fit just if they're within its spare capacity. By default, that's just if
-  the households break no limit, and every limit still holds with them and all the earlier grants on
-  in their hours. With `--plan-around`, it's just if those together break no limit that held, and
-  worsen none.
+  their order. It's accepted in full if its `watts` fit, reduced if only its `min_watts` do, and
+  otherwise refused. Watts *fit* exactly when they're within the spare capacity. By default, that
+  means that every limit holds, both with no chargers and with these watts added to all the earlier
+  grants. With `--plan-around`, it means that together they break no limit that held, and worsen none.
 - **The grants** (`plan.decide`). A site that isn't refused is granted at least its `min_watts`, and
   no more than its `watts` or its spare capacity. A reduced site gets its minimum or whole kilowatts,
   and the next whole kilowatt wouldn't fit.
-- **No harm** (`plan.decide`). The accepted and reduced chargers, each drawing its granted watts in
-  its hours, never break a limit that held, and never make a broken one worse, in any quarter hour.
+- **No harm** (`plan.decide`). In every quarter hour, the accepted and reduced chargers break no limit
+  that held, and make no broken one worse. Each draws its granted watts in its hours.
 
-The last five take the periods, their peaks and the allowed drop as they're given.
+The claims define "beneath", a load, a drop and a broken limit by following parents, with no use of
+the tour's ranges or the prefix sums. Those terms are in src/tour.stet, src/flow.stet,
+src/limits.stet and src/timed.stet.
 
 **Checked on every run:**
 - Before any acceptance is printed, a separate audit adds each period's accepted chargers to the
@@ -186,16 +184,16 @@ The last five take the periods, their peaks and the allowed drop as they're give
 - The demand file didn't change while it was read, judging by its size and modification time.
 
 **Only tested,** mostly against a plain model that follows parents and sums every quarter hour:
-- reading the three files into names, numbers and rows, which includes both fast parsers, that good
-  input is accepted, and that damaged input is refused, as is a file that stops inside a line
-- reading hours, putting each row in the period of its written time, and refusing hours that the
-  demand doesn't cover or times that are off the quarter hour
+- reading the three files, so that good input is accepted and damaged or cut input is refused
+- matching each parent, household and site to its cable by name
+- which quarter hours a site's hours take in, and which period each row's written time is in
+- refusing hours that the demand doesn't cover, and times that are off the quarter hour
 - reading `min_watts`, where an empty cell or no column makes a site's `watts` its minimum
-- cutting the demand file, so that each line reaches just one thread and each thread's sums come
-  back
+- that each row of the demand is summed just once, with the watts and the time that it has in the file
+- that `limit_time` and `peak_time` are the right times. The proofs only number the quarter hours.
 - that a peak which comes more than once is given its first time
-- that the whole report is the same at any thread count. The peaks' values are proved to be, given
-  the same rows, but a tie between times isn't.
+- that the whole report is the same at any thread count. Given the same rows, the peaks' values are
+  proved to be.
 - turning `--volts` and `--max-drop` into the allowed drop, and a drop into volts
 - that `--plan-around` changes nothing in the output if the households break no limit
 - passing the network, the periods, the sites and the options to the planner, and writing the
