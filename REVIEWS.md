@@ -43,3 +43,50 @@ first three examples, and the last, have one cable with a limit of 10,000 W.
 5. **Grants are rounded down, where the ticket says to the nearest kilowatt.** A spare of 9,600 W
    gives 9,000. The ticket's 10,000 would overload the cable, so this review agrees with the program.
    It's still the open question in NOTES.md.
+
+## 2027-01-08, of 62a966b
+**No bug was found.** This review looked where the one above didn't.
+
+### What was tried
+- About 19,000 wide networks, of up to 1,500 households, against another new model, each in the usual
+  build and in one with `--no-avx512`. About 1,900 more went through the program that `stet release`
+  makes. One file mixed rows for all three parsers, with readings at the edges of 16 bits and of four,
+  seven and nine digits. Times were in zones with odd offsets, a half-hour clock change or a skipped
+  day. Both reports agreed with the model, times included, on one to four threads.
+- About 19,000 wide demand files with up to three small edits, in all three builds. Each was read
+  exactly, or refused at its first bad line.
+- What other programs write: bare CRs, UTF-16, `NA` and `null`, exponents, thousands marks, unnamed
+  columns and Postgres's times. Also closed standard streams, a FIFO with no writer, and too few
+  file descriptors. Nothing was misread, and nothing panicked or hung.
+- Other shapes, on four cores. A million households with long quoted names took 2 to 4 s for a day, and
+  a century of three households took 0.1 s. 10,000 sites with their own hours, on a feeder 2,000
+  cables deep, took 8 s. Demand that rises all year was no slower than any other.
+- Not tried: arm64, and x86-64 without AVX2.
+
+### For the owner to decide
+None of these breaks a written rule, but each could hurt a user. The worst is first. The examples
+have a whole year of demand, and a street with a limit of 10,000 W. Each exits with 0 and no warning.
+
+1. **A household that's missing from the demand counts as drawing nothing.** Two homes on their own
+   cables draw 4,000 W each, so a site of 5,000 W is refused. Leave out one home's column, as an export
+   might for a home with no smart meter, and it's accepted, which would take the street to 13,000 W.
+   Should the summary count the households, and the end cables that have none?
+2. **A parent that's left blank takes a branch off its street.** With both columns there, but one
+   home's `parent` empty, the same site is accepted, since that cable now starts at the substation.
+   Should the summary say how many cables start there?
+3. **A row's time is taken as the start of its quarter hour, and README.md doesn't say so.** Meters
+   often give the end. A home draws 9,000 W from 05:45 to 06:00, and 1,000 W otherwise. A site of
+   7,400 W in `23:00-06:00` is refused if that row says 05:45, but accepted if it says 06:00, and would
+   take the street to 16,400 W. It only matters with hours. Should README.md say which is meant?
+4. **Export counts as room, even beyond a cable's limit.** With a generator that exports 8,000 W all
+   year, a site of 18,000 W is accepted. That's exact for the demand that's given, but the street is
+   overloaded whenever the generator stops. Should the chargers have to fit without any export?
+5. **A second `--hours` replaces the first.** With a peak of 9,000 W at 00:30 and 1,000 W otherwise,
+   `--by-cable --hours "23:30-06:00 10:00-15:00"` shows 1,000 W to spare. With
+   `--hours 23:30-06:00 --hours 10:00-15:00` it shows 9,000 W. Should a repeat be refused?
+6. **A name that's a formula is printed as it is.** A site called `=1+1` starts its row that way, so a
+   spreadsheet would run it. That matters if applicants name their own sites.
+7. **Memory can be large.** 200,000 households take 85 MB, but 5 GB if their sites' hours make 96
+   periods, and 9 GB if one of them also draws 40,000 W throughout. With `--threads 1`, that's 2.4 GB
+   and about as fast. And if the bench town's demand is given in the place of the cables or the sites,
+   all 5.5 GB is loaded before its header is refused. (That one exits with 1.)
