@@ -1233,6 +1233,53 @@ test "with minimums too, both reports are the plain model's" (seed: u32) with sc
   with_tool(() => expect_model_reports_with_hours(seed, has_minimums: true))
 }
 
+// Returns what a run that succeeds says of its input, which is all that comes before any broken
+// limits and the warning of a short year.
+fn notices_with(options: Str) -> List<Text> {
+  result = run_command("cables demand sites {options}")
+  expect result.exit_code == 0
+  lines = result.stderr.lines()
+  end = lines.find_where(line => line.contains("households alone break") or line == short_year)
+    else panic("the demand is less than a year")
+  expect lines.all(line => line.starts_with("chargers: "))
+  lines[..end].map(line => "{line.trim_prefix("chargers: ")}")
+}
+
+const street_csv = "cable,parent,limit_w,milliohms\nstreet,,10000,10\n"
+const shop_csv = "site,cable,watts,priority\nshop,street,5000,1\n"
+const shop_accepted = "shop,street,5000,accepted,6000,street,load,2026-01-15T18:00:00Z"
+
+test "an end cable with no column in the demand gets a warning" with scenarios {
+  with_tool(() => {
+    write_file("cables", street_csv + "one,street,20000,1\ntwo,street,20000,1\n")
+    write_file("demand", "time,one\n2026-01-15T18:00:00Z,4000\n")
+    write_file("sites", shop_csv)
+    expect report_with("").lines()[1..] == [shop_accepted]
+    expect notices_with("") == [`warning: the demand has no column for 1 end cable: "two"`]
+  })
+}
+
+test "a column of zeros counts, a site doesn't, and only ten cables are named" with scenarios {
+  (homes, count, rest) = each(
+    (12, "10", ""),
+    (13, "11", " and 1 more"),
+    (14, "12", " and 2 more"),
+    (1012, "1,010", " and 1,000 more"),
+  )
+
+  services = List.filled_by(homes, home => "h{home + 1},street,20000,1\n")
+  named = `"h1", "h3", "h5", "h6", "h7", "h8", "h9", "h10", "h11", "h12"`
+  with_tool(() => {
+    write_file("cables", street_csv + services.join(""))
+    write_file("demand", "time,h2,h4\n2026-01-15T18:00:00Z,4000,0\n")
+    write_file("sites", shop_csv.replace("street", "h1"))
+    expect report_with("").lines()[1..]
+      == ["shop,h1,5000,accepted,6000,street,load,2026-01-15T18:00:00Z"]
+    expect notices_with("")
+      == ["warning: the demand has no column for {count} end cables: {named}{rest}"]
+  })
+}
+
 const example = embed "../example/"
 
 test "the README's example" with scenarios {
