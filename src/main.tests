@@ -1280,6 +1280,20 @@ test "a column of zeros counts, a site doesn't, and only ten cables are named" w
   })
 }
 
+fn expect_model_notices(seed: u32) {
+  var rng = random.new(seed)
+  max_size = [3, 8, 100][rng.below(3)]
+  town = model.random_town(edit rng, 6, max_size)
+  _ = write_with_sites(town, edit rng)
+  options = "--threads {1 + rng.below(4)} {["", "--plan-around"][rng.below(2)]}"
+  expect notices_with(options) == town.notices()
+  expect notices_with("{options} --by-cable") == town.notices()
+}
+
+test "both reports say just what the plain model does of their input" (seed: u32) with scenarios {
+  with_tool(() => expect_model_notices(seed))
+}
+
 const example = embed "../example/"
 
 test "the README's example" with scenarios {

@@ -22,8 +22,9 @@ pub data Town {
 pub data Tariff { ranges: List<(Int, Int)> = [] }
 
 // Values come from a few round numbers, so that ties and exact fits are common.
-pub fn random_town(edit rng: random.Rng, max_quarters: Int) -> Town {
-  count = 1 + rng.below(8)
+// `max_size` limits both the cables and the households.
+pub fn random_town(edit rng: random.Rng, max_quarters: Int, max_size: Int = 8) -> Town {
+  count = 1 + rng.below(max_size)
   var order = List.filled_by(count, index => index), lines = List<Line>()
   rng.shuffle(edit order)
   for index in 0..count {
@@ -37,7 +38,7 @@ pub fn random_town(edit rng: random.Rng, max_quarters: Int) -> Town {
   }
 
   var homes = List<Int>(), demand = List<List<i32>>()
-  for _ in 0..1 + rng.below(8) { homes.push(rng.below(count)) }
+  for _ in 0..1 + rng.below(max_size) { homes.push(rng.below(count)) }
   for _ in 0..1 + rng.below(max_quarters) {
     var row = List<i32>()
     for _ in homes { row.push(i32(500 * (rng.below(9) - 4))) }
@@ -216,6 +217,40 @@ pub fn Town.expect_spare_around(
   in_hours = Town { ..self, demand: @quarters_within(hours).map(quarter => @demand[quarter]) }
   stopping = in_hours.broken(allowed_drop).intersection(@borne_on(cable))
   expect stopping.is_empty() or (watts == 0 and stopping.has(limit))
+}
+
+fn Town.children(self, parent: Int?) -> List<Int> {
+  List.filled_by(@lines.size, cable => cable).filter(cable => @lines[cable].parent == parent)
+}
+
+// Lists each cable before those beneath it, and otherwise in the file's order.
+fn Town.in_report_order(self, parent: Int?) -> List<Int> {
+  @children(parent).flat_map(cable => [cable] + @in_report_order(cable))
+}
+
+fn name_list(names: [Text]) -> Text {
+  var text = ""
+  for index, name in names {
+    if index == 10 { return "{text} and {names.size - 10} more" }
+    text.add("{if index == 0 { "" } else { ", " }}\"{name}\"")
+  }
+
+  text
+}
+
+fn cable_list(cables: [Int]) -> Text { name_list(cables.map(cable => "c{cable}")) }
+
+// All that a run has to say of its input, in order.
+pub fn Town.notices(self) -> List<Text> {
+  var lines = List<Text>()
+  missing =
+    @in_report_order(none).filter(cable => @children(cable).is_empty() and not @homes.has(cable))
+  if missing.size > 0 {
+    noun = if missing.size == 1 { "end cable" } else { "end cables" }
+    lines.push("warning: the demand has no column for {missing.size} {noun}: {cable_list(missing)}")
+  }
+
+  lines
 }
 
 // The rest hands a town to the real code, where cable 3 is named c3.
