@@ -21,6 +21,8 @@
    So does a file that's cut anywhere inside a line. A cut exactly between rows can't be seen.
 7. A site that isn't refused is granted at least its `min_watts`, and at most its `watts`.
 8. Sites with no `min_watts` column are all or nothing, and their report has no `granted_w`.
+9. Each line of README.md's "Slips in the input" comes exactly when its rule says, and only with a
+   report. None changes a report or an exit code.
 
 ## Other rules
 - A charger draws all its granted watts in every quarter hour of its hours, and nothing outside them.

@@ -106,6 +106,19 @@ refused, and the message names its last line. A cut exactly between rows can't b
 To keep the arithmetic exact, a limit, a site and a quarter hour's demand plus export can each be at
 most 2 GW, and a path from the substation at most 2,000 ohms.
 
+## Slips in the input
+Some input is allowed, but gives a wrong plan if it was a slip. With either report, standard error
+then starts with these lines. Each comes once at most, and none changes the report or the exit code.
+
+    chargers: warning: the demand has no column for 1 end cable: "two"
+
+- **A missing household** counts as drawing nothing. So the first line names each *end cable*, one
+  with no cable beneath it, that has no column in the demand, whether or not a site is on it. If it
+  really has no demand, give it a column of zeros. A missing home can't be seen on a cable that has
+  another column, or a cable beneath it.
+
+Cables are in `--by-cable`'s order. A list names the first ten, and then ends as in `and 390 more`.
+
 ## How it works
 An Euler tour numbers the cables so that each branch is one range (src/network.stet). A load is then
 the difference of two prefix sums, and the drops are a second prefix sum.

@@ -18,6 +18,7 @@ import ./window { Window }
 pub data Demand {
   start: Moment,
   quarters: Size,
+  homes: List<u32>,       // The position of each column's cable.
   slots: Slots,           // The times of day that its rows have.
   periods: List<Period>,  // Just those that have rows. They count quarter hours from `start`.
 }
@@ -183,7 +184,13 @@ fn join(layout: Layout, division: Division, take shares: List<Share>) -> Demand 
     if take found is some(peaks) { periods.push(Period { slot: division.firsts[index], peaks }) }
   }
 
-  Demand { start: opening.time, quarters: whole.quarters, slots: whole.slots, periods }
+  Demand {
+    start: opening.time,
+    quarters: whole.quarters,
+    homes: layout.homes,
+    slots: whole.slots,
+    periods,
+  }
 }
 
 // Returns every thread's tally for each period.

@@ -25,8 +25,10 @@ fn random_cutting(edit rng: random.Rng) -> Cutting {
 fn expected_demand(town: Town, division: Division = Division.new([])) -> Demand {
   var slots = [false; slots_per_day]
   for quarter in town.quarters() { slots[town.slot(quarter)] = true }
-  periods = town.periods(town.network(), division)
-  Demand { start: Moment.epoch(), quarters: town.demand.size, slots, periods }
+  network = town.network()
+  homes = town.homes.map(home => u32(model.position(network, home)))
+  periods = town.periods(network, division)
+  Demand { start: Moment.epoch(), quarters: town.demand.size, homes, slots, periods }
 }
 
 test "however the file is cut, the peaks are those of one sweep" (seed: u32) {

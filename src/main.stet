@@ -6,6 +6,7 @@ import system
 import ./day { Day }
 import ./demand { Cutting, NotRegularFile }
 import ./hours { Division, Hours, Slot, clock_text }
+import ./notices
 import ./plan
 import ./report
 import ./supply { Percent, Supply, Volts }
@@ -95,6 +96,7 @@ fn run(options: Options) {
     report.sites(network, year, decisions, proposals, print)
   }
 
+  for line in notices.of_input(network, year) { tell(line) }
   for line in report.summary(network, year, decisions, timetable.broken, day) { tell(line) }
 }
 

@@ -212,12 +212,13 @@ test "both reports warn of less than a year, just before the summary" with scena
   (quarters, warning) = each((35_039, "{short_year}\n"), (35_040, ""), (35_041, ""))
   rows = List.filled_by(quarters, quarter => "{Moment.epoch() + 15m * quarter},0\n")
   span = "{quarters.with_commas()} quarter hours from 1970-01-01T00:00:00Z"
+  no_oak = `chargers: warning: the demand has no column for 1 end cable: "oak"`
   with_tool(() => {
     write_file("demand", "time,elm\n{rows.join("")}")
     for option in ["", "--by-cable"] {
       result = run_command("cables demand sites {option}")
       expect result.exit_code == 0
-      expect result.stderr == "{warning}chargers: accepted 3 of 4 sites, against {span}\n"
+      expect result.stderr == "{no_oak}\n{warning}chargers: accepted 3 of 4 sites, against {span}\n"
     }
   })
 }

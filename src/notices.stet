@@ -1,0 +1,63 @@
+// Points out input that's allowed, but gives a wrong plan if it was a slip.
+import ./demand { Demand }
+import ./network { Cable, Network }
+import ./tour { is_beneath }
+
+const max_named = 10
+
+// Returns the lines for standard error.
+pub fn of_input(network: Network, demand: Demand) -> List<Text> {
+  var lines = List<Text>()
+  missing = ends_without_homes(network, demand.homes)
+  if not missing.is_empty() {
+    count = missing.size.with_noun("end cable")
+    lines.push("warning: the demand has no column for {count}: {cable_list(network, missing)}")
+  }
+
+  lines
+}
+
+spec fn is_end(cables: [Cable], top: Int) -> Bool {
+  every other in 0..cables.size { other == top or not is_beneath(cables, other, top) }
+}
+
+fn ends_without_homes(network: Network, homes: [u32]) -> List<Size> {
+  // These are all the end cables that have no household, and no others, in the tour's order.
+  claim every top: Size {
+    result.has(top)
+      == (top < network.cables.size
+        and is_end(network.cables, top)
+        and homes.all(home => home != top))
+  }
+
+  claim every at in 1..result.size { result[at - 1] < result[at] }
+
+  var has_home = List.filled(network.cables.size, false)
+  for column, home in homes {
+    invariant every top, has in has_home { has == homes[..column].any(each => each == top) }
+
+    has_home[home] = true
+  }
+
+  var ends = List<Size>()
+  for position, cable in network.cables {
+    invariant every top: Size {
+      ends.has(top) == (top < position and is_end(network.cables, top) and not has_home[top])
+    }
+
+    prove position + 1 == cable.end or is_beneath(network.cables, position + 1, position)
+    if cable.end == position + 1 and not has_home[position] { ends.push(position) }
+  }
+
+  ends
+}
+
+fn cable_list(network: Network, positions: [Size]) -> Text {
+  name_list(positions.map(position => network.name_at(position)))
+}
+
+fn name_list(names: [Str]) -> Text {
+  named = names.first_items(max_named).map(name => "\"{name}\"").join(", ")
+  more = names.size - max_named
+  if more > 0 { "{named} and {more.with_commas()} more" } else { named }
+}
