@@ -1281,6 +1281,40 @@ test "a column of zeros counts, a site doesn't, and only ten cables are named" w
   })
 }
 
+const all_in_utc = "warning: the demand's times are all in UTC, so hours are taken as UTC too"
+
+test "a site's hours get a warning if the demand is all in UTC" with scenarios {
+  with_tool(() => {
+    write_file("cables", street_csv)
+    write_file(
+      "demand",
+      """
+        time,street
+        2026-07-01T22:45:00Z,9000
+        2026-07-01T23:00:00+00:00,1000
+        2026-07-01T23:15:00Z,1200
+
+        """,
+    )
+    write_file("sites", "{hours_header}taxis,street,7400,1,23:00-23:30\n")
+    expect report_with("").lines()[1..]
+      == ["taxis,street,7400,accepted,8800,street,load,2026-07-01T23:15:00Z,23:00-23:30"]
+    expect notices_with("") == [all_in_utc]
+  })
+}
+
+test "--hours gets a warning if the demand is all in UTC" with scenarios {
+  with_tool(() => {
+    write_file("cables", street_csv)
+    write_file("demand", "time,street\n2026-07-01T22:45:00Z,9000\n2026-07-01T23:00:00Z,1000\n")
+    write_file("sites", shop_csv)
+    options = "--by-cable --hours 23:00-23:15"
+    expect report_with(options).lines()[1..]
+      == ["street,10000,1000,2026-07-01T23:00:00Z,0.025,0,9000,street,load,2026-07-01T23:00:00Z"]
+    expect notices_with(options) == [all_in_utc]
+  })
+}
+
 fn expect_model_notices(seed: u32) {
   var rng = random.new(seed)
   max_size = [3, 8, 100][rng.below(3)]
