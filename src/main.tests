@@ -1318,11 +1318,22 @@ test "--hours gets a warning if the demand is all in UTC" with scenarios {
 fn expect_model_notices(seed: u32) {
   var rng = random.new(seed)
   max_size = [3, 8, 100][rng.below(3)]
-  town = model.random_town(edit rng, 6, max_size)
-  _ = write_with_sites(town, edit rng)
+  town = model.random_town(edit rng, 6, max_size).with_stray_offset(edit rng)
+  var sites = copy hours_header, hours = List<Tariff>()
+  for index in 0..rng.below(3) {
+    hours.push(town.random_hours(edit rng))
+    sites.add("s{index},c{rng.below(town.lines.size)},5000,1,{hours[index].written()}\n")
+  }
+
+  write_file("cables", town.cables_csv())
+  write_file("demand", town.varied_demand_csv(edit rng))
+  write_file("sites", sites)
+
   options = "--threads {1 + rng.below(4)} {["", "--plan-around"][rng.below(2)]}"
-  expect notices_with(options) == town.notices()
-  expect notices_with("{options} --by-cable") == town.notices()
+  shown = town.random_hours(edit rng)
+  expect notices_with(options) == town.notices(hours)
+  expect notices_with("{options} --by-cable --hours '{shown.written()}'")
+    == town.notices(hours + [shown])
 }
 
 test "both reports say just what the plain model does of their input" (seed: u32) with scenarios {

@@ -73,6 +73,18 @@ pub fn Town.with_random_clock(self, edit rng: random.Rng) -> Town {
   Town { ..self, offsets }
 }
 
+// Its clock is UTC, except perhaps in one row.
+pub fn Town.with_stray_offset(self, edit rng: random.Rng) -> Town {
+  var offsets = List.filled(@demand.size, 0)
+  if rng.below(2) == 0 {
+    offsets[rng.below(offsets.size)] = [4, -1, 2, 40, -80][rng.below(5)]
+  }
+
+  Town { ..self, offsets }
+}
+
+pub fn Town.is_in_utc(self) -> Bool { @offsets.all(offset => offset == 0) }
+
 // Returns hours that the demand covers.
 pub fn Town.random_hours(self, edit rng: random.Rng) -> Tariff {
   covered = @quarters().map(quarter => @slot(quarter))
@@ -240,14 +252,18 @@ fn name_list(names: [Text]) -> Text {
 
 fn cable_list(cables: [Int]) -> Text { name_list(cables.map(cable => "c{cable}")) }
 
-// All that a run has to say of its input, in order.
-pub fn Town.notices(self) -> List<Text> {
+// All that a run has to say of its input, in order. `hours` are the sites' and the option's.
+pub fn Town.notices(self, hours: [Tariff]) -> List<Text> {
   var lines = List<Text>()
   missing =
     @in_report_order(none).filter(cable => @children(cable).is_empty() and not @homes.has(cable))
   if missing.size > 0 {
     noun = if missing.size == 1 { "end cable" } else { "end cables" }
     lines.push("warning: the demand has no column for {missing.size} {noun}: {cable_list(missing)}")
+  }
+
+  if hours.any(each => not each.ranges.is_empty()) and @is_in_utc() {
+    lines.push("warning: the demand's times are all in UTC, so hours are taken as UTC too")
   }
 
   lines
@@ -331,6 +347,28 @@ pub fn Town.demand_csv(self) -> Text {
   var text = "time,{@homes.map(home => "c{home}").join(",")}\n"
   for quarter, row in @demand {
     text.add("{@written_time(quarter)},{row.map(watts => "{watts}").join(",")}\n")
+  }
+
+  text
+}
+
+// As `demand_csv`, with each row spelled and quoted in its own way, so that every parser gets some.
+pub fn Town.varied_demand_csv(self, edit rng: random.Rng) -> Text {
+  plain = @demand_csv()
+  lines = plain.lines()
+  var text = "{lines[0]}\n"
+  for line in lines[1..] {
+    (time, some(watts)) = line.cut(',') else panic("there's a household")
+    (clock, zone) = (time[.."1970-01-01T00:00:00".size], time["1970-01-01T00:00:00.000".size..])
+    var zones: List<Text> = [zone, zone.replace(":", ""), zone.trim_suffix(":00")]
+    if zone == "+00:00" { zones += ["Z", "z", "-00:00", "-0000", "-00"] }
+    written = "{clock}{["", ".000"][rng.below(2)]}{zones[rng.below(zones.size)]}"
+    text.add(match rng.below(4) {
+      0 => "\"{written}\",{watts}\n"
+      1 => "\"{written}\",\"{watts.replace(",", `","`)}\"\n"
+      2 => "{written},\"{watts.cut(',').0}\"{watts[watts.find_or_end(',')..]}\n"
+      else => "{written},{watts}\n"
+    })
   }
 
   text
