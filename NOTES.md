@@ -28,8 +28,9 @@
 - A charger draws all its granted watts in every quarter hour of its hours, and nothing outside them.
 - `min_watts` may be spelled in any way that `watts` may, such as `3700.0`. A cell of spaces is a
   mistake, and isn't empty.
-- `00:00-24:00` counts as giving hours, so the demand has to cover it. An empty cell doesn't, and
-  nor does `--hours ""`, which means all day too. A range may end at `00:00` as well as at `24:00`.
+- `00:00-24:00` counts as giving hours, so the demand has to cover it, and gets a warning if it's all
+  in UTC. An empty cell doesn't, and nor does `--hours ""`, which means all day too. A range may end
+  at `00:00` as well as at `24:00`.
 - A written time is on a quarter hour only if its seconds and any fraction are all zeros, so a leap
   second isn't. Its offset may be anything.
 - If the demand misses the hours of several sites, the first in the file is named, before `--hours`.

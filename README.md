@@ -111,11 +111,15 @@ Some input is allowed, but gives a wrong plan if it was a slip. With either repo
 then starts with these lines. Each comes once at most, and none changes the report or the exit code.
 
     chargers: warning: the demand has no column for 1 end cable: "two"
+    chargers: warning: the demand's times are all in UTC, so hours are taken as UTC too
 
 - **A missing household** counts as drawing nothing. So the first line names each *end cable*, one
   with no cable beneath it, that has no column in the demand, whether or not a site is on it. If it
   really has no demand, give it a column of zeros. A missing home can't be seen on a cable that has
   another column, or a cable beneath it.
+- **Local hours need demand that's written in local time.** The second line comes if a site or
+  `--hours` gives any hours, and every row's offset is zero, however it's spelled. One row with
+  another offset, anywhere in the file, means no warning.
 
 Cables are in `--by-cable`'s order. A list names the first ten, and then ends as in `and 390 more`.
 

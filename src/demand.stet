@@ -20,6 +20,7 @@ pub data Demand {
   quarters: Size,
   homes: List<u32>,       // The position of each column's cable.
   slots: Slots,           // The times of day that its rows have.
+  is_in_utc: Bool,        // Every row's offset is zero.
   periods: List<Period>,  // Just those that have rows. They count quarter hours from `start`.
 }
 
@@ -189,6 +190,7 @@ fn join(layout: Layout, division: Division, take shares: List<Share>) -> Demand 
     quarters: whole.quarters,
     homes: layout.homes,
     slots: whole.slots,
+    is_in_utc: whole.is_in_utc,
     periods,
   }
 }

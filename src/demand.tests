@@ -28,7 +28,14 @@ fn expected_demand(town: Town, division: Division = Division.new([])) -> Demand 
   network = town.network()
   homes = town.homes.map(home => u32(model.position(network, home)))
   periods = town.periods(network, division)
-  Demand { start: Moment.epoch(), quarters: town.demand.size, homes, slots, periods }
+  Demand {
+    start: Moment.epoch(),
+    quarters: town.demand.size,
+    homes,
+    slots,
+    is_in_utc: town.is_in_utc(),
+    periods,
+  }
 }
 
 test "however the file is cut, the peaks are those of one sweep" (seed: u32) {
@@ -51,6 +58,14 @@ test "however the file is cut, each period has the peaks of its own rows" (seed:
   io.save("demand", town.demand_csv())
   expect read_file("demand", town.network(), division, random_cutting(edit rng))
     == expected_demand(town, division)
+}
+
+test "however the file is cut, one row that isn't in UTC is noticed" (seed: u32) {
+  var rng = random.new(seed)
+  town = model.random_town(edit rng, 40).with_stray_offset(edit rng)
+  io.save("demand", town.varied_demand_csv(edit rng))
+  expect read_file("demand", town.network(), Division.new([]), random_cutting(edit rng))
+    == expected_demand(town)
 }
 
 test "with hours, the first time that's off the quarter is found wherever the cuts fall" {

@@ -6,12 +6,16 @@ import ./tour { is_beneath }
 const max_named = 10
 
 // Returns the lines for standard error.
-pub fn of_input(network: Network, demand: Demand) -> List<Text> {
+pub fn of_input(network: Network, demand: Demand, has_given_hours: Bool) -> List<Text> {
   var lines = List<Text>()
   missing = ends_without_homes(network, demand.homes)
   if not missing.is_empty() {
     count = missing.size.with_noun("end cable")
     lines.push("warning: the demand has no column for {count}: {cable_list(network, missing)}")
+  }
+
+  if has_given_hours and demand.is_in_utc {
+    lines.push("warning: the demand's times are all in UTC, so hours are taken as UTC too")
   }
 
   lines

@@ -8,8 +8,8 @@ import ./network { Network, max_watts }
 // A mistake in one line. The caller knows which line that is.
 pub data BadRow { message: Text }
 
-// When a row's quarter hour starts. `slot` and `is_on_quarter` go by the clock time that's written.
-pub data Start { time: Moment, slot: Slot, is_on_quarter: Bool }
+// When a row's quarter hour starts. All but `time` go by the clock that it's written in.
+pub data Start { time: Moment, slot: Slot, is_on_quarter: Bool, is_in_utc: Bool }
 
 // Returns the position of the cable that feeds each household.
 pub fn parse_header(line: [u8], network: Network) -> List<u32> {
@@ -51,6 +51,8 @@ pub fn parse_time(cell: [u8]) -> Start? {
 }
 
 const zero_seconds = ascii_set(":0.")
+const any_seconds = ascii_set(":0123456789.")
+const zero_offset = ascii_set("Zz+-0:")
 
 fn parse_start(text: [u8]) -> Start? {
   moment = try time.parse(text)
@@ -58,10 +60,12 @@ fn parse_start(text: [u8]) -> Start? {
   // It's a valid time, so this is HH:MM:SS, then any fraction, and then an offset.
   clock = text["2026-01-31T".size..]
   (hour, minute) = (try clock[..2].parse_digits(10), try clock[3..5].parse_digits(10))
+  offset = clock[clock.skip(5, any_seconds)..]
   Start {
     time: moment,
     slot: Slot(hour * 4 + minute / 15),
     is_on_quarter: minute % 15 == 0 and not clock[clock.skip(5, zero_seconds)].is_digit(),
+    is_in_utc: offset.all(byte => zero_offset.has(byte)),
   }
 }
 

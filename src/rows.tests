@@ -76,3 +76,10 @@ test "a time is off the quarter hour by any amount, even a leap second" {
   clock = each("10:07:00+00:07", "10:00:01Z", "10:00:10Z", "10:00:00.0000000000001Z", "23:59:60Z")
   expect parse_time("2016-12-31T{clock}")?.is_on_quarter == false
 }
+
+test "a time is in UTC just if the time library finds no offset in it" {
+  clock = each("00:00:00", "10:15:01", "10:15:00.000", "10:15:00.1234567890")
+  offset = each("Z", "z", "+00:00", "-00:00", "+0000", "-00", "+00:01", "-0010", "+01", "-10:00")
+  text = "2026-06-01{each("T", " ")}{clock}{offset}"
+  expect parse_time(text)?.is_in_utc == (time.Timestamp.parse_zoned(text).1 == 0)
+}

@@ -26,6 +26,7 @@ pub data Stretch {
   opening: Opening? = none,               // Its first quarter hour.
   mistake: Mistake? = none,               // The first one, after which nothing more is read.
   slots: Slots = [false; slots_per_day],  // The times of day that its rows have.
+  is_in_utc: Bool = true,                 // Every row's offset is zero.
 }
 
 // Joins on the stretch that comes next in the file. The result is what one pass over both would
@@ -47,6 +48,7 @@ pub fn Stretch.append(edit self, take next: Stretch) {
   @mistake = next.mistake.map(mistake => Mistake { ..mistake, line: @lines + mistake.line })
   @lines += next.lines
   @quarters += next.quarters
+  @is_in_utc = @is_in_utc and next.is_in_utc
   for slot in 0..slots_per_day { @slots[slot] = @slots[slot] or next.slots[slot] }
 }
 
@@ -62,6 +64,7 @@ fn Stretch.is_due(self, time: Moment) -> Bool {
 fn Stretch.add_quarter(edit self, start: Start) {
   if @opening is none { @opening = Opening { time: start.time, line: @lines } }
   @quarters += 1
+  @is_in_utc = @is_in_utc and start.is_in_utc
   @slots[start.slot] = true
 }
 
