@@ -1315,6 +1315,16 @@ test "--hours gets a warning if the demand is all in UTC" with scenarios {
   })
 }
 
+test "several cables with no parent are named" with scenarios {
+  with_tool(() => {
+    write_file("cables", street_csv + "one,street,20000,1\ntwo,,20000,1\n")
+    write_file("demand", "time,one,two\n2026-01-15T18:00:00Z,4000,4000\n")
+    write_file("sites", shop_csv)
+    expect report_with("").lines()[1..] == [shop_accepted]
+    expect notices_with("") == [`2 cables start at the substation: "street", "two"`]
+  })
+}
+
 fn expect_model_notices(seed: u32) {
   var rng = random.new(seed)
   max_size = [3, 8, 100][rng.below(3)]
