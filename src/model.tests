@@ -266,6 +266,11 @@ pub fn Town.notices(self, hours: [Tariff]) -> List<Text> {
     lines.push("warning: the demand's times are all in UTC, so hours are taken as UTC too")
   }
 
+  roots = @children(none)
+  if roots.size >= 2 {
+    lines.push("{roots.size} cables start at the substation: {cable_list(roots)}")
+  }
+
   lines
 }
 
