@@ -112,6 +112,7 @@ then starts with these lines. Each comes once at most, and none changes the repo
 
     chargers: warning: the demand has no column for 1 end cable: "two"
     chargers: warning: the demand's times are all in UTC, so hours are taken as UTC too
+    chargers: 2 cables start at the substation: "street", "two"
 
 - **A missing household** counts as drawing nothing. So the first line names each *end cable*, one
   with no cable beneath it, that has no column in the demand, whether or not a site is on it. If it
@@ -120,6 +121,8 @@ then starts with these lines. Each comes once at most, and none changes the repo
 - **Local hours need demand that's written in local time.** The second line comes if a site or
   `--hours` gives any hours, and every row's offset is zero, however it's spelled. One row with
   another offset, anywhere in the file, means no warning.
+- **A blank parent** takes a branch off its street. So if more than one cable has no parent, the third
+  line names them. That's often right, so it isn't called a warning.
 
 Cables are in `--by-cable`'s order. A list names the first ten, and then ends as in `and 390 more`.
 

@@ -18,6 +18,12 @@ pub fn of_input(network: Network, demand: Demand, has_given_hours: Bool) -> List
     lines.push("warning: the demand's times are all in UTC, so hours are taken as UTC too")
   }
 
+  roots = without_parents(network)
+  if roots.size > 1 {
+    count = roots.size.with_noun("cable")
+    lines.push("{count} start at the substation: {cable_list(network, roots)}")
+  }
+
   lines
 }
 
@@ -54,6 +60,15 @@ fn ends_without_homes(network: Network, homes: [u32]) -> List<Size> {
   }
 
   ends
+}
+
+fn without_parents(network: Network) -> List<Size> {
+  var roots = List<Size>()
+  for position, cable in network.cables {
+    if cable.parent is none { roots.push(position) }
+  }
+
+  roots
 }
 
 fn cable_list(network: Network, positions: [Size]) -> Text {
