@@ -1325,6 +1325,20 @@ test "several cables with no parent are named" with scenarios {
   })
 }
 
+test "columns of the sites that are ignored get a warning" with scenarios {
+  with_tool(() => {
+    write_file("cables", street_csv)
+    write_file("demand", "time,street\n2026-01-15T18:00:00Z,9000\n2026-01-15T18:15:00Z,1000\n")
+    write_file(
+      "sites",
+      "site,cable,watts,priority,Hours,,notes\ntaxis,street,7400,1,18:15-18:30,,rank\n",
+    )
+    expect report_with("").lines()[1..]
+      == ["taxis,street,7400,refused,1000,street,load,2026-01-15T18:00:00Z"]
+    expect notices_with("") == [`warning: ignoring 2 columns of the sites: "Hours", "notes"`]
+  })
+}
+
 fn expect_model_notices(seed: u32) {
   var rng = random.new(seed)
   max_size = [3, 8, 100][rng.below(3)]
