@@ -1339,25 +1339,50 @@ test "columns of the sites that are ignored get a warning" with scenarios {
   })
 }
 
+// Returns the sites' own columns, shuffled among some that are unnamed, misspelled or unknown.
+fn random_site_columns(edit rng: random.Rng) -> List<Text> {
+  own: List<Text> = ["site", "cable", "watts", "priority", "hours", "min_watts"]
+  var others: List<Text> = ["", "", " ", "parent", "granted_w", "notes, if any"]
+  for name in own {
+    others += [name.upper_ascii(), " {name}", "{name} ", "{name[1..]}"]
+  }
+
+  rng.shuffle(edit others)
+
+  var columns = own + others[..[0, 1, 2, 11, 20][rng.below(5)]]
+  rng.shuffle(edit columns)
+  columns
+}
+
+fn quoted_row(cells: [Text]) -> Text { "\"{cells.join(`","`)}\"\n" }
+
 fn expect_model_notices(seed: u32) {
   var rng = random.new(seed)
   max_size = [3, 8, 100][rng.below(3)]
   town = model.random_town(edit rng, 6, max_size).with_stray_offset(edit rng)
-  var sites = copy hours_header, hours = List<Tariff>()
+  columns = random_site_columns(edit rng)
+  var sites = quoted_row(columns), hours = List<Tariff>()
   for index in 0..rng.below(3) {
     hours.push(town.random_hours(edit rng))
-    sites.add("s{index},c{rng.below(town.lines.size)},5000,1,{hours[index].written()}\n")
+    cable = rng.below(town.lines.size)
+    sites.add(quoted_row(columns.map(name => match name {
+      "site" => "s{index}"
+      "cable" => "c{cable}"
+      "hours" => hours[index].written()
+      else => "5000"
+    })))
   }
 
-  write_file("cables", town.cables_csv())
+  // The cables have an extra column, which isn't to be mentioned.
+  write_file("cables", town.cables_csv().replace("\n", ",owner\n"))
   write_file("demand", town.varied_demand_csv(edit rng))
   write_file("sites", sites)
 
   options = "--threads {1 + rng.below(4)} {["", "--plan-around"][rng.below(2)]}"
   shown = town.random_hours(edit rng)
-  expect notices_with(options) == town.notices(hours)
+  expect notices_with(options) == town.notices(hours, columns)
   expect notices_with("{options} --by-cable --hours '{shown.written()}'")
-    == town.notices(hours + [shown])
+    == town.notices(hours + [shown], columns)
 }
 
 test "both reports say just what the plain model does of their input" (seed: u32) with scenarios {

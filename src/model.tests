@@ -253,7 +253,7 @@ fn name_list(names: [Text]) -> Text {
 fn cable_list(cables: [Int]) -> Text { name_list(cables.map(cable => "c{cable}")) }
 
 // All that a run has to say of its input, in order. `hours` are the sites' and the option's.
-pub fn Town.notices(self, hours: [Tariff]) -> List<Text> {
+pub fn Town.notices(self, hours: [Tariff], site_columns: [Text]) -> List<Text> {
   var lines = List<Text>()
   missing =
     @in_report_order(none).filter(cable => @children(cable).is_empty() and not @homes.has(cable))
@@ -269,6 +269,15 @@ pub fn Town.notices(self, hours: [Tariff]) -> List<Text> {
   roots = @children(none)
   if roots.size >= 2 {
     lines.push("{roots.size} cables start at the substation: {cable_list(roots)}")
+  }
+
+  ignored = site_columns.filter(name => {
+    name is not "" | "site" | "cable" | "watts" | "priority" | "hours" | "min_watts"
+  })
+
+  if ignored.size > 0 {
+    noun = if ignored.size == 1 { "column" } else { "columns" }
+    lines.push("warning: ignoring {ignored.size} {noun} of the sites: {name_list(ignored)}")
   }
 
   lines
