@@ -40,8 +40,10 @@
 - The demand has to be a regular file, not a pipe, and mustn't change while it's read.
 - Blank lines after a header are skipped. A spreadsheet's blank row, `,,,`, is skipped in the cables
   and sites, but is a mistake in the demand.
-- Extra columns in the cables and sites are ignored, but no two columns there may share a name. So a
-  misspelled `hours` column leaves every site on all day, and a misspelled `min_watts` reduces none.
+- No two columns in the cables or the sites may share a name, unless it's empty. A name of spaces
+  isn't empty, so it's listed among the sites' ignored columns.
+- On standard error, a line break or a terminal's control code in a name is escaped, as in `\x0a`, so
+  each message is one line. A quote in a name is left as it is.
 - The demand's header is one line, so a cable whose name has a line break can't have households.
 - Names are matched exactly, including case and spaces. No two cables or two sites share one.
 - A load or a drop that's exactly at its limit is allowed.

@@ -113,6 +113,7 @@ then starts with these lines. Each comes once at most, and none changes the repo
     chargers: warning: the demand has no column for 1 end cable: "two"
     chargers: warning: the demand's times are all in UTC, so hours are taken as UTC too
     chargers: 2 cables start at the substation: "street", "two"
+    chargers: warning: ignoring 2 columns of the sites: "Hours", "notes"
 
 - **A missing household** counts as drawing nothing. So the first line names each *end cable*, one
   with no cable beneath it, that has no column in the demand, whether or not a site is on it. If it
@@ -123,6 +124,9 @@ then starts with these lines. Each comes once at most, and none changes the repo
   another offset, anywhere in the file, means no warning.
 - **A blank parent** takes a branch off its street. So if more than one cable has no parent, the third
   line names them. That's often right, so it isn't called a warning.
+- **A misspelled column** is ignored, so `Hours` leaves every site on all day. The last line names the
+  sites' ignored columns as they're written, in the header's order, apart from any whose name is
+  empty. Extra columns in the cables are ignored in silence.
 
 Cables are in `--by-cable`'s order. A list names the first ten, and then ends as in `and 390 more`.
 

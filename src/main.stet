@@ -96,7 +96,7 @@ fn run(options: Options) {
     report.sites(network, year, decisions, proposals, print)
   }
 
-  for line in notices.of_input(network, year, division.has_given_hours) { tell(line) }
+  for line in notices.of_input(network, year, proposals, division.has_given_hours) { tell(line) }
   for line in report.summary(network, year, decisions, timetable.broken, day) { tell(line) }
 }
 

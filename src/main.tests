@@ -1339,6 +1339,40 @@ test "columns of the sites that are ignored get a warning" with scenarios {
   })
 }
 
+// Two of its names have line breaks.
+fn write_every_slip() {
+  write_file("cables", street_csv + "\"back\nlane\",,20000,1\n")
+  write_file("demand", "time,street\n2026-01-15T18:00:00Z,4000\n")
+  write_file(
+    "sites",
+    "site,cable,watts,priority,hours,\"min\nwatts\"\npub,street,1,1,18:00-18:15,\n",
+  )
+}
+
+test "each slip takes one line, in order, even if a name has a line break" with scenarios {
+  with_tool(() => {
+    write_every_slip()
+    expect notices_with(each("", "--by-cable")) == [
+      `warning: the demand has no column for 1 end cable: "back\x0alane"`,
+      all_in_utc,
+      `2 cables start at the substation: "street", "back\x0alane"`,
+      `warning: ignoring 1 column of the sites: "min\x0awatts"`,
+    ]
+  })
+}
+
+test "no slip is mentioned unless there's a report" with scenarios {
+  with_tool(() => {
+    write_every_slip()
+    result = run_command("cables demand sites --by-cable --hours 18:00-18:30")
+    expect result.exit_code == 1 and result.stderr.lines().size == 1
+
+    process = start_command("cables demand sites")
+    process.close_output()
+    expect process.wait_for_exit(1m) == 3 and process.stderr().lines().size == 1
+  })
+}
+
 // Returns the sites' own columns, shuffled among some that are unnamed, misspelled or unknown.
 fn random_site_columns(edit rng: random.Rng) -> List<Text> {
   own: List<Text> = ["site", "cable", "watts", "priority", "hours", "min_watts"]

@@ -1,12 +1,18 @@
 // Points out input that's allowed, but gives a wrong plan if it was a slip.
 import ./demand { Demand }
 import ./network { Cable, Network }
+import ./tables { Proposals }
 import ./tour { is_beneath }
 
 const max_named = 10
 
 // Returns the lines for standard error.
-pub fn of_input(network: Network, demand: Demand, has_given_hours: Bool) -> List<Text> {
+pub fn of_input(
+  network: Network,
+  demand: Demand,
+  proposals: Proposals,
+  has_given_hours: Bool,
+) -> List<Text> {
   var lines = List<Text>()
   missing = ends_without_homes(network, demand.homes)
   if not missing.is_empty() {
@@ -22,6 +28,12 @@ pub fn of_input(network: Network, demand: Demand, has_given_hours: Bool) -> List
   if roots.size > 1 {
     count = roots.size.with_noun("cable")
     lines.push("{count} start at the substation: {cable_list(network, roots)}")
+  }
+
+  ignored = proposals.ignored_columns.map(name => name[..])
+  if not ignored.is_empty() {
+    count = ignored.size.with_noun("column")
+    lines.push("warning: ignoring {count} of the sites: {name_list(ignored)}")
   }
 
   lines

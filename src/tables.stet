@@ -18,6 +18,13 @@ CableRow is csv.Csv
 data SiteRow { site: Name, cable: Name, watts: Power, priority: Int, hours: Text?, min_watts: Int? }
 SiteRow is csv.Csv
 
+// Taking these from the row's type keeps them the same as the columns that are really read.
+fn site_columns() -> List<Text> {
+  var out = csv.Writer.for_programs(',')
+  out.write_header<SiteRow>()
+  out.take_text().trim_end().split(',').map(name => "{name}")
+}
+
 // CSV needs no line break at the end, but without one, a number that's cut short would look whole.
 pub fn cut_short(last_line: Int) -> BadInput {
   BadInput {
@@ -75,7 +82,12 @@ pub fn read_network(text: Str) -> Network {
   }
 }
 
-pub data Proposals { sites: List<Site>, has_hours_column: Bool, has_min_watts_column: Bool }
+pub data Proposals {
+  sites: List<Site>,
+  has_hours_column: Bool,
+  has_min_watts_column: Bool,
+  ignored_columns: List<Text>,  // Just those that have names.
+}
 
 pub fn read_sites(text: Str, network: Network) -> Proposals {
   claim if succeeds {
@@ -117,9 +129,11 @@ pub fn read_sites(text: Str, network: Network) -> Proposals {
     })
   }
 
+  known = site_columns()
   Proposals {
     sites,
     has_hours_column: header.names.has("hours"),
     has_min_watts_column: header.names.has("min_watts"),
+    ignored_columns: header.names.filter(name => not name.is_empty() and not known.has(name)),
   }
 }
