@@ -529,6 +529,25 @@ test "an option that's out of range exits with 2" with scenarios {
   })
 }
 
+test "an option that's given twice exits with 2, and is named" with scenarios {
+  (name, options) = each(
+    ("--hours", "--by-cable --hours 00:30-00:45 --hours 00:45-01:00"),
+    ("--hours", "--hours= --by-cable --hours="),
+    ("--volts", "--volts 230 --volts=230"),
+    ("--max-drop", "--max-drop=6 --max-drop 5"),
+    ("--threads", "--threads 1 --volts 230 --threads 1"),
+  )
+
+  with_tool(() => {
+    write_file("cables", street_csv)
+    write_file("demand", "time,street\n2026-01-15T00:30:00Z,9000\n2026-01-15T00:45:00Z,1000\n")
+    write_file("sites", shop_csv)
+    result = run_command("{options} cables demand sites")
+    expect result.exit_code == 2 and result.stdout == ""
+    expect result.stderr.starts_with("chargers: {name} was given twice")
+  })
+}
+
 test "a report that can't be written exits with 3" with scenarios {
   with_tool(() => {
     process = start_command("cables demand sites")
