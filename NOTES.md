@@ -33,6 +33,7 @@
   at `00:00` as well as at `24:00`.
 - A written time is on a quarter hour only if its seconds and any fraction are all zeros, so a leap
   second isn't. Its offset may be anything.
+- A flag, such as `--by-cable`, may be repeated.
 - If the demand misses the hours of several sites, the first in the file is named, before `--hours`.
 - With `--hours`, a broken limit that refuses every site keeps the time of its peak over all hours.
 - There's one nominal voltage and one allowed drop for the whole network. Voltage rise isn't limited.

@@ -38,6 +38,9 @@ is decided as usual, against the limits that it bears on.
 | `--max-drop PERCENT` | The greatest voltage drop from the substation, 6 by default. Voltage rise, as from export, isn't limited |
 | `--threads N` | Use at most N threads, and not every core |
 
+An option that takes a value is refused if it's given twice, even with the same value. Several ranges
+go in one, as in `--hours "23:30-06:00 10:00-15:00"`.
+
 It exits with 0 if it made a report, 1 for a mistake in a file or hours that the demand doesn't
 cover, 2 for a bad option or a file that can't be read, and 3 if the report couldn't be written.
 

@@ -137,7 +137,7 @@ fn print_demand(quarters: Size, edit rng: random.Rng) {
 }
 
 fn main() -> u8 {
-  options = cli.read<Options>("town") catch e { return cli.report(e) }
+  options = cli.read<Options>("town", reject_repeats: true) catch e { return cli.report(e) }
   var rng = random.new(1)
   match options.table {
     :cables => print_cables(edit rng)

@@ -116,7 +116,7 @@ fn print(piece: Str) {
 fn tell(message: Str) { Log.line("chargers: {system.unquoted_line(message)}") }
 
 fn main() -> u8 {
-  options = cli.read<Options>("chargers") catch e { return cli.report(e) }
+  options = cli.read<Options>("chargers", reject_repeats: true) catch e { return cli.report(e) }
   run(options) catch failure {
     tell(failure.message)
     return failure.exit_code
