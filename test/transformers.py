@@ -97,6 +97,8 @@ exports = {
     if -min(values) > limits[cable]
 }
 
+bare_ends = {f"c{cable}" for cable in set(range(len(parents))) - set(parents) - set(homes)}
+
 for threads in ["1", "3"]:
     done = subprocess.run(
         [os.environ["PROGRAM"], "cables.csv", "demand.csv", "sites.csv", "--by-cable", "--threads", threads],
@@ -110,3 +112,7 @@ for threads in ["1", "3"]:
     for row in rows:
         assert (row["peak_w"], row["peak_time"], row["peak_drop_v"]) == peaks[row["cable"]], row
     assert dict(re.findall(r'export limit of "(\w+)" at (\S+)', done.stderr)) == exports
+
+    names = [f'"{row["cable"]}"' for row in rows if row["cable"] in bare_ends]
+    listed = f"{len(names):,} end cables: {', '.join(names[:10])} and {len(names) - 10:,} more"
+    assert done.stderr.startswith(f"chargers: warning: the demand has no column for {listed}\n")

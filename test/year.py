@@ -83,8 +83,8 @@ with open("demand.csv", "w") as out:
     out.writelines(f"{time_of(quarter)},{texts[pattern]}\n" for quarter, pattern in enumerate(year))
 
 
-def report(*options):
-    """Returns the rows of a report, which has to be the same at every thread count."""
+def run(*options):
+    """Returns standard output and error, which have to be the same at every thread count."""
     outputs = set()
     for threads in ["1", "2", "3", "4", "7", "16"]:
         command = [os.environ["PROGRAM"], "cables.csv", "demand.csv", "sites.csv", "--threads", threads]
@@ -94,9 +94,14 @@ def report(*options):
         )
         assert done.returncode == 0 and f"{QUARTERS} quarter hours" in done.stderr.replace(",", ""), done.stderr
         print(f"--threads {threads}: {time.monotonic() - started:.2f} s")
-        outputs.add(done.stdout)
-    assert len(outputs) == 1, "the thread count changed the report"
-    return list(csv.DictReader(outputs.pop().splitlines()))
+        outputs.add((done.stdout, done.stderr))
+    assert len(outputs) == 1, "the thread count changed the output"
+    return outputs.pop()
+
+
+def report(*options):
+    stdout, _ = run(*options)
+    return list(csv.DictReader(stdout.splitlines()))
 
 
 def broken(chargers):
@@ -271,3 +276,13 @@ for row, (name, cable, watts, _) in zip(rows, sorted(sites, key=lambda site: sit
         for slot in slots:
             added[kind][slot][other] += granted * effect
 assert {row["decision"] for row in rows} == {"accepted", "reduced", "refused"}
+
+# A single row that isn't in UTC stops that warning, whichever thread reads it.
+for stray in [None, 0, rng.randrange(QUARTERS), QUARTERS - 1]:
+    with open("demand.csv", "w") as out:
+        out.write("time,c0\n")
+        for quarter in range(QUARTERS):
+            written = time_of(quarter + 4).replace("Z", "+01:00") if quarter == stray else time_of(quarter)
+            out.write(f"{written},0\n")
+    _, stderr = run()
+    assert stderr.count("all in UTC") == (stray is None), (stray, stderr)
