@@ -51,8 +51,7 @@ pub fn parse_time(cell: [u8]) -> Start? {
 }
 
 const zero_seconds = ascii_set(":0.")
-const any_seconds = ascii_set(":0123456789.")
-const zero_offset = ascii_set("Zz+-0:")
+const seconds_per_day = 86_400
 
 fn parse_start(text: [u8]) -> Start? {
   moment = try time.parse(text)
@@ -60,12 +59,12 @@ fn parse_start(text: [u8]) -> Start? {
   // It's a valid time, so this is HH:MM:SS, then any fraction, and then an offset.
   clock = text["2026-01-31T".size..]
   (hour, minute) = (try clock[..2].parse_digits(10), try clock[3..5].parse_digits(10))
-  offset = clock[clock.skip(5, any_seconds)..]
+  written_seconds = hour * 3600 + minute * 60 + (try clock[6..8].parse_digits(10))
   Start {
     time: moment,
     slot: Slot(hour * 4 + minute / 15),
     is_on_quarter: minute % 15 == 0 and not clock[clock.skip(5, zero_seconds)].is_digit(),
-    is_in_utc: offset.all(byte => zero_offset.has(byte)),
+    is_in_utc: (moment.seconds() - written_seconds) % seconds_per_day == 0,
   }
 }
 

@@ -83,3 +83,9 @@ test "a time is in UTC just if the time library finds no offset in it" {
   text = "2026-06-01{each("T", " ")}{clock}{offset}"
   expect parse_time(text)?.is_in_utc == (time.Timestamp.parse_zoned(text).1 == 0)
 }
+
+test "a leap second, or a fraction of a second before 1970, isn't taken for an offset" {
+  expect parse_time(each("2016-12-31T23:59:60.5Z", "1969-12-31T23:45:00.9999999Z"))?.is_in_utc
+    == true
+  expect parse_time("2016-12-31T23:58:60-00:01")?.is_in_utc == false
+}
