@@ -1,11 +1,7 @@
 # Notes
 
 ## Open questions about the spec
-- **Is it right to round a reduced site down?** The ticket grants `spare_w` "to the nearest
-  kilowatt". But a spare of 9,600 would then give 10,000, which breaks a limit, against SPEC.md and
-  rule 3, and may be more than the site asked for. So where the nearest kilowatt is above the spare
-  capacity, the site gets the one below, 9,000, or its `min_watts` if that's more. Granting all 9,600
-  would be safe too, but isn't a round figure.
+None.
 
 ## What must always hold
 1. A cable's load is exactly the sum of the demand beneath it, in whole watts.
@@ -36,7 +32,7 @@
 - A flag, such as `--by-cable`, may be repeated.
 - If the demand misses the hours of several sites, the first in the file is named, before `--hours`.
 - With `--hours`, a broken limit that refuses every site keeps the time of its peak over all hours.
-- There's one nominal voltage and one allowed drop for the whole network. Voltage rise isn't limited.
+- There's one nominal voltage and one allowed drop for the whole network.
 - Sums are parallel across quarter hours. One quarter hour's sum isn't split between threads.
 - The demand has to be a regular file, not a pipe, and mustn't change while it's read.
 - Blank lines after a header are skipped. A spreadsheet's blank row, `,,,`, is skipped in the cables

@@ -20,6 +20,11 @@ which quarter hour. The limit is a cable's `load`, or the `voltage` at its far e
 another street. The last two lines go to standard error. The warning comes with fewer than 35,040
 quarter hours, and doesn't change the exit code.
 
+Export counts as room. Under a limit of 10,000 W, a generator that always exports 8,000 W leaves
+18,000 W to spare, though that would overload the cable if it stopped. Voltage rise isn't limited.
+
+A report prints names exactly, even one such as `=1+1`, which a spreadsheet would run as a formula.
+
 If the households break a limit by themselves, by load, voltage or `export`, no site is accepted,
 and each such limit is listed on standard error.
 
@@ -55,6 +60,9 @@ nothing outside them. An empty cell means all day. Here the flats fit, since the
     farm-shop,farm-lane,22000,refused,9330,farm-lane,voltage,2026-01-15T18:00:00Z,
     station,station-road,50000,accepted,66300,station-road,load,2026-01-15T18:15:00Z,
     library,high-street,11000,accepted,24800,transformer,load,2026-01-15T18:15:00Z,17:30-17:45 18:15-18:30
+    chargers: warning: the demand's times are all in UTC, so hours are taken as UTC too
+    chargers: warning: the demand covers less than a year, so it may miss the peak
+    chargers: accepted 4 of 5 sites, against 4 quarter hours from 2026-01-15T17:30:00Z
 
 - Hours are ranges with one space between them, as in `23:30-06:00 10:00-15:00`. A range is on
   quarter hours, and includes its start but not its end, which have to differ. It may cross midnight
@@ -102,7 +110,8 @@ refused, and the message names its last line. A cut exactly between rows can't b
   balanced three-phase at 400 V, or the resistance out and back for single-phase at 230 V.
 - **Demand** has `time`, and then a column for each household, headed by its cable's name. Names may
   repeat. Each row is 15 minutes after the last, with an RFC 3339 time and whole watts, which are
-  negative for export.
+  negative for export. A row's time is the start of its quarter hour, so if a meter gives the end,
+  move its times back by 15 minutes.
 - **Sites** have `site`, `cable`, `watts`, `priority`, and perhaps `hours` and `min_watts`. The
   lowest priority goes first, and ties go in the file's order.
 
@@ -162,7 +171,9 @@ On one thread, 0.7 s of that is the system's, to read the file.
 
 Memory grows with the number of periods, so a day of many gets fewer threads, down to five. On four
 cores with AVX-512, the town's sites take about 0.6 s and 90 MB with four tariffs' hours
-(`town sites --hours tariffs`), and 1.5 s and 1.1 GB if each has its own (`--hours own`).
+(`town sites --hours tariffs`), and 1.5 s and 1.1 GB if each has its own (`--hours own`). With 96
+periods, 200,000 households can take 5 to 9 GB, or less with `--threads 1`. The cables and the sites
+are loaded whole, and so is a demand file that's given in their place.
 
 ## What's proved, checked and tested
 The sums and the planning are proved. Reading the files, passing each step's answer to the next and
@@ -198,6 +209,9 @@ and not an error or a panic.
   and the next whole kilowatt wouldn't fit.
 - **No harm** (`plan.decide`). In every quarter hour, the accepted and reduced chargers break no limit
   that held, and make no broken one worse. Each draws its granted watts in its hours.
+- **End cables with no column** (`ends_without_homes` in src/notices.stet). The list has every cable
+  with no household on it and no cable beneath it, and no others, in the tour's order. Making the
+  warning from that list is only tested.
 
 The claims define "beneath", a load, a drop and a broken limit by following parents, with no use of
 the tour's ranges or the prefix sums. Those terms are in src/tour.stet, src/flow.stet,
@@ -223,6 +237,8 @@ src/limits.stet and src/timed.stet.
   proved to be.
 - turning `--volts` and `--max-drop` into the allowed drop, and a drop into volts
 - that `--plan-around` changes nothing in the output if the households break no limit
+- that each line about a slip comes just when it should, and is the same at any thread count
+- refusing an option that's given twice
 - passing the network, the periods, the sites and the options to the planner, and writing the
   report and its warnings
 

@@ -1,5 +1,7 @@
 # Reviews
 
+The owner has since settled every question below, and README.md gives the answers.
+
 ## 2027-01-08, of 49b971e
 **No bug was found.**
 

@@ -1469,7 +1469,14 @@ test "the README's example" with scenarios {
 test "the README's example with hours" with scenarios {
   with_tool(() => {
     for (name, contents) in example { write_file(name, contents) }
-    expect run_command("cables.csv demand.csv sites-with-hours.csv").stdout == """
+    result = run_command("cables.csv demand.csv sites-with-hours.csv")
+    expect result.stderr == """
+      chargers: {all_in_utc}
+      {short_year}
+      chargers: accepted 4 of 5 sites, against 4 quarter hours from 2026-01-15T17:30:00Z
+
+      """
+    expect result.stdout == """
       site,cable,watts,decision,spare_w,limiting_cable,limit,limit_time,hours
       surgery,elm-close,22000,accepted,24800,elm-close,load,2026-01-15T17:45:00Z,17:30-18:00
       flats,elm-close,7400,accepted,28000,elm-close,load,2026-01-15T18:15:00Z,18:00-18:30
