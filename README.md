@@ -151,7 +151,8 @@ the difference of two prefix sums, and the drops are a second prefix sum.
   (src/cells.stet). One that neither can read, as when only some numbers are quoted, goes to the CSV
   reader, which takes about 20 times as long.
 - Rows are gathered into blocks of 16 quarter hours (src/block.stet), turned into columns
-  (src/squares.stet), and summed at once in vector lanes (src/tally.stet).
+  (src/squares.stet), and summed at once in vector lanes (src/tally.stet). So sums are parallel
+  across quarter hours, and one quarter hour's sum isn't split between threads.
 - A cable that feeds just one household needs no sum of its own (src/layout.stet), and its drop is
   only worked out when it could be a new peak.
 - The day is divided into *periods*, within which no site turns on or off (src/hours.stet). With no
