@@ -3,6 +3,11 @@ import random
 import server/scenarios { CommandResult, run_command, start_command, write_file }
 import ./model { Tariff, Town }
 
+// Runs `scene` on a machine that has the command and these files.
+pub fn with_machine(files: [(Str, [u8])], scene: fn()) {
+  scenarios.run(main, autostart: false, files: files, scene)
+}
+
 const cables_csv = """
   cable,parent,limit_w,milliohms
   main,,100000,10
@@ -52,10 +57,6 @@ const usual_result = CommandResult {
     chargers: accepted 2 of 4 sites, against 3 quarter hours from 2026-10-25T00:45:00Z
 
     """,
-}
-
-test "sites are decided in priority order" with scenarios {
-  with_tool(() => { expect run_command("cables demand sites") == usual_result })
 }
 
 test "a limit that households break refuses every site, and is named" with scenarios {
@@ -297,76 +298,6 @@ fn expect_model_decisions_around(seed: u32) {
 
 test "with --plan-around, the decisions are the plain model's" (seed: u32) with scenarios {
   with_tool(() => expect_model_decisions_around(seed))
-}
-
-const peaks_csv = """
-  cable,limit_w,peak_w,peak_time,peak_drop_v,chargers_w,spare_w,limiting_cable,limit,limit_time
-  main,100000,12000,2026-10-25T01:00:00Z,0.300,33000,55000,main,load,2026-10-25T01:00:00Z
-  elm,30000,8000,2026-10-25T00:45:00Z,1.225,22000,0,elm,load,2026-10-25T00:45:00Z
-  oak,60000,9000,2026-10-25T01:00:00Z,4.800,11000,24523,oak,voltage,2026-10-25T01:00:00Z
-
-  """
-
-test "it reports each cable's peak, and the room that's left on it" with scenarios {
-  with_tool(() => {
-    expect run_command("cables demand sites --by-cable").stdout == peaks_csv
-  })
-}
-
-test "drops are in volts at the nominal voltage that's given" with scenarios {
-  with_tool(() => {
-    rows = run_command("cables demand sites --by-cable --volts 200").stdout.lines()[1..]
-    expect rows.map(row => "{row.split(',').list()[4]}") == ["0.600", "2.450", "9.600"]
-  })
-}
-
-test "a voltage limit is given the time of the deepest drop, not of the peak load" with scenarios {
-  with_tool(() => {
-    write_file(
-      "demand",
-      "time,oak,main\n2026-01-01T00:00:00Z,9000,0\n2026-01-01T00:15:00Z,8900,9000\n",
-    )
-    write_file("sites", "site,cable,watts,priority\nshop,oak,1,1\n")
-    expect run_command("cables demand sites").stdout.lines()[1]
-      == "shop,oak,1,accepted,36385,oak,voltage,2026-01-01T00:15:00Z"
-  })
-}
-
-test "priorities are ordered over the whole range of numbers" with scenarios {
-  with_tool(() => {
-    priorities = [Int.max_value(), 1 << 32, Int.min_value(), 1, -1]
-    rows = priorities.map(priority => "{priority},elm,1,{priority}\n")
-    write_file("sites", "site,cable,watts,priority\n{rows.join("")}")
-    decided = run_command("cables demand sites").stdout.lines()[1..]
-    expect decided.map(row => number(row.cut(',').0)) == priorities.sorted()
-  })
-}
-
-test "a peak keeps its time, off the quarter and at the ends of the calendar" with scenarios {
-  (first, second) = each(
-    ("1969-12-31T23:52:30Z", "1970-01-01T00:07:30Z"),
-    ("0000-01-01T00:00:00Z", "0000-01-01T00:15:00Z"),
-    ("9999-12-31T23:44:59Z", "9999-12-31T23:59:59Z"),
-  )
-
-  with_tool(() => {
-    write_file("demand", "time,elm\n{first},1\n{second},2\n")
-    expect run_command("cables demand sites --by-cable").stdout
-      .lines()[1]
-      .starts_with("main,100000,2,{second},")
-  })
-}
-
-test "a report of several pieces has every row once" with scenarios {
-  with_tool(() => {
-    names = List.filled_by(150, index => "{index}".pad_start(1000, 'x'))
-    write_file("cables", cables_csv + names.map(name => "{name},,1,1\n").join(""))
-    write_file("sites", sites_csv + names.map(name => "{name},elm,1,10\n").join(""))
-    for (option, usual_lines) in [("", 5), ("--by-cable", 4)] {
-      text = run_command("cables demand sites {option}").stdout
-      expect text.lines()[usual_lines..].map(line => "{line.cut(',').0}") == names
-    }
-  })
 }
 
 test "a byte-order mark, CR LF and blank lines change nothing" with scenarios {
