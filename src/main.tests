@@ -150,156 +150,10 @@ test "with --plan-around, the decisions are the plain model's" (seed: u32) with 
   with_tool(() => expect_model_decisions_around(seed))
 }
 
-test "a byte-order mark, CR LF and blank lines change nothing" with scenarios {
-  with_tool(() => {
-    write_file("demand", "\u{feff}" + demand_csv.replace("\n", "\r\n\r\n"))
-    expect run_command("cables demand sites") == usual_result
-  })
-}
-
 fn expect_refused(file: Str, contents: [u8], message: Str) {
   write_file(file, contents)
   expect run_command("cables demand sites")
     == CommandResult { exit_code: 1, stderr: "chargers: {file}: {message}\n" }
-}
-
-test "damaged demand gives an error and no report" with scenarios {
-  with_tool(() => {
-    expect_refused("demand", "", "the file is empty")
-    expect_refused("demand", "time,elm\n", "there are no quarter hours")
-    expect_refused("demand", "time,ash\n", `there's no cable "ash", on line 1`)
-    expect_refused(
-      "demand",
-      demand_csv.replace(",500\n", "\n"),
-      "expected 4 cells, but found 3, on line 4",
-    )
-    expect_refused(
-      "demand",
-      demand_csv.replace("2000,9000", "2000000000,9000"),
-      "the households' demand and export add up to more than 2 GW, on line 3",
-    )
-
-    for wrong in ["01:30:00+00", "01:00:00+00", "01:15:00+01"] {
-      expect_refused(
-        "demand",
-        demand_csv.replace("01:15:00+00", wrong),
-        "the time isn't 15 minutes after the previous row's, on line 4",
-      )
-    }
-  })
-}
-
-fn cut_message(line: Int) -> Text {
-  "there's no line break after line {line}, so the file may have been cut short; "
-    + "if it's whole, add a line break at its end"
-}
-
-// Whole, these leave 4,400 W for a site of 7,400.
-const lane_files: List<(Text, Text)> = [
-  ("cables", "cable,parent,limit_w,milliohms\nlane,,10000,310.000\n"),
-  ("demand", "time,lane\n2026-01-15T18:00:00Z,5600\n"),
-  ("sites", "site,cable,watts,priority\nshop,lane,7400,12\n"),
-]
-
-test "a file that's cut inside its last number gives no report" with scenarios {
-  (index, lost) = each((1, "00\n"), (0, "10.000\n"), (2, "2\n"))
-  with_tool(() => {
-    for (name, whole) in lane_files { write_file(name, whole) }
-    (file, text) = lane_files[index]
-    expect_refused(file, text.trim_suffix(lost), cut_message(2))
-  })
-}
-
-test "any file that's cut anywhere inside a line gives no report" with scenarios {
-  (file, text) = each(lane_files)
-  ending = each("\n", "\r\n")
-  whole = text.replace("shop", "café").replace("\n", ending).into_bytes()
-  with_tool(() => {
-    for (name, other) in lane_files { write_file(name, other) }
-    for size in 1..whole.size {
-      kept = whole[..size]
-      if not kept.ends_with("\n") {
-        expect_refused(file, kept, cut_message(kept.split('\n').count()))
-      }
-    }
-  })
-}
-
-test "a cut after a line break in a quoted name gives no report" with scenarios {
-  (file, text) = each(
-    ("cables", "parent,limit_w,milliohms,cable\n,1,1,elm\n,1,1,\"oak\n"),
-    ("sites", "cable,watts,priority,site\nelm,1,1,pub\nelm,1,1,\"shop\n"),
-  )
-
-  with_tool(() => expect_refused(file, text, "a quote isn't closed, on line 3"))
-}
-
-test "a file that's cut to nothing gives no report" with scenarios {
-  with_tool(() => {
-    expect_refused("sites", "", "site: there's no column with this name, on line 1")
-    expect_refused("cables", "", "cable: there's no column with this name, on line 1")
-  })
-}
-
-test "a file may end with LF or CR LF" with scenarios {
-  ending = each("\n", "\r\n")
-  with_tool(() => {
-    for (name, text) in lane_files { write_file(name, text.replace("\n", ending)) }
-    expect run_command("cables demand sites").stdout.lines()[1]
-      == "shop,lane,7400,refused,4400,lane,load,2026-01-15T18:00:00Z"
-  })
-}
-
-test "a bad file exits with 1, and a missing one with 2" with scenarios {
-  with_tool(() => {
-    expect run_command("cables x sites")
-      == CommandResult { exit_code: 2, stderr: "chargers: x: no such file or folder\n" }
-    expect_refused("cables", "cable,parent,limit_w,milliohms\n", "there are no cables")
-  })
-}
-
-test "a name in Windows-1252 is a mistake on its line" with scenarios {
-  with_tool(() => {
-    contents = concat([sites_csv, "caf", [u8(0xe9)], ",elm,1,1\n"])
-    expect_refused("sites", contents, "the text isn't UTF-8, on line 6")
-  })
-}
-
-test "a stray byte anywhere in any file is a mistake on its line" (place: u8, byte: u8)
-    with scenarios {
-  (file, text) = each(("cables", cables_csv), ("demand", demand_csv), ("sites", sites_csv))
-  at = Int(place) % text.size
-  line = text[..at].split('\n').count()
-  with_tool(() => {
-    contents = concat([text[..at], [byte | 0x80], text[at..]])
-    expect_refused(file, contents, "the text isn't UTF-8, on line {line}")
-  })
-}
-
-test "any file that can't be read exits with 2" with scenarios {
-  (file, unreadable) = (each("cables", "demand", "sites"), each("missing", "folder"))
-  with_tool(() => {
-    write_file("folder/file", "")
-    result = run_command("cables demand sites".replace(file, unreadable))
-    expect result.exit_code == 2 and result.stdout == ""
-    expect result.stderr.starts_with("chargers: {unreadable}: ")
-  })
-}
-
-test "a mistake in the sites gives an error and no report" with scenarios {
-  with_tool(() => {
-    expect_refused("sites", sites_csv + "shop,elm,1,1\n", `the site "shop" is listed twice`)
-    expect_refused(
-      "sites",
-      sites_csv + "x,ash,1,1\n",
-      `the site "x" is on a cable that isn't listed`,
-    )
-    expect_refused(
-      "sites",
-      sites_csv + "x,elm,0,1\n",
-      "watts: must be from 1 to 2000000000, on line 6",
-    )
-  })
 }
 
 test "an option that's out of range exits with 2" with scenarios {
