@@ -1,6 +1,7 @@
 // These tests run the real main on a simulated machine.
 import random
 import server/scenarios { CommandResult, run_command, start_command, write_file }
+import ./command/harness { Files, usual }
 import ./model { Tariff, Town }
 
 // Runs `scene` on a machine that has the command and these files.
@@ -57,21 +58,6 @@ const usual_result = CommandResult {
     chargers: accepted 2 of 4 sites, against 3 quarter hours from 2026-10-25T00:45:00Z
 
     """,
-}
-
-test "both reports warn of less than a year, just before the summary" with scenarios {
-  (quarters, warning) = each((35_039, "{short_year}\n"), (35_040, ""), (35_041, ""))
-  rows = List.filled_by(quarters, quarter => "{Moment.epoch() + 15m * quarter},0\n")
-  span = "{quarters.with_commas()} quarter hours from 1970-01-01T00:00:00Z"
-  no_oak = `chargers: warning: the demand has no column for 1 end cable: "oak"`
-  with_tool(() => {
-    write_file("demand", "time,elm\n{rows.join("")}")
-    for option in ["", "--by-cable"] {
-      result = run_command("cables demand sites {option}")
-      expect result.exit_code == 0
-      expect result.stderr == "{no_oak}\n{warning}chargers: accepted 3 of 4 sites, against {span}\n"
-    }
-  })
 }
 
 fn number(cell: Str) -> Int { cell.to_int() else panic("the cell is a number") }
@@ -152,10 +138,8 @@ test "with --plan-around, the decisions are the plain model's" (seed: u32) with 
 
 test "an option that's out of range exits with 2" with scenarios {
   option = each("--volts 0", "--volts 1000001", "--max-drop 100.01", "--max-drop -1", "--threads 0")
-  with_tool(() => {
-    result = run_command("cables demand sites {option}")
-    expect result.exit_code == 2 and result.stdout == ""
-  })
+  result = usual.run(option)
+  expect result.exit_code == 2 and result.stdout == ""
 }
 
 test "an option that's given twice exits with 2, and is named" with scenarios {
@@ -167,10 +151,12 @@ test "an option that's given twice exits with 2, and is named" with scenarios {
     ("--threads", "--threads 1 --volts 230 --threads 1"),
   )
 
-  with_tool(() => {
-    write_file("cables", street_csv)
-    write_file("demand", "time,street\n2026-01-15T00:30:00Z,9000\n2026-01-15T00:45:00Z,1000\n")
-    write_file("sites", shop_csv)
+  files = Files {
+    ..usual,
+    demand: "time,elm\n2026-01-15T00:30:00Z,9000\n2026-01-15T00:45:00Z,1000\n",
+  }
+
+  files.on_disk(() => {
     result = run_command("{options} cables demand sites")
     expect result.exit_code == 2 and result.stdout == ""
     expect result.stderr.starts_with("chargers: {name} was given twice")
@@ -178,7 +164,7 @@ test "an option that's given twice exits with 2, and is named" with scenarios {
 }
 
 test "a report that can't be written exits with 3" with scenarios {
-  with_tool(() => {
+  usual.on_disk(() => {
     process = start_command("cables demand sites")
     process.close_output()
     expect process.wait_for_exit(1m) == 3
@@ -303,194 +289,7 @@ test "with minimums too, both reports are the plain model's" (seed: u32) with sc
   with_tool(() => expect_model_reports_with_hours(seed, has_minimums: true))
 }
 
-// Returns what a run that succeeds says of its input, which is all that comes before any broken
-// limits and the warning of a short year.
-fn notices_with(options: Str) -> List<Text> {
-  result = run_command("cables demand sites {options}")
-  expect result.exit_code == 0
-  lines = result.stderr.lines()
-  end = lines.find_where(line => line.contains("households alone break") or line == short_year)
-    else panic("the demand is less than a year")
-  expect lines.all(line => line.starts_with("chargers: "))
-  lines[..end].map(line => "{line.trim_prefix("chargers: ")}")
-}
-
-const street_csv = "cable,parent,limit_w,milliohms\nstreet,,10000,10\n"
-const shop_csv = "site,cable,watts,priority\nshop,street,5000,1\n"
-const shop_accepted = "shop,street,5000,accepted,6000,street,load,2026-01-15T18:00:00Z"
-
-test "an end cable with no column in the demand gets a warning" with scenarios {
-  with_tool(() => {
-    write_file("cables", street_csv + "one,street,20000,1\ntwo,street,20000,1\n")
-    write_file("demand", "time,one\n2026-01-15T18:00:00Z,4000\n")
-    write_file("sites", shop_csv)
-    expect report_with("").lines()[1..] == [shop_accepted]
-    expect notices_with("") == [`warning: the demand has no column for 1 end cable: "two"`]
-  })
-}
-
-test "a column of zeros counts, a site doesn't, and only ten cables are named" with scenarios {
-  (homes, count, rest) = each(
-    (12, "10", ""),
-    (13, "11", " and 1 more"),
-    (14, "12", " and 2 more"),
-    (1012, "1,010", " and 1,000 more"),
-  )
-
-  services = List.filled_by(homes, home => "h{home + 1},street,20000,1\n")
-  named = `"h1", "h3", "h5", "h6", "h7", "h8", "h9", "h10", "h11", "h12"`
-  with_tool(() => {
-    write_file("cables", street_csv + services.join(""))
-    write_file("demand", "time,h2,h4\n2026-01-15T18:00:00Z,4000,0\n")
-    write_file("sites", shop_csv.replace("street", "h1"))
-    expect report_with("").lines()[1..]
-      == ["shop,h1,5000,accepted,6000,street,load,2026-01-15T18:00:00Z"]
-    expect notices_with("")
-      == ["warning: the demand has no column for {count} end cables: {named}{rest}"]
-  })
-}
-
 const all_in_utc = "warning: the demand's times are all in UTC, so hours are taken as UTC too"
-
-test "a site's hours get a warning if the demand is all in UTC" with scenarios {
-  with_tool(() => {
-    write_file("cables", street_csv)
-    write_file(
-      "demand",
-      """
-        time,street
-        2026-07-01T22:45:00Z,9000
-        2026-07-01T23:00:00+00:00,1000
-        2026-07-01T23:15:00Z,1200
-
-        """,
-    )
-    write_file("sites", "{hours_header}taxis,street,7400,1,23:00-23:30\n")
-    expect report_with("").lines()[1..]
-      == ["taxis,street,7400,accepted,8800,street,load,2026-07-01T23:15:00Z,23:00-23:30"]
-    expect notices_with("") == [all_in_utc]
-  })
-}
-
-test "--hours gets a warning if the demand is all in UTC" with scenarios {
-  with_tool(() => {
-    write_file("cables", street_csv)
-    write_file("demand", "time,street\n2026-07-01T22:45:00Z,9000\n2026-07-01T23:00:00Z,1000\n")
-    write_file("sites", shop_csv)
-    options = "--by-cable --hours 23:00-23:15"
-    expect report_with(options).lines()[1..]
-      == ["street,10000,1000,2026-07-01T23:00:00Z,0.025,0,9000,street,load,2026-07-01T23:00:00Z"]
-    expect notices_with(options) == [all_in_utc]
-  })
-}
-
-test "several cables with no parent are named" with scenarios {
-  with_tool(() => {
-    write_file("cables", street_csv + "one,street,20000,1\ntwo,,20000,1\n")
-    write_file("demand", "time,one,two\n2026-01-15T18:00:00Z,4000,4000\n")
-    write_file("sites", shop_csv)
-    expect report_with("").lines()[1..] == [shop_accepted]
-    expect notices_with("") == [`2 cables start at the substation: "street", "two"`]
-  })
-}
-
-test "columns of the sites that are ignored get a warning" with scenarios {
-  with_tool(() => {
-    write_file("cables", street_csv)
-    write_file("demand", "time,street\n2026-01-15T18:00:00Z,9000\n2026-01-15T18:15:00Z,1000\n")
-    write_file(
-      "sites",
-      "site,cable,watts,priority,Hours,,notes\ntaxis,street,7400,1,18:15-18:30,,rank\n",
-    )
-    expect report_with("").lines()[1..]
-      == ["taxis,street,7400,refused,1000,street,load,2026-01-15T18:00:00Z"]
-    expect notices_with("") == [`warning: ignoring 2 columns of the sites: "Hours", "notes"`]
-  })
-}
-
-// Two of its names have line breaks.
-fn write_every_slip() {
-  write_file("cables", street_csv + "\"back\nlane\",,20000,1\n")
-  write_file("demand", "time,street\n2026-01-15T18:00:00Z,4000\n")
-  write_file(
-    "sites",
-    "site,cable,watts,priority,hours,\"min\nwatts\"\npub,street,1,1,18:00-18:15,\n",
-  )
-}
-
-test "each slip takes one line, in order, even if a name has a line break" with scenarios {
-  with_tool(() => {
-    write_every_slip()
-    expect notices_with(each("", "--by-cable")) == [
-      `warning: the demand has no column for 1 end cable: "back\x0alane"`,
-      all_in_utc,
-      `2 cables start at the substation: "street", "back\x0alane"`,
-      `warning: ignoring 1 column of the sites: "min\x0awatts"`,
-    ]
-  })
-}
-
-test "no slip is mentioned unless there's a report" with scenarios {
-  with_tool(() => {
-    write_every_slip()
-    result = run_command("cables demand sites --by-cable --hours 18:00-18:30")
-    expect result.exit_code == 1 and result.stderr.lines().size == 1
-
-    process = start_command("cables demand sites")
-    process.close_output()
-    expect process.wait_for_exit(1m) == 3 and process.stderr().lines().size == 1
-  })
-}
-
-// Returns the sites' own columns, shuffled among some that are unnamed, misspelled or unknown.
-fn random_site_columns(edit rng: random.Rng) -> List<Text> {
-  own: List<Text> = ["site", "cable", "watts", "priority", "hours", "min_watts"]
-  var others: List<Text> = ["", "", " ", "parent", "granted_w", "notes, if any"]
-  for name in own {
-    others += [name.upper_ascii(), " {name}", "{name} ", "{name[1..]}"]
-  }
-
-  rng.shuffle(edit others)
-
-  var columns = own + others[..[0, 1, 2, 11, 20][rng.below(5)]]
-  rng.shuffle(edit columns)
-  columns
-}
-
-fn quoted_row(cells: [Text]) -> Text { "\"{cells.join(`","`)}\"\n" }
-
-fn expect_model_notices(seed: u32) {
-  var rng = random.new(seed)
-  max_size = [3, 8, 100][rng.below(3)]
-  town = model.random_town(edit rng, 6, max_size).with_stray_offset(edit rng)
-  columns = random_site_columns(edit rng)
-  var sites = quoted_row(columns), hours = List<Tariff>()
-  for index in 0..rng.below(3) {
-    hours.push(town.random_hours(edit rng))
-    cable = rng.below(town.lines.size)
-    sites.add(quoted_row(columns.map(name => match name {
-      "site" => "s{index}"
-      "cable" => "c{cable}"
-      "hours" => hours[index].written()
-      else => "5000"
-    })))
-  }
-
-  // The cables have an extra column, which isn't to be mentioned.
-  write_file("cables", town.cables_csv().replace("\n", ",owner\n"))
-  write_file("demand", town.varied_demand_csv(edit rng))
-  write_file("sites", sites)
-
-  options = "--threads {1 + rng.below(4)} {["", "--plan-around"][rng.below(2)]}"
-  shown = town.random_hours(edit rng)
-  expect notices_with(options) == town.notices(hours, columns)
-  expect notices_with("{options} --by-cable --hours '{shown.written()}'")
-    == town.notices(hours + [shown], columns)
-}
-
-test "both reports say just what the plain model does of their input" (seed: u32) with scenarios {
-  with_tool(() => expect_model_notices(seed))
-}
 
 const example = embed "../example/"
 
