@@ -1,8 +1,6 @@
 // These tests run the real main on a simulated machine.
-import random
 import server/scenarios { CommandResult, run_command, start_command, write_file }
 import ./command/harness { Files, usual }
-import ./model { Tariff, Town }
 
 // Runs `scene` on a machine that has the command and these files.
 pub fn with_machine(files: [(Str, [u8])], scene: fn()) {
@@ -60,82 +58,6 @@ const usual_result = CommandResult {
     """,
 }
 
-fn number(cell: Str) -> Int { cell.to_int() else panic("the cell is a number") }
-
-// Writes the town's files with random sites, and returns each one's priority, index, cable and
-// watts.
-fn write_with_sites(town: Town, edit rng: random.Rng) -> List<(Int, Int, Int, Int)> {
-  var sites = "site,cable,watts,priority\n", proposed = List<(Int, Int, Int, Int)>()
-  for index in 0..rng.below(8) {
-    (priority, cable, watts) =
-      (rng.below(4) - 1, rng.below(town.lines.size), 500 * (1 + rng.below(20)))
-    sites.add("s{index},c{cable},{watts},{priority}\n")
-    proposed.push((priority, index, cable, watts))
-  }
-
-  write_file("cables", town.cables_csv())
-  write_file("demand", town.demand_csv())
-  write_file("sites", sites)
-  proposed
-}
-
-// Runs the tool on a random town, and replays its decisions in the model.
-fn expect_model_decisions(seed: u32) {
-  var rng = random.new(seed)
-  var town = model.random_town(edit rng, 3)
-  percent = rng.below(11)
-  allowed_drop = 400 * 400 * percent * 1_000_000 / 100
-  proposed = write_with_sites(town, edit rng)
-  result = run_command("cables demand sites --max-drop {percent}")
-  rows = result.stdout.lines()
-  expect result.exit_code == 0 and rows.size == 1 + proposed.size
-
-  for turn, (_, index, cable, watts) in proposed.sorted() {
-    fits = town.broken(allowed_drop).is_empty()
-      and town.with_charger(cable, watts).broken(allowed_drop).is_empty()
-    row = rows[1 + turn]
-    expect row.starts_with("s{index},c{cable},{watts},{if fits { "accepted" } else { "refused" }},")
-    cells = row.split(',').list()
-    town.expect_spare(allowed_drop, cable, number(cells[4]), "{cells[5]} {cells[6]}")
-    if fits { town = town.with_charger(cable, watts) }
-  }
-}
-
-test "the decisions are the plain model's" (seed: u32) with scenarios {
-  with_tool(() => expect_model_decisions(seed))
-}
-
-fn expect_model_decisions_around(seed: u32) {
-  var rng = random.new(seed)
-  town = model.crowded_town(edit rng)
-  tenths = rng.below(10)
-  allowed_drop = 400 * 400 * tenths * 1_000_000 / 1000
-  proposed = write_with_sites(town, edit rng)
-  command = "cables demand sites --max-drop 0.{tenths}"
-  result = run_command("{command} --plan-around")
-  rows = result.stdout.lines()
-  expect result.exit_code == 0 and rows.size == 1 + proposed.size
-
-  broken = town.broken(allowed_drop)
-  expect result.stderr.count("chargers: households alone break") == broken.size
-  if broken.is_empty() { expect result == run_command(command) }
-
-  var planned = town
-  for turn, (_, index, cable, watts) in proposed.sorted() {
-    fits = town.harmed(planned.with_charger(cable, watts), allowed_drop).is_empty()
-    row = rows[1 + turn]
-    expect row.starts_with("s{index},c{cable},{watts},{if fits { "accepted" } else { "refused" }},")
-    cells = row.split(',').list()
-    (spare, limit) = (number(cells[4]), "{cells[5]} {cells[6]}")
-    town.expect_spare_around(planned, allowed_drop, cable, spare, limit)
-    if fits { planned = planned.with_charger(cable, watts) }
-  }
-}
-
-test "with --plan-around, the decisions are the plain model's" (seed: u32) with scenarios {
-  with_tool(() => expect_model_decisions_around(seed))
-}
-
 test "an option that's out of range exits with 2" with scenarios {
   option = each("--volts 0", "--volts 1000001", "--max-drop 100.01", "--max-drop -1", "--threads 0")
   result = usual.run(option)
@@ -169,124 +91,6 @@ test "a report that can't be written exits with 3" with scenarios {
     process.close_output()
     expect process.wait_for_exit(1m) == 3
   })
-}
-
-// Returns the report of a run that succeeds.
-fn report_with(options: Str) -> Text {
-  result = run_command("cables demand sites {options}")
-  expect result.exit_code == 0
-  result.stdout
-}
-
-const hours_header = "site,cable,watts,priority,hours\n"
-
-fn time_at(quarter: Int) -> Text { "{Moment.epoch() + 15m * quarter}".replace(".000", "") }
-
-// The model's side of a run. `planned` is the town with the chargers that have been accepted.
-data Replay { town: Town, planned: Town, allowed_drop: Int, is_blocked: Bool }
-
-fn Replay.fits(self, cable: Int, watts: Int, hours: Tariff) -> Bool {
-  tried = @planned.with_charger(cable, watts, hours)
-  not @is_blocked and @town.harmed(tried, @allowed_drop).is_empty()
-}
-
-// Tries a site in full, then at each lower kilowatt, and last at its minimum.
-fn Replay.decide(self, cable: Int, watts: Int, min_watts: Int?, hours: Tariff) -> (Text, Int) {
-  if @fits(cable, watts, hours) { return ("accepted", watts) }
-
-  least = min_watts else return ("refused", 0)
-  for kilowatts in reverse least.ceil_div(1000)..watts.ceil_div(1000) {
-    if @fits(cable, 1000 * kilowatts, hours) { return ("reduced", 1000 * kilowatts) }
-  }
-
-  if @fits(cable, least, hours) { ("reduced", least) } else { ("refused", 0) }
-}
-
-// Checks a row's spare capacity, limit and time.
-fn Replay.expect_spare(self, cable: Int, hours: Tariff, cells: [Str]) {
-  (watts, limit) = (number(cells[0]), "{cells[1]} {cells[2]}")
-  if @is_blocked {
-    @town.expect_spare(@allowed_drop, cable, watts, limit)
-    expect cells[3] == time_at(@town.tightest(limit, Tariff {}))
-  } else {
-    @town.expect_spare_around(@planned, @allowed_drop, cable, watts, limit, hours)
-    expect cells[3] == time_at(@planned.tightest(limit, hours))
-  }
-}
-
-fn Replay.expect_cables(self, hours: Tariff, rows: [Str]) {
-  expect rows.size == @town.lines.size
-  within = @town.quarters_within(hours)
-  for row in rows {
-    cells = row.split(',').list()
-    cable = number(cells[0][1..])
-    peak = @town.tightest("c{cable} load", hours)
-    deepest = @town.drop(cable, @town.tightest("c{cable} voltage", hours))
-    chargers = within.map(quarter => @planned.load(cable, quarter) - @town.load(cable, quarter))
-    expect number(cells[2]) == @town.load(cable, peak) and cells[3] == time_at(peak)
-    expect cells[4] == "{Supply { volts: 400, max_drop: 0 }.drop_in_volts(deepest)}"
-    expect chargers.max() == number(cells[5])
-    @expect_spare(cable, hours, cells[6..])
-  }
-}
-
-fn expect_model_reports_with_hours(seed: u32, has_minimums: Bool = false) {
-  var rng = random.new(seed)
-  is_around = rng.below(2) == 0
-  plain = if is_around { model.crowded_town(edit rng, 20) } else { model.random_town(edit rng, 20) }
-  town = plain.with_random_clock(edit rng)
-  var sites = copy hours_header, proposed = List<(Int, Int, Int?, Tariff)>()
-  if has_minimums { sites = sites.replace("hours", "hours,min_watts") }
-
-  // Sites with minimums ask for more, so that many are reduced.
-  unit = if has_minimums { 3700 } else { 500 }
-  for turn in 0..rng.below(8) {
-    (cable, watts) = (rng.below(town.lines.size), unit * (1 + rng.below(12)))
-    hours = town.random_hours(edit rng)
-    minimums: List<Int?> = [none, 1, 500, 1000, 1400, 3700, watts]
-    min_watts = if has_minimums { minimums[rng.below(minimums.size)] } else { none }
-    last_cell = if has_minimums { min_watts.map(least => ",{least}") else "," } else { "" }
-    sites.add("s{turn},c{cable},{watts},{turn},{hours.written()}{last_cell}\n")
-    proposed.push((cable, watts, min_watts, hours))
-  }
-
-  write_file("cables", town.cables_csv())
-  write_file("demand", town.demand_csv())
-  write_file("sites", sites)
-
-  percent = rng.below(6)
-  allowed_drop = 400 * 400 * percent * 1_000_000 / 100
-  options = "--max-drop {percent} {if is_around { "--plan-around" } else { "" }}"
-  is_blocked = not is_around and not town.broken(allowed_drop).is_empty()
-  var replay = Replay { town, planned: town, allowed_drop, is_blocked }
-  text = report_with(options)
-  rows = text.lines()[1..]
-  expect rows.size == proposed.size
-  for turn, (cable, watts, min_watts, hours) in proposed {
-    (outcome, granted) = replay.decide(cable, watts, min_watts, hours)
-    cells = rows[turn].split(',').list()
-    expect cells[3] == outcome and cells[8] == hours.written()
-    if has_minimums {
-      expect number(cells[2]) == watts and number(cells[9]) == granted
-    }
-
-    replay.expect_spare(cable, hours, cells[4..])
-    if granted > 0 {
-      replay.planned = replay.planned.with_charger(cable, granted, hours)
-    }
-  }
-
-  shown = town.random_hours(edit rng)
-  by_cable = report_with("{options} --by-cable --hours '{shown.written()}'")
-  replay.expect_cables(shown, by_cable.lines()[1..])
-}
-
-test "with hours, both reports are the plain model's" (seed: u32) with scenarios {
-  with_tool(() => expect_model_reports_with_hours(seed))
-}
-
-test "with minimums too, both reports are the plain model's" (seed: u32) with scenarios {
-  with_tool(() => expect_model_reports_with_hours(seed, has_minimums: true))
 }
 
 const all_in_utc = "warning: the demand's times are all in UTC, so hours are taken as UTC too"

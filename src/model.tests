@@ -173,11 +173,18 @@ pub fn Town.broken(self, allowed_drop: Int) -> Set<Text> {
 }
 
 // Checks a reported spare capacity, and the limit that was named with it.
-pub fn Town.expect_spare(self, allowed_drop: Int, cable: Int, watts: Int, limit: Str) {
+pub fn Town.expect_spare(
+  self,
+  allowed_drop: Int,
+  cable: Int,
+  watts: Int,
+  limit: Str,
+  hours: Tariff = Tariff {},
+) {
   already_broken = @broken(allowed_drop)
   if already_broken.is_empty() {
-    expect @with_charger(cable, watts).broken(allowed_drop).is_empty()
-    expect @with_charger(cable, watts + 1).broken(allowed_drop).has(limit)
+    expect @with_charger(cable, watts, hours).broken(allowed_drop).is_empty()
+    expect @with_charger(cable, watts + 1, hours).broken(allowed_drop).has(limit)
   } else {
     expect watts == 0 and already_broken.has(limit)
   }
@@ -229,6 +236,57 @@ pub fn Town.expect_spare_around(
   in_hours = Town { ..self, demand: @quarters_within(hours).map(quarter => @demand[quarter]) }
   stopping = in_hours.broken(allowed_drop).intersection(@borne_on(cable))
   expect stopping.is_empty() or (watts == 0 and stopping.has(limit))
+}
+
+// The model's side of a plan that's being made. `planned` is the town with the chargers so far.
+pub data Replay { town: Town, planned: Town, allowed_drop: Int, plan_around: Bool }
+
+pub fn Replay.new(town: Town, allowed_drop: Int, plan_around: Bool) -> Replay {
+  Replay { town, planned: town, allowed_drop, plan_around }
+}
+
+pub fn Replay.connect(edit self, cable: Int, watts: Int, hours: Tariff) {
+  @planned = @planned.with_charger(cable, watts, hours)
+}
+
+fn Replay.is_blocked(self) -> Bool {
+  not @plan_around and not @town.broken(@allowed_drop).is_empty()
+}
+
+fn Replay.fits(self, cable: Int, watts: Int, hours: Tariff) -> Bool {
+  tried = @planned.with_charger(cable, watts, hours)
+  if @plan_around { return @town.harmed(tried, @allowed_drop).is_empty() }
+
+  not @is_blocked() and tried.broken(@allowed_drop).is_empty()
+}
+
+// Tries a site in full, then at each lower kilowatt, and last at its minimum. Returns the outcome
+// and the watts that are granted.
+pub fn Replay.decide(self, cable: Int, watts: Int, min_watts: Int?, hours: Tariff) -> (Text, Int) {
+  if @fits(cable, watts, hours) { return ("accepted", watts) }
+
+  least = min_watts else return ("refused", 0)
+  for kilowatts in reverse least.ceil_div(1000)..watts.ceil_div(1000) {
+    if @fits(cable, 1000 * kilowatts, hours) { return ("reduced", 1000 * kilowatts) }
+  }
+
+  if @fits(cable, least, hours) { ("reduced", least) } else { ("refused", 0) }
+}
+
+// Checks a spare capacity, and the limit that was named with it.
+pub fn Replay.expect_spare(self, cable: Int, hours: Tariff, watts: Int, limit: Str) {
+  if not @plan_around {
+    @planned.expect_spare(@allowed_drop, cable, watts, limit, hours)
+  }
+
+  if not @is_blocked() {
+    @town.expect_spare_around(@planned, @allowed_drop, cable, watts, limit, hours)
+  }
+}
+
+// The quarter hour that's given with a limit, when it's named for these hours.
+pub fn Replay.limit_quarter(self, limit: Str, hours: Tariff) -> Int {
+  if @is_blocked() { @town.tightest(limit, Tariff {}) } else { @planned.tightest(limit, hours) }
 }
 
 fn Town.children(self, parent: Int?) -> List<Int> {
