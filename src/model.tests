@@ -173,14 +173,7 @@ pub fn Town.broken(self, allowed_drop: Int) -> Set<Text> {
 }
 
 // Checks a reported spare capacity, and the limit that was named with it.
-pub fn Town.expect_spare(
-  self,
-  allowed_drop: Int,
-  cable: Int,
-  watts: Int,
-  limit: Str,
-  hours: Tariff = Tariff {},
-) {
+fn Town.expect_spare(self, allowed_drop: Int, cable: Int, watts: Int, limit: Str, hours: Tariff) {
   already_broken = @broken(allowed_drop)
   if already_broken.is_empty() {
     expect @with_charger(cable, watts, hours).broken(allowed_drop).is_empty()
@@ -220,14 +213,14 @@ pub fn Town.borne_on(self, site: Int) -> Set<Text> {
 }
 
 // As `expect_spare`, when planning around. `planned` is this town with the earlier chargers.
-pub fn Town.expect_spare_around(
+fn Town.expect_spare_around(
   self,
   planned: Town,
   allowed_drop: Int,
   cable: Int,
   watts: Int,
   limit: Str,
-  hours: Tariff = Tariff {},
+  hours: Tariff,
 ) {
   expect watts >= 0 and @borne_on(cable).has(limit)
   expect @harmed(planned.with_charger(cable, watts, hours), allowed_drop).is_empty()

@@ -1,64 +1,57 @@
 import random
 import ./hours { Division }
-import ./model { Line, Tariff, Town }
+import ./model { Line, Replay, Tariff, Town }
 import ./network { max_microohms, max_watts }
 
 const all_day = Hours.all_day()
 
-test "spare capacity is exact everywhere, as chargers are connected" (seed: u32) {
-  var rng = random.new(seed)
-  var town = model.random_town(edit rng, 3)
+// Connects a random charger for each of `tariffs`. Before each, it compares every cable's spare
+// capacity in those hours with the plain model's.
+fn expect_model_spares(take replay: Replay, tariffs: [Tariff], edit rng: random.Rng) {
+  (town, allowed_drop) = (replay.town, replay.allowed_drop)
   network = town.network()
-  periods = town.periods(network)
-  allowed_drop = 500_000_000 * rng.below(30)
-  day = Day { cables: network.cables, periods, allowed_drop }
+  periods = town.periods(network, Division.new(tariffs.map(tariff => tariff.parsed())))
+  day = Day { cables: network.cables, periods, allowed_drop, plan_around: replay.plan_around }
   var timetable = Timetable.new(day)
   expect timetable.broken.size == town.broken(allowed_drop).size
 
-  for _ in 0..5 {
-    expect timetable.spare_everywhere(day, all_day)
-      == List.filled_by(town.lines.size, position => timetable.spare_at(day, position, all_day))
+  for tariff in tariffs {
+    hours = tariff.parsed()
+    spares = timetable.spare_everywhere(day, hours)
+    expect spares
+      == List.filled_by(town.lines.size, position => timetable.spare_at(day, position, hours))
     for cable in 0..town.lines.size {
-      spare = timetable.spare_at(day, model.position(network, cable), all_day)
+      spare = spares[model.position(network, cable)]
       limit = "{network.name_at(spare.limit.cable)} {spare.limit.kind.name}"
-      town.expect_spare(allowed_drop, cable, spare.watts, limit)
+      replay.expect_spare(cable, tariff, spare.watts, limit)
+      expect spare.quarter == replay.limit_quarter(limit, tariff)
     }
 
     cable = rng.below(town.lines.size)
     position = model.position(network, cable)
-    watts = timetable.spare_at(day, position, all_day).watts / (1 + rng.below(4))
-    timetable.connect(day, position, watts, all_day)
-    town = town.with_charger(cable, watts)
+    watts = spares[position].watts / (1 + rng.below(4))
+    timetable.connect(day, position, watts, hours)
+    replay.connect(cable, watts, tariff)
   }
+}
+
+test "spare capacity is exact everywhere, as chargers are connected" (seed: u32) {
+  var rng = random.new(seed)
+  town = model.random_town(edit rng, 3)
+  replay = Replay.new(town, 500_000_000 * rng.below(30), plan_around: false)
+  expect_model_spares(replay, List.filled(5, Tariff {}), edit rng)
 }
 
 test "spare capacity is exact everywhere, when planning around" (seed: u32) {
   var rng = random.new(seed)
   town = model.crowded_town(edit rng)
-  network = town.network()
-  periods = town.periods(network)
 
   // Half the time, some cable's drop is right at the limit, or over it by the least amount.
-  peaks = periods[0].peaks
+  peaks = town.peaks(town.network())
   edge = max(peaks[rng.below(peaks.size)].drop.value - rng.below(2), 0)
   allowed_drop = if rng.below(2) == 0 { edge } else { 500_000_000 * rng.below(10) }
-  day = Day { cables: network.cables, periods, allowed_drop, plan_around: true }
-  var timetable = Timetable.new(day), planned = town
-  for _ in 0..5 {
-    expect timetable.spare_everywhere(day, all_day)
-      == List.filled_by(town.lines.size, position => timetable.spare_at(day, position, all_day))
-    for cable in 0..town.lines.size {
-      spare = timetable.spare_at(day, model.position(network, cable), all_day)
-      limit = "{network.name_at(spare.limit.cable)} {spare.limit.kind.name}"
-      town.expect_spare_around(planned, allowed_drop, cable, spare.watts, limit)
-    }
-
-    cable = rng.below(town.lines.size)
-    position = model.position(network, cable)
-    watts = timetable.spare_at(day, position, all_day).watts / (1 + rng.below(4))
-    timetable.connect(day, position, watts, all_day)
-    planned = planned.with_charger(cable, watts)
-  }
+  replay = Replay.new(town, allowed_drop, plan_around: true)
+  expect_model_spares(replay, List.filled(5, Tariff {}), edit rng)
 }
 
 test "spare capacity and its time are exact everywhere, for any hours" (seed: u32) {
@@ -67,28 +60,8 @@ test "spare capacity and its time are exact everywhere, for any hours" (seed: u3
   var tariffs = List<Tariff>()
   for _ in 0..5 { tariffs.push(town.random_hours(edit rng)) }
 
-  network = town.network()
-  periods = town.periods(network, Division.new(tariffs.map(tariff => tariff.parsed())))
-  allowed_drop = 500_000_000 * rng.below(10)
-  day = Day { cables: network.cables, periods, allowed_drop, plan_around: true }
-  var timetable = Timetable.new(day), planned = town
-  for tariff in tariffs {
-    hours = tariff.parsed()
-    expect timetable.spare_everywhere(day, hours)
-      == List.filled_by(town.lines.size, position => timetable.spare_at(day, position, hours))
-    for cable in 0..town.lines.size {
-      spare = timetable.spare_at(day, model.position(network, cable), hours)
-      limit = "{network.name_at(spare.limit.cable)} {spare.limit.kind.name}"
-      town.expect_spare_around(planned, allowed_drop, cable, spare.watts, limit, tariff)
-      expect spare.quarter == planned.tightest(limit, tariff)
-    }
-
-    cable = rng.below(town.lines.size)
-    position = model.position(network, cable)
-    watts = timetable.spare_at(day, position, hours).watts / (1 + rng.below(4))
-    timetable.connect(day, position, watts, hours)
-    planned = planned.with_charger(cable, watts, tariff)
-  }
+  replay = Replay.new(town, 500_000_000 * rng.below(10), plan_around: true)
+  expect_model_spares(replay, tariffs, edit rng)
 }
 
 // Returns the spare capacity at `cable` before any charger is connected.
