@@ -1,7 +1,7 @@
 import random
 import system { FakeDisk }
 import ./hours { Hours, slots_per_day }
-import ./model { Town }
+import ./model { Line, Town }
 
 with Fs, Disk, FileInfo, FileControl = FakeDisk.new()
 
@@ -19,6 +19,15 @@ fn random_cutting(edit rng: random.Rng) -> Cutting {
     parts: 1 + rng.below(if rng.below(2) == 0 { 6 } else { 60 }),
     threads: 1 + rng.below(4),
     buffer_bytes: 1 + rng.below(200),
+  }
+}
+
+// Each of its homes always draws one watt.
+fn one_cable_town(quarters: Size, homes: Size = 1) -> Town {
+  Town {
+    lines: [Line { parent: none, limit: 1, resistance: 1 }],
+    homes: List.filled(homes, 0),
+    demand: List.filled(quarters, List.filled(homes, i32(1))),
   }
 }
 
@@ -69,11 +78,7 @@ test "however the file is cut, one row that isn't in UTC is noticed" (seed: u32)
 }
 
 test "with hours, the first time that's off the quarter is found wherever the cuts fall" {
-  town = Town {
-    lines: [model.Line { parent: none, limit: 1, resistance: 1 }],
-    homes: [0],
-    demand: List.filled(8, [1]),
-  }
+  town = one_cable_town(quarters: 8)
 
   // With the first ending, a row is still 15 minutes after the one before it.
   (first, ending) = (each(1..9), each(".0000001Z", ".500Z"))
@@ -123,24 +128,14 @@ test "a fault is found in a row that the fastest parser can read" {
     ("7,7,7.5", "column 4 must be whole watts, from -2000000000 to 2000000000"),
   )
 
-  var town = model.Town {
-    lines: [model.Line { parent: none, limit: 1, resistance: 1 }],
-    homes: [0, 0, 0],
-    demand: List.filled(8, [1, 1, 1]),
-  }
-
+  var town = one_cable_town(quarters: 8, homes: 3)
   town.demand[1] = [7, 7, 7]
   io.save("demand", town.demand_csv().replace("7,7,7", cells))
   expect outcome(town.network(), Cutting { parts: 1 }) == :refused("{message}, on line 3")
 }
 
 test "a missing quarter hour is found wherever the cuts fall" {
-  town = model.Town {
-    lines: [model.Line { parent: none, limit: 1, resistance: 1 }],
-    homes: [0],
-    demand: List.filled(6, [1]),
-  }
-
+  town = one_cable_town(quarters: 6)
   missing = each(2..6)
   var lines = town.demand_csv().lines().map(line => "{line}")
   _ = lines.remove(missing)
@@ -185,12 +180,7 @@ test "a failing disk gives an error, and never the peaks of part of the file" {
 }
 
 test "threads that race for parts give each period's tied peaks their first quarter hour" {
-  town = Town {
-    lines: [model.Line { parent: none, limit: 1, resistance: 1 }],
-    homes: [0],
-    demand: List.filled(200, [1]),
-  }
-
+  town = one_cable_town(quarters: 200)
   division = Division.new([model.Tariff { ranges: [(90, 20)] }.parsed()])
   io.save("demand", town.demand_csv())
   cutting = Cutting { parts: 7, threads: 3 }
