@@ -129,6 +129,32 @@ test "hours follow the written clock, so a repeated hour counts twice" {
     """
 }
 
+// The flats have 6,000 W on both of their cables, in different periods. The barn has 9,000 W by
+// both load and voltage.
+test "a tie goes to the cable nearer the substation, and then to its load" {
+  files = Files {
+    cables: """
+      cable,parent,limit_w,milliohms
+      street,,20000,10.000
+      close,street,10000,10.000
+      lane,,9600,1000.000
+
+      """,
+    demand: """
+      time,street,close,lane
+      2026-01-15T18:00:00Z,0,4000,600
+      2026-01-15T18:15:00Z,14000,0,0
+
+      """,
+    sites: "{hours_header}flats,close,7400,1,\nbarn,lane,7400,2,18:00-18:15\n",
+  }
+
+  expect files.rows() == [
+    "flats,close,7400,refused,6000,street,load,2026-01-15T18:15:00Z,",
+    "barn,lane,7400,accepted,9000,lane,load,2026-01-15T18:00:00Z,18:00-18:15",
+  ]
+}
+
 test "by default, an evening overload refuses a night site" {
   result = evening_overload.run()
   expect result.exit_code == 0 and result.stderr.contains("--plan-around")

@@ -11,6 +11,10 @@ const lane = Files {
   sites: "{sites_header}shop,lane,7400,12\n",
 }
 
+const out_of_step = "the time isn't 15 minutes after the previous row's, on line 4"
+
+fn as_spreadsheet(lines: [Str]) -> Text { "\u{feff}{lines.join("\r\n")}\r\n" }
+
 fn cut_message(line: Int) -> Text {
   "there's no line break after line {line}, so the file may have been cut short; "
     + "if it's whole, add a line break at its end"
@@ -32,8 +36,51 @@ test "a file may end with LF or CR LF" {
   expect files.rows() == ["shop,lane,7400,refused,4400,lane,load,2026-01-15T18:00:00Z"]
 }
 
+test "a spreadsheet's files are read, and their names are printed exactly" {
+  files = Files {
+    cables: as_spreadsheet([
+      "parent,cable,milliohms,limit_w",
+      `main,"elm, north",20,10000`,
+      ",,,",
+      ",main,10,30000",
+    ]),
+    demand: as_spreadsheet([
+      `time,"elm, north","elm, north"`,
+      `"2026-01-15T18:00:00Z","1000","1500"`,
+      "",
+      `2026-01-15T18:15:00Z,"2000",400`,
+    ]),
+    sites: as_spreadsheet([
+      "site,cable,watts,priority",
+      `"The ""Bell""","elm, north",7400,1`,
+      ",,,",
+      "=1+1,main,22000,1",
+    ]),
+  }
+
+  result = files.run()
+  expect result.exit_code == 0 and result.stderr.contains("accepted 1 of 2 sites")
+  expect result.stdout.lines()[1..] == [
+    `"The ""Bell""","elm, north",7400,accepted,7500,"elm, north",load,2026-01-15T18:00:00Z`,
+    "=1+1,main,22000,refused,20100,main,load,2026-01-15T18:00:00Z",
+  ]
+}
+
+test "a loop of cables gives an error and no report" {
+  lane.expect_refused(
+    "cables",
+    lane.cables + "ash,beech,10000,1\nbeech,ash,10000,1\n",
+    `the cable "ash" doesn't lead back to the substation, because its parents form a loop`,
+  )
+}
+
+test "a missing quarter hour is found when threads share the demand" {
+  demand = lane.demand + "2026-01-15T18:15:00Z,2000\n2026-01-15T18:45:00Z,3000\n"
+  expect Files { ..lane, demand }.run("--threads 3")
+    == CommandResult { exit_code: 1, stderr: "chargers: demand: {out_of_step}\n" }
+}
+
 test "damaged demand gives an error and no report" {
-  out_of_step = "the time isn't 15 minutes after the previous row's, on line 4"
   cases: List<(Text, Text)> = [
     ("", "the file is empty"),
     ("time,elm\n", "there are no quarter hours"),

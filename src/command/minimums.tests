@@ -229,6 +229,23 @@ test "a grant is never rounded up past the spare capacity" {
   expect files.rows() == ["pub,elm,{watts},reduced,{spare},elm,load,2026-01-15T17:30:00Z,{granted}"]
 }
 
+test "what a grant loses by rounding down is left for a later site" {
+  files = Files {
+    cables: "{cables_header}street,,20000,10.000\n",
+    demand: "time,street\n2026-01-15T18:00:00Z,10400\n2026-01-15T18:15:00Z,10400\n",
+    sites: "{minimum_header}depot,street,22000,1,3700\nlamp,street,600,2,\n",
+  }
+
+  result = files.run("--threads 2")
+  expect result.exit_code == 0 and result.stderr.contains("accepted 2 of 2 sites (1 reduced)")
+  expect result.stdout == """
+    site,cable,watts,decision,spare_w,limiting_cable,limit,limit_time,granted_w
+    depot,street,22000,reduced,9600,street,load,2026-01-15T18:00:00Z,9000
+    lamp,street,600,accepted,600,street,load,2026-01-15T18:00:00Z,600
+
+    """
+}
+
 test "granted_w comes last, wherever min_watts is, and even with no sites" {
   expect Files { ..usual, sites: "\u{feff}min_watts,site,cable,watts,priority,hours\n" }.report()
     == "site,cable,watts,decision,spare_w,limiting_cable,limit,limit_time,hours,granted_w\n"

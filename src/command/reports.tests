@@ -1,6 +1,6 @@
 // The two reports, for sites with no hours or minimums.
 import server/scenarios
-import ./harness { Files, number, sites_header, usual, usual_result }
+import ./harness { Files, cables_header, number, sites_header, usual, usual_result }
 
 with scenarios
 
@@ -23,6 +23,16 @@ test "a voltage limit is given the time of the deepest drop, not of the peak loa
   expect files.rows() == ["shop,oak,1,accepted,36385,oak,voltage,2026-01-01T00:15:00Z"]
 }
 
+test "export counts as room, even beyond a cable's limit" {
+  files = Files {
+    cables: "{cables_header}mill,,10000,10.000\n",
+    demand: "time,mill\n2026-01-15T18:00:00Z,-9000\n2026-01-15T18:15:00Z,-8000\n",
+    sites: "{sites_header}yard,mill,18000,1\n",
+  }
+
+  expect files.rows() == ["yard,mill,18000,accepted,18000,mill,load,2026-01-15T18:15:00Z"]
+}
+
 test "it reports each cable's peak, and the room that's left on it" {
   expect usual.report("--by-cable") == """
     cable,limit_w,peak_w,peak_time,peak_drop_v,chargers_w,spare_w,limiting_cable,limit,limit_time
@@ -36,6 +46,19 @@ test "it reports each cable's peak, and the room that's left on it" {
 test "drops are in volts at the nominal voltage that's given" {
   rows = usual.rows("--by-cable --volts 200")
   expect rows.map(row => "{row.split(',').list()[4]}") == ["0.600", "2.450", "9.600"]
+}
+
+test "--volts and --max-drop together set the room that the voltage leaves" {
+  files = Files {
+    cables: "{cables_header}lane,,20000,50.000\nfarm,lane,15000,150.000\n",
+    demand: "time,farm\n2026-01-15T18:00:00Z,2300\n2026-01-15T18:15:00Z,4600\n",
+    sites: "{sites_header}barn,farm,3700,1\n",
+  }
+
+  expect files.rows("--by-cable --volts 230 --max-drop 3.5") == [
+    "lane,20000,4600,2026-01-15T18:15:00Z,1.000,3700,3830,farm,voltage,2026-01-15T18:15:00Z",
+    "farm,15000,4600,2026-01-15T18:15:00Z,4.000,3700,957,farm,voltage,2026-01-15T18:15:00Z",
+  ]
 }
 
 test "a peak keeps its time, off the quarter and at the ends of the calendar" {
