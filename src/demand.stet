@@ -242,7 +242,7 @@ fn read_part(
   var at = from - 1 + window.line_size(file, from - 1, enough: to - from), expected: Size = 0
   while at < to {
     // A row is about as long as the last, so it's usually read with no search for its end.
-    text = window.bytes_at(file, at, expected + short_cells.window_bytes)
+    text = window.bytes_at(file, at, expected + short_cells.vector_bytes)
     size = builder.add_short_row(layout, text)
       else read_line(file, at, layout, edit window, edit builder)
       else return
@@ -265,7 +265,7 @@ fn read_line(
   size = window.line_size(file, at)
   if size == 0 { return none }  // The file has shrunk.
 
-  text = window.bytes_at(file, at, size + short_cells.window_bytes)
+  text = window.bytes_at(file, at, size + short_cells.vector_bytes)
   if builder.add_short_row(layout, text) is not none { return size }
 
   line = text[..size].strip_suffix("\n") else text[..size]

@@ -3,6 +3,9 @@
 // Most cables are services: each hangs from another cable, and has nothing beneath it but one
 // household. A service's load is that household's demand, so it needs no prefix sum of its own. The
 // other cables are called trunks here, and each household is listed with the nearest one.
+//
+// A sweep keeps a running sum of the households, and saves it after each trunk's. The place where
+// it saves one of those prefix sums is a checkpoint.
 part layout_proofs
 
 import ./block { Place, place_for, place_of }
@@ -11,11 +14,11 @@ import ./network { Cable }
 import ./peaks { Row }
 import ./tour { is_beneath, is_tour, parent_of }
 
-// A trunk's load is the difference between the prefix sums in the slots `from` and `to`.
+// A trunk's load is the difference between the prefix sums in the checkpoints `from` and `to`.
 pub data Trunk { from: u32, to: u32, depth: u32, resistance: i32 }
 
-// The running sum is saved in `slot`, which all of a trunk's households share.
-pub data Household { place: Place, slot: u32 }
+// The running sum is saved in `checkpoint`, which all of a trunk's households share.
+pub data Household { place: Place, checkpoint: u32 }
 
 // How a household is joined to its trunk. With no service between them, there's no resistance.
 // `cable` is the position of the one that it's on.
@@ -30,7 +33,8 @@ pub type Layout {
   pub readonly trunk_positions: List<u32>,
 
   // A tree is a trunk that starts at the substation, with all beneath it. Each is summed by itself,
-  // and numbers its slots from 0, so that they stay in the cache. It ends where the next starts.
+  // and numbers its checkpoints from 0, so that they stay in the cache. It ends where the next
+  // starts.
   pub readonly tree_starts: List<u32>,
 
   // A trunk's households come together, from its item of `household_starts` up to the next.
@@ -41,7 +45,7 @@ pub type Layout {
   // What `new` worked from. `columns` has each household's column in the file.
   pub readonly columns: ProofOnly<List<u32>>,
   pub readonly trunks_before: ProofOnly<List<u32>>,
-  pub readonly slots_before: ProofOnly<List<u32>>,
+  pub readonly checkpoints_before: ProofOnly<List<u32>>,
 }
   // Each list is what its stage in `new` makes. layout_proofs.stet draws the conclusions.
   claim is_tour(@cables)
@@ -49,7 +53,7 @@ pub type Layout {
   claim lists_trunks(@trunk_positions, @trunks_before)
   claim lists_links(@links, @columns, @cables, @homes, @trunks_before)
   claim @household_starts.size == @trunk_positions.size + 1 and groups(@household_starts, @links)
-  claim counts_slots(@slots_before, @household_starts)
+  claim counts_checkpoints(@checkpoints_before, @household_starts)
   claim splits_trees(@tree_starts, @cables, @trunks_before, @trunk_positions)
   claim @trunks.size == @trunk_positions.size
   claim every next in 1..@tree_starts.size {
@@ -60,14 +64,14 @@ pub type Layout {
         index,
         @tree_starts[next - 1],
         @trunks_before,
-        @slots_before,
+        @checkpoints_before,
       )
     }
   }
   claim @households.size == @links.size and every link in @links { link.trunk < @trunks.size }
   claim every index, household in @households {
     household.place == place_for(@columns[index], @homes.size)
-      and household.slot == @trunks[@links[index].trunk].from + 1
+      and household.checkpoint == @trunks[@links[index].trunk].from + 1
   }
 
 pub fn Layout.new(cables: [Cable], homes: [u32]) -> Layout {
@@ -78,12 +82,12 @@ pub fn Layout.new(cables: [Cable], homes: [u32]) -> Layout {
   trunk_positions = find_trunks(trunks_before)
   (columns, links) = sort_by_trunk(cables, homes, trunks_before)
   household_starts = find_starts(links, trunk_positions.size)
-  slots_before = count_slots(household_starts)
+  checkpoints_before = count_checkpoints(household_starts)
   tree_starts = find_trees(cables, trunk_positions, proof_only(trunks_before))
-  trunks = list_trunks(cables, trunks_before, trunk_positions, slots_before, tree_starts)
+  trunks = list_trunks(cables, trunks_before, trunk_positions, checkpoints_before, tree_starts)
   households = List.filled_by(homes.size, index => Household {
     place: place_of(columns[index], homes.size),
-    slot: trunks[links[index].trunk].from + 1,
+    checkpoint: trunks[links[index].trunk].from + 1,
   })
 
   Layout {
@@ -97,7 +101,7 @@ pub fn Layout.new(cables: [Cable], homes: [u32]) -> Layout {
     trunk_positions,
     columns: proof_only(columns),
     trunks_before: proof_only(trunks_before),
-    slots_before: proof_only(slots_before),
+    checkpoints_before: proof_only(checkpoints_before),
   }
 }
 
@@ -189,18 +193,18 @@ fn find_starts(links: [Link], trunk_count: Size) -> List<u32> {
   starts
 }
 
-// Returns how many slots come before each trunk. Only a trunk that has households takes one.
-fn count_slots(household_starts: [u32]) -> List<u32> {
+// Returns how many checkpoints come before each trunk. Only a trunk that has households takes one.
+fn count_checkpoints(household_starts: [u32]) -> List<u32> {
   proved require household_starts.size > 0 and never_falls(household_starts)
-  claim counts_slots(result, household_starts)
+  claim counts_checkpoints(result, household_starts)
 
-  var slots_before = List.filled(household_starts.size, u32(0))
-  for next in 1..slots_before.size {
+  var checkpoints_before = List.filled(household_starts.size, u32(0))
+  for next in 1..checkpoints_before.size {
     has_households = household_starts[next] > household_starts[next - 1]
-    slots_before[next] = slots_before[next - 1] + if has_households { 1 } else { 0 }
+    checkpoints_before[next] = checkpoints_before[next - 1] + if has_households { 1 } else { 0 }
   }
 
-  slots_before
+  checkpoints_before
 }
 
 fn find_trees(
@@ -230,7 +234,7 @@ fn list_trunks(
   cables: [Cable],
   trunks_before: [u32],
   positions: [u32],
-  slots_before: [u32],
+  checkpoints_before: [u32],
   tree_starts: [u32],
 ) -> List<Trunk> {
   proved require never_falls(tree_starts)
@@ -247,7 +251,7 @@ fn list_trunks(
         index,
         tree_starts[next - 1],
         trunks_before,
-        slots_before,
+        checkpoints_before,
       )
     }
   }
@@ -260,8 +264,8 @@ fn list_trunks(
     trunks.append(List.filled_by(tree_starts[next] - first, offset => {
       cable = cables[positions[first + offset]]
       Trunk {
-        from: slots_before[first + offset] - slots_before[first],
-        to: slots_before[trunks_before[cable.end]] - slots_before[first],
+        from: checkpoints_before[first + offset] - checkpoints_before[first],
+        to: checkpoints_before[trunks_before[cable.end]] - checkpoints_before[first],
         depth: cable.depth,
         resistance: cable.resistance,
       }

@@ -85,13 +85,16 @@ spec fn groups(starts: [u32], links: [Link]) -> Bool {
   }
 }
 
-spec fn counts_slots(slots_before: [u32], starts: [u32]) -> Bool {
-  slots_before.size == starts.size
-    and never_falls(slots_before)
-    and (every next in 1..starts.size { slots_before[next] <= slots_before[next - 1] + 1 })
+spec fn counts_checkpoints(checkpoints_before: [u32], starts: [u32]) -> Bool {
+  checkpoints_before.size == starts.size
+    and never_falls(checkpoints_before)
+    and (every next in 1..starts.size {
+      checkpoints_before[next] <= checkpoints_before[next - 1] + 1
+    })
     and every later in 0..starts.size {
       every earlier in 0..later {
-        (slots_before[earlier] == slots_before[later]) == (starts[earlier] == starts[later])
+        (checkpoints_before[earlier] == checkpoints_before[later])
+          == (starts[earlier] == starts[later])
       }
     }
 }
@@ -131,14 +134,14 @@ spec fn is_trunk_of(
   index: Int,
   first: Int,
   trunks_before: [u32],
-  slots_before: [u32],
+  checkpoints_before: [u32],
 ) -> Bool {
-  first_slot = slots_before.get(first) else return false
+  first_checkpoint = checkpoints_before.get(first) else return false
   end = trunks_before.get(cable.end) else return false
   trunk.depth == cable.depth
     and trunk.resistance == cable.resistance
-    and trunk.from + first_slot == (slots_before.get(index) else -1)
-    and trunk.to + first_slot == (slots_before.get(end) else -1)
+    and trunk.from + first_checkpoint == (checkpoints_before.get(index) else -1)
+    and trunk.to + first_checkpoint == (checkpoints_before.get(end) else -1)
 }
 
 // The rest is what a sweep needs to know, so that it needn't look at how a layout is made.
@@ -367,48 +370,54 @@ proof fn trunk_is_its_cable(layout: Layout, trunk: Int) {
   }
 }
 
-// Of the households in `first..last`, `slot` is saved last by the one just before `end`. If there
-// are none before `end`, it's the slot that stays 0.
-pub spec fn Layout.slot_ends_at(self, slot: Int, end: Int, first: Int, last: Int) -> Bool {
+// Of the households in `first..last`, `checkpoint` is saved last by the one just before `end`. If
+// there are none before `end`, it's the checkpoint that stays 0.
+pub spec fn Layout.checkpoint_ends_at(
+  self,
+  checkpoint: Int,
+  end: Int,
+  first: Int,
+  last: Int,
+) -> Bool {
   first <= end <= last <= @households.size
     and first >= 0
-    and (if end == first { slot == 0 } else { @households[end - 1].slot == slot })
-    and every later in end..last { @households[later].slot > slot }
+    and (if end == first { checkpoint == 0 } else { @households[end - 1].checkpoint == checkpoint })
+    and every later in end..last { @households[later].checkpoint > checkpoint }
 }
 
-// A trunk's two slots get the prefix sums at the two ends of its households.
-pub proof fn trunk_slots(layout: Layout, next: Int, index: Int) {
+// A trunk's two checkpoints get the prefix sums at the two ends of its households.
+pub proof fn trunk_checkpoints(layout: Layout, next: Int, index: Int) {
   require 1 <= next < layout.tree_starts.size
   require layout.tree_starts[next - 1] <= index < layout.tree_starts[next]
 
   spec first = layout.start_of(layout.tree_starts[next - 1])
   spec last = layout.start_of(layout.tree_starts[next])
-  claim layout.slot_ends_at(layout.trunks[index].from, layout.start_of(index), first, last)
-  claim layout.slot_ends_at(
+  claim layout.checkpoint_ends_at(layout.trunks[index].from, layout.start_of(index), first, last)
+  claim layout.checkpoint_ends_at(
     layout.trunks[index].to,
     layout.start_of(layout.end_of(index)),
     first,
     last,
   )
 
-  slot_before(layout, next, index)
-  slot_before(layout, next, layout.end_of(index))
+  checkpoint_before(layout, next, index)
+  checkpoint_before(layout, next, layout.end_of(index))
 }
 
-proof fn slot_before(layout: Layout, next: Int, trunk: Int) {
+proof fn checkpoint_before(layout: Layout, next: Int, trunk: Int) {
   require 1 <= next < layout.tree_starts.size
   require layout.tree_starts[next - 1] <= trunk <= layout.tree_starts[next]
 
   spec root = layout.tree_starts[next - 1]
-  claim layout.slot_ends_at(
-    layout.slots_before[trunk] - layout.slots_before[root],
+  claim layout.checkpoint_ends_at(
+    layout.checkpoints_before[trunk] - layout.checkpoints_before[root],
     layout.start_of(trunk),
     layout.start_of(root),
     layout.start_of(layout.tree_starts[next]),
   )
 
   prove every household in layout.start_of(root)..layout.start_of(layout.tree_starts[next]) {
-    layout.households[household].slot + layout.slots_before[root]
-      == layout.slots_before[layout.links[household].trunk + 1]
+    layout.households[household].checkpoint + layout.checkpoints_before[root]
+      == layout.checkpoints_before[layout.links[household].trunk + 1]
   }
 }

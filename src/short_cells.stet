@@ -1,21 +1,20 @@
 // The fastest path for a row of demand, which suits rows whose readings mostly have up to four
 // digits.
 //
-// It checks and converts 64 bytes at a time, in one pass. Each digit is first joined with the one
-// before it, which makes a number from 0 to 99. A cell's hundreds and units are then two of those
-// bytes, so packing the right ones together gives every cell's pair.
+// It checks and converts a vector of 64 bytes at a time, in one pass. Each digit is first joined
+// with the one before it, which makes a number from 0 to 99. A cell's hundreds and units are then
+// two of those bytes, so packing the right ones together gives every cell's pair.
 import masks
 import cpu/simd
 import cpu/simd512
 import ./block { Long }
 
-pub const window_bytes = 64
+pub const vector_bytes = 64
 
-// The most cells that can end in a window. A row of numbers needs this much room to spare.
-pub const window_cells = 32
+// The most cells that can end in a vector. A row of numbers needs this much room to spare.
+pub const vector_cells = 32
 
-// Windows overlap by a sign and four digits, so a short cell lies within the window that it ends
-// in.
+// Vectors overlap by a sign and four digits, so a short cell lies within the one that it ends in.
 const overlap = 5
 const seen_before: u64 = (1 << overlap) - 1
 
@@ -39,13 +38,13 @@ pub data Run { cells: Size, end: Size }
 // comma. They go in `numbers`, but one that doesn't fit goes in `longs` and leaves a 0.
 //
 // It gives up unless a digit comes before the first byte that doesn't belong. It may also give up
-// if that byte is within a window of the end of `text`, or if many of the numbers are long.
+// if that byte is within a vector of the end of `text`, or if many of the numbers are long.
 pub simd fn parse(text: [u8], from: Size, edit numbers: [i16], edit longs: List<Long>) -> Run? {
   require from > overlap
 
   longs.clear()
   var at: Size = from - overlap, cells: Size = 0, mended = 0
-  while at <= text.size - window_bytes and cells <= numbers.size - window_cells {
+  while at <= text.size - vector_bytes and cells <= numbers.size - vector_cells {
     digits = masks.bitmask_x64(k => is_digit(text[at + k]))
     commas = masks.bitmask_x64(k => text[at + k] == ',')
     signs = masks.bitmask_x64(k => text[at + k] == '-')
@@ -53,13 +52,13 @@ pub simd fn parse(text: [u8], from: Size, edit numbers: [i16], edit longs: List<
     wrong = ~(digits | ends | (signs & (commas <<% 1)) | seen_before)
     fifths = fifth_digits(digits)
     if (wrong | fifths) == 0 {
-      convert(text, at, digits, signs, ends, edit numbers[cells..cells + window_cells])
+      convert(text, at, digits, signs, ends, edit numbers[cells..cells + vector_cells])
     } else {
       stop = wrong & (0 -% wrong)
       if (stop & ~(digits <<% 1)) != 0 { return none }
 
       ends = (ends & (stop -% 1)) | stop
-      convert(text, at, digits, signs, ends, edit numbers[cells..cells + window_cells])
+      convert(text, at, digits, signs, ends, edit numbers[cells..cells + vector_cells])
       var long_ends = ends & (fifths <<% 1)
       while long_ends != 0 {
         end = masks.first_set_bit(long_ends)
@@ -76,11 +75,11 @@ pub simd fn parse(text: [u8], from: Size, edit numbers: [i16], edit longs: List<
       }
 
       // Past this share of long numbers, the parser in cells.stet is quicker.
-      if mended > window_cells + cells / 8 { return none }
+      if mended > vector_cells + cells / 8 { return none }
     }
 
     cells += ends.count_ones()
-    at += window_bytes - overlap
+    at += vector_bytes - overlap
   }
 
   none
@@ -99,7 +98,7 @@ inline fn fifth_digits(digits: u64) -> u64 {
 // Writes the number that comes before each bit of `ends`, and then zeros. A number with more than
 // four digits comes out wrong.
 inline fn convert(text: [u8], at: Size, digits: u64, signs: u64, ends: u64, edit numbers: [i16]) {
-  require 1 <= at <= text.size - window_bytes, numbers.size == window_cells
+  require 1 <= at <= text.size - vector_bytes, numbers.size == vector_cells
 
   var before = [u8(0); 64], pairs = [u8(0); 64]
   for k in 0..64 { before[k] = text[at + k - 1] }
@@ -122,7 +121,7 @@ inline fn convert(text: [u8], at: Size, digits: u64, signs: u64, ends: u64, edit
   var signed = [i8(0); 64]
   for k in 0..64 { signed[k] = i8.wrap(packed[k]) }
   values = simd512.mul_add_pairs_u8x64(pair_weights, signed)
-  for k in 0..window_cells { numbers[k] = values[k] }
+  for k in 0..vector_cells { numbers[k] = values[k] }
 }
 
 // Reads the number that ends at the offset `end`, a digit at a time.

@@ -2,7 +2,7 @@ import random
 
 // Reads a whole line. The digits and signs before and after it mustn't be taken as part of it.
 fn parsed(cells: [u8], room: Size = 200) -> List<i32>? {
-  var numbers = List.filled(room + window_cells, i16(7)), longs = List<Long>()
+  var numbers = List.filled(room + vector_cells, i16(7)), longs = List<Long>()
   text = concat(["12-4567,", cells, "\n", "-123456,".repeat(8)])
   run = try parse(text, 8, edit numbers, edit longs)
   if run.end != 8 + cells.size { return none }
@@ -23,7 +23,7 @@ fn plainly_parsed(cells: [u8]) -> List<i32>? {
   numbers
 }
 
-test "short numbers are read, along with a few long ones, in rows of many windows" (seed: u32) {
+test "short numbers are read, along with a few long ones, in rows of many vectors" (seed: u32) {
   var rng = random.new(seed), numbers = List<i32>()
   longest = 1 + rng.below(4)
   for index in 0..1 + rng.below(150) {
@@ -43,7 +43,7 @@ test "every short row agrees with the plain parser" {
   }
 }
 
-test "a cell agrees with the plain parser wherever it falls across two windows" {
+test "a cell agrees with the plain parser wherever it falls across two vectors" {
   cells = "5,-5,98,-987,9876,-9876,00012,32767,32768,-32768,-32769,-999999999,1000000000,,-,1-2,--1"
   for cell in cells.split(',') {
     for offset in 46..66 {

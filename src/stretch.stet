@@ -120,7 +120,7 @@ pub fn Builder.add_short_row(edit self, layout: Layout, text: [u8]) -> Size? {
   claim @is_exact_for(layout) and @goes_on_from(old self)
   claim @row_count() == old @row_count() + Int(result is not none)
 
-  comma = try text.first_items(short_cells.window_bytes).find(',')
+  comma = try text.first_items(short_cells.vector_bytes).find(',')
   start = try rows.parse_time(text[..comma])
   period = @division.period_of(start.slot)
   edit row = @sweeps[period].next_row()

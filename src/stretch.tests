@@ -6,7 +6,7 @@ fn one_cable() -> Network {
 }
 
 // The fastest parser looks past the end of its line.
-const blank_lines = "\n".repeat(short_cells.window_bytes)
+const blank_lines = "\n".repeat(short_cells.vector_bytes)
 
 test "the fastest parser takes a row whose time is quoted" {
   network = one_cable()

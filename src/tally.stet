@@ -35,12 +35,12 @@ pub fn Tally.new(layout: Layout) -> Tally {
   claim result.is_exact_for(layout) and result.rows == []
 
   deepest = layout.trunks.max_by(trunk => trunk.depth)?.depth else 0
-  last_slot = layout.trunks.max_by(trunk => trunk.to)?.to else 0
+  last_checkpoint = layout.trunks.max_by(trunk => trunk.to)?.to else 0
   Tally {
     trunks: Records.new(layout.trunks.size),
     households: Records.new(layout.households.size),
     safe_drops: List.filled(layout.trunks.size, Int.min_value()),
-    sums: List.filled(last_slot + 1, [i32(0); lanes]),
+    sums: List.filled(last_checkpoint + 1, [i32(0); lanes]),
     drops: List.filled(deepest + 2, [0; lanes]),
     news: [],
   }
@@ -205,8 +205,8 @@ inline fn Tally.note_household(edit self, layout: Layout, columns: Columns, hous
   proof service_load_is_taken_in(self, old self, layout, columns, household)
 }
 
-// Saves the running sum of the first `ranges.size` households in their slots. It also lists in
-// `news` those whose demand passes their range, and returns how many there are.
+// Saves the running sum of the first `ranges.size` households in their checkpoints. It also lists
+// in `news` those whose demand passes their range, and returns how many there are.
 simd fn prefix_sums(
   columns: Columns,
   households: [Household],
@@ -217,7 +217,9 @@ simd fn prefix_sums(
   require ranges.size <= households.size, ranges.size <= news.size <= u32.max_value()
   claim has_sums(sums, columns, households, ranges.size)
   claim sums.size == old sums.size
-  claim if households.all(household => household.slot > 0) { sums.first() == (old sums).first() }
+  claim if households.all(household => household.checkpoint > 0) {
+    sums.first() == (old sums).first()
+  }
 
   // It lists every household that passes its range, and each just once.
   claim lists_news(news, result, columns, households, ranges, ranges.size)
@@ -237,7 +239,7 @@ simd fn prefix_sums(
     household = households[index]
     demand = columns.loads(household.place)
     for lane in 0..lanes { total[lane] += demand[lane] }
-    sums[household.slot] = total
+    sums[household.checkpoint] = total
     news[count] = u32(index)
     count += Int(range.is_passed_by(demand))
   }

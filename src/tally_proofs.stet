@@ -180,17 +180,19 @@ spec fn running_sum(columns: Columns, households: [Household], count: Int, lane:
   running_sum(columns, households, count - 1, lane) + columns.reading(last.place, lane)
 }
 
-// Says whether none of the first `count` households that come after this one has its slot.
-spec fn keeps_slot(households: [Household], index: Int, count: Int) -> Bool {
-  every later in index + 1..count { households.get(later)?.slot != households.get(index)?.slot }
+// Says whether none of the first `count` households that come after this one has its checkpoint.
+spec fn keeps_checkpoint(households: [Household], index: Int, count: Int) -> Bool {
+  every later in index + 1..count {
+    households.get(later)?.checkpoint != households.get(index)?.checkpoint
+  }
 }
 
-// Each slot has the running sum up to the last of the first `count` households that shares it.
+// A checkpoint has the running sum up to the last of the first `count` households that shares it.
 spec fn has_sums(sums: [Loads], columns: Columns, households: [Household], count: Int) -> Bool {
   count <= households.size and every at in 0..count {
-    if keeps_slot(households, at, count) {
-      households[at].slot < sums.size and every lane in 0..lanes {
-        sums[households[at].slot][lane] == running_sum(columns, households, at + 1, lane)
+    if keeps_checkpoint(households, at, count) {
+      households[at].checkpoint < sums.size and every lane in 0..lanes {
+        sums[households[at].checkpoint][lane] == running_sum(columns, households, at + 1, lane)
       }
     }
   }
@@ -232,7 +234,7 @@ spec fn lists_news(
     }
 }
 
-// The sums in a trunk's two slots differ by its load, in each row.
+// The sums in a trunk's two checkpoints differ by its load, in each row.
 spec fn has_load(sums: [Loads], layout: Layout, rows: [Row], index: Int) -> Bool {
   trunk = layout.trunks.get(index) else return false
   rows.size == lanes
@@ -287,23 +289,23 @@ proof fn running_sum_is_demand(
   }
 }
 
-proof fn slot_has_demand(
+proof fn checkpoint_has_demand(
   sums: [Loads],
   layout: Layout,
   columns: Columns,
-  slot: Int,
+  checkpoint: Int,
   end: Int,
   first: Int,
   last: Int,
   lane: Int,
 ) {
   require is_block_of(layout, columns), 0 <= lane < lanes, sums.size > 0, sums[0] == [0; lanes]
-  require layout.slot_ends_at(slot, end, first, last)
+  require layout.checkpoint_ends_at(checkpoint, end, first, last)
   require has_sums(sums, columns, layout.households[first..], last - first)
 
   spec row = columns.rows[lane]
-  claim 0 <= slot < sums.size
-    and sums[slot][lane] == layout.demand_before(row, end) - layout.demand_before(row, first)
+  claim 0 <= checkpoint < sums.size
+    and sums[checkpoint][lane] == layout.demand_before(row, end) - layout.demand_before(row, first)
 
   running_sum_is_demand(layout, columns, first, end - first, lane)
 }
@@ -321,15 +323,24 @@ proof fn sums_give_load(sums: [Loads], layout: Layout, columns: Columns, next: I
   claim has_load(sums, layout, columns.rows, index)
 
   trunk = layout.trunks[index]
-  layouts.trunk_slots(layout, next, index)
+  layouts.trunk_checkpoints(layout, next, index)
   prove every lane in 0..lanes {
     trunk.from < sums.size
       and trunk.to < sums.size
       and sums[trunk.to][lane] - sums[trunk.from][lane]
         == layout.load_in(columns.rows[lane], layout.position_of(index))
   } by {
-    slot_has_demand(sums, layout, columns, trunk.from, layout.start_of(index), first, last, lane)
-    slot_has_demand(
+    checkpoint_has_demand(
+      sums,
+      layout,
+      columns,
+      trunk.from,
+      layout.start_of(index),
+      first,
+      last,
+      lane,
+    )
+    checkpoint_has_demand(
       sums,
       layout,
       columns,
