@@ -216,7 +216,7 @@ and not an error or a panic.
 
 The claims define "beneath", a load, a drop and a broken limit by following parents, with no use of
 the tour's ranges or the prefix sums. Those terms are in src/tour.stet, src/flow.stet,
-src/limits.stet and src/timed.stet.
+src/period_terms.stet and src/day_terms.stet.
 
 **Checked on every run:**
 - Before any acceptance is printed, a separate audit adds each period's accepted chargers to the

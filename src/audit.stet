@@ -8,7 +8,7 @@ import ./network { Cable }
 import ./peaks { Period }
 import ./plan { Decision }
 
-// What the accepted chargers at the positions in `from..to` draw at a time of day.
+// What the granted chargers at the positions in `from..to` draw at a time of day.
 spec fn watts_between(decisions: [Decision], slot: Slot, from: Int, to: Int) -> Int {
   decisions.sum(each => if each.site.hours.has(slot) and from <= each.site.cable < to {
     each.granted
@@ -17,7 +17,7 @@ spec fn watts_between(decisions: [Decision], slot: Slot, from: Int, to: Int) -> 
   })
 }
 
-// What the accepted chargers lose between the substation and a cable's far end.
+// What the granted chargers lose between the substation and a cable's far end.
 spec fn chargers_drop(cables: [Cable], decisions: [Decision], slot: Slot, position: Int) -> Int {
   decreases max(position, 0)
 
@@ -45,7 +45,7 @@ pub spec fn is_within_limits(
     and (peaks.drop.value + drop <= day.allowed_drop or (day.plan_around and drop == 0))
 }
 
-// Says whether every limit holds at a period's peaks, with its accepted chargers on or off.
+// Says whether every limit holds at a period's peaks, with its granted chargers on or off.
 // With `plan_around`, a limit needn't hold if the chargers add nothing to it.
 pub fn limits_hold(day: Day, period: Period, decisions: [Decision]) -> Bool {
   claim result
@@ -76,7 +76,7 @@ pub fn limits_hold(day: Day, period: Period, decisions: [Decision]) -> Bool {
   true
 }
 
-// Returns the accepted watts that come before each position, and then their total.
+// Returns the granted watts that come before each position, and then their total.
 fn prefix_sums(decisions: [Decision], slot: Slot, cable_count: Size) -> List<Int> {
   claim result.size == cable_count + 1
   claim every position in 0..=cable_count {
@@ -89,7 +89,7 @@ fn prefix_sums(decisions: [Decision], slot: Slot, cable_count: Size) -> List<Int
       placed[position] == watts_between(decisions[..at], slot, position, position + 1)
     }
 
-    if decision.is_accepted() and decision.site.hours.has(slot) {
+    if decision.is_granted() and decision.site.hours.has(slot) {
       placed[decision.site.cable] += decision.granted
     }
   }

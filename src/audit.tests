@@ -35,8 +35,7 @@ fn expect_model_audits(households: Town, tariffs: [Tariff], edit rng: random.Rng
     expect periods.all(period => limits_hold(Day { ..day, plan_around: true }, period, decisions))
       == households.harmed(town, day.allowed_drop).is_empty()
 
-    (cable, watts, is_accepted) =
-      (rng.below(town.lines.size), 500 * rng.below(20), rng.below(4) > 0)
+    (cable, watts, is_granted) = (rng.below(town.lines.size), 500 * rng.below(20), rng.below(4) > 0)
     hours = tariff.parsed()
 
     // Some sites asked for more than they're granted.
@@ -44,9 +43,9 @@ fn expect_model_audits(households: Town, tariffs: [Tariff], edit rng: random.Rng
     decisions.push(Decision {
       site: Site { name: "", cable: position, watts: asked, min_watts: watts, priority: 0, hours },
       spare: Spare { watts: 0, limit: Limit { cable: 0, kind: :load }, quarter: 0 },
-      granted: if is_accepted { watts } else { 0 },
+      granted: if is_granted { watts } else { 0 },
     })
 
-    if is_accepted { town = town.with_charger(cable, watts, tariff) }
+    if is_granted { town = town.with_charger(cable, watts, tariff) }
   }
 }

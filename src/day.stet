@@ -1,11 +1,11 @@
 // The network with its households alone, in every period of the day.
+import ./day_terms
 import ./flow
 import ./grid { Baseline, Limit }
 import ./hours { Hours }
-import ./limits
 import ./network { Cable }
 import ./peaks { Measure, Peak, Peaks, Period, Quarter }
-import ./timed
+import ./period_terms
 
 // A limit that the households break stops every charger, or with `plan_around`, just those that
 // would make it worse.
@@ -53,8 +53,8 @@ pub spec fn is_greatest(
 
 // Returns the first quarter hour in which the households press hardest on a limit.
 pub fn Day.peak_quarter(self, limit: Limit) -> Quarter {
-  claim if timed.is_broken(self, limit.cable, limit.kind) {
-    timed.is_broken_at(self, limit, result)
+  claim if day_terms.is_broken(self, limit.cable, limit.kind) {
+    day_terms.is_broken_at(self, limit, result)
   }
 
   peaks = @peaks_in(Hours.all_day(), limit.cable)
@@ -64,7 +64,7 @@ pub fn Day.peak_quarter(self, limit: Limit) -> Quarter {
 
 // Returns the limits that the households break at any hour, in the tour's order.
 pub fn Day.broken_limits(self) -> List<Limit> {
-  claim timed.lists_broken(result, self, @cables.size)
+  claim day_terms.lists_broken(result, self, @cables.size)
 
   var broken = List<Limit>()
   for position, cable in @cables {
@@ -91,20 +91,21 @@ spec fn Day.has_peaks(self, peaks: Peaks, position: Int) -> Bool {
 
 proof fn peaks_show_broken(day: Day, peaks: Peaks, position: Int) {
   require 0 <= position < day.cables.size, day.has_peaks(peaks, position)
-  claim timed.is_broken(day, position, :load) == (peaks.load.value > day.cables[position].limit)
-  claim timed.is_broken(day, position, :export) == (peaks.export.value > day.cables[position].limit)
-  claim timed.is_broken(day, position, :voltage) == (peaks.drop.value > day.allowed_drop)
+  claim day_terms.is_broken(day, position, :load) == (peaks.load.value > day.cables[position].limit)
+  claim day_terms.is_broken(day, position, :export)
+    == (peaks.export.value > day.cables[position].limit)
+  claim day_terms.is_broken(day, position, :voltage) == (peaks.drop.value > day.allowed_drop)
 
   flow.nothing_drawn(day.cables)
 }
 
 proof fn peak_is_broken(day: Day, peaks: Peaks, limit: Limit) {
-  spec peak = peaks.of(limits.measure_of(limit.kind))
+  spec peak = peaks.of(period_terms.measure_of(limit.kind))
 
   require day.has_peaks(peaks, limit.cable)
 
-  claim if timed.is_broken(day, limit.cable, limit.kind) {
-    timed.is_broken_at(day, limit, peak.quarter)
+  claim if day_terms.is_broken(day, limit.cable, limit.kind) {
+    day_terms.is_broken_at(day, limit, peak.quarter)
   }
 
   flow.nothing_drawn(day.cables)

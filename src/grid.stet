@@ -7,9 +7,9 @@
 part grid_proofs
 
 import ./flow { Draw, drop, load, shared_resistance }
-import ./limits { are_harmless, bears_on, breaks, harms, is_exact }
 import ./network { Cable }
 import ./peaks { Peak, Peaks }
+import ./period_terms { are_harmless, bears_on, breaks, harms, is_exact }
 import ./tour { is_beneath, is_tour, parent_of }
 
 pub type Kind = load | export | voltage

@@ -1,12 +1,12 @@
 // Decides the proposed sites, one at a time.
 import ./audit
 import ./day { Day }
+import ./day_terms { Charger, all_hold, are_harmless, is_blocked, is_exact, on_at }
 import ./flow
 import ./hours { Hours, Slot }
-import ./limits
 import ./network { Watts }
 import ./peaks { Period, Row }
-import ./timed { Charger, all_hold, are_harmless, is_blocked, is_exact, on_at }
+import ./period_terms
 import ./timetable { Spare, Timetable }
 import ./tour { is_tour }
 
@@ -33,20 +33,20 @@ fn Site.grant(self, spare: Int) -> Watts {
 // `spare` is what the site had room for when its turn came. `granted` is 0 if it was refused.
 pub data Decision { site: Site, spare: Spare, granted: Watts }
 
-// A reduced site counts as accepted.
-pub fn Decision.is_accepted(self) -> Bool { @granted > 0 }
+// Says whether the site gets a charger, either in full or reduced.
+pub fn Decision.is_granted(self) -> Bool { @granted > 0 }
 
 pub type Outcome = accepted | reduced | refused
 
 pub fn Decision.outcome(self) -> Outcome {
-  if not @is_accepted() { :refused } else if @granted < @site.watts { :reduced } else { :accepted }
+  if not @is_granted() { :refused } else if @granted < @site.watts { :reduced } else { :accepted }
 }
 
-// Rows of demand, and a time of day that some of them may have.
-spec data Year { homes: List<u32>, rows: List<Row>, slot: Slot }
+// One period's rows of demand, and a time of day that some of them may have.
+spec data PeriodDemand { homes: List<u32>, rows: List<Row>, slot: Slot }
 
 // The period has these rows' peaks, and no site's hours tell its time of day from theirs.
-spec fn Year.is_in(self, period: Period, day: Day, sites: [Site]) -> Bool {
+spec fn PeriodDemand.is_in(self, period: Period, day: Day, sites: [Site]) -> Bool {
   flow.are_peaks(period.peaks, day.cables, @homes, @rows)
     and every site in sites { site.hours.has(@slot) == site.hours.has(period.slot) }
 }
@@ -55,9 +55,9 @@ spec fn Site.charger(self, watts: Int) -> Charger {
   Charger { cable: @cable, watts, hours: @hours }
 }
 
-pub spec fn accepted(decisions: [Decision]) -> [Charger] {
+pub spec fn granted_chargers(decisions: [Decision]) -> [Charger] {
   decisions
-    .filter(decision => decision.is_accepted())
+    .filter(decision => decision.is_granted())
     .map(decision => decision.site.charger(decision.granted))
 }
 
@@ -73,7 +73,7 @@ spec fn fits(day: Day, earlier: [Charger], charger: Charger) -> Bool {
 spec fn Decision.is_right(self, day: Day, earlier: [Charger]) -> Bool {
   is_exact(@spare, day, earlier, @site.cable, @site.hours)
     and (@granted == @site.watts) == fits(day, earlier, @site.charger(@site.watts))
-    and @is_accepted() == fits(day, earlier, @site.charger(@site.min_watts))
+    and @is_granted() == fits(day, earlier, @site.charger(@site.min_watts))
 }
 
 // The outcome follows from the spare capacity. A reduced site gets its minimum or whole kilowatts,
@@ -90,7 +90,7 @@ spec fn Decision.follows_spare(self) -> Bool {
   }
 }
 
-// Returns the decisions in the order they were made, and connects the accepted sites to
+// Returns the decisions in the order they were made, and connects the granted chargers to
 // `timetable`. Sites of equal priority go in the order in which they're listed.
 pub fn decide(day: Day, sites: [Site], edit timetable: Timetable) -> List<Decision> {
   proved require timetable.is_for(day) and timetable.chargers == []
@@ -106,7 +106,7 @@ pub fn decide(day: Day, sites: [Site], edit timetable: Timetable) -> List<Decisi
 
   // No site is granted less than it can use, more than it asked for or more than there's room for.
   claim every decision in result {
-    if decision.is_accepted() {
+    if decision.is_granted() {
       decision.site.min_watts <= decision.granted <= min(decision.site.watts, decision.spare.watts)
     }
   }
@@ -119,35 +119,35 @@ pub fn decide(day: Day, sites: [Site], edit timetable: Timetable) -> List<Decisi
     }
   }
 
-  // Each site is judged exactly, with all earlier acceptances included.
-  claim every turn, decision in result { decision.is_right(day, accepted(result[..turn])) }
-  claim timetable.is_for(day) and timetable.chargers == accepted(result)
+  // Each site is judged exactly, with all earlier grants included.
+  claim every turn, decision in result { decision.is_right(day, granted_chargers(result[..turn])) }
+  claim timetable.is_for(day) and timetable.chargers == granted_chargers(result)
 
-  // What's accepted, each on in its hours, breaks no limit that held, and makes no broken one
+  // What's granted, each on in its hours, breaks no limit that held, and makes no broken one
   // worse, in any of the quarter hours that a period's peaks came from.
   claim every period in day.periods {
-    every year: Year {
-      if year.is_in(period, day, sites) {
-        drawn = on_at(accepted(result), year.slot)
-        limits.harm_no_row(year.rows, year.homes, day.baseline(period), drawn)
+    every demand: PeriodDemand {
+      if demand.is_in(period, day, sites) {
+        drawn = on_at(granted_chargers(result), demand.slot)
+        period_terms.harm_no_row(demand.rows, demand.homes, day.baseline(period), drawn)
       }
     }
   }
 
-  // Unless it's planning around, an acceptance means that every limit holds in all of them.
+  // Unless it's planning around, a grant means that every limit holds in all of them.
   claim every period in day.periods {
-    every year: Year {
-      if year.is_in(period, day, sites)
+    every demand: PeriodDemand {
+      if demand.is_in(period, day, sites)
           and not day.plan_around
-          and result.any(decision => decision.is_accepted()) {
-        drawn = on_at(accepted(result), year.slot)
-        limits.hold_in_every_row(year.rows, year.homes, day.baseline(period), drawn)
+          and result.any(decision => decision.is_granted()) {
+        drawn = on_at(granted_chargers(result), demand.slot)
+        period_terms.hold_in_every_row(demand.rows, demand.homes, day.baseline(period), drawn)
       }
     }
   }
 
-  // Nothing is accepted unless all that was accepted passes the audit.
-  claim if result.any(decision => decision.is_accepted()) {
+  // Nothing is granted unless all that was granted passes the audit.
+  claim if result.any(decision => decision.is_granted()) {
     every period in day.periods {
       every position in 0..day.cables.size { audit.is_within_limits(day, period, result, position) }
     }
@@ -164,7 +164,7 @@ pub fn decide(day: Day, sites: [Site], edit timetable: Timetable) -> List<Decisi
   var decisions = List<Decision>()
   for turn, site in queue {
     invariant decisions.map(decision => decision.site) == queue[..turn]
-    invariant timetable.is_for(day) and timetable.chargers == accepted(decisions)
+    invariant timetable.is_for(day) and timetable.chargers == granted_chargers(decisions)
 
     spare = timetable.spare_at(day, site.cable, site.hours)
     granted = site.grant(spare.watts)
@@ -176,14 +176,16 @@ pub fn decide(day: Day, sites: [Site], edit timetable: Timetable) -> List<Decisi
   }
 
   prove every period in day.periods {
-    every year: Year {
-      if year.is_in(period, day, sites) { year.is_safe(period, day, accepted(decisions)) }
+    every demand: PeriodDemand {
+      if demand.is_in(period, day, sites) {
+        demand.is_safe(period, day, granted_chargers(decisions))
+      }
     }
   } by {
-    safe_in_every_row(year, period, day, sites, decisions)
+    safe_in_every_row(demand, period, day, sites, decisions)
   }
 
-  if decisions.any(decision => decision.is_accepted())
+  if decisions.any(decision => decision.is_granted())
       and not day.periods.all(period => audit.limits_hold(day, period, decisions)) {
     panic("the accepted sites break or worsen a limit")
   }
@@ -201,38 +203,38 @@ proof fn fits_just_if_spare(spare: Spare, day: Day, earlier: [Charger], charger:
   claim if 0 < charger.watts <= spare.watts { are_harmless(day, earlier + [charger]) }
 
   if charger.watts > 0 and not is_blocked(day) {
-    timed.fits_within_spare(spare, day, earlier, charger)
+    day_terms.fits_within_spare(spare, day, earlier, charger)
   }
 }
 
-spec fn Year.is_safe(self, period: Period, day: Day, chargers: [Charger]) -> Bool {
+spec fn PeriodDemand.is_safe(self, period: Period, day: Day, chargers: [Charger]) -> Bool {
   (base, drawn) = (day.baseline(period), on_at(chargers, @slot))
-  limits.harm_no_row(@rows, @homes, base, drawn)
-    and (not all_hold(day, []) or limits.hold_in_every_row(@rows, @homes, base, drawn))
+  period_terms.harm_no_row(@rows, @homes, base, drawn)
+    and (not all_hold(day, []) or period_terms.hold_in_every_row(@rows, @homes, base, drawn))
 }
 
 // The same chargers are on throughout a period, so its peaks stand for each of its rows.
 proof fn safe_in_every_row(
-  year: Year,
+  demand: PeriodDemand,
   period: Period,
   day: Day,
   sites: [Site],
   decisions: [Decision],
 ) {
   require day.periods.has(period),
-    year.is_in(period, day, sites),
-    are_harmless(day, accepted(decisions))
+    demand.is_in(period, day, sites),
+    are_harmless(day, granted_chargers(decisions))
   require every decision in decisions { sites.has(decision.site) }
-  claim year.is_safe(period, day, accepted(decisions))
+  claim demand.is_safe(period, day, granted_chargers(decisions))
 
-  chargers = accepted(decisions)
+  chargers = granted_chargers(decisions)
   prove every charger in chargers {
-    charger.watts >= 0 and charger.hours.has(year.slot) == charger.hours.has(period.slot)
+    charger.watts >= 0 and charger.hours.has(demand.slot) == charger.hours.has(period.slot)
   }
 
   drawn = on_at(chargers, period.slot)
-  timed.same_are_on(chargers, year.slot, period.slot)
-  limits.harmless_in_every_row(year.rows, year.homes, day.baseline(period), drawn)
-  limits.peaks_stand_for_every_row(year.rows, year.homes, day.baseline(period), drawn)
-  if all_hold(day, []) { timed.harmless_is_holding(day, chargers) }
+  day_terms.same_are_on(chargers, demand.slot, period.slot)
+  period_terms.harmless_in_every_row(demand.rows, demand.homes, day.baseline(period), drawn)
+  period_terms.peaks_stand_for_every_row(demand.rows, demand.homes, day.baseline(period), drawn)
+  if all_hold(day, []) { day_terms.harmless_is_holding(day, chargers) }
 }

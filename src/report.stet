@@ -45,7 +45,7 @@ pub fn sites<E>(
   write(out.take_text())
 }
 
-// The peaks are the households' alone. The spare capacity is what the accepted sites have left.
+// The peaks are the households' alone. The spare capacity is what the granted chargers have left.
 // Everything is within `hours`.
 pub fn cables<E>(
   network: Network,
@@ -101,7 +101,7 @@ pub fn summary(
     lines.push("warning: the demand covers less than a year, so it may miss the peak")
   }
 
-  accepted = decisions.count(decision => decision.is_accepted()).with_commas()
+  accepted = decisions.count(decision => decision.is_granted()).with_commas()
   reduced = decisions.count(decision => decision.outcome() is :reduced)
   var counts = "{accepted} of {decisions.size.with_noun("site", "sites")}"
   if reduced > 0 { counts.add(" ({reduced.with_commas()} reduced)") }

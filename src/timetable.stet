@@ -2,12 +2,12 @@
 part timetable_proofs
 
 import ./day { Day }
+import ./day_terms { Charger, are_harmless, is_exact, on_at }
 import ./flow { Draw, load }
 import ./grid { Descent, Grid, Limit, Room }
 import ./hours { Hours }
-import ./limits
 import ./peaks { Peak, Period, Quarter }
-import ./timed { Charger, are_harmless, is_exact, on_at }
+import ./period_terms
 import ./tour { is_tour }
 
 // The most that one more charger could draw throughout its hours, a limit that another watt would
@@ -31,9 +31,9 @@ pub fn Timetable.new(day: Day) -> Timetable {
 // Returns what every site gets, if a broken limit leaves no spare capacity anywhere.
 fn Timetable.blocked(self, day: Day) -> Spare? {
   proved require @is_for(day)
-  claim (result is not none) == timed.is_blocked(day)
+  claim (result is not none) == day_terms.is_blocked(day)
   claim if result is some(spare) {
-    spare.watts == 0 and timed.is_broken_at(day, spare.limit, spare.quarter)
+    spare.watts == 0 and day_terms.is_broken_at(day, spare.limit, spare.quarter)
   }
 
   if day.plan_around { return none }
@@ -176,7 +176,7 @@ pub fn Timetable.connect(edit self, day: Day, position: Size, watts: Int, hours:
   proved require @is_for(day) and watts >= 0 and are_harmless(day, both)
   claim @is_for(day) and @chargers == both
 
-  proof timed.one_more_charger(@chargers, Charger { cable: position, watts, hours })
+  proof day_terms.one_more_charger(@chargers, Charger { cable: position, watts, hours })
   for index, period in day.periods {
     invariant every at, each in day.periods {
       @grids[at].is_for(day.baseline(each))

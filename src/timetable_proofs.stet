@@ -9,7 +9,7 @@ pub spec fn Timetable.is_for(self, day: Day) -> Bool {
       @grids[index].is_for(day.baseline(period))
         and @grids[index].chargers == on_at(@chargers, period.slot)
     })
-    and timed.lists_broken(@broken, day, day.cables.size)
+    and day_terms.lists_broken(@broken, day, day.cables.size)
 }
 
 // It's the chargers' greatest load on a cable in the periods within `hours`, if there are any.
@@ -63,14 +63,14 @@ spec fn Timetable.level_in(self, day: Day, index: Int, limit: Limit) -> Int {
   opaque
 
   period = day.periods.get(index) else return 0
-  limits.level(day.baseline(period), on_at(@chargers, period.slot), limit)
+  period_terms.level(day.baseline(period), on_at(@chargers, period.slot), limit)
 }
 
 spec fn quarter_in(day: Day, index: Int, limit: Limit) -> Int {
   opaque
 
   period = day.periods.get(index) else return 0
-  limits.peak_quarter(day.baseline(period), limit)
+  period_terms.peak_quarter(day.baseline(period), limit)
 }
 
 // One of the periods `within` reaches `level` in `quarter`, and none passes it or gets there
@@ -103,10 +103,10 @@ spec fn Timetable.is_room(self, day: Day, room: Room, cable: Int, hours: Hours) 
   opaque
 
   are_harmless(day, @chargers + [Charger { cable, watts: max(room.watts, 0), hours }])
-    and (room.watts < 0 or not timed.is_stopped(day, cable, hours))
+    and (room.watts < 0 or not day_terms.is_stopped(day, cable, hours))
     and any period in day.periods {
       hours.has(period.slot)
-        and limits.is_exact(room, day.baseline(period), on_at(@chargers, period.slot), cable)
+        and period_terms.is_exact(room, day.baseline(period), on_at(@chargers, period.slot), cable)
     }
 }
 
@@ -124,16 +124,16 @@ proof fn least_room_is_exact(
   claim timetable.is_room(day, room, cable, hours)
 
   charger = Charger { cable, watts: max(room.watts, 0), hours }
-  timed.one_more_charger(timetable.chargers, charger)
+  day_terms.one_more_charger(timetable.chargers, charger)
   prove every at, index in within {
     period = day.periods[index]
-    limits.are_harmless(
+    period_terms.are_harmless(
       day.baseline(period),
       on_at(timetable.chargers, period.slot) + [charger.draw()],
     )
   } by {
     period = day.periods[index]
-    limits.less_is_harmless(
+    period_terms.less_is_harmless(
       day.baseline(period),
       on_at(timetable.chargers, period.slot),
       charger.draw(),
@@ -154,7 +154,7 @@ proof fn spare_is_exact(
   cable: Int,
 ) {
   require timetable.is_for(day),
-    not timed.is_blocked(day),
+    not day_terms.is_blocked(day),
     lists_periods(within, day.periods, hours)
   require timetable.is_room(day, room, cable, hours)
   require timetable.is_tightest(day, within, room.limit, spare.quarter)
@@ -162,19 +162,19 @@ proof fn spare_is_exact(
   claim is_exact(spare, day, timetable.chargers, cable, hours)
 
   chargers = timetable.chargers
-  timed.one_more_charger(chargers, Charger { cable, watts: spare.watts + 1, hours })
+  day_terms.one_more_charger(chargers, Charger { cable, watts: spare.watts + 1, hours })
   prove any period in day.periods {
-    timed.is_worst(period, spare.quarter, room.limit, day, chargers, hours)
+    day_terms.is_worst(period, spare.quarter, room.limit, day, chargers, hours)
   }
 
   least = day.periods.first_where(
     period => hours.has(period.slot)
-      and limits.is_exact(room, day.baseline(period), on_at(chargers, period.slot), cable)
+      and period_terms.is_exact(room, day.baseline(period), on_at(chargers, period.slot), cable)
   ) else return
   worst = day.periods.first_where(
-    period => timed.is_worst(period, spare.quarter, room.limit, day, chargers, hours)
+    period => day_terms.is_worst(period, spare.quarter, room.limit, day, chargers, hours)
   ) else return
-  limits.harm_carries_over(
+  period_terms.harm_carries_over(
     room,
     day.baseline(least),
     on_at(chargers, least.slot),

@@ -1,11 +1,11 @@
-// The terms of limits.stet, over a whole day and for chargers that have hours. These are only for
-// claims.
+// The same terms as in period_terms.stet, over a whole day and for chargers that have hours. These
+// are only for claims.
 import ./day { Day }
 import ./flow { Draw }
 import ./grid { Kind, Limit }
 import ./hours { Hours, Slot }
-import ./limits { bears_on, bears_on_broken, breaks, harms, level, peak_quarter }
 import ./peaks { Period }
+import ./period_terms { bears_on, bears_on_broken, breaks, harms, level, peak_quarter }
 import ./timetable { Spare }
 import ./tour { is_tour }
 
@@ -24,13 +24,13 @@ pub spec fn on_at(chargers: [Charger], slot: Slot) -> [Draw] {
 
 pub spec fn all_hold(day: Day, chargers: [Charger]) -> Bool {
   every period in day.periods {
-    limits.all_hold(day.baseline(period), on_at(chargers, period.slot))
+    period_terms.all_hold(day.baseline(period), on_at(chargers, period.slot))
   }
 }
 
 pub spec fn are_harmless(day: Day, chargers: [Charger]) -> Bool {
   every period in day.periods {
-    limits.are_harmless(day.baseline(period), on_at(chargers, period.slot))
+    period_terms.are_harmless(day.baseline(period), on_at(chargers, period.slot))
   }
 }
 
@@ -142,9 +142,9 @@ proof fn less_is_harmless(day: Day, chargers: [Charger], charger: Charger, watts
   one_more_charger(chargers, Charger { ..charger, watts })
   if are_harmless(day, chargers + [Charger { ..charger, watts }]) {
     prove every period in day.periods {
-      limits.are_harmless(day.baseline(period), on_at(chargers + [charger], period.slot))
+      period_terms.are_harmless(day.baseline(period), on_at(chargers + [charger], period.slot))
     } by {
-      limits.less_is_harmless(
+      period_terms.less_is_harmless(
         day.baseline(period),
         on_at(chargers, period.slot),
         charger.draw(),
