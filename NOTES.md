@@ -41,7 +41,8 @@ Limits:
 - There's one nominal voltage and one allowed drop for the whole network.
 - A load or a drop that's exactly at its limit is allowed.
 - A cable's limit also applies to export, with the chargers off.
-- If several limits leave the same spare capacity, one of them is named.
+- If several limits leave the same spare capacity, the one that's met first on the way from the
+  substation to the site is named, and a load before a voltage. `Room.is_tighter_than` has the order.
 - If households break several limits, every row names the first in the tour's order. With
   `--plan-around`, a row that bears on several of them names one of those.
 

@@ -37,12 +37,15 @@ pub data Room {
 
 pub fn Room.spare_watts(self) -> Int { max(@watts, 0) }
 
-// Compares two periods' rooms. A tie goes as it does within a period, so that dividing the day for
-// one site doesn't change which bound is named for another.
-pub fn Room.is_less_than(self, other: Room) -> Bool {
-  if @watts != other.watts { return @watts < other.watts }
-
-  (@top, Int(@limit.kind), @left) < (other.top, Int(other.limit.kind), other.left)
+// Says which of two bounds on the same charger is named. It's the one with fewer watts, then the
+// one that's set nearer the substation, then a load before a voltage, and last the one with less of
+// its limit left.
+//
+// This order serves both along a path and between periods, so that dividing the day for one site
+// doesn't change which bound is named for another.
+pub inline fn Room.is_tighter_than(self, other: Room) -> Bool {
+  (@watts, @top, @limit.kind is :voltage, @left)
+    < (other.watts, other.top, other.limit.kind is :voltage, other.left)
 }
 
 // The network with its households alone. `peaks` has an item for each cable.
@@ -173,18 +176,21 @@ fn Grid.descend(self, base: Baseline, position: Size, above: Descent?) -> Descen
     left: load_left,
   }
 
-  if above is some(upstream) and upstream.room.watts <= room.watts { room = upstream.room }
+  if above is some(upstream) and upstream.room.is_tighter_than(room) { room = upstream.room }
 
   // Every cable in the branch shares at least this cable's path. One that shares more is held to a
   // tighter bound further down.
   if cable.path_resistance > 0 {
     // Rounding down keeps the room below zero when the drop is only just over its limit.
     drop_left = base.allowed_drop - (upstream_drop + branch.worst_drop)
-    watts = drop_left.floor_div(cable.path_resistance)
-    if watts < room.watts {
-      limit = Limit { cable: u32(branch.worst_cable), kind: :voltage }
-      room = Room { watts, limit, top: u32(position), left: drop_left }
+    voltage_room = Room {
+      watts: drop_left.floor_div(cable.path_resistance),
+      limit: Limit { cable: u32(branch.worst_cable), kind: :voltage },
+      top: u32(position),
+      left: drop_left,
     }
+
+    if voltage_room.is_tighter_than(room) { room = voltage_room }
   }
 
   descent = Descent { room, chargers_drop: upstream_drop + branch.chargers * cable.resistance }

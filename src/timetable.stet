@@ -116,7 +116,7 @@ fn least_room(descents: [Descent]) -> Room {
 
   var least = descents[0].room
   for descent in descents {
-    if descent.room.is_less_than(least) { least = descent.room }
+    if descent.room.is_tighter_than(least) { least = descent.room }
   }
 
   least

@@ -130,6 +130,18 @@ test "dividing the day doesn't change which of two limits is named" {
   expect first_spare(town, 99_999, 2, true, split) == first_spare(town, 99_999, 2, true)
 }
 
+test "of tied limits, the one that's set nearer the substation is named, and then a load" {
+  // The weak street's drop is 5,000, and each watt in the other street adds 10 to it in the trunk.
+  var town = Town { lines: fork, homes: [2], demand: [[50]] }
+  town.lines[1].limit = 100
+  expect first_spare(town, 6000, 1)
+    == Spare { watts: 100, limit: Limit { cable: 2, kind: :voltage }, quarter: 0 }
+
+  town.lines[0].limit = 150
+  expect first_spare(town, 6000, 1)
+    == Spare { watts: 100, limit: Limit { cable: 0, kind: :load }, quarter: 0 }
+}
+
 test "the largest overloads don't overflow, when planning around" {
   lines: List<Line> = [Line { parent: none, limit: 0, resistance: each(0, 1, max_microohms) }]
   (watts, spare) = each((max_watts, 0), (-max_watts, max_watts))
