@@ -20,6 +20,10 @@ pub type Timetable {
   pub readonly chargers: ProofOnly<List<Charger>> = proof_only([]),
 }
 
+// Where descents come from. For one site it's quicker to walk down its path. For every cable, it's
+// quicker to make one pass over the network in each period, and look them up there.
+type Source = walk | passes(List<List<Descent>>)
+
 pub fn Timetable.new(day: Day) -> Timetable {
   proved require is_tour(day.cables)
   claim result.is_for(day) and result.chargers == []
@@ -49,21 +53,7 @@ pub fn Timetable.spare_at(self, day: Day, position: Size, hours: Hours) -> Spare
 
   if @blocked(day) is some(spare) { return spare }
 
-  within = periods_within(day, hours)
-  descents = @descend_to(day, within, position)
-  room = least_room(descents)
-  proof least_room_is_exact(self, day, within, hours, descents, room, position)
-
-  // In a single period, the chargers can't move the peak, so there's no need for a second walk.
-  quarter = if within.size == 1 {
-    room.limit.peak(day.periods[within[0]].peaks[room.limit.cable]).quarter
-  } else {
-    @tightest_quarter(day, within, room.limit, @descend_to(day, within, room.limit.cable))
-  }
-
-  spare = Spare { watts: room.spare_watts(), limit: room.limit, quarter }
-  proof spare_is_exact(self, day, within, hours, room, spare, position)
-  spare
+  @spare_from(day, hours, periods_within(day, hours), :walk, position)
 }
 
 // Returns `spare_at` for every cable, with one pass for each period.
@@ -76,19 +66,43 @@ pub fn Timetable.spare_everywhere(self, day: Day, hours: Hours) -> List<Spare> {
 
   within = periods_within(day, hours)
   passes = within.map(index => @grids[index].descend_everywhere(day.baseline(day.periods[index])))
+  source = Source.passes(passes)
   var spares = List<Spare>()
   spares.reserve(day.cables.size)
   for position in 0..day.cables.size {
-    descents = passes.map(pass => pass[position])
-    room = least_room(descents)
-    proof least_room_is_exact(self, day, within, hours, descents, room, position)
-    quarter = @tightest_quarter(day, within, room.limit, passes.map(pass => pass[room.limit.cable]))
-    spare = Spare { watts: room.spare_watts(), limit: room.limit, quarter }
-    proof spare_is_exact(self, day, within, hours, room, spare, position)
-    spares.push(spare)
+    spares.push(@spare_from(day, hours, within, source, position))
   }
 
   spares
+}
+
+// Returns the spare capacity at `position`, when no broken limit blocks every site.
+fn Timetable.spare_from(
+  self,
+  day: Day,
+  hours: Hours,
+  within: [Size],
+  source: Source,
+  position: Size,
+) -> Spare {
+  proved require @is_for(day) and not day_terms.is_blocked(day)
+  proved require lists_periods(within, day.periods, hours) and @is_source(day, within, source)
+  claim is_exact(result, day, @chargers, position, hours)
+
+  descents = @descend_to(day, within, source, position)
+  room = least_room(descents)
+  proof least_room_is_exact(self, day, within, hours, descents, room, position)
+
+  // Chargers can change which period has a limit's peak, but not when a period's own peak comes.
+  limit = room.limit
+  quarter = match within {
+    [only] => limit.peak(day.periods[only].peaks[limit.cable]).quarter
+    else => @tightest_quarter(day, within, limit, @descend_to(day, within, source, limit.cable))
+  }
+
+  spare = Spare { watts: room.spare_watts(), limit, quarter }
+  proof spare_is_exact(self, day, within, hours, room, spare, position)
+  spare
 }
 
 // Returns the index of each period in which a charger with these hours is on.
@@ -103,11 +117,22 @@ fn periods_within(day: Day, hours: Hours) -> List<Size> {
   within
 }
 
-fn Timetable.descend_to(self, day: Day, within: [Size], position: Size) -> List<Descent> {
-  proved require @is_for(day)
+// Returns the descent to the cable at `position`, in each of the periods `within`.
+fn Timetable.descend_to(
+  self,
+  day: Day,
+  within: [Size],
+  source: Source,
+  position: Size,
+) -> List<Descent> {
+  proved require @is_for(day) and @is_source(day, within, source)
   claim @are_descents(day, within, result, position)
 
-  within.map(index => @grids[index].descend_to(day.baseline(day.periods[index]), position))
+  match source {
+    :walk =>
+      within.map(index => @grids[index].descend_to(day.baseline(day.periods[index]), position))
+    :passes(passes) => passes.map(pass => pass[position])
+  }
 }
 
 fn least_room(descents: [Descent]) -> Room {

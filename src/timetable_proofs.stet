@@ -54,6 +54,16 @@ spec fn Timetable.are_descents(
   }
 }
 
+// If it has passes, they lead to every cable, in each of the periods `within`.
+spec fn Timetable.is_source(self, day: Day, within: [Size], source: Source) -> Bool {
+  :passes(passes) = source else return true
+  passes.size == within.size and every at, index in within {
+    day.periods.get(index) is some(period) and every cable, descent in passes[at] {
+      descent.is_right(day.baseline(period), on_at(@chargers, period.slot), cable)
+    }
+  }
+}
+
 spec fn is_least(room: Room, descents: [Descent]) -> Bool {
   (any descent in descents { descent.room == room })
     and every descent in descents { room.watts <= descent.room.watts }
