@@ -2,17 +2,17 @@
 import cores
 import io
 import parallel
+import ./bad_input { BadInput }
 import ./flow
 import ./hours { Division, Slots }
+import ./layout { Layout }
 import ./network { Network }
 import ./peaks { Peaks, Period, Quarter, Row }
 import ./rows
+import ./short_cells
 import ./stretch { Builder, Stretch, quarter_hour, quarter_of }
-import ./layout { Layout }
 import ./sweep
 import ./tally { Tally }
-import ./short_cells
-import ./tables { BadInput }
 import ./window { Window }
 
 pub data Demand {
@@ -64,7 +64,7 @@ fn fail_if_cut_short(file: io.File) {
 
   var lines = 1
   file.read_with(chunk => { lines += chunk.count(byte => byte == '\n') })
-  fail tables.cut_short(lines)
+  fail bad_input.cut_short(lines)
 }
 
 // Returns the position of each household's cable, and the offset of the line after the header.

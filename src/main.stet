@@ -3,6 +3,7 @@ import cli
 import cores
 import io
 import system
+import ./bad_input { BadInput }
 import ./day { Day }
 import ./demand { Cutting, NotRegularFile }
 import ./hours { Division, Hours, Slot, clock_text }
@@ -10,7 +11,7 @@ import ./notices
 import ./plan
 import ./report
 import ./supply { Percent, Supply, Volts }
-import ./tables { BadInput, text_of }
+import ./tables { text_of }
 import ./timetable { Timetable }
 
 // Tests proposed car chargers against a year of cable loads.

@@ -1,11 +1,9 @@
 // Reads the small CSV files.
 import csv
+import ./bad_input { BadInput }
 import ./hours { Hours, hours_form }
 import ./network { Listing, Listings, Network, max_watts }
 import ./plan { Site }
-
-// A mistake in an input file. The message has no file name, which the caller adds.
-pub data BadInput { message: Text }
 
 type Name = Text where not it.is_blank(), "can't be blank"
 type Rating = Int where 0 <= it <= max_watts, "must be from 0 to 2000000000"
@@ -25,17 +23,11 @@ fn site_columns() -> List<Text> {
   out.take_text().trim_end().split(',').map(name => "{name}")
 }
 
-// CSV needs no line break at the end, but without one, a number that's cut short would look whole.
-pub fn cut_short(last_line: Int) -> BadInput {
-  BadInput {
-    message: "there's no line break after line {last_line}, so the file may have been cut short; "
-      + "if it's whole, add a line break at its end",
-  }
-}
-
 // Returns a whole file's bytes as text.
 pub fn text_of(bytes: [u8]) -> Str {
-  if bytes.last() is some(last) and last != '\n' { fail cut_short(bytes.split('\n').count()) }
+  if bytes.last() is some(last) and last != '\n' {
+    fail bad_input.cut_short(bytes.split('\n').count())
+  }
 
   bytes.utf8() else {
     at = bytes.find_invalid_utf8() else panic("some byte is invalid")
