@@ -1,13 +1,15 @@
-// Reads the small CSV files.
+// Reads the two small CSV files, which are the cables and the sites.
 import csv
 import ./bad_input { BadInput }
 import ./hours { Hours, hours_form }
 import ./network { Listing, Listings, Network, max_watts }
 import ./plan { Site }
 
-type Name = Text where not it.is_blank(), "can't be blank"
+// A `where`'s message can't name a constant, so tables.tests checks that these give `max_watts`.
 type Rating = Int where 0 <= it <= max_watts, "must be from 0 to 2000000000"
 type Power = Int where 1 <= it <= max_watts, "must be from 1 to 2000000000"
+
+type Name = Text where not it.is_blank(), "can't be blank"
 type Milliohms = Decimal(3) where 0 <= it <= 2_000_000, "must be from 0 to 2000000"
 
 data CableRow { cable: Name, parent: Text?, limit_w: Rating, milliohms: Milliohms }
@@ -15,13 +17,6 @@ CableRow is csv.Csv
 
 data SiteRow { site: Name, cable: Name, watts: Power, priority: Int, hours: Text?, min_watts: Int? }
 SiteRow is csv.Csv
-
-// Taking these from the row's type keeps them the same as the columns that are really read.
-fn site_columns() -> List<Text> {
-  var out = csv.Writer.for_programs(',')
-  out.write_header<SiteRow>()
-  out.take_text().trim_end().split(',').map(name => "{name}")
-}
 
 // Returns a whole file's bytes as text.
 pub fn text_of(bytes: [u8]) -> Str {
@@ -36,31 +31,43 @@ pub fn text_of(bytes: [u8]) -> Str {
   }
 }
 
-// Passes on the rows that `csv.decode` gives, but doesn't hold them all at once if it can help it.
-fn each_row<T: csv.Csv + Owned>(text: Str, handle: fn(T)) {
-  var done: Size = 0
-  is_whole = {
+// Passes each row to `handle`, and returns the header's names. It gives the same rows and mistakes
+// as `csv.decode`, but doesn't hold all the rows at once.
+fn read_table<T: csv.Csv + Owned>(
+  text: Str,
+  optional_columns: [Str],
+  handle: fn(take T),
+) -> List<Text> {
+  options = csv.RecordOptions { allow_missing: optional_columns }
+  {
     var reader = csv.named_reader(text, ',')
+
+    // This finds a missing column even if there are no rows, and gives it the header's line.
+    _ = csv.decode<T>(header_text(text, reader), ',', options)
+
     while reader.next() {
-      handle(reader.decode<T>())
-      done += 1
+      is_blank = reader.row.all(cell => cell.is_empty())  // A spreadsheet saves one as `,,,`.
+      if not is_blank { handle(reader.decode<T>(options)) }
     }
 
-    done > 0
-  } catch _ {
-    false
+    reader.names
+  } catch e {
+    fail BadInput { message: "{e}" }
   }
+}
 
-  if is_whole { return }
-
-  // Only `decode` skips a spreadsheet's blank rows, and checks a header that has no rows after it.
-  rows = csv.decode<T>(text, ',') catch e { fail BadInput { message: "{e}" } }
-  for row in rows[done..] { handle(row) }
+// Returns `text` up to the end of the header that `reader` has just read. Blank lines may come
+// before it, and its names may have line breaks.
+fn header_text(text: Str, reader: csv.Reader) -> Str {
+  last_line = reader.line + reader.names.sum(name => name.count("\n"))
+  var rest = text
+  for _ in 0..last_line { rest = rest.cut('\n').1 else "" }
+  text[..text.size - rest.size]
 }
 
 pub fn read_network(text: Str) -> Network {
   var listings = Listings.new(expected: text.count("\n"))
-  each_row<CableRow>(text, row => listings.add(Listing {
+  _ = read_table<CableRow>(text, optional_columns: [], row => listings.add(Listing {
     name: row.cable,
     parent: row.parent,
     limit: row.limit_w,
@@ -86,18 +93,17 @@ pub fn read_sites(text: Str, network: Network) -> Proposals {
     every site in result.sites { 1 <= site.min_watts <= site.watts }
   }
 
-  options = csv.RecordOptions { allow_missing: ["hours", "min_watts"] }
-  (rows, header) = (csv.decode<SiteRow>(text, ',', options), csv.named_reader(text, ',')) catch e {
-    fail BadInput { message: "{e}" }
-  }
+  // A row that can't be read is reported before any mistake that's found below.
+  var rows = List<SiteRow>()
+  header =
+    read_table<SiteRow>(text, optional_columns: ["hours", "min_watts"], row => rows.push(row))
 
   var names = Set<Text>(), sites = List<Site>()
   for row in rows {
-    if names.has(row.site) {
+    if not names.add(row.site) {
       fail BadInput { message: "the site \"{row.site}\" is listed twice" }
     }
 
-    names.add(row.site)
     cable = network.position_of(row.cable)
       else fail BadInput { message: "the site \"{row.site}\" is on a cable that isn't listed" }
 
@@ -121,11 +127,11 @@ pub fn read_sites(text: Str, network: Network) -> Proposals {
     })
   }
 
-  known = site_columns()
+  known = csv.column_names<SiteRow>()
   Proposals {
     sites,
-    has_hours_column: header.names.has("hours"),
-    has_min_watts_column: header.names.has("min_watts"),
-    ignored_columns: header.names.filter(name => not name.is_empty() and not known.has(name)),
+    has_hours_column: header.has("hours"),
+    has_min_watts_column: header.has("min_watts"),
+    ignored_columns: header.filter(name => not name.is_empty() and not known.has(name)),
   }
 }
