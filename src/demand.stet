@@ -2,6 +2,7 @@
 import cores
 import io
 import parallel
+import time
 import ./bad_input { BadInput }
 import ./flow
 import ./hours { Division, Slots }
@@ -24,7 +25,10 @@ pub data Demand {
   periods: List<Period>,  // Just those that have rows. They count quarter hours from `start`.
 }
 
-pub fn Demand.time_of(self, quarter: Quarter) -> Moment { @start + quarter_hour * quarter }
+// Returns when a quarter hour starts, in UTC.
+pub fn Demand.time_text(self, quarter: Quarter) -> Text {
+  "{time.Timestamp.of(@start + quarter_hour * quarter)}"
+}
 
 // The file is cut into `parts` of equal size, which `threads` read `buffer_bytes` at a time. None
 // of those numbers changes the result.

@@ -97,8 +97,10 @@ fn run(options: Options) {
     report.sites(network, year, decisions, proposals, print)
   }
 
-  for line in notices.of_input(network, year, proposals, division.has_given_hours) { tell(line) }
-  for line in report.summary(network, year, decisions, timetable.broken, day) { tell(line) }
+  lines = notices.after_report(
+    network, year, proposals, division.has_given_hours, day, timetable.broken, decisions,
+  )
+  for line in lines { tell(line) }
 }
 
 fn uncovered(hours: Str, slot: Slot) -> Failure {

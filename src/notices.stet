@@ -1,13 +1,37 @@
-// Points out input that's allowed, but gives a wrong plan if it was a slip.
+// The lines that follow a report on standard error: the warnings, any broken limits and a summary.
+import ./day { Day }
 import ./demand { Demand }
+import ./grid { Limit }
 import ./network { Cable, Network }
+import ./plan { Decision }
 import ./tables { Proposals }
 import ./tour { is_beneath }
 
 const max_named = 10
+const quarters_per_year = 35_040
 
-// Returns the lines for standard error.
-pub fn of_input(
+// Returns every line, in the order in which they're printed.
+pub fn after_report(
+  network: Network,
+  demand: Demand,
+  proposals: Proposals,
+  has_given_hours: Bool,
+  day: Day,
+  broken: [Limit],
+  decisions: [Decision],
+) -> List<Text> {
+  var lines = slips(network, demand, proposals, has_given_hours)
+  lines.append(broken_limits(network, demand, day, broken))
+  if demand.quarters < quarters_per_year {
+    lines.push("warning: the demand covers less than a year, so it may miss the peak")
+  }
+
+  lines.push(summary(demand, decisions))
+  lines
+}
+
+// Points out input that's allowed, but gives a wrong plan if it was a slip.
+fn slips(
   network: Network,
   demand: Demand,
   proposals: Proposals,
@@ -37,6 +61,30 @@ pub fn of_input(
   }
 
   lines
+}
+
+fn broken_limits(network: Network, demand: Demand, day: Day, broken: [Limit]) -> List<Text> {
+  verdict = if day.plan_around { "" } else { "no site can be accepted: " }
+  var lines = broken.map(limit => {
+    place = "the {limit.kind.name} limit of \"{network.name_at(limit.cable)}\""
+    "{verdict}households alone break {place} at {demand.time_text(day.peak_quarter(limit))}"
+  })
+
+  if not day.plan_around and not broken.is_empty() {
+    lines.push("with --plan-around, a broken limit stops only the sites that would make it worse")
+  }
+
+  lines
+}
+
+// The span shows at a glance if the demand file was cut short.
+fn summary(demand: Demand, decisions: [Decision]) -> Text {
+  granted = decisions.count(decision => decision.is_granted())
+  reduced = decisions.count(decision => decision.outcome() is :reduced)
+  var counts = "{granted.with_commas()} of {decisions.size.with_noun("site")}"
+  if reduced > 0 { counts.add(" ({reduced.with_commas()} reduced)") }
+  span = "{demand.quarters.with_noun("quarter hour")} from {demand.time_text(0)}"
+  "accepted {counts}, against {span}"
 }
 
 spec fn is_end(cables: [Cable], top: Int) -> Bool {

@@ -1,12 +1,9 @@
 // Writes the results as CSV, and passes them on a piece at a time.
 import csv
-import time
 import ./day { Day }
 import ./demand { Demand }
-import ./grid { Limit }
 import ./hours { Hours }
 import ./network { Network }
-import ./peaks { Quarter }
 import ./plan { Decision }
 import ./supply { Supply }
 import ./tables { Proposals }
@@ -15,7 +12,6 @@ import ./timetable { Spare, Timetable }
 const spare_columns: List<Text> = ["spare_w", "limiting_cable", "limit", "limit_time"]
 
 const piece_bytes = 60_000
-const quarters_per_year = 35_040
 
 pub fn sites<E>(
   network: Network,
@@ -66,7 +62,7 @@ pub fn cables<E>(
     out.write_cell(network.name_at(position))
     out.write_cell("{network.cables[position].limit}")
     out.write_cell("{peaks.load.value}")
-    out.write_cell(time_text(demand, peaks.load.quarter))
+    out.write_cell(demand.time_text(peaks.load.quarter))
     out.write_cell("{supply.drop_in_volts(peaks.drop.value)}")
     out.write_cell("{timetable.chargers_on(day, position, hours)}")
     write_spare(network, demand, spare, edit out)
@@ -77,46 +73,9 @@ pub fn cables<E>(
   write(out.take_text())
 }
 
-// Returns the lines for standard error. The span shows at a glance if the demand file was cut
-// short.
-pub fn summary(
-  network: Network,
-  demand: Demand,
-  decisions: [Decision],
-  broken: [Limit],
-  day: Day,
-) -> List<Text> {
-  verdict = if day.plan_around { "" } else { "no site can be accepted: " }
-  var lines = broken.map(limit => {
-    place = "the {limit.kind.name} limit of \"{network.name_at(limit.cable)}\""
-    time_of_peak = time_text(demand, day.peak_quarter(limit))
-    "{verdict}households alone break {place} at {time_of_peak}"
-  })
-
-  if not day.plan_around and not broken.is_empty() {
-    lines.push("with --plan-around, a broken limit stops only the sites that would make it worse")
-  }
-
-  if demand.quarters < quarters_per_year {
-    lines.push("warning: the demand covers less than a year, so it may miss the peak")
-  }
-
-  accepted = decisions.count(decision => decision.is_granted()).with_commas()
-  reduced = decisions.count(decision => decision.outcome() is :reduced)
-  var counts = "{accepted} of {decisions.size.with_noun("site", "sites")}"
-  if reduced > 0 { counts.add(" ({reduced.with_commas()} reduced)") }
-  span = "{demand.quarters.with_noun("quarter hour", "quarter hours")} from {time_text(demand, 0)}"
-  lines.push("accepted {counts}, against {span}")
-  lines
-}
-
 fn write_spare(network: Network, demand: Demand, spare: Spare, edit out: csv.Writer) {
   out.write_cell("{spare.watts}")
   out.write_cell(network.name_at(spare.limit.cable))
   out.write_cell(spare.limit.kind.name)
-  out.write_cell(time_text(demand, spare.quarter))
-}
-
-fn time_text(demand: Demand, quarter: Quarter) -> Text {
-  "{time.Timestamp.of(demand.time_of(quarter))}"
+  out.write_cell(demand.time_text(spare.quarter))
 }
