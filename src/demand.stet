@@ -35,6 +35,17 @@ pub fn Demand.time_text(self, quarter: Quarter) -> Text {
 pub data Cutting { parts: Size, threads: Size = 1, buffer_bytes: Size = 256 << 10 }
   where parts > 0 and threads > 0 and buffer_bytes > 0
 
+// Each thread needs memory for a sweep of each period, so a day of many periods gets fewer threads.
+const max_sweeps = 512
+
+// Having many parts for each thread lets them all finish together.
+const parts_per_thread = 64
+
+pub fn Cutting.for_cores(core_count: Size, division: Division) -> Cutting {
+  threads = min(core_count, max_sweeps / division.firsts.size)
+  Cutting { parts: parts_per_thread * threads, threads }
+}
+
 // Each thread takes the next part when it's free, so it meets its own quarter hours in order.
 type Dealer { dealt: Size = 0 }
 

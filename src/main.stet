@@ -6,9 +6,9 @@ import system
 import ./bad_input { BadInput }
 import ./day { Day }
 import ./demand { Cutting, NotRegularFile }
-import ./hours { Division, Hours, Slot, clock_text }
+import ./hours { Division, Hours, Slot, Slots, clock_text }
 import ./notices
-import ./plan
+import ./plan { Site }
 import ./report
 import ./supply { Percent, Supply, Volts }
 import ./tables { text_of }
@@ -38,9 +38,6 @@ Options is cli.Cli {
   hours as "--hours RANGES"
 }
 
-// Each thread needs memory for a sweep of each period, so a day of many periods gets fewer threads.
-const max_sweeps = 512
-
 data Failure { exit_code: u8, message: Text }
 
 // Calls `work`, and reports its failure as a problem with `file`.
@@ -67,18 +64,10 @@ fn run(options: Options) {
   shown = options.hours else Hours.all_day()
   division = Division.new(sites.map(site => site.hours) + [shown])
 
-  // Having many parts for each thread lets them all finish together.
   if options.threads is some(threads) { cores.at_most(threads) }
-  readers = min(cores.count(), max_sweeps / division.firsts.size)
-  cutting = Cutting { parts: 64 * readers, threads: readers }
+  cutting = Cutting.for_cores(cores.count(), division)
   year = reading(options.demand, path => demand.read_file(path, network, division, cutting))
-  for site in sites {
-    if site.hours.first_missing(year.slots) is some(slot) {
-      fail uncovered("{options.sites.path()}: the hours of the site \"{site.name}\"", slot)
-    }
-  }
-
-  if shown.first_missing(year.slots) is some(slot) { fail uncovered("the ranges of --hours", slot) }
+  check_hours_are_covered(year.slots, options.sites, sites, shown)
 
   supply = Supply { volts: options.volts, max_drop: options.max_drop }
   day = Day {
@@ -101,6 +90,17 @@ fn run(options: Options) {
     network, year, proposals, division.has_given_hours, day, timetable.broken, decisions,
   )
   for line in lines { tell(line) }
+}
+
+// Fails unless the demand has a row at each time of day in the sites' hours, and then in --hours.
+fn check_hours_are_covered(covered: Slots, sites_file: cli.File, sites: [Site], shown: Hours) {
+  for site in sites {
+    if site.hours.first_missing(covered) is some(slot) {
+      fail uncovered("{sites_file.path()}: the hours of the site \"{site.name}\"", slot)
+    }
+  }
+
+  if shown.first_missing(covered) is some(slot) { fail uncovered("the ranges of --hours", slot) }
 }
 
 fn uncovered(hours: Str, slot: Slot) -> Failure {
