@@ -262,8 +262,17 @@ fn read_part(
       else read_line(file, at, layout, edit window, edit builder)
       else return
     at += size
-    expected = max(size + size / 32, expected - expected / 32)
+    expected = next_expected_size(expected, size)
   }
+}
+
+// Returns how many bytes to have ready for the next row. This only affects speed: with too few, the
+// row is parsed twice, and with too many, the window has more bytes to move when it's refilled.
+//
+// Rows vary a little, so it allows about 3% more than the last. It also falls by no more than about
+// 3% at a time, so that one short or blank line doesn't leave too few for the row after it.
+fn next_expected_size(expected: Size, last_size: Size) -> Size {
+  max(last_size + last_size / 32, expected - expected / 32)
 }
 
 // Adds the line at the offset `at`, and returns its size, or none if there's no more to read.

@@ -320,12 +320,6 @@ pub proof fn cable_is_listed(layout: Layout, position: Int) {
   links_match_homes(layout, position)
 }
 
-pub proof fn trunk_is_in_order(layout: Layout, trunk: Int) {
-  require 0 <= trunk < layout.trunks.size
-  claim trunk < layout.end_of(trunk) <= layout.trunks.size
-  claim layout.position_of(trunk) < layout.cables.size
-}
-
 // A trunk's drop goes on from that of the last trunk above it, which is one level up.
 pub proof fn trunk_drop(layout: Layout, row: Row, index: Int) {
   require 0 <= index < layout.trunks.size

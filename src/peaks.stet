@@ -35,11 +35,6 @@ pub spec fn Peaks.of(self, measure: Measure) -> Peak {
   }
 }
 
-// Quarter hours have to be noted in order, so that a tie goes to the earlier one.
-pub fn Peak.note(edit self, value: Int, quarter: Quarter) {
-  if value > @value { self = Peak { value, quarter } }
-}
-
 // Takes account of other quarter hours, which may be earlier or later.
 pub fn Peak.include(edit self, other: Peak) {
   claim self == (old self).including(other)

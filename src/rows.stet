@@ -50,7 +50,9 @@ pub fn parse_time(cell: [u8]) -> Start? {
   parse_start(try opened.strip_suffix("\""))
 }
 
+// All that comes between the minutes and the offset if the seconds are zero, as in `:00.000`.
 const zero_seconds = ascii_set(":0.")
+
 const seconds_per_day = 86_400
 
 fn parse_start(text: [u8]) -> Start? {
@@ -60,11 +62,20 @@ fn parse_start(text: [u8]) -> Start? {
   clock = text["2026-01-31T".size..]
   (hour, minute) = (try clock[..2].parse_digits(10), try clock[3..5].parse_digits(10))
   written_seconds = hour * 3600 + minute * 60 + (try clock[6..8].parse_digits(10))
+
+  // Skipping zeros stops at another digit or at the offset, which starts with a Z or a sign. This
+  // goes by the text, since `moment` has lost any fraction of a microsecond.
+  is_on_minute = not clock[clock.skip("HH:MM".size, zero_seconds)].is_digit()
+
+  // `moment` is the written time less its offset, and an offset is under a day. So the two have the
+  // same time of day just if the offset is zero, however it's spelled.
+  is_in_utc = (moment.seconds() - written_seconds) % seconds_per_day == 0
+
   Start {
     time: moment,
     slot: Slot(hour * 4 + minute / 15),
-    is_on_quarter: minute % 15 == 0 and not clock[clock.skip(5, zero_seconds)].is_digit(),
-    is_in_utc: (moment.seconds() - written_seconds) % seconds_per_day == 0,
+    is_on_quarter: is_on_minute and minute % 15 == 0,
+    is_in_utc,
   }
 }
 
