@@ -3,7 +3,7 @@
 part flow_proofs
 
 import ./network { Cable, max_watts }
-import ./peaks { Measure, Peak, Peaks, Row }
+import ./peaks { Measure, Peak, Peaks, Row, no_peak }
 import ./tour { is_beneath, is_tour, parent_of }
 
 // A household or a charger, at the far end of the cable at this position.
@@ -93,7 +93,7 @@ pub spec fn is_peak_so_far(
 
 // It's below anything that a valid row can have.
 pub spec fn is_unset(peak: Peak, measure: Measure) -> Bool {
-  if measure is :drop { peak.value == Int.min_value() } else { peak.value < -max_watts }
+  if measure is :drop { peak.value == no_peak } else { peak.value < -max_watts }
 }
 
 // `after` is the greatest of `before` and a cable's amount in each row. If it's new, its quarter

@@ -70,11 +70,11 @@ pub proof fn drop_is_in_range(cables: [Cable], homes: [u32], row: Row, position:
   }
 }
 
-// No real drop is as low as the mark for "no rows yet".
+// No real drop is as low as `no_peak`.
 pub proof fn drop_is_set(peak: Peak, cables: [Cable], homes: [u32], rows: [Row], position: Int) {
   require is_tour(cables), are_valid(rows, homes)
   require is_peak_so_far(peak, :drop, cables, homes, rows, position)
-  claim (peak.value > Int.min_value()) == (rows.size > 0)
+  claim (peak.value > no_peak) == (rows.size > 0)
 
   if rows.first() is some(row) { drop_is_in_range(cables, homes, row, position) }
 }

@@ -10,8 +10,12 @@ pub type Quarter = i32
 // A quarter hour of demand, with each household's watts in the order of the file's columns.
 pub spec data Row { quarter: Int, watts: List<i32> }
 
-// The greatest value of something, and the first quarter hour that has it.
-pub data Peak { value: Int = Int.min_value(), quarter: Quarter = 0 }
+// The value of a peak before any quarter hour has been noted. No real load or drop is this low.
+pub const no_peak = Int.min_value()
+
+// The greatest value of something, and the first quarter hour that has it. `Peak {}` is no peak
+// yet. It's the lowest and the latest that there can be, so any other takes its place.
+pub data Peak { value: Int = no_peak, quarter: Quarter = Quarter.max_value() }
 
 pub data Peaks {
   load: Peak = Peak {},    // In watts.
@@ -22,8 +26,9 @@ pub data Peaks {
 // Each cable's peaks, in the tour's order, over the period of the day that `slot` stands for.
 pub data Period { slot: Slot, peaks: List<Peaks> }
 
-// Says whether any quarter hour has been noted.
-pub fn Peaks.are_set(self) -> Bool { @drop.value > Int.min_value() }
+// Says whether any quarter hour has been noted. Only the drop can tell, since a sweep keeps loads
+// and exports in a 32-bit `Range`, whose unset ends are above `no_peak`.
+pub fn Peaks.are_set(self) -> Bool { @drop.value > no_peak }
 
 pub spec type Measure = load | export | drop
 

@@ -4,11 +4,13 @@
 import masks
 import ./block { Loads, lanes }
 import ./flow { is_unset }
-import ./peaks { Measure, Peak, Peaks, Quarter }
+import ./peaks { Measure, Peak, Peaks, Quarter, no_peak }
 
 // A drop in each of a block's quarter hours, in watts times microohms.
 pub type Drops = [Int; lanes]
 
+// A cable's highest and lowest loads. They're in 32 bits to match a block's lanes, which leaves no
+// room for `no_peak`, so `Range {}` starts each at the nearest thing. Any load passes both.
 pub data Range { high: i32 = i32.min_value(), low: i32 = i32.max_value() }
 
 pub inline fn Range.is_passed_by(self, loads: Loads) -> Bool {
@@ -49,7 +51,7 @@ pub fn Records.new(count: Size) -> Records {
 
   Records {
     ranges: List.filled(count, Range {}),
-    drops: List.filled(count, Int.min_value()),
+    drops: List.filled(count, no_peak),
     times: List.filled(count, Times {}),
   }
 }
@@ -133,7 +135,7 @@ pub inline fn Records.note_drops(edit self, index: Size, drops: Drops, quarters:
 
   if not is_any_above(drops, @drops[index]) { return }
 
-  var deepest = Int.min_value()
+  var deepest = no_peak
   for lane in 0..lanes { deepest = max(deepest, drops[lane]) }
   first = masks.first_set_bit(masks.bitmask_x16(lane => drops[lane] == deepest))
   (@drops[index], @times[index].drop) = (deepest, quarters[first])

@@ -9,7 +9,7 @@ import cpu/simd512
 import ./block { Columns, Loads, lanes }
 import ./flow
 import ./layout as layouts { Household, Layout, Trunk }
-import ./peaks { Measure, Peak, Peaks, Row }
+import ./peaks { Measure, Peak, Peaks, Row, no_peak }
 import ./records { Drops, Range, Records, is_any_above, is_noted }
 
 // How many households ahead a column is fetched, since they're scattered over the block.
@@ -39,7 +39,7 @@ pub fn Tally.new(layout: Layout) -> Tally {
   Tally {
     trunks: Records.new(layout.trunks.size),
     households: Records.new(layout.households.size),
-    safe_drops: List.filled(layout.trunks.size, Int.min_value()),
+    safe_drops: List.filled(layout.trunks.size, no_peak),
     sums: List.filled(last_checkpoint + 1, [i32(0); lanes]),
     drops: List.filled(deepest + 2, [0; lanes]),
     news: [],
@@ -250,7 +250,7 @@ simd fn prefix_sums(
 // A household that draws more than ever can reach a new peak drop with less help from its trunk.
 inline fn Tally.allow_for_new_peak(edit self, layout: Layout, household: Size) {
   trunk = layout.links[household].trunk
-  if @safe_drops[trunk] == Int.min_value() { return }  // There are no peak drops yet.
+  if @safe_drops[trunk] == no_peak { return }
 
   @safe_drops[trunk] = min(@safe_drops[trunk], @safe_drop(layout, household))
 }

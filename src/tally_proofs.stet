@@ -11,8 +11,7 @@ spec fn Tally.is_for(self, layout: Layout) -> Bool {
     and @drops[0] == [0; lanes]
     and (every trunk, safe in @safe_drops { safe <= @trunks.peak(trunk, :drop).value })
     and every household, link in layout.links {
-      @safe_drops[link.trunk] == Int.min_value()
-        or @safe_drops[link.trunk] <= @room(layout, household)
+      @safe_drops[link.trunk] == no_peak or @safe_drops[link.trunk] <= @room(layout, household)
     }
 }
 
@@ -441,8 +440,8 @@ proof fn safe_drop_has_no_news(tally: Tally, layout: Layout, columns: Columns, t
 
   flow.drop_is_in_range(layout.cables, layout.homes, rows[0], layout.position_of(trunk))
 
-  // No real drop is as low as the mark for "no peaks yet", so that mark never skips a service.
-  prove tally.safe_drops[trunk] > Int.min_value()
+  // No real drop is as low as `no_peak`, so that mark never skips a service.
+  prove tally.safe_drops[trunk] > no_peak
   prove every household, link in layout.links {
     if link.trunk == trunk and layout.has_service(household) {
       every row in rows {

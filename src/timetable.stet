@@ -158,10 +158,10 @@ fn Timetable.tightest_quarter(
   proved require @is_for(day) and @are_descents(day, within, descents, limit.cable)
   claim within.is_empty() or @is_tightest(day, within, limit, result)
 
-  var greatest = Peak { quarter: Quarter.max_value() }
+  var greatest = Peak {}
   for at, index in within {
     invariant if at == 0 {
-      greatest == Peak { quarter: Quarter.max_value() }
+      greatest == Peak {}
     } else {
       @is_greatest(day, within[..at], limit, greatest.value, greatest.quarter)
     }
