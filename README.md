@@ -1,7 +1,47 @@
 # Chargers on a Crowded Grid
 
-`chargers` tests proposed car chargers against a year of cable loads. It accepts sites in priority
-order while every limit holds, and reports each site's spare capacity and limiting cable.
+`chargers` tells a planner which proposed car chargers a power network can take. You give it the
+network's cables, a year of household demand and the proposed sites. It accepts sites in priority
+order, so long as no cable is overloaded and no voltage drops too far. For each site, it reports how
+much capacity was spare and which cable set that limit.
+
+## Running it
+The command reads three CSV files. There's a small set of them in example/.
+
+The **cables** form a tree. Each has a parent, a limit in watts and a resistance. The one with no
+parent starts at the substation.
+
+    $ cat example/cables.csv
+    cable,parent,limit_w,milliohms
+    transformer,,120000,8
+    high-street,transformer,90000,25
+    elm-close,high-street,35000,60
+    farm-lane,high-street,50000,310
+    station-road,transformer,80000,30
+
+The **demand** has a row for each quarter hour, and a column of watts for each household. A column is
+headed by the cable that its household is on, so here two homes share elm-close. A negative number is
+power that a home exports.
+
+    $ cat example/demand.csv
+    time,high-street,elm-close,elm-close,farm-lane,station-road,station-road
+    2026-01-15T17:30:00Z,4100,2600,1900,9200,3100,-400
+    2026-01-15T17:45:00Z,5200,6400,3800,11800,2900,700
+    2026-01-15T18:00:00Z,6900,3100,2700,16500,7400,2200
+    2026-01-15T18:15:00Z,4800,2900,4100,12300,8100,5600
+
+The **sites** are the proposed chargers. Each asks for some watts on a cable, and the lowest priority
+number goes first.
+
+    $ cat example/sites.csv
+    site,cable,watts,priority
+    surgery,elm-close,22000,1
+    flats,elm-close,7400,2
+    farm-shop,farm-lane,22000,2
+    station,station-road,50000,3
+    library,high-street,11000,4
+
+Build the command from the top of the project, and give it the three files in that order:
 
     $ stet build -o tmp/chargers
     $ tmp/chargers example/cables.csv example/demand.csv example/sites.csv
@@ -14,26 +54,58 @@ order while every limit holds, and reports each site's spare capacity and limiti
     chargers: warning: the demand covers less than a year, so it may miss the peak
     chargers: accepted 2 of 5 sites, against 4 quarter hours from 2026-01-15T17:30:00Z
 
+The surgery fits, but it leaves only 2,800 W on elm-close, so the flats are refused. The farm shop is
+refused because the voltage at the end of farm-lane would drop too far.
+
 `spare_w` is the most that the site could have drawn when its turn came, with every earlier accepted
-charger on in its hours. The last three columns say which limit one more watt would break, and in
-which quarter hour. The limit is a cable's `load`, or the `voltage` at its far end, which may be in
-another street. The last two lines go to standard error. The warning comes with fewer than 35,040
-quarter hours, and doesn't change the exit code.
+charger counted. The last three columns say which limit one more watt would break, and in which
+quarter hour. The limit is a cable's `load`, or the `voltage` at its far end, which may be in another
+street. The report goes to standard output, and the last two lines go to standard error.
 
-Export counts as room. Under a limit of 10,000 W, a generator that always exports 8,000 W leaves
-18,000 W to spare, though that would overload the cable if it stopped. Voltage rise isn't limited.
+## What is proved and what is only tested
+The sums and the planning are proved, so these rules hold for any network, and not just for those
+that were tried:
 
-A report prints names exactly, even one such as `=1+1`, which a spreadsheet would run as a formula.
+- A cable's peak load is exactly the greatest sum of the demand beneath it in any quarter hour, in
+  whole watts, however many threads share the work.
+- The accepted chargers never overload a cable or take a voltage too low, in any quarter hour. If the
+  households already break a limit, the chargers don't make it worse.
+- Every site is decided once, in priority order. It's accepted in full exactly when it fits in the
+  spare capacity that the earlier sites left.
+- The spare capacity is exact. That many watts fit, and one more breaks or worsens the limit that's
+  named. The exception is that, by default, nothing is spare anywhere if the households break a limit
+  by themselves.
 
-If the households break a limit by themselves, by load, voltage or `export`, no site is accepted,
-and each such limit is listed on standard error.
+A separate audit also checks the accepted chargers against every limit, on every run.
 
-With `--plan-around` they're still listed, but each stops only the sites that would make it worse. A
-site *bears on* the load of each cable on its path from the substation, and on the voltage at each
-cable whose path shares some resistance with its own. It never bears on an export limit. A site that
-bears on a broken limit is refused, with `spare_w` 0, and its row names such a limit. Any other site
-is decided as usual, against the limits that it bears on.
+Reading the files, passing each step's answer to the next and writing the report are only tested. So
+each proof holds for the input that its step is given, and "any quarter hour" means those in your
+demand file. No proof says that a run will give an answer, and not an error or a panic.
+[The last section](#the-proofs-and-tests-in-detail) has the full lists.
 
+## Reference
+
+### The input files
+The three files are CSV with a header, as in example/. Households and sites are at the far end of
+the cable that they name.
+
+Each file has to end with a line break, LF or CRLF. One that doesn't may have been cut short, so it's
+refused, and the message names its last line. A cut exactly between rows can't be seen.
+
+- **Cables** have `cable`, `parent`, `limit_w` and `milliohms`. One with no parent starts at the
+  substation. P watts through R ohms lose P × R ÷ V volts, so give one conductor's resistance for
+  balanced three-phase at 400 V, or the resistance out and back for single-phase at 230 V.
+- **Demand** has `time`, and then a column for each household, headed by its cable's name. Names may
+  repeat. Each row is 15 minutes after the last, with an RFC 3339 time and whole watts, which are
+  negative for export. A row's time is the start of its quarter hour, so if a meter gives the end,
+  move its times back by 15 minutes.
+- **Sites** have `site`, `cable`, `watts`, `priority`, and perhaps `hours` and `min_watts`. The
+  lowest priority goes first, and ties go in the file's order.
+
+To keep the arithmetic exact, a limit, a site and a quarter hour's demand plus export can each be at
+most 2 GW, and a path from the substation at most 2,000 ohms.
+
+### Options and exit codes
 | Option | Meaning |
 |-|-|
 | `--by-cable` | Report on each cable instead: the households' peak load and drop, the most that the accepted chargers beneath it draw at once, and the room that's left at its far end |
@@ -46,13 +118,38 @@ is decided as usual, against the limits that it bears on.
 An option that takes a value is refused if it's given twice, even with the same value. Several ranges
 go in one, as in `--hours "23:30-06:00 10:00-15:00"`.
 
-It exits with 0 if it made a report, 1 for a mistake in a file or hours that the demand doesn't
-cover, 2 for a bad option or a file that can't be read, and 3 if the report couldn't be written.
+The command exits with 0 if it made a report, 1 for a mistake in a file or hours that the demand
+doesn't cover, 2 for a bad option or a file that can't be read, and 3 if the report couldn't be
+written.
 
-## Hours
+### Reading a report with care
+- If the demand has fewer than 35,040 quarter hours, a warning says that it covers less than a year.
+  That doesn't change the exit code.
+- Export counts as room. Under a limit of 10,000 W, a generator that always exports 8,000 W leaves
+  18,000 W to spare, though that would overload the cable if it stopped.
+- A report prints names exactly, even one such as `=1+1`, which a spreadsheet would run as a formula.
+
+### Limits that the households break
+If the households break a limit by themselves, by load, voltage or `export`, no site is accepted,
+and each such limit is listed on standard error.
+
+With `--plan-around` they're still listed, but each stops only the sites that would make it worse. A
+site *bears on* the load of each cable on its path from the substation, and on the voltage at each
+cable whose path shares some resistance with its own. It never bears on an export limit. A site that
+bears on a broken limit is refused, with `spare_w` 0, and its row names such a limit. Any other site
+is decided as usual, against the limits that it bears on.
+
+### Hours
 The sites may have a column `hours`. A site draws all its granted watts in its hours, every day, and
 nothing outside them. An empty cell means all day. Here the flats fit, since they wait for the surgery:
 
+    $ cat example/sites-with-hours.csv
+    site,cable,watts,priority,hours
+    surgery,elm-close,22000,1,17:30-18:00
+    flats,elm-close,7400,2,18:00-18:30
+    farm-shop,farm-lane,22000,2,
+    station,station-road,50000,3,
+    library,high-street,11000,4,17:30-17:45 18:15-18:30
     $ tmp/chargers example/cables.csv example/demand.csv example/sites-with-hours.csv
     site,cable,watts,decision,spare_w,limiting_cable,limit,limit_time,hours
     surgery,elm-close,22000,accepted,24800,elm-close,load,2026-01-15T17:45:00Z,17:30-18:00
@@ -77,11 +174,18 @@ nothing outside them. An empty cell means all day. Here the flats fit, since the
   `--plan-around`, a site bears on limits only in its own hours, so an evening overload doesn't stop
   a night site.
 
-## Smaller connections
+### Smaller connections
 The sites may have a column `min_watts`: the least that's of use to the site, as a whole number from
 1 to its `watts`. An empty cell means all or nothing. A site that doesn't fit in full, but has room
 for its minimum, is `reduced`:
 
+    $ cat example/sites-with-minimums.csv
+    site,cable,watts,priority,min_watts
+    surgery,elm-close,22000,1,
+    flats,elm-close,7400,2,1400
+    farm-shop,farm-lane,22000,2,7400
+    station,station-road,50000,3,50000
+    library,high-street,11000,4,3700
     $ tmp/chargers example/cables.csv example/demand.csv example/sites-with-minimums.csv
     site,cable,watts,decision,spare_w,limiting_cable,limit,limit_time,granted_w
     surgery,elm-close,22000,accepted,24800,elm-close,load,2026-01-15T17:45:00Z,22000
@@ -97,28 +201,9 @@ for its minimum, is `reduced`:
 - It draws its granted watts in its hours, and counts as accepted for later sites, `--by-cable` and
   the summary. So it may take a later site's room, as the farm shop takes the station's here.
 - With the column, the report ends with `granted_w`, after any `hours`. `watts` is what was asked for.
+- Without the column, every site is all or nothing, and the report has no `granted_w`.
 
-## Input
-The three files are CSV with a header, as in example/. Households and sites are at the far end of
-the cable that they name.
-
-Each file has to end with a line break, LF or CRLF. One that doesn't may have been cut short, so it's
-refused, and the message names its last line. A cut exactly between rows can't be seen.
-
-- **Cables** have `cable`, `parent`, `limit_w` and `milliohms`. One with no parent starts at the
-  substation. P watts through R ohms lose P × R ÷ V volts, so give one conductor's resistance for
-  balanced three-phase at 400 V, or the resistance out and back for single-phase at 230 V.
-- **Demand** has `time`, and then a column for each household, headed by its cable's name. Names may
-  repeat. Each row is 15 minutes after the last, with an RFC 3339 time and whole watts, which are
-  negative for export. A row's time is the start of its quarter hour, so if a meter gives the end,
-  move its times back by 15 minutes.
-- **Sites** have `site`, `cable`, `watts`, `priority`, and perhaps `hours` and `min_watts`. The
-  lowest priority goes first, and ties go in the file's order.
-
-To keep the arithmetic exact, a limit, a site and a quarter hour's demand plus export can each be at
-most 2 GW, and a path from the substation at most 2,000 ohms.
-
-## Slips in the input
+### Slips in the input
 Some input is allowed, but gives a wrong plan if it was a slip. With either report, standard error
 then starts with these lines. Each comes once at most, and none changes the report or the exit code.
 
@@ -176,13 +261,10 @@ cores with AVX-512, the town's sites take about 0.6 s and 90 MB with four tariff
 periods, 200,000 households can take 5 to 9 GB, or less with `--threads 1`. The cables and the sites
 are loaded whole, and so is a demand file that's given in their place.
 
-## What's proved, checked and tested
-The sums and the planning are proved. Reading the files, passing each step's answer to the next and
-writing the report are only tested. So each rule below holds for the input that its step is given,
-and "every quarter hour" means those in the demand. No proof says that a run will give an answer,
-and not an error or a panic.
+## The proofs and tests in detail
 
-**Proved:**
+### Proved
+Each rule names the function whose claims state it. It holds for the input that this function is given.
 - **The tree** (`Listings.lay_out`). The tour has each listed cable once, with its own parent, limit
   and resistance. There's no loop, and a cable's range holds exactly the cables beneath it.
 - **The periods** (`Division.new`). Every quarter hour of the day is in a period, and no site's hours
@@ -218,14 +300,15 @@ The claims define "beneath", a load, a drop and a broken limit by following pare
 the tour's ranges or the prefix sums. Those terms are in src/tour.stet, src/flow.stet,
 src/period_terms.stet and src/day_terms.stet.
 
-**Checked on every run:**
+### Checked on every run
 - Before any acceptance is printed, a separate audit adds each period's accepted chargers to the
   households' peaks, and tests every cable's load and voltage. With `--plan-around`, a limit may stay
   broken if the chargers add nothing to it. The audit is proved to answer correctly for the tour and
   the peaks that it's given.
 - The demand file didn't change while it was read, judging by its size and modification time.
 
-**Only tested,** mostly against a plain model that follows parents and sums every quarter hour:
+### Only tested
+These are tested, mostly against a plain model that follows parents and sums every quarter hour:
 - reading the three files, so that good input is accepted and damaged or cut input is refused
 - matching each parent, household and site to its cable by name
 - which quarter hours a site's hours take in, and which period each row's written time is in
@@ -242,6 +325,9 @@ src/period_terms.stet and src/day_terms.stet.
 - refusing an option that's given twice
 - passing the network, the periods, the sites and the options to the planner, and writing the
   report and its warnings
+
+The tests in src/command/ run the whole command, with a file for each topic. The plain model is in
+src/model.tests.
 
 Two scripts compare the built program with sums made in Python. test/year.py runs a whole year at
 six thread counts, with and without hours and minimums, and test/transformers.py has transformers of
