@@ -58,6 +58,8 @@ pub fn Day.peak_quarter(self, limit: Limit) -> Quarter {
   }
 
   peaks = @peaks_in(Hours.all_day(), limit.cable)
+
+  // A limit that's broken in any period is broken in the one that has the day's peak.
   proof peak_is_broken(self, peaks, limit)
   limit.peak(peaks).quarter
 }

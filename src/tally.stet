@@ -105,6 +105,7 @@ pub fn Tally.add_to(self, layout: Layout, edit peaks: [Peaks]) {
     if is_service { peaks[link.cable].include(@households.peaks(household)) }
   }
 
+  // Between them, the two loops have reached every cable.
   prove every position in 0..layout.cables.size {
     layout.trunk_positions.any(each => each == position)
       or layout.links.any(link => link.cable == position)
